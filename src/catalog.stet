@@ -1,0 +1,48 @@
+// What is known about the files in each release, and whether a release could have supplied a file.
+
+// A SHA-256 digest. Two files with the same digest are taken to have the same bytes.
+pub type Digest = [u8; 32]
+
+// `release` is the real path of a release's folder, and `path` is relative to that.
+pub data Place { release: Text, path: Text }
+
+pub type Contents = bytes(Digest) | missing | unreadable
+
+// A file that a worker was seen using, and what it held then.
+pub data File { place: Place, contents: Contents }
+
+pub type Fit = same | different | unknown
+
+// The contents are listed by release, and then by path.
+pub data Catalog { releases: Map<Text, Map<Text, Contents>> = Map() }
+
+// Returns none if nobody has looked there.
+pub fn Catalog.contents(self, release: Str, path: Str) -> Contents? {
+  files = try @releases.get(release)
+  copy (try files.get(path))
+}
+
+// A file that disappears keeps its last known bytes, so that removing an old release doesn't turn
+// its files into differences.
+pub fn Catalog.record(edit self, release: Str, path: Str, contents: Contents) {
+  if contents is :missing and @contents(release, path) is some(:bytes(_) | :unreadable) { return }
+  edit files = @releases.get_or_insert(release, Map())
+  files[path] = contents
+}
+
+// Says whether the worker would have got the same bytes if it had opened this path in `release`.
+pub fn Catalog.fit(self, file: File, release: Str) -> Fit {
+  spec held = @contents(release, file.place.path)
+  spec is_identical = file.contents is :bytes(_) and held == file.contents
+  spec has_other_bytes = file.contents is :bytes(_) and held is some(:bytes(_)) and not is_identical
+  claim (result is :same) == (file.place.release == release or is_identical)
+  claim (result is :different)
+    == (file.place.release != release and (held is some(:missing) or has_other_bytes))
+
+  if file.place.release == release { return :same }
+  match (file.contents, @contents(release, file.place.path)) {
+    (:bytes(used), some(:bytes(offered))) => if used == offered { :same } else { :different }
+    (_, some(:missing)) => :different
+    else => :unknown
+  }
+}
