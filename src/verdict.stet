@@ -1,0 +1,121 @@
+// Narrows down which releases could explain all the files that one worker was seen using.
+import ./catalog { Catalog, File }
+
+pub type Verdict =
+  | unseen                  // It hasn't been seen using any release's files.
+  | consistent(List<Text>)  // Each of these releases explains every file.
+  | undecided(List<Text>)   // None is known to, but these couldn't be ruled out.
+  | mixed(List<File>)       // These files rule out every release between them.
+
+spec fn is_excluded(release: Str, files: [File], catalog: Catalog) -> Bool {
+  any file in files { catalog.fit(file, release) is :different }
+}
+
+spec fn is_explained(release: Str, files: [File], catalog: Catalog) -> Bool {
+  every file in files { catalog.fit(file, release) is :same }
+}
+
+// Whether the files rule out every one of `releases`, and every release that they came from.
+spec fn is_mixed(files: [File], releases: [Text], catalog: Catalog) -> Bool {
+  files.size > 0
+    and (every release in releases { is_excluded(release, files, catalog) })
+    and (every file in files { is_excluded(file.place.release, files, catalog) })
+}
+
+pub fn rules_out(files: [File], release: Str, catalog: Catalog) -> Bool {
+  claim result == is_excluded(release, files, catalog)
+
+  files.any(file => catalog.fit(file, release) is :different)
+}
+
+// The releases that the files came from, each of them once.
+pub fn origins(files: [File]) -> List<Text> {
+  claim every file in files { result.has(file.place.release) }
+  claim every release in result {
+    any file in files { file.place.release == release }
+  }
+
+  var found = List<Text>()
+  for at, file in files {
+    invariant every done in files[..at] { found.has(done.place.release) }
+    invariant every release in found {
+      any done in files { done.place.release == release }
+    }
+
+    if not found.has(file.place.release) { found.push(file.place.release) }
+  }
+
+  found
+}
+
+// The releases that a worker may be running. A release that it loaded files from stays one of them
+// after its folder is removed, or removing an old release would make its workers look mixed.
+pub fn candidates(files: [File], releases: [Text]) -> List<Text> {
+  claim every release in releases { result.has(release) }
+  claim every file in files { result.has(file.place.release) }
+  claim every release in result {
+    releases.has(release) or any file in files { file.place.release == release }
+  }
+
+  releases + origins(files).filter(origin => not releases.has(origin))
+}
+
+fn files_against(releases: [Text], files: [File], catalog: Catalog) -> List<File> {
+  claim every file in result { files.has(file) }
+  claim every release in releases {
+    if is_excluded(release, files, catalog) { is_excluded(release, result, catalog) }
+  }
+
+  files.filter(file => releases.any(release => catalog.fit(file, release) is :different))
+}
+
+// A reader wants the files that differ between the releases that the worker loaded from. Some other
+// release may happen to have all of those, and then the files that rule that one out are added.
+fn conflicting_files(files: [File], releases: [Text], catalog: Catalog) -> List<File> {
+  claim every file in result { files.has(file) }
+  claim if is_mixed(files, releases, catalog) { is_mixed(result, releases, catalog) }
+
+  loaded_from = origins(files)
+  differing = files_against(loaded_from, files, catalog)
+  left = releases.filter(release => not rules_out(differing, release, catalog))
+  files_against(loaded_from + left, files, catalog)
+}
+
+pub fn judge(files: [File], releases: [Text], catalog: Catalog) -> Verdict {
+  claim (result is :unseen) == files.is_empty()
+  claim (result is :mixed(_)) == is_mixed(files, releases, catalog)
+  claim if result is :mixed(conflicts) {
+    is_mixed(conflicts, releases, catalog) and every file in conflicts { files.has(file) }
+  }
+
+  claim if result is :consistent(fitting) {
+    fitting.size > 0 and every release in fitting { is_explained(release, files, catalog) }
+  }
+
+  claim every release in releases {
+    if files.size > 0 and is_explained(release, files, catalog) {
+      result is :consistent(fitting) and fitting.has(release)
+    }
+  }
+
+  // Nobody is sent to restart a worker that loaded everything from one folder, whatever has become
+  // of that folder.
+  claim if files.size > 0 and every file in files { file.place.release == files[0].place.release } {
+    result is :consistent(_)
+  }
+
+  // Nor one whose files all have an exact copy in one release, wherever it loaded them from.
+  claim every release in releases {
+    if every file in files { catalog.contents(release, file.place.path) == file.contents }
+        and every file in files { file.contents is :bytes(_) } {
+      result is not :mixed(_)
+    }
+  }
+
+  if files.is_empty() { return :unseen }
+  possible = candidates(files, releases).filter(release => not rules_out(files, release, catalog))
+  if possible.is_empty() { return :mixed(conflicting_files(files, releases, catalog)) }
+
+  fitting = possible.filter(release => files.all(file => catalog.fit(file, release) is :same))
+  if fitting.is_empty() { :undecided(possible) } else { :consistent(fitting) }
+}
