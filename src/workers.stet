@@ -1,0 +1,92 @@
+// The evidence about each worker, which lasts exactly as long as its process.
+import ./catalog { Contents, File, Place }
+
+pub type Pid = Int where it >= 1
+
+// `started` is in clock ticks since boot. Together with the number, it identifies a process.
+pub data Process { pid: Pid, started: Int, name: Text, parent: Pid? = none }
+
+pub data Worker { process: Process, files: Map<Place, Contents> = Map() }
+
+pub fn Worker.used_files(self) -> List<File> {
+  @files.map((place, contents) => File { place, contents })
+}
+
+pub type Workers { pub readonly by_pid: Map<Pid, Worker> }
+  claim every pid, worker in @by_pid { worker.process.pid == pid }
+
+pub fn Workers.new() -> Workers { Workers { by_pid: Map() } }
+
+// Whether this very process is a worker, and not just an earlier one that had its number.
+pub fn Workers.has(self, process: Process) -> Bool {
+  claim result
+    == (@by_pid.has(process.pid) and @by_pid[process.pid].process.started == process.started)
+
+  @by_pid.get(process.pid) is some(worker) and worker.process.started == process.started
+}
+
+pub fn Workers.has_used(self, process: Process, place: Place) -> Bool {
+  @has(process) and @by_pid[process.pid].files.has(place)
+}
+
+// Makes the process a worker, or updates its name and parent if it's one already.
+pub fn Workers.admit(edit self, process: Process) {
+  claim @has(process)
+  claim if (old self).has(process) {
+    identical(@by_pid[process.pid].files, (old @by_pid)[process.pid].files)
+  } else {
+    @by_pid[process.pid].files.is_empty()
+  }
+
+  claim every other: Pid {
+    if other != process.pid { identical(@by_pid.get(other), (old @by_pid).get(other)) }
+  }
+
+  if @has(process) {
+    @by_pid[process.pid].process = process
+  } else {
+    @by_pid[process.pid] = Worker { process }
+  }
+}
+
+// A file keeps the contents that it had at the first sighting, since those are what was loaded.
+pub fn Workers.record(edit self, process: Process, file: File) {
+  claim every place: Place {
+    @has_used(process, place) == (place == file.place or (old self).has_used(process, place))
+  }
+
+  claim every place: Place {
+    if (old self).has_used(process, place) {
+      @by_pid[process.pid].files[place] == (old @by_pid)[process.pid].files[place]
+    }
+  }
+
+  // A file is never put down to any other process, including one that has the same number.
+  claim every other: Process, place: Place {
+    if (other.pid, other.started) != (process.pid, process.started) and @has_used(other, place) {
+      (old self).has_used(other, place)
+    }
+  }
+
+  claim every other: Pid {
+    if other != process.pid { identical(@by_pid.get(other), (old @by_pid).get(other)) }
+  }
+
+  @admit(process)
+  _ = @by_pid[process.pid].files.get_or_insert(file.place, file.contents)
+}
+
+// Forgets each worker that has ended, or whose number now belongs to another process.
+pub fn Workers.keep_running(edit self, running: Map<Pid, Process>) {
+  claim every pid, worker in old @by_pid {
+    if running.has(pid) and running[pid].started == worker.process.started {
+      identical(@by_pid.get(pid), worker)
+    } else {
+      not @by_pid.has(pid)
+    }
+  }
+
+  claim every pid, _ in @by_pid { (old @by_pid).has(pid) }
+
+  @by_pid.retain((pid, worker) => running.get(pid)?.started == worker.process.started)
+}
