@@ -1,0 +1,86 @@
+// Reads from /proc which processes are running, and which files they hold.
+import glue
+import io
+import system
+import ./kernel { Kernel }
+import ./workers { Pid, Process }
+
+// The process is running, but the system won't say what it uses.
+pub data Hidden { reason: Text }
+
+// Parses /proc/PID/stat. Returns none for a process that has exited and only waits to be reaped.
+pub fn parse_status(line: [u8]) -> Process? {
+  // A process chooses its own name, which may have spaces and parentheses in it.
+  (number, some(rest)) = line.cut_bytes(" (") else return none
+  (name, some(after_name)) = rest.cut_last(')') else return none
+  fields = after_name.words().list()
+
+  // These are fields 3, 4, 20 and 22 in proc(5).
+  state = try fields.get(0)
+  parent = try (try fields.get(1)).to_int()
+  threads = try (try fields.get(17)).to_int()
+  started = try (try fields.get(19)).to_int()
+
+  // A process also shows as a zombie when its first thread has ended and the others carry on.
+  if (state == "Z" or state == "X") and threads <= 1 { return none }
+  pid = try Pid.of(try number.to_int())
+  Process { pid, started, name: system.decode_file_name(name), parent: Pid.of(parent) }
+}
+
+// Returns the file on a line of /proc/PID/maps, unless the process is writing to it.
+fn mapped_path(line: [u8]) -> List<u8>? {
+  mode = try line.words().get(1)
+  if mode.has('w') and mode.has('s') { return none }
+
+  start = try line.find('/')
+  if line[..start].has('[') { return none }  // Anonymous memory can have a name with a slash.
+  line[start..].replace(`\012`, "\n")
+}
+
+// Returns none if the process has ended, or if /proc hides it from this user.
+pub fn find(pid: Pid) -> Process? {
+  line = io.read("/proc/{pid}/stat") catch e {
+    // A process that ends during the read gives an error that has no case of its own.
+    if e.reason is :missing | :denied or not io.exists("/proc/{pid}") { return none }
+    fail e
+  }
+
+  parse_status(line)
+}
+
+pub fn running() -> Map<Pid, Process> {
+  var processes = Map<Pid, Process>()
+  for name in io.list_names("/proc") {
+    if name.to_int() is some(number)
+        and Pid.of(number) is some(pid)
+        and find(pid) is some(process) {
+      processes[pid] = process
+    }
+  }
+
+  processes
+}
+
+fn is_running(process: Process) -> Bool { find(process.pid)?.started == process.started }
+
+fn paths_held_by(pid: Pid) -> List<Text> {
+  maps = io.read("/proc/{pid}/maps") catch e { fail Hidden { reason: e.unquoted() } }
+  opened = Kernel.open_files(pid) catch glue.LibraryError(e) {
+    fail Hidden { reason: "/proc/{pid}/fd: {e.message}" }
+  }
+
+  var paths = maps.split('\n').filter_map(line => mapped_path(line))
+  paths.dedup()
+  (paths + opened).map(path => system.decode_file_name(path))
+}
+
+// The files that the process has mapped, or has open for reading. There are none if it has ended.
+pub fn files_in_use(process: Process) -> List<Text> {
+  paths = paths_held_by(process.pid) catch hidden {
+    if is_running(process) { fail hidden }
+    return []
+  }
+
+  // If the number was reused before the files were read, then they belong to the new process.
+  if is_running(process) { paths } else { [] }
+}

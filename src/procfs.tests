@@ -1,0 +1,61 @@
+import system { FakeDisk }
+import ./machine { FakeKernel, end_process, run_process, status_line, write }
+
+with Fs, Disk, FileInfo, FileControl = FakeDisk.new(), Kernel = FakeKernel {}
+
+const web = Process { pid: 7, started: 4478, name: "web", parent: 1 }
+
+test "a line from a real kernel is read" {
+  line = "2049 (cat) R 2044 2044 1418 0 -1 4194304 100 0 0 0 0 0 0 0 20 0 1 0 4478 3133440 411\n"
+  expect parse_status(line) == Process { pid: 2049, started: 4478, name: "cat", parent: 2044 }
+}
+
+test "no name can pass for the fields after it" {
+  process = Process { ..web, name: each("", "a) Z 9 (b", "x\ny", ") (") }
+  expect parse_status(status_line(process)) == process
+}
+
+test "a zombie has ended, unless it still has threads" {
+  expect parse_status(status_line(web, "Z")) is none
+  expect parse_status(status_line(web, "Z", threads: 3)) == web
+}
+
+test "a line that ends before the start time is refused" {
+  (head, _) = status_line(web).cut_text("4478")
+  expect parse_status(head.bytes[..each(0..=head.size)]) is none
+}
+
+test "only numbered folders are processes" {
+  run_process(web)
+  write("/proc/sys/stat", status_line(Process { ..web, pid: 8 }))
+  expect running().values() == [web]
+}
+
+test "mapped and open files are found, but not shared memory that's written to" {
+  run_process(web)
+  maps = [
+    "10-20 r--p 00000000 fe:00 5    /r1/a b.so",
+    "20-30 rw-p 00001000 fe:00 5    /r1/a b.so",
+    "30-40 rw-s 00000000 fe:00 6    /r1/scoreboard",
+    `40-50 r--s 00000000 fe:00 7    /r1/two\012lines (deleted)`,
+    "50-60 rw-p 00000000 00:00 0    [anon:pool /r1/x]",
+    "60-70 rw-p 00000000 00:00 0 ",
+  ]
+  write("/proc/7/maps", maps.join("\n"))
+  Kernel.open[7] = ["/r1/form.html"]
+  expect files_in_use(web) == ["/r1/a b.so", "/r1/two\nlines (deleted)", "/r1/form.html"]
+}
+
+test "the files of a process that took over the number aren't returned" {
+  run_process(Process { ..web, started: 9000 }, ["/r2/app.so"])
+  expect files_in_use(web).is_empty()
+}
+
+test "a process that can't be read is hidden, unless it has ended" {
+  run_process(web)
+  Fs.denied = ["/proc/7/maps"]
+  expect files_in_use(web) fails Hidden { .. }
+  Fs.denied = []
+  end_process(web)
+  expect files_in_use(web).is_empty()
+}
