@@ -1,0 +1,44 @@
+// Reads the files in releases, to learn what they hold.
+import file_details
+import io
+import sha256 { Sha256 }
+import system
+import unix { Metadata }
+import ./catalog { Contents, Digest }
+
+// Identifies one version of a file. It uses the time of the last change and not the modification
+// time, which reproducible builds set to the same value for every file.
+data Stamp { device: Int, inode: Int, size: Int, changed: system.FileTime }
+
+fn stamp_of(file: Metadata) -> Stamp {
+  Stamp { device: file.device, inode: file.inode, size: file.size, changed: file.changed }
+}
+
+// Reads each version of a file once, however many workers or hard links lead to it.
+pub type Hasher { digests: Map<Stamp, Digest> }
+
+pub fn Hasher.new() -> Hasher { Hasher { digests: Map() } }
+
+// Links are followed, because that's what would happen if a worker opened the path.
+fn Hasher.read(edit self, path: Path) -> Contents {
+  found = file_details.metadata(path, true) else return :missing
+  if found.kind is not :file { return :missing }
+  if @digests.get(stamp_of(found)) is some(digest) { return :bytes(digest) }
+
+  file = file_details.open_regular_file(path)
+  stamp = stamp_of(file_details.metadata_of(file))
+  var hash = Sha256.new()
+  file.fail_if_changed(() => file.read_with(chunk => hash.add(chunk)))
+  @digests[stamp] = hash.digest()
+  :bytes(@digests[stamp])
+}
+
+// Returns none if the whole release is gone, since there's then no telling what it held.
+pub fn Hasher.contents(edit self, release: Str, path: Str) -> Contents? {
+  {
+    contents = @read(system.any_path("{release}/{path}"))
+    if contents is :missing and not io.exists(system.any_path(release)) { none } else { contents }
+  } catch _ {
+    :unreadable
+  }
+}

@@ -1,0 +1,40 @@
+import system { FakeDisk }
+import ./machine { write }
+
+with Fs, Disk, FileInfo, FileControl = FakeDisk.new()
+
+fn holding(text: Str) -> Contents { :bytes(sha256.sha256(text)) }
+
+test "a file is known by all of its bytes" {
+  text = "x".repeat(each(0, 1, 300_000)) + "y"
+  write("/r1/app.py", text)
+  var hasher = Hasher.new()
+  expect hasher.contents("/r1", "app.py") == holding(text)
+}
+
+test "a file is read again only when it has changed" {
+  write("/r1/app.py", "one")
+  var hasher = Hasher.new()
+  expect hasher.contents("/r1", "app.py") == holding("one")
+  opens = Disk.open.calls.size
+  expect hasher.contents("/r1", "app.py") == holding("one") and Disk.open.calls.size == opens
+  write("/r1/app.py", "two")
+  expect hasher.contents("/r1", "app.py") == holding("two")
+}
+
+test "a link into another release has that file's bytes" {
+  write("/r1/vendor/lib.py", "lib")
+  write("/r2/app.py", "app")
+  file_details.make_symlink("/r1/vendor", "/r2/vendor")
+  var hasher = Hasher.new()
+  expect hasher.contents("/r2", "vendor/lib.py") == holding("lib")
+}
+
+test "a missing file, an unreadable one and a missing release are told apart" {
+  write("/r1/app/secret.py", "secret")
+  Fs.denied = ["/r1/app/secret.py"]
+  var hasher = Hasher.new()
+  expect hasher.contents("/r1", each("other.py", "app")) == Contents.missing
+  expect hasher.contents("/r1", "app/secret.py") == Contents.unreadable
+  expect hasher.contents("/r0", "app/secret.py") is none
+}
