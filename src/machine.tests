@@ -33,3 +33,12 @@ pub fn run_process(process: Process, mapped: [Str] = []) {
 }
 
 pub fn end_process(process: Process) { io.remove_tree("/proc/{process.pid}") }
+
+// Two releases that differ in app.so and form.html, and not in lib.so.
+pub fn deploy_two_releases() {
+  for release in ["r1", "r2"] {
+    write("/srv/releases/{release}/app.so", "code of {release}")
+    write("/srv/releases/{release}/form.html", "form of {release}")
+    write("/srv/releases/{release}/lib.so", "library")
+  }
+}

@@ -1,0 +1,103 @@
+// Gathers evidence from the machine, and turns it into a finding for each worker.
+import io
+import system
+import ./catalog { Catalog, Contents, File }
+import ./hashing { Hasher }
+import ./procfs
+import ./releases { Releases }
+import ./verdict { Verdict }
+import ./workers { Pid, Process, Worker, Workers }
+
+pub data Finding {
+  process: Process,
+  verdict: Verdict,
+  file_count: Size,
+  hidden: Text?,  // why its files couldn't be listed at the last look
+}
+
+pub type Survey {
+  pub readonly releases: Releases,
+  pub readonly workers: Workers = Workers.new(),
+  pub readonly catalog: Catalog = Catalog {},
+  pids: List<Pid>,
+  hasher: Hasher = Hasher.new(),
+  hidden: Map<Pid, Text> = Map(),
+}
+
+pub fn Survey.new(take releases: Releases, take pids: List<Pid>) -> Survey {
+  Survey { releases, pids }
+}
+
+// Undoes the kernel's mark on a file that has been removed. A file may really have such a name.
+fn removed_path(reported: Str) -> Str? {
+  path = try reported.strip_suffix(" (deleted)")
+  is_real_name = io.exists(system.any_path(reported)) catch _ { false }
+  if is_real_name { none } else { path }
+}
+
+// Notes that a worker used a file, if it's in a release. `reported` is the kernel's path for it.
+fn Survey.note_use(edit self, process: Process, reported: Str) {
+  if @releases.locate(reported) is none { return }
+  removed = removed_path(reported)
+  place = @releases.locate(removed else reported) else return
+  if @workers.has_used(process, place) { return }
+
+  // Whatever is at a removed file's path now isn't what the worker has.
+  found = if removed is none { @hasher.contents(place.release, place.path) } else { none }
+  @workers.record(process, File { place, contents: found else Contents.missing })
+}
+
+// Adds the files that each worker has open or mapped right now.
+pub fn Survey.look(edit self) {
+  @releases.refresh()
+  running = procfs.running()
+  @workers.keep_running(running)
+  @hidden.clear()
+
+  for pid, process in running {
+    if not @pids.has(pid) { continue }
+    @workers.admit(process)
+    paths = procfs.files_in_use(process) catch procfs.Hidden(hidden) {
+      @hidden[pid] = hidden.reason
+      continue
+    }
+
+    for path in paths { @note_use(process, path) }
+  }
+}
+
+// Looks up what each release holds at the paths that these workers used.
+fn Survey.compare(edit self, pids: [Pid]) {
+  var paths = Set<Text>(), releases = Set.of(@releases.present)
+  for pid in pids {
+    for place, _ in @workers.by_pid[pid].files {
+      if not paths.has(place.path) { paths.add(place.path) }
+      if not releases.has(place.release) { releases.add(place.release) }
+    }
+  }
+
+  for release in releases {
+    for path in paths {
+      if @hasher.contents(release, path) is some(contents) {
+        @catalog.record(release, path, contents)
+      }
+    }
+  }
+}
+
+fn Survey.finding(self, worker: Worker) -> Finding {
+  files = worker.used_files()
+  Finding {
+    process: worker.process,
+    verdict: verdict.judge(files, @releases.present, @catalog),
+    file_count: files.size,
+    hidden: @hidden.get(worker.process.pid),
+  }
+}
+
+// Judges every worker against the releases as they are now, in the order of their numbers.
+pub fn Survey.findings(edit self) -> List<Finding> {
+  pids = @workers.by_pid.keys().sorted()
+  @compare(pids)
+  pids.map(pid => @finding(@workers.by_pid[pid]))
+}

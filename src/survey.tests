@@ -1,0 +1,75 @@
+import system { FakeDisk }
+import ./kernel { Kernel }
+import ./machine { FakeKernel, deploy_two_releases, end_process, run_process, write }
+
+with Fs, Disk, FileInfo, FileControl = FakeDisk.new(), Kernel = FakeKernel {}
+
+const r1 = "/srv/releases/r1"
+const r2 = "/srv/releases/r2"
+const web = Process { pid: 7, started: 100, name: "web" }
+
+fn new_survey() -> Survey {
+  deploy_two_releases()
+  Survey.new(Releases.open(["/srv/releases/r1", "/srv/releases/r2"]), [7])
+}
+
+// Looks while the process has these files mapped, and returns its verdict.
+fn Survey.see(edit self, process: Process, mapped: [Str]) -> Verdict {
+  run_process(process, mapped)
+  @look()
+  [finding] = @findings() else panic("there's one worker")
+  finding.verdict
+}
+
+test "files that are seen at different times add up" {
+  var survey = new_survey()
+  expect survey.see(web, ["/usr/lib/libc.so"]) == :unseen
+  expect survey.see(web, ["{r2}/lib.so"]) == :consistent([r1, r2])
+  expect survey.see(web, ["{r1}/app.so"]) == :consistent([r1])
+  expect survey.see(web, ["{r2}/form.html"]) is :mixed([_, _])
+  expect survey.see(web, []) is :mixed([_, _])
+}
+
+test "a new process with the same number starts afresh" {
+  var survey = new_survey()
+  expect survey.see(web, ["{r1}/app.so"]) == :consistent([r1])
+  expect survey.see(Process { ..web, started: 101 }, ["{r2}/form.html"]) == :consistent([r2])
+  end_process(web)
+  survey.look()
+  expect survey.findings().is_empty()
+}
+
+test "removing a release changes no verdict" {
+  var survey = new_survey()
+  expect survey.see(web, ["{r1}/app.so", "{r2}/lib.so"]) == :consistent([r1])
+  io.remove("/srv/releases/r1/lib.so")
+  expect survey.see(web, ["{r1}/app.so"]) == :consistent([r1])
+  io.remove_tree("/srv/releases/r1")
+  expect survey.see(web, ["{r1}/app.so (deleted)"]) == :consistent([r1])
+}
+
+test "a release that was removed before a file could be compared isn't ruled out" {
+  var survey = new_survey()
+  expect survey.see(web, ["{r1}/app.so"]) == :consistent([r1])
+  io.remove_tree("/srv/releases/r1")
+  expect survey.see(web, ["{r2}/form.html"]) == :undecided([r1])
+}
+
+test "a file that has been replaced isn't taken for its replacement" {
+  var survey = new_survey()
+  expect survey.see(web, ["{r1}/lib.so (deleted)"]) == :consistent([r1])
+}
+
+test "a name that really ends in (deleted) is an ordinary file" {
+  var survey = new_survey()
+  for release in [r1, r2] { write("{release}/odd (deleted)", "same") }
+  expect survey.see(web, ["{r1}/odd (deleted)"]) == :consistent([r1, r2])
+}
+
+test "a worker that can't be read keeps its evidence" {
+  var survey = new_survey()
+  _ = survey.see(web, ["{r1}/app.so"])
+  Fs.denied = ["/proc/7/maps"]
+  survey.look()
+  expect survey.findings() is [Finding { verdict: :consistent(_), hidden: some(_), .. }]
+}
