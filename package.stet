@@ -2,7 +2,10 @@ stet 55 sha384:26ddffcae810c9e652173bd82c143449b901fbec22662ef3d37be99e9c436ea6b
 
 // All that this program may access. If its code needs more, stet check says what to add.
 limits src/main.stet
-  may read args
+  // The links in a release may lead anywhere, and have to be followed as a worker would.
+  may read anything
+  only src/hashing, src/releases, src/survey may use system.any_path
+  only src/procfs may use src/kernel.Kernel
 
 // A sandboxed library may not look at other processes, which is this one's whole job.
 foreign src/kernel trusted

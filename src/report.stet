@@ -1,0 +1,88 @@
+// Words the findings, and decides the exit code.
+import printf
+import ./catalog { Catalog, File }
+import ./survey { Finding }
+import ./verdict
+import ./workers { Process }
+
+pub table Outcome | exit_code: u8 {
+  clean           | 0
+  mixed           | 1
+  cannot_tell     | 3
+}
+
+pub data Report { findings: [Finding], releases: [Text], catalog: read Catalog }
+
+pub fn outcome(findings: [Finding]) -> Outcome {
+  claim (result is :mixed) == any finding in findings { finding.verdict is :mixed(_) }
+
+  // All is never said to be well because we saw nothing, or couldn't look.
+  claim if result is :clean {
+    (any finding in findings { finding.verdict is :consistent(_) }) and every finding in findings {
+      finding.hidden is none and finding.verdict is :consistent(_) | :unseen
+    }
+  }
+
+  if findings.any(finding => finding.verdict is :mixed(_)) { return :mixed }
+  has_doubt =
+    findings.any(finding => finding.hidden is not none or finding.verdict is :undecided(_))
+  if has_doubt or findings.all(finding => finding.verdict is :unseen) {
+    :cannot_tell
+  } else {
+    :clean
+  }
+}
+
+fn folder_name(release: Str) -> Str { release.cut_last('/').1 else release }
+
+// A release goes by its folder's name, unless another release has the same one.
+fn Report.name(self, release: Str) -> Text {
+  name = folder_name(release)
+  is_shared = @releases.any(other => other != release and folder_name(other) == name)
+  printf.replace_control_chars(if is_shared { release } else { name })
+}
+
+fn Report.names(self, releases: [Text]) -> Text {
+  releases.map(release => @name(release)).join(", ")
+}
+
+fn label(process: Process) -> Text {
+  "{process.pid} ({printf.replace_control_chars(process.name)})"
+}
+
+fn Report.conflict_line(self, file: File, candidates: [Text]) -> Text {
+  same = candidates.filter(release => @catalog.fit(file, release) is :same)
+  unknown = candidates.filter(release => @catalog.fit(file, release) is :unknown)
+  path = "{@name(file.place.release)}/{printf.replace_control_chars(file.place.path)}"
+  perhaps = if unknown.is_empty() { "" } else { " and perhaps {@names(unknown)}" }
+  "  {path} fits only {@names(same)}{perhaps}\n"
+}
+
+pub fn Report.describe(self, finding: Finding) -> Text {
+  files = finding.file_count.with_noun("file", "files")
+  var text = "Worker {label(finding.process)} "
+  match finding.verdict {
+    :unseen => text.add("hasn't been seen using a release.\n")
+    :consistent(releases) => text.add("fits {@names(releases)}, by {files}.\n")
+    :undecided(releases) => {
+      text.add("is undecided: some of its files couldn't be compared with {@names(releases)}.\n")
+    }
+    :mixed(conflicts) => {
+      text.add("is MIXED: no single release explains its {files}.\n")
+      candidates = verdict.candidates(conflicts, @releases)
+      for file in conflicts.sorted_by(file => (file.place.release[..], file.place.path[..])) {
+        text.add(@conflict_line(file, candidates))
+      }
+    }
+  }
+
+  if finding.hidden is some(reason) { text.add("  Its files couldn't be listed: {reason}\n") }
+  text
+}
+
+pub fn Report.text(self) -> Text {
+  var text = "Releases: {@names(@releases)}\n"
+  for finding in @findings { text.add(@describe(finding)) }
+  mixed = @findings.count(finding => finding.verdict is :mixed(_))
+  text + "{@findings.size.with_noun("worker", "workers")}, {mixed} mixed.\n"
+}

@@ -1,0 +1,63 @@
+"""Helpers for the scripts, which run the built program against real processes."""
+import atexit
+import os
+import subprocess
+import sys
+
+PROGRAM = os.environ["PROGRAM"]
+
+# A worker obeys one line at a time, and ends when its input is closed.
+WORKER = """
+import ctypes, os, sys
+libc = ctypes.CDLL(None)
+libc.prctl(15, os.fsencode(sys.argv[1]))  # PR_SET_NAME
+for line in sys.stdin.buffer:
+    verb, path = line.split()
+    path = bytes.fromhex(path.decode())
+    fd = os.open(path, os.O_RDWR if verb == b"write" else os.O_RDONLY)
+    if verb == b"map":
+        libc.mmap(None, ctypes.c_size_t(1), 1, 2, fd, ctypes.c_long(0))  # PROT_READ, MAP_PRIVATE
+    if verb in (b"map", b"read"):
+        os.close(fd)
+    print("done", flush=True)
+"""
+
+
+def start(command, **options):
+    process = subprocess.Popen(command, stdout=subprocess.PIPE, text=True, **options)
+    atexit.register(process.kill)
+    return process
+
+
+class Worker:
+    def __init__(self, name="web"):
+        self.process = start([sys.executable, "-c", WORKER, name], stdin=subprocess.PIPE)
+        self.pid = self.process.pid
+        self.do("read", os.devnull)
+
+    def do(self, verb, path):
+        """`open` and `write` keep the file open, `map` keeps it mapped, and `read` keeps nothing."""
+        print(verb, os.fsencode(path).hex(), file=self.process.stdin, flush=True)
+        assert self.process.stdout.readline() == "done\n"
+
+
+def make_release(folder, files):
+    for path, text in files.items():
+        os.makedirs(os.path.dirname(f"{folder}/{path}"), exist_ok=True)
+        with open(f"{folder}/{path}", "w") as file:
+            file.write(text)
+
+
+def point(link, release):
+    os.symlink(release, "next-link")
+    os.rename("next-link", link)
+
+
+def run(*arguments):
+    command = [PROGRAM, *map(str, arguments)]
+    result = subprocess.run(command, stdout=subprocess.PIPE, text=True, timeout=60)
+    return result.returncode, result.stdout.splitlines()
+
+
+def expect(actual, expected):
+    assert actual == expected, f"expected {expected}\nbut got {actual}"
