@@ -3,8 +3,10 @@
 // Names the workers that have loaded files from more than one release.
 import cli
 import io
+import unix
 import ./releases { Releases }
 import ./report { Report }
+import ./selection { Selection }
 import ./survey { Survey }
 import ./workers { Pid }
 
@@ -13,16 +15,29 @@ import ./workers { Pid }
 data Options {
   folders: List<cli.File>,  // a release's folder
   pids: List<Pid>,          // a worker's process number
+  names: List<Text>,        // every process with this name is a worker
+  trees: List<Pid>,         // this process and all its descendants are workers
 }
   where not folders.is_empty(), "name at least one release",
-    not pids.is_empty(), "name at least one worker"
+    not (pids.is_empty() and names.is_empty() and trees.is_empty()),
+    "choose the workers with --pid, --name or --tree"
 
-Options is cli.Cli { folders as "RELEASE", pids as "-p --pid PID" }
+Options is cli.Cli {
+  folders as "RELEASE"
+  pids as "-p --pid PID"
+  names as "-n --name NAME"
+  trees as "-t --tree PID"
+}
 
 fn run(options: Options) -> report.Outcome {
   releases = Releases.open(options.folders.map(folder => folder.path()))
-  var survey = Survey.new(releases, options.pids)
+  Options { pids, names, trees, .. } = options
+  var survey = Survey.new(releases, Selection { pids, names, trees, own_pid: unix.Process.pid() })
   survey.look()
+  for pid in pids + trees {
+    if not survey.workers.by_pid.has(pid) { Log.line("halfold: process {pid} isn't running") }
+  }
+
   findings = survey.findings()
   io.write_stdout(
     Report { findings, releases: survey.releases.present, catalog: survey.catalog }.text()

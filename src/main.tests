@@ -1,5 +1,6 @@
 // These tests run the real main on a fake machine. The scripts in test/ use real processes.
 import system { FakeDisk, FakeEnv, FakeLog, FakeStdout }
+import unix
 import ./kernel { Kernel }
 import ./machine { FakeKernel, deploy_two_releases, run_process, write }
 import ./workers { Process }
@@ -8,6 +9,7 @@ with Fs, Disk, FileInfo, FileControl = FakeDisk.new(),
   Kernel = FakeKernel {},
   Env = FakeEnv { vars: Map(), arguments: [] },
   Stdout = FakeStdout.new(),
+  unix.Process = unix.FakeProcess.new(),
   Log = FakeLog.new()
 
 const r1 = "/srv/releases/r1"
@@ -41,6 +43,16 @@ test "a mixed worker is named, with the files that conflict" {
     """
   expect halfold("{r1} {r2} -p 9 -p 8 -p 7") == Run { exit_code: 1, output }
   expect halfold("{r1} {r2} -p 9 -p 8").exit_code == 0
+}
+
+test "workers are chosen by name or by tree, and other processes are left out" {
+  deploy_two_releases()
+  run_process(Process { ..web(5), name: "master" })
+  run_process(Process { ..web(7), parent: 5 }, ["{r1}/app.so"])
+  run_process(Process { ..web(8), name: "backup" }, ["{r1}/app.so", "{r2}/app.so"])
+  expect halfold("{r1} {r2} --name web").output.contains("1 worker, 0 mixed")
+  expect halfold("{r1} {r2} --tree 5 --pid 6").output.contains("2 workers, 0 mixed")
+  expect Log.lines == ["halfold: process 6 isn't running"]
 }
 
 test "seeing nothing isn't a clean result" {

@@ -5,6 +5,7 @@ import ./catalog { Catalog, Contents, File }
 import ./hashing { Hasher }
 import ./procfs
 import ./releases { Releases }
+import ./selection { Selection }
 import ./verdict { Verdict }
 import ./workers { Pid, Process, Worker, Workers }
 
@@ -19,13 +20,13 @@ pub type Survey {
   pub readonly releases: Releases,
   pub readonly workers: Workers = Workers.new(),
   pub readonly catalog: Catalog = Catalog {},
-  pids: List<Pid>,
+  selection: Selection,
   hasher: Hasher = Hasher.new(),
   hidden: Map<Pid, Text> = Map(),
 }
 
-pub fn Survey.new(take releases: Releases, take pids: List<Pid>) -> Survey {
-  Survey { releases, pids }
+pub fn Survey.new(take releases: Releases, take selection: Selection) -> Survey {
+  Survey { releases, selection }
 }
 
 // Undoes the kernel's mark on a file that has been removed. A file may really have such a name.
@@ -47,6 +48,11 @@ fn Survey.note_use(edit self, process: Process, reported: Str) {
   @workers.record(process, File { place, contents: found else Contents.missing })
 }
 
+// A worker stays one until it ends, even if it changes its name or outlives its parent.
+fn Survey.is_worker(self, process: Process, ancestors: [Pid]) -> Bool {
+  @workers.has(process) or @selection.includes(process, ancestors)
+}
+
 // Adds the files that each worker has open or mapped right now.
 pub fn Survey.look(edit self) {
   @releases.refresh()
@@ -55,7 +61,8 @@ pub fn Survey.look(edit self) {
   @hidden.clear()
 
   for pid, process in running {
-    if not @pids.has(pid) { continue }
+    ancestors = selection.ancestors(process, parent => copy (try running.get(parent)))
+    if not @is_worker(process, ancestors) { continue }
     @workers.admit(process)
     paths = procfs.files_in_use(process) catch procfs.Hidden(hidden) {
       @hidden[pid] = hidden.reason

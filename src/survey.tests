@@ -10,7 +10,8 @@ const web = Process { pid: 7, started: 100, name: "web" }
 
 fn new_survey() -> Survey {
   deploy_two_releases()
-  Survey.new(Releases.open(["/srv/releases/r1", "/srv/releases/r2"]), [7])
+  releases = Releases.open(["/srv/releases/r1", "/srv/releases/r2"])
+  Survey.new(releases, Selection { names: ["web"], own_pid: 2 })
 }
 
 // Looks while the process has these files mapped, and returns its verdict.
@@ -72,4 +73,10 @@ test "a worker that can't be read keeps its evidence" {
   Fs.denied = ["/proc/7/maps"]
   survey.look()
   expect survey.findings() is [Finding { verdict: :consistent(_), hidden: some(_), .. }]
+}
+
+test "a worker that changes its name stays a worker" {
+  var survey = new_survey()
+  _ = survey.see(web, ["{r1}/app.so"])
+  expect survey.see(Process { ..web, name: "busy" }, ["{r2}/form.html"]) is :mixed(_)
 }

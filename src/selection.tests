@@ -1,0 +1,26 @@
+const web = Process { pid: 7, started: 100, name: "public-services", parent: 5 }
+
+test "a worker is chosen by its number, its name or an ancestor" {
+  expect Selection { pids: [7], own_pid: 2 }.includes(web, [5, 1])
+  expect Selection { names: ["public-services-app"], own_pid: 2 }.includes(web, [5, 1])
+  expect Selection { trees: [each(7, 5, 1)], own_pid: 2 }.includes(web, [5, 1])
+  expect not Selection { pids: [5], names: ["public"], trees: [8], own_pid: 2 }.includes(web, [
+    5, 1,
+  ])
+}
+
+test "the tool never chooses itself" {
+  expect not Selection { pids: [7], trees: [5], own_pid: 7 }.includes(web, [5, 1])
+}
+
+fn ancestors_among(others: [Process]) -> List<Pid> {
+  ancestors(web, pid => copy (try others.first_where(other => other.pid == pid)))
+}
+
+test "ancestors end at the top, at a reused number or at a cycle" {
+  init = Process { pid: 1, started: 0, name: "init" }
+  master = Process { pid: 5, started: 100, name: "master", parent: 1 }
+  expect ancestors_among([init, master]) == [5, 1]
+  expect ancestors_among([init, Process { ..master, started: 101 }]) == []
+  expect ancestors_among([web, Process { ..master, parent: each(5, 7) }]) == [5]
+}
