@@ -4,7 +4,7 @@
 import cli
 import io
 import unix
-import ./releases { Releases }
+import ./releases { Layout, Releases }
 import ./report { Report }
 import ./selection { Selection }
 import ./survey { Survey }
@@ -14,23 +14,32 @@ import ./workers { Pid }
 // 2 after an error, and 3 if it can't tell.
 data Options {
   folders: List<cli.File>,  // a release's folder
+  parent: cli.File?,        // every folder in this one is a release
+  ignored: List<Text>,      // leave out files that match this gitignore pattern
   pids: List<Pid>,          // a worker's process number
   names: List<Text>,        // every process with this name is a worker
   trees: List<Pid>,         // this process and all its descendants are workers
 }
-  where not folders.is_empty(), "name at least one release",
+  where not folders.is_empty() or parent is not none, "name the releases, or give --releases",
     not (pids.is_empty() and names.is_empty() and trees.is_empty()),
     "choose the workers with --pid, --name or --tree"
 
 Options is cli.Cli {
   folders as "RELEASE"
+  parent as "-r --releases FOLDER"
+  ignored as "-i --ignore PATTERN"
   pids as "-p --pid PID"
   names as "-n --name NAME"
   trees as "-t --tree PID"
 }
 
 fn run(options: Options) -> report.Outcome {
-  releases = Releases.open(options.folders.map(folder => folder.path()))
+  releases = Releases.open(Layout {
+    folders: options.folders.map(folder => folder.path()),
+    parent: options.parent?.path(),
+    ignored: options.ignored,
+  })
+
   Options { pids, names, trees, .. } = options
   var survey = Survey.new(releases, Selection { pids, names, trees, own_pid: unix.Process.pid() })
   survey.look()

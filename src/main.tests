@@ -55,6 +55,13 @@ test "workers are chosen by name or by tree, and other processes are left out" {
   expect Log.lines == ["halfold: process 6 isn't running"]
 }
 
+test "releases can be found in their parent, and files can be ignored" {
+  deploy_two_releases()
+  run_process(web(7), ["{r1}/app.so", "{r2}/form.html"])
+  expect halfold("--releases /srv/releases -p 7").exit_code == 1
+  expect halfold("--releases /srv/releases -p 7 --ignore *.html").exit_code == 0
+}
+
 test "seeing nothing isn't a clean result" {
   deploy_two_releases()
   run_process(web(7))

@@ -1,11 +1,20 @@
 // Which folders are releases, and which of them a path belongs to.
+import glob
 import io
 import system
 import ./catalog { Place }
 
+pub data Layout {
+  folders: List<Path> = [],
+  parent: Path? = none,      // Each folder in this one is a release.
+  ignored: List<Text> = [],  // gitignore patterns, relative to a release
+}
+
 pub type Releases {
-  known: List<Text>,                 // the real path of each release, even if it has been removed
-  pub readonly present: List<Text>,  // those that were there at the last refresh, sorted
+  named: List<Text>,  // real paths, which stay here even if their folders are removed
+  parent: Text?,
+  ignored: glob.Gitignore,
+  pub readonly present: List<Text> = [],  // all that were there at the last refresh, sorted
 }
 
 // The kernel names files by their real paths, so releases have to be named that way too.
@@ -15,21 +24,49 @@ fn real_folder(path: Path) -> Text {
   real
 }
 
-pub fn Releases.open(folders: [Path]) -> Releases {
-  var releases = Releases { known: [], present: [] }
-  for folder in folders { _ = releases.known.push_unique(real_folder(folder)) }
+fn real_folder_if_any(path: Path) -> Text? {
+  real_folder(path) catch io.Error { reason: :missing | :not_folder | :invalid, .. } { none }
+}
+
+pub fn Releases.open(layout: Layout) -> Releases {
+  var releases = Releases {
+    named: layout.folders.map(folder => real_folder(folder)),
+    parent: layout.parent.map(parent => real_folder(parent)),
+    ignored: glob.parse_gitignore(layout.ignored.join("\n")),
+  }
+
   releases.refresh()
   releases
 }
 
 pub fn Releases.refresh(edit self) {
-  @present = @known.filter(release => io.exists(system.any_path(release))).sorted()
+  var paths = copy @named
+  if @parent is some(parent) {
+    names = io.list_names(system.any_path(parent)) catch io.Error { reason: :missing, .. } { [] }
+    paths.append(names.map(name => "{parent}/{name}"))
+  }
+
+  @present = paths.filter_map(path => real_folder_if_any(system.any_path(path))).sorted()
+  @present.dedup()
 }
 
-fn path_below(folder: Str, path: Str) -> Str? { (try path.strip_prefix(folder)).strip_prefix("/") }
+fn place_below(release: Str, path: Str) -> Place? {
+  Place { release, path: try (try path.strip_prefix(release)).strip_prefix("/") }
+}
 
-// If one release is inside another, its files belong to the inner one.
+// This also finds a release that was removed before we started, or added since the last refresh.
+fn Releases.place_by_parent(self, path: Str) -> Place? {
+  below = try place_below(try @parent, path)
+  (name, rest) = below.path.cut('/')
+  Place { release: "{below.release}/{name}", path: try rest }
+}
+
+// If one release is inside another, its files belong to the inner one. Returns none for a file that
+// isn't in a release, or is ignored.
 pub fn Releases.locate(self, path: Str) -> Place? {
-  places = @known.filter_map(release => Place { release, path: try path_below(release, path) })
-  copy (try places.max_by(place => place.release.size))
+  var places = @present.filter_map(release => place_below(release, path))
+  places.append(@named.filter_map(release => place_below(release, path)))
+  if @place_by_parent(path) is some(place) { places.push(place) }
+  innermost = try places.max_by(place => place.release.size)
+  if @ignored.ignores(innermost.path, false) { none } else { copy innermost }
 }

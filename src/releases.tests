@@ -6,7 +6,7 @@ with Fs, Disk, FileInfo, FileControl = FakeDisk.new()
 
 test "a path belongs to the innermost release that it's below" {
   for release in ["r1", "r10", "r1/inner"] { write("/srv/{release}/app.py", "") }
-  releases = Releases.open(["/srv/r1", "/srv/r10", "/srv/r1/inner"])
+  releases = Releases.open(Layout { folders: ["/srv/r1", "/srv/r10", "/srv/r1/inner"] })
   expect releases.locate("/srv/r10/a/b.py") == Place { release: "/srv/r10", path: "a/b.py" }
   expect releases.locate("/srv/r1/inner/a") == Place { release: "/srv/r1/inner", path: "a" }
   expect releases.locate(each("/srv/r1", "/srv/r1x/app.py", "/usr/lib/libc.so", "")) is none
@@ -15,19 +15,45 @@ test "a path belongs to the innermost release that it's below" {
 test "a release that's named twice, or by a link, counts once" {
   write("/srv/r1/app.py", "")
   file_details.make_symlink("/srv/r1", "/srv/current")
-  expect Releases.open(["/srv/current", "/srv/r1/"]).present == ["/srv/r1"]
+  expect Releases.open(Layout { folders: ["/srv/current", "/srv/r1/"] }).present == ["/srv/r1"]
 }
 
 test "a release has to be a folder" {
   write("/srv/notes", "")
-  expect Releases.open(["/srv/notes"]) fails io.Error { reason: :not_folder, .. }
-  expect Releases.open(["/srv/typo"]) fails io.Error { reason: :missing, .. }
+  expect Releases.open(Layout { folders: ["/srv/notes"] }) fails io.Error {
+    reason: :not_folder,
+    ..,
+  }
+
+  expect Releases.open(Layout { folders: ["/srv/typo"] }) fails io.Error { reason: :missing, .. }
 }
 
 test "the files of a removed release are still recognized" {
   write("/srv/r1/app.py", "")
-  var releases = Releases.open(["/srv/r1"])
+  var releases = Releases.open(Layout { folders: ["/srv/r1"] })
   io.remove_tree("/srv/r1")
   releases.refresh()
   expect releases.present.is_empty() and releases.locate("/srv/r1/app.py") is not none
+}
+
+test "each folder in the parent is a release, whenever it came or went" {
+  write("/srv/r1/app.py", "")
+  write("/srv/notes", "")
+  file_details.make_symlink("/srv/r1", "/srv/current")
+  file_details.make_symlink("/srv/r0", "/srv/previous")
+  file_details.make_symlink("/srv/loop", "/srv/loop")
+  var releases = Releases.open(Layout { parent: "/srv" })
+  expect releases.present == ["/srv/r1"] and releases.locate("/srv/notes") is none
+  expect releases.locate("/srv/r0/a/b.py") == Place { release: "/srv/r0", path: "a/b.py" }
+
+  write("/srv/r2/app.py", "")
+  releases.refresh()
+  expect releases.present == ["/srv/r1", "/srv/r2"]
+}
+
+test "ignored files have no place" {
+  write("/srv/r1/app.py", "")
+  releases = Releases.open(Layout { parent: "/srv", ignored: ["__pycache__", "/tmp", "*.db"] })
+  expect releases.locate("/srv/r1/{each("a/__pycache__/b.pyc", "tmp/x", "a/b.db")}") is none
+  expect releases.locate("/srv/r1/a/tmp/b.py") is not none
 }

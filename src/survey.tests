@@ -1,5 +1,6 @@
 import system { FakeDisk }
 import ./kernel { Kernel }
+import ./releases { Layout }
 import ./machine { FakeKernel, deploy_two_releases, end_process, run_process, write }
 
 with Fs, Disk, FileInfo, FileControl = FakeDisk.new(), Kernel = FakeKernel {}
@@ -10,7 +11,7 @@ const web = Process { pid: 7, started: 100, name: "web" }
 
 fn new_survey() -> Survey {
   deploy_two_releases()
-  releases = Releases.open(["/srv/releases/r1", "/srv/releases/r2"])
+  releases = Releases.open(Layout { folders: ["/srv/releases/r1", "/srv/releases/r2"] })
   Survey.new(releases, Selection { names: ["web"], own_pid: 2 })
 }
 
