@@ -15,6 +15,7 @@ import ./workers { Pid }
 data Options {
   folders: List<cli.File>,  // a release's folder
   parent: cli.File?,        // every folder in this one is a release
+  link: cli.File?,          // the link that points at the current release
   ignored: List<Text>,      // leave out files that match this gitignore pattern
   pids: List<Pid>,          // a worker's process number
   names: List<Text>,        // every process with this name is a worker
@@ -27,6 +28,7 @@ data Options {
 Options is cli.Cli {
   folders as "RELEASE"
   parent as "-r --releases FOLDER"
+  link as "-c --current LINK"
   ignored as "-i --ignore PATTERN"
   pids as "-p --pid PID"
   names as "-n --name NAME"
@@ -37,6 +39,7 @@ fn run(options: Options) -> report.Outcome {
   releases = Releases.open(Layout {
     folders: options.folders.map(folder => folder.path()),
     parent: options.parent?.path(),
+    link: options.link?.path(),
     ignored: options.ignored,
   })
 
@@ -48,9 +51,7 @@ fn run(options: Options) -> report.Outcome {
   }
 
   findings = survey.findings()
-  io.write_stdout(
-    Report { findings, releases: survey.releases.present, catalog: survey.catalog }.text()
-  )
+  io.write_stdout(Report { findings, releases: survey.releases, catalog: survey.catalog }.text())
   report.outcome(findings)
 }
 

@@ -1,4 +1,5 @@
 // These tests run the real main on a fake machine. The scripts in test/ use real processes.
+import file_details
 import system { FakeDisk, FakeEnv, FakeLog, FakeStdout }
 import unix
 import ./kernel { Kernel }
@@ -60,6 +61,23 @@ test "releases can be found in their parent, and files can be ignored" {
   run_process(web(7), ["{r1}/app.so", "{r2}/form.html"])
   expect halfold("--releases /srv/releases -p 7").exit_code == 1
   expect halfold("--releases /srv/releases -p 7 --ignore *.html").exit_code == 0
+}
+
+test "a worker is outdated only if the current release can't explain its files" {
+  deploy_two_releases()
+  file_details.make_symlink("/srv/releases/r2", "/srv/current")
+  run_process(web(7), ["{r1}/app.so"])
+  run_process(web(8), ["{r1}/lib.so"])
+  output = """
+    Releases: r1, r2
+    Current: r2
+    Worker 7 (web) fits r1, by 1 file.
+      It's outdated, so the next file that it loads could make it mixed.
+    Worker 8 (web) fits r1, r2, by 1 file.
+    2 workers, 0 mixed.
+    """
+  expect halfold("-r /srv/releases --current /srv/current -n web") == Run { exit_code: 0, output }
+  expect halfold("-r /srv/releases --current /srv/typo -n web").exit_code == 2
 }
 
 test "seeing nothing isn't a clean result" {

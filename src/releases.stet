@@ -7,14 +7,17 @@ import ./catalog { Place }
 pub data Layout {
   folders: List<Path> = [],
   parent: Path? = none,      // Each folder in this one is a release.
+  link: Path? = none,        // It points at the current release.
   ignored: List<Text> = [],  // gitignore patterns, relative to a release
 }
 
 pub type Releases {
   named: List<Text>,  // real paths, which stay here even if their folders are removed
   parent: Text?,
+  link: Path?,
   ignored: glob.Gitignore,
   pub readonly present: List<Text> = [],  // all that were there at the last refresh, sorted
+  pub readonly current: Text?,
 }
 
 // The kernel names files by their real paths, so releases have to be named that way too.
@@ -32,6 +35,8 @@ pub fn Releases.open(layout: Layout) -> Releases {
   var releases = Releases {
     named: layout.folders.map(folder => real_folder(folder)),
     parent: layout.parent.map(parent => real_folder(parent)),
+    link: layout.link,
+    current: layout.link.map(link => real_folder(link)),
     ignored: glob.parse_gitignore(layout.ignored.join("\n")),
   }
 
@@ -48,6 +53,16 @@ pub fn Releases.refresh(edit self) {
 
   @present = paths.filter_map(path => real_folder_if_any(system.any_path(path))).sorted()
   @present.dedup()
+
+  // `ln -sf` may remove the link for a moment, and then the last release stays current.
+  if @link is some(link) and real_folder_if_any(link) is some(target) {
+    @current = target
+    if not @present.has(target) {
+      @present.push(target)
+      @present.sort()
+      @named.push_unique(target)
+    }
+  }
 }
 
 fn place_below(release: Str, path: Str) -> Place? {

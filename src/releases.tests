@@ -57,3 +57,16 @@ test "ignored files have no place" {
   expect releases.locate("/srv/r1/{each("a/__pycache__/b.pyc", "tmp/x", "a/b.db")}") is none
   expect releases.locate("/srv/r1/a/tmp/b.py") is not none
 }
+
+test "whatever the link points at is a release, and stays one" {
+  for release in ["r1", "r2", "r3"] { write("/srv/{release}/app.py", "") }
+  file_details.make_symlink("/srv/r3", "/srv/current")
+  var releases = Releases.open(Layout { folders: ["/srv/r1"], link: "/srv/current" })
+  io.remove("/srv/current")
+  releases.refresh()
+  expect releases.current == "/srv/r3"
+
+  file_details.make_symlink("/srv/r2", "/srv/current")
+  releases.refresh()
+  expect releases.current == "/srv/r2" and releases.present == ["/srv/r1", "/srv/r2", "/srv/r3"]
+}

@@ -1,6 +1,7 @@
 // Words the findings, and decides the exit code.
 import printf
 import ./catalog { Catalog, File }
+import ./releases { Releases }
 import ./survey { Finding }
 import ./verdict
 import ./workers { Process }
@@ -11,7 +12,7 @@ pub table Outcome | exit_code: u8 {
   cannot_tell     | 3
 }
 
-pub data Report { findings: [Finding], releases: [Text], catalog: read Catalog }
+pub data Report { findings: [Finding], releases: read Releases, catalog: read Catalog }
 
 pub fn outcome(findings: [Finding]) -> Outcome {
   claim (result is :mixed) == any finding in findings { finding.verdict is :mixed(_) }
@@ -38,7 +39,7 @@ fn folder_name(release: Str) -> Str { release.cut_last('/').1 else release }
 // A release goes by its folder's name, unless another release has the same one.
 fn Report.name(self, release: Str) -> Text {
   name = folder_name(release)
-  is_shared = @releases.any(other => other != release and folder_name(other) == name)
+  is_shared = @releases.present.any(other => other != release and folder_name(other) == name)
   printf.replace_control_chars(if is_shared { release } else { name })
 }
 
@@ -69,11 +70,15 @@ pub fn Report.describe(self, finding: Finding) -> Text {
     }
     :mixed(conflicts) => {
       text.add("is MIXED: no single release explains its {files}.\n")
-      candidates = verdict.candidates(conflicts, @releases)
+      candidates = verdict.candidates(conflicts, @releases.present)
       for file in conflicts.sorted_by(file => (file.place.release[..], file.place.path[..])) {
         text.add(@conflict_line(file, candidates))
       }
     }
+  }
+
+  if finding.is_outdated and finding.verdict is not :mixed(_) {
+    text.add("  It's outdated, so the next file that it loads could make it mixed.\n")
   }
 
   if finding.hidden is some(reason) { text.add("  Its files couldn't be listed: {reason}\n") }
@@ -81,7 +86,8 @@ pub fn Report.describe(self, finding: Finding) -> Text {
 }
 
 pub fn Report.text(self) -> Text {
-  var text = "Releases: {@names(@releases)}\n"
+  var text = "Releases: {@names(@releases.present)}\n"
+  if @releases.current is some(current) { text.add("Current: {@name(current)}\n") }
   for finding in @findings { text.add(@describe(finding)) }
   mixed = @findings.count(finding => finding.verdict is :mixed(_))
   text + "{@findings.size.with_noun("worker", "workers")}, {mixed} mixed.\n"

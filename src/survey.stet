@@ -13,7 +13,8 @@ pub data Finding {
   process: Process,
   verdict: Verdict,
   file_count: Size,
-  hidden: Text?,  // why its files couldn't be listed at the last look
+  is_outdated: Bool,  // Its files rule out the current release.
+  hidden: Text?,      // why its files couldn't be listed at the last look
 }
 
 pub type Survey {
@@ -98,6 +99,7 @@ fn Survey.finding(self, worker: Worker) -> Finding {
     process: worker.process,
     verdict: verdict.judge(files, @releases.present, @catalog),
     file_count: files.size,
+    is_outdated: @releases.current is some(current) and verdict.rules_out(files, current, @catalog),
     hidden: @hidden.get(worker.process.pid),
   }
 }
