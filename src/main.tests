@@ -41,6 +41,8 @@ test "a mixed worker is named, with the files that conflict" {
     Worker 8 (web) fits r2, by 2 files.
     Worker 9 (web) hasn't been seen using a release.
     3 workers, 1 mixed.
+    Restart in this order:
+      1. 7 (web): mixed
     """
   expect halfold("{r1} {r2} -p 9 -p 8 -p 7") == Run { exit_code: 1, output }
   expect halfold("{r1} {r2} -p 9 -p 8").exit_code == 0
@@ -75,9 +77,26 @@ test "a worker is outdated only if the current release can't explain its files" 
       It's outdated, so the next file that it loads could make it mixed.
     Worker 8 (web) fits r1, r2, by 1 file.
     2 workers, 0 mixed.
+    Restart in this order:
+      1. 7 (web): outdated
     """
   expect halfold("-r /srv/releases --current /srv/current -n web") == Run { exit_code: 0, output }
   expect halfold("-r /srv/releases --current /srv/typo -n web").exit_code == 2
+}
+
+test "an outdated master is restarted before its mixed worker" {
+  deploy_two_releases()
+  file_details.make_symlink("/srv/releases/r2", "/srv/current")
+  run_process(web(9), ["{r1}/app.so"])
+  run_process(Process { ..web(7), parent: 9 }, ["{r1}/app.so"])
+  run_process(Process { ..web(8), parent: 9 }, ["{r1}/app.so", "{r2}/form.html"])
+  order = """
+    Restart in this order:
+      1. 9 (web): outdated, and a mixed worker descends from it
+      2. 8 (web): mixed
+      3. 7 (web): outdated
+    """
+  expect halfold("-r /srv/releases -c /srv/current -t 9").output.ends_with(order)
 }
 
 test "seeing nothing isn't a clean result" {

@@ -11,6 +11,7 @@ import ./workers { Pid, Process, Worker, Workers }
 
 pub data Finding {
   process: Process,
+  ancestors: List<Pid>,
   verdict: Verdict,
   file_count: Size,
   is_outdated: Bool,  // Its files rule out the current release.
@@ -23,6 +24,7 @@ pub type Survey {
   pub readonly catalog: Catalog = Catalog {},
   selection: Selection,
   hasher: Hasher = Hasher.new(),
+  running: Map<Pid, Process> = Map(),  // every process at the last look
   hidden: Map<Pid, Text> = Map(),
 }
 
@@ -49,6 +51,10 @@ fn Survey.note_use(edit self, process: Process, reported: Str) {
   @workers.record(process, File { place, contents: found else Contents.missing })
 }
 
+fn ancestors_among(running: Map<Pid, Process>, process: Process) -> List<Pid> {
+  selection.ancestors(process, pid => copy (try running.get(pid)))
+}
+
 // A worker stays one until it ends, even if it changes its name or outlives its parent.
 fn Survey.is_worker(self, process: Process, ancestors: [Pid]) -> Bool {
   @workers.has(process) or @selection.includes(process, ancestors)
@@ -62,8 +68,7 @@ pub fn Survey.look(edit self) {
   @hidden.clear()
 
   for pid, process in running {
-    ancestors = selection.ancestors(process, parent => copy (try running.get(parent)))
-    if not @is_worker(process, ancestors) { continue }
+    if not @is_worker(process, ancestors_among(running, process)) { continue }
     @workers.admit(process)
     paths = procfs.files_in_use(process) catch procfs.Hidden(hidden) {
       @hidden[pid] = hidden.reason
@@ -72,6 +77,8 @@ pub fn Survey.look(edit self) {
 
     for path in paths { @note_use(process, path) }
   }
+
+  @running = running
 }
 
 // Looks up what each release holds at the paths that these workers used.
@@ -97,6 +104,7 @@ fn Survey.finding(self, worker: Worker) -> Finding {
   files = worker.used_files()
   Finding {
     process: worker.process,
+    ancestors: ancestors_among(@running, worker.process),
     verdict: verdict.judge(files, @releases.present, @catalog),
     file_count: files.size,
     is_outdated: @releases.current is some(current) and verdict.rules_out(files, current, @catalog),
