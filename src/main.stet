@@ -3,11 +3,13 @@
 // Names the workers that have loaded files from more than one release.
 import cli
 import io
+import sockets
 import unix
 import ./releases { Layout, Releases }
 import ./report { Report }
 import ./selection { Selection }
 import ./survey { Survey }
+import ./watch
 import ./workers { Pid }
 
 // Finds workers whose files no single release explains. Exits with 0 if none is mixed, 1 if any is,
@@ -20,6 +22,9 @@ data Options {
   pids: List<Pid>,          // a worker's process number
   names: List<Text>,        // every process with this name is a worker
   trees: List<Pid>,         // this process and all its descendants are workers
+  watch: Bool,              // keep watching until interrupted, and then report
+  total: Span?,             // watch for this long, such as 10m
+  interval: Span = 1s,      // the time between looks in a watch
 }
   where not folders.is_empty() or parent is not none, "name the releases, or give --releases",
     not (pids.is_empty() and names.is_empty() and trees.is_empty()),
@@ -33,9 +38,17 @@ Options is cli.Cli {
   pids as "-p --pid PID"
   names as "-n --name NAME"
   trees as "-t --tree PID"
+  watch as "-w --watch"
+  total as "--for DURATION"
+  interval as "--interval DURATION"
 }
 
-fn run(options: Options) -> report.Outcome {
+type Span = Duration where it > 0s
+
+// How long a round of the watch may go on after a signal.
+const grace = 1m
+
+fn open_survey(options: Options) -> Survey {
   releases = Releases.open(Layout {
     folders: options.folders.map(folder => folder.path()),
     parent: options.parent?.path(),
@@ -44,9 +57,18 @@ fn run(options: Options) -> report.Outcome {
   })
 
   Options { pids, names, trees, .. } = options
-  var survey = Survey.new(releases, Selection { pids, names, trees, own_pid: unix.Process.pid() })
+  Survey.new(releases, Selection { pids, names, trees, own_pid: unix.Process.pid() })
+}
+
+fn run(options: Options) -> report.Outcome {
+  var survey = open_survey(options)
+  if options.watch or options.total is not none {
+    schedule = watch.Schedule { interval: options.interval, total: options.total else forever }
+    _ = sockets.until_signal([:int, :term, :hup], grace, () => watch.watch(edit survey, schedule))
+  }
+
   survey.look()
-  for pid in pids + trees {
+  for pid in options.pids + options.trees {
     if not survey.workers.by_pid.has(pid) { Log.line("halfold: process {pid} isn't running") }
   }
 

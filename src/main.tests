@@ -1,9 +1,12 @@
 // These tests run the real main on a fake machine. The scripts in test/ use real processes.
 import file_details
+import io
+import sockets { FakeSignals }
 import system { FakeDisk, FakeEnv, FakeLog, FakeStdout }
+import tasks
 import unix
 import ./kernel { Kernel }
-import ./machine { FakeKernel, deploy_two_releases, run_process, write }
+import ./machine { FakeKernel, deploy_two_releases, end_process, run_process, write }
 import ./workers { Process }
 
 with Fs, Disk, FileInfo, FileControl = FakeDisk.new(),
@@ -11,6 +14,7 @@ with Fs, Disk, FileInfo, FileControl = FakeDisk.new(),
   Env = FakeEnv { vars: Map(), arguments: [] },
   Stdout = FakeStdout.new(),
   unix.Process = unix.FakeProcess.new(),
+  Signals = FakeSignals.new(),
   Log = FakeLog.new()
 
 const r1 = "/srv/releases/r1"
@@ -131,4 +135,77 @@ test "a wrong command line exits with 2" {
   deploy_two_releases()
   arguments = each("-p 7", "{r1}", "{r1} -p 0", "/srv/typo -p 7", "{r1}/app.so -p 7")
   expect halfold(arguments) == Run { exit_code: 2, output: "" }
+}
+
+// Runs a watch of the workers named web, while `scene` plays out on the machine.
+fn watch_while(arguments: Str, scene: concurrent fn() fails io.Error) -> Run {
+  (run, _) = tasks.all(
+    () => halfold("-r /srv/releases -n web {arguments}"),
+    () => {
+      scene() catch e { panic("the scene failed: {e}") }
+    },
+  )
+
+  // The times are left out.
+  lines = run.output.lines().map(line => if line.starts_with("At 20") { "At:" } else { line })
+  Run { ..run, output: lines.join("\n") }
+}
+
+fn pause() { _ = tasks.sleep(5s) }
+
+test "a watch names a worker once when it becomes mixed, and follows its restart" {
+  deploy_two_releases()
+  run_process(web(7), ["{r1}/app.so"])
+  run = watch_while("--for 1m", () => {
+    pause()
+    run_process(web(7), ["{r2}/form.html"])
+    pause()
+    run_process(web(7), ["{r2}/lib.so"])
+    pause()
+    run_process(Process { ..web(7), started: 2000 }, ["{r2}/app.so", "{r2}/lib.so"])
+  })
+
+  output = """
+    At:
+    No restart is suggested.
+
+    At:
+    Worker 7 (web) is MIXED: no single release explains its 2 files.
+      r1/app.so fits only r1
+      r2/form.html fits only r2
+    Restart in this order:
+      1. 7 (web): mixed
+
+    At:
+    No restart is suggested.
+
+    Releases: r1, r2
+    Worker 7 (web) fits r2, by 2 files.
+    1 worker, 0 mixed.
+    No restart is suggested.
+    """
+  expect run == Run { exit_code: 0, output }
+}
+
+test "a watch follows several workers through a deploy, and reports at a signal" {
+  deploy_two_releases()
+  file_details.make_symlink("/srv/releases/r2", "/srv/current")
+  for pid in 7..=9 { run_process(web(pid), ["{r2}/app.so"]) }
+  Signals.after(1m, each(unix.SignalKind.int, unix.SignalKind.term))
+  run = watch_while("--watch -c /srv/current", () => {
+    pause()
+    write("/srv/releases/r3/form.html", "form of r3")
+    io.remove("/srv/current")
+    file_details.make_symlink("/srv/releases/r3", "/srv/current")
+    pause()
+    end_process(web(7))
+    run_process(web(9), ["/srv/releases/r3/form.html"])
+    run_process(web(10), ["/srv/releases/r3/form.html"])
+  })
+
+  expect run.exit_code == 1
+  expect run.output.contains("1. 7 (web): outdated\n  2. 8 (web): outdated\n  3. 9 (web): outdated")
+  expect run.output.ends_with(
+    "3 workers, 1 mixed.\nRestart in this order:\n  1. 9 (web): mixed\n  2. 8 (web): outdated"
+  )
 }

@@ -18,6 +18,10 @@ pub data Finding {
   hidden: Text?,      // why its files couldn't be listed at the last look
 }
 
+// What a judgment was made from. A worker's files are only ever added to, so their count will do.
+data Basis { started: Int, file_count: Size, releases: List<Text>, current: Text? }
+data Judgment { basis: Basis, verdict: Verdict, is_outdated: Bool }
+
 pub type Survey {
   pub readonly releases: Releases,
   pub readonly workers: Workers = Workers.new(),
@@ -26,6 +30,7 @@ pub type Survey {
   hasher: Hasher = Hasher.new(),
   running: Map<Pid, Process> = Map(),  // every process at the last look
   hidden: Map<Pid, Text> = Map(),
+  judgments: Map<Pid, Judgment> = Map(),
 }
 
 pub fn Survey.new(take releases: Releases, take selection: Selection) -> Survey {
@@ -79,6 +84,17 @@ pub fn Survey.look(edit self) {
   }
 
   @running = running
+  @forget_what_is_gone()
+}
+
+// Keeps a long watch from growing with each worker and release that there has ever been.
+fn Survey.forget_what_is_gone(edit self) {
+  @judgments.retain((pid, _) => @workers.by_pid.has(pid))
+  for release in @catalog.releases.keys() {
+    if @releases.present.has(release) or @workers.any_used(release) { continue }
+    _ = @catalog.releases.swap_remove(release)
+    @hasher = Hasher.new()
+  }
 }
 
 // Looks up what each release holds at the paths that these workers used.
@@ -100,21 +116,48 @@ fn Survey.compare(edit self, pids: [Pid]) {
   }
 }
 
-fn Survey.finding(self, worker: Worker) -> Finding {
+fn Survey.basis(self, worker: Worker) -> Basis {
+  Basis {
+    started: worker.process.started,
+    file_count: worker.files.size,
+    releases: @releases.present,
+    current: @releases.current,
+  }
+}
+
+fn Survey.judge(self, worker: Worker) -> Judgment {
   files = worker.used_files()
+  Judgment {
+    basis: @basis(worker),
+    verdict: verdict.judge(files, @releases.present, @catalog),
+    is_outdated: @releases.current is some(current) and verdict.rules_out(files, current, @catalog),
+  }
+}
+
+fn Survey.finding(self, worker: Worker) -> Finding {
+  judgment = @judgments[worker.process.pid]
   Finding {
     process: worker.process,
     ancestors: ancestors_among(@running, worker.process),
-    verdict: verdict.judge(files, @releases.present, @catalog),
-    file_count: files.size,
-    is_outdated: @releases.current is some(current) and verdict.rules_out(files, current, @catalog),
+    verdict: judgment.verdict,
+    file_count: worker.files.size,
+    is_outdated: judgment.is_outdated,
     hidden: @hidden.get(worker.process.pid),
   }
 }
 
-// Judges every worker against the releases as they are now, in the order of their numbers.
-pub fn Survey.findings(edit self) -> List<Finding> {
+// The findings in the order of the workers' numbers. To keep a watch cheap, a worker is only judged
+// again if it has used a new file, or if a release has come, gone or become current.
+pub fn Survey.latest_findings(edit self) -> List<Finding> {
   pids = @workers.by_pid.keys().sorted()
-  @compare(pids)
+  changed = pids.filter(pid => @judgments.get(pid)?.basis != @basis(@workers.by_pid[pid]))
+  @compare(changed)
+  for pid in changed { @judgments[pid] = @judge(@workers.by_pid[pid]) }
   pids.map(pid => @finding(@workers.by_pid[pid]))
+}
+
+// Judges every worker against what the releases hold now.
+pub fn Survey.findings(edit self) -> List<Finding> {
+  @judgments.clear()
+  @latest_findings()
 }

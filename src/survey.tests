@@ -81,3 +81,14 @@ test "a worker that changes its name stays a worker" {
   _ = survey.see(web, ["{r1}/app.so"])
   expect survey.see(Process { ..web, name: "busy" }, ["{r2}/form.html"]) is :mixed(_)
 }
+
+test "a removed release is forgotten along with its last worker" {
+  var survey = new_survey()
+  _ = survey.see(web, ["{r1}/app.so"])
+  io.remove_tree("/srv/releases/r1")
+  survey.look()
+  expect survey.catalog.releases.has(r1)
+  end_process(web)
+  survey.look()
+  expect survey.catalog.releases.keys() == [r2]
+}

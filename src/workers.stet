@@ -29,6 +29,10 @@ pub fn Workers.has_used(self, process: Process, place: Place) -> Bool {
   @has(process) and @by_pid[process.pid].files.has(place)
 }
 
+pub fn Workers.any_used(self, release: Str) -> Bool {
+  @by_pid.any((_, worker) => worker.files.any((place, _) => place.release == release))
+}
+
 // Makes the process a worker, or updates its name and parent if it's one already.
 pub fn Workers.admit(edit self, process: Process) {
   claim @has(process)
