@@ -2,16 +2,43 @@
 import glue
 import io
 import system
-import ./kernel { Kernel }
+import ./kernel { Batch, Kernel, Reads }
 import ./workers { Process }
 
-pub shared type FakeKernel { pub open: Map<Int, List<Text>> = Map() }
+pub shared type FakeKernel {
+  pub open: Map<Int, List<Text>> = Map(),
+  pub is_privileged: Bool = true,
+  pub folders: Set<Text> = Set(),
+  pub refused: Set<Text> = Set(),  // folders that can't be added
+  pub queue: Deque<Batch> = Deque(),
+}
 
 pub FakeKernel is Kernel {
   fn open_files(self, pid: Int) -> List<List<u8>> fails glue.LibraryError {
     paths = @open.get(pid) else return []
     paths.map(path => system.raw_name_bytes(path))
   }
+
+  fn open_queue(self) fails glue.LibraryError {
+    if not @is_privileged {
+      fail glue.LibraryError { message: "Operation not permitted" }
+    }
+  }
+
+  fn add_folder(edit self, path: [u8]) fails glue.LibraryError {
+    if @refused.has(path.utf8_lossy()) { fail glue.LibraryError { message: "No space left" } }
+    @folders.add(path.utf8_lossy())
+  }
+
+  fn remove_folders(edit self) fails glue.LibraryError { @folders.clear() }
+  fn take_reads(edit self) -> Batch { @queue.pop_front() else Batch {} }
+}
+
+// The process opens a file, reads it and closes it. That's only noticed if its folder is watched.
+pub fn FakeKernel.read_briefly(edit self, process: Process, path: Str) {
+  if not @folders.has(path.cut_last('/').0) { return }
+  reads = Reads { status: status_line(process).into_bytes(), paths: [copy path.bytes] }
+  @queue.push_back(Batch { reads: [reads], is_last: false })
 }
 
 pub fn status_line(process: Process, state: Str = "S", threads: Int = 1) -> Text {

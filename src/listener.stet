@@ -1,0 +1,101 @@
+// Hears about the files that processes read in the releases. A worker may have a template open for
+// only a few microseconds, so looking at /proc would miss it.
+import file_watch { TreeWatch }
+import io
+import system
+import tasks
+import ./kernel { Kernel }
+import ./procfs
+import ./workers { Process }
+
+// fanotify has to be told of each folder. So each release is watched for new ones, as it may still
+// be being unpacked. A release that couldn't be watched has none, and isn't tried again.
+type Coverage = watched(TreeWatch) | failed
+
+pub type Listener { releases: Map<Text, Coverage>, has_warned_of_gap: Bool = false }
+
+// A TreeWatch can't be asked without waiting, and this leaves it time to answer on a busy machine.
+const wait_for_changes = 10ms
+
+pub fn Listener.start() -> Listener {
+  Kernel.open_queue()
+  Listener { releases: Map() }
+}
+
+fn add_folder(path: Str) { Kernel.add_folder(system.raw_name_bytes(path)) }
+
+fn add_tree(release: Str) {
+  add_folder(release)
+  _ = io.walk(system.any_path(release), below => {
+    add_folder("{release}/{below}")
+    true
+  })
+}
+
+fn start_watching(release: Str) -> TreeWatch {
+  tree = file_watch.watch_tree(system.any_path(release), [])
+  add_tree(release)
+  tree
+}
+
+// Returns false if the release's folder has been removed or replaced.
+fn add_new_folders(release: Str, edit tree: TreeWatch) -> Bool {
+  changes = tasks.limit_waits(wait_for_changes, () => tree.next()) else return true
+  for change in changes {
+    match change.kind {
+      :created | :moved_here if change.is_folder => {
+        add_folder("{release}/{system.decode_file_name(change.name)}")
+      }
+      :events_lost => add_tree(release)
+      :watch_ended => return false
+      else => {}
+    }
+  }
+
+  true
+}
+
+// Starts listening to whatever is new in these releases, and stops following any others.
+pub fn Listener.cover(edit self, releases: [Text]) {
+  @releases.retain((release, _) => releases.has(release))
+  for release in releases {
+    @cover_release(release) catch e {
+      _ = @releases.swap_remove(release)
+      if e is io.Error(io.Error { reason: :missing | :closed, .. }) { continue }
+      Log.line("halfold: brief reads in {release} may be missed: {e}")
+      @releases[release] = :failed
+    }
+  }
+}
+
+fn Listener.cover_release(edit self, release: Str) {
+  is_covered = match edit @releases.get(release) {
+    some(:watched(tree)) => add_new_folders(release, edit tree)
+    some(:failed) => true
+    none => false
+  }
+
+  if not is_covered { @releases[release] = :watched(start_watching(release)) }
+}
+
+// Passes on one batch of reads. Returns false if no more are waiting.
+pub fn Listener.take_some<E>(edit self, handle: fn(Process, [Text]) fails E) -> Bool {
+  batch = Kernel.take_reads()
+  if batch.has_gap and not @has_warned_of_gap {
+    Log.line("halfold: the system couldn't report some reads, so a mixed worker may be missed")
+    @has_warned_of_gap = true
+  }
+
+  for reads in batch.reads {
+    process = procfs.parse_status(reads.status) else continue
+    handle(process, reads.paths.map(path => system.decode_file_name(path)))
+  }
+
+  not batch.is_last
+}
+
+// Stops listening, and passes on every read that's still waiting.
+pub fn Listener.finish<E>(edit self, handle: fn(Process, [Text]) fails E) {
+  Kernel.remove_folders()
+  while @take_some(handle) {}
+}
