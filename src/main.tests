@@ -2,19 +2,20 @@
 import file_details
 import io
 import sockets { FakeSignals }
-import system { FakeDisk, FakeEnv, FakeLog, FakeStdout }
+import system { Disks, FakeDisk, FakeEnv, FakeLog, FakeStdout }
 import tasks
 import unix
 import ./kernel { Kernel }
 import ./machine { FakeKernel, deploy_two_releases, end_process, run_process, write }
 import ./workers { Process }
 
-with Fs, Disk, FileInfo, FileControl = FakeDisk.new(),
+with Fs, Disk, Disks, FileInfo, FileControl = FakeDisk.new(),
   Kernel = FakeKernel {},
   Env = FakeEnv { vars: Map(), arguments: [] },
   Stdout = FakeStdout.new(),
   unix.Process = unix.FakeProcess.new(),
   Signals = FakeSignals.new(),
+  unix.Watch = unix.FakeWatch.new(),
   Log = FakeLog.new()
 
 const r1 = "/srv/releases/r1"
@@ -208,4 +209,49 @@ test "a watch follows several workers through a deploy, and reports at a signal"
   expect run.output.ends_with(
     "3 workers, 1 mixed.\nRestart in this order:\n  1. 9 (web): mixed\n  2. 8 (web): outdated"
   )
+}
+
+test "a watch hears of brief reads, even by a new worker or at the last moment" {
+  deploy_two_releases()
+  run_process(Process { pid: 1, started: 0, name: "init" })
+  last_moment = Clock.monotonic() + 9990ms
+  run = watch_while("--for 10s --interval 1h", () => {
+    pause()
+    backup = Process { ..web(8), name: "backup" }
+    for process in [web(7), backup] {
+      run_process(process)
+      Kernel.read_briefly(process, "{r1}/app.so")
+    }
+
+    _ = tasks.sleep(last_moment - Clock.monotonic())
+    for process in [web(7), backup] { Kernel.read_briefly(process, "{r2}/form.html") }
+  })
+
+  expect run.exit_code == 1 and run.output.contains("1 worker, 1 mixed")
+}
+
+test "a worker that becomes mixed and ends between two looks is still named" {
+  deploy_two_releases()
+  run_process(web(7), ["{r1}/app.so"])
+  run = watch_while("--for 30s --interval {each("20s", "1h")}", () => {
+    pause()
+    Kernel.read_briefly(web(7), "{r2}/form.html")
+    pause()
+    end_process(web(7))
+  })
+
+  expect run.output.contains("Worker 7 (web) is MIXED") and run.output.contains("0 workers")
+}
+
+test "without the privilege to listen, a watch says so and still looks" {
+  deploy_two_releases()
+  Kernel.is_privileged = false
+  run_process(web(7), ["{r1}/app.so"])
+  run = watch_while("--for 10s", () => {
+    pause()
+    run_process(web(7), ["{r2}/form.html"])
+  })
+
+  expect run.exit_code == 1
+  expect Log.lines is [warning] and warning.contains("Operation not permitted")
 }

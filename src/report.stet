@@ -86,14 +86,14 @@ pub fn Report.describe(self, finding: Finding) -> Text {
   text
 }
 
-pub fn Report.restart_order(self) -> Text {
-  order = restart.order(@findings)
+pub fn restart_order(findings: [Finding]) -> Text {
+  order = restart.order(findings)
   if order.is_empty() { return "No restart is suggested.\n" }
 
   var text = "Restart in this order:\n"
   for at, finding in order {
     health = if restart.is_mixed(finding) { "mixed" } else { "outdated" }
-    is_parent = restart.is_above_mixed(finding, @findings)
+    is_parent = restart.is_above_mixed(finding, findings)
     note = if is_parent { ", and a mixed worker descends from it" } else { "" }
     text.add("  {at + 1}. {label(finding.process)}: {health}{note}\n")
   }
@@ -106,5 +106,7 @@ pub fn Report.text(self) -> Text {
   if @releases.current is some(current) { text.add("Current: {@name(current)}\n") }
   for finding in @findings { text.add(@describe(finding)) }
   mixed = @findings.count(finding => restart.is_mixed(finding))
-  text + "{@findings.size.with_noun("worker", "workers")}, {mixed} mixed.\n" + @restart_order()
+  text
+    + "{@findings.size.with_noun("worker", "workers")}, {mixed} mixed.\n"
+    + restart_order(@findings)
 }

@@ -56,14 +56,18 @@ fn Survey.note_use(edit self, process: Process, reported: Str) {
   @workers.record(process, File { place, contents: found else Contents.missing })
 }
 
-fn ancestors_among(running: Map<Pid, Process>, process: Process) -> List<Pid> {
-  selection.ancestors(process, pid => copy (try running.get(pid)))
+// A worker stays one until it ends, even if it changes its name or outlives its parent.
+fn Survey.is_worker<E>(self, process: Process, find: fn(Pid) -> Process? fails E) -> Bool {
+  @workers.has(process) or @selection.includes(process, selection.ancestors(process, find))
 }
 
-// A worker stays one until it ends, even if it changes its name or outlives its parent.
-fn Survey.is_worker(self, process: Process, ancestors: [Pid]) -> Bool {
-  @workers.has(process) or @selection.includes(process, ancestors)
+// Adds files that a process has read, if it's a worker. It may have started since the last look.
+pub fn Survey.note_reads(edit self, process: Process, paths: [Text]) {
+  if not @is_worker(process, pid => procfs.find(pid)) { return }
+  for path in paths { @note_use(process, path) }
 }
+
+pub fn Survey.refresh_releases(edit self) { @releases.refresh() }
 
 // Adds the files that each worker has open or mapped right now.
 pub fn Survey.look(edit self) {
@@ -73,7 +77,7 @@ pub fn Survey.look(edit self) {
   @hidden.clear()
 
   for pid, process in running {
-    if not @is_worker(process, ancestors_among(running, process)) { continue }
+    if not @is_worker(process, parent => copy (try running.get(parent))) { continue }
     @workers.admit(process)
     paths = procfs.files_in_use(process) catch procfs.Hidden(hidden) {
       @hidden[pid] = hidden.reason
@@ -138,7 +142,7 @@ fn Survey.finding(self, worker: Worker) -> Finding {
   judgment = @judgments[worker.process.pid]
   Finding {
     process: worker.process,
-    ancestors: ancestors_among(@running, worker.process),
+    ancestors: selection.ancestors(worker.process, pid => copy (try @running.get(pid))),
     verdict: judgment.verdict,
     file_count: worker.files.size,
     is_outdated: judgment.is_outdated,

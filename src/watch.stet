@@ -2,6 +2,7 @@
 import io
 import tasks
 import time
+import ./listener { Listener }
 import ./report { Report }
 import ./restart
 import ./survey { Survey }
@@ -9,44 +10,91 @@ import ./workers { Pid }
 
 pub data Schedule { interval: Duration, total: Duration }
 
+// How often the listener is asked for reads, and the longest that they may put off other work.
+const tick = 100ms
+
 // What has been printed, so that it isn't repeated. A worker is its number and its start time.
 type Announced { mixed: Set<(Pid, Int)> = Set(), order: Text = "" }
 
-fn Announced.news(edit self, report: Report) -> Text {
+fn Announced.newly_mixed(edit self, edit survey: Survey) -> Text {
+  findings = survey.latest_findings()
+  report = Report { findings, releases: survey.releases, catalog: survey.catalog }
   var news = "", mixed = Set<(Pid, Int)>()
-  for finding in report.findings {
+  for finding in findings {
     if not restart.is_mixed(finding) { continue }
     worker = (finding.process.pid, finding.process.started)
     mixed.add(worker)
     if not @mixed.has(worker) { news.add(report.describe(finding)) }
   }
 
-  order = report.restart_order()
-  if order != @order { news.add(order) }
-  self = Announced { mixed, order }
+  @mixed = mixed
   news
 }
 
-fn announce(edit survey: Survey, edit announced: Announced) {
-  findings = survey.latest_findings()
-  news = announced.news(Report { findings, releases: survey.releases, catalog: survey.catalog })
+fn Announced.new_order(edit self, edit survey: Survey) -> Text {
+  order = report.restart_order(survey.latest_findings())
+  if order == @order { return "" }
+  @order = order
+  order
+}
+
+fn print_news(news: Str) {
   if not news.is_empty() { io.write_stdout("At {time.format(Clock.now())}:\n{news}\n") }
 }
 
-// Runs until the time is up or the task is canceled.
+fn look_and_announce(edit survey: Survey, edit announced: Announced) {
+  // A look forgets the workers that have ended, and being mixed may be just what ended one.
+  var news = announced.newly_mixed(edit survey)
+  survey.look()
+  news.add(announced.newly_mixed(edit survey))
+  news.add(announced.new_order(edit survey))
+  print_news(news)
+}
+
+// Returns true if more reads are waiting.
+fn listen(edit survey: Survey, edit listener: Listener) -> Bool {
+  survey.refresh_releases()
+  listener.cover(survey.releases.present)
+  deadline = Clock.monotonic() + tick
+  while listener.take_some((process, paths) => survey.note_reads(process, paths)) {
+    if Clock.monotonic() >= deadline { return true }
+  }
+
+  false
+}
+
+fn start_listener() -> Listener? {
+  Listener.start() catch e {
+    Log.line("halfold: brief reads will be missed, as fanotify needs root and Linux 5.15: {e}")
+    none
+  }
+}
+
+// Runs until the time is up or the task is canceled. Only the sleep can be canceled, because a
+// canceled read would go into the evidence as an unreadable file.
 pub fn watch(edit survey: Survey, schedule: Schedule) {
-  began = Clock.monotonic()
-  var announced = Announced {}
-  loop {
-    // A read that was canceled would go into the evidence as an unreadable file.
+  end = Clock.monotonic() + schedule.total
+  var listener = start_listener(), announced = Announced {}, next_look = Clock.monotonic()
+  while Clock.monotonic() < end and not tasks.is_canceled() {
+    var pause = forever
     tasks.uncanceled(forever, () => {
-      survey.look()
-      announce(edit survey, edit announced)
+      if edit listener is some(active) {
+        pause = if listen(edit survey, edit active) { 1ms } else { tick }
+      }
+
+      if Clock.monotonic() >= next_look {
+        look_and_announce(edit survey, edit announced)
+        next_look = Clock.monotonic() + schedule.interval
+      }
     })
 
-    left = schedule.total - (Clock.monotonic() - began)
-    if tasks.sleep(min(schedule.interval, left)) is not :woke or left <= schedule.interval {
-      return
-    }
+    _ = tasks.sleep(min(pause, min(next_look, end) - Clock.monotonic()))
   }
+
+  tasks.uncanceled(forever, () => {
+    if edit listener is some(active) {
+      active.finish((process, paths) => survey.note_reads(process, paths))
+      print_news(announced.newly_mixed(edit survey))
+    }
+  })
 }

@@ -1,5 +1,6 @@
 """Helpers for the scripts, which run the built program against real processes."""
 import atexit
+import ctypes
 import os
 import subprocess
 import sys
@@ -61,3 +62,35 @@ def run(*arguments):
 
 def expect(actual, expected):
     assert actual == expected, f"expected {expected}\nbut got {actual}"
+
+
+def skip(reason):
+    with open(os.environ["SKIP_FILE"], "w") as file:
+        file.write(reason)
+    sys.exit()
+
+
+def require_fanotify():
+    # FAN_REPORT_PIDFD, with no limit on events or folders
+    queue = ctypes.CDLL(None).fanotify_init(0x80 | 0x10 | 0x20, os.O_RDONLY)
+    if queue < 0:
+        skip("fanotify needs root and Linux 5.15")
+    os.close(queue)
+
+
+class Watch:
+    """A running watch. It has taken its first look by the time that it's returned."""
+
+    def __init__(self, *arguments):
+        self.process = start([PROGRAM, "--for", "2m", *map(str, arguments)])
+        self.news = self.next_news()
+
+    def next_news(self):
+        assert self.process.stdout.readline().startswith("At ")
+        return list(iter(lambda: self.process.stdout.readline().rstrip("\n"), ""))
+
+    def stop(self):
+        """Returns the exit code and the final report."""
+        self.process.terminate()
+        lines = self.process.stdout.read().split("\n\n")[-1].splitlines()
+        return self.process.wait(), lines
