@@ -4,6 +4,7 @@ stet 55 sha384:26ddffcae810c9e652173bd82c143449b901fbec22662ef3d37be99e9c436ea6b
 limits src/main.stet
   // The links in a release may lead anywhere, and have to be followed as a worker would.
   may read anything
+  may edit $--state
   only src/hashing, src/listener, src/releases, src/survey may use system.any_path
   only src/procfs, src/listener may use src/kernel.Kernel
 

@@ -8,6 +8,7 @@ import unix
 import ./releases { Layout, Releases }
 import ./report { Report }
 import ./selection { Selection }
+import ./state { State }
 import ./survey { Survey }
 import ./watch
 import ./workers { Pid }
@@ -25,6 +26,7 @@ data Options {
   watch: Bool,              // keep watching until interrupted, and then report
   total: Span?,             // watch for this long, such as 10m
   interval: Span = 1s,      // the time between looks in a watch
+  state: cli.File?,         // keep the evidence in this folder, from one run to the next
 }
   where not folders.is_empty() or parent is not none, "name the releases, or give --releases",
     not (pids.is_empty() and names.is_empty() and trees.is_empty()),
@@ -41,6 +43,7 @@ Options is cli.Cli {
   watch as "-w --watch"
   total as "--for DURATION"
   interval as "--interval DURATION"
+  state as "-s --state FOLDER"
 }
 
 type Span = Duration where it > 0s
@@ -62,9 +65,16 @@ fn open_survey(options: Options) -> Survey {
 
 fn run(options: Options) -> report.Outcome {
   var survey = open_survey(options)
+  var state = options.state.map(folder => State.open(folder.path()))
+  if state is some(kept) { survey.resume(kept.load()) }
+
   if options.watch or options.total is not none {
     schedule = watch.Schedule { interval: options.interval, total: options.total else forever }
-    _ = sockets.until_signal([:int, :term, :hup], grace, () => watch.watch(edit survey, schedule))
+    _ = sockets.until_signal(
+      [:int, :term, :hup],
+      grace,
+      () => watch.watch(edit survey, edit state, schedule),
+    )
   }
 
   survey.look()
@@ -74,6 +84,7 @@ fn run(options: Options) -> report.Outcome {
 
   findings = survey.findings()
   io.write_stdout(Report { findings, releases: survey.releases, catalog: survey.catalog }.text())
+  if edit state is some(kept) { kept.save(survey.evidence()) }
   report.outcome(findings)
 }
 

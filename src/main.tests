@@ -255,3 +255,70 @@ test "without the privilege to listen, a watch says so and still looks" {
   expect run.exit_code == 1
   expect Log.lines is [warning] and warning.contains("Operation not permitted")
 }
+
+fn boot(id: Str) { write("/proc/sys/kernel/random/boot_id", id) }
+
+const with_state = "-r /srv/releases -n web --state /state"
+
+// Saves the evidence that worker 7 used r1's code, and then has it use r2's form.
+fn save_old_half() {
+  boot("first")
+  deploy_two_releases()
+  run_process(web(7), ["{r1}/app.so"])
+  expect halfold(with_state).exit_code == 0
+  run_process(web(7), ["{r2}/form.html"])
+}
+
+test "evidence adds up over runs, and a later run may ignore some of it" {
+  save_old_half()
+  expect halfold(with_state).exit_code == 1
+  expect halfold("{with_state} --ignore *.so").output.contains("fits r2, by 1 file.")
+  expect halfold(with_state).exit_code == 1
+}
+
+test "saved evidence is cleared when the number is reused, or after a reboot" {
+  save_old_half()
+  if each(true, false) {
+    run_process(Process { ..web(7), started: 101 }, ["{r2}/form.html"])
+  } else {
+    boot("second")
+  }
+
+  expect halfold(with_state).output.contains("fits r2, by 1 file.")
+}
+
+test "a worker that ended between runs isn't announced" {
+  save_old_half()
+  expect halfold(with_state).exit_code == 1
+  end_process(web(7))
+  expect not halfold("{with_state} --for 1s").output.contains("MIXED")
+}
+
+test "damaged evidence is reported and left alone" {
+  save_old_half()
+  write("/state/evidence", "nonsense")
+  expect halfold(with_state).exit_code == 2 and io.read_text("/state/evidence") == "nonsense"
+}
+
+test "a power cut during a save leaves the earlier evidence or the new" {
+  save_old_half()
+  Disk.power_loss_after = each(0..10)
+  _ = halfold(with_state)
+  Disk.restart(each(0..5))
+  expect halfold(with_state).exit_code == 1
+}
+
+test "a watch keeps other runs out, and saves as it goes, even after a full disk" {
+  save_old_half()
+  before = io.read("/state/evidence")
+  Fs.free_bytes = 0
+  run = watch_while("--state /state --for 3m", () => {
+    _ = tasks.sleep(90s)
+    expect halfold(with_state).exit_code == 2 and io.read("/state/evidence") == before
+    Fs.free_bytes = 1_000_000
+    _ = tasks.sleep(1m)
+    expect io.read("/state/evidence") != before
+  })
+
+  expect run.exit_code == 1
+}

@@ -61,6 +61,8 @@ pub fn running() -> Map<Pid, Process> {
   processes
 }
 
+pub fn boot_id() -> Text { io.read_text("/proc/sys/kernel/random/boot_id").trim() }
+
 fn is_running(process: Process) -> Bool { find(process.pid)?.started == process.started }
 
 fn paths_held_by(pid: Pid) -> List<Text> {

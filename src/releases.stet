@@ -76,6 +76,8 @@ fn Releases.place_by_parent(self, path: Str) -> Place? {
   Place { release: "{below.release}/{name}", path: try rest }
 }
 
+pub fn Releases.ignores(self, path: Str) -> Bool { @ignored.ignores(path, false) }
+
 // If one release is inside another, its files belong to the inner one. Returns none for a file that
 // isn't in a release, or is ignored.
 pub fn Releases.locate(self, path: Str) -> Place? {
@@ -83,5 +85,5 @@ pub fn Releases.locate(self, path: Str) -> Place? {
   places.append(@named.filter_map(release => place_below(release, path)))
   if @place_by_parent(path) is some(place) { places.push(place) }
   innermost = try places.max_by(place => place.release.size)
-  if @ignored.ignores(innermost.path, false) { none } else { copy innermost }
+  if @ignores(innermost.path) { none } else { copy innermost }
 }

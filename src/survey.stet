@@ -6,6 +6,7 @@ import ./hashing { Hasher }
 import ./procfs
 import ./releases { Releases }
 import ./selection { Selection }
+import ./state { Evidence }
 import ./verdict { Verdict }
 import ./workers { Pid, Process, Worker, Workers }
 
@@ -20,7 +21,7 @@ pub data Finding {
 
 // What a judgment was made from. A worker's files are only ever added to, so their count will do.
 data Basis { started: Int, file_count: Size, releases: List<Text>, current: Text? }
-data Judgment { basis: Basis, verdict: Verdict, is_outdated: Bool }
+data Judgment { basis: Basis, verdict: Verdict, file_count: Size, is_outdated: Bool }
 
 pub type Survey {
   pub readonly releases: Releases,
@@ -36,6 +37,16 @@ pub type Survey {
 pub fn Survey.new(take releases: Releases, take selection: Selection) -> Survey {
   Survey { releases, selection }
 }
+
+// Carries on from an earlier run's evidence, about the workers that are still running.
+pub fn Survey.resume(edit self, take evidence: Evidence) {
+  Evidence { workers, catalog } = take evidence
+  @workers = workers
+  @catalog = catalog
+  @workers.keep_running(procfs.running())
+}
+
+pub fn Survey.evidence(self) -> Evidence { Evidence { workers: @workers, catalog: @catalog } }
 
 // Undoes the kernel's mark on a file that has been removed. A file may really have such a name.
 fn removed_path(reported: Str) -> Str? {
@@ -130,10 +141,12 @@ fn Survey.basis(self, worker: Worker) -> Basis {
 }
 
 fn Survey.judge(self, worker: Worker) -> Judgment {
-  files = worker.used_files()
+  // An earlier run may have recorded files that this one is told to ignore.
+  files = worker.used_files().filter(file => not @releases.ignores(file.place.path))
   Judgment {
     basis: @basis(worker),
     verdict: verdict.judge(files, @releases.present, @catalog),
+    file_count: files.size,
     is_outdated: @releases.current is some(current) and verdict.rules_out(files, current, @catalog),
   }
 }
@@ -144,7 +157,7 @@ fn Survey.finding(self, worker: Worker) -> Finding {
     process: worker.process,
     ancestors: selection.ancestors(worker.process, pid => copy (try @running.get(pid))),
     verdict: judgment.verdict,
-    file_count: worker.files.size,
+    file_count: judgment.file_count,
     is_outdated: judgment.is_outdated,
     hidden: @hidden.get(worker.process.pid),
   }

@@ -5,6 +5,7 @@ import time
 import ./listener { Listener }
 import ./report { Report }
 import ./restart
+import ./state { State }
 import ./survey { Survey }
 import ./workers { Pid }
 
@@ -12,6 +13,8 @@ pub data Schedule { interval: Duration, total: Duration }
 
 // How often the listener is asked for reads, and the longest that they may put off other work.
 const tick = 100ms
+
+const save_interval = 1m
 
 // What has been printed, so that it isn't repeated. A worker is its number and its start time.
 type Announced { mixed: Set<(Pid, Int)> = Set(), order: Text = "" }
@@ -72,9 +75,10 @@ fn start_listener() -> Listener? {
 
 // Runs until the time is up or the task is canceled. Only the sleep can be canceled, because a
 // canceled read would go into the evidence as an unreadable file.
-pub fn watch(edit survey: Survey, schedule: Schedule) {
+pub fn watch(edit survey: Survey, edit state: State?, schedule: Schedule) {
   end = Clock.monotonic() + schedule.total
   var listener = start_listener(), announced = Announced {}, next_look = Clock.monotonic()
+  var next_save = Clock.monotonic() + save_interval
   while Clock.monotonic() < end and not tasks.is_canceled() {
     var pause = forever
     tasks.uncanceled(forever, () => {
@@ -85,6 +89,12 @@ pub fn watch(edit survey: Survey, schedule: Schedule) {
       if Clock.monotonic() >= next_look {
         look_and_announce(edit survey, edit announced)
         next_look = Clock.monotonic() + schedule.interval
+      }
+
+      if Clock.monotonic() >= next_save and edit state is some(kept) {
+        // To stop here would lose the very evidence that couldn't be saved.
+        kept.save(survey.evidence()) catch e { Log.line("halfold: will try again to save: {e}") }
+        next_save = Clock.monotonic() + save_interval
       }
     })
 

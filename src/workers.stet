@@ -1,4 +1,5 @@
 // The evidence about each worker, which lasts exactly as long as its process.
+import bytes { Bytes }
 import ./catalog { Contents, File, Place }
 
 pub type Pid = Int where it >= 1
@@ -14,6 +15,8 @@ pub fn Worker.used_files(self) -> List<File> {
 
 pub type Workers { pub readonly by_pid: Map<Pid, Worker> }
   claim every pid, worker in @by_pid { worker.process.pid == pid }
+
+pub Workers is Bytes
 
 pub fn Workers.new() -> Workers { Workers { by_pid: Map() } }
 

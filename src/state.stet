@@ -1,0 +1,41 @@
+// Keeps the evidence in a folder, so that it adds up over several runs.
+import bytes { Bytes }
+import error
+import io
+import sha256
+import ./catalog { Catalog, Digest }
+import ./procfs
+import ./workers { Workers }
+
+pub data Evidence { workers: Workers = Workers.new(), catalog: Catalog = Catalog {} }
+
+// Numbers and start times begin again at each boot, so evidence is only good for one.
+data Saved { boot_id: Text, evidence: Evidence }
+Saved is Bytes { is_saved = true }
+
+// While it's open, no other run can use the folder and overwrite what this one has found.
+pub type State { file: Path, boot_id: Text, _lock: io.Lock, last_saved: Digest? = none }
+
+pub fn State.open(folder: Path) -> State {
+  io.make_private_folders(folder)
+  lock = io.lock("{folder}/", 0s) catch io.Error { reason: :busy, .. } {
+    fail error.other("another halfold is using {folder.display()}")
+  }
+
+  State { file: "{folder}/evidence", boot_id: procfs.boot_id(), _lock: lock }
+}
+
+pub fn State.load(self) -> Evidence {
+  encoded = io.read(@file) catch io.Error { reason: :missing, .. } { return Evidence {} }
+  saved = bytes.try_decode<Saved>(encoded)
+    else fail error.other("{@file.display()} is damaged; remove it to start afresh")
+  if saved.boot_id == @boot_id { saved.evidence } else { Evidence {} }
+}
+
+pub fn State.save(edit self, take evidence: Evidence) {
+  encoded = bytes.encode(Saved { boot_id: @boot_id, evidence })
+  digest = sha256.sha256(encoded)
+  if digest == @last_saved { return }
+  io.save(@file, encoded)
+  @last_saved = digest
+}
