@@ -4,6 +4,7 @@
 - **Is a file that moved still the same file?** We say no. A release explains a file only if it has the same bytes at the same path, since that's the path that the worker asked for.
 - **Does a forked worker inherit its parent's evidence?** We say no, because the spec speaks of the files that each worker is seen using. A child shows what it still has open or mapped, but not what its parent read and closed.
 - **Does `exec` clear evidence?** We say no, because the spec clears it only when the number is reused. A server that reloads by `exec` into a new release is therefore called mixed.
+- **Do generated files count?** We say yes, since a `.pyc` may be the only trace of the code that a worker loaded. But two of them can differ although their sources are identical, and then they rule a release out. `--ignore` is the way to leave such files out.
 
 ## Rules that must always hold
 1. A worker is called mixed only when no single release explains the files that it was seen using, and then it always is.
@@ -13,3 +14,17 @@
 5. The files that are shown as a conflict are the worker's own, and are enough to rule out every release.
 6. The restart order has every mixed worker once, and no worker that's fine.
 7. The tool only looks. It never signals or holds up a worker, and never changes a release.
+
+## Other rules
+- A file counts as used when a worker maps it or opens it only for reading. Folders, files that are open for writing and shared writable mappings don't count.
+- A file is judged by the bytes that it had when the worker was first seen using it. The release that it came from always explains it, so edits in place, and a folder that's refilled under the same name, don't make a worker mixed by themselves.
+- Links in a release are followed, so a link to identical bytes is an identical file.
+- A file that was removed before we could read it rules out only the releases that lack its path.
+- A removed release stays a candidate for the workers that loaded from it, with whatever was learned about it. If it can't be ruled out, and no other release fits, the worker is undecided.
+- A file that disappears from a release keeps its last known bytes. One that we first look for in a half-removed release counts as missing from it.
+- A process is known by its number and its start time. A chosen number is still watched after it's reused, and saved evidence is dropped after a reboot.
+- A worker stays a worker until it ends, even if it's renamed, loses its parent, or isn't chosen by a later run with the same state.
+- A worker that's mixed and then ends is announced by a watch, but isn't in the final report or the exit code. Reads in the last tenth of a second of its life may be missed.
+- A watch notices a new release or folder in about a tenth of a second, plus the time to list it. Brief reads there before then are missed.
+- A watch saves once a minute and when it stops. Only one run may use a state folder at a time, and a damaged one is an error.
+- Workers have to see the releases at the same paths as this tool does. For a container, run it inside.
