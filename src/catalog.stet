@@ -18,6 +18,9 @@ pub data Catalog { releases: Map<Text, Map<Text, Contents>> = Map() }
 
 // Returns none if nobody has looked there.
 pub fn Catalog.contents(self, release: Str, path: Str) -> Contents? {
+  claim (result is not none) == (@releases.has(release) and @releases[release].has(path))
+  claim if result is some(found) { found == @releases[release][path] }
+
   files = try @releases.get(release)
   copy (try files.get(path))
 }
@@ -25,6 +28,18 @@ pub fn Catalog.contents(self, release: Str, path: Str) -> Contents? {
 // A file that disappears keeps its last known bytes, so that removing an old release doesn't turn
 // its files into differences.
 pub fn Catalog.record(edit self, release: Str, path: Str, contents: Contents) {
+  claim if contents is :missing and (old self).contents(release, path) is some(known) {
+    @contents(release, path) == known
+  } else {
+    @contents(release, path) == contents
+  }
+
+  claim every other_release: Text, other_path: Text {
+    if other_release != release or other_path != path {
+      @contents(other_release, other_path) == (old self).contents(other_release, other_path)
+    }
+  }
+
   if contents is :missing and @contents(release, path) is some(:bytes(_) | :unreadable) { return }
   edit files = @releases.get_or_insert(release, Map())
   files[path] = contents
