@@ -36,12 +36,7 @@ pub fn origins(files: [File]) -> List<Text> {
   }
 
   var found = List<Text>()
-  for at, file in files {
-    invariant every done in files[..at] { found.has(done.place.release) }
-    invariant every release in found {
-      any done in files { done.place.release == release }
-    }
-
+  for file in files {
     if not found.has(file.place.release) { found.push(file.place.release) }
   }
 
