@@ -322,3 +322,13 @@ test "a watch keeps other runs out, and saves as it goes, even after a full disk
 
   expect run.exit_code == 1
 }
+
+test "a watch that seldom looks still saves after a minute" {
+  save_old_half()
+  Kernel.is_privileged = false
+  before = io.read("/state/evidence")
+  _ = watch_while("--state /state --for 3m --interval 1h", () => {
+    _ = tasks.sleep(70s)
+    expect io.read("/state/evidence") != before
+  })
+}

@@ -80,7 +80,7 @@ pub fn watch(edit survey: Survey, edit state: State?, schedule: Schedule) {
   var listener = start_listener(), announced = Announced {}, next_look = Clock.monotonic()
   var next_save = Clock.monotonic() + save_interval
   while Clock.monotonic() < end and not tasks.is_canceled() {
-    var pause = forever
+    var pause = save_interval
     tasks.uncanceled(forever, () => {
       if edit listener is some(active) {
         pause = if listen(edit survey, edit active) { 1ms } else { tick }
