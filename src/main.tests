@@ -123,6 +123,15 @@ test "a worker or a file that can't be read isn't a clean result" {
   expect result.exit_code == 3 and result.output.contains(message)
 }
 
+test "a release that couldn't be compared is shown as one that a conflicting file may fit" {
+  deploy_two_releases()
+  write("/srv/releases/r3/app.so", "code of r1")
+  run_process(web(7), ["{r1}/app.so", "{r2}/form.html"])
+  Fs.denied = ["/srv/releases/r3/app.so"]
+  conflict = "  r1/app.so fits only r1 and perhaps r3\n  r2/form.html fits only r2\n"
+  expect halfold("-r /srv/releases -p 7").output.contains(conflict)
+}
+
 test "releases with one name are shown by their paths, and control characters aren't shown" {
   write("/blue/app/a\tb", "blue")
   write("/green/app/a\tb", "green")

@@ -25,6 +25,14 @@ pub fn outcome(findings: [Finding]) -> Outcome {
     }
   }
 
+  // And it's always said when some worker fits a release, and the others fit one or use none.
+  claim if (any finding in findings { finding.verdict is :consistent(_) })
+      and every finding in findings {
+        finding.hidden is none and finding.verdict is :consistent(_) | :unseen
+      } {
+    result is :clean
+  }
+
   if findings.any(finding => finding.verdict is :mixed(_)) { return :mixed }
   has_doubt =
     findings.any(finding => finding.hidden is not none or finding.verdict is :undecided(_))

@@ -22,6 +22,16 @@ spec fn is_mixed(files: [File], releases: [Text], catalog: Catalog) -> Bool {
     and (every file in files { is_excluded(file.place.release, files, catalog) })
 }
 
+spec fn is_candidate(release: Str, files: [File], releases: [Text]) -> Bool {
+  releases.has(release) or any file in files { file.place.release == release }
+}
+
+// Whether the file counts against one of `releases`, or a release that one of `files` came from.
+spec fn tells_apart(file: File, files: [File], releases: [Text], catalog: Catalog) -> Bool {
+  (any release in releases { catalog.fit(file, release) is :different })
+    or any other in files { catalog.fit(file, other.place.release) is :different }
+}
+
 pub fn rules_out(files: [File], release: Str, catalog: Catalog) -> Bool {
   claim result == is_excluded(release, files, catalog)
 
@@ -48,15 +58,17 @@ pub fn origins(files: [File]) -> List<Text> {
 pub fn candidates(files: [File], releases: [Text]) -> List<Text> {
   claim every release in releases { result.has(release) }
   claim every file in files { result.has(file.place.release) }
-  claim every release in result {
-    releases.has(release) or any file in files { file.place.release == release }
-  }
+  claim every release in result { is_candidate(release, files, releases) }
 
   releases + origins(files).filter(origin => not releases.has(origin))
 }
 
 fn files_against(releases: [Text], files: [File], catalog: Catalog) -> List<File> {
   claim every file in result { files.has(file) }
+  claim every file in result {
+    any release in releases { catalog.fit(file, release) is :different }
+  }
+
   claim every release in releases {
     if is_excluded(release, files, catalog) { is_excluded(release, result, catalog) }
   }
@@ -68,6 +80,7 @@ fn files_against(releases: [Text], files: [File], catalog: Catalog) -> List<File
 // release may happen to have all of those, and then the files that rule that one out are added.
 fn conflicting_files(files: [File], releases: [Text], catalog: Catalog) -> List<File> {
   claim every file in result { files.has(file) }
+  claim every file in result { tells_apart(file, files, releases, catalog) }
   claim if is_mixed(files, releases, catalog) { is_mixed(result, releases, catalog) }
 
   loaded_from = origins(files)
@@ -83,13 +96,41 @@ pub fn judge(files: [File], releases: [Text], catalog: Catalog) -> Verdict {
     is_mixed(conflicts, releases, catalog) and every file in conflicts { files.has(file) }
   }
 
+  claim if result is :mixed(conflicts) {
+    every file in conflicts { tells_apart(file, files, releases, catalog) }
+  }
+
   claim if result is :consistent(fitting) {
-    fitting.size > 0 and every release in fitting { is_explained(release, files, catalog) }
+    fitting.size > 0 and every release in fitting {
+      is_candidate(release, files, releases) and is_explained(release, files, catalog)
+    }
   }
 
   claim every release in releases {
     if files.size > 0 and is_explained(release, files, catalog) {
       result is :consistent(fitting) and fitting.has(release)
+    }
+  }
+
+  claim every file in files {
+    if is_explained(file.place.release, files, catalog) {
+      result is :consistent(fitting) and fitting.has(file.place.release)
+    }
+  }
+
+  claim if result is :undecided(possible) {
+    possible.size > 0 and every release in possible {
+      is_candidate(release, files, releases) and not is_excluded(release, files, catalog)
+    }
+  }
+
+  // Nobody is sent to look at a file that's the same in every release.
+  claim if result is :mixed(conflicts) {
+    every file in conflicts {
+      file.contents is not :bytes(_) or any release: Text {
+        is_candidate(release, files, releases)
+          and catalog.contents(release, file.place.path) != file.contents
+      }
     }
   }
 
