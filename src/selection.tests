@@ -24,3 +24,22 @@ test "ancestors end at the top, at a reused number or at a cycle" {
   expect ancestors_among([init, Process { ..master, started: 101 }]) == []
   expect ancestors_among([web, Process { ..master, parent: each(5, 7) }]) == [5]
 }
+
+// The proof that parents are restarted before their children takes this for granted.
+test "a process's ancestors are its parent and its parent's" (tree: List<(u8, Bool)>) {
+  var all = Map<Pid, Process>(), started = 0
+  for at, (choice, is_later) in tree {
+    if is_later { started += 1 }
+    parent = all.keys().get(Int(choice) % (at + 1))
+    all[tree.size - at] = Process { pid: tree.size - at, started, name: "web", parent }
+  }
+
+  for _, process in all {
+    expected = match process.parent {
+      some(parent) => [parent] + ancestors(all[parent], pid => copy (try all.get(pid)))
+      none => List<Pid>()
+    }
+
+    expect ancestors(process, pid => copy (try all.get(pid))) == expected
+  }
+}

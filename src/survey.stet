@@ -147,7 +147,7 @@ fn Survey.judge(self, worker: Worker) -> Judgment {
     basis: @basis(worker),
     verdict: verdict.judge(files, @releases.present, @catalog),
     file_count: files.size,
-    is_outdated: @releases.current is some(current) and verdict.rules_out(files, current, @catalog),
+    is_outdated: verdict.is_outdated(files, @releases.current, @catalog),
   }
 }
 

@@ -32,7 +32,7 @@ spec fn tells_apart(file: File, files: [File], releases: [Text], catalog: Catalo
     or any other in files { catalog.fit(file, other.place.release) is :different }
 }
 
-pub fn rules_out(files: [File], release: Str, catalog: Catalog) -> Bool {
+fn rules_out(files: [File], release: Str, catalog: Catalog) -> Bool {
   claim result == is_excluded(release, files, catalog)
 
   files.any(file => catalog.fit(file, release) is :different)
@@ -154,4 +154,20 @@ pub fn judge(files: [File], releases: [Text], catalog: Catalog) -> Verdict {
 
   fitting = possible.filter(release => files.all(file => catalog.fit(file, release) is :same))
   if fitting.is_empty() { :undecided(possible) } else { :consistent(fitting) }
+}
+
+// Whether the worker would have got something else, had it started from the current release.
+pub fn is_outdated(files: [File], current: Text?, catalog: Catalog) -> Bool {
+  claim result == (current is some(release) and is_excluded(release, files, catalog))
+
+  // Nobody is sent to restart a worker that would only load the same bytes again.
+  claim if current is some(release) and every file in files {
+    file.place.release == release
+      or (file.contents is :bytes(_)
+        and catalog.contents(release, file.place.path) == file.contents)
+  } {
+    not result
+  }
+
+  current is some(release) and rules_out(files, release, catalog)
 }
