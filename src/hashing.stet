@@ -4,7 +4,7 @@ import io
 import sha256 { Sha256 }
 import system
 import unix { Metadata }
-import ./catalog { Contents, Digest }
+import ./catalog { Contents, Digest, Place }
 
 // Identifies one version of a file. It uses the time of the last change and not the modification
 // time, which reproducible builds set to the same value for every file.
@@ -41,4 +41,40 @@ pub fn Hasher.contents(edit self, release: Str, path: Str) -> Contents? {
   } catch _ {
     :unreadable
   }
+}
+
+// What each of the releases holds at each of the paths.
+pub fn Hasher.look_up(edit self, releases: Set<Text>, paths: Set<Text>) -> Map<Place, Contents> {
+  claim every release in releases, path in paths {
+    Hasher.contents(_, release, path) returned none or result.has(Place { release, path })
+  }
+
+  claim every place, contents in result {
+    any Hasher.contents(_, release, path) returned answer {
+      place == Place { release, path } and answer == contents
+    }
+  }
+
+  var found = Map<Place, Contents>()
+  for release in releases {
+    invariant every done in releases, path in paths {
+      _rest.has(done)
+        or Hasher.contents(_, done, path) returned none
+        or found.has(Place { release: done, path })
+    }
+
+    spec releases_left = _rest
+    for path in paths {
+      invariant every done in releases, other in paths {
+        releases_left.has(done)
+          or (done == release and _rest.has(other))
+          or Hasher.contents(_, done, other) returned none
+          or found.has(Place { release: done, path: other })
+      }
+
+      if @contents(release, path) is some(contents) { found[Place { release, path }] = contents }
+    }
+  }
+
+  found
 }

@@ -79,11 +79,15 @@ fn run(options: Options) -> report.Outcome {
 
   survey.look()
   for pid in options.pids + options.trees {
-    if not survey.workers.by_pid.has(pid) { Log.line("halfold: process {pid} isn't running") }
+    if not survey.casebook.workers.by_pid.has(pid) {
+      Log.line("halfold: process {pid} isn't running")
+    }
   }
 
   findings = survey.findings()
-  io.write_stdout(Report { findings, releases: survey.releases, catalog: survey.catalog }.text())
+  io.write_stdout(
+    Report { findings, releases: survey.releases, catalog: survey.casebook.catalog }.text()
+  )
   if edit state is some(kept) { kept.save(survey.evidence()) }
   report.outcome(findings)
 }

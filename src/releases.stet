@@ -15,7 +15,7 @@ pub type Releases {
   named: List<Text>,  // real paths, which stay here even if their folders are removed
   parent: Text?,
   link: Path?,
-  ignored: glob.Gitignore,
+  pub readonly ignored: glob.Gitignore,
   pub readonly present: List<Text> = [],  // all that were there at the last refresh, sorted
   pub readonly current: Text?,
 }

@@ -1,6 +1,7 @@
 // Gathers evidence from the machine, and turns it into a finding for each worker.
 import io
 import system
+import ./casebook { Casebook, Judgment }
 import ./catalog { Catalog, Contents, File }
 import ./hashing { Hasher }
 import ./procfs
@@ -8,7 +9,7 @@ import ./releases { Releases }
 import ./selection { Selection }
 import ./state { Evidence }
 import ./verdict { Verdict }
-import ./workers { Pid, Process, Worker, Workers }
+import ./workers { Pid, Process, Workers }
 
 pub data Finding {
   process: Process,
@@ -19,34 +20,33 @@ pub data Finding {
   hidden: Text?,      // why its files couldn't be listed at the last look
 }
 
-// What a judgment was made from. A worker's files are only ever added to, so their count will do.
-data Basis { started: Int, file_count: Size, releases: List<Text>, current: Text? }
-data Judgment { basis: Basis, verdict: Verdict, file_count: Size, is_outdated: Bool }
-
 pub type Survey {
   pub readonly releases: Releases,
-  pub readonly workers: Workers = Workers.new(),
-  pub readonly catalog: Catalog = Catalog {},
+  pub readonly casebook: Casebook,
   selection: Selection,
   hasher: Hasher = Hasher.new(),
   running: Map<Pid, Process> = Map(),  // every process at the last look
   hidden: Map<Pid, Text> = Map(),
-  judgments: Map<Pid, Judgment> = Map(),
 }
 
 pub fn Survey.new(take releases: Releases, take selection: Selection) -> Survey {
-  Survey { releases, selection }
+  Survey {
+    casebook: Casebook.new(releases.ignored, Workers.new(), Catalog {}),
+    releases,
+    selection,
+  }
 }
 
 // Carries on from an earlier run's evidence, about the workers that are still running.
 pub fn Survey.resume(edit self, take evidence: Evidence) {
   Evidence { workers, catalog } = take evidence
-  @workers = workers
-  @catalog = catalog
-  @workers.keep_running(procfs.running())
+  @casebook = Casebook.new(@releases.ignored, workers, catalog)
+  @casebook.keep_running(procfs.running())
 }
 
-pub fn Survey.evidence(self) -> Evidence { Evidence { workers: @workers, catalog: @catalog } }
+pub fn Survey.evidence(self) -> Evidence {
+  Evidence { workers: @casebook.workers, catalog: @casebook.catalog }
+}
 
 // Undoes the kernel's mark on a file that has been removed. A file may really have such a name.
 fn removed_path(reported: Str) -> Str? {
@@ -60,16 +60,16 @@ fn Survey.note_use(edit self, process: Process, reported: Str) {
   if @releases.locate(reported) is none { return }
   removed = removed_path(reported)
   place = @releases.locate(removed else reported) else return
-  if @workers.has_used(process, place) { return }
+  if @casebook.workers.has_used(process, place) { return }
 
   // Whatever is at a removed file's path now isn't what the worker has.
   found = if removed is none { @hasher.contents(place.release, place.path) } else { none }
-  @workers.record(process, File { place, contents: found else Contents.missing })
+  @casebook.record(process, File { place, contents: found else Contents.missing })
 }
 
 // A worker stays one until it ends, even if it changes its name or outlives its parent.
 fn Survey.is_worker<E>(self, process: Process, find: fn(Pid) -> Process? fails E) -> Bool {
-  @workers.has(process) or @selection.includes(process, selection.ancestors(process, find))
+  @casebook.workers.has(process) or @selection.includes(process, selection.ancestors(process, find))
 }
 
 // Adds files that a process has read, if it's a worker. It may have started since the last look.
@@ -78,18 +78,21 @@ pub fn Survey.note_reads(edit self, process: Process, paths: [Text]) {
   for path in paths { @note_use(process, path) }
 }
 
-pub fn Survey.refresh_releases(edit self) { @releases.refresh() }
+pub fn Survey.refresh_releases(edit self) {
+  @releases.refresh()
+  @casebook.set_releases(@releases.present, @releases.current)
+}
 
 // Adds the files that each worker has open or mapped right now.
 pub fn Survey.look(edit self) {
-  @releases.refresh()
+  @refresh_releases()
   running = procfs.running()
-  @workers.keep_running(running)
+  @casebook.keep_running(running)
   @hidden.clear()
 
   for pid, process in running {
     if not @is_worker(process, parent => copy (try running.get(parent))) { continue }
-    @workers.admit(process)
+    @casebook.admit(process)
     paths = procfs.files_in_use(process) catch procfs.Hidden(hidden) {
       @hidden[pid] = hidden.reason
       continue
@@ -99,82 +102,102 @@ pub fn Survey.look(edit self) {
   }
 
   @running = running
-  @forget_what_is_gone()
-}
 
-// Keeps a long watch from growing with each worker and release that there has ever been.
-fn Survey.forget_what_is_gone(edit self) {
-  @judgments.retain((pid, _) => @workers.by_pid.has(pid))
-  for release in @catalog.releases.keys() {
-    if @releases.present.has(release) or @workers.any_used(release) { continue }
-    _ = @catalog.releases.swap_remove(release)
-    @hasher = Hasher.new()
-  }
+  // This keeps a long watch from growing with each release that there has ever been.
+  if @casebook.forget_unused_releases() { @hasher = Hasher.new() }
 }
 
 // Looks up what each release holds at the paths that these workers used.
 fn Survey.compare(edit self, pids: [Pid]) {
-  var paths = Set<Text>(), releases = Set.of(@releases.present)
-  for pid in pids {
-    for place, _ in @workers.by_pid[pid].files {
-      if not paths.has(place.path) { paths.add(place.path) }
-      if not releases.has(place.release) { releases.add(place.release) }
+  claim identical(@casebook.workers, old @casebook.workers)
+  claim @casebook.releases == old @casebook.releases and @casebook.current == old @casebook.current
+
+  // No file is left out, in any release that its worker may be running.
+  claim before Hasher.look_up(_, releases, paths) { old @casebook.covers(pids, releases, paths) }
+  claim any Hasher.look_up(_, _, _) returned found {
+    every release: Text, path: Text {
+      @casebook.catalog.contents(release, path)
+        == casebook.after_learning(old @casebook.catalog, found, release, path)
     }
   }
 
-  for release in releases {
-    for path in paths {
-      if @hasher.contents(release, path) is some(contents) {
-        @catalog.record(release, path, contents)
-      }
-    }
-  }
+  (releases, paths) = @casebook.places_to_compare(pids)
+  @casebook.learn(@hasher.look_up(releases, paths))
 }
 
-fn Survey.basis(self, worker: Worker) -> Basis {
-  Basis {
-    started: worker.process.started,
-    file_count: worker.files.size,
-    releases: @releases.present,
-    current: @releases.current,
-  }
-}
-
-fn Survey.judge(self, worker: Worker) -> Judgment {
-  // An earlier run may have recorded files that this one is told to ignore.
-  files = worker.used_files().filter(file => not @releases.ignores(file.place.path))
+spec fn judgment_in(finding: Finding) -> Judgment {
   Judgment {
-    basis: @basis(worker),
-    verdict: verdict.judge(files, @releases.present, @catalog),
-    file_count: files.size,
-    is_outdated: verdict.is_outdated(files, @releases.current, @catalog),
+    verdict: finding.verdict,
+    file_count: finding.file_count,
+    is_outdated: finding.is_outdated,
   }
 }
 
-fn Survey.finding(self, worker: Worker) -> Finding {
-  judgment = @judgments[worker.process.pid]
+fn Survey.finding(self, pid: Pid) -> Finding {
+  claim @casebook.workers.by_pid.get(pid)?.process == result.process and result.process.pid == pid
+  claim @casebook.judgments.get(pid) == judgment_in(result)
+
+  process = @casebook.workers.by_pid[pid].process
+  judgment = @casebook.judgments[pid]
   Finding {
-    process: worker.process,
-    ancestors: selection.ancestors(worker.process, pid => copy (try @running.get(pid))),
+    process,
+    ancestors: selection.ancestors(process, parent => copy (try @running.get(parent))),
     verdict: judgment.verdict,
     file_count: judgment.file_count,
     is_outdated: judgment.is_outdated,
-    hidden: @hidden.get(worker.process.pid),
+    hidden: @hidden.get(pid),
   }
 }
 
-// The findings in the order of the workers' numbers. To keep a watch cheap, a worker is only judged
-// again if it has used a new file, or if a release has come, gone or become current.
+// Whether each worker has one finding, which says what its files and the catalog show right now.
+spec fn Survey.are_right(self, findings: [Finding]) -> Bool {
+  workers = @casebook.workers.by_pid
+  is_permutation(findings.map(finding => finding.process.pid), workers.keys())
+    and every finding in findings {
+      workers.get(finding.process.pid) is some(worker)
+        and finding.process == worker.process
+        and casebook.is_right(
+          judgment_in(finding),
+          casebook.counted(worker.files, @casebook.ignored),
+          @releases.present,
+          @releases.current,
+          @casebook.catalog,
+        )
+    }
+}
+
+// Reads the releases for these workers, and returns every finding, in the order of their numbers.
+fn Survey.findings_after_comparing(edit self, compared: [Pid]) -> List<Finding> {
+  proved require @casebook.releases == @releases.present and @casebook.current == @releases.current
+  claim Survey.compare(_, compared) called
+  claim identical(@casebook.workers, old @casebook.workers) and @are_right(result)
+
+  @compare(compared)
+  @casebook.judge_all()
+  pids = @casebook.workers.by_pid.keys().sorted()
+  findings = pids.map(pid => @finding(pid))
+  prove findings.map(finding => finding.process.pid) == pids
+  findings
+}
+
+// To keep a watch cheap, this only reads the releases for the workers that need a new judgment.
 pub fn Survey.latest_findings(edit self) -> List<Finding> {
-  pids = @workers.by_pid.keys().sorted()
-  changed = pids.filter(pid => @judgments.get(pid)?.basis != @basis(@workers.by_pid[pid]))
-  @compare(changed)
-  for pid in changed { @judgments[pid] = @judge(@workers.by_pid[pid]) }
-  pids.map(pid => @finding(@workers.by_pid[pid]))
+  claim identical(@casebook.workers, old @casebook.workers) and @are_right(result)
+  claim any Survey.compare(_, pids) returned _ {
+    every pid, _ in @casebook.workers.by_pid { pids.has(pid) or (old @casebook.judgments).has(pid) }
+  }
+
+  @casebook.set_releases(@releases.present, @releases.current)
+  @findings_after_comparing(@casebook.unjudged())
 }
 
 // Judges every worker against what the releases hold now.
 pub fn Survey.findings(edit self) -> List<Finding> {
-  @judgments.clear()
-  @latest_findings()
+  claim identical(@casebook.workers, old @casebook.workers) and @are_right(result)
+  claim any Survey.compare(_, pids) returned _ {
+    every pid, _ in @casebook.workers.by_pid { pids.has(pid) }
+  }
+
+  @casebook.set_releases(@releases.present, @releases.current)
+  @findings_after_comparing(@casebook.workers.by_pid.keys())
 }

@@ -87,8 +87,22 @@ test "a removed release is forgotten along with its last worker" {
   _ = survey.see(web, ["{r1}/app.so"])
   io.remove_tree("/srv/releases/r1")
   survey.look()
-  expect survey.catalog.releases.has(r1)
+  expect survey.casebook.catalog.releases.has(r1)
   end_process(web)
   survey.look()
-  expect survey.catalog.releases.keys() == [r2]
+  expect survey.casebook.catalog.releases.keys() == [r2]
+}
+
+test "what's looked up for one worker corrects the remembered judgment of another" {
+  var survey = new_survey()
+  run_process(web, ["{r1}/late.so"])
+  write("{r1}/late.so", "late")
+  survey.look()
+  expect survey.latest_findings()[0].verdict == :consistent([r1])
+
+  write("{r2}/late.so", "late")
+  run_process(Process { ..web, pid: 8 }, ["{r2}/late.so"])
+  survey.look()
+  expect survey.latest_findings().map(finding => finding.verdict)
+    == [:consistent([r1, r2]), :consistent([r1, r2])]
 }

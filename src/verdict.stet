@@ -7,7 +7,7 @@ pub type Verdict =
   | undecided(List<Text>)   // None is known to, but these couldn't be ruled out.
   | mixed(List<File>)       // These files rule out every release between them.
 
-spec fn is_excluded(release: Str, files: [File], catalog: Catalog) -> Bool {
+pub spec fn is_excluded(release: Str, files: [File], catalog: Catalog) -> Bool {
   any file in files { catalog.fit(file, release) is :different }
 }
 
@@ -30,6 +30,39 @@ spec fn is_candidate(release: Str, files: [File], releases: [Text]) -> Bool {
 spec fn tells_apart(file: File, files: [File], releases: [Text], catalog: Catalog) -> Bool {
   (any release in releases { catalog.fit(file, release) is :different })
     or any other in files { catalog.fit(file, other.place.release) is :different }
+}
+
+// Whether the verdict says what these facts show.
+pub spec fn is_right(verdict: Verdict, files: [File], releases: [Text], catalog: Catalog) -> Bool {
+  (verdict is :unseen) == files.is_empty()
+    and (verdict is :mixed(_)) == is_mixed(files, releases, catalog)
+    and (every release in releases { is_named_if_it_fits(verdict, release, files, catalog) })
+    and (every file in files {
+      is_named_if_it_fits(verdict, file.place.release, files, catalog)
+    })
+    and match verdict {
+      :unseen => true
+      :consistent(fitting) => fitting.size > 0 and every release in fitting {
+        is_candidate(release, files, releases) and is_explained(release, files, catalog)
+      }
+      :undecided(possible) => possible.size > 0 and every release in possible {
+        is_candidate(release, files, releases) and not is_excluded(release, files, catalog)
+      }
+      :mixed(conflicts) => is_mixed(conflicts, releases, catalog) and every file in conflicts {
+        files.has(file) and tells_apart(file, files, releases, catalog)
+      }
+    }
+}
+
+spec fn is_named_if_it_fits(
+  verdict: Verdict,
+  release: Str,
+  files: [File],
+  catalog: Catalog,
+) -> Bool {
+  files.is_empty()
+    or not is_explained(release, files, catalog)
+    or (verdict is :consistent(fitting) and fitting.has(release))
 }
 
 fn rules_out(files: [File], release: Str, catalog: Catalog) -> Bool {
@@ -90,39 +123,7 @@ fn conflicting_files(files: [File], releases: [Text], catalog: Catalog) -> List<
 }
 
 pub fn judge(files: [File], releases: [Text], catalog: Catalog) -> Verdict {
-  claim (result is :unseen) == files.is_empty()
-  claim (result is :mixed(_)) == is_mixed(files, releases, catalog)
-  claim if result is :mixed(conflicts) {
-    is_mixed(conflicts, releases, catalog) and every file in conflicts { files.has(file) }
-  }
-
-  claim if result is :mixed(conflicts) {
-    every file in conflicts { tells_apart(file, files, releases, catalog) }
-  }
-
-  claim if result is :consistent(fitting) {
-    fitting.size > 0 and every release in fitting {
-      is_candidate(release, files, releases) and is_explained(release, files, catalog)
-    }
-  }
-
-  claim every release in releases {
-    if files.size > 0 and is_explained(release, files, catalog) {
-      result is :consistent(fitting) and fitting.has(release)
-    }
-  }
-
-  claim every file in files {
-    if is_explained(file.place.release, files, catalog) {
-      result is :consistent(fitting) and fitting.has(file.place.release)
-    }
-  }
-
-  claim if result is :undecided(possible) {
-    possible.size > 0 and every release in possible {
-      is_candidate(release, files, releases) and not is_excluded(release, files, catalog)
-    }
-  }
+  claim is_right(result, files, releases, catalog)
 
   // Nobody is sent to look at a file that's the same in every release.
   claim if result is :mixed(conflicts) {
@@ -170,4 +171,47 @@ pub fn is_outdated(files: [File], current: Text?, catalog: Catalog) -> Bool {
   }
 
   current is some(release) and rules_out(files, release, catalog)
+}
+
+// A verdict only depends on what the releases hold at the paths that the worker used.
+pub proof fn other_paths_do_not_matter(
+  verdict: Verdict,
+  files: [File],
+  releases: [Text],
+  before: Catalog,
+  after: Catalog,
+) {
+  require is_right(verdict, files, releases, before)
+  require every file in files, release: Text {
+    after.contents(release, file.place.path) == before.contents(release, file.place.path)
+  }
+
+  claim is_right(verdict, files, releases, after)
+  claim every release: Text {
+    is_excluded(release, files, after) == is_excluded(release, files, before)
+  }
+
+  prove every file in files, release: Text { after.fit(file, release) == before.fit(file, release) }
+
+  same_fits(files, releases, before, after)
+  if verdict is :mixed(conflicts) { same_fits(conflicts, releases, before, after) }
+}
+
+proof fn same_fits(files: [File], releases: [Text], before: Catalog, after: Catalog) {
+  require every file in files, release: Text {
+    after.fit(file, release) == before.fit(file, release)
+  }
+
+  claim every release: Text {
+    is_excluded(release, files, after) == is_excluded(release, files, before)
+  }
+
+  claim every release: Text {
+    is_explained(release, files, after) == is_explained(release, files, before)
+  }
+
+  claim is_mixed(files, releases, after) == is_mixed(files, releases, before)
+  claim every file in files {
+    tells_apart(file, files, releases, after) == tells_apart(file, files, releases, before)
+  }
 }

@@ -21,7 +21,7 @@ type Announced { mixed: Set<(Pid, Int)> = Set(), order: Text = "" }
 
 fn Announced.newly_mixed(edit self, edit survey: Survey) -> Text {
   findings = survey.latest_findings()
-  report = Report { findings, releases: survey.releases, catalog: survey.catalog }
+  report = Report { findings, releases: survey.releases, catalog: survey.casebook.catalog }
   var news = "", mixed = Set<(Pid, Int)>()
   for finding in findings {
     if not restart.is_mixed(finding) { continue }

@@ -33,6 +33,10 @@ pub fn Workers.has_used(self, process: Process, place: Place) -> Bool {
 }
 
 pub fn Workers.any_used(self, release: Str) -> Bool {
+  claim result == any _, worker in @by_pid {
+    any place, _ in worker.files { place.release == release }
+  }
+
   @by_pid.any((_, worker) => worker.files.any((place, _) => place.release == release))
 }
 

@@ -1,0 +1,233 @@
+// The evidence, and the judgments that were made from it. To keep a watch cheap, a judgment is
+// remembered until something changes that it depends on.
+import glob { Gitignore }
+import ./catalog { Catalog, Contents, File, Place }
+import ./verdict { Verdict }
+import ./workers { Pid, Process, Worker, Workers }
+
+pub data Judgment { verdict: Verdict, file_count: Size, is_outdated: Bool }
+
+pub type Casebook {
+  pub readonly workers: Workers,
+  pub readonly catalog: Catalog,
+  pub readonly releases: List<Text> = [],
+  pub readonly current: Text? = none,
+  pub readonly ignored: Gitignore,
+  pub readonly judgments: Map<Pid, Judgment> = Map(),
+}
+  // No remembered judgment is stale.
+  claim every pid, judgment in @judgments {
+    @workers.by_pid.has(pid)
+      and is_right(
+        judgment,
+        counted(@workers.by_pid[pid].files, @ignored),
+        @releases,
+        @current,
+        @catalog,
+      )
+  }
+
+  // As long as a process stays a worker, none of its files is lost.
+  claim every method {
+    every process: Process, place: Place {
+      if (old @workers).has_used(process, place) and @workers.has(process) {
+        @workers.has_used(process, place)
+      }
+    }
+  }
+
+pub spec fn is_right(
+  judgment: Judgment,
+  files: [File],
+  releases: [Text],
+  current: Text?,
+  catalog: Catalog,
+) -> Bool {
+  verdict.is_right(judgment.verdict, files, releases, catalog)
+    and judgment.file_count == files.size
+    and judgment.is_outdated
+      == (current is some(release) and verdict.is_excluded(release, files, catalog))
+}
+
+// The files that a worker is judged by. An earlier run may have recorded some that this one is told
+// to ignore.
+pub fn counted(files: Map<Place, Contents>, ignored: Gitignore) -> List<File> {
+  claim every file in result { files.get(file.place) == file.contents }
+  claim every place, contents in files {
+    result.has(File { place, contents }) == not ignored.ignores(place.path, false)
+  }
+
+  files
+    .map((place, contents) => File { place, contents })
+    .filter(file => not ignored.ignores(file.place.path, false))
+}
+
+pub fn Casebook.new(
+  take ignored: Gitignore,
+  take workers: Workers,
+  take catalog: Catalog,
+) -> Casebook {
+  Casebook { ignored, workers, catalog }
+}
+
+pub fn Casebook.set_releases(edit self, releases: [Text], current: Text?) {
+  if releases == @releases and current == @current { return }
+  @releases = copy releases
+  @current = current
+  @judgments.clear()
+}
+
+pub fn Casebook.admit(edit self, process: Process) {
+  if not @workers.has(process) { _ = @judgments.swap_remove(process.pid) }
+  @workers.admit(process)
+}
+
+pub fn Casebook.record(edit self, process: Process, file: File) {
+  claim @workers.has_used(process, file.place)
+
+  _ = @judgments.swap_remove(process.pid)
+  @workers.record(process, file)
+}
+
+pub fn Casebook.keep_running(edit self, running: Map<Pid, Process>) {
+  @workers.keep_running(running)
+  @judgments.retain((pid, _) => @workers.by_pid.has(pid))
+}
+
+// Records what was found in the releases. What's looked up for one worker may matter to another, so
+// each worker that used a path with news has to be judged again.
+pub fn Casebook.learn(edit self, found: Map<Place, Contents>) {
+  claim identical(@workers, old @workers)
+    and @releases == old @releases
+    and @current == old @current
+  claim every release: Text, path: Text {
+    @catalog.contents(release, path) == after_learning(old @catalog, found, release, path)
+  }
+
+  changed = record_all(edit @catalog, found)
+  if not changed.is_empty() {
+    @judgments.retain((pid, _) => not uses_any(@workers.by_pid[pid], changed))
+  }
+
+  prove every pid, judgment in @judgments {
+    is_right(judgment, counted(@workers.by_pid[pid].files, @ignored), @releases, @current, @catalog)
+  } by {
+    files = counted(@workers.by_pid[pid].files, @ignored)
+    verdict.other_paths_do_not_matter(judgment.verdict, files, @releases, old @catalog, @catalog)
+  }
+}
+
+// What was found replaces what was known, except that a file that disappears keeps its last bytes.
+pub spec fn after_learning(
+  before: Catalog,
+  found: Map<Place, Contents>,
+  release: Text,
+  path: Text,
+) -> Contents? {
+  known = before.contents(release, path)
+  match found.get(Place { release, path }) {
+    none => known
+    some(:missing) if known is not none => known
+    some(contents) => contents
+  }
+}
+
+// Returns the paths at which the catalog changed.
+fn record_all(edit catalog: Catalog, found: Map<Place, Contents>) -> Set<Text> {
+  claim every release: Text, path: Text {
+    catalog.contents(release, path) == after_learning(old catalog, found, release, path)
+  }
+
+  claim every release: Text, path: Text {
+    result.has(path) or catalog.contents(release, path) == (old catalog).contents(release, path)
+  }
+
+  var changed = Set<Text>()
+  for place, contents in found {
+    invariant every release: Text, path: Text {
+      catalog.contents(release, path)
+        == if _rest.has(Place { release, path }) {
+          (old catalog).contents(release, path)
+        } else {
+          after_learning(old catalog, found, release, path)
+        }
+    }
+
+    invariant every release: Text, path: Text {
+      changed.has(path) or catalog.contents(release, path) == (old catalog).contents(release, path)
+    }
+
+    known = catalog.contents(place.release, place.path)
+    catalog.record(place.release, place.path, contents)
+    if catalog.contents(place.release, place.path) != known { changed.add(place.path) }
+  }
+
+  changed
+}
+
+fn uses_any(worker: Worker, paths: Set<Text>) -> Bool {
+  claim result == any place, _ in worker.files { paths.has(place.path) }
+
+  worker.files.any((place, _) => paths.has(place.path))
+}
+
+// Forgets each removed release that no worker has used. Returns true if there were any.
+pub fn Casebook.forget_unused_releases(edit self) -> Bool {
+  claim every release: Text, path: Text {
+    if @releases.has(release) or @workers.any_used(release) {
+      @catalog.contents(release, path) == (old @catalog).contents(release, path)
+    }
+  }
+
+  unused = @catalog.releases.keys()
+    .filter(release => not @releases.has(release) and not @workers.any_used(release))
+  if unused.is_empty() { return false }
+  @catalog.releases.retain((release, _) => not unused.has(release))
+  @judgments.clear()
+  true
+}
+
+pub fn Casebook.unjudged(self) -> List<Pid> {
+  @workers.by_pid.keys().filter(pid => not @judgments.has(pid))
+}
+
+// Whether these include each release that the workers may be running, and each path that they used.
+pub spec fn Casebook.covers(self, pids: [Pid], releases: Set<Text>, paths: Set<Text>) -> Bool {
+  (every release in @releases { releases.has(release) }) and every pid in pids {
+    @workers.by_pid.get(pid) is some(worker)
+      and every place, _ in worker.files { releases.has(place.release) and paths.has(place.path) }
+  }
+}
+
+pub fn Casebook.places_to_compare(self, pids: [Pid]) -> (Set<Text>, Set<Text>) {
+  claim @covers(pids, result.0, result.1)
+
+  var releases = Set.of(@releases), paths = Set<Text>()
+  for pid in pids {
+    for place, _ in @workers.by_pid[pid].files {
+      if not releases.has(place.release) { releases.add(place.release) }
+      if not paths.has(place.path) { paths.add(place.path) }
+    }
+  }
+
+  (releases, paths)
+}
+
+fn judge(files: [File], releases: [Text], current: Text?, catalog: Catalog) -> Judgment {
+  claim is_right(result, files, releases, current, catalog)
+
+  Judgment {
+    verdict: verdict.judge(files, releases, catalog),
+    file_count: files.size,
+    is_outdated: verdict.is_outdated(files, current, catalog),
+  }
+}
+
+pub fn Casebook.judge_all(edit self) {
+  claim every pid, _ in @workers.by_pid { @judgments.has(pid) }
+
+  for pid, worker in @workers.by_pid {
+    if @judgments.has(pid) { continue }
+    @judgments[pid] = judge(counted(worker.files, @ignored), @releases, @current, @catalog)
+  }
+}
