@@ -1,4 +1,5 @@
 // A fake machine for the other tests. Its /proc is a folder on the fake disk.
+import file_details
 import glue
 import io
 import system
@@ -68,4 +69,9 @@ pub fn deploy_two_releases() {
     write("/srv/releases/{release}/form.html", "form of {release}")
     write("/srv/releases/{release}/lib.so", "library")
   }
+}
+
+pub fn point_link_at(release: Str) {
+  io.remove("/srv/current")
+  file_details.make_symlink(system.any_path(release), "/srv/current")
 }

@@ -6,7 +6,7 @@ import system { Disks, FakeDisk, FakeEnv, FakeLog, FakeStdout }
 import tasks
 import unix
 import ./kernel { Kernel }
-import ./machine { FakeKernel, deploy_two_releases, end_process, run_process, write }
+import ./machine { FakeKernel, deploy_two_releases, end_process, point_link_at, run_process, write }
 import ./workers { Process }
 
 with Fs, Disk, Disks, FileInfo, FileControl = FakeDisk.new(),
@@ -218,6 +218,35 @@ test "a watch follows several workers through a deploy, and reports at a signal"
   expect run.output.ends_with(
     "3 workers, 1 mixed.\nRestart in this order:\n  1. 9 (web): mixed\n  2. 8 (web): outdated"
   )
+}
+
+test "a watch takes back its word when the new release gets an identical file late" {
+  deploy_two_releases()
+  Kernel.is_privileged = each(true, false)
+  write("{r1}/late.py", "late")
+  point_link_at(r1)
+  run_process(web(7), ["{r1}/late.py"])
+  run = watch_while("--for 1m -c /srv/current", () => {
+    pause()
+    if each(true, false) { write("{r2}/late.py", "la") }  // It may be half written.
+    point_link_at(r2)
+    pause()
+    write("{r2}/late.py", "late")
+  })
+
+  expect run.output.contains("1. 7 (web): outdated\n\nAt:\nNo restart is suggested.\n\nReleases")
+  expect run.output.contains("Worker 7 (web) fits r1, r2, by 1 file.")
+}
+
+test "a watch names a worker that an edit to a release has left mixed" {
+  deploy_two_releases()
+  run_process(web(7), ["{r1}/lib.so", "{r2}/form.html"])
+  run = watch_while("--for 1m", () => {
+    pause()
+    write("{r2}/lib.so", "patched")
+  })
+
+  expect run.exit_code == 1 and run.output.contains("At:\nWorker 7 (web) is MIXED")
 }
 
 test "a watch hears of brief reads, even by a new worker or at the last moment" {

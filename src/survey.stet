@@ -107,8 +107,9 @@ pub fn Survey.look(edit self) {
   if @casebook.forget_unused_releases() { @hasher = Hasher.new() }
 }
 
-// Looks up what each release holds at the paths that these workers used.
-fn Survey.compare(edit self, pids: [Pid]) {
+// Looks up what each release holds at the paths that these workers used, and returns the number of
+// lookups.
+fn Survey.compare(edit self, pids: [Pid]) -> Int {
   claim identical(@casebook.workers, old @casebook.workers)
   claim @casebook.releases == old @casebook.releases and @casebook.current == old @casebook.current
 
@@ -123,7 +124,12 @@ fn Survey.compare(edit self, pids: [Pid]) {
 
   (releases, paths) = @casebook.places_to_compare(pids)
   @casebook.learn(@hasher.look_up(releases, paths))
+  releases.size * paths.size
 }
+
+// Reads the releases again for every worker, since a file may have arrived late or been edited.
+// Returns the number of files that it looked at.
+pub fn Survey.compare_all(edit self) -> Int { @compare(@casebook.workers.by_pid.keys()) }
 
 spec fn judgment_in(finding: Finding) -> Judgment {
   Judgment {
@@ -172,7 +178,7 @@ fn Survey.findings_after_comparing(edit self, compared: [Pid]) -> List<Finding> 
   claim Survey.compare(_, compared) called
   claim identical(@casebook.workers, old @casebook.workers) and @are_right(result)
 
-  @compare(compared)
+  _ = @compare(compared)
   @casebook.judge_all()
   pids = @casebook.workers.by_pid.keys().sorted()
   findings = pids.map(pid => @finding(pid))

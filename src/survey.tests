@@ -106,3 +106,11 @@ test "what's looked up for one worker corrects the remembered judgment of anothe
   expect survey.latest_findings().map(finding => finding.verdict)
     == [:consistent([r1, r2]), :consistent([r1, r2])]
 }
+
+test "comparing again looks once at each used path in each release" {
+  var survey = new_survey()
+  run_process(web, ["{r1}/app.so", "{r1}/lib.so"])
+  run_process(Process { ..web, pid: 8 }, ["{r2}/lib.so"])
+  survey.look()
+  expect survey.compare_all() == 4
+}

@@ -16,6 +16,19 @@ const tick = 100ms
 
 const save_interval = 1m
 
+// Spaces out a job that goes through many files. Each takes a few microseconds, so the job uses
+// less than 1% of a core, however many there are.
+type Pace { due: MonotonicTime }
+
+const rest_per_file = 1ms
+
+// The job returns the number of files that it went through.
+fn Pace.run_if_due<E>(edit self, job: fn() -> Int fails E) {
+  if Clock.monotonic() < @due { return }
+  files = job()
+  @due = Clock.monotonic() + rest_per_file * files
+}
+
 // What has been printed, so that it isn't repeated. A worker is its number and its start time.
 type Announced { mixed: Set<(Pid, Int)> = Set(), order: Text = "" }
 
@@ -45,10 +58,11 @@ fn print_news(news: Str) {
   if not news.is_empty() { io.write_stdout("At {time.format(Clock.now())}:\n{news}\n") }
 }
 
-fn look_and_announce(edit survey: Survey, edit announced: Announced) {
+fn look_and_announce(edit survey: Survey, edit announced: Announced, edit comparing: Pace) {
   // A look forgets the workers that have ended, and being mixed may be just what ended one.
   var news = announced.newly_mixed(edit survey)
   survey.look()
+  comparing.run_if_due(() => survey.compare_all())
   news.add(announced.newly_mixed(edit survey))
   news.add(announced.new_order(edit survey))
   print_news(news)
@@ -78,7 +92,7 @@ fn start_listener() -> Listener? {
 pub fn watch(edit survey: Survey, edit state: State?, schedule: Schedule) {
   end = Clock.monotonic() + schedule.total
   var listener = start_listener(), announced = Announced {}, next_look = Clock.monotonic()
-  var next_save = Clock.monotonic() + save_interval
+  var next_save = Clock.monotonic() + save_interval, comparing = Pace { due: next_look }
   while Clock.monotonic() < end and not tasks.is_canceled() {
     var pause = save_interval
     tasks.uncanceled(forever, () => {
@@ -87,7 +101,7 @@ pub fn watch(edit survey: Survey, edit state: State?, schedule: Schedule) {
       }
 
       if Clock.monotonic() >= next_look {
-        look_and_announce(edit survey, edit announced)
+        look_and_announce(edit survey, edit announced, edit comparing)
         next_look = Clock.monotonic() + schedule.interval
       }
 
