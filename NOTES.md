@@ -21,7 +21,8 @@
 - Links in a release are followed, so a link to identical bytes is an identical file.
 - A file that was removed before we could read it rules out only the releases that lack its path.
 - A removed release stays a candidate for the workers that loaded from it, with whatever was learned about it. If it can't be ruled out, and no other release fits, the worker is undecided.
-- A file that disappears from a release keeps its last known bytes. One that we first look for in a half-removed release counts as missing from it.
+- A file that disappears from a release keeps its last known bytes. If it was never read, it counts as one that we couldn't compare, and may leave a worker undecided. A watch and `--state` list the releases to know of such files, so one that went before the first listing, or is only reached through a link to a folder, counts as missing.
+- A watch lists the releases whenever one comes, goes or becomes current, and otherwise about every ten seconds for each thousand files. It remembers each name until the release is gone, so `--ignore` a folder that fills with temporary files.
 - A process is known by its number and its start time. A chosen number is still watched after it's reused, and saved evidence is dropped after a reboot.
 - A worker stays a worker until it ends, even if it's renamed, loses its parent, or isn't chosen by a later run with the same state.
 - A worker that's mixed and then ends is announced by a watch, but isn't in the final report or the exit code. Reads in the last tenth of a second of its life may be missed.

@@ -104,6 +104,11 @@ pub fn Casebook.learn(edit self, found: Map<Place, Contents>) {
     @catalog.contents(release, path) == after_learning(old @catalog, found, release, path)
   }
 
+  // Removing a release bit by bit never makes it lack a file that it's known to have had.
+  claim every release: Text, path: Text {
+    if (old @catalog).has_had(release, path) { @catalog.has_had(release, path) }
+  }
+
   changed = record_all(edit @catalog, found)
   if not changed.is_empty() {
     @judgments.retain((pid, _) => not uses_any(@workers.by_pid[pid], changed))
@@ -115,6 +120,23 @@ pub fn Casebook.learn(edit self, found: Map<Place, Contents>) {
     files = counted(@workers.by_pid[pid].files, @ignored)
     verdict.other_paths_do_not_matter(judgment.verdict, files, @releases, old @catalog, @catalog)
   }
+}
+
+// Records that the release has or had these files, whether or not they can still be read.
+pub fn Casebook.note_files(edit self, release: Text, paths: [Text]) {
+  claim identical(@workers, old @workers)
+  claim every path in paths { @catalog.has_had(release, path) }
+  claim every other: Text, path: Text {
+    @catalog.contents(other, path) == (old @catalog).contents(other, path)
+      or (other == release and paths.has(path) and not (old @catalog).has_had(other, path))
+  }
+
+  var found = Map<Place, Contents>()
+  for path in paths {
+    if not @catalog.has_had(release, path) { found[Place { release, path }] = :unreadable }
+  }
+
+  @learn(found)
 }
 
 // What was found replaces what was known, except that a file that disappears keeps its last bytes.
@@ -132,14 +154,14 @@ pub spec fn after_learning(
   }
 }
 
-// Returns the paths at which the catalog changed.
+// Returns the paths at which a file may now fit differently.
 fn record_all(edit catalog: Catalog, found: Map<Place, Contents>) -> Set<Text> {
   claim every release: Text, path: Text {
     catalog.contents(release, path) == after_learning(old catalog, found, release, path)
   }
 
   claim every release: Text, path: Text {
-    result.has(path) or catalog.contents(release, path) == (old catalog).contents(release, path)
+    result.has(path) or catalog.belief(release, path) == (old catalog).belief(release, path)
   }
 
   var changed = Set<Text>()
@@ -154,12 +176,12 @@ fn record_all(edit catalog: Catalog, found: Map<Place, Contents>) -> Set<Text> {
     }
 
     invariant every release: Text, path: Text {
-      changed.has(path) or catalog.contents(release, path) == (old catalog).contents(release, path)
+      changed.has(path) or catalog.belief(release, path) == (old catalog).belief(release, path)
     }
 
-    known = catalog.contents(place.release, place.path)
+    known = catalog.belief(place.release, place.path)
     catalog.record(place.release, place.path, contents)
-    if catalog.contents(place.release, place.path) != known { changed.add(place.path) }
+    if catalog.belief(place.release, place.path) != known { changed.add(place.path) }
   }
 
   changed

@@ -6,6 +6,7 @@ pub type Digest = [u8; 32]
 // `release` is the real path of a release's folder, and `path` is relative to that.
 pub data Place { release: Text, path: Text }
 
+// `unreadable` also stands for a file that's known to have been there, but hasn't been read.
 pub type Contents = bytes(Digest) | missing | unreadable
 
 // A file that a worker was seen using, and what it held then.
@@ -25,6 +26,15 @@ pub fn Catalog.contents(self, release: Str, path: Str) -> Contents? {
   copy (try files.get(path))
 }
 
+// A place where nobody has looked tells us as little as one that couldn't be read.
+pub fn Catalog.belief(self, release: Str, path: Str) -> Contents {
+  @contents(release, path) else Contents.unreadable
+}
+
+pub fn Catalog.has_had(self, release: Str, path: Str) -> Bool {
+  @contents(release, path) is some(:bytes(_) | :unreadable)
+}
+
 // A file that disappears keeps its last known bytes, so that removing an old release doesn't turn
 // its files into differences.
 pub fn Catalog.record(edit self, release: Str, path: Str, contents: Contents) {
@@ -40,7 +50,7 @@ pub fn Catalog.record(edit self, release: Str, path: Str, contents: Contents) {
     }
   }
 
-  if contents is :missing and @contents(release, path) is some(:bytes(_) | :unreadable) { return }
+  if contents is :missing and @has_had(release, path) { return }
   edit files = @releases.get_or_insert(release, Map())
   files[path] = contents
 }

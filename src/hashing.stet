@@ -25,7 +25,10 @@ fn Hasher.read(edit self, path: Path) -> Contents {
   if found.kind is not :file { return :missing }
   if @digests.get(stamp_of(found)) is some(digest) { return :bytes(digest) }
 
-  file = file_details.open_regular_file(path)
+  file = file_details.open_regular_file(path) catch io.Error { reason: :missing, .. } {
+    return :missing
+  }
+
   stamp = stamp_of(file_details.metadata_of(file))
   var hash = Sha256.new()
   file.fail_if_changed(() => file.read_with(chunk => hash.add(chunk)))

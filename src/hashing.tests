@@ -38,3 +38,10 @@ test "a missing file, an unreadable one and a missing release are told apart" {
   expect hasher.contents("/r1", "app/secret.py") == Contents.unreadable
   expect hasher.contents("/r0", "app/secret.py") is none
 }
+
+test "a file that's removed just before it's opened is missing, and so keeps its last known bytes" {
+  write("/r1/app.py", "app")
+  var hasher = Hasher.new()
+  Disk.open.answer_next(:failed(:missing))
+  expect hasher.contents("/r1", "app.py") == Contents.missing
+}

@@ -84,6 +84,8 @@ fn run(options: Options) -> report.Outcome {
     }
   }
 
+  // The next run may find a release half removed.
+  if state is not none { _ = survey.list_releases() }
   findings = survey.findings()
   io.write_stdout(
     Report { findings, releases: survey.releases, catalog: survey.casebook.catalog }.text()

@@ -249,6 +249,43 @@ test "a watch names a worker that an edit to a release has left mixed" {
   expect run.exit_code == 1 and run.output.contains("At:\nWorker 7 (web) is MIXED")
 }
 
+test "removing the old release under a watch doesn't make a worker mixed" {
+  deploy_two_releases()
+  Kernel.is_privileged = each(true, false)
+  point_link_at(r1)
+  run_process(web(7), ["{r1}/app.so"])
+  path = each("lib.so", "late.so")
+  run = watch_while("--for 1m -c /srv/current", () => {
+    pause()
+    for release in [r1, r2] { write("{release}/late.so", "late") }
+    pause()
+    point_link_at(r2)
+    io.remove("/srv/releases/r1/{path}")
+    pause()
+    run_process(web(7), ["{r2}/{path}"])
+    pause()
+    if each(true, false) { io.remove_tree("/srv/releases/r1") }
+  })
+
+  expect run.exit_code == 3 and not run.output.contains("MIXED")
+  expect run.output.contains("is undecided: some of its files couldn't be compared with r1.")
+}
+
+test "a file that the old release never had leaves a worker mixed, even once that release is gone" {
+  deploy_two_releases()
+  write("{r2}/new.so", "new")
+  run_process(web(7), ["{r1}/app.so"])
+  run = watch_while("--for 1m", () => {
+    pause()
+    io.remove("/srv/releases/r1/lib.so")
+    run_process(web(7), ["{r2}/new.so"])
+    pause()
+    io.remove_tree("/srv/releases/r1")
+  })
+
+  expect run.exit_code == 1
+}
+
 test "a watch hears of brief reads, even by a new worker or at the last moment" {
   deploy_two_releases()
   run_process(Process { pid: 1, started: 0, name: "init" })
@@ -323,6 +360,13 @@ test "saved evidence is cleared when the number is reused, or after a reboot" {
   }
 
   expect halfold(with_state).output.contains("fits r2, by 1 file.")
+}
+
+test "a file that's removed from the old release between runs doesn't make a worker mixed" {
+  save_old_half()
+  io.remove("/srv/releases/r1/lib.so")
+  run_process(web(7), ["{r2}/lib.so"])
+  expect halfold(with_state).exit_code == 3
 }
 
 test "a worker that ended between runs isn't announced" {

@@ -87,3 +87,26 @@ pub fn Releases.locate(self, path: Str) -> Place? {
   innermost = try places.max_by(place => place.release.size)
   if @ignores(innermost.path) { none } else { copy innermost }
 }
+
+// Whether a worker that opened the entry would get a file.
+fn leads_to_file(release: Str, entry: io.WalkEntry) -> Bool {
+  if entry.stat.kind is not :link { return entry.stat.kind is :file }
+  target = io.stat(system.any_path("{release}/{entry.name}")) catch _ { return false }
+  target?.kind == :file
+}
+
+// The paths of the release's files, apart from ignored ones and those below a link to a folder. It
+// may be being removed, so whatever can't be listed is left out.
+pub fn Releases.files_in(self, release: Str) -> List<Text> {
+  entries = io.walk(
+    system.any_path(release),
+    below => not @ignored.ignores(below, true),
+    (_, _) => {},
+  ) catch _ {
+    return []
+  }
+
+  entries.filter_map(entry => {
+    if leads_to_file(release, entry) and not @ignores(entry.name) { copy entry.name } else { none }
+  })
+}

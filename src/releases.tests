@@ -70,3 +70,19 @@ test "whatever the link points at is a release, and stays one" {
   releases.refresh()
   expect releases.current == "/srv/r2" and releases.present == ["/srv/r1", "/srv/r2", "/srv/r3"]
 }
+
+test "a release's files are listed, with links to files, and without what's ignored or unreadable" {
+  for path in ["app.py", "a/b/c.py", "tmp/x", "a/b.db", "secret/key"] {
+    write("/srv/r1/{path}", "")
+  }
+
+  write("/shared/settings", "")
+  file_details.make_symlink("/shared/settings", "/srv/r1/settings")
+  file_details.make_symlink("/shared", "/srv/r1/shared")
+  file_details.make_symlink("/nowhere", "/srv/r1/dangling")
+  file_details.make_symlink("/srv/r1/loop", "/srv/r1/loop")
+  file_details.chmod("/srv/r1/secret", 0)
+  releases = Releases.open(Layout { parent: "/srv", ignored: ["/tmp", "*.db"] })
+  expect releases.files_in("/srv/r1") == ["a/b/c.py", "app.py", "settings"]
+  expect releases.files_in("/srv/r0").is_empty()
+}

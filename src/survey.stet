@@ -23,6 +23,7 @@ pub data Finding {
 pub type Survey {
   pub readonly releases: Releases,
   pub readonly casebook: Casebook,
+  pub readonly needs_listing: Bool = true,  // A release has come, gone or become current.
   selection: Selection,
   hasher: Hasher = Hasher.new(),
   running: Map<Pid, Process> = Map(),  // every process at the last look
@@ -65,6 +66,7 @@ fn Survey.note_use(edit self, process: Process, reported: Str) {
   // Whatever is at a removed file's path now isn't what the worker has.
   found = if removed is none { @hasher.contents(place.release, place.path) } else { none }
   @casebook.record(process, File { place, contents: found else Contents.missing })
+  @casebook.note_files(place.release, [place.path])
 }
 
 // A worker stays one until it ends, even if it changes its name or outlives its parent.
@@ -80,7 +82,23 @@ pub fn Survey.note_reads(edit self, process: Process, paths: [Text]) {
 
 pub fn Survey.refresh_releases(edit self) {
   @releases.refresh()
+  if @casebook.releases == @releases.present and @casebook.current == @releases.current { return }
   @casebook.set_releases(@releases.present, @releases.current)
+  @needs_listing = true
+}
+
+// Notes which files each release has, so that one that's removed before it's ever compared isn't
+// taken for one that the release never had. Returns the number of files.
+pub fn Survey.list_releases(edit self) -> Int {
+  var count = 0
+  for release in @releases.present {
+    paths = @releases.files_in(release)
+    @casebook.note_files(release, paths)
+    count += paths.size
+  }
+
+  @needs_listing = false
+  count
 }
 
 // Adds the files that each worker has open or mapped right now.

@@ -114,3 +114,14 @@ test "comparing again looks once at each used path in each release" {
   survey.look()
   expect survey.compare_all() == 4
 }
+
+test "a release that a worker is seen to have a removed file from isn't taken to lack it" {
+  var survey = new_survey()
+  io.remove("/srv/releases/r1/lib.so")
+  mapped: List<Str> = [
+    "/srv/releases/r1/app.so",
+    "/srv/releases/r1/lib.so (deleted)",
+    "/srv/releases/r2/lib.so",
+  ]
+  expect survey.see(web, mapped) == :undecided([r1])
+}

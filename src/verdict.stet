@@ -183,7 +183,7 @@ pub proof fn other_paths_do_not_matter(
 ) {
   require is_right(verdict, files, releases, before)
   require every file in files, release: Text {
-    after.contents(release, file.place.path) == before.contents(release, file.place.path)
+    after.belief(release, file.place.path) == before.belief(release, file.place.path)
   }
 
   claim is_right(verdict, files, releases, after)

@@ -16,17 +16,28 @@ const tick = 100ms
 
 const save_interval = 1m
 
-// Spaces out a job that goes through many files. Each takes a few microseconds, so the job uses
-// less than 1% of a core, however many there are.
-type Pace { due: MonotonicTime }
+// Spaces out a job that goes through many files, so that its share of a core doesn't grow with
+// them.
+type Pace { rest_per_file: Duration, due: MonotonicTime }
 
-const rest_per_file = 1ms
+fn Pace.new(rest_per_file: Duration) -> Pace { Pace { rest_per_file, due: Clock.monotonic() } }
 
 // The job returns the number of files that it went through.
 fn Pace.run_if_due<E>(edit self, job: fn() -> Int fails E) {
   if Clock.monotonic() < @due { return }
   files = job()
-  @due = Clock.monotonic() + rest_per_file * files
+  @due = Clock.monotonic() + @rest_per_file * files
+}
+
+// A file takes a few microseconds, so together these use less than 1% of a core.
+type Chores { comparing: Pace, listing: Pace }
+
+fn Chores.new() -> Chores { Chores { comparing: Pace.new(1ms), listing: Pace.new(10ms) } }
+
+// A deploy can't wait for its turn, since the old release may be removed next.
+fn Chores.list_if_due(edit self, edit survey: Survey) {
+  if survey.needs_listing { @listing.due = Clock.monotonic() }
+  @listing.run_if_due(() => survey.list_releases())
 }
 
 // What has been printed, so that it isn't repeated. A worker is its number and its start time.
@@ -58,11 +69,12 @@ fn print_news(news: Str) {
   if not news.is_empty() { io.write_stdout("At {time.format(Clock.now())}:\n{news}\n") }
 }
 
-fn look_and_announce(edit survey: Survey, edit announced: Announced, edit comparing: Pace) {
+fn look_and_announce(edit survey: Survey, edit announced: Announced, edit chores: Chores) {
   // A look forgets the workers that have ended, and being mixed may be just what ended one.
   var news = announced.newly_mixed(edit survey)
   survey.look()
-  comparing.run_if_due(() => survey.compare_all())
+  chores.list_if_due(edit survey)
+  chores.comparing.run_if_due(() => survey.compare_all())
   news.add(announced.newly_mixed(edit survey))
   news.add(announced.new_order(edit survey))
   print_news(news)
@@ -92,16 +104,17 @@ fn start_listener() -> Listener? {
 pub fn watch(edit survey: Survey, edit state: State?, schedule: Schedule) {
   end = Clock.monotonic() + schedule.total
   var listener = start_listener(), announced = Announced {}, next_look = Clock.monotonic()
-  var next_save = Clock.monotonic() + save_interval, comparing = Pace { due: next_look }
+  var next_save = Clock.monotonic() + save_interval, chores = Chores.new()
   while Clock.monotonic() < end and not tasks.is_canceled() {
     var pause = save_interval
     tasks.uncanceled(forever, () => {
       if edit listener is some(active) {
         pause = if listen(edit survey, edit active) { 1ms } else { tick }
+        chores.list_if_due(edit survey)
       }
 
       if Clock.monotonic() >= next_look {
-        look_and_announce(edit survey, edit announced, edit comparing)
+        look_and_announce(edit survey, edit announced, edit chores)
         next_look = Clock.monotonic() + schedule.interval
       }
 

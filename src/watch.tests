@@ -1,6 +1,6 @@
 // How often a job of this many files is run in a minute, if it's offered a turn each second.
 fn runs_in_a_minute(files: Int) -> Int {
-  var pace = Pace { due: Clock.monotonic() }, runs = 0
+  var pace = Chores.new().comparing, runs = 0
   for _ in 0..60 {
     pace.run_if_due(() => {
       runs += 1
