@@ -71,7 +71,23 @@ pub fn Casebook.new(
 }
 
 pub fn Casebook.set_releases(edit self, releases: [Text], current: Text?) {
+  claim identical(@workers, old @workers) and @releases == releases and @current == current
+  claim every release: Text, path: Text {
+    if release != current or @workers.any_used(release) {
+      @catalog.contents(release, path) == (old @catalog).contents(release, path)
+    }
+  }
+
   if releases == @releases and current == @current { return }
+
+  // What a release held while it was being prepared says nothing about what was deployed.
+  if @current is some(last)
+      and current is some(next)
+      and next != last
+      and not @workers.any_used(next) {
+    _ = @catalog.releases.swap_remove(next)
+  }
+
   @releases = copy releases
   @current = current
   @judgments.clear()

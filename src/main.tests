@@ -286,6 +286,23 @@ test "a file that the old release never had leaves a worker mixed, even once tha
   expect run.exit_code == 1
 }
 
+test "a file that's dropped from a release before it becomes current isn't one of its files" {
+  deploy_two_releases()
+  write("{r1}/old.so", "old")
+  point_link_at(r1)
+  run_process(web(7), ["{r1}/old.so"])
+  run = watch_while("--for 1m -c /srv/current", () => {
+    // Some deploys begin with a copy of the last release.
+    write("{r2}/old.so", "old")
+    pause()
+    io.remove("/srv/releases/r2/old.so")
+    point_link_at(r2)
+    run_process(web(7), ["{r2}/form.html"])
+  })
+
+  expect run.exit_code == 1
+}
+
 test "a watch hears of brief reads, even by a new worker or at the last moment" {
   deploy_two_releases()
   run_process(Process { pid: 1, started: 0, name: "init" })
