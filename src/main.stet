@@ -5,6 +5,7 @@ import cli
 import io
 import sockets
 import unix
+import ./kernel { Kernel }
 import ./releases { Layout, Releases }
 import ./report { Report }
 import ./selection { Selection }
@@ -12,6 +13,16 @@ import ./state { State }
 import ./survey { Survey }
 import ./watch
 import ./workers { Pid }
+
+// The tool only looks. It writes only for --state, and only where it has just found no release.
+claim never uses files except [files.read, io.make_private_folders, io.lock, io.save, Kernel]
+claim before io.make_private_folders(path, _) { last Releases.holds(_, path) returned false }
+claim before io.save(path, _, _) { last Releases.holds(_, path) returned false }
+claim never uses io.lock except [State.open]
+
+// Nor does it send a signal or start a program. test/only_looks.py covers the C behind Kernel.
+claim never uses programs except [Kernel]
+claim never uses unix.ProcessControl except [Kernel]
 
 // Finds workers whose files no single release explains. Exits with 0 if none is mixed, 1 if any is,
 // 2 after an error, and 3 if it can't tell.
@@ -65,7 +76,7 @@ fn open_survey(options: Options) -> Survey {
 
 fn run(options: Options) -> report.Outcome {
   var survey = open_survey(options)
-  var state = options.state.map(folder => State.open(folder.path()))
+  var state = options.state.map(folder => State.open(folder.path(), survey.releases))
   if state is some(kept) { survey.resume(kept.load()) }
 
   if options.watch or options.total is not none {
@@ -90,7 +101,7 @@ fn run(options: Options) -> report.Outcome {
   io.write_stdout(
     Report { findings, releases: survey.releases, catalog: survey.casebook.catalog }.text()
   )
-  if edit state is some(kept) { kept.save(survey.evidence()) }
+  if edit state is some(kept) { kept.save(survey.evidence(), survey.releases) }
   report.outcome(findings)
 }
 

@@ -393,6 +393,52 @@ test "a worker that ended between runs isn't announced" {
   expect not halfold("{with_state} --for 1s").output.contains("MIXED")
 }
 
+test "a state folder in a release, or among them, is refused before anything is written" {
+  boot("first")
+  deploy_two_releases()
+  point_link_at(r2)
+  run_process(web(7), ["{r1}/app.so"])
+  arguments = each(
+    "{r1} {r2} --state {r1}",
+    "{r1} {r2} --state {r2}/var/state",
+    "{r1} -c /srv/current --state {r2}/state",
+    "-r /srv/releases --state /srv/current/state",
+    "-r /srv/releases --state /srv/releases/state",
+    "-r /srv/releases --state /srv/releases/r1/new/../../../state",
+  )
+  changes = Fs.changes_tried
+  expect halfold("{arguments} -p 7") == Run { exit_code: 2, output: "" }
+  expect Fs.changes_tried == changes
+}
+
+test "a state folder may be above the releases, or be linked to from one" {
+  save_old_half()
+  file_details.make_symlink("/state", "/srv/releases/r1/shared")
+  expect halfold("{r1} {r2} -p 7 --state {r1}/shared").exit_code == 1
+  expect halfold("-r /srv/releases -p 7 --state /srv").exit_code == 0
+}
+
+test "a watch doesn't save once the state folder has become part of a release" {
+  boot("first")
+  deploy_two_releases()
+  point_link_at(r1)
+  run = watch_while("-c /srv/current --state /next/state --for 3m", () => {
+    pause()
+    point_link_at("/next")
+  })
+
+  expect run.exit_code == 2 and io.list_names("/next/state").is_empty()
+}
+
+test "a run without --state changes nothing on the disk" {
+  deploy_two_releases()
+  point_link_at(r2)
+  run_process(web(7), ["{r1}/app.so", "{r2}/form.html"])
+  changes = Fs.changes_tried
+  expect halfold("-r /srv/releases -c /srv/current -p 7 {each("", "--for 2m")}").exit_code == 1
+  expect Fs.changes_tried == changes
+}
+
 test "damaged evidence is reported and left alone" {
   save_old_half()
   write("/state/evidence", "nonsense")

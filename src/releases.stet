@@ -110,3 +110,11 @@ pub fn Releases.files_in(self, release: Str) -> List<Text> {
     if leads_to_file(release, entry) and not @ignores(entry.name) { copy entry.name } else { none }
   })
 }
+
+// Whether writing at this path would change a release, or put something among them. Links are
+// followed, and the path needn't exist.
+pub fn Releases.holds(self, path: Path) -> Bool {
+  var folders = @present + @named
+  if @parent is some(parent) { folders.push(parent) }
+  folders.any(folder => io.is_within(path, system.any_path(folder)))
+}

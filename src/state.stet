@@ -5,6 +5,7 @@ import io
 import sha256
 import ./catalog { Catalog, Digest }
 import ./procfs
+import ./releases { Releases }
 import ./workers { Workers }
 
 pub data Evidence { workers: Workers = Workers.new(), catalog: Catalog = Catalog {} }
@@ -16,7 +17,14 @@ Saved is Bytes { is_saved = true }
 // While it's open, no other run can use the folder and overwrite what this one has found.
 pub type State { file: Path, boot_id: Text, _lock: io.Lock, last_saved: Digest? = none }
 
-pub fn State.open(folder: Path) -> State {
+fn refuse_if_in_release(path: Path, releases: Releases) {
+  if releases.holds(path) {
+    fail error.other("{path.display()} is in a release or among them; choose another --state")
+  }
+}
+
+pub fn State.open(folder: Path, releases: Releases) -> State {
+  refuse_if_in_release(folder, releases)
   io.make_private_folders(folder)
   lock = io.lock("{folder}/", 0s) catch io.Error { reason: :busy, .. } {
     fail error.other("another halfold is using {folder.display()}")
@@ -32,10 +40,13 @@ pub fn State.load(self) -> Evidence {
   if saved.boot_id == @boot_id { saved.evidence } else { Evidence {} }
 }
 
-pub fn State.save(edit self, take evidence: Evidence) {
+pub fn State.save(edit self, take evidence: Evidence, releases: Releases) {
   encoded = bytes.encode(Saved { boot_id: @boot_id, evidence })
   digest = sha256.sha256(encoded)
   if digest == @last_saved { return }
+
+  // A link may have moved since the folder was opened.
+  refuse_if_in_release(@file, releases)
   io.save(@file, encoded)
   @last_saved = digest
 }

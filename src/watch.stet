@@ -120,7 +120,10 @@ pub fn watch(edit survey: Survey, edit state: State?, schedule: Schedule) {
 
       if Clock.monotonic() >= next_save and edit state is some(kept) {
         // To stop here would lose the very evidence that couldn't be saved.
-        kept.save(survey.evidence()) catch e { Log.line("halfold: will try again to save: {e}") }
+        kept.save(survey.evidence(), survey.releases) catch e {
+          Log.line("halfold: will try again to save: {e}")
+        }
+
         next_save = Clock.monotonic() + save_interval
       }
     })
