@@ -29,6 +29,6 @@
 - A worker that's mixed and then ends is announced by a watch, but isn't in the final report or the exit code. Reads in the last tenth of a second of its life may be missed.
 - A watch notices a new release or folder in about a tenth of a second, plus the time to list it. Brief reads there before then are missed.
 - A watch notices that a release's copy of a used file has arrived or changed at its next look. With many files it takes longer: about a second for each thousand, counted in every release.
-- A watch saves once a minute and when it stops. Only one run may use a state folder at a time, and a damaged one is an error.
+- A watch saves once a minute and when it stops, even at an error. Only one run may use a state folder at a time, and a damaged one is an error.
 - `--state` is refused if it's in a release or in the `--releases` folder, where it would become a release. That's checked again at each save.
 - Workers have to see the releases at the same paths as this tool does. For a container, run it inside.

@@ -74,11 +74,7 @@ fn open_survey(options: Options) -> Survey {
   Survey.new(releases, Selection { pids, names, trees, own_pid: unix.Process.pid() })
 }
 
-fn run(options: Options) -> report.Outcome {
-  var survey = open_survey(options)
-  var state = options.state.map(folder => State.open(folder.path(), survey.releases))
-  if state is some(kept) { survey.resume(kept.load()) }
-
+fn look_and_report(options: Options, edit survey: Survey, edit state: State?) -> report.Outcome {
   if options.watch or options.total is not none {
     schedule = watch.Schedule { interval: options.interval, total: options.total else forever }
     _ = sockets.until_signal(
@@ -101,8 +97,25 @@ fn run(options: Options) -> report.Outcome {
   io.write_stdout(
     Report { findings, releases: survey.releases, catalog: survey.casebook.catalog }.text()
   )
-  if edit state is some(kept) { kept.save(survey.evidence(), survey.releases) }
   report.outcome(findings)
+}
+
+fn run(options: Options) -> report.Outcome {
+  var survey = open_survey(options)
+  var state = options.state.map(folder => State.open(folder.path(), survey.releases))
+  if state is some(kept) { survey.resume(kept.load()) }
+
+  outcome = look_and_report(options, edit survey, edit state) catch failure {
+    // A brief read can't be seen again, so it mustn't be lost to a closed pipe or a failed look.
+    if edit state is some(kept) {
+      kept.save(survey.evidence(), survey.releases) catch e { Log.line("halfold: {e}") }
+    }
+
+    fail failure
+  }
+
+  if edit state is some(kept) { kept.save(survey.evidence(), survey.releases) }
+  outcome
 }
 
 fn main() -> u8 {

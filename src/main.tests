@@ -439,6 +439,27 @@ test "a run without --state changes nothing on the disk" {
   expect Fs.changes_tried == changes
 }
 
+test "evidence is saved even if the report can't be printed" {
+  save_old_half()
+  Stdout.write_unbuffered.answer_next(:failed(:closed))
+  expect halfold("{with_state} {each("", "--for 10s")}").exit_code == 2
+  run_process(web(7))
+  expect halfold(with_state).exit_code == 1
+}
+
+test "a watch that stops at an error saves what it has seen" {
+  save_old_half()
+  run = watch_while("--state /state --for 30s", () => {
+    pause()
+    Fs.denied = ["/srv/releases"]
+  })
+
+  expect run.exit_code == 2
+  Fs.denied = []
+  run_process(web(7))
+  expect halfold(with_state).exit_code == 1
+}
+
 test "damaged evidence is reported and left alone" {
   save_old_half()
   write("/state/evidence", "nonsense")

@@ -116,5 +116,10 @@ pub fn Releases.files_in(self, release: Str) -> List<Text> {
 pub fn Releases.holds(self, path: Path) -> Bool {
   var folders = @present + @named
   if @parent is some(parent) { folders.push(parent) }
-  folders.any(folder => io.is_within(path, system.any_path(folder)))
+  folders.any(folder => {
+    io.is_within(path, system.any_path(folder)) catch e {
+      // A path that can be reached isn't below a folder that can't be.
+      if e.path == folder and e.reason is :denied { false } else { fail e }
+    }
+  })
 }
