@@ -8,6 +8,7 @@ import ./workers { Process }
 
 pub shared type FakeKernel {
   pub open: Map<Int, List<Text>> = Map(),
+  pub hidden: Set<Int> = Set(),  // processes whose descriptors can't be listed
   pub is_privileged: Bool = true,
   pub folders: Set<Text> = Set(),
   pub refused: Set<Text> = Set(),  // folders that can't be added
@@ -16,6 +17,7 @@ pub shared type FakeKernel {
 
 pub FakeKernel is Kernel {
   fn open_files(self, pid: Int) -> List<List<u8>> fails glue.LibraryError {
+    if @hidden.has(pid) { fail glue.LibraryError { message: "Permission denied" } }
     paths = @open.get(pid) else return []
     paths.map(path => system.raw_name_bytes(path))
   }

@@ -123,6 +123,15 @@ test "a worker or a file that can't be read isn't a clean result" {
   expect result.exit_code == 3 and result.output.contains(message)
 }
 
+test "a worker whose descriptors can't be listed isn't a clean result" {
+  deploy_two_releases()
+  run_process(web(7), ["{r1}/app.so"])
+  run_process(web(8), ["{r1}/app.so"])
+  Kernel.hidden.add(7)
+  result = halfold("{r1} {r2} -p 7 -p 8")
+  expect result.exit_code == 3 and result.output.contains("/proc/7/fd: Permission denied")
+}
+
 test "a release that couldn't be compared is shown as one that a conflicting file may fit" {
   deploy_two_releases()
   write("/srv/releases/r3/app.so", "code of r1")

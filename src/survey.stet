@@ -159,7 +159,7 @@ spec fn judgment_in(finding: Finding) -> Judgment {
 
 fn Survey.finding(self, pid: Pid) -> Finding {
   claim @casebook.workers.by_pid.get(pid)?.process == result.process and result.process.pid == pid
-  claim @casebook.judgments.get(pid) == judgment_in(result)
+  claim @casebook.judgments.get(pid) == judgment_in(result) and @hidden.get(pid) == result.hidden
 
   process = @casebook.workers.by_pid[pid].process
   judgment = @casebook.judgments[pid]

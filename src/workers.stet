@@ -72,6 +72,10 @@ pub fn Workers.record(edit self, process: Process, file: File) {
     }
   }
 
+  claim if not (old self).has_used(process, file.place) {
+    @by_pid[process.pid].files[file.place] == file.contents
+  }
+
   // A file is never put down to any other process, including one that has the same number.
   claim every other: Process, place: Place {
     if (other.pid, other.started) != (process.pid, process.started) and @has_used(other, place) {
