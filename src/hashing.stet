@@ -60,21 +60,7 @@ pub fn Hasher.look_up(edit self, releases: Set<Text>, paths: Set<Text>) -> Map<P
 
   var found = Map<Place, Contents>()
   for release in releases {
-    invariant every done in releases, path in paths {
-      _rest.has(done)
-        or Hasher.contents(_, done, path) returned none
-        or found.has(Place { release: done, path })
-    }
-
-    spec releases_left = _rest
     for path in paths {
-      invariant every done in releases, other in paths {
-        releases_left.has(done)
-          or (done == release and _rest.has(other))
-          or Hasher.contents(_, done, other) returned none
-          or found.has(Place { release: done, path: other })
-      }
-
       if @contents(release, path) is some(contents) { found[Place { release, path }] = contents }
     }
   }

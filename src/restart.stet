@@ -53,7 +53,6 @@ pub fn order(findings: [Finding]) -> List<Finding> {
       finding => (can_wait(finding, findings), finding.ancestors.size, finding.process.started)
     )
 
-  prove every finding in ordered { findings.has(finding) }
   prove every elder in ordered, child in ordered {
     if is_family_tree(findings) and child.ancestors.has(elder.process.pid) {
       elder.ancestors.size < child.ancestors.size

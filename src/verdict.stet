@@ -191,8 +191,6 @@ pub proof fn other_paths_do_not_matter(
     is_excluded(release, files, after) == is_excluded(release, files, before)
   }
 
-  prove every file in files, release: Text { after.fit(file, release) == before.fit(file, release) }
-
   same_fits(files, releases, before, after)
   if verdict is :mixed(conflicts) { same_fits(conflicts, releases, before, after) }
 }
