@@ -5,6 +5,8 @@
 - **Does a forked worker inherit its parent's evidence?** We say no, because the spec speaks of the files that each worker is seen using. A child shows what it still has open or mapped, but not what its parent read and closed.
 - **Does `exec` clear evidence?** We say no, because the spec clears it only when the number is reused. A server that reloads by `exec` into a new release is therefore called mixed.
 - **Do generated files count?** We say yes, since a `.pyc` may be the only trace of the code that a worker loaded. But two of them can differ although their sources are identical, and then they rule a release out. `--ignore` is the way to leave such files out.
+- **What if a release is already half removed when we first see it?** Nothing tells a file that's gone from one that was never there, so it counts as missing, and a worker of that release can be called mixed wrongly. A watch or `--state` that starts before the removal avoids that. The alternative is never to rule a release out for a missing file, which would miss real mixes.
+- **Does rule 7 cover a worker that holds a write lease (`F_SETLEASE`) on a release's file?** We say no. Linux sends it SIGIO when any other process opens that file, and we have to open it to compare it. Reading may also update a file's access time.
 
 ## Rules that must always hold
 1. A worker is called mixed only when no single release explains the files that it was seen using, and then it always is.
