@@ -395,6 +395,17 @@ test "a file that's removed from the old release between runs doesn't make a wor
   expect halfold(with_state).exit_code == 3
 }
 
+test "a release that couldn't be entered for a while isn't taken to have had a file" {
+  boot("first")
+  deploy_two_releases()
+  write("{r1}/old.so", "old")
+  run_process(web(7), ["{r1}/old.so", "{r2}/form.html"])
+  Fs.denied = ["{r2}/old.so"]
+  expect halfold(with_state).exit_code == 3
+  Fs.denied = []
+  expect halfold(with_state).exit_code == 1
+}
+
 test "a worker that ended between runs isn't announced" {
   save_old_half()
   expect halfold(with_state).exit_code == 1
