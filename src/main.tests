@@ -406,6 +406,18 @@ test "a release that couldn't be entered for a while isn't taken to have had a f
   expect halfold(with_state).exit_code == 1
 }
 
+test "a passing error on any file leaves no trace in a later report" {
+  boot("first")
+  deploy_two_releases()
+  write("{r1}/old.so", "old")
+  names = ["app.so", "form.html", "lib.so", "old.so"]
+  run_process(web(7), ["{r1}/{names[each(0..4)]}", "{r2}/{names[each(0..3)]}"])
+  Fs.denied = ["{if each(true, false) { r1 } else { r2 }}/{names[each(0..4)]}"]
+  _ = halfold(with_state)
+  Fs.denied = []
+  expect halfold(with_state) == halfold("-r /srv/releases -n web")
+}
+
 test "a worker that ended between runs isn't announced" {
   save_old_half()
   expect halfold(with_state).exit_code == 1
@@ -533,6 +545,7 @@ type Step =
   | remove_release(Release)
   | deploy(Release)
   | reuse(Slot)
+  | lock_out(Release)  // For a moment, none of its paths can be looked at.
 
 type Steps = List<Step> where it.size <= 10
 
@@ -600,6 +613,11 @@ fn Model.play(edit self, step: Step) {
       @loads[Int(slot)].clear()
       run_process(@process(slot))
     }
+    :lock_out(release) => {
+      Fs.denied = Name.all.map(name => "{folder_of(release)}/{name.name}")
+      _ = tasks.sleep(1s)
+      Fs.denied = []
+    }
   }
 
   for load in @all_loads() {
@@ -662,7 +680,7 @@ test "a watch agrees with a plain model of a deploy" (layout: [Version?; 9], ste
   for slot in Slot.all { run_process(start.process(slot)) }
   (run, model) = tasks.all(
     () => halfold(
-      "-r /srv/releases -c /srv/current -n web --interval 0.5s --for {steps.size + 2}s"
+      "-r /srv/releases -c /srv/current -n web --interval 0.5s --for {2 * steps.size + 2}s"
     ),
     () => played_out(start, steps),
   )
