@@ -22,6 +22,7 @@
 - A file is judged by the bytes that it had when the worker was first seen using it. The release that it came from always explains it, so edits in place, and a folder that's refilled under the same name, don't make a worker mixed by themselves.
 - Links in a release are followed, so a link to identical bytes is an identical file.
 - A file that was removed before we could read it rules out only the releases that lack its path.
+- A worker's file that can't be read is tried again whenever the worker is seen using it. Where a release's path can't be looked at, what was last found there stands.
 - A removed release stays a candidate for the workers that loaded from it, with whatever was learned about it. If it can't be ruled out, and no other release fits, the worker is undecided.
 - A file that disappears from a release keeps its last known bytes. If it was never read, it counts as one that we couldn't compare, and may leave a worker undecided. A watch and `--state` list the releases to know of such files, so one that went before the first listing, or is only reached through a link to a folder, counts as missing.
 - When a watch sees the link move to a release that no worker has used, it forgets the files that were removed from that release while it was being prepared. Without `--current`, or between runs, those are taken to be still there.

@@ -6,7 +6,7 @@ pub type Digest = [u8; 32]
 // `release` is the real path of a release's folder, and `path` is relative to that.
 pub data Place { release: Text, path: Text }
 
-// `unreadable` also stands for a file that's known to have been there, but hasn't been read.
+// `unreadable` is a file that's known to have been there, but hasn't been read.
 pub type Contents = bytes(Digest) | missing | unreadable
 
 // A file that a worker was seen using, and what it held then.

@@ -19,9 +19,7 @@ pub type Hasher { digests: Map<Stamp, Digest> }
 
 pub fn Hasher.new() -> Hasher { Hasher { digests: Map() } }
 
-// Links are followed, because that's what would happen if a worker opened the path.
-fn Hasher.read(edit self, path: Path) -> Contents {
-  found = file_details.metadata(path, true) else return :missing
+fn Hasher.read(edit self, path: Path, found: Metadata) -> Contents {
   if found.kind is not :file { return :missing }
   if @digests.get(stamp_of(found)) is some(digest) { return :bytes(digest) }
 
@@ -36,13 +34,19 @@ fn Hasher.read(edit self, path: Path) -> Contents {
   :bytes(@digests[stamp])
 }
 
-// Returns none if the whole release is gone, since there's then no telling what it held.
+// Returns none if there's no telling whether the release has such a file, because the path can't be
+// looked at or the whole release is gone. Links are followed, as they would be for a worker.
 pub fn Hasher.contents(edit self, release: Str, path: Str) -> Contents? {
+  file = system.any_path("{release}/{path}")
   {
-    contents = @read(system.any_path("{release}/{path}"))
+    contents = match file_details.metadata(file, true) {
+      some(found) => @read(file, found) catch _ { Contents.unreadable }
+      none => Contents.missing
+    }
+
     if contents is :missing and not io.exists(system.any_path(release)) { none } else { contents }
   } catch _ {
-    :unreadable
+    none
   }
 }
 

@@ -30,12 +30,15 @@ test "a link into another release has that file's bytes" {
   expect hasher.contents("/r2", "vendor/lib.py") == holding("lib")
 }
 
-test "a missing file, an unreadable one and a missing release are told apart" {
+test "a missing file and an unreadable one are told apart from a path that can't be looked at" {
   write("/r1/app/secret.py", "secret")
-  Fs.denied = ["/r1/app/secret.py"]
+  write("/r1/private/key", "key")
+  Fs.denied = ["/r1/private/key"]
   var hasher = Hasher.new()
   expect hasher.contents("/r1", each("other.py", "app")) == Contents.missing
+  Disk.open.answer_next(:failed(:denied))
   expect hasher.contents("/r1", "app/secret.py") == Contents.unreadable
+  expect hasher.contents("/r1", "private/key") is none
   expect hasher.contents("/r0", "app/secret.py") is none
 }
 

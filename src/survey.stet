@@ -61,11 +61,15 @@ fn Survey.note_use(edit self, process: Process, reported: Str) {
   if @releases.locate(reported) is none { return }
   removed = removed_path(reported)
   place = @releases.locate(removed else reported) else return
-  if @casebook.workers.has_used(process, place) { return }
+  if @casebook.workers.has_settled(process, place) { return }
 
   // Whatever is at a removed file's path now isn't what the worker has.
-  found = if removed is none { @hasher.contents(place.release, place.path) } else { none }
-  @casebook.record(process, File { place, contents: found else Contents.missing })
+  contents = match removed {
+    some(_) => Contents.missing
+    none => @hasher.contents(place.release, place.path) else Contents.unreadable
+  }
+
+  @casebook.record(process, File { place, contents })
   @casebook.note_files(place.release, [place.path])
 }
 

@@ -32,6 +32,14 @@ pub fn Workers.has_used(self, process: Process, place: Place) -> Bool {
   @has(process) and @by_pid[process.pid].files.has(place)
 }
 
+// Whether there's nothing more to learn about this file of the worker's.
+pub fn Workers.has_settled(self, process: Process, place: Place) -> Bool {
+  claim result
+    == (@has_used(process, place) and @by_pid[process.pid].files[place] is not :unreadable)
+
+  @has(process) and @by_pid[process.pid].files.get(place) is some(:bytes(_) | :missing)
+}
+
 pub fn Workers.any_used(self, release: Str) -> Bool {
   claim result == any _, worker in @by_pid {
     any place, _ in worker.files { place.release == release }
@@ -60,19 +68,20 @@ pub fn Workers.admit(edit self, process: Process) {
   }
 }
 
-// A file keeps the contents that it had at the first sighting, since those are what was loaded.
+// A file keeps the first contents that could be read, since those are what was loaded.
 pub fn Workers.record(edit self, process: Process, file: File) {
   claim every place: Place {
     @has_used(process, place) == (place == file.place or (old self).has_used(process, place))
   }
 
   claim every place: Place {
-    if (old self).has_used(process, place) {
+    if (old self).has_settled(process, place)
+        or ((old self).has_used(process, place) and place != file.place) {
       @by_pid[process.pid].files[place] == (old @by_pid)[process.pid].files[place]
     }
   }
 
-  claim if not (old self).has_used(process, file.place) {
+  claim if not (old self).has_settled(process, file.place) {
     @by_pid[process.pid].files[file.place] == file.contents
   }
 
@@ -88,7 +97,9 @@ pub fn Workers.record(edit self, process: Process, file: File) {
   }
 
   @admit(process)
-  _ = @by_pid[process.pid].files.get_or_insert(file.place, file.contents)
+  if not @has_settled(process, file.place) {
+    @by_pid[process.pid].files[file.place] = file.contents
+  }
 }
 
 // Forgets each worker that has ended, or whose number now belongs to another process.
