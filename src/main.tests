@@ -312,6 +312,22 @@ test "a file that's dropped from a release before it becomes current isn't one o
   expect run.exit_code == 1
 }
 
+test "a dropped file is forgotten even if a worker reads from the release as it becomes current" {
+  deploy_two_releases()
+  for release in [r1, r2] { write("{release}/old.so", "old") }
+  point_link_at(r1)
+  run_process(web(7), ["{r1}/old.so"])
+  run = watch_while("--for 3s -c /srv/current", () => {
+    // This tries each part of a round of the watch.
+    _ = tasks.sleep(2s + 5ms * each(0..30))
+    io.remove("/srv/releases/r2/old.so")
+    point_link_at(r2)
+    Kernel.read_briefly(web(7), "{r2}/form.html")
+  })
+
+  expect run.exit_code == 1
+}
+
 test "a watch hears of brief reads, even by a new worker or at the last moment" {
   deploy_two_releases()
   run_process(Process { pid: 1, started: 0, name: "init" })
@@ -416,6 +432,19 @@ test "a passing error on any file leaves no trace in a later report" {
   _ = halfold(with_state)
   Fs.denied = []
   expect halfold(with_state) == halfold("-r /srv/releases -n web")
+}
+
+test "a file that's dropped from the next release between runs isn't one of its files" {
+  boot("first")
+  deploy_two_releases()
+  for release in [r1, r2] { write("{release}/old.so", "old") }
+  point_link_at(r1)
+  run_process(web(7), ["{r1}/old.so"])
+  expect halfold("{with_state} -c /srv/current").exit_code == 0
+  io.remove("/srv/releases/r2/old.so")
+  point_link_at(r2)
+  run_process(web(7), ["{r2}/form.html"])
+  expect halfold("{with_state} -c /srv/current").exit_code == 1
 }
 
 test "a worker that ended between runs isn't announced" {
