@@ -573,6 +573,7 @@ type Step =
   | remove(Release, Name)
   | remove_release(Release)
   | deploy(Release)
+  | deploy_without(Release, Name)  // The file is dropped just before the link moves.
   | reuse(Slot)
   | lock_out(Release)  // For a moment, none of its paths can be looked at.
 
@@ -637,6 +638,10 @@ fn Model.play(edit self, step: Step) {
         @last_had.retain((place, _) => place.0 != release or @on_disk.has(place))
       }
     }
+    :deploy_without(release, name) => {
+      @play(:remove(release, name))
+      @play(:deploy(release))
+    }
     :reuse(slot) => {
       @started[Int(slot)] += 1
       @loads[Int(slot)].clear()
@@ -693,8 +698,7 @@ fn played_out(take start: Model, steps: [Step]) -> Model {
   model
 }
 
-test "a watch agrees with a plain model of a deploy" (layout: [Version?; 9], steps: Steps) {
-  set_time_limit(120s)
+fn set_up(layout: [Version?; 9]) -> Model {
   var start = Model {}
   for release in Release.all {
     io.make_folders("/srv/releases/{release.name}")
@@ -707,6 +711,12 @@ test "a watch agrees with a plain model of a deploy" (layout: [Version?; 9], ste
 
   point_link_at(r1)
   for slot in Slot.all { run_process(start.process(slot)) }
+  start
+}
+
+test "a watch agrees with a plain model of a deploy" (layout: [Version?; 9], steps: Steps) {
+  set_time_limit(120s)
+  start = set_up(layout)
   (run, model) = tasks.all(
     () => halfold(
       "-r /srv/releases -c /srv/current -n web --interval 0.5s --for {2 * steps.size + 2}s"
@@ -731,4 +741,31 @@ test "a watch agrees with a plain model of a deploy" (layout: [Version?; 9], ste
   }
 
   expect (run.exit_code == 1) == Slot.all.any(slot => model.is_mixed(slot))
+}
+
+// Takes the step, and has each worker hold the files that it loaded, for one run with --state.
+fn Model.play_and_look(edit self, step: Step) {
+  earlier = copy @loads
+  @play(step)
+  for slot in Slot.all {
+    loaded = @loads[Int(slot)].filter(load => not earlier[Int(slot)].has(load))
+    Kernel.open[@process(slot).pid] =
+      loaded.map(load => "{folder_of(load.release)}/{load.name.name}")
+  }
+
+  report = halfold("{with_state} -c /srv/current").output
+  for slot in Slot.all {
+    worker = "{@process(slot).pid} (web)"
+    expect report.contains("{worker}: mixed") == @is_mixed(slot)
+    expect report.contains("{worker}: outdated")
+      == (not @is_mixed(slot) and @is_ruled_out(slot, @current))
+  }
+}
+
+test "runs with --state agree with the same model" (layout: [Version?; 9], steps: Steps) {
+  set_time_limit(120s)
+  boot("first")
+  var model = set_up(layout)
+  model.play_and_look(:load_both(:first, :r1, :r1))
+  for step in steps { model.play_and_look(step) }
 }
