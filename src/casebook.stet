@@ -66,8 +66,9 @@ pub fn Casebook.new(
   take ignored: Gitignore,
   take workers: Workers,
   take catalog: Catalog,
+  take current: Text?,
 ) -> Casebook {
-  Casebook { ignored, workers, catalog }
+  Casebook { ignored, workers, catalog, current }
 }
 
 pub fn Casebook.set_releases(edit self, releases: [Text], current: Text?) {

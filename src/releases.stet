@@ -15,6 +15,7 @@ pub type Releases {
   named: List<Text>,  // real paths, which stay here even if their folders are removed
   parent: Text?,
   link: Path?,
+  target: Text? = none,  // where the link led at the last refresh
   pub readonly ignored: glob.Gitignore,
   pub readonly present: List<Text> = [],  // all that were there at the last refresh, sorted
   pub readonly current: Text?,
@@ -44,6 +45,11 @@ pub fn Releases.open(layout: Layout) -> Releases {
   releases
 }
 
+fn Releases.follow_link(self) -> Text? { real_folder_if_any(try @link) }
+
+// This is much cheaper than a refresh.
+pub fn Releases.has_link_moved(self) -> Bool { @follow_link() != @target }
+
 pub fn Releases.refresh(edit self) {
   var paths = copy @named
   if @parent is some(parent) {
@@ -55,7 +61,8 @@ pub fn Releases.refresh(edit self) {
   @present.dedup()
 
   // `ln -sf` may remove the link for a moment, and then the last release stays current.
-  if @link is some(link) and real_folder_if_any(link) is some(target) {
+  @target = @follow_link()
+  if @target is some(target) {
     @current = target
     if not @present.has(target) {
       @present.push(target)

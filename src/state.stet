@@ -8,7 +8,11 @@ import ./procfs
 import ./releases { Releases }
 import ./workers { Workers }
 
-pub data Evidence { workers: Workers = Workers.new(), catalog: Catalog = Catalog {} }
+pub data Evidence {
+  workers: Workers = Workers.new(),
+  catalog: Catalog = Catalog {},
+  current: Text? = none,  // This tells the next run that the link has moved.
+}
 
 // Numbers and start times begin again at each boot, so evidence is only good for one.
 data Saved { boot_id: Text, evidence: Evidence }

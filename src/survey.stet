@@ -32,7 +32,7 @@ pub type Survey {
 
 pub fn Survey.new(take releases: Releases, take selection: Selection) -> Survey {
   Survey {
-    casebook: Casebook.new(releases.ignored, Workers.new(), Catalog {}),
+    casebook: Casebook.new(releases.ignored, Workers.new(), Catalog {}, none),
     releases,
     selection,
   }
@@ -40,13 +40,13 @@ pub fn Survey.new(take releases: Releases, take selection: Selection) -> Survey 
 
 // Carries on from an earlier run's evidence, about the workers that are still running.
 pub fn Survey.resume(edit self, take evidence: Evidence) {
-  Evidence { workers, catalog } = take evidence
-  @casebook = Casebook.new(@releases.ignored, workers, catalog)
+  Evidence { workers, catalog, current } = take evidence
+  @casebook = Casebook.new(@releases.ignored, workers, catalog, current)
   @casebook.keep_running(procfs.running())
 }
 
 pub fn Survey.evidence(self) -> Evidence {
-  Evidence { workers: @casebook.workers, catalog: @casebook.catalog }
+  Evidence { workers: @casebook.workers, catalog: @casebook.catalog, current: @casebook.current }
 }
 
 // Undoes the kernel's mark on a file that has been removed. A file may really have such a name.
@@ -73,6 +73,12 @@ fn Survey.note_use(edit self, process: Process, reported: Str) {
   @casebook.note_files(place.release, [place.path])
 }
 
+fn Survey.note_uses(edit self, process: Process, paths: [Text]) {
+  // A deploy has to be noted before the reads that followed it, or it would pass for a rollback.
+  if @releases.has_link_moved() { @refresh_releases() }
+  for path in paths { @note_use(process, path) }
+}
+
 // A worker stays one until it ends, even if it changes its name or outlives its parent.
 fn Survey.is_worker<E>(self, process: Process, find: fn(Pid) -> Process? fails E) -> Bool {
   @casebook.workers.has(process) or @selection.includes(process, selection.ancestors(process, find))
@@ -81,7 +87,7 @@ fn Survey.is_worker<E>(self, process: Process, find: fn(Pid) -> Process? fails E
 // Adds files that a process has read, if it's a worker. It may have started since the last look.
 pub fn Survey.note_reads(edit self, process: Process, paths: [Text]) {
   if not @is_worker(process, pid => procfs.find(pid)) { return }
-  for path in paths { @note_use(process, path) }
+  @note_uses(process, paths)
 }
 
 pub fn Survey.refresh_releases(edit self) {
@@ -120,7 +126,7 @@ pub fn Survey.look(edit self) {
       continue
     }
 
-    for path in paths { @note_use(process, path) }
+    @note_uses(process, paths)
   }
 
   @running = running
