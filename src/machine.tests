@@ -4,7 +4,7 @@ import glue
 import io
 import system
 import ./kernel { Batch, Kernel, Reads }
-import ./workers { Process }
+import ./workers { Pid, Process }
 
 pub shared type FakeKernel {
   pub open: Map<Int, List<Text>> = Map(),
@@ -58,8 +58,18 @@ pub fn write(path: Str, text: Str) {
 // Starts a process that has these files mapped, or changes the ones that it has.
 pub fn run_process(process: Process, mapped: [Str] = []) {
   write("/proc/{process.pid}/stat", status_line(process))
+  write_maps(process.pid, mapped)
+}
+
+fn write_maps(number: Pid, mapped: [Str]) {
   lines = mapped.map(path => "7f00-7f10 r-xp 00000000 fe:00 1234       {path}\n")
-  write("/proc/{process.pid}/maps", lines.join(""))
+  write("/proc/{number}/maps", lines.join(""))
+}
+
+// Adds a thread, which /proc also shows under its own number. One that has ended holds nothing.
+pub fn run_thread(process: Process, thread: Pid, mapped: [Str]) {
+  write("/proc/{process.pid}/task/{thread}/stat", status_line(Process { ..process, pid: thread }))
+  write_maps(thread, mapped)
 }
 
 pub fn end_process(process: Process) { io.remove_tree("/proc/{process.pid}") }

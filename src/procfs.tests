@@ -1,5 +1,5 @@
 import system { FakeDisk }
-import ./machine { FakeKernel, end_process, run_process, status_line, write }
+import ./machine { FakeKernel, end_process, run_process, run_thread, status_line, write }
 
 with Fs, Disk, FileInfo, FileControl = FakeDisk.new(), Kernel = FakeKernel {}
 
@@ -58,4 +58,19 @@ test "a process that can't be read is hidden, unless it has ended" {
   Fs.denied = []
   end_process(web)
   expect files_in_use(web).is_empty()
+}
+
+type Thread = running | ending | gone
+
+test "a process's files are found as long as any one of its threads is running" {
+  run_process(web)
+  threads = [each(Thread.running, Thread.ending), each(Thread.all), each(Thread.all)]
+  for at, thread in threads {
+    run_thread(web, web.pid + at, if thread is :running { ["/r1/app.so"] } else { [] })
+    if thread is :running { Kernel.open[web.pid + at] = ["/r1/form.html"] }
+    if thread is :gone { io.remove_tree("/proc/{web.pid + at}") }
+  }
+
+  expect files_in_use(web)
+    == if threads.has(:running) { ["/r1/app.so", "/r1/form.html"] } else { [] }
 }
