@@ -48,14 +48,14 @@ pub fn find(pid: Pid) -> Process? {
   parse_status(line)
 }
 
+fn numbers_in(folder: Path) -> List<Pid> {
+  io.list_names(folder).filter_map(name => Pid.of(try name.to_int()))
+}
+
 pub fn running() -> Map<Pid, Process> {
   var processes = Map<Pid, Process>()
-  for name in io.list_names("/proc") {
-    if name.to_int() is some(number)
-        and Pid.of(number) is some(pid)
-        and find(pid) is some(process) {
-      processes[pid] = process
-    }
+  for pid in numbers_in("/proc") {
+    if find(pid) is some(process) { processes[pid] = process }
   }
 
   processes
@@ -65,15 +65,40 @@ pub fn boot_id() -> Text { io.read_text("/proc/sys/kernel/random/boot_id").trim(
 
 fn is_running(process: Process) -> Bool { find(process.pid)?.started == process.started }
 
-fn paths_held_by(pid: Pid) -> List<Text> {
-  maps = io.read("/proc/{pid}/maps") catch e { fail Hidden { reason: e.unquoted() } }
-  opened = Kernel.open_files(pid) catch glue.LibraryError(e) {
-    fail Hidden { reason: "/proc/{pid}/fd: {e.message}" }
+fn read_maps(thread: Pid) -> List<u8> {
+  io.read("/proc/{thread}/maps") catch e { fail Hidden { reason: e.unquoted() } }
+}
+
+fn paths_held_by_thread(thread: Pid, maps: [u8]) -> List<Text> {
+  opened = Kernel.open_files(thread) catch glue.LibraryError(e) {
+    fail Hidden { reason: "/proc/{thread}/fd: {e.message}" }
   }
 
   var paths = maps.split('\n').filter_map(line => mapped_path(line))
   paths.dedup()
   (paths + opened).map(path => system.decode_file_name(path))
+}
+
+// Returns none if the thread has ended, which is also when its number may have been reused.
+fn paths_held_by_live_thread(pid: Pid, thread: Pid) -> List<Text>? {
+  maps = read_maps(thread)
+  if maps.is_empty() { return none }
+  paths = paths_held_by_thread(thread, maps)
+  if io.exists("/proc/{pid}/task/{thread}") { paths } else { none }
+}
+
+// /proc/PID shows what the first thread holds, which is nothing once that thread has ended.
+fn paths_held_by(pid: Pid) -> List<Text> {
+  maps = read_maps(pid)
+  if maps.is_empty() {
+    // Threads may end at any time. If we aren't allowed to look, that shows on the first one too.
+    threads = numbers_in("/proc/{pid}/task") catch _ { [] }
+    for thread in threads {
+      if (paths_held_by_live_thread(pid, thread) catch _ { none }) is some(paths) { return paths }
+    }
+  }
+
+  paths_held_by_thread(pid, maps)
 }
 
 // The files that the process has mapped, or has open for reading. There are none if it has ended.
