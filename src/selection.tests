@@ -1,3 +1,5 @@
+import system
+
 const web = Process { pid: 7, started: 100, name: "public-services", parent: 5 }
 
 test "a worker is chosen by its number, its name or an ancestor" {
@@ -7,6 +9,12 @@ test "a worker is chosen by its number, its name or an ancestor" {
   expect not Selection { pids: [5], names: ["public"], trees: [8], own_pid: 2 }.includes(web, [
     5, 1,
   ])
+}
+
+test "a long name is matched even if the kernel cuts it inside a letter" {
+  name = "servicios-de-aéreo"
+  process = Process { ..web, name: system.decode_file_name(name.bytes[..15]) }
+  expect Selection { names: [name], own_pid: 2 }.includes(process, [])
 }
 
 test "the tool never chooses itself" {
