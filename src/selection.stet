@@ -1,8 +1,13 @@
 // Which processes are workers. Others, such as a backup, may read every release without harm.
+import system
 import ./workers { Pid, Process }
 
-// The kernel keeps this much of a process's name.
+// The kernel keeps this much of a process's name, even if that cuts a letter in two.
 const name_bytes = 15
+
+fn as_kept_by_kernel(name: Str) -> Text {
+  system.decode_file_name(system.raw_name_bytes(name).first_items(name_bytes))
+}
 
 pub data Selection {
   pids: List<Pid> = [],
@@ -14,7 +19,7 @@ pub data Selection {
 pub fn Selection.includes(self, process: Process, ancestors: [Pid]) -> Bool {
   if process.pid == @own_pid { return false }
   @pids.has(process.pid)
-    or @names.any(name => name.first_bytes(name_bytes) == process.name)
+    or @names.any(name => as_kept_by_kernel(name) == process.name)
     or @trees.any(top => top == process.pid or ancestors.has(top))
 }
 
