@@ -70,6 +70,13 @@ test "releases can be found in their parent, and files can be ignored" {
   expect halfold("--releases /srv/releases -p 7 --ignore *.html").exit_code == 0
 }
 
+test "a removed file is ignored by its own name, and not with the kernel's mark on it" {
+  deploy_two_releases()
+  io.remove("/srv/releases/r2/app.so")
+  run_process(web(7), ["{r1}/app.so (deleted)", "{r2}/form.html"])
+  expect halfold("{r1} {r2} -p 7 --ignore * --ignore !*.so --ignore !*.html").exit_code == 1
+}
+
 test "a worker is outdated only if the current release can't explain its files" {
   deploy_two_releases()
   file_details.make_symlink("/srv/releases/r2", "/srv/current")

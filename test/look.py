@@ -36,6 +36,12 @@ expect(look(torn), (1, [
 expect(look(lucky), (0, [f"Worker {lucky.pid} (web) fits r2, by 2 files."]))
 expect(look(odd)[1][1:], ["  r1/two\ufffdlines \ufffd fits only r1", "  r2/two\ufffdlines \ufffd fits only r2"])
 
+# /proc/PID/maps writes a newline as \012, and leaves a real backslash as it is.
+for name in "r1", "r2":
+    make_release(f"releases/{name}", {r"a\012b": "same"})
+lucky.do("map", r"releases/r1/a\012b")
+expect(look(lucky), (0, [f"Worker {lucky.pid} (web) fits r2, by 3 files."]))
+
 # A file that has been removed still counts.
 shutil.rmtree("releases/r1/t")
 os.remove("releases/r1/app.so")
