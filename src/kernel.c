@@ -55,6 +55,18 @@ static StetOutcome kernel_open_files(int64_t pid, StetOutcome ok(BytesList resul
   return failure ? fail_with_errno(failure) : ok(paths);
 }
 
+static StetOutcome kernel_mapped_file(int64_t pid, Bytes range, StetOutcome ok(Bytes result)) {
+  // Only maps pads an address with zeros.
+  unsigned long long start, end;
+  char *text = memcpy(stet_allocate(range.size + 1), range.data, range.size);
+  if (sscanf(text, "%llx-%llx", &start, &end) != 2) return fail_with_errno(EINVAL);
+
+  char link[96], path[PATH_MAX];
+  snprintf(link, sizeof link, "/proc/%lld/map_files/%llx-%llx", (long long)pid, start, end);
+  ssize_t size = readlink(link, path, sizeof path);
+  return size < 0 ? fail_with_errno(errno) : ok(stet_bytes(path, size));
+}
+
 static int queue = -1;
 
 // A queue of the NOTIF class only hears about a read afterwards, and so can never hold up a worker.

@@ -13,6 +13,10 @@ pub port Kernel {
   // The path of each regular file that the process has open only for reading.
   open_files(pid: Int) readonly -> List<List<u8>> fails glue.LibraryError
 
+  // The exact path of the file that's mapped at a range of addresses, as /proc/PID/maps writes it.
+  mapped_file(pid: Int, range: [u8]) readonly -> List<u8> fails glue.LibraryError
+    require not range.has(0)
+
   // Opens the program's one fanotify queue. That needs CAP_SYS_ADMIN and Linux 5.15.
   open_queue() fails glue.LibraryError
 

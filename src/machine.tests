@@ -22,6 +22,10 @@ pub FakeKernel is Kernel {
     paths.map(path => system.raw_name_bytes(path))
   }
 
+  fn mapped_file(self, _pid: Int, _range: [u8]) -> List<u8> fails glue.LibraryError {
+    fail glue.LibraryError { message: "No such file or directory" }
+  }
+
   fn open_queue(self) fails glue.LibraryError {
     if not @is_privileged {
       fail glue.LibraryError { message: "Operation not permitted" }

@@ -28,13 +28,18 @@ pub fn parse_status(line: [u8]) -> Process? {
 }
 
 // Returns the file on a line of /proc/PID/maps, unless the process is writing to it.
-fn mapped_path(line: [u8]) -> List<u8>? {
+fn mapped_path(thread: Pid, line: [u8]) -> List<u8>? {
   mode = try line.words().get(1)
   if mode.has('w') and mode.has('s') { return none }
 
   start = try line.find('/')
   if line[..start].has('[') { return none }  // Anonymous memory can have a name with a slash.
-  line[start..].replace(`\012`, "\n")
+  path = line[start..]
+  if not path.contains(`\012`) { return copy path }
+
+  // That's how a newline is written, but a name may also have those very characters. If the
+  // file has been unmapped since, a newline is the likelier.
+  Kernel.mapped_file(thread, line.cut(' ').0) catch _ { path.replace(`\012`, "\n") }
 }
 
 // Returns none if the process has ended, or if /proc hides it from this user.
@@ -74,7 +79,7 @@ fn paths_held_by_thread(thread: Pid, maps: [u8]) -> List<Text> {
     fail Hidden { reason: "/proc/{thread}/fd: {e.message}" }
   }
 
-  var paths = maps.split('\n').filter_map(line => mapped_path(line))
+  var paths = maps.split('\n').filter_map(line => mapped_path(thread, line))
   paths.dedup()
   (paths + opened).map(path => system.decode_file_name(path))
 }

@@ -85,14 +85,18 @@ fn Releases.place_by_parent(self, path: Str) -> Place? {
 
 pub fn Releases.ignores(self, path: Str) -> Bool { @ignored.ignores(path, false) }
 
-// If one release is inside another, its files belong to the inner one. Returns none for a file that
-// isn't in a release, or is ignored.
-pub fn Releases.locate(self, path: Str) -> Place? {
+// If one release is inside another, its files belong to the inner one.
+pub fn Releases.place_of(self, path: Str) -> Place? {
   var places = @present.filter_map(release => place_below(release, path))
   places.append(@named.filter_map(release => place_below(release, path)))
   if @place_by_parent(path) is some(place) { places.push(place) }
-  innermost = try places.max_by(place => place.release.size)
-  if @ignores(innermost.path) { none } else { copy innermost }
+  copy (try places.max_by(place => place.release.size))
+}
+
+// Returns none for a file that isn't in a release, or is ignored.
+pub fn Releases.locate(self, path: Str) -> Place? {
+  place = try @place_of(path)
+  if @ignores(place.path) { none } else { place }
 }
 
 // Whether a worker that opened the entry would get a file.

@@ -58,7 +58,7 @@ fn removed_path(reported: Str) -> Str? {
 
 // Notes that a worker used a file, if it's in a release. `reported` is the kernel's path for it.
 fn Survey.note_use(edit self, process: Process, reported: Str) {
-  if @releases.locate(reported) is none { return }
+  if @releases.place_of(reported) is none { return }
   removed = removed_path(reported)
   place = @releases.locate(removed else reported) else return
   if @casebook.workers.has_settled(process, place) { return }
