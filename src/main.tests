@@ -1,6 +1,7 @@
 // These tests run the real main on a fake machine. The scripts in test/ use real processes.
 import file_details
 import io
+import sha256
 import sockets { FakeSignals }
 import system { Disks, FakeDisk, FakeEnv, FakeLog, FakeStdout }
 import tasks
@@ -532,6 +533,17 @@ test "damaged evidence is reported and left alone" {
   save_old_half()
   write("/state/evidence", "nonsense")
   expect halfold(with_state).exit_code == 2 and io.read_text("/state/evidence") == "nonsense"
+}
+
+test "a damaged digest in the evidence doesn't make a worker mixed" {
+  boot("first")
+  deploy_two_releases()
+  run_process(web(7), ["{r1}/lib.so", "{r2}/form.html"])
+  expect halfold(with_state).exit_code == 0
+  var saved = io.read("/state/evidence")
+  saved[saved.find_bytes(sha256.sha256("library")) else panic("it's saved")] ^= 1
+  io.save("/state/evidence", saved)
+  expect halfold(with_state).exit_code == 2
 }
 
 test "a power cut during a save leaves the earlier evidence or the new" {
