@@ -18,6 +18,8 @@ pub data Evidence {
 data Saved { boot_id: Text, evidence: Evidence }
 Saved is Bytes { is_saved = true }
 
+const digest_size = 32
+
 // While it's open, no other run can use the folder and overwrite what this one has found.
 pub type State { file: Path, boot_id: Text, _lock: io.Lock, last_saved: Digest? = none }
 
@@ -37,9 +39,16 @@ pub fn State.open(folder: Path, releases: Releases) -> State {
   State { file: "{folder}/evidence", boot_id: procfs.boot_id(), _lock: lock }
 }
 
+// The file begins with a digest of the rest. One from before there were digests is read whole, and
+// a damaged one can't be, since a digest isn't the start of any evidence.
+fn after_checksum(file: [u8]) -> [u8]? {
+  rest = try file.slice(digest_size, file.size)
+  if file.starts_with(sha256.sha256(rest)) { rest } else { none }
+}
+
 pub fn State.load(self) -> Evidence {
   encoded = io.read(@file) catch io.Error { reason: :missing, .. } { return Evidence {} }
-  saved = bytes.try_decode<Saved>(encoded)
+  saved = bytes.try_decode<Saved>(after_checksum(encoded) else encoded)
     else fail error.other("{@file.display()} is damaged; remove it to start afresh")
   if saved.boot_id == @boot_id { saved.evidence } else { Evidence {} }
 }
@@ -51,6 +60,6 @@ pub fn State.save(edit self, take evidence: Evidence, releases: Releases) {
 
   // A link may have moved since the folder was opened.
   refuse_if_in_release(@file, releases)
-  io.save(@file, encoded)
+  io.save(@file, concat([digest, encoded]))
   @last_saved = digest
 }

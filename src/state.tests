@@ -37,3 +37,9 @@ test "evidence is loaded as it was saved, and refused if any byte is changed or 
     expect state.load() fails _
   }
 }
+
+test "evidence that was saved without a checksum is still read" {
+  state = state_with(some_evidence())
+  io.save("/state/evidence", io.read("/state/evidence")[digest_size..])
+  expect state.load() == some_evidence()
+}
