@@ -97,6 +97,15 @@ test "a worker is outdated only if the current release can't explain its files" 
   expect halfold("-r /srv/releases --current /srv/typo -n web").exit_code == 2
 }
 
+test "a link to a folder inside a release makes that release current" {
+  deploy_two_releases()
+  write("{r2}/public/index.php", "index")
+  point_link_at("{r2}/public")
+  run_process(web(7), ["{r2}/public/index.php", "{r2}/app.so"])
+  run = halfold("-r /srv/releases -c /srv/current -p 7")
+  expect run.exit_code == 0 and run.output.starts_with("Releases: r1, r2\nCurrent: r2\n")
+}
+
 test "an outdated master is restarted before its mixed worker" {
   deploy_two_releases()
   file_details.make_symlink("/srv/releases/r2", "/srv/current")
