@@ -173,6 +173,22 @@ test "a wrong command line exits with 2" {
   expect halfold(arguments) == Run { exit_code: 2, output: "" }
 }
 
+// A restart can't help a worker that has only used the current release, so it's never asked for.
+test "a worker that opens all its files in the current release is left alone" {
+  deploy_two_releases()
+  for release in [r1, r2] { write("{release}/public/css/site.css", release) }
+  point_link_at(r2 + each("", "/public", "/public/css"))
+  releases = each("-r /srv/releases", "{r1} {r2}")
+
+  // The kernel reports where each link led.
+  opened =
+    ["app.so", "public/css/site.css"].map(path => { io.real_path(system.any_path("{r2}/{path}")) })
+
+  run_process(web(7), opened.map(path => path[..]))
+  run = halfold("{releases} -c /srv/current -p 7")
+  expect run.exit_code == 0 and run.output.ends_with("No restart is suggested.")
+}
+
 // Runs a watch of the workers named web, while `scene` plays out on the machine.
 fn watch_while(arguments: Str, scene: concurrent fn() fails io.Error) -> Run {
   (run, _) = tasks.all(
