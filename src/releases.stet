@@ -63,11 +63,13 @@ pub fn Releases.refresh(edit self) {
   // `ln -sf` may remove the link for a moment, and then the last release stays current.
   @target = @follow_link()
   if @target is some(target) {
-    @current = target
-    if not @present.has(target) {
-      @present.push(target)
+    // The link may point inside a release, as at its web root.
+    release = if @present.has(target) { target } else { @place_of(target)?.release else target }
+    @current = release
+    if not @present.has(release) {
+      @present.push(release)
       @present.sort()
-      @named.push_unique(target)
+      @named.push_unique(release)
     }
   }
 }
