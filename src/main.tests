@@ -106,6 +106,23 @@ test "a link to a folder inside a release makes that release current" {
   expect run.exit_code == 0 and run.output.starts_with("Releases: r1, r2\nCurrent: r2\n")
 }
 
+test "a file that the new release links to in the old one doesn't make a worker mixed" {
+  deploy_two_releases()
+  write("{r1}/vendor-1.2/lib.py", "lib")
+  file_details.make_symlink("../r1/vendor-1.2", "/srv/releases/r2/vendor")
+  run_process(web(7), ["{r2}/app.so", "{r1}/vendor-1.2/lib.py"])
+  expect halfold("-r /srv/releases -p 7").exit_code == 0
+}
+
+test "a link to a whole release, or to another of its files, doesn't hide a mixed worker" {
+  deploy_two_releases()
+  target = each("../r1", "..", "../r1/lib.so", "../r1/app", "../r2", "/nowhere")
+  write("{r1}/app/a", "a")
+  file_details.make_symlink(system.any_path(target), "/srv/releases/r2/link")
+  run_process(web(7), ["{r1}/app.so", "{r2}/form.html"])
+  expect halfold("-r /srv/releases -p 7").exit_code == 1
+}
+
 test "an outdated master is restarted before its mixed worker" {
   deploy_two_releases()
   file_details.make_symlink("/srv/releases/r2", "/srv/current")
