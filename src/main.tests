@@ -197,13 +197,23 @@ test "a worker that opens all its files in the current release is left alone" {
   point_link_at(r2 + each("", "/public", "/public/css"))
   releases = each("-r /srv/releases", "{r1} {r2}")
 
+  // Its library may be a link, or be below one, and may lead on to another.
+  for folder in ["{r1}/v1", "{r2}/v2", "/srv/shared"] { write("{folder}/lib.py", folder) }
+  io.make_folders("/srv/releases/r1/v0")
+  file_details.make_symlink("../v1/lib.py", "/srv/releases/r1/v0/lib.py")
+  file_details.make_symlink(".", "/srv/releases/r1/v0/again")
+  vendor = each("{r1}/v0", "{r1}/v1", "{r2}/v2", "/srv/shared")
+  file_details.make_symlink(system.any_path(vendor), "/srv/releases/r2/vendor")
+  file_details.make_symlink("../r1/app.so", "/srv/releases/r2/old.so")
+
   // The kernel reports where each link led.
-  opened =
-    ["app.so", "public/css/site.css"].map(path => { io.real_path(system.any_path("{r2}/{path}")) })
+  opened = ["app.so", "public/css/site.css", "vendor/lib.py", "old.so"].map(path => {
+    io.real_path(system.any_path("{r2}/{path}"))
+  })
 
   run_process(web(7), opened.map(path => path[..]))
-  run = halfold("{releases} -c /srv/current -p 7")
-  expect run.exit_code == 0 and run.output.ends_with("No restart is suggested.")
+  run = halfold("{releases} -c /srv/current -p 7 {each("", "--for 1s")}")
+  expect run.exit_code == 0 and not run.output.contains("Restart in this order")
 }
 
 // Runs a watch of the workers named web, while `scene` plays out on the machine.
