@@ -21,7 +21,7 @@
 - A file counts as used when a worker maps it or opens it only for reading. Folders, files that are open for writing and shared writable mappings don't count.
 - A file is judged by the bytes that it had when the worker was first seen using it. The release that it came from always explains it, so edits in place, and a folder that's refilled under the same name, don't make a worker mixed by themselves.
 - If `--current` points inside a release, as at its web root, that release is current. Any other folder that it points at is a release for the rest of that run.
-- Links in a release are followed, so a link to identical bytes is an identical file.
+- Links in a release are followed, so a link to identical bytes is an identical file. A release also explains the files that its links lead to inside another release, but a link to a whole release counts for nothing. A watch learns of such links when it lists the releases.
 - A file that was removed before we could read it rules out only the releases that lack its path.
 - A worker's file that can't be read is tried again whenever the worker is seen using it. Where a release's path can't be looked at, what was last found there stands.
 - A removed release stays a candidate for the workers that loaded from it, with whatever was learned about it. If it can't be ruled out, and no other release fits, the worker is undecided.

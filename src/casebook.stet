@@ -87,6 +87,7 @@ pub fn Casebook.set_releases(edit self, releases: [Text], current: Text?) {
       and next != last
       and not @workers.any_used(next) {
     _ = @catalog.releases.swap_remove(next)
+    _ = @catalog.borrowed.swap_remove(next)
   }
 
   @releases = copy releases
@@ -156,6 +157,19 @@ pub fn Casebook.note_files(edit self, release: Text, paths: [Text]) {
   @learn(found)
 }
 
+// Records that the release's links lead to these places. It's remembered after a link is removed.
+pub fn Casebook.note_borrowed(edit self, release: Text, places: Set<Place>) {
+  claim identical(@workers, old @workers) and identical(@catalog.releases, old @catalog.releases)
+  claim every other: Text, place: Place {
+    @catalog.supplies(other, place)
+      == ((old @catalog).supplies(other, place) or (other == release and places.has(place)))
+  }
+
+  if places.all(place => @catalog.supplies(release, place)) { return }
+  @catalog.borrowed.get_or_insert(release, Set()).add_all(places)
+  @judgments.clear()
+}
+
 // What was found replaces what was known, except that a file that disappears keeps its last bytes.
 pub spec fn after_learning(
   before: Catalog,
@@ -173,6 +187,7 @@ pub spec fn after_learning(
 
 // Returns the paths at which a file may now fit differently.
 fn record_all(edit catalog: Catalog, found: Map<Place, Contents>) -> Set<Text> {
+  claim identical(catalog.borrowed, old catalog.borrowed)
   claim every release: Text, path: Text {
     catalog.contents(release, path) == after_learning(old catalog, found, release, path)
   }
@@ -218,10 +233,12 @@ pub fn Casebook.forget_unused_releases(edit self) -> Bool {
     }
   }
 
-  unused = @catalog.releases.keys()
-    .filter(release => not @releases.has(release) and not @workers.any_used(release))
+  unused = (@catalog.releases.keys() + @catalog.borrowed.keys()).filter(
+    release => not @releases.has(release) and not @workers.any_used(release)
+  )
   if unused.is_empty() { return false }
   @catalog.releases.retain((release, _) => not unused.has(release))
+  @catalog.borrowed.retain((release, _) => not unused.has(release))
   @judgments.clear()
   true
 }

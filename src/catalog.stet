@@ -14,8 +14,22 @@ pub data File { place: Place, contents: Contents }
 
 pub type Fit = same | different | unknown
 
-// The contents are listed by release, and then by path.
-pub data Catalog { releases: Map<Text, Map<Text, Contents>> = Map() }
+pub data Catalog {
+  // The contents are listed by release, and then by path.
+  releases: Map<Text, Map<Text, Contents>> = Map(),
+
+  // The kernel names a file by where its links led. So a worker of one release is seen using the
+  // files that its links lead to in others, which are listed here.
+  borrowed: Map<Text, Set<Place>> = Map(),
+}
+
+// Whether a worker could have got the file at this place by opening a path in `release`.
+pub fn Catalog.supplies(self, release: Str, place: Place) -> Bool {
+  claim result
+    == (place.release == release or (@borrowed.has(release) and @borrowed[release].has(place)))
+
+  place.release == release or (@borrowed.get(release) is some(places) and places.has(place))
+}
 
 // Returns none if nobody has looked there.
 pub fn Catalog.contents(self, release: Str, path: Str) -> Contents? {
@@ -55,16 +69,16 @@ pub fn Catalog.record(edit self, release: Str, path: Str, contents: Contents) {
   files[path] = contents
 }
 
-// Says whether the worker would have got the same bytes if it had opened this path in `release`.
+// Says whether the worker would have got the same bytes if it had been running `release`.
 pub fn Catalog.fit(self, file: File, release: Str) -> Fit {
   spec held = @contents(release, file.place.path)
   spec is_identical = file.contents is :bytes(_) and held == file.contents
   spec has_other_bytes = file.contents is :bytes(_) and held is some(:bytes(_)) and not is_identical
-  claim (result is :same) == (file.place.release == release or is_identical)
+  claim (result is :same) == (@supplies(release, file.place) or is_identical)
   claim (result is :different)
-    == (file.place.release != release and (held is some(:missing) or has_other_bytes))
+    == (not @supplies(release, file.place) and (held is some(:missing) or has_other_bytes))
 
-  if file.place.release == release { return :same }
+  if @supplies(release, file.place) { return :same }
   match (file.contents, @contents(release, file.place.path)) {
     (:bytes(used), some(:bytes(offered))) => if used == offered { :same } else { :different }
     (_, some(:missing)) => :different

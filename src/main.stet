@@ -91,8 +91,12 @@ fn look_and_report(options: Options, edit survey: Survey, edit state: State?) ->
     }
   }
 
-  // The next run may find a release half removed.
-  if state is not none { _ = survey.list_releases() }
+  // The next run may find a release half removed, and a release's links may yet explain a worker's
+  // files. Otherwise it isn't worth listing them all.
+  if state is not none or survey.latest_findings().any(finding => not finding.is_fine()) {
+    _ = survey.list_releases()
+  }
+
   findings = survey.findings()
   io.write_stdout(
     Report { findings, releases: survey.releases, catalog: survey.casebook.catalog }.text()

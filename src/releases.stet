@@ -108,20 +108,56 @@ fn leads_to_file(release: Str, entry: io.WalkEntry) -> Bool {
   target?.kind == :file
 }
 
-// The paths of the release's files, apart from ignored ones and those below a link to a folder. It
-// may be being removed, so whatever can't be listed is left out.
-pub fn Releases.files_in(self, release: Str) -> List<Text> {
-  entries = io.walk(
-    system.any_path(release),
-    below => not @ignored.ignores(below, true),
+// What's below a folder, which is at `prefix` in its release. That may be being removed, so
+// whatever can't be listed is left out.
+fn Releases.entries_in(self, folder: Str, prefix: Str) -> List<io.WalkEntry> {
+  io.walk(
+    system.any_path(folder),
+    below => not @ignored.ignores("{prefix}{below}", true),
     (_, _) => {},
   ) catch _ {
-    return []
+    []
+  }
+}
+
+fn links_among(folder: Str, entries: [io.WalkEntry]) -> List<Text> {
+  entries.filter(entry => entry.stat.kind is :link).map(entry => "{folder}/{entry.name}")
+}
+
+// The places in other releases that these links of a release lead to, and the files below them. A
+// link to a whole release, such as the previous one, doesn't count, or nobody would ever be mixed.
+fn Releases.borrowed_by(self, release: Str, take links: List<Text>) -> Set<Place> {
+  var borrowed = Set<Place>()
+  while links.pop() is some(link) {
+    target = io.real_path(system.any_path(link)) catch _ { continue }
+    place = @place_of(target) else continue
+    if place.release == release or borrowed.has(place) { continue }
+    borrowed.add(place)
+
+    entries = @entries_in(target, "{place.path}/")
+    links.append(links_among(target, entries))
+    for entry in entries {
+      if entry.stat.kind is :file and @locate("{target}/{entry.name}") is some(file) {
+        borrowed.add(file)
+      }
+    }
   }
 
-  entries.filter_map(entry => {
+  borrowed
+}
+
+pub data Listing {
+  files: List<Text>,     // apart from ignored ones, and those below a link to a folder
+  borrowed: Set<Place>,  // what its links lead to in other releases
+}
+
+pub fn Releases.list(self, release: Str) -> Listing {
+  entries = @entries_in(release, "")
+  files = entries.filter_map(entry => {
     if leads_to_file(release, entry) and not @ignores(entry.name) { copy entry.name } else { none }
   })
+
+  Listing { files, borrowed: @borrowed_by(release, links_among(release, entries)) }
 }
 
 // Whether writing at this path would change a release, or put something among them. Links are

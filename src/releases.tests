@@ -83,6 +83,6 @@ test "a release's files are listed, with links to files, and without what's igno
   file_details.make_symlink("/srv/r1/loop", "/srv/r1/loop")
   file_details.chmod("/srv/r1/secret", 0)
   releases = Releases.open(Layout { parent: "/srv", ignored: ["/tmp", "*.db"] })
-  expect releases.files_in("/srv/r1") == ["a/b/c.py", "app.py", "settings"]
-  expect releases.files_in("/srv/r0").is_empty()
+  expect releases.list("/srv/r1").files == ["a/b/c.py", "app.py", "settings"]
+  expect releases.list("/srv/r0").files.is_empty()
 }

@@ -20,6 +20,8 @@ pub data Finding {
   hidden: Text?,      // why its files couldn't be listed at the last look
 }
 
+pub fn Finding.is_fine(self) -> Bool { @verdict is :unseen | :consistent(_) and not @is_outdated }
+
 pub type Survey {
   pub readonly releases: Releases,
   pub readonly casebook: Casebook,
@@ -98,13 +100,14 @@ pub fn Survey.refresh_releases(edit self) {
 }
 
 // Notes which files each release has, so that one that's removed before it's ever compared isn't
-// taken for one that the release never had. Returns the number of files.
+// taken for one that the release never had, and which it borrows. Returns the number of files.
 pub fn Survey.list_releases(edit self) -> Int {
   var count = 0
   for release in @releases.present {
-    paths = @releases.files_in(release)
-    @casebook.note_files(release, paths)
-    count += paths.size
+    listing = @releases.list(release)
+    @casebook.note_files(release, listing.files)
+    @casebook.note_borrowed(release, listing.borrowed)
+    count += listing.files.size + listing.borrowed.size
   }
 
   @needs_listing = false

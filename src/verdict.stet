@@ -141,6 +141,11 @@ pub fn judge(files: [File], releases: [Text], catalog: Catalog) -> Verdict {
     result is :consistent(_)
   }
 
+  // Nor one that got everything through one release, wherever its links led.
+  claim every release in releases {
+    if every file in files { catalog.supplies(release, file.place) } { result is not :mixed(_) }
+  }
+
   // Nor one whose files all have an exact copy in one release, wherever it loaded them from.
   claim every release in releases {
     if every file in files { catalog.contents(release, file.place.path) == file.contents }
@@ -163,7 +168,7 @@ pub fn is_outdated(files: [File], current: Text?, catalog: Catalog) -> Bool {
 
   // Nobody is sent to restart a worker that would only load the same bytes again.
   claim if current is some(release) and every file in files {
-    file.place.release == release
+    catalog.supplies(release, file.place)
       or (file.contents is :bytes(_)
         and catalog.contents(release, file.place.path) == file.contents)
   } {
@@ -173,7 +178,7 @@ pub fn is_outdated(files: [File], current: Text?, catalog: Catalog) -> Bool {
   current is some(release) and rules_out(files, release, catalog)
 }
 
-// A verdict only depends on what the releases hold at the paths that the worker used.
+// A verdict only depends on what the releases borrow, and hold at the paths that the worker used.
 pub proof fn other_paths_do_not_matter(
   verdict: Verdict,
   files: [File],
@@ -181,7 +186,7 @@ pub proof fn other_paths_do_not_matter(
   before: Catalog,
   after: Catalog,
 ) {
-  require is_right(verdict, files, releases, before)
+  require is_right(verdict, files, releases, before) and identical(after.borrowed, before.borrowed)
   require every file in files, release: Text {
     after.belief(release, file.place.path) == before.belief(release, file.place.path)
   }
