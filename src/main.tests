@@ -407,6 +407,20 @@ test "a watch hears of brief reads, even by a new worker or at the last moment" 
   expect run.exit_code == 1 and run.output.contains("1 worker, 1 mixed")
 }
 
+test "a watch soon hears of reads in a new release, however many old ones are kept" {
+  deploy_two_releases()
+  for number in 0..each(0, 10, 50) { write("/srv/releases/old{number}/app.so", "old") }
+  run_process(web(7), ["{r1}/app.so"])
+  run = watch_while("--for 4s", () => {
+    _ = tasks.sleep(2s + 70ms * each(0..3))
+    write("/srv/releases/r3/form.html", "form of r3")
+    _ = tasks.sleep(150ms)
+    Kernel.read_briefly(web(7), "/srv/releases/r3/form.html")
+  })
+
+  expect run.exit_code == 1
+}
+
 test "a worker that becomes mixed and ends between two looks is still named" {
   deploy_two_releases()
   run_process(web(7), ["{r1}/app.so"])
