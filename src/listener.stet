@@ -10,16 +10,18 @@ import ./workers { Process }
 
 // fanotify has to be told of each folder. So each release is watched for new ones, as it may still
 // be being unpacked. A release that couldn't be watched has none, and isn't tried again.
-type Coverage = watched(TreeWatch) | failed
+type Coverage = pending | watched(TreeWatch) | failed
 
-pub type Listener { releases: Map<Text, Coverage>, has_warned_of_gap: Bool = false }
+type Followed { release: Text, coverage: Coverage }
+
+pub type Listener { releases: List<Followed>, has_warned_of_gap: Bool = false }
 
 // A TreeWatch can't be asked without waiting, and this leaves it time to answer on a busy machine.
 const wait_for_changes = 10ms
 
 pub fn Listener.start() -> Listener {
   Kernel.open_queue()
-  Listener { releases: Map() }
+  Listener { releases: [] }
 }
 
 fn add_folder(path: Str) { Kernel.add_folder(system.raw_name_bytes(path)) }
@@ -57,25 +59,34 @@ fn add_new_folders(release: Str, edit tree: TreeWatch) -> Bool {
 
 // Starts listening to whatever is new in these releases, and stops following any others.
 pub fn Listener.cover(edit self, releases: [Text]) {
-  @releases.retain((release, _) => releases.has(release))
+  @releases.retain(followed => releases.has(followed.release))
   for release in releases {
-    @cover_release(release) catch e {
-      _ = @releases.swap_remove(release)
-      if e is io.Error(io.Error { reason: :missing | :closed, .. }) { continue }
-      Log.line("halfold: brief reads in {release} may be missed: {e}")
-      @releases[release] = :failed
+    if not @releases.any(followed => followed.release == release) {
+      @releases.push(Followed { release, coverage: :pending })
     }
   }
+
+  // They all wait at once, or each old release would put off hearing of a new one.
+  tasks.each(edit @releases, (_, edit followed) => {
+    followed.cover() catch e {
+      if e is io.Error(io.Error { reason: :missing | :closed, .. }) {
+        followed.coverage = :pending
+      } else {
+        Log.line("halfold: brief reads in {followed.release} may be missed: {e}")
+        followed.coverage = :failed
+      }
+    }
+  })
 }
 
-fn Listener.cover_release(edit self, release: Str) {
-  is_covered = match edit @releases.get(release) {
-    some(:watched(tree)) => add_new_folders(release, edit tree)
-    some(:failed) => true
-    none => false
+fn Followed.cover(edit self) {
+  is_covered = match edit @coverage {
+    :watched(tree) => add_new_folders(@release, edit tree)
+    :failed => true
+    :pending => false
   }
 
-  if not is_covered { @releases[release] = :watched(start_watching(release)) }
+  if not is_covered { @coverage = :watched(start_watching(@release)) }
 }
 
 // Passes on one batch of reads. Returns false if no more are waiting.

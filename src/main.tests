@@ -2,6 +2,7 @@
 import file_details
 import io
 import sha256
+import sim
 import sockets { FakeSignals }
 import system { Disks, FakeDisk, FakeEnv, FakeLog, FakeStdout }
 import tasks
@@ -408,6 +409,7 @@ test "a watch hears of brief reads, even by a new worker or at the last moment" 
 }
 
 test "a watch soon hears of reads in a new release, however many old ones are kept" {
+  sim.set_max_delay(0ms)  // This is about the waiting, and not the time that listing takes.
   deploy_two_releases()
   for number in 0..each(0, 10, 50) { write("/srv/releases/old{number}/app.so", "old") }
   run_process(web(7), ["{r1}/app.so"])
