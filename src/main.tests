@@ -436,6 +436,21 @@ test "a worker that becomes mixed and ends between two looks is still named" {
   expect run.output.contains("Worker 7 (web) is MIXED") and run.output.contains("0 workers")
 }
 
+test "a mixed worker is named even if its number is reused before the next look" {
+  deploy_two_releases()
+  run_process(web(7), ["{r1}/app.so"])
+  successor = Process { ..web(7), started: 200 }
+  run = watch_while("--for 30s --interval {each("20s", "1h")}", () => {
+    pause()
+    Kernel.read_briefly(web(7), "{r2}/form.html")
+    if each(true, false) { pause() }
+    run_process(successor)
+    Kernel.read_briefly(successor, "{r2}/form.html")
+  })
+
+  expect run.exit_code == 0 and run.output.contains("Worker 7 (web) is MIXED")
+}
+
 test "without the privilege to listen, a watch says so and still looks" {
   deploy_two_releases()
   Kernel.is_privileged = false
