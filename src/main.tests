@@ -436,19 +436,24 @@ test "a worker that becomes mixed and ends between two looks is still named" {
   expect run.output.contains("Worker 7 (web) is MIXED") and run.output.contains("0 workers")
 }
 
-test "a mixed worker is named even if its number is reused before the next look" {
+type Ending = exits | is_replaced | is_replaced_by_a_reader
+
+test "a mixed worker is announced once, however and whenever its evidence is cleared" {
   deploy_two_releases()
   run_process(web(7), ["{r1}/app.so"])
   successor = Process { ..web(7), started: 200 }
-  run = watch_while("--for 30s --interval {each("20s", "1h")}", () => {
+  run = watch_while("--for 30s --interval {each("1s", "20s", "1h")}", () => {
     pause()
     Kernel.read_briefly(web(7), "{r2}/form.html")
-    if each(true, false) { pause() }
-    run_process(successor)
-    Kernel.read_briefly(successor, "{r2}/form.html")
+
+    // The longest of these leaves the successor's read for the end of the watch.
+    _ = tasks.sleep(each(0s, 5s, 24_990ms))
+    ending = each(Ending.all)
+    if ending is :exits { end_process(web(7)) } else { run_process(successor) }
+    if ending is :is_replaced_by_a_reader { Kernel.read_briefly(successor, "{r2}/form.html") }
   })
 
-  expect run.exit_code == 0 and run.output.contains("Worker 7 (web) is MIXED")
+  expect run.exit_code != 1 and run.output.count("Worker 7 (web) is MIXED") == 1
 }
 
 test "without the privilege to listen, a watch says so and still looks" {
