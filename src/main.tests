@@ -439,21 +439,23 @@ test "a worker that becomes mixed and ends between two looks is still named" {
 type Ending = exits | is_replaced | is_replaced_by_a_reader
 
 test "a mixed worker is announced once, however and whenever its evidence is cleared" {
+  sim.set_max_delay(0ms)  // Or the last moment would be after the watch has ended.
   deploy_two_releases()
   run_process(web(7), ["{r1}/app.so"])
   successor = Process { ..web(7), started: 200 }
+  ending = each(Ending.all)
   run = watch_while("--for 30s --interval {each("1s", "20s", "1h")}", () => {
     pause()
     Kernel.read_briefly(web(7), "{r2}/form.html")
 
     // The longest of these leaves the successor's read for the end of the watch.
     _ = tasks.sleep(each(0s, 5s, 24_990ms))
-    ending = each(Ending.all)
     if ending is :exits { end_process(web(7)) } else { run_process(successor) }
     if ending is :is_replaced_by_a_reader { Kernel.read_briefly(successor, "{r2}/form.html") }
   })
 
-  expect run.exit_code != 1 and run.output.count("Worker 7 (web) is MIXED") == 1
+  expect run.output.count("Worker 7 (web) is MIXED") == 1
+  expect run.exit_code == if ending is :is_replaced_by_a_reader { 0 } else { 3 }
 }
 
 test "without the privilege to listen, a watch says so and still looks" {

@@ -7,7 +7,7 @@ import ./report { Report }
 import ./restart
 import ./state { State }
 import ./survey { Survey }
-import ./workers { Pid }
+import ./workers { Pid, Process }
 
 pub data Schedule { interval: Duration, total: Duration }
 
@@ -80,12 +80,21 @@ fn look_and_announce(edit survey: Survey, edit announced: Announced, edit chores
   print_news(news)
 }
 
+fn hear(edit survey: Survey, edit announced: Announced, process: Process, paths: [Text]) {
+  // This is the last chance to name an earlier worker that had the same number.
+  if survey.casebook.workers.is_successor(process) {
+    print_news(announced.newly_mixed(edit survey))
+  }
+
+  survey.note_reads(process, paths)
+}
+
 // Returns true if more reads are waiting.
-fn listen(edit survey: Survey, edit listener: Listener) -> Bool {
+fn listen(edit survey: Survey, edit announced: Announced, edit listener: Listener) -> Bool {
   survey.refresh_releases()
   listener.cover(survey.releases.present)
   deadline = Clock.monotonic() + tick
-  while listener.take_some((process, paths) => survey.note_reads(process, paths)) {
+  while listener.take_some((process, paths) => hear(edit survey, edit announced, process, paths)) {
     if Clock.monotonic() >= deadline { return true }
   }
 
@@ -109,7 +118,7 @@ pub fn watch(edit survey: Survey, edit state: State?, schedule: Schedule) {
     var pause = save_interval
     tasks.uncanceled(forever, () => {
       if edit listener is some(active) {
-        pause = if listen(edit survey, edit active) { 1ms } else { tick }
+        pause = if listen(edit survey, edit announced, edit active) { 1ms } else { tick }
         chores.list_if_due(edit survey)
       }
 
@@ -133,7 +142,7 @@ pub fn watch(edit survey: Survey, edit state: State?, schedule: Schedule) {
 
   tasks.uncanceled(forever, () => {
     if edit listener is some(active) {
-      active.finish((process, paths) => survey.note_reads(process, paths))
+      active.finish((process, paths) => hear(edit survey, edit announced, process, paths))
       print_news(announced.newly_mixed(edit survey))
     }
   })

@@ -28,6 +28,11 @@ pub fn Workers.has(self, process: Process) -> Bool {
   @by_pid.get(process.pid) is some(worker) and worker.process.started == process.started
 }
 
+// Whether the process has taken over a worker's number.
+pub fn Workers.is_successor(self, process: Process) -> Bool {
+  @by_pid.has(process.pid) and not @has(process)
+}
+
 pub fn Workers.has_used(self, process: Process, place: Place) -> Bool {
   @has(process) and @by_pid[process.pid].files.has(place)
 }
