@@ -22,6 +22,17 @@ test "a file is read again only when it has changed" {
   expect hasher.contents("/r1", "app.py") == holding("two")
 }
 
+test "a file that keeps changing takes no more memory" {
+  write("/r1/data.db", "")
+  var hasher = Hasher.new()
+  for count in 1..=20 {
+    io.append_lines("/r1/data.db", "row\n")
+    expect hasher.contents("/r1", "data.db") == holding("row\n".repeat(count))
+  }
+
+  expect hasher.digests.size == 1
+}
+
 test "a link into another release has that file's bytes" {
   write("/r1/vendor/lib.py", "lib")
   write("/r2/app.py", "app")
