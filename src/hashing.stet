@@ -6,32 +6,38 @@ import system
 import unix { Metadata }
 import ./catalog { Contents, Digest, Place }
 
-// Identifies one version of a file. It uses the time of the last change and not the modification
-// time, which reproducible builds set to the same value for every file.
-data Stamp { device: Int, inode: Int, size: Int, changed: system.FileTime }
+// Tells one version of a file from the next. It uses the time of the last change and not the
+// modification time, which reproducible builds set to the same value for every file.
+data Stamp { size: Int, changed: system.FileTime }
 
-fn stamp_of(file: Metadata) -> Stamp {
-  Stamp { device: file.device, inode: file.inode, size: file.size, changed: file.changed }
-}
+fn stamp_of(file: Metadata) -> Stamp { Stamp { size: file.size, changed: file.changed } }
 
-// Reads each version of a file once, however many workers or hard links lead to it.
-pub type Hasher { digests: Map<Stamp, Digest> }
+data FileId { device: Int, inode: Int }
+
+fn id_of(file: Metadata) -> FileId { FileId { device: file.device, inode: file.inode } }
+
+// Reads each version of a file once, however many workers or hard links lead to it. Only the
+// latest is remembered.
+pub type Hasher { digests: Map<FileId, (Stamp, Digest)> }
 
 pub fn Hasher.new() -> Hasher { Hasher { digests: Map() } }
 
 fn Hasher.read(edit self, path: Path, found: Metadata) -> Contents {
   if found.kind is not :file { return :missing }
-  if @digests.get(stamp_of(found)) is some(digest) { return :bytes(digest) }
+  if @digests.get(id_of(found)) is some((stamp, digest)) and stamp == stamp_of(found) {
+    return :bytes(digest)
+  }
 
   file = file_details.open_regular_file(path) catch io.Error { reason: :missing, .. } {
     return :missing
   }
 
-  stamp = stamp_of(file_details.metadata_of(file))
+  opened = file_details.metadata_of(file)
   var hash = Sha256.new()
   file.fail_if_changed(() => file.read_with(chunk => hash.add(chunk)))
-  @digests[stamp] = hash.digest()
-  :bytes(@digests[stamp])
+  digest = hash.digest()
+  @digests[id_of(opened)] = (stamp_of(opened), digest)
+  :bytes(digest)
 }
 
 // Returns none if there's no telling whether the release has such a file, because the path can't be
