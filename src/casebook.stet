@@ -96,18 +96,40 @@ pub fn Casebook.set_releases(edit self, releases: [Text], current: Text?) {
 }
 
 pub fn Casebook.admit(edit self, process: Process) {
+  claim @workers.has(process)
+  claim (old @workers).has(process) or @workers.by_pid[process.pid].files.is_empty()
+  claim every other: Pid {
+    if other != process.pid {
+      identical(@workers.by_pid.get(other), (old @workers).by_pid.get(other))
+    }
+  }
+
   if not @workers.has(process) { _ = @judgments.swap_remove(process.pid) }
   @workers.admit(process)
 }
 
 pub fn Casebook.record(edit self, process: Process, file: File) {
-  claim @workers.has_used(process, file.place)
+  claim every place: Place {
+    @workers.has_used(process, place)
+      == (place == file.place or (old @workers).has_used(process, place))
+  }
+
+  claim every other: Pid {
+    if other != process.pid {
+      identical(@workers.by_pid.get(other), (old @workers).by_pid.get(other))
+    }
+  }
 
   _ = @judgments.swap_remove(process.pid)
   @workers.record(process, file)
 }
 
 pub fn Casebook.keep_running(edit self, running: Map<Pid, Process>) {
+  claim every pid, worker in (old @workers).by_pid {
+    @workers.by_pid.has(pid)
+      == (running.has(pid) and running[pid].started == worker.process.started)
+  }
+
   @workers.keep_running(running)
   @judgments.retain((pid, _) => @workers.by_pid.has(pid))
 }
@@ -231,6 +253,10 @@ pub fn Casebook.forget_unused_releases(edit self) -> Bool {
     if @releases.has(release) or @workers.any_used(release) {
       @catalog.contents(release, path) == (old @catalog).contents(release, path)
     }
+  }
+
+  claim every release, _ in @catalog.releases {
+    @releases.has(release) or @workers.any_used(release)
   }
 
   unused = (@catalog.releases.keys() + @catalog.borrowed.keys()).filter(

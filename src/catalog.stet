@@ -46,6 +46,8 @@ pub fn Catalog.belief(self, release: Str, path: Str) -> Contents {
 }
 
 pub fn Catalog.has_had(self, release: Str, path: Str) -> Bool {
+  claim result == (@contents(release, path) is some(contents) and contents is not :missing)
+
   @contents(release, path) is some(:bytes(_) | :unreadable)
 }
 

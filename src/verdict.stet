@@ -48,9 +48,11 @@ pub spec fn is_right(verdict: Verdict, files: [File], releases: [Text], catalog:
       :undecided(possible) => possible.size > 0 and every release in possible {
         is_candidate(release, files, releases) and not is_excluded(release, files, catalog)
       }
-      :mixed(conflicts) => is_mixed(conflicts, releases, catalog) and every file in conflicts {
-        files.has(file) and tells_apart(file, files, releases, catalog)
-      }
+      :mixed(conflicts) => is_mixed(conflicts, releases, catalog)
+        and (every file in files { is_excluded(file.place.release, conflicts, catalog) })
+        and every file in conflicts {
+          files.has(file) and tells_apart(file, files, releases, catalog)
+        }
     }
 }
 
@@ -115,6 +117,9 @@ fn conflicting_files(files: [File], releases: [Text], catalog: Catalog) -> List<
   claim every file in result { files.has(file) }
   claim every file in result { tells_apart(file, files, releases, catalog) }
   claim if is_mixed(files, releases, catalog) { is_mixed(result, releases, catalog) }
+  claim if is_mixed(files, releases, catalog) {
+    every file in files { is_excluded(file.place.release, result, catalog) }
+  }
 
   loaded_from = origins(files)
   differing = files_against(loaded_from, files, catalog)
