@@ -15,7 +15,6 @@ pub port Kernel {
 
   // The exact path of the file that's mapped at a range of addresses, as /proc/PID/maps writes it.
   mapped_file(pid: Int, range: [u8]) readonly -> List<u8> fails glue.LibraryError
-    require not range.has(0)
 
   // Opens the program's one fanotify queue. That needs CAP_SYS_ADMIN and Linux 5.15.
   open_queue() fails glue.LibraryError

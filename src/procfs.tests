@@ -46,6 +46,10 @@ test "mapped and open files are found, but not shared memory that's written to" 
   expect files_in_use(web) == ["/r1/a b.so", "/r1/two\nlines (deleted)", "/r1/form.html"]
 }
 
+test "a line of maps with a damaged range is still read" {
+  expect mapped_path(7, concat([[0], ` r--p /a\012b`])) == "/a\nb".bytes
+}
+
 test "the files of a process that took over the number aren't returned" {
   run_process(Process { ..web, started: 9000 }, ["/r2/app.so"])
   expect files_in_use(web).is_empty()
