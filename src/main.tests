@@ -745,6 +745,7 @@ fn Model.play(edit self, step: Step) {
       @current = release
       if not @all_loads().any(load => load.release == release) {
         @last_had.retain((place, _) => place.0 != release or @on_disk.has(place))
+        @compared.retain(place => place.0 != release)
       }
     }
     :deploy_without(release, name) => {
