@@ -545,6 +545,20 @@ test "a file that's dropped from the next release between runs isn't one of its 
   expect halfold("{with_state} -c /srv/current").exit_code == 1
 }
 
+test "a file that was edited while nobody used it isn't remembered by its old bytes" {
+  boot("first")
+  deploy_two_releases()
+  run_process(web(8), ["{r1}/form.html"])
+  _ = halfold(with_state)
+  end_process(web(8))
+  write("{r1}/form.html", "form of r2")
+  run_process(web(7), ["{r1}/app.so"])
+  _ = halfold(with_state)
+  io.remove_tree("/srv/releases/r1")
+  run_process(web(7), ["{r2}/form.html"])
+  expect halfold(with_state).output.contains("Worker 7 (web) fits r1, by 2 files.")
+}
+
 test "a worker that ended between runs isn't announced" {
   save_old_half()
   expect halfold(with_state).exit_code == 1
