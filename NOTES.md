@@ -25,7 +25,7 @@
 - A file that was removed before we could read it rules out only the releases that lack its path.
 - A worker's file that can't be read is tried again whenever the worker is seen using it. Where a release's path can't be looked at, what was last found there stands.
 - A removed release stays a candidate for the workers that loaded from it, with whatever was learned about it. If it can't be ruled out, and no other release fits, the worker is undecided.
-- A file that disappears from a release keeps its last known bytes. If it was never read, it counts as one that we couldn't compare, and may leave a worker undecided. A watch and `--state` list the releases to know of such files, so one that went before the first listing, or is only reached through a link to a folder, counts as missing.
+- A file that disappears from a release keeps its last known bytes, which each listing brings up to date. If it was never read, it counts as one that we couldn't compare, and may leave a worker undecided. A watch and `--state` list the releases to know of such files, so one that went before the first listing, or is only reached through a link to a folder, counts as missing.
 - When a watch, or a later run with `--state`, finds that the link has moved to a release that no worker has used, it forgets what that release held while it was being prepared. Otherwise, as without `--current`, files that were removed from it then are taken to be still there.
 - A watch lists the releases whenever one comes, goes or becomes current, and otherwise about every ten seconds for each thousand files. It remembers each name until the release is gone, so `--ignore` a folder that fills with temporary files.
 - A process is known by its number and its start time. A chosen number is still watched after it's reused, and saved evidence is dropped after a reboot.

@@ -742,9 +742,11 @@ fn Model.play(edit self, step: Step) {
     }
     :put(release, name, version) => if @present.has(release) {
       write("{folder_of(release)}/{name.name}", version.name)
+
+      // A file that has been read is kept track of, but a new one has yet to be read.
+      if not @last_had.has((release, name)) { _ = @compared.swap_remove((release, name)) }
       @on_disk[(release, name)] = version
       @last_had[(release, name)] = version
-      _ = @compared.swap_remove((release, name))
     }
     :remove(release, name) => if @on_disk.swap_remove((release, name)) is not none {
       io.remove("/srv/releases/{release.name}/{name.name}")

@@ -107,6 +107,10 @@ pub fn Survey.list_releases(edit self) -> Int {
     listing = @releases.list(release)
     @casebook.note_files(release, listing.files)
     @casebook.note_borrowed(release, listing.borrowed)
+
+    // Once the release is removed, these bytes are all that there is to go by.
+    known = listing.files.filter(path => @casebook.catalog.belief(release, path) is :bytes(_))
+    @casebook.learn(@hasher.look_up(Set.of([release]), Set.of(known)))
     count += listing.files.size + listing.borrowed.size
   }
 
