@@ -1,8 +1,12 @@
 # Notes
 
 ## Open questions
-- **Is a file that moved still the same file?** We say no. A release explains a file only if it has the same bytes at the same path, since that's the path that the worker asked for.
-- **Does a forked worker inherit its parent's evidence?** We say no, because the spec speaks of the files that each worker is seen using. A child shows what it still has open or mapped, but not what its parent read and closed.
+- **Does a forked worker inherit its parent's evidence?** We say no, because the spec speaks of the files that each worker is seen using. A child shows what it still has open or mapped, but not what its parent read and closed. So if a master preloads the old code, and its child reads a new template, the master is outdated, the child fits, and the exit code is 0. The alternative is to copy the evidence at a fork, which needs a way to tell that the child hasn't run `exec`.
+- **Is a folder that's refilled still the same release?** We say yes, since a release is known by its path. If deploys take turns between two folders, a worker that outlives two of them can hold old and new files from one folder, and isn't called mixed. The alternative is to take each refill for a new release, and so each edit too.
+- **Do files count that a release only links to, outside all the releases?** We say no, because the kernel names a file by where its links led. If releases are made of links into a shared store, mixes of those files are missed. The alternative is to follow every link, and to listen in those folders too.
+- **Is a file that moved still the same file?** We say no. A release explains a file only if it has the same bytes at the same path, or links to it. So renaming a file that a worker holds, as NFS does when it's removed, can make the worker mixed. Renaming a whole release and removing it at once can leave its workers undecided. The alternative is to match by bytes alone, which would miss files that swapped places.
+- **Does a removed release explain a worker that never loaded from it?** We say no. A worker with files from r1 and r3, which all happen to be in r2 as well, becomes mixed when r2 is removed. The alternative is to keep r2 as a candidate for as long as that worker lives.
+- **Is all well if a chosen process can't be found?** We say yes, with a warning for `--pid` or `--tree`, if the other workers fit. But where /proc is mounted with `hidepid`, another user's worker is taken to have ended, so run the tool as root there. The alternative is exit code 3.
 - **Does `exec` clear evidence?** We say no, because the spec clears it only when the number is reused. A server that reloads by `exec` into a new release is therefore called mixed.
 - **Do generated files count?** We say yes, since a `.pyc` may be the only trace of the code that a worker loaded. But two of them can differ although their sources are identical, and then they rule a release out. `--ignore` is the way to leave such files out.
 - **What if a release is already half removed when we first see it?** Nothing tells a file that's gone from one that was never there, so it counts as missing, and a worker of that release can be called mixed wrongly. A watch or `--state` that starts before the removal avoids that. The alternative is never to rule a release out for a missing file, which would miss real mixes.
@@ -19,7 +23,7 @@
 
 ## Other rules
 - A file counts as used when a worker maps it or opens it only for reading. Folders, files that are open for writing and shared writable mappings don't count.
-- A file is judged by the bytes that it had when the worker was first seen using it. The release that it came from always explains it, so edits in place, and a folder that's refilled under the same name, don't make a worker mixed by themselves.
+- A file is judged by the bytes that it had when the worker was first seen using it. The release that it came from always explains it, however that's edited. But an edit to another release's copy can leave a worker mixed.
 - If `--current` points inside a release, as at its web root, that release is current. Any other folder that it points at is a release for the rest of that run.
 - Links in a release are followed, so a link to identical bytes is an identical file. A release also explains the files that its links lead to inside another release, but a link to a whole release counts for nothing. A watch learns of such links when it lists the releases.
 - A file that was removed before we could read it rules out only the releases that lack its path.
@@ -27,8 +31,10 @@
 - A removed release stays a candidate for the workers that loaded from it, with whatever was learned about it. If it can't be ruled out, and no other release fits, the worker is undecided.
 - A file that disappears from a release keeps its last known bytes, which each listing brings up to date. If it was never read, it counts as one that we couldn't compare, and may leave a worker undecided. A watch and `--state` list the releases to know of such files, so one that went before the first listing, or is only reached through a link to a folder, counts as missing.
 - When a watch, or a later run with `--state`, finds that the link has moved to a release that no worker has used, it forgets what that release held while it was being prepared. Otherwise, as without `--current`, files that were removed from it then are taken to be still there.
-- A watch lists the releases whenever one comes, goes or becomes current, and otherwise about every ten seconds for each thousand files. It remembers each name until the release is gone, so `--ignore` a folder that fills with temporary files.
+- A single look lists the releases if it has `--state`, or before it calls a worker mixed, outdated or undecided.
+- A watch lists the releases whenever one comes, goes or becomes current, and otherwise about every ten seconds for each thousand files. It remembers each name until the release is gone, and reads a used file again whenever it changes, so `--ignore` temporary files and large databases.
 - A process is known by its number and its start time. A chosen number is still watched after it's reused, and saved evidence is dropped after a reboot.
+- Brief reads only count once a process is a worker, so `--name` misses those from before a process takes that name. `--tree` doesn't.
 - A worker stays a worker until it ends, even if it's renamed, loses its parent, or isn't chosen by a later run with the same state.
 - A worker that's mixed and then ends is announced by a watch, but isn't in the final report or the exit code. Reads in the last tenth of a second of its life may be missed.
 - A watch notices a new release or folder in about a tenth of a second, plus the time of any listing that's under way. Brief reads there before then are missed.
