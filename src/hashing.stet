@@ -5,6 +5,7 @@ import sha256 { Sha256 }
 import system
 import unix { Metadata }
 import ./catalog { Contents, Digest, Place }
+import ./kernel { FileId }
 
 // Tells one version of a file from the next. It uses the time of the last change and not the
 // modification time, which reproducible builds set to the same value for every file.
@@ -12,9 +13,12 @@ data Stamp { size: Int, changed: system.FileTime }
 
 fn stamp_of(file: Metadata) -> Stamp { Stamp { size: file.size, changed: file.changed } }
 
-data FileId { device: Int, inode: Int }
-
 fn id_of(file: Metadata) -> FileId { FileId { device: file.device, inode: file.inode } }
+
+// Returns none if nothing is there, or if the path can't be looked at.
+pub fn file_at(path: Str) -> FileId? {
+  id_of(try (file_details.metadata(system.any_path(path), false) catch _ { none }))
+}
 
 // Reads each version of a file once, however many workers or hard links lead to it. Only the
 // latest is remembered.

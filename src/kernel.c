@@ -9,28 +9,40 @@
 #include <stdlib.h>
 #include <string.h>
 #include <sys/fanotify.h>
+#include <sys/ioctl.h>
 #include <sys/stat.h>
+#include <sys/sysmacros.h>
 #include <unistd.h>
 #include "stet.h"
 
 static StetOutcome fail_with_errno(int number) { return stet_fail("%s", strerror(number)); }
 
-// Whether the descriptor named `name` in /proc/PID/fd is a regular file that's open only for reading.
-static bool is_read_only_file(int folder, const char *name) {
-  // The link's own mode says how the file was opened.
+// The mode of a link in /proc/PID/fd or /proc/PID/map_files says how its file was opened.
+static mode_t access_of(int folder, const char *name) {
   struct stat link;
-  if (fstatat(folder, name, &link, AT_SYMLINK_NOFOLLOW) != 0) return false;
-  if ((link.st_mode & (S_IRUSR | S_IWUSR)) != S_IRUSR) return false;
+  if (fstatat(folder, name, &link, AT_SYMLINK_NOFOLLOW) != 0) return 0;
+  return link.st_mode & (S_IRUSR | S_IWUSR);
+}
 
-  // DONT_SYNC keeps this from hanging on a network disk that has gone away.
+// DONT_SYNC keeps this from hanging on a network disk that has gone away.
+static bool is_regular_file(int folder, const char *name, struct statx *file) {
+  return statx(folder, name, AT_STATX_DONT_SYNC, STATX_TYPE | STATX_INO, file) == 0 &&
+         S_ISREG(file->stx_mode);
+}
+
+static bool is_read_only_file(int folder, const char *name) {
   struct statx file;
-  return statx(folder, name, AT_STATX_DONT_SYNC, STATX_TYPE, &file) == 0 && S_ISREG(file.stx_mode);
+  return access_of(folder, name) == S_IRUSR && is_regular_file(folder, name, &file);
+}
+
+static DIR *open_links(int64_t pid, const char *name) {
+  char path[64];
+  snprintf(path, sizeof path, "/proc/%lld/%s", (long long)pid, name);
+  return opendir(path);
 }
 
 static StetOutcome kernel_open_files(int64_t pid, StetOutcome ok(BytesList result)) {
-  char folder_path[64];
-  snprintf(folder_path, sizeof folder_path, "/proc/%lld/fd", (long long)pid);
-  DIR *folder = opendir(folder_path);
+  DIR *folder = open_links(pid, "fd");
   if (!folder) return fail_with_errno(errno);
 
   BytesList paths = {0};
@@ -53,6 +65,30 @@ static StetOutcome kernel_open_files(int64_t pid, StetOutcome ok(BytesList resul
   int failure = errno;
   closedir(folder);
   return failure ? fail_with_errno(failure) : ok(paths);
+}
+
+// Returns 0 or an error's number.
+static int add_written_files(FileIdList *files, DIR *folder) {
+  if (!folder) return errno;
+  for (struct dirent *entry; errno = 0, entry = readdir(folder);) {
+    struct statx file;
+    if (entry->d_name[0] == '.' || !(access_of(dirfd(folder), entry->d_name) & S_IWUSR)) continue;
+    if (!is_regular_file(dirfd(folder), entry->d_name, &file)) continue;
+    FileId id = {.device = makedev(file.stx_dev_major, file.stx_dev_minor), .inode = file.stx_ino};
+    stet_push(files, id);
+  }
+
+  int failure = errno;
+  closedir(folder);
+  return failure;
+}
+
+// A file is mapped before its descriptor is closed, so in this order it can't slip past both.
+static StetOutcome kernel_written_files(int64_t pid, StetOutcome ok(FileIdList result)) {
+  FileIdList files = {0};
+  int failure = add_written_files(&files, open_links(pid, "fd"));
+  if (!failure) failure = add_written_files(&files, open_links(pid, "map_files"));
+  return failure ? fail_with_errno(failure) : ok(files);
 }
 
 static StetOutcome kernel_mapped_file(int64_t pid, Bytes range, StetOutcome ok(Bytes result)) {
@@ -78,16 +114,12 @@ static StetOutcome kernel_open_queue(StetOutcome ok(void)) {
   return queue < 0 ? fail_with_errno(errno) : ok();
 }
 
-// Only the event for a close says that the file wasn't open for writing. Until then, it's in /proc.
+// opens.stet says why it takes both opens and closes to tell who has read a file.
 static StetOutcome kernel_add_folder(Bytes path, StetOutcome ok(void)) {
   char *name = memcpy(stet_allocate(path.size + 1), path.data, path.size);
   unsigned flags = FAN_MARK_ADD | FAN_MARK_ONLYDIR | FAN_MARK_DONT_FOLLOW;
-  int result = fanotify_mark(queue, flags, FAN_CLOSE_NOWRITE | FAN_EVENT_ON_CHILD, AT_FDCWD, name);
+  int result = fanotify_mark(queue, flags, FAN_OPEN | FAN_CLOSE | FAN_EVENT_ON_CHILD, AT_FDCWD, name);
   return result == 0 || errno == ENOENT || errno == ENOTDIR ? ok() : fail_with_errno(errno);
-}
-
-static StetOutcome kernel_remove_folders(StetOutcome ok(void)) {
-  return fanotify_mark(queue, FAN_MARK_FLUSH, 0, AT_FDCWD, NULL) == 0 ? ok() : fail_with_errno(errno);
 }
 
 // With FAN_REPORT_PIDFD, this is the layout of every event.
@@ -114,43 +146,75 @@ static Bytes read_status(int pid) {
   return size > 0 ? stet_bytes(text, size) : (Bytes){0};
 }
 
-// `pids` has the number of the process for each entry of `batch->reads`.
+// `pids` has the number of the process for each entry of `batch->activities`.
 static void add_event(Batch *batch, int pids[], const Event *event) {
   int pid = event->about.pid, pidfd = event->process.pidfd;
-  if (event->about.fd < 0 || pidfd == FAN_EPIDFD) batch->has_gap = true;
-  if (event->about.fd < 0 || pidfd < 0 || pid == getpid()) return;
-
   struct stat file;
-  if (fstat(event->about.fd, &file) == 0 && !S_ISREG(file.st_mode)) return;
-
-  size_t at = 0;
-  while (at < batch->reads.size && pids[at] != pid) at++;
-  if (at == batch->reads.size) {
-    pids[at] = pid;
-    stet_push(&batch->reads, (Reads){.status = read_status(pid)});
+  if (event->about.fd < 0 || fstat(event->about.fd, &file) != 0) {
+    batch->has_gap = true;
+    return;
   }
 
-  // If the process that read the file is still alive now, then the status was its own.
+  if (!S_ISREG(file.st_mode)) return;
+  FileId id = {.device = file.st_dev, .inode = file.st_ino};
+  if (event->about.mask & FAN_CLOSE_WRITE) stet_push(&batch->written, id);
+  if (pidfd == FAN_EPIDFD) batch->has_gap = true;
+  if (pidfd < 0 || pid == getpid()) return;
+
+  // One event may stand for several. Once a file is closed, it no longer matters that it was opened.
+  bool is_read = event->about.mask & FAN_CLOSE_NOWRITE;
+  if (!is_read && (event->about.mask & FAN_CLOSE_WRITE)) return;
+
+  size_t at = 0;
+  while (at < batch->activities.size && pids[at] != pid) at++;
+  if (at == batch->activities.size) {
+    pids[at] = pid;
+    stet_push(&batch->activities, (Activity){.status = read_status(pid)});
+  }
+
+  // If the process that used the file is still alive now, then the status was its own.
   if (has_exited(pidfd)) return;
 
   char link[64], path[PATH_MAX];
   snprintf(link, sizeof link, "/proc/self/fd/%d", event->about.fd);
   ssize_t size = readlink(link, path, sizeof path);
-  Reads *reads = &batch->reads.data[at];
-  if (size > 0 && reads->status.size > 0) stet_push(&reads->paths, stet_bytes(path, size));
-  else batch->has_gap = true;
+  Activity *activity = &batch->activities.data[at];
+  if (size <= 0 || activity->status.size == 0) {
+    batch->has_gap = true;
+    return;
+  }
+
+  Use use = {.path = stet_bytes(path, size), .file = id};
+  UseList *uses = is_read ? &activity->closed : &activity->opened;
+  stet_push(uses, use);
 }
 
-static Batch kernel_take_reads(void) {
+// Some kernels count only the first part of each event, so on others this is a little too high.
+static int count_waiting(void) {
+  int bytes;
+  if (ioctl(queue, FIONREAD, &bytes) != 0) abort();
+  return bytes / FAN_EVENT_METADATA_LEN;
+}
+
+static Batch kernel_take_events(void) {
+  static int left_in_round;
+  if (left_in_round <= 0) left_in_round = count_waiting();
+
   Event events[batch_size];
   ssize_t size = read(queue, events, sizeof events);
-  if (size < 0 && errno == EAGAIN) return (Batch){.is_last = true};
   if (size < 0 && (errno == EBADF || errno == EINVAL)) abort();
-  if (size < 0) return (Batch){.has_gap = true};  // The kernel couldn't open an event's file.
+  if (size < 0 && errno == EAGAIN) {
+    left_in_round = 0;
+    return (Batch){.is_last = true};
+  }
 
-  Batch batch = {0};
-  int pids[batch_size];
-  for (Event *event = events; event < events + size / sizeof(Event); event++) {
+  // The kernel couldn't open an event's file, and has dropped the event.
+  if (size < 0) return (Batch){.has_gap = true, .is_last = --left_in_round <= 0};
+
+  int count = size / sizeof(Event), pids[batch_size];
+  left_in_round -= count;
+  Batch batch = {.is_last = left_in_round <= 0};
+  for (Event *event = events; event < events + count; event++) {
     if (event->about.event_len != sizeof(Event)) abort();
     add_event(&batch, pids, event);
     if (event->about.fd >= 0) close(event->about.fd);

@@ -3,15 +3,31 @@
 // Paths are as /proc gives them, so that of a file that has been removed ends in " (deleted)".
 import glue
 
-// Files that one process has read and closed. `status` is its /proc/PID/stat, which is certain to
-// be that process's, and not that of a later one with its number.
-pub data Reads { status: List<u8>, paths: List<List<u8>> }
+pub data FileId { device: Int, inode: Int }
 
-pub data Batch { reads: List<Reads> = [], has_gap: Bool = false, is_last: Bool = true }
+pub data Use { path: List<u8>, file: FileId }
+
+// What one process has done. `status` is its /proc/PID/stat, which is certain to be that process's,
+// and not that of a later one with its number.
+pub data Activity {
+  status: List<u8>,
+  opened: List<Use> = [],  // for reading or writing
+  closed: List<Use> = [],  // It was the last to hold these, which were open only for reading.
+}
+
+pub data Batch {
+  activities: List<Activity> = [],
+  written: List<FileId> = [],  // Some process, which may have ended, closed these after writing.
+  has_gap: Bool = false,
+  is_last: Bool = true,
+}
 
 pub port Kernel {
   // The path of each regular file that the process has open only for reading.
   open_files(pid: Int) readonly -> List<List<u8>> fails glue.LibraryError
+
+  // Each regular file that the process has opened or mapped so that it could write to it.
+  written_files(pid: Int) readonly -> List<FileId> fails glue.LibraryError
 
   // The exact path of the file that's mapped at a range of addresses, as /proc/PID/maps writes it.
   mapped_file(pid: Int, range: [u8]) readonly -> List<u8> fails glue.LibraryError
@@ -19,14 +35,12 @@ pub port Kernel {
   // Opens the program's one fanotify queue. That needs CAP_SYS_ADMIN and Linux 5.15.
   open_queue() fails glue.LibraryError
 
-  // Queues the reads of the files that are directly in this folder, if it's still there.
+  // Queues the opens and closes of the files that are directly in this folder, if it's still there.
   add_folder(path: [u8]) fails glue.LibraryError
     require not path.has(0)
 
-  // Stops adding to the queue. What's in it can still be taken.
-  remove_folders() fails glue.LibraryError
-
-  // Takes some reads from the queue without waiting. Those of processes that have ended are
-  // dropped.
-  take_reads() -> Batch
+  // Takes some events from the queue without waiting, and drops the activity of processes that have
+  // ended. They come in rounds. By a round's last batch, every event that was waiting at its first
+  // has been taken, however many more have come.
+  take_events() -> Batch
 }

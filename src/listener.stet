@@ -5,6 +5,7 @@ import io
 import system
 import tasks
 import ./kernel { Kernel }
+import ./opens { Opens }
 import ./procfs
 import ./workers { Process }
 
@@ -14,7 +15,11 @@ type Coverage = pending | watched(TreeWatch) | failed
 
 type Followed { release: Text, coverage: Coverage }
 
-pub type Listener { releases: List<Followed>, has_warned_of_gap: Bool = false }
+pub type Listener {
+  pub opens: Opens = Opens.new(),
+  releases: List<Followed>,
+  has_warned_of_gap: Bool = false,
+}
 
 // A TreeWatch can't be asked without waiting, and this leaves it time to answer on a busy machine.
 const wait_for_changes = 10ms
@@ -89,24 +94,33 @@ fn Followed.cover(edit self) {
   if not is_covered { @coverage = :watched(start_watching(@release)) }
 }
 
-// Passes on one batch of reads. Returns false if no more are waiting.
+// Passes on one batch of reads. Returns false at the end of a round, when it has caught up with
+// those that were waiting as the round began.
 pub fn Listener.take_some<E>(edit self, handle: fn(Process, [Text]) fails E) -> Bool {
-  batch = Kernel.take_reads()
-  if batch.has_gap and not @has_warned_of_gap {
-    Log.line("halfold: the system couldn't report some reads, so a mixed worker may be missed")
-    @has_warned_of_gap = true
+  batch = Kernel.take_events()
+  for activity in batch.activities {
+    process = procfs.parse_status(activity.status) else continue
+    @opens.note(process, activity.opened, activity.closed)
+    if activity.closed.is_empty() { continue }
+    handle(process, activity.closed.map(use => system.decode_file_name(use.path)))
   }
 
-  for reads in batch.reads {
-    process = procfs.parse_status(reads.status) else continue
-    handle(process, reads.paths.map(path => system.decode_file_name(path)))
-  }
-
+  @opens.note_written(batch.written)
+  if batch.has_gap { @note_gap() }
+  if batch.is_last { @opens.end_round() }
   not batch.is_last
 }
 
-// Stops listening, and passes on every read that's still waiting.
-pub fn Listener.finish<E>(edit self, handle: fn(Process, [Text]) fails E) {
-  Kernel.remove_folders()
-  while @take_some(handle) {}
+fn Listener.note_gap(edit self) {
+  @opens.note_gap()
+  if @has_warned_of_gap { return }
+  Log.line("halfold: the system couldn't report some reads, so a mixed worker may be missed")
+  @has_warned_of_gap = true
+}
+
+// Passes on every read that's waiting now. A round that's under way may end short of them.
+pub fn Listener.catch_up<E>(edit self, handle: fn(Process, [Text]) fails E) {
+  for _ in 0..2 {
+    while @take_some(handle) {}
+  }
 }

@@ -51,6 +51,7 @@ test "every waiting read is passed on at the end, and gaps are reported once" {
     Kernel.queue.push_back(Batch { has_gap: true, is_last: false })
   }
 
-  listener.finish((process, paths) => heard.push("{process.pid} {paths.join(" ")}"))
+  Kernel.queue.push_front(Batch {})  // This ends a round that began before those reads.
+  listener.catch_up((process, paths) => heard.push("{process.pid} {paths.join(" ")}"))
   expect heard == ["7 /r1/a", "7 /r1/b"] and Log.lines.size == 1
 }

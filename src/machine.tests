@@ -3,11 +3,13 @@ import file_details
 import glue
 import io
 import system
-import ./kernel { Batch, Kernel, Reads }
+import ./hashing
+import ./kernel { Activity, Batch, FileId, Kernel, Use }
 import ./workers { Pid, Process }
 
 pub shared type FakeKernel {
   pub open: Map<Int, List<Text>> = Map(),
+  pub written: Map<Int, List<FileId>> = Map(),
   pub hidden: Set<Int> = Set(),  // processes whose descriptors can't be listed
   pub is_privileged: Bool = true,
   pub folders: Set<Text> = Set(),
@@ -20,6 +22,11 @@ pub FakeKernel is Kernel {
     if @hidden.has(pid) { fail glue.LibraryError { message: "Permission denied" } }
     paths = @open.get(pid) else return []
     paths.map(path => system.raw_name_bytes(path))
+  }
+
+  fn written_files(self, pid: Int) -> List<FileId> fails glue.LibraryError {
+    if @hidden.has(pid) { fail glue.LibraryError { message: "Permission denied" } }
+    copy (@written.get(pid) else return [])
   }
 
   fn mapped_file(self, _pid: Int, _range: [u8]) -> List<u8> fails glue.LibraryError {
@@ -37,16 +44,25 @@ pub FakeKernel is Kernel {
     @folders.add(path.utf8_lossy())
   }
 
-  fn remove_folders(edit self) fails glue.LibraryError { @folders.clear() }
-  fn take_reads(edit self) -> Batch { @queue.pop_front() else Batch {} }
+  fn take_events(edit self) -> Batch { @queue.pop_front() else Batch {} }
 }
 
 // The process opens a file, reads it and closes it. That's only noticed if its folder is watched.
 pub fn FakeKernel.read_briefly(edit self, process: Process, path: Str) {
   if not @folders.has(path.cut_last('/').0) { return }
-  reads = Reads { status: status_line(process).into_bytes(), paths: [copy path.bytes] }
-  @queue.push_back(Batch { reads: [reads], is_last: false })
+  use = Use { path: copy path.bytes, file: FileId { device: 0, inode: 0 } }
+  activity = Activity { status: status_line(process).into_bytes(), closed: [use] }
+  @queue.push_back(Batch { activities: [activity], is_last: false })
 }
+
+// The process opens a file, and no close of its own follows.
+pub fn open_without_closing(process: Process, path: Str) -> Batch {
+  use = Use { path: copy path.bytes, file: id_of(path) }
+  activity = Activity { status: status_line(process).into_bytes(), opened: [use] }
+  Batch { activities: [activity], is_last: false }
+}
+
+pub fn id_of(path: Str) -> FileId { hashing.file_at(path) else panic("there's no such file") }
 
 pub fn status_line(process: Process, state: Str = "S", threads: Int = 1) -> Text {
   "{process.pid} ({process.name}) {state} {process.parent else 0} 1 1 0 -1 4194304 "

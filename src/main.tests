@@ -7,7 +7,7 @@ import sockets { FakeSignals }
 import system { Disks, FakeDisk, FakeEnv, FakeLog, FakeStdout }
 import tasks
 import unix
-import ./kernel { Kernel }
+import ./kernel { Batch, Kernel }
 import ./machine { FakeKernel, deploy_two_releases, end_process, point_link_at, run_process, write }
 import ./workers { Process }
 
@@ -406,6 +406,94 @@ test "a watch hears of brief reads, even by a new worker or at the last moment" 
   })
 
   expect run.exit_code == 1 and run.output.contains("1 worker, 1 mixed")
+}
+
+// The worker has old code, and opens the new form. Some other process is the last to close it.
+fn open_new_form() {
+  Kernel.queue.push_back(machine.open_without_closing(web(7), "{r2}/form.html"))
+}
+
+test "a read counts though another process closes the file, even at the last moment" {
+  sim.set_max_delay(0ms)  // Or the last moment would be after the watch has ended.
+  deploy_two_releases()
+  run_process(web(7), ["{r1}/app.so"])
+  run = watch_while("--for 10s --interval {each("1s", "1h")}", () => {
+    _ = tasks.sleep(each(1s, 8s, 9s, 9990ms))
+    open_new_form()
+  })
+
+  expect run.exit_code == 1
+}
+
+test "such a read is announced in a few seconds, and not only when the watch ends" {
+  deploy_two_releases()
+  run_process(web(7), ["{r1}/app.so"])
+  _ = watch_while("--for 30s", () => {
+    pause()
+    open_new_form()
+    _ = tasks.sleep(6s)
+    expect Stdout.out.utf8_lossy().contains("Worker 7 (web) is MIXED")
+  })
+}
+
+type Writer =
+  | holds_it
+  | holds_it_in_a_thread
+  | is_hidden
+  | hands_it_over
+  | closes_it
+  | is_heard_closing_first
+  | is_slow_to_close
+  | closes_it_unheard
+  | moves_it_away
+
+test "an open that may have been for writing doesn't count" {
+  sim.set_max_delay(0ms)
+  deploy_two_releases()
+  for process in [web(7), Process { ..web(8), name: "helper" }] { run_process(process) }
+  form = machine.id_of("{r2}/form.html")
+  close = Batch { written: [form], is_last: true }
+  writer = each(Writer.all)
+  run = watch_while("--for 10s", () => {
+    _ = tasks.sleep(each(1s, 1500ms, 9990ms))
+    if writer is :is_heard_closing_first { Kernel.queue.push_back(close) }
+    open_new_form()
+    match writer {
+      :holds_it => Kernel.written[7] = [form]
+      :holds_it_in_a_thread => {
+        machine.run_thread(web(7), 9, ["/bin/web"])
+        Kernel.written[9] = [form]
+      }
+      :is_hidden => Kernel.hidden.add(7)
+      :hands_it_over => Kernel.written[8] = [form]
+      :closes_it => Kernel.queue.push_back(close)
+      :is_heard_closing_first => {}
+      :is_slow_to_close => {
+        while Kernel.written_files.calls.is_empty() { _ = tasks.sleep(10ms) }
+        _ = tasks.sleep(50ms)
+        Kernel.queue.push_back(close)
+      }
+      :closes_it_unheard => Kernel.queue.push_back(Batch { has_gap: true })
+      :moves_it_away => io.rename("/srv/releases/r2/form.html", "/srv/form.html")
+    }
+  })
+
+  expect run.exit_code == 3 and not run.output.contains("1 file")
+}
+
+test "an open that's settled late doesn't touch a new worker with the same number" {
+  deploy_two_releases()
+  run_process(web(7), ["{r1}/app.so"])
+  successor = Process { ..web(7), started: 200 }
+  run = watch_while("--for 20s", () => {
+    pause()
+    open_new_form()
+    _ = tasks.sleep(500ms * each(0..8))
+    run_process(successor)
+    Kernel.read_briefly(successor, "{r1}/app.so")
+  })
+
+  expect run.exit_code == 0 and run.output.contains("fits r1, by 1 file.")
 }
 
 test "a watch soon hears of reads in a new release, however many old ones are kept" {

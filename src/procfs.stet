@@ -2,7 +2,7 @@
 import glue
 import io
 import system
-import ./kernel { Kernel }
+import ./kernel { FileId, Kernel }
 import ./workers { Pid, Process }
 
 // The process is running, but the system won't say what it uses.
@@ -68,7 +68,7 @@ pub fn running() -> Map<Pid, Process> {
 
 pub fn boot_id() -> Text { io.read_text("/proc/sys/kernel/random/boot_id").trim() }
 
-fn is_running(process: Process) -> Bool { find(process.pid)?.started == process.started }
+pub fn is_running(process: Process) -> Bool { find(process.pid)?.started == process.started }
 
 fn read_maps(thread: Pid) -> List<u8> {
   io.read("/proc/{thread}/maps") catch e { fail Hidden { reason: e.unquoted() } }
@@ -115,4 +115,16 @@ pub fn files_in_use(process: Process) -> List<Text> {
 
   // If the number was reused before the files were read, then they belong to the new process.
   if is_running(process) { paths } else { [] }
+}
+
+// The files that the process could write to. This fails if it has ended or can't be inspected.
+pub fn files_being_written(pid: Pid) -> Set<FileId> {
+  var files = Set.of(Kernel.written_files(pid))
+  if read_maps(pid).is_empty() {
+    for thread in numbers_in("/proc/{pid}/task") catch _ { [] } {
+      files.extend(Kernel.written_files(thread) catch _ { [] })
+    }
+  }
+
+  files
 }

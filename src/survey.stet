@@ -92,6 +92,12 @@ pub fn Survey.note_reads(edit self, process: Process, paths: [Text]) {
   @note_uses(process, paths)
 }
 
+// Whether it would add to the evidence if the process had read this file.
+pub fn Survey.would_note(self, process: Process, path: Str) -> Bool {
+  place = @releases.locate(path) else return false
+  not @casebook.workers.has_settled(process, place) and @is_worker(process, pid => procfs.find(pid))
+}
+
 pub fn Survey.refresh_releases(edit self) {
   @releases.refresh()
   if @casebook.releases == @releases.present and @casebook.current == @releases.current { return }

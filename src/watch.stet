@@ -3,6 +3,7 @@ import io
 import tasks
 import time
 import ./listener { Listener }
+import ./opens
 import ./report { Report }
 import ./restart
 import ./state { State }
@@ -15,6 +16,9 @@ pub data Schedule { interval: Duration, total: Duration }
 const tick = 100ms
 
 const save_interval = 1m
+
+// How long an open that hasn't been closed spends at each stage. Stopping takes a tick for each.
+const stage_interval = 1s
 
 // Spaces out a job that goes through many files, so that its share of a core doesn't grow with
 // them.
@@ -89,7 +93,13 @@ fn hear(edit survey: Survey, edit announced: Announced, process: Process, paths:
   survey.note_reads(process, paths)
 }
 
-// Returns true if more reads are waiting.
+fn advance_opens(edit survey: Survey, edit announced: Announced, edit listener: Listener) {
+  for read in listener.opens.advance((process, path) => survey.would_note(process, path)) {
+    hear(edit survey, edit announced, read.process, [read.path])
+  }
+}
+
+// Returns true if the round isn't over.
 fn listen(edit survey: Survey, edit announced: Announced, edit listener: Listener) -> Bool {
   survey.refresh_releases()
   listener.cover(survey.releases.present)
@@ -99,6 +109,17 @@ fn listen(edit survey: Survey, edit announced: Announced, edit listener: Listene
   }
 
   false
+}
+
+fn finish_listening(edit survey: Survey, edit announced: Announced, edit listener: Listener) {
+  for stage in opens.Stage.all {
+    listener.catch_up((process, paths) => hear(edit survey, edit announced, process, paths))
+    advance_opens(edit survey, edit announced, edit listener)
+    if stage is :unwritten or listener.opens.is_empty() { break }
+    _ = tasks.sleep(tick)
+  }
+
+  print_news(announced.newly_mixed(edit survey))
 }
 
 fn start_listener() -> Listener? {
@@ -114,11 +135,18 @@ pub fn watch(edit survey: Survey, edit state: State?, schedule: Schedule) {
   end = Clock.monotonic() + schedule.total
   var listener = start_listener(), announced = Announced {}, next_look = Clock.monotonic()
   var next_save = Clock.monotonic() + save_interval, chores = Chores.new()
+  var next_stage = Clock.monotonic()
   while Clock.monotonic() < end and not tasks.is_canceled() {
     var pause = save_interval
     tasks.uncanceled(forever, () => {
       if edit listener is some(active) {
-        pause = if listen(edit survey, edit announced, edit active) { 1ms } else { tick }
+        is_behind = listen(edit survey, edit announced, edit active)
+        pause = if is_behind { 1ms } else { tick }
+        if not is_behind and Clock.monotonic() >= next_stage {
+          advance_opens(edit survey, edit announced, edit active)
+          next_stage = Clock.monotonic() + stage_interval
+        }
+
         chores.list_if_due(edit survey)
       }
 
@@ -141,9 +169,6 @@ pub fn watch(edit survey: Survey, edit state: State?, schedule: Schedule) {
   }
 
   tasks.uncanceled(forever, () => {
-    if edit listener is some(active) {
-      active.finish((process, paths) => hear(edit survey, edit announced, process, paths))
-      print_news(announced.newly_mixed(edit survey))
-    }
+    if edit listener is some(active) { finish_listening(edit survey, edit announced, edit active) }
   })
 }
