@@ -4,6 +4,7 @@ import ctypes
 import os
 import subprocess
 import sys
+import time
 
 PROGRAM = os.environ["PROGRAM"]
 
@@ -89,8 +90,9 @@ class Watch:
         assert self.process.stdout.readline().startswith("At ")
         return list(iter(lambda: self.process.stdout.readline().rstrip("\n"), ""))
 
-    def stop(self):
-        """Returns the exit code and the final report."""
+    def stop(self, after=0):
+        """Waits for this many seconds, and returns the exit code and the final report."""
+        time.sleep(after)
         self.process.terminate()
         lines = self.process.stdout.read().split("\n\n")[-1].splitlines()
         return self.process.wait(), lines
