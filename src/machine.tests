@@ -51,7 +51,7 @@ pub FakeKernel is Kernel {
 pub fn FakeKernel.read_briefly(edit self, process: Process, path: Str) {
   if not @folders.has(path.cut_last('/').0) { return }
   use = Use { path: copy path.bytes, file: FileId { device: 0, inode: 0 } }
-  activity = Activity { status: status_line(process).into_bytes(), closed: [use] }
+  activity = Activity { status: status_line(process).into_bytes(), opened: [use], closed: [use] }
   @queue.push_back(Batch { activities: [activity], is_last: false })
 }
 
@@ -59,6 +59,13 @@ pub fn FakeKernel.read_briefly(edit self, process: Process, path: Str) {
 pub fn open_without_closing(process: Process, path: Str) -> Batch {
   use = Use { path: copy path.bytes, file: id_of(path) }
   activity = Activity { status: status_line(process).into_bytes(), opened: [use] }
+  Batch { activities: [activity], is_last: false }
+}
+
+// The process is the last to let go of a file that was open only for reading, whoever opened it.
+pub fn close_last(process: Process, path: Str) -> Batch {
+  use = Use { path: copy path.bytes, file: id_of(path) }
+  activity = Activity { status: status_line(process).into_bytes(), closed: [use] }
   Batch { activities: [activity], is_last: false }
 }
 

@@ -481,6 +481,71 @@ test "an open that may have been for writing doesn't count" {
   expect run.exit_code == 3 and not run.output.contains("1 file")
 }
 
+// A worker opens a file, and in time some worker is the last to close it.
+data Turn { opener: Slot, closer: Slot, is_for_writing: Bool, held: Hold, upset: Upset? }
+
+type Hold = instant | moment | while_looked_at
+
+// These leave a watch in doubt whether an open was for reading, until its own process closes it.
+type Upset = another_writes | another_has_written | events_are_lost
+
+type Turns = List<Turn> where it.size <= 6
+
+fn Turn.play(self, path: Str) {
+  opener = web(7 + Int(@opener))
+  file = machine.id_of(path)
+  Kernel.queue.push_back(machine.open_without_closing(opener, path))
+  if @is_for_writing {
+    Kernel.written[opener.pid] = [file]
+  } else {
+    Kernel.open[opener.pid] = [path]
+  }
+
+  if @closer == @opener and @upset is some(upset) {
+    match upset {
+      :another_writes => Kernel.written[20] = [file]
+      :another_has_written => Kernel.queue.push_back(Batch { written: [file] })
+      :events_are_lost => Kernel.queue.push_back(Batch { has_gap: true })
+    }
+  }
+
+  match @held {
+    :instant => {}
+    :moment => _ = tasks.sleep(300ms)
+    :while_looked_at => _ = tasks.sleep(4s)
+  }
+
+  Kernel.open.clear()
+  Kernel.written.clear()
+  Kernel.queue.push_back(
+    if @is_for_writing {
+      Batch { written: [file] }
+    } else {
+      machine.close_last(web(7 + Int(@closer)), path)
+    }
+  )
+}
+
+test "a worker has just the files that it opened for reading, whoever closes them" (
+  turns: Turns,
+  is_looked_at: Bool,
+) {
+  set_time_limit(120s)
+  for number in 0..=turns.size { write("{r1}/{number}.py", "") }
+  for process in [web(7), web(8), Process { ..web(20), name: "deploy" }] { run_process(process) }
+  total = 3 + turns.sum(turn => if turn.held is :while_looked_at { 5 } else { 1 })
+  run = watch_while("--for {total}s --interval {if is_looked_at { "1s" } else { "1h" }}", () => {
+    _ = tasks.sleep(1s)
+    for number, turn in turns { turn.play("{r1}/{number}.py") }
+  })
+
+  for slot in Slot.all {
+    count = turns.count(turn => turn.opener == slot and not turn.is_for_writing)
+    verdict = if count == 0 { "hasn't" } else { "fits r1, by {count} file" }
+    expect run.output.contains("Worker {7 + Int(slot)} (web) {verdict}")
+  }
+}
+
 test "an open that's settled late doesn't touch a new worker with the same number" {
   deploy_two_releases()
   run_process(web(7), ["{r1}/app.so"])
