@@ -161,7 +161,7 @@ static void add_event(Batch *batch, int pids[], const Event *event) {
   if (pidfd == FAN_EPIDFD) batch->has_gap = true;
   if (pidfd < 0 || pid == getpid()) return;
 
-  // One event may stand for several. Once a file is closed, it no longer matters that it was opened.
+  // One event may stand for several. An open no longer matters once it's known to be for writing.
   bool is_read = event->about.mask & FAN_CLOSE_NOWRITE;
   if (!is_read && (event->about.mask & FAN_CLOSE_WRITE)) return;
 
@@ -185,8 +185,8 @@ static void add_event(Batch *batch, int pids[], const Event *event) {
   }
 
   Use use = {.path = stet_bytes(path, size), .file = id};
-  UseList *uses = is_read ? &activity->closed : &activity->opened;
-  stet_push(uses, use);
+  if (event->about.mask & FAN_OPEN) stet_push(&activity->opened, use);
+  if (is_read) stet_push(&activity->closed, use);
 }
 
 // Some kernels count only the first part of each event, so on others this is a little too high.

@@ -100,9 +100,8 @@ pub fn Listener.take_some<E>(edit self, handle: fn(Process, [Text]) fails E) -> 
   batch = Kernel.take_events()
   for activity in batch.activities {
     process = procfs.parse_status(activity.status) else continue
-    @opens.note(process, activity.opened, activity.closed)
-    if activity.closed.is_empty() { continue }
-    handle(process, activity.closed.map(use => system.decode_file_name(use.path)))
+    reads = @opens.note(process, activity.opened, activity.closed)
+    if not reads.is_empty() { handle(process, reads) }
   }
 
   @opens.note_written(batch.written)

@@ -492,6 +492,8 @@ type Upset = another_writes | another_has_written | events_are_lost
 type Turns = List<Turn> where it.size <= 6
 
 fn Turn.play(self, path: Str) {
+  // A lost event may have been a writer's close of any file, so earlier reads are confirmed first.
+  if @upset == :events_are_lost { _ = tasks.sleep(4s) }
   opener = web(7 + Int(@opener))
   file = machine.id_of(path)
   Kernel.queue.push_back(machine.open_without_closing(opener, path))
@@ -533,7 +535,10 @@ test "a worker has just the files that it opened for reading, whoever closes the
   set_time_limit(120s)
   for number in 0..=turns.size { write("{r1}/{number}.py", "") }
   for process in [web(7), web(8), Process { ..web(20), name: "deploy" }] { run_process(process) }
-  total = 3 + turns.sum(turn => if turn.held is :while_looked_at { 5 } else { 1 })
+  total = 3
+    + turns.size
+    + 4 * turns.count(turn => turn.held is :while_looked_at)
+    + 4 * turns.count(turn => turn.upset == :events_are_lost)
   run = watch_while("--for {total}s --interval {if is_looked_at { "1s" } else { "1h" }}", () => {
     _ = tasks.sleep(1s)
     for number, turn in turns { turn.play("{r1}/{number}.py") }

@@ -1,11 +1,12 @@
-// Finds the reads that no close accounts for.
+// Works out who has read a file, from the opens and closes that are heard.
 //
 // fanotify's event for an open names the right process, but doesn't say whether it was for writing.
 // The one for a close says that, but names whoever let go of the file last. That may be a child
 // that inherited it, or any process that was listing the opener's descriptors at that moment.
 //
-// So an open is kept until the same process closes the file. If it doesn't, the open was a read
-// unless some process has the file open for writing, or has closed it after writing.
+// So a close alone counts for nothing, and an open is kept until the same process closes the file.
+// If it doesn't, the open was a read unless some process has the file open for writing, or has
+// closed it after writing.
 import system
 import ./hashing
 import ./kernel { FileId, Use }
@@ -16,82 +17,122 @@ pub type Stage =
   | fresh      // It's likely to be closed in a moment.
   | overdue    // It's time to look for a writer.
   | unwritten  // None was found, but one may have been closing the file just then.
+  | doubted    // There may be a writer, so only the opener's close or a look can show a read.
+  | looked_at  // There has been a look since, but a close from before it may be waiting.
 
-pub data Open { process: Process, path: Text, file: FileId }
+// With hard links, one file may have been opened at several paths.
+pub data Open { process: Process, paths: List<Text>, file: FileId, stage: Stage }
 
 // `written` has the files that were closed after writing in this round of the queue, and
 // `written_before` in the last. A close is merged into any event that's waiting for the same
 // process and file, so it can be heard a round before its open.
 pub type Opens {
-  unclosed: Map<(Pid, Int, FileId), (Open, Stage)> = Map(),
+  unclosed: Map<(Pid, Int, FileId), Open> = Map(),
   written: Set<FileId> = Set(),
   written_before: Set<FileId> = Set(),
 }
 
 pub fn Opens.new() -> Opens { Opens {} }
 
-pub fn Opens.is_empty(self) -> Bool { @unclosed.is_empty() }
+// Whether advancing could show no more reads.
+pub fn Opens.are_settled(self) -> Bool {
+  @unclosed.all((_, open) => open.stage is :doubted | :looked_at)
+}
 
-pub fn Opens.note(edit self, process: Process, opened: [Use], closed: [Use]) {
+// Returns the paths of the files that the process has now both opened and closed.
+pub fn Opens.note(edit self, process: Process, opened: [Use], closed: [Use]) -> List<Text> {
   for use in opened {
-    open = Open { process, path: system.decode_file_name(use.path), file: use.file }
-    @unclosed[(process.pid, process.started, use.file)] = (open, :fresh)
+    edit open = @unclosed.get_or_insert((process.pid, process.started, use.file), Open {
+      process,
+      paths: [],
+      file: use.file,
+      stage: :fresh,
+    })
+
+    open.paths.push_unique(system.decode_file_name(use.path))
+    open.stage = :fresh
   }
 
+  var reads = List<Text>()
   for use in closed {
-    _ = @unclosed.swap_remove((process.pid, process.started, use.file))
+    key = (process.pid, process.started, use.file)
+    edit open = @unclosed.get(key) else continue
+    path = system.decode_file_name(use.path)
+    open.paths.retain(other => other != path)
+    if open.paths.is_empty() { _ = @unclosed.swap_remove(key) }
+    reads.push(path)
   }
+
+  reads
 }
 
 pub fn Opens.note_written(edit self, files: [FileId]) { @written.extend(files) }
 
 // An event that was lost may have been a writer's close.
-pub fn Opens.note_gap(edit self) { @unclosed.clear() }
+pub fn Opens.note_gap(edit self) { @doubt(_ => true) }
+
+// The look has found each file that a worker still had open for reading.
+pub fn Opens.note_look(edit self) {
+  for _, edit open in @unclosed {
+    if open.stage is :doubted { open.stage = :looked_at }
+  }
+}
 
 pub fn Opens.end_round(edit self) {
-  @drop(@written.union(@written_before))
+  @doubt_files(@written.union(@written_before))
   @written_before = replace(edit @written, Set())
 }
 
-fn Opens.drop(edit self, files: Set<FileId>) {
-  @unclosed.retain((_, (open, _)) => not files.has(open.file))
+fn Opens.doubt(edit self, is_doubtful: fn(Open) -> Bool) {
+  for _, edit open in @unclosed {
+    if open.stage is not :looked_at and is_doubtful(open) { open.stage = :doubted }
+  }
 }
 
+fn Opens.doubt_files(edit self, files: Set<FileId>) { @doubt(open => files.has(open.file)) }
+
 fn Opens.overdue_openers(self) -> Set<Pid> {
-  Set.of(@unclosed.filter_map((_, (open, stage)) => {
-    if stage is :overdue { open.process.pid } else { none }
+  Set.of(@unclosed.filter_map((_, open) => {
+    if open.stage is :overdue { open.process.pid } else { none }
   }))
 }
 
 // A writer is usually the opener itself, which saves looking through every process.
-fn Opens.drop_files_being_written(edit self) {
+fn Opens.doubt_files_being_written(edit self) {
   for pid in @overdue_openers() {
-    @drop(procfs.files_being_written(pid)) catch _ {
-      @unclosed.retain((_, (open, _)) => open.process.pid != pid)
+    @doubt_files(procfs.files_being_written(pid)) catch _ {
+      @doubt(open => open.process.pid == pid)
     }
   }
 
   if @overdue_openers().is_empty() { return }
   for pid, _ in procfs.running() {
-    @drop(procfs.files_being_written(pid)) catch _ {}
+    @doubt_files(procfs.files_being_written(pid)) catch _ {}
   }
 }
 
 // Takes each open that's wanted a stage further, and returns those that have turned out to be
-// reads. A whole round has to be heard between two calls.
+// reads. A whole round has to be heard between two calls, and after `note_look`.
 pub fn Opens.advance<E>(edit self, is_wanted: fn(Process, Str) -> Bool fails E) -> List<Open> {
-  @unclosed.retain((_, (open, _)) => is_wanted(open.process, open.path))
-  @drop_files_being_written()
+  @unclosed.retain((_, open) => open.paths.any(path => is_wanted(open.process, path)))
+  @doubt_files_being_written()
 
   var reads = List<Open>()
-  for key, (open, stage) in replace(edit @unclosed, Map()) {
-    match stage {
-      :fresh => @unclosed[key] = (open, :overdue)
-      :overdue => @unclosed[key] = (open, :unwritten)
-      // A writer's close isn't heard if the file has been moved out of the releases.
-      :unwritten => if hashing.file_at(open.path) == open.file and procfs.is_running(open.process) {
-        reads.push(open)
+  for key, open in replace(edit @unclosed, Map()) {
+    match open.stage {
+      :fresh => @unclosed[key] = Open { ..open, stage: :overdue }
+      :overdue => @unclosed[key] = Open { ..open, stage: :unwritten }
+      :unwritten => {
+        // A writer's close isn't heard if the file has been moved out of the releases.
+        paths = open.paths.filter(path => hashing.file_at(path) == open.file)
+        if paths.is_empty() {
+          @unclosed[key] = Open { ..open, stage: :doubted }
+        } else if procfs.is_running(open.process) {
+          reads.push(Open { ..open, paths })
+        }
       }
+      :doubted => @unclosed[key] = open
+      :looked_at => {}
     }
   }
 

@@ -95,7 +95,7 @@ fn hear(edit survey: Survey, edit announced: Announced, process: Process, paths:
 
 fn advance_opens(edit survey: Survey, edit announced: Announced, edit listener: Listener) {
   for read in listener.opens.advance((process, path) => survey.would_note(process, path)) {
-    hear(edit survey, edit announced, read.process, [read.path])
+    hear(edit survey, edit announced, read.process, read.paths)
   }
 }
 
@@ -115,7 +115,7 @@ fn finish_listening(edit survey: Survey, edit announced: Announced, edit listene
   for stage in opens.Stage.all {
     listener.catch_up((process, paths) => hear(edit survey, edit announced, process, paths))
     advance_opens(edit survey, edit announced, edit listener)
-    if stage is :unwritten or listener.opens.is_empty() { break }
+    if stage is :unwritten or listener.opens.are_settled() { break }
     _ = tasks.sleep(tick)
   }
 
@@ -137,7 +137,7 @@ pub fn watch(edit survey: Survey, edit state: State?, schedule: Schedule) {
   var next_save = Clock.monotonic() + save_interval, chores = Chores.new()
   var next_stage = Clock.monotonic()
   while Clock.monotonic() < end and not tasks.is_canceled() {
-    var pause = save_interval
+    var pause = save_interval, is_behind = false
     tasks.uncanceled(forever, () => {
       if edit listener is some(active) {
         is_behind = listen(edit survey, edit announced, edit active)
@@ -152,6 +152,7 @@ pub fn watch(edit survey: Survey, edit state: State?, schedule: Schedule) {
 
       if Clock.monotonic() >= next_look {
         look_and_announce(edit survey, edit announced, edit chores)
+        if not is_behind and edit listener is some(active) { active.opens.note_look() }
         next_look = Clock.monotonic() + schedule.interval
       }
 

@@ -1,0 +1,38 @@
+import system { FakeDisk }
+import ./kernel { Kernel }
+import ./machine { FakeKernel }
+
+with Fs, Disk, FileInfo, FileControl = FakeDisk.new(), Kernel = FakeKernel {}
+
+const web = Process { pid: 7, started: 100, name: "web" }
+
+fn use(path: Str) -> Use {
+  Use { path: copy path.bytes, file: FileId { device: 1, inode: 1 } }
+}
+
+test "a file that's opened by two hard links is read at both" {
+  var opens = Opens.new()
+  expect opens.note(web, [use("/r1/a"), use("/r1/b")], []).is_empty()
+  for path in each(["/r1/a", "/r1/b"], ["/r1/b", "/r1/a"]) {
+    expect opens.note(web, [], [use(path)]) == [path]
+  }
+
+  expect opens.unclosed.is_empty()
+}
+
+test "a file that's removed while it's open is read as a removed one" {
+  var opens = Opens.new()
+  _ = opens.note(web, [use("/r1/a")], [])
+  expect opens.note(web, [], [use("/r1/a (deleted)")]) == ["/r1/a (deleted)"]
+}
+
+test "an open that's in doubt is kept until a look, and no longer" {
+  var opens = Opens.new()
+  _ = opens.note(web, [use("/r1/a")], [])
+  opens.note_gap()
+  for _ in 0..5 { expect opens.advance((_, _) => true).is_empty() }
+  expect opens.unclosed.size == 1
+  opens.note_look()
+  opens.note_gap()
+  expect opens.advance((_, _) => true).is_empty() and opens.unclosed.is_empty()
+}
