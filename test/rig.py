@@ -51,8 +51,8 @@ def make_release(folder, files):
 
 
 def point(link, release):
-    os.symlink(release, "next-link")
-    os.rename("next-link", link)
+    os.symlink(release, f"{link}.next")
+    os.rename(f"{link}.next", link)
 
 
 def run(*arguments):

@@ -1,0 +1,120 @@
+"""Plays a deploy with real workers that fork and run exec. Each scene has a folder of its own."""
+import concurrent.futures
+import os
+import re
+import socket
+import sys
+import tempfile
+import time
+import rig
+
+# A member obeys one line at a time, and ends when the script does.
+MEMBER = """
+import ctypes, os, socket, sys, threading
+name, folder, *inherited = sys.argv[1:]
+libc = ctypes.CDLL(None)
+libc.prctl(15, name.encode())  # PR_SET_NAME
+
+def connect():
+    line = socket.socket(socket.AF_UNIX)
+    line.connect(f"{folder}/socket")
+    return line
+
+def run_exec():
+    line.set_inheritable(True)
+    os.execv(sys.executable, [sys.executable, sys.argv[0], name, folder, str(line.fileno())])
+
+line = socket.socket(fileno=int(inherited[0])) if inherited else connect()
+held = []
+while True:
+    line.send(b"%d" % os.getpid())
+    verb, _, path = (line.recv(99).decode() or "end").partition(" ")
+    if verb in ("read", "hold"):
+        held.append(os.open(f"{folder}/current/{path}", os.O_RDONLY))
+    if verb in ("read", "close"):
+        os.close(held.pop())
+    if verb == "keep_across_exec":
+        os.set_inheritable(held[-1], True)
+    if verb == "adopt_orphans":
+        libc.prctl(36, 1)  # PR_SET_CHILD_SUBREAPER
+    if verb == "fork" and os.fork() == 0:
+        line.close()
+        line = connect()
+    if verb == "exec":
+        run_exec()
+    if verb == "exec_in_a_thread":
+        threading.Thread(target=run_exec).start()
+        threading.Event().wait()
+    if verb == "end":
+        os._exit(0)
+"""
+
+
+class Member:
+    def __init__(self, scene, role):
+        self.scene = scene
+        self.line = scene.server.accept()[0]
+        self.line.settimeout(60)
+        scene.roles[self.line.recv(99).decode()] = role
+        scene.members.append(self)
+
+    def do(self, *orders):
+        for order in orders:
+            self.line.send(order.encode())
+            assert self.line.recv(99) or order == "end"
+        return self
+
+    def fork(self, role):
+        self.do("fork")
+        return Member(self.scene, role)
+
+
+class Scene:
+    """r1 and r2 differ in app.py and form.html, and the link starts at r1."""
+
+    def __init__(self, name):
+        self.name, self.folder = name, tempfile.mkdtemp(dir=".")
+        self.roles, self.members = {}, []
+        for release in "r1", "r2":
+            files = {path: f"{path} of {release}" for path in ("app.py", "form.html")}
+            rig.make_release(f"{self.folder}/releases/{release}", files)
+        self.deploy("r1")
+        with open(f"{self.folder}/member.py", "w") as file:
+            file.write(MEMBER)
+        self.server = socket.create_server(f"{self.folder}/socket", family=socket.AF_UNIX)
+        self.server.settimeout(60)
+        self.options = ["-r", f"{self.folder}/releases", "-c", f"{self.folder}/current", "--name", name]
+
+    def deploy(self, release):
+        rig.point(f"{self.folder}/current", f"releases/{release}")
+
+    def start(self, role):
+        rig.start([sys.executable, f"{self.folder}/member.py", self.name, self.folder])
+        return Member(self, role)
+
+    def wait(self):
+        time.sleep(3)
+
+    def watch(self):
+        self.running_watch = rig.Watch(*self.options)
+
+    def stop(self):
+        return self.summary(*self.running_watch.stop(after=3))
+
+    def look(self, has_state=True):
+        return self.summary(*rig.run(*self.options, *["--state", f"{self.folder}/state"] * has_state))
+
+    def summary(self, code, report):
+        """The exit code, the sorted verdicts with their conflicts, and the restart order."""
+        text = re.sub(rf"(Worker )?(\d+) \({self.name}\)", lambda match: self.roles[match[2]], "\n".join(report[2:]))
+        text = re.sub(r"\n  It's outdated.*|: no single release explains its|, and a mixed .*", "", text)
+        verdicts, order = re.split(r"\n\d+ workers?, \d+ mixed.\n", text)
+        return code, sorted(verdicts.replace("\n  ", " ").splitlines()), re.findall(r"\d+\. (.*)", order)
+
+
+def play(*cases):
+    """Plays the cases side by side, as they spend their time waiting."""
+    with concurrent.futures.ThreadPoolExecutor(len(cases)) as pool:
+        runs = [pool.submit(case, Scene(f"w{os.getpid()}-{at}")) for at, case in enumerate(cases)]
+    failures = [f"{case.__name__}: {run.exception()!r}" for case, run in zip(cases, runs) if run.exception()]
+    assert not failures, "\n".join(failures)
