@@ -4,6 +4,7 @@ import glue
 import io
 import system
 import ./hashing
+import ./image { Addresses }
 import ./kernel { Activity, Batch, FileId, Kernel, Use }
 import ./workers { Pid, Process }
 
@@ -71,9 +72,13 @@ pub fn close_last(process: Process, path: Str) -> Batch {
 
 pub fn id_of(path: Str) -> FileId { hashing.file_at(path) else panic("there's no such file") }
 
+const hidden_addresses = Addresses { code: 1, stack: 0 }
+
 pub fn status_line(process: Process, state: Str = "S", threads: Int = 1) -> Text {
-  "{process.pid} ({process.name}) {state} {process.parent else 0} 1 1 0 -1 4194304 "
-    + "100 0 0 0 0 0 0 0 20 0 {threads} 0 {process.started} 3133440 411\n"
+  flags = if process.image.is_copy { 4194368 } else { 4194304 }
+  Addresses { code, stack } = (process.image.addresses else hidden_addresses)
+  "{process.pid} ({process.name}) {state} {process.parent else 0} 1 1 0 -1 {flags} "
+    + "100 0 0 0 0 0 0 0 20 0 {threads} 0 {process.started} 3133440 411 0 {code} 1 {stack}\n"
 }
 
 pub fn write(path: Str, text: Str) {

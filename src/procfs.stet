@@ -2,11 +2,24 @@
 import glue
 import io
 import system
+import ./image { Addresses, Image }
 import ./kernel { FileId, Kernel }
 import ./workers { Pid, Process }
 
 // The process is running, but the system won't say what it uses.
 pub data Hidden { reason: Text }
+
+const forked_without_exec = 0x40  // PF_FORKNOEXEC
+
+// These are fields 23, 26 and 28 in proc(5).
+fn parse_addresses(fields: [[u8]]) -> Addresses? {
+  memory = try (try fields.get(20)).to_int()
+  code = try (try fields.get(23)).to_int()
+  stack = try (try fields.get(25)).to_int()
+
+  // There's no memory once the first thread has ended, and 1 stands for an address that's hidden.
+  if memory == 0 or code == 1 { none } else { Addresses { code, stack } }
+}
 
 // Parses /proc/PID/stat. Returns none for a process that has exited and only waits to be reaped.
 pub fn parse_status(line: [u8]) -> Process? {
@@ -15,16 +28,18 @@ pub fn parse_status(line: [u8]) -> Process? {
   (name, some(after_name)) = rest.cut_last(')') else return none
   fields = after_name.words().list()
 
-  // These are fields 3, 4, 20 and 22 in proc(5).
+  // These are fields 3, 4, 9, 20 and 22 in proc(5).
   state = try fields.get(0)
   parent = try (try fields.get(1)).to_int()
+  flags = try (try fields.get(6)).to_int()
   threads = try (try fields.get(17)).to_int()
   started = try (try fields.get(19)).to_int()
 
   // A process also shows as a zombie when its first thread has ended and the others carry on.
   if (state == "Z" or state == "X") and threads <= 1 { return none }
   pid = try Pid.of(try number.to_int())
-  Process { pid, started, name: system.decode_file_name(name), parent: Pid.of(parent) }
+  image = Image { is_copy: (flags & forked_without_exec) != 0, addresses: parse_addresses(fields) }
+  Process { pid, started, name: system.decode_file_name(name), parent: Pid.of(parent), image }
 }
 
 // Returns the file on a line of /proc/PID/maps, unless the process is writing to it.

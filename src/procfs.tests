@@ -10,6 +10,22 @@ test "a line from a real kernel is read" {
   expect parse_status(line) == Process { pid: 2049, started: 4478, name: "cat", parent: 2044 }
 }
 
+test "a real kernel's line shows a fork, and the addresses unless they're hidden or gone" {
+  (memory, code, stack, addresses) = each(
+    (
+      3133440,
+      94247229566976,
+      140727654766048,
+      some(Addresses { code: 94247229566976, stack: 140727654766048 }),
+    ),
+    (3133440, 1, 0, none),
+    (0, 0, 0, none),
+  )
+  line = "2931 (sh) R 2086 2086 1437 0 -1 4194368 101 0 0 0 0 0 0 0 20 0 1 0 9709 {memory} 421 "
+    + "18446744073709551615 {code} 94247229586857 {stack} 0 0 0 0 0 0 0 0 0 17 0 0 0 0 0 0\n"
+  expect parse_status(line)?.image == Image { is_copy: true, addresses }
+}
+
 test "no name can pass for the fields after it" {
   process = Process { ..web, name: each("", "a) Z 9 (b", "x\ny", ") (") }
   expect parse_status(status_line(process)) == process

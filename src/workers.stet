@@ -1,11 +1,18 @@
 // The evidence about each worker, which lasts exactly as long as its process.
 import bytes { Bytes }
 import ./catalog { Contents, File, Place }
+import ./image { Image }
 
 pub type Pid = Int where it >= 1
 
 // `started` is in clock ticks since boot. Together with the number, it identifies a process.
-pub data Process { pid: Pid, started: Int, name: Text, parent: Pid? = none }
+pub data Process {
+  pid: Pid,
+  started: Int,
+  name: Text,
+  parent: Pid? = none,
+  image: Image = Image {},
+}
 
 pub data Worker { process: Process, files: Map<Place, Contents> = Map() }
 

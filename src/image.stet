@@ -1,0 +1,18 @@
+// Tells one program that a process has run from the next. A fork copies the parent's addresses, and
+// an exec picks new ones at random.
+
+pub data Addresses { code: Int, stack: Int }
+
+pub data Image {
+  is_copy: Bool = false,         // The process was forked, and hasn't run exec since.
+  addresses: Addresses? = none,  // The system may not show them.
+}
+
+pub fn Image.is_elsewhere(self, other: Image) -> Bool {
+  @addresses is some(here) and other.addresses is some(there) and here != there
+}
+
+// Whether a process must have run exec, if it had this image and then `later`.
+pub fn Image.is_replaced_by(self, later: Image) -> Bool {
+  (@is_copy and not later.is_copy) or @is_elsewhere(later)
+}
