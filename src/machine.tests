@@ -56,6 +56,17 @@ pub fn FakeKernel.read_briefly(edit self, process: Process, path: Str) {
   @queue.push_back(Batch { activities: [activity], is_last: false })
 }
 
+// A batch shows each process as it is when the batch is taken, and not as it was at the event.
+pub fn FakeKernel.change_status(edit self, before: Process, after: Process) {
+  for edit batch in @queue {
+    for edit activity in batch.activities {
+      if activity.status == status_line(before).bytes {
+        activity.status = status_line(after).into_bytes()
+      }
+    }
+  }
+}
+
 // The process opens a file, and no close of its own follows.
 pub fn open_without_closing(process: Process, path: Str) -> Batch {
   use = Use { path: copy path.bytes, file: id_of(path) }

@@ -1,3 +1,18 @@
+import sim
+import system { Disks, FakeDisk, FakeLog, FakeStdout }
+import unix { FakeWatch }
+import ./image { Addresses, Image }
+import ./kernel { Kernel }
+import ./machine { FakeKernel, run_process, write }
+import ./releases { Layout, Releases }
+import ./selection { Selection }
+
+with Fs, Disk, Disks, FileInfo, FileControl = FakeDisk.new(),
+  Watch = FakeWatch.new(),
+  Kernel = FakeKernel {},
+  Stdout = FakeStdout.new(),
+  Log = FakeLog.new()
+
 // How often a job of this many files is run in a minute, if it's offered a turn each second.
 fn runs_in_a_minute(files: Int) -> Int {
   var pace = Chores.new().comparing, runs = 0
@@ -16,4 +31,138 @@ fn runs_in_a_minute(files: Int) -> Int {
 test "a small job runs at every turn, and a large one rests for a second for each 1,000 files" {
   expect runs_in_a_minute(each(0, 900)) == 60
   expect runs_in_a_minute(15_000) == 4
+}
+
+// The rest of this file plays generated lives, and compares each worker's files with a plain model.
+type Act =
+  | reads
+  | reads_and_another_closes
+  | holds  // It keeps the file open for long enough to be seen by a look.
+  | execs
+
+table Pause | length: Duration {
+  no_pause  | 0s
+  in_a_tick | 40ms
+  short     | 400ms
+  long      | 1500ms
+}
+
+data Step { pause: Pause, who: u8, act: Act }
+
+type Steps = List<Step> where it.size <= 10
+
+data Member {
+  process: Process,
+  files: Set<Text> = Set(),                   // It has to have these.
+  allowed: Map<Text, MonotonicTime> = Map(),  // With close calls it may have these, read then.
+}
+
+data Family { members: List<Member> = [], count: Int = 0 }
+
+fn Family.next_number(edit self) -> Int {
+  @count += 1
+  @count
+}
+
+fn Family.new_image(edit self) -> Image {
+  Image { addresses: Addresses { code: 4096, stack: @next_number() } }
+}
+
+fn Family.new() -> Family {
+  write("/r1/unused", "")
+  var family = Family {}
+  for pid in 7..=8 {
+    process = Process { pid, started: 0, name: "web", image: family.new_image() }
+    run_process(process)
+    family.members.push(Member { process })
+  }
+
+  family
+}
+
+// Returns the path of a new file, which the member is about to read.
+fn Family.give_file(edit self, at: Int) -> Text {
+  name = "{@next_number()}.py"
+  write("/r1/{name}", "")
+  edit reader = @members[at]
+  reader.files.add(name)
+  reader.allowed[name] = Clock.monotonic()
+  "/r1/{name}"
+}
+
+fn Family.exec(edit self, at: Int) {
+  image = @new_image()
+  edit member = @members[at]
+  before = replace(edit member.process, Process { ..member.process, image })
+  run_process(member.process)
+  Kernel.change_status(before, member.process)
+  member.files.clear()
+  member.allowed.retain((_, read) => Clock.monotonic() - read <= 1s)
+}
+
+// Takes the step both on the machine and in the model.
+fn Family.play(edit self, step: Step) {
+  _ = tasks.sleep(step.pause.length)
+  at = Int(step.who) % @members.size
+  process = copy @members[at].process
+  act = if step.act is :reads | :reads_and_another_closes and not Kernel.is_privileged {
+    Act.holds
+  } else {
+    step.act
+  }
+
+  match act {
+    :reads => Kernel.read_briefly(process, @give_file(at))
+    :reads_and_another_closes => {
+      Kernel.queue.push_back(machine.open_without_closing(process, @give_file(at)))
+    }
+    :holds => {
+      path = @give_file(at)
+      Kernel.queue.push_back(machine.open_without_closing(process, path))
+      Kernel.open[process.pid] = [path]
+      _ = tasks.sleep(700ms)
+      Kernel.open.clear()
+      Kernel.queue.push_back(machine.close_last(process, path))
+    }
+    :execs => @exec(at)
+  }
+}
+
+fn played_out(take start: Family, steps: [Step]) -> Family {
+  var family = start
+  _ = tasks.sleep(1s)
+  for step in steps { family.play(step) }
+  family
+}
+
+fn new_survey() -> Survey {
+  Survey.new(Releases.open(Layout { folders: ["/r1"] }), Selection { names: ["web"], own_pid: 2 })
+}
+
+fn files_of(member: Member, survey: Survey) -> Set<Text> {
+  Set.of(
+    survey.casebook.workers.by_pid[member.process.pid].used_files().map(file => file.place.path)
+  )
+}
+
+test "a watch gives each worker its own files, and others only in a close call" (
+  steps: Steps,
+  is_privileged: Bool,
+) {
+  set_time_limit(120s)
+  sim.set_max_delay(0ms)  // Or a close call would be longer than it's taken for.
+  Kernel.is_privileged = is_privileged
+  start = Family.new()
+  var survey = new_survey(), state: State? = none
+  (_, family) = tasks.all(
+    () => watch(edit survey, edit state, Schedule { interval: 500ms, total: 3s * steps.size + 2s }),
+    () => played_out(start, steps),
+  )
+
+  survey.look()
+  for member in family.members {
+    files = files_of(member, survey)
+    expect member.files.difference(files).is_empty()
+    expect files.difference(Set.of(member.allowed.keys())).is_empty()
+  }
 }

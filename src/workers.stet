@@ -40,6 +40,11 @@ pub fn Workers.is_successor(self, process: Process) -> Bool {
   @by_pid.has(process.pid) and not @has(process)
 }
 
+// Whether the process is a worker, and has run exec since it was last seen.
+pub fn Workers.has_run_exec(self, process: Process) -> Bool {
+  @has(process) and @by_pid[process.pid].process.image.is_replaced_by(process.image)
+}
+
 pub fn Workers.has_used(self, process: Process, place: Place) -> Bool {
   @has(process) and @by_pid[process.pid].files.has(place)
 }
@@ -63,7 +68,7 @@ pub fn Workers.any_used(self, release: Str) -> Bool {
 // Makes the process a worker, or updates its name and parent if it's one already.
 pub fn Workers.admit(edit self, process: Process) {
   claim @has(process)
-  claim if (old self).has(process) {
+  claim if (old self).has(process) and not (old self).has_run_exec(process) {
     identical(@by_pid[process.pid].files, (old @by_pid)[process.pid].files)
   } else {
     @by_pid[process.pid].files.is_empty()
