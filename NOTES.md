@@ -7,7 +7,6 @@
 - **Is a file that moved still the same file?** We say no. A release explains a file only if it has the same bytes at the same path, or links to it. So renaming a file that a worker holds, as NFS does when it's removed, can make the worker mixed. Renaming a whole release and removing it at once can leave its workers undecided. The alternative is to match by bytes alone, which would miss files that swapped places.
 - **Does a removed release explain a worker that never loaded from it?** We say no. A worker with files from r1 and r3, which all happen to be in r2 as well, becomes mixed when r2 is removed. The alternative is to keep r2 as a candidate for as long as that worker lives.
 - **Is all well if a chosen process can't be found?** We say yes, with a warning for `--pid` or `--tree`, if the other workers fit. But where /proc is mounted with `hidepid`, another user's worker is taken to have ended, so run the tool as root there. The alternative is exit code 3.
-- **Does `exec` clear evidence?** We say no, because the spec clears it only when the number is reused. A server that reloads by `exec` into a new release is therefore called mixed.
 - **Do generated files count?** We say yes, since a `.pyc` may be the only trace of the code that a worker loaded. But two of them can differ although their sources are identical, and then they rule a release out. `--ignore` is the way to leave such files out.
 - **What if a release is already half removed when we first see it?** Nothing tells a file that's gone from one that was never there, so it counts as missing, and a worker of that release can be called mixed wrongly. A watch or `--state` that starts before the removal avoids that. The alternative is never to rule a release out for a missing file, which would miss real mixes.
 - **Does rule 7 cover a worker that holds a write lease (`F_SETLEASE`) on a release's file?** We say no. Linux sends it SIGIO when any other process opens that file, and we have to open it to compare it. Reading may also update a file's access time.
@@ -16,7 +15,7 @@
 1. A worker is called mixed only when no single release explains the files that it was seen using, and then it always is.
 2. A file that is byte for byte identical in two releases never counts against either. Nor does a file that we couldn't compare.
 3. A worker never answers for another process's files, even those of an earlier one that had its number.
-4. While a worker lives, no file that it was seen using is forgotten.
+4. Until a worker ends or runs `exec`, no file that it was seen using is forgotten.
 5. The files that are shown as a conflict are the worker's own, and are enough to rule out every release.
 6. The restart order has every mixed worker once, and no worker that's fine.
 7. The tool only looks. It never signals or holds up a worker, and never changes a release.
@@ -37,7 +36,7 @@
 - A process is known by its number and its start time. A chosen number is still watched after it's reused, and saved evidence is dropped after a reboot.
 - Brief reads only count once a process is a worker, so `--name` misses those from before a process takes that name. `--tree` doesn't.
 - A worker stays a worker until it ends, even if it's renamed, loses its parent, or isn't chosen by a later run with the same state.
-- A worker that's mixed and then ends is announced by a watch, but isn't in the final report or the exit code. Reads in the last tenth of a second of its life may be missed.
+- A worker that's mixed and then ends or runs `exec` is announced by a watch, but isn't in the final report or the exit code. Reads in the last tenth of a second of its life may be missed.
 - A watch notices a new release or folder in about a tenth of a second, plus the time of any listing that's under way. Brief reads there before then are missed.
 - A watch notices that a release's copy of a used file has arrived or changed at its next look. With many files it takes longer: about a second for each thousand, counted in every release.
 - A watch saves once a minute and when it stops, even at an error. Only one run may use a state folder at a time, and a damaged one is an error.

@@ -27,10 +27,12 @@ pub type Casebook {
       )
   }
 
-  // As long as a process stays a worker, none of its files is lost.
+  // As long as a process stays a worker and doesn't run exec, none of its files is lost.
   claim every method {
     every process: Process, place: Place {
-      if (old @workers).has_used(process, place) and @workers.has(process) {
+      if (old @workers).has_used(process, place)
+          and @workers.has(process)
+          and not (old @workers).has_run_exec(@workers.by_pid[process.pid].process) {
         @workers.has_used(process, place)
       }
     }
@@ -96,22 +98,26 @@ pub fn Casebook.set_releases(edit self, releases: [Text], current: Text?) {
 }
 
 pub fn Casebook.admit(edit self, process: Process) {
-  claim @workers.has(process)
-  claim (old @workers).has(process) or @workers.by_pid[process.pid].files.is_empty()
+  claim @workers.is_current(process)
+  claim if not (old @workers).has(process) or (old @workers).has_run_exec(process) {
+    @workers.by_pid[process.pid].files.is_empty()
+  }
+
   claim every other: Pid {
     if other != process.pid {
       identical(@workers.by_pid.get(other), (old @workers).by_pid.get(other))
     }
   }
 
-  if not @workers.has(process) { _ = @judgments.swap_remove(process.pid) }
+  if @workers.is_cleared_by(process) { _ = @judgments.swap_remove(process.pid) }
   @workers.admit(process)
 }
 
 pub fn Casebook.record(edit self, process: Process, file: File) {
   claim every place: Place {
     @workers.has_used(process, place)
-      == (place == file.place or (old @workers).has_used(process, place))
+      == ((place == file.place and (old @workers).is_current(process))
+        or (old @workers).has_used(process, place))
   }
 
   claim every other: Pid {

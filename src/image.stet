@@ -16,3 +16,13 @@ pub fn Image.is_elsewhere(self, other: Image) -> Bool {
 pub fn Image.is_replaced_by(self, later: Image) -> Bool {
   (@is_copy and not later.is_copy) or @is_elsewhere(later)
 }
+
+// Either of the two may have been seen first.
+pub fn Image.is_same_program(self, other: Image) -> Bool {
+  not @is_replaced_by(other) and not other.is_replaced_by(self)
+}
+
+// The last addresses that were shown are kept, to tell the next exec by.
+pub fn Image.seen_again(self, later: Image) -> Image {
+  Image { ..later, addresses: later.addresses else @addresses }
+}

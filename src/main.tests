@@ -7,6 +7,7 @@ import sockets { FakeSignals }
 import system { Disks, FakeDisk, FakeEnv, FakeLog, FakeStdout }
 import tasks
 import unix
+import ./image { Image }
 import ./kernel { Batch, Kernel }
 import ./machine { FakeKernel, deploy_two_releases, end_process, point_link_at, run_process, write }
 import ./workers { Process }
@@ -614,6 +615,22 @@ test "a mixed worker is announced once, however and whenever its evidence is cle
 
   expect run.output.count("Worker 7 (web) is MIXED") == 1
   expect run.exit_code == if ending is :is_replaced_by_a_reader { 0 } else { 3 }
+}
+
+test "a mixed worker is announced before an exec clears its files" {
+  deploy_two_releases()
+  server = Process { ..web(7), image: Image { is_copy: true } }
+  run_process(server, ["{r1}/app.so"])
+  run = watch_while("--for 30s --interval {each("1s", "1h")}", () => {
+    pause()
+    Kernel.read_briefly(server, "{r2}/form.html")
+    pause()
+    run_process(web(7))
+    if each(true, false) { Kernel.read_briefly(web(7), "{r2}/form.html") }
+  })
+
+  expect run.output.count("Worker 7 (web) is MIXED") == 1
+  expect run.output.contains("1 worker, 0 mixed")
 }
 
 test "without the privilege to listen, a watch says so and still looks" {

@@ -9,6 +9,7 @@
 // closed it after writing.
 import system
 import ./hashing
+import ./image { Image }
 import ./kernel { FileId, Use }
 import ./procfs
 import ./workers { Pid, Process }
@@ -23,11 +24,18 @@ pub type Stage =
 // With hard links, one file may have been opened at several paths.
 pub data Open { process: Process, paths: List<Text>, file: FileId, stage: Stage }
 
+// An exec closes files too, and that's not a read by the new program.
+data Key { pid: Pid, started: Int, image: Image, file: FileId }
+
+fn key_of(process: Process, use: Use) -> Key {
+  Key { pid: process.pid, started: process.started, image: process.image, file: use.file }
+}
+
 // `written` has the files that were closed after writing in this round of the queue, and
 // `written_before` in the last. A close is merged into any event that's waiting for the same
 // process and file, so it can be heard a round before its open.
 pub type Opens {
-  unclosed: Map<(Pid, Int, FileId), Open> = Map(),
+  unclosed: Map<Key, Open> = Map(),
   written: Set<FileId> = Set(),
   written_before: Set<FileId> = Set(),
 }
@@ -42,7 +50,7 @@ pub fn Opens.are_settled(self) -> Bool {
 // Returns the paths of the files that the process has now both opened and closed.
 pub fn Opens.note(edit self, process: Process, opened: [Use], closed: [Use]) -> List<Text> {
   for use in opened {
-    edit open = @unclosed.get_or_insert((process.pid, process.started, use.file), Open {
+    edit open = @unclosed.get_or_insert(key_of(process, use), Open {
       process,
       paths: [],
       file: use.file,
@@ -55,7 +63,7 @@ pub fn Opens.note(edit self, process: Process, opened: [Use], closed: [Use]) -> 
 
   var reads = List<Text>()
   for use in closed {
-    key = (process.pid, process.started, use.file)
+    key = key_of(process, use)
     edit open = @unclosed.get(key) else continue
     path = system.decode_file_name(use.path)
     open.paths.retain(other => other != path)

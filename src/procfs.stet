@@ -83,7 +83,13 @@ pub fn running() -> Map<Pid, Process> {
 
 pub fn boot_id() -> Text { io.read_text("/proc/sys/kernel/random/boot_id").trim() }
 
-pub fn is_running(process: Process) -> Bool { find(process.pid)?.started == process.started }
+// The process as it is now, or none if it has ended.
+pub fn find_again(process: Process) -> Process? {
+  now = try find(process.pid)
+  if now.started == process.started { now } else { none }
+}
+
+pub fn is_running(process: Process) -> Bool { find_again(process) is not none }
 
 fn read_maps(thread: Pid) -> List<u8> {
   io.read("/proc/{thread}/maps") catch e { fail Hidden { reason: e.unquoted() } }
@@ -128,8 +134,8 @@ pub fn files_in_use(process: Process) -> List<Text> {
     return []
   }
 
-  // If the number was reused before the files were read, then they belong to the new process.
-  if is_running(process) { paths } else { [] }
+  // If the number was reused meanwhile, or there was an exec, there's no telling whose they are.
+  if find_again(process)?.image == process.image { paths } else { [] }
 }
 
 // The files that the process could write to. This fails if it has ended or can't be inspected.

@@ -71,6 +71,11 @@ test "the files of a process that took over the number aren't returned" {
   expect files_in_use(web).is_empty()
 }
 
+test "files that may be from either side of an exec aren't returned" {
+  run_process(web, ["/r1/app.so"])
+  expect files_in_use(Process { ..web, image: Image { is_copy: true } }).is_empty()
+}
+
 test "a process that can't be read is hidden, unless it has ended" {
   run_process(web)
   Fs.denied = ["/proc/7/maps"]

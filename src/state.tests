@@ -9,7 +9,9 @@ with Fs, Disk, Disks, FileInfo, FileControl = FakeDisk.new()
 fn some_evidence() -> Evidence {
   var evidence = Evidence { current: "/r1" }
   file = File { place: Place { release: "/r1", path: "app.py" }, contents: :bytes([1; 32]) }
-  evidence.workers.record(Process { pid: 7, started: 100, name: "web" }, file)
+  web = Process { pid: 7, started: 100, name: "web" }
+  evidence.workers.admit(web)
+  evidence.workers.record(web, file)
   evidence.catalog.record("/r1", "app.py", file.contents)
   evidence
 }

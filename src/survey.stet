@@ -75,7 +75,7 @@ fn Survey.note_use(edit self, process: Process, reported: Str) {
   @casebook.note_files(place.release, [place.path])
 }
 
-fn Survey.note_uses(edit self, process: Process, paths: [Text]) {
+pub fn Survey.note_uses(edit self, process: Process, paths: [Text]) {
   // A deploy has to be noted before the reads that followed it, or it would pass for a rollback.
   if @releases.has_link_moved() { @refresh_releases() }
   for path in paths { @note_use(process, path) }
@@ -86,11 +86,14 @@ fn Survey.is_worker<E>(self, process: Process, find: fn(Pid) -> Process? fails E
   @casebook.workers.has(process) or @selection.includes(process, selection.ancestors(process, find))
 }
 
-// Adds files that a process has read, if it's a worker. It may have started since the last look.
-pub fn Survey.note_reads(edit self, process: Process, paths: [Text]) {
-  if not @is_worker(process, pid => procfs.find(pid)) { return }
-  @note_uses(process, paths)
+// The reader as it is now, if it's a worker. It may have started or run exec since the last look,
+// or since the read.
+pub fn Survey.worker_behind(self, reader: Process) -> Process? {
+  if @casebook.workers.is_current(reader) { return reader }
+  if @is_worker(reader, pid => procfs.find(pid)) { procfs.find_again(reader) } else { none }
 }
+
+pub fn Survey.admit(edit self, process: Process) { @casebook.admit(process) }
 
 // Whether it would add to the evidence if the process had read this file.
 pub fn Survey.would_note(self, process: Process, path: Str) -> Bool {

@@ -85,12 +85,15 @@ fn look_and_announce(edit survey: Survey, edit announced: Announced, edit chores
 }
 
 fn hear(edit survey: Survey, edit announced: Announced, process: Process, paths: [Text]) {
-  // This is the last chance to name an earlier worker that had the same number.
-  if survey.casebook.workers.is_successor(process) {
+  worker = survey.worker_behind(process) else return
+
+  // This is the last chance to name a worker whose evidence is about to be cleared.
+  if survey.casebook.workers.is_cleared_by(worker) {
     print_news(announced.newly_mixed(edit survey))
   }
 
-  survey.note_reads(process, paths)
+  survey.admit(worker)
+  survey.note_uses(process, paths)
 }
 
 fn advance_opens(edit survey: Survey, edit announced: Announced, edit listener: Listener) {

@@ -1,4 +1,4 @@
-// The evidence about each worker, which lasts exactly as long as its process.
+// The evidence about each worker, which lasts until its process ends or runs exec.
 import bytes { Bytes }
 import ./catalog { Contents, File, Place }
 import ./image { Image }
@@ -35,14 +35,19 @@ pub fn Workers.has(self, process: Process) -> Bool {
   @by_pid.get(process.pid) is some(worker) and worker.process.started == process.started
 }
 
-// Whether the process has taken over a worker's number.
-pub fn Workers.is_successor(self, process: Process) -> Bool {
-  @by_pid.has(process.pid) and not @has(process)
-}
-
 // Whether the process is a worker, and has run exec since it was last seen.
 pub fn Workers.has_run_exec(self, process: Process) -> Bool {
   @has(process) and @by_pid[process.pid].process.image.is_replaced_by(process.image)
+}
+
+// Whether the process has taken over a worker's number, or is a worker that has run exec.
+pub fn Workers.is_cleared_by(self, process: Process) -> Bool {
+  @by_pid.has(process.pid) and (not @has(process) or @has_run_exec(process))
+}
+
+// Whether the process is a worker, and no exec lies between this sight of it and the last.
+pub fn Workers.is_current(self, process: Process) -> Bool {
+  @has(process) and @by_pid[process.pid].process.image.is_same_program(process.image)
 }
 
 pub fn Workers.has_used(self, process: Process, place: Place) -> Bool {
@@ -52,9 +57,11 @@ pub fn Workers.has_used(self, process: Process, place: Place) -> Bool {
 // Whether there's nothing more to learn about this file of the worker's.
 pub fn Workers.has_settled(self, process: Process, place: Place) -> Bool {
   claim result
-    == (@has_used(process, place) and @by_pid[process.pid].files[place] is not :unreadable)
+    == (@is_current(process)
+      and @has_used(process, place)
+      and @by_pid[process.pid].files[place] is not :unreadable)
 
-  @has(process) and @by_pid[process.pid].files.get(place) is some(:bytes(_) | :missing)
+  @is_current(process) and @by_pid[process.pid].files.get(place) is some(:bytes(_) | :missing)
 }
 
 pub fn Workers.any_used(self, release: Str) -> Bool {
@@ -65,9 +72,10 @@ pub fn Workers.any_used(self, release: Str) -> Bool {
   @by_pid.any((_, worker) => worker.files.any((place, _) => place.release == release))
 }
 
-// Makes the process a worker, or updates its name and parent if it's one already.
+// Makes the process a worker, or brings it up to date if it's one already. An older sight of it
+// than the last would pass for another exec.
 pub fn Workers.admit(edit self, process: Process) {
-  claim @has(process)
+  claim @is_current(process)
   claim if (old self).has(process) and not (old self).has_run_exec(process) {
     identical(@by_pid[process.pid].files, (old @by_pid)[process.pid].files)
   } else {
@@ -78,17 +86,21 @@ pub fn Workers.admit(edit self, process: Process) {
     if other != process.pid { identical(@by_pid.get(other), (old @by_pid).get(other)) }
   }
 
-  if @has(process) {
-    @by_pid[process.pid].process = process
+  if @has(process) and not @has_run_exec(process) {
+    edit worker = @by_pid[process.pid]
+    worker.process = Process { ..process, image: worker.process.image.seen_again(process.image) }
   } else {
     @by_pid[process.pid] = Worker { process }
   }
 }
 
-// A file keeps the first contents that could be read, since those are what was loaded.
+// A file keeps the first contents that could be read, since those are what was loaded. A read
+// that's heard of late is dropped if its process has since run exec or been forgotten.
 pub fn Workers.record(edit self, process: Process, file: File) {
   claim every place: Place {
-    @has_used(process, place) == (place == file.place or (old self).has_used(process, place))
+    @has_used(process, place)
+      == ((place == file.place and (old self).is_current(process))
+        or (old self).has_used(process, place))
   }
 
   claim every place: Place {
@@ -98,7 +110,7 @@ pub fn Workers.record(edit self, process: Process, file: File) {
     }
   }
 
-  claim if not (old self).has_settled(process, file.place) {
+  claim if (old self).is_current(process) and not (old self).has_settled(process, file.place) {
     @by_pid[process.pid].files[file.place] == file.contents
   }
 
@@ -113,8 +125,7 @@ pub fn Workers.record(edit self, process: Process, file: File) {
     if other != process.pid { identical(@by_pid.get(other), (old @by_pid).get(other)) }
   }
 
-  @admit(process)
-  if not @has_settled(process, file.place) {
+  if @is_current(process) and not @has_settled(process, file.place) {
     @by_pid[process.pid].files[file.place] = file.contents
   }
 }

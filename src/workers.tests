@@ -1,3 +1,5 @@
+import ./image { Addresses }
+
 const first = Process { pid: 7, started: 100, name: "web" }
 const successor = Process { pid: 7, started: 900, name: "web" }
 const neighbor = Process { pid: 8, started: 100, name: "web" }
@@ -6,9 +8,18 @@ fn file(path: Str, byte: u8 = 0) -> File {
   File { place: Place { release: "r1", path }, contents: :bytes([byte; 32]) }
 }
 
+fn Workers.add(edit self, process: Process, used: File) {
+  @admit(process)
+  @record(process, used)
+}
+
+fn running(process: Process, stack: Int) -> Process {
+  Process { ..process, image: Image { addresses: Addresses { code: 4096, stack } } }
+}
+
 test "files accumulate, and keep the contents that were first seen" {
   var workers = Workers.new()
-  workers.record(first, file("a", 1))
+  workers.add(first, file("a", 1))
   workers.admit(Process { ..first, name: "renamed" })
   workers.record(first, file("b"))
   workers.record(first, file("a", 2))
@@ -17,19 +28,28 @@ test "files accumulate, and keep the contents that were first seen" {
 
 test "a reused number starts with no evidence" {
   var workers = Workers.new()
-  workers.record(first, file("old"))
-  workers.record(neighbor, file("other"))
-  workers.record(successor, file("new"))
+  workers.add(first, file("old"))
+  workers.add(neighbor, file("other"))
+  workers.add(successor, file("new"))
+  workers.record(first, file("heard late"))
   expect workers.by_pid[7].used_files() == [file("new")]
   expect workers.by_pid[8].used_files() == [file("other")]
   expect not workers.has(first)
 }
 
+test "an exec clears the files, even if the addresses were hidden for a while before it" {
+  var workers = Workers.new()
+  workers.add(running(first, 1), file("old"))
+  if each(true, false) { workers.admit(first) }
+  expect workers.by_pid[7].used_files() == [file("old")]
+  workers.add(running(first, 2), file("new"))
+  workers.record(running(first, 1), file("heard late"))
+  expect workers.by_pid[7].used_files() == [file("new")]
+}
+
 test "a worker is forgotten when it ends, or when its number is taken" {
   var workers = Workers.new()
-  for process in [first, neighbor, Process { ..first, pid: 9 }] {
-    workers.record(process, file("a"))
-  }
+  for process in [first, neighbor, Process { ..first, pid: 9 }] { workers.add(process, file("a")) }
 
   workers.keep_running(Map.of([successor, neighbor], process => (process.pid, process)))
   expect workers.by_pid.keys() == [8]
