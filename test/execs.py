@@ -1,9 +1,7 @@
 #!/usr/bin/env python3
 """Has real workers reload by exec, which clears their files."""
 from rig import expect, require_fanotify
-from scene import play
-
-MIXED = "is MIXED 2 files. r1/app.py fits only r1 r2/form.html fits only r2"
+from scene import MIXED, play
 
 
 def server_after_deploy(scene, *orders):

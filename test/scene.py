@@ -8,6 +8,9 @@ import tempfile
 import time
 import rig
 
+# How a summary words old code with a new form.
+MIXED = "is MIXED 2 files. r1/app.py fits only r1 r2/form.html fits only r2"
+
 # A member obeys one line at a time, and ends when the script does.
 MEMBER = """
 import ctypes, os, socket, sys, threading

@@ -1,0 +1,117 @@
+#!/usr/bin/env python3
+"""Has real workers fork, which passes their files on. The numbered cases are the ticket's."""
+from rig import expect, require_fanotify
+from scene import MIXED, play
+
+OLD, NEW = "fits r1, by 1 file.", "fits r2, by 1 file."
+UNSEEN = "hasn't been seen using a release."
+
+
+def preloaded_master(scene):
+    scene.watch()
+    return scene.start("master").do("read app.py")
+
+
+def case_1_old_code_and_a_new_form(scene):
+    master = preloaded_master(scene)
+    scene.deploy("r2")
+    master.fork("child").do("read form.html")
+    expect(scene.stop(), (1, [f"child {MIXED}", f"master {OLD}"], ["master: outdated", "child: mixed"]))
+
+
+def case_2_the_master_ends(scene):
+    master = preloaded_master(scene)
+    child = master.fork("child")
+    scene.wait()
+    master.do("end")
+    scene.deploy("r2")
+    child.fork("grandchild").do("read form.html")
+    expect(scene.stop(), (1, [f"child {OLD}", f"grandchild {MIXED}"], ["child: outdated", "grandchild: mixed"]))
+
+
+def case_3_the_master_reads_later(scene):
+    master = preloaded_master(scene)
+    master.fork("child")
+    scene.wait()
+    scene.deploy("r2")
+    master.do("read form.html")
+    expect(scene.stop(), (1, [f"child {OLD}", f"master {MIXED}"], ["master: mixed", "child: outdated"]))
+
+
+def case_4_the_child_runs_exec(scene):
+    master = preloaded_master(scene)
+    scene.wait()
+    scene.deploy("r2")
+    master.fork("child").do("exec", "read app.py", "read form.html")
+    expect(scene.stop(), (0, ["child fits r2, by 2 files.", f"master {OLD}"], ["master: outdated"]))
+
+
+def case_5_a_fork_just_after_an_exec(scene):
+    master = preloaded_master(scene)
+    scene.wait()
+    scene.deploy("r2")
+    master.do("exec", "read app.py").fork("child")
+    expect(scene.stop(), (0, [f"child {NEW}", f"master {NEW}"], []))
+
+
+def case_7_between_runs(scene):
+    master = scene.start("master").do("hold app.py")
+    scene.look()
+    master.do("close")
+    scene.deploy("r2")
+    master.fork("child").do("hold form.html")
+    expect(scene.look(), (1, [f"child {MIXED}", f"master {OLD}"], ["master: outdated", "child: mixed"]))
+    expect(scene.look(has_state=False), (0, [f"child {NEW}", f"master {UNSEEN}"], []))
+
+
+def an_exec_just_after_a_fork(scene):
+    master = preloaded_master(scene)
+    master.fork("child")
+    master.do("exec")
+    scene.wait()
+    scene.deploy("r2")
+    master.do("exec", "read app.py")
+    expect(scene.stop(), (0, [f"child {OLD}", f"master {NEW}"], ["child: outdated"]))
+
+
+def a_file_that_is_open_at_the_fork(scene):
+    scene.watch()
+    master = scene.start("master").do("hold app.py")
+    child = master.fork("child")
+    master.do("close")
+    child.do("close")
+    expect(scene.stop(), (0, [f"child {OLD}", f"master {OLD}"], []))
+
+
+def an_adopted_orphan(scene):
+    master = preloaded_master(scene).do("adopt_orphans")
+    scene.wait()
+    scene.deploy("r2")
+    child = master.fork("child").do("exec")
+    orphan = child.fork("orphan")
+    child.do("end")
+    orphan.do("read form.html")
+    expect(scene.stop(), (0, [f"master {OLD}", f"orphan {NEW}"], ["master: outdated"]))
+
+
+def a_file_that_the_master_opened_after_the_fork(scene):
+    master = scene.start("master")
+    master.fork("child")
+    master.do("hold app.py")
+    for has_state in False, True, True:
+        expect(scene.look(has_state), (0, [f"child {UNSEEN}", f"master {OLD}"], []))
+
+
+require_fanotify()
+play(
+    case_1_old_code_and_a_new_form,
+    case_2_the_master_ends,
+    case_3_the_master_reads_later,
+    case_4_the_child_runs_exec,
+    case_5_a_fork_just_after_an_exec,
+    case_7_between_runs,
+    an_exec_just_after_a_fork,
+    a_file_that_is_open_at_the_fork,
+    an_adopted_orphan,
+    a_file_that_the_master_opened_after_the_fork,
+)
