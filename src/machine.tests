@@ -83,6 +83,9 @@ pub fn close_last(process: Process, path: Str) -> Batch {
 
 pub fn id_of(path: Str) -> FileId { hashing.file_at(path) else panic("there's no such file") }
 
+// The time, as the kernel counts it for the start of a process.
+pub fn ticks() -> Int { Clock.now().ms() / 10 }
+
 const hidden_addresses = Addresses { code: 1, stack: 0 }
 
 pub fn status_line(process: Process, state: Str = "S", threads: Int = 1) -> Text {

@@ -39,6 +39,8 @@ type Act =
   | reads_and_another_closes
   | holds  // It keeps the file open for long enough to be seen by a look.
   | execs
+  | forks  // The child may get the number of a member that has ended.
+  | ends   // A look comes first, as nothing shows who forked an orphan.
 
 table Pause | length: Duration {
   no_pause  | 0s
@@ -53,8 +55,9 @@ type Steps = List<Step> where it.size <= 10
 
 data Member {
   process: Process,
-  files: Set<Text> = Set(),                   // It has to have these.
+  files: Set<Text> = Set(),  // It has to have these.
   allowed: Map<Text, MonotonicTime> = Map(),  // With close calls it may have these, read then.
+  forebears: List<(Pid, Int, MonotonicTime)> = [],  // whom it came down from, and at which fork
 }
 
 data Family { members: List<Member> = [], count: Int = 0 }
@@ -71,12 +74,9 @@ fn Family.new_image(edit self) -> Image {
 fn Family.new() -> Family {
   write("/r1/unused", "")
   var family = Family {}
-  for pid in 7..=8 {
-    process = Process { pid, started: 0, name: "web", image: family.new_image() }
-    run_process(process)
-    family.members.push(Member { process })
-  }
-
+  process = Process { pid: 7, started: 0, name: "web", image: family.new_image() }
+  run_process(process)
+  family.members.push(Member { process })
   family
 }
 
@@ -84,9 +84,17 @@ fn Family.new() -> Family {
 fn Family.give_file(edit self, at: Int) -> Text {
   name = "{@next_number()}.py"
   write("/r1/{name}", "")
-  edit reader = @members[at]
-  reader.files.add(name)
-  reader.allowed[name] = Clock.monotonic()
+  now = Clock.monotonic()
+  reader = copy @members[at].process
+  @members[at].files.add(name)
+  for edit member in @members {
+    is_close_call = member.forebears.any(((pid, started, forked)) => {
+      (pid, started) == (reader.pid, reader.started) and now - forked <= 1s
+    })
+
+    if member.process == reader or is_close_call { member.allowed[name] = now }
+  }
+
   "/r1/{name}"
 }
 
@@ -98,6 +106,29 @@ fn Family.exec(edit self, at: Int) {
   Kernel.change_status(before, member.process)
   member.files.clear()
   member.allowed.retain((_, read) => Clock.monotonic() - read <= 1s)
+}
+
+fn Family.fork(edit self, at: Int) {
+  var child = copy @members[at], pid: Pid = 7
+  while @members.any(member => member.process.pid == pid) { pid += 1 }
+  parent = copy child.process
+  image = Image { ..parent.image, is_copy: true }
+  child.process = Process { pid, started: machine.ticks(), name: "web", parent: parent.pid, image }
+  child.forebears.push((parent.pid, parent.started, Clock.monotonic()))
+  run_process(child.process)
+  @members.push(child)
+}
+
+fn Family.end(edit self, at: Int) {
+  if @members.size == 1 { return }
+  ended = @members.remove(at).process
+  machine.end_process(ended)
+  for edit member in @members {
+    if member.process.parent == ended.pid {
+      member.process.parent = none
+      run_process(member.process)
+    }
+  }
 }
 
 // Takes the step both on the machine and in the model.
@@ -125,6 +156,11 @@ fn Family.play(edit self, step: Step) {
       Kernel.queue.push_back(machine.close_last(process, path))
     }
     :execs => @exec(at)
+    :forks => @fork(at)
+    :ends => {
+      _ = tasks.sleep(700ms)
+      @end(at)
+    }
   }
 }
 
@@ -145,7 +181,7 @@ fn files_of(member: Member, survey: Survey) -> Set<Text> {
   )
 }
 
-test "a watch gives each worker its own files, and others only in a close call" (
+test "a watch gives each worker what it read or inherited, and more only in a close call" (
   steps: Steps,
   is_privileged: Bool,
 ) {
@@ -165,4 +201,37 @@ test "a watch gives each worker its own files, and others only in a close call" 
     expect member.files.difference(files).is_empty()
     expect files.difference(Set.of(member.allowed.keys())).is_empty()
   }
+}
+
+// Looks once, as a run with --state does.
+fn after_another_run(last: Survey) -> Survey {
+  var survey = new_survey()
+  survey.resume(last.evidence())
+  survey.look()
+  _ = tasks.sleep(10ms)
+  survey
+}
+
+test "runs with --state give each worker just what it held or inherited" (steps: Steps) {
+  var family = Family.new(), survey = new_survey()
+  for step in steps {
+    _ = tasks.sleep(step.pause.length)
+    at = Int(step.who) % family.members.size
+    match step.act {
+      :reads | :reads_and_another_closes | :holds => {
+        Kernel.open[family.members[at].process.pid] = [family.give_file(at)]
+        survey = after_another_run(survey)
+        Kernel.open.clear()
+      }
+      :execs => family.exec(at)
+      :forks => family.fork(at)
+      :ends => {
+        survey = after_another_run(survey)
+        family.end(at)
+      }
+    }
+  }
+
+  survey = after_another_run(survey)
+  for member in family.members { expect files_of(member, survey) == member.files }
 }
