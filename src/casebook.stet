@@ -3,7 +3,7 @@
 import glob { Gitignore }
 import ./catalog { Catalog, Contents, File, Place }
 import ./verdict { Verdict }
-import ./workers { Pid, Process, Worker, Workers }
+import ./workers { Loaded, Pid, Process, Ticks, Worker, Workers }
 
 pub data Judgment { verdict: Verdict, file_count: Size, is_outdated: Bool }
 
@@ -53,14 +53,14 @@ pub spec fn is_right(
 
 // The files that a worker is judged by. An earlier run may have recorded some that this one is told
 // to ignore.
-pub fn counted(files: Map<Place, Contents>, ignored: Gitignore) -> List<File> {
-  claim every file in result { files.get(file.place) == file.contents }
-  claim every place, contents in files {
-    result.has(File { place, contents }) == not ignored.ignores(place.path, false)
+pub fn counted(files: Map<Place, Loaded>, ignored: Gitignore) -> List<File> {
+  claim every file in result { files.get(file.place)?.contents == file.contents }
+  claim every place, loaded in files {
+    result.has(File { place, contents: loaded.contents }) == not ignored.ignores(place.path, false)
   }
 
   files
-    .map((place, contents) => File { place, contents })
+    .map((place, loaded) => File { place, contents: loaded.contents })
     .filter(file => not ignored.ignores(file.place.path, false))
 }
 
@@ -113,7 +113,7 @@ pub fn Casebook.admit(edit self, process: Process) {
   @workers.admit(process)
 }
 
-pub fn Casebook.record(edit self, process: Process, file: File) {
+pub fn Casebook.record(edit self, process: Process, file: File, since: Ticks) {
   claim every place: Place {
     @workers.has_used(process, place)
       == ((place == file.place and (old @workers).is_current(process))
@@ -127,7 +127,7 @@ pub fn Casebook.record(edit self, process: Process, file: File) {
   }
 
   _ = @judgments.swap_remove(process.pid)
-  @workers.record(process, file)
+  @workers.record(process, file, since)
 }
 
 pub fn Casebook.keep_running(edit self, running: Map<Pid, Process>) {

@@ -12,10 +12,17 @@
 #include <sys/ioctl.h>
 #include <sys/stat.h>
 #include <sys/sysmacros.h>
+#include <time.h>
 #include <unistd.h>
 #include "stet.h"
 
 static StetOutcome fail_with_errno(int number) { return stet_fail("%s", strerror(number)); }
+
+static int64_t kernel_ticks(void) {
+  struct timespec now;
+  if (clock_gettime(CLOCK_BOOTTIME, &now) != 0) abort();
+  return (int64_t)now.tv_sec * 100 + now.tv_nsec / 10000000;
+}
 
 // The mode of a link in /proc/PID/fd or /proc/PID/map_files says how its file was opened.
 static mode_t access_of(int folder, const char *name) {

@@ -23,6 +23,9 @@ pub data Batch {
 }
 
 pub port Kernel {
+  // The hundredths of a second since boot, by the clock that gives each process its start time.
+  ticks() readonly -> Int
+
   // The path of each regular file that the process has open only for reading.
   open_files(pid: Int) readonly -> List<List<u8>> fails glue.LibraryError
 

@@ -7,7 +7,8 @@ import tasks
 import ./kernel { Kernel }
 import ./opens { Opens }
 import ./procfs
-import ./workers { Process }
+import ./survey { Read }
+import ./workers { Process, Ticks }
 
 // fanotify has to be told of each folder. So each release is watched for new ones, as it may still
 // be being unpacked. A release that couldn't be watched has none, and isn't tried again.
@@ -19,6 +20,10 @@ pub type Listener {
   pub opens: Opens = Opens.new(),
   releases: List<Followed>,
   has_warned_of_gap: Bool = false,
+
+  // An event has no time, but it would have been taken by now if it came before the last round.
+  last_round_began: Ticks,
+  round_began: Ticks? = none,
 }
 
 // A TreeWatch can't be asked without waiting, and this leaves it time to answer on a busy machine.
@@ -26,7 +31,7 @@ const wait_for_changes = 10ms
 
 pub fn Listener.start() -> Listener {
   Kernel.open_queue()
-  Listener { releases: [] }
+  Listener { releases: [], last_round_began: Kernel.ticks() }
 }
 
 fn add_folder(path: Str) { Kernel.add_folder(system.raw_name_bytes(path)) }
@@ -96,17 +101,23 @@ fn Followed.cover(edit self) {
 
 // Passes on one batch of reads. Returns false at the end of a round, when it has caught up with
 // those that were waiting as the round began.
-pub fn Listener.take_some<E>(edit self, handle: fn(Process, [Text]) fails E) -> Bool {
+pub fn Listener.take_some<E>(edit self, handle: fn(Process, [Read]) fails E) -> Bool {
+  began = @round_began else Kernel.ticks()
   batch = Kernel.take_events()
   for activity in batch.activities {
     process = procfs.parse_status(activity.status) else continue
-    reads = @opens.note(process, activity.opened, activity.closed)
+    reads = @opens.note(process, activity.opened, activity.closed, @last_round_began)
     if not reads.is_empty() { handle(process, reads) }
   }
 
   @opens.note_written(batch.written)
   if batch.has_gap { @note_gap() }
-  if batch.is_last { @opens.end_round() }
+  @round_began = if batch.is_last { none } else { began }
+  if batch.is_last {
+    @opens.end_round()
+    @last_round_began = began
+  }
+
   not batch.is_last
 }
 
@@ -118,7 +129,7 @@ fn Listener.note_gap(edit self) {
 }
 
 // Passes on every read that's waiting now. A round that's under way may end short of them.
-pub fn Listener.catch_up<E>(edit self, handle: fn(Process, [Text]) fails E) {
+pub fn Listener.catch_up<E>(edit self, handle: fn(Process, [Read]) fails E) {
   for _ in 0..2 {
     while @take_some(handle) {}
   }

@@ -1,3 +1,4 @@
+import sim
 import system { Disks, FakeDisk, FakeLog }
 import unix { FakeWatch }
 import ./kernel { Batch }
@@ -52,6 +53,25 @@ test "every waiting read is passed on at the end, and gaps are reported once" {
   }
 
   Kernel.queue.push_front(Batch {})  // This ends a round that began before those reads.
-  listener.catch_up((process, paths) => heard.push("{process.pid} {paths.join(" ")}"))
+  listener.catch_up((process, reads) => {
+    heard.push("{process.pid} {reads.map(read => read.path).join(" ")}")
+  })
+
   expect heard == ["7 /r1/a", "7 /r1/b"] and Log.lines.size == 1
+}
+
+test "a read is dated from the start of the round before the one that took it" {
+  sim.set_max_delay(0ms)
+  write("/r1/app.py", "")
+  var listener = Listener.start(), dates = List<Ticks>()
+  listener.cover(["/r1"])
+  _ = tasks.sleep(1s)
+  began = Kernel.ticks()
+  Kernel.queue.push_back(Batch { is_last: false })
+  while listener.take_some((_, _) => {}) { _ = tasks.sleep(1s) }
+
+  _ = tasks.sleep(1s)
+  Kernel.read_briefly(web, "/r1/app.py")
+  listener.catch_up((_, reads) => dates.push(reads[0].since))
+  expect dates == [began]
 }

@@ -19,6 +19,8 @@ pub shared type FakeKernel {
 }
 
 pub FakeKernel is Kernel {
+  fn ticks(self) -> Int { Clock.now().ms() / 10 }
+
   fn open_files(self, pid: Int) -> List<List<u8>> fails glue.LibraryError {
     if @hidden.has(pid) { fail glue.LibraryError { message: "Permission denied" } }
     paths = @open.get(pid) else return []
@@ -82,9 +84,6 @@ pub fn close_last(process: Process, path: Str) -> Batch {
 }
 
 pub fn id_of(path: Str) -> FileId { hashing.file_at(path) else panic("there's no such file") }
-
-// The time, as the kernel counts it for the start of a process.
-pub fn ticks() -> Int { Clock.now().ms() / 10 }
 
 const hidden_addresses = Addresses { code: 1, stack: 0 }
 

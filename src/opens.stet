@@ -12,7 +12,8 @@ import ./hashing
 import ./image { Image }
 import ./kernel { FileId, Use }
 import ./procfs
-import ./workers { Pid, Process }
+import ./survey { Read }
+import ./workers { Pid, Process, Ticks }
 
 pub type Stage =
   | fresh      // It's likely to be closed in a moment.
@@ -22,7 +23,9 @@ pub type Stage =
   | looked_at  // There has been a look since, but a close from before it may be waiting.
 
 // With hard links, one file may have been opened at several paths.
-pub data Open { process: Process, paths: List<Text>, file: FileId, stage: Stage }
+pub data Open { process: Process, paths: List<Text>, file: FileId, since: Ticks, stage: Stage }
+
+pub fn Open.reads(self) -> List<Read> { @paths.map(path => Read { path, since: @since }) }
 
 // An exec closes files too, and that's not a read by the new program.
 data Key { pid: Pid, started: Int, image: Image, file: FileId }
@@ -47,13 +50,21 @@ pub fn Opens.are_settled(self) -> Bool {
   @unclosed.all((_, open) => open.stage is :doubted | :looked_at)
 }
 
-// Returns the paths of the files that the process has now both opened and closed.
-pub fn Opens.note(edit self, process: Process, opened: [Use], closed: [Use]) -> List<Text> {
+// Returns the files that the process has now both opened and closed. None of these events happened
+// before `since`.
+pub fn Opens.note(
+  edit self,
+  process: Process,
+  opened: [Use],
+  closed: [Use],
+  since: Ticks,
+) -> List<Read> {
   for use in opened {
     edit open = @unclosed.get_or_insert(key_of(process, use), Open {
       process,
       paths: [],
       file: use.file,
+      since,
       stage: :fresh,
     })
 
@@ -61,14 +72,14 @@ pub fn Opens.note(edit self, process: Process, opened: [Use], closed: [Use]) -> 
     open.stage = :fresh
   }
 
-  var reads = List<Text>()
+  var reads = List<Read>()
   for use in closed {
     key = key_of(process, use)
     edit open = @unclosed.get(key) else continue
     path = system.decode_file_name(use.path)
     open.paths.retain(other => other != path)
+    reads.push(Read { path, since: open.since })
     if open.paths.is_empty() { _ = @unclosed.swap_remove(key) }
-    reads.push(path)
   }
 
   reads

@@ -12,9 +12,9 @@ fn use(path: Str) -> Use {
 
 test "a file that's opened by two hard links is read at both" {
   var opens = Opens.new()
-  expect opens.note(web, [use("/r1/a"), use("/r1/b")], []).is_empty()
+  expect opens.note(web, [use("/r1/a"), use("/r1/b")], [], 100).is_empty()
   for path in each(["/r1/a", "/r1/b"], ["/r1/b", "/r1/a"]) {
-    expect opens.note(web, [], [use(path)]) == [path]
+    expect opens.note(web, [], [use(path)], 200) == [Read { path, since: 100 }]
   }
 
   expect opens.unclosed.is_empty()
@@ -22,13 +22,14 @@ test "a file that's opened by two hard links is read at both" {
 
 test "a file that's removed while it's open is read as a removed one" {
   var opens = Opens.new()
-  _ = opens.note(web, [use("/r1/a")], [])
-  expect opens.note(web, [], [use("/r1/a (deleted)")]) == ["/r1/a (deleted)"]
+  _ = opens.note(web, [use("/r1/a")], [], 100)
+  expect opens.note(web, [], [use("/r1/a (deleted)")], 200)
+    == [Read { path: "/r1/a (deleted)", since: 100 }]
 }
 
 test "an open that's in doubt is kept until a look, and no longer" {
   var opens = Opens.new()
-  _ = opens.note(web, [use("/r1/a")], [])
+  _ = opens.note(web, [use("/r1/a")], [], 100)
   opens.note_gap()
   for _ in 0..5 { expect opens.advance((_, _) => true).is_empty() }
   expect opens.unclosed.size == 1

@@ -4,7 +4,7 @@ import io
 import system
 import ./image { Addresses, Image }
 import ./kernel { FileId, Kernel }
-import ./workers { Pid, Process }
+import ./workers { Pid, Process, Ticks }
 
 // The process is running, but the system won't say what it uses.
 pub data Hidden { reason: Text }
@@ -80,6 +80,11 @@ pub fn running() -> Map<Pid, Process> {
 
   processes
 }
+
+pub fn ticks() -> Ticks { Kernel.ticks() }
+
+// This is only right if the clock hasn't been set since that moment.
+pub fn ticks_at(moment: Moment) -> Ticks { ticks() - (Clock.now() - moment).ms() / 10 }
 
 pub fn boot_id() -> Text { io.read_text("/proc/sys/kernel/random/boot_id").trim() }
 

@@ -48,9 +48,14 @@ fn after_checksum(file: [u8]) -> [u8]? {
 
 pub fn State.load(self) -> Evidence {
   encoded = io.read(@file) catch io.Error { reason: :missing, .. } { return Evidence {} }
-  saved = bytes.try_decode<Saved>(after_checksum(encoded) else encoded)
+  var saved = bytes.try_decode<Saved>(after_checksum(encoded) else encoded)
     else fail error.other("{@file.display()} is damaged; remove it to start afresh")
-  if saved.boot_id == @boot_id { saved.evidence } else { Evidence {} }
+  if saved.boot_id != @boot_id { return Evidence {} }
+  if io.stat(@file) is some(stat) {
+    saved.evidence.workers.date_files(procfs.ticks_at(stat.modified.moment()))
+  }
+
+  saved.evidence
 }
 
 pub fn State.save(edit self, take evidence: Evidence, releases: Releases) {

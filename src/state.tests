@@ -1,17 +1,21 @@
+import codec
+import sim
 import system { Disks, FakeDisk }
+import tasks
 import ./catalog { File, Place }
-import ./machine { deploy_two_releases, write }
+import ./kernel { Kernel }
+import ./machine { FakeKernel, deploy_two_releases, write }
 import ./releases { Layout }
 import ./workers { Process }
 
-with Fs, Disk, Disks, FileInfo, FileControl = FakeDisk.new()
+with Fs, Disk, Disks, FileInfo, FileControl = FakeDisk.new(), Kernel = FakeKernel {}
 
-fn some_evidence() -> Evidence {
+fn some_evidence(since: Int = 150) -> Evidence {
   var evidence = Evidence { current: "/r1" }
   file = File { place: Place { release: "/r1", path: "app.py" }, contents: :bytes([1; 32]) }
   web = Process { pid: 7, started: 100, name: "web" }
   evidence.workers.admit(web)
-  evidence.workers.record(web, file)
+  evidence.workers.record(web, file, since)
   evidence.catalog.record("/r1", "app.py", file.contents)
   evidence
 }
@@ -44,4 +48,21 @@ test "evidence that was saved without a checksum is still read" {
   state = state_with(some_evidence())
   io.save("/state/evidence", io.read("/state/evidence")[digest_size..])
   expect state.load() == some_evidence()
+}
+
+// some_evidence, as it was saved before files had dates.
+const undated =
+  "036de8bbbaf6a776067fe709e09b3ec903da694746dc5da134f118d3e4c27ea982fbc03be2456669727374830c"
+    + "3abf62eef88155e8620782777e93d1628248beb1c9432f7231466170702e7079c1b5b558200101010101010101"
+    + "010101010101010101010101010101010101010101010101843016df306294c7dbe043776562071864432f7231"
+    + "820a5f646d6062432f723162466170702e7079c1b5b55820010101010101010101010101010101010101010101"
+    + "0101010101010101010101"
+
+test "files that were saved without dates get the time of the save" {
+  sim.set_max_delay(0ms)
+  state = state_with(Evidence {})
+  io.save("/state/evidence", codec.from_hex(undated) else panic("it's hex"))
+  saved = Kernel.ticks()
+  _ = tasks.sleep(1m)
+  expect state.load() == some_evidence(saved)
 }

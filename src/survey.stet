@@ -9,7 +9,7 @@ import ./releases { Releases }
 import ./selection { Selection }
 import ./state { Evidence }
 import ./verdict { Verdict }
-import ./workers { Pid, Process, Workers }
+import ./workers { Pid, Process, Ticks, Workers }
 
 pub data Finding {
   process: Process,
@@ -22,6 +22,9 @@ pub data Finding {
 
 pub fn Finding.is_fine(self) -> Bool { @verdict is :unseen | :consistent(_) and not @is_outdated }
 
+// `path` is the kernel's for the file, and `since` is the earliest that it may have been opened.
+pub data Read { path: Text, since: Ticks }
+
 pub type Survey {
   pub readonly releases: Releases,
   pub readonly casebook: Casebook,
@@ -30,6 +33,7 @@ pub type Survey {
   hasher: Hasher = Hasher.new(),
   running: Map<Pid, Process> = Map(),  // every process at the last look
   hidden: Map<Pid, Text> = Map(),
+  last_look: Ticks? = none,  // when it began
 }
 
 pub fn Survey.new(take releases: Releases, take selection: Selection) -> Survey {
@@ -58,11 +62,11 @@ fn removed_path(reported: Str) -> Str? {
   if is_real_name { none } else { path }
 }
 
-// Notes that a worker used a file, if it's in a release. `reported` is the kernel's path for it.
-fn Survey.note_use(edit self, process: Process, reported: Str) {
-  if @releases.place_of(reported) is none { return }
-  removed = removed_path(reported)
-  place = @releases.locate(removed else reported) else return
+// Notes that a worker used a file, if it's in a release.
+fn Survey.note_use(edit self, process: Process, read: Read) {
+  if @releases.place_of(read.path) is none { return }
+  removed = removed_path(read.path)
+  place = @releases.locate(removed else read.path) else return
   if @casebook.workers.has_settled(process, place) { return }
 
   // Whatever is at a removed file's path now isn't what the worker has.
@@ -71,14 +75,14 @@ fn Survey.note_use(edit self, process: Process, reported: Str) {
     none => @hasher.contents(place.release, place.path) else Contents.unreadable
   }
 
-  @casebook.record(process, File { place, contents })
+  @casebook.record(process, File { place, contents }, read.since)
   @casebook.note_files(place.release, [place.path])
 }
 
-pub fn Survey.note_uses(edit self, process: Process, paths: [Text]) {
+pub fn Survey.note_uses(edit self, process: Process, reads: [Read]) {
   // A deploy has to be noted before the reads that followed it, or it would pass for a rollback.
   if @releases.has_link_moved() { @refresh_releases() }
-  for path in paths { @note_use(process, path) }
+  for read in reads { @note_use(process, read) }
 }
 
 // A worker stays one until it ends, even if it changes its name or outlives its parent.
@@ -130,7 +134,10 @@ pub fn Survey.list_releases(edit self) -> Int {
 // Adds the files that each worker has open or mapped right now.
 pub fn Survey.look(edit self) {
   @refresh_releases()
+  began = procfs.ticks()
   running = procfs.running()
+  last_fork =
+    running.filter_map((_, other) => if other.image.is_copy { other.started } else { none }).max()
   @casebook.keep_running(running)
   @hidden.clear()
 
@@ -142,10 +149,13 @@ pub fn Survey.look(edit self) {
       continue
     }
 
-    @note_uses(process, paths)
+    // A first look can't tell how long a file has been held, so it dates it after every fork.
+    since = @last_look else max(procfs.ticks(), (last_fork else 0) + 1)
+    @note_uses(process, paths.map(path => Read { path, since }))
   }
 
   @running = running
+  @last_look = began
 
   // This keeps a long watch from growing with each release that there has ever been.
   if @casebook.forget_unused_releases() { @hasher = Hasher.new() }

@@ -7,7 +7,7 @@ import ./opens
 import ./report { Report }
 import ./restart
 import ./state { State }
-import ./survey { Survey }
+import ./survey { Read, Survey }
 import ./workers { Pid, Process }
 
 pub data Schedule { interval: Duration, total: Duration }
@@ -84,7 +84,7 @@ fn look_and_announce(edit survey: Survey, edit announced: Announced, edit chores
   print_news(news)
 }
 
-fn hear(edit survey: Survey, edit announced: Announced, process: Process, paths: [Text]) {
+fn hear(edit survey: Survey, edit announced: Announced, process: Process, reads: [Read]) {
   worker = survey.worker_behind(process) else return
 
   // This is the last chance to name a worker whose evidence is about to be cleared.
@@ -93,12 +93,12 @@ fn hear(edit survey: Survey, edit announced: Announced, process: Process, paths:
   }
 
   survey.admit(worker)
-  survey.note_uses(process, paths)
+  survey.note_uses(process, reads)
 }
 
 fn advance_opens(edit survey: Survey, edit announced: Announced, edit listener: Listener) {
-  for read in listener.opens.advance((process, path) => survey.would_note(process, path)) {
-    hear(edit survey, edit announced, read.process, read.paths)
+  for open in listener.opens.advance((process, path) => survey.would_note(process, path)) {
+    hear(edit survey, edit announced, open.process, open.reads())
   }
 }
 
@@ -107,7 +107,7 @@ fn listen(edit survey: Survey, edit announced: Announced, edit listener: Listene
   survey.refresh_releases()
   listener.cover(survey.releases.present)
   deadline = Clock.monotonic() + tick
-  while listener.take_some((process, paths) => hear(edit survey, edit announced, process, paths)) {
+  while listener.take_some((process, reads) => hear(edit survey, edit announced, process, reads)) {
     if Clock.monotonic() >= deadline { return true }
   }
 
@@ -116,7 +116,7 @@ fn listen(edit survey: Survey, edit announced: Announced, edit listener: Listene
 
 fn finish_listening(edit survey: Survey, edit announced: Announced, edit listener: Listener) {
   for stage in opens.Stage.all {
-    listener.catch_up((process, paths) => hear(edit survey, edit announced, process, paths))
+    listener.catch_up((process, reads) => hear(edit survey, edit announced, process, reads))
     advance_opens(edit survey, edit announced, edit listener)
     if stage is :unwritten or listener.opens.are_settled() { break }
     _ = tasks.sleep(tick)

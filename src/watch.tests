@@ -113,7 +113,7 @@ fn Family.fork(edit self, at: Int) {
   while @members.any(member => member.process.pid == pid) { pid += 1 }
   parent = copy child.process
   image = Image { ..parent.image, is_copy: true }
-  child.process = Process { pid, started: machine.ticks(), name: "web", parent: parent.pid, image }
+  child.process = Process { pid, started: Kernel.ticks(), name: "web", parent: parent.pid, image }
   child.forebears.push((parent.pid, parent.started, Clock.monotonic()))
   run_process(child.process)
   @members.push(child)

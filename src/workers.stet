@@ -5,25 +5,52 @@ import ./image { Image }
 
 pub type Pid = Int where it >= 1
 
-// `started` is in clock ticks since boot. Together with the number, it identifies a process.
+// Hundredths of a second since boot.
+pub type Ticks = Int
+
+// The number and the start time together identify a process.
 pub data Process {
   pid: Pid,
-  started: Int,
+  started: Ticks,
   name: Text,
   parent: Pid? = none,
   image: Image = Image {},
 }
 
-pub data Worker { process: Process, files: Map<Place, Contents> = Map() }
+// `since` is the earliest that the worker may have got the file. An older halfold didn't save that.
+pub data Loaded { contents: Contents, since: Ticks? }
+
+pub data Worker { process: Process, files: Map<Place, Loaded> = Map() }
+
+pub Worker is Bytes {
+  version = 2
+
+  fn upgrade(take old: WorkerV1) -> Worker {
+    files = old.files.map((place, contents) => (place, Loaded { contents, since: none }))
+    Worker { process: old.process, files: Map.of_pairs(files) }
+  }
+}
+
+data WorkerV1 { process: Process, files: Map<Place, Contents> = Map() }
+pub WorkerV1 is Bytes
 
 pub fn Worker.used_files(self) -> List<File> {
-  @files.map((place, contents) => File { place, contents })
+  @files.map((place, loaded) => File { place, contents: loaded.contents })
+}
+
+// A file keeps the first contents that could be read, since those are what was loaded.
+fn Worker.add(edit self, place: Place, loaded: Loaded) {
+  edit known = @files.get_or_insert(place, loaded)
+  if known.contents is :unreadable { known.contents = loaded.contents }
+  if loaded.since is some(since) and known.since is some(before) {
+    known.since = min(before, since)
+  }
 }
 
 pub type Workers { pub readonly by_pid: Map<Pid, Worker> }
   claim every pid, worker in @by_pid { worker.process.pid == pid }
 
-pub Workers is Bytes
+pub Workers is Bytes { is_saved = true }
 
 pub fn Workers.new() -> Workers { Workers { by_pid: Map() } }
 
@@ -59,9 +86,10 @@ pub fn Workers.has_settled(self, process: Process, place: Place) -> Bool {
   claim result
     == (@is_current(process)
       and @has_used(process, place)
-      and @by_pid[process.pid].files[place] is not :unreadable)
+      and @by_pid[process.pid].files[place].contents is not :unreadable)
 
-  @is_current(process) and @by_pid[process.pid].files.get(place) is some(:bytes(_) | :missing)
+  @is_current(process)
+    and @by_pid[process.pid].files.get(place)?.contents is some(:bytes(_) | :missing)
 }
 
 pub fn Workers.any_used(self, release: Str) -> Bool {
@@ -94,9 +122,8 @@ pub fn Workers.admit(edit self, process: Process) {
   }
 }
 
-// A file keeps the first contents that could be read, since those are what was loaded. A read
-// that's heard of late is dropped if its process has since run exec or been forgotten.
-pub fn Workers.record(edit self, process: Process, file: File) {
+// A read that's heard of late is dropped if its process has since run exec or been forgotten.
+pub fn Workers.record(edit self, process: Process, file: File, since: Ticks) {
   claim every place: Place {
     @has_used(process, place)
       == ((place == file.place and (old self).is_current(process))
@@ -106,12 +133,12 @@ pub fn Workers.record(edit self, process: Process, file: File) {
   claim every place: Place {
     if (old self).has_settled(process, place)
         or ((old self).has_used(process, place) and place != file.place) {
-      @by_pid[process.pid].files[place] == (old @by_pid)[process.pid].files[place]
+      @by_pid[process.pid].files[place].contents == (old @by_pid)[process.pid].files[place].contents
     }
   }
 
   claim if (old self).is_current(process) and not (old self).has_settled(process, file.place) {
-    @by_pid[process.pid].files[file.place] == file.contents
+    @by_pid[process.pid].files[file.place].contents == file.contents
   }
 
   // A file is never put down to any other process, including one that has the same number.
@@ -125,8 +152,15 @@ pub fn Workers.record(edit self, process: Process, file: File) {
     if other != process.pid { identical(@by_pid.get(other), (old @by_pid).get(other)) }
   }
 
-  if @is_current(process) and not @has_settled(process, file.place) {
-    @by_pid[process.pid].files[file.place] = file.contents
+  if @is_current(process) {
+    @by_pid[process.pid].add(file.place, Loaded { contents: file.contents, since })
+  }
+}
+
+// Gives this time to the files that were saved without one.
+pub fn Workers.date_files(edit self, saved: Ticks) {
+  for _, edit worker in @by_pid {
+    for _, edit loaded in worker.files { loaded.since = loaded.since else saved }
   }
 }
 

@@ -10,7 +10,7 @@ fn file(path: Str, byte: u8 = 0) -> File {
 
 fn Workers.add(edit self, process: Process, used: File) {
   @admit(process)
-  @record(process, used)
+  @record(process, used, 100)
 }
 
 fn running(process: Process, stack: Int) -> Process {
@@ -21,8 +21,8 @@ test "files accumulate, and keep the contents that were first seen" {
   var workers = Workers.new()
   workers.add(first, file("a", 1))
   workers.admit(Process { ..first, name: "renamed" })
-  workers.record(first, file("b"))
-  workers.record(first, file("a", 2))
+  workers.record(first, file("b"), 100)
+  workers.record(first, file("a", 2), 100)
   expect workers.by_pid[7].used_files() == [file("a", 1), file("b")]
 }
 
@@ -31,7 +31,7 @@ test "a reused number starts with no evidence" {
   workers.add(first, file("old"))
   workers.add(neighbor, file("other"))
   workers.add(successor, file("new"))
-  workers.record(first, file("heard late"))
+  workers.record(first, file("heard late"), 100)
   expect workers.by_pid[7].used_files() == [file("new")]
   expect workers.by_pid[8].used_files() == [file("other")]
   expect not workers.has(first)
@@ -43,7 +43,7 @@ test "an exec clears the files, even if the addresses were hidden for a while be
   if each(true, false) { workers.admit(first) }
   expect workers.by_pid[7].used_files() == [file("old")]
   workers.add(running(first, 2), file("new"))
-  workers.record(running(first, 1), file("heard late"))
+  workers.record(running(first, 1), file("heard late"), 100)
   expect workers.by_pid[7].used_files() == [file("new")]
 }
 
