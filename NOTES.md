@@ -1,7 +1,6 @@
 # Notes
 
 ## Open questions
-- **Does a forked worker inherit its parent's evidence?** We say no, because the spec speaks of the files that each worker is seen using. A child shows what it still has open or mapped, but not what its parent read and closed. So if a master preloads the old code, and its child reads a new template, the master is outdated, the child fits, and the exit code is 0. The alternative is to copy the evidence at a fork, which needs a way to tell that the child hasn't run `exec`.
 - **Is a folder that's refilled still the same release?** We say yes, since a release is known by its path. If deploys take turns between two folders, a worker that outlives two of them can hold old and new files from one folder, and isn't called mixed. The alternative is to take each refill for a new release, and so each edit too.
 - **Do files count that a release only links to, outside all the releases?** We say no, because the kernel names a file by where its links led. If releases are made of links into a shared store, mixes of those files are missed. The alternative is to follow every link, and to listen in those folders too.
 - **Is a file that moved still the same file?** We say no. A release explains a file only if it has the same bytes at the same path, or links to it. So renaming a file that a worker holds, as NFS does when it's removed, can make the worker mixed. Renaming a whole release and removing it at once can leave its workers undecided. The alternative is to match by bytes alone, which would miss files that swapped places.
@@ -12,17 +11,17 @@
 - **Does rule 7 cover a worker that holds a write lease (`F_SETLEASE`) on a release's file?** We say no. Linux sends it SIGIO when any other process opens that file, and we have to open it to compare it. Reading may also update a file's access time.
 
 ## Rules that must always hold
-1. A worker is called mixed only when no single release explains the files that it was seen using, and then it always is.
+1. A worker is called mixed only when no single release explains the files that it was seen using or inherited, and then it always is.
 2. A file that is byte for byte identical in two releases never counts against either. Nor does a file that we couldn't compare.
-3. A worker never answers for another process's files, even those of an earlier one that had its number.
-4. Until a worker ends or runs `exec`, no file that it was seen using is forgotten.
+3. A worker never answers for another process's files, except those that came down to it by a fork. A reused number, its own or its parent's, passes nothing on.
+4. Until a worker ends or runs `exec`, no file that it used or inherited is forgotten.
 5. The files that are shown as a conflict are the worker's own, and are enough to rule out every release.
 6. The restart order has every mixed worker once, and no worker that's fine.
 7. The tool only looks. It never signals or holds up a worker, and never changes a release.
 
 ## Other rules
 - A file counts as used when a worker opens it only for reading, or a look finds it mapped or open in that way. Closing it is not enough. Folders, files that are open for writing and shared writable mappings don't count.
-- A brief read counts even if another process is the last to close the file, but takes a watch about three seconds to confirm. It's dropped if the worker ends or the file is moved or removed in that time, or if any process may be writing to the file.
+- A brief read counts even if another process is the last to close the file, but takes a watch about three seconds to confirm. It's dropped if the file is moved or removed in that time, or if any process may be writing to the file. If the worker ends meanwhile, it still goes to the children that the worker forked.
 - A file is judged by the bytes that it had when the worker was first seen using it. The release that it came from always explains it, however that's edited. But an edit to another release's copy can leave a worker mixed.
 - If `--current` points inside a release, as at its web root, that release is current. Any other folder that it points at is a release for the rest of that run.
 - Links in a release are followed, so a link to identical bytes is an identical file. A release also explains the files that its links lead to inside another release, but a link to a whole release counts for nothing. A watch learns of such links when it lists the releases.

@@ -97,7 +97,7 @@ pub fn Casebook.set_releases(edit self, releases: [Text], current: Text?) {
   @judgments.clear()
 }
 
-pub fn Casebook.admit(edit self, process: Process) {
+pub fn Casebook.admit(edit self, process: Process, elders: [Process], now: Ticks) {
   claim @workers.is_current(process)
   claim if not (old @workers).has(process) or (old @workers).has_run_exec(process) {
     @workers.by_pid[process.pid].files.is_empty()
@@ -110,7 +110,7 @@ pub fn Casebook.admit(edit self, process: Process) {
   }
 
   if @workers.is_cleared_by(process) { _ = @judgments.swap_remove(process.pid) }
-  @workers.admit(process)
+  @workers.admit(process, elders, now)
 }
 
 pub fn Casebook.record(edit self, process: Process, file: File, since: Ticks) {
@@ -130,6 +130,11 @@ pub fn Casebook.record(edit self, process: Process, file: File, since: Ticks) {
   @workers.record(process, file, since)
 }
 
+pub fn Casebook.pass_on(edit self, reader: Process, files: Map<Place, Loaded>) {
+  heirs = @workers.pass_on(reader, files)
+  if not heirs.is_empty() { @judgments.retain((pid, _) => not heirs.has(pid)) }
+}
+
 pub fn Casebook.keep_running(edit self, running: Map<Pid, Process>) {
   claim every pid, worker in (old @workers).by_pid {
     @workers.by_pid.has(pid)
@@ -138,6 +143,10 @@ pub fn Casebook.keep_running(edit self, running: Map<Pid, Process>) {
 
   @workers.keep_running(running)
   @judgments.retain((pid, _) => @workers.by_pid.has(pid))
+}
+
+pub fn Casebook.forget_replaced(edit self, running: Map<Pid, Process>, listed: Ticks) {
+  @workers.forget_replaced(running, listed)
 }
 
 // Records what was found in the releases. What's looked up for one worker may matter to another, so

@@ -120,7 +120,8 @@ fn Opens.overdue_openers(self) -> Set<Pid> {
 fn Opens.doubt_files_being_written(edit self) {
   for pid in @overdue_openers() {
     @doubt_files(procfs.files_being_written(pid)) catch _ {
-      @doubt(open => open.process.pid == pid)
+      // If it has ended, its children may still need its reads.
+      if procfs.find(pid) is not none { @doubt(open => open.process.pid == pid) }
     }
   }
 
@@ -146,7 +147,7 @@ pub fn Opens.advance<E>(edit self, is_wanted: fn(Process, Str) -> Bool fails E) 
         paths = open.paths.filter(path => hashing.file_at(path) == open.file)
         if paths.is_empty() {
           @unclosed[key] = Open { ..open, stage: :doubted }
-        } else if procfs.is_running(open.process) {
+        } else {
           reads.push(Open { ..open, paths })
         }
       }

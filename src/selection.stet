@@ -24,16 +24,22 @@ pub fn Selection.includes(self, process: Process, ancestors: [Pid]) -> Bool {
 }
 
 // The process's parent, that one's parent, and so on.
-pub fn ancestors<E>(process: Process, find: fn(Pid) -> Process? fails E) -> List<Pid> {
-  var found = List<Pid>(), child = process
+pub fn elders<E>(process: Process, find: fn(Pid) -> Process? fails E) -> List<Process> {
+  var found = List<Process>(), child = process
 
   // Processes are read one at a time, so a parent's number may have been reused in between.
-  while child.parent is some(pid) and pid != process.pid and not found.has(pid) {
+  while child.parent is some(pid)
+      and pid != process.pid
+      and not found.any(elder => elder.pid == pid) {
     parent = find(pid) else break
     if parent.started > child.started { break }
-    found.push(pid)
+    found.push(parent)
     child = parent
   }
 
   found
+}
+
+pub fn ancestors<E>(process: Process, find: fn(Pid) -> Process? fails E) -> List<Pid> {
+  elders(process, find).map(elder => elder.pid)
 }

@@ -14,7 +14,7 @@ fn some_evidence(since: Int = 150) -> Evidence {
   var evidence = Evidence { current: "/r1" }
   file = File { place: Place { release: "/r1", path: "app.py" }, contents: :bytes([1; 32]) }
   web = Process { pid: 7, started: 100, name: "web" }
-  evidence.workers.admit(web)
+  evidence.workers.admit(web, [], 0)
   evidence.workers.record(web, file, since)
   evidence.catalog.record("/r1", "app.py", file.contents)
   evidence

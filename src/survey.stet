@@ -2,14 +2,14 @@
 import io
 import system
 import ./casebook { Casebook, Judgment }
-import ./catalog { Catalog, Contents, File }
+import ./catalog { Catalog, Contents, File, Place }
 import ./hashing { Hasher }
 import ./procfs
 import ./releases { Releases }
 import ./selection { Selection }
 import ./state { Evidence }
 import ./verdict { Verdict }
-import ./workers { Pid, Process, Ticks, Workers }
+import ./workers { Loaded, Pid, Process, Ticks, Workers }
 
 pub data Finding {
   process: Process,
@@ -62,12 +62,12 @@ fn removed_path(reported: Str) -> Str? {
   if is_real_name { none } else { path }
 }
 
-// Notes that a worker used a file, if it's in a release.
-fn Survey.note_use(edit self, process: Process, read: Read) {
-  if @releases.place_of(read.path) is none { return }
+// Notes that a worker used a file, if it's in a release. Returns the file if that's news.
+fn Survey.note_use(edit self, process: Process, read: Read) -> (Place, Loaded)? {
+  if @releases.place_of(read.path) is none { return none }
   removed = removed_path(read.path)
-  place = @releases.locate(removed else read.path) else return
-  if @casebook.workers.has_settled(process, place) { return }
+  place = try @releases.locate(removed else read.path)
+  if @casebook.workers.has_settled(process, place) { return none }
 
   // Whatever is at a removed file's path now isn't what the worker has.
   contents = match removed {
@@ -77,12 +77,17 @@ fn Survey.note_use(edit self, process: Process, read: Read) {
 
   @casebook.record(process, File { place, contents }, read.since)
   @casebook.note_files(place.release, [place.path])
+
+  // A file that couldn't be read at first keeps its date, so its heirs learn its bytes too.
+  loaded = @casebook.workers.loaded(process, place) else Loaded { contents, since: read.since }
+  (place, loaded)
 }
 
 pub fn Survey.note_uses(edit self, process: Process, reads: [Read]) {
   // A deploy has to be noted before the reads that followed it, or it would pass for a rollback.
   if @releases.has_link_moved() { @refresh_releases() }
-  for read in reads { @note_use(process, read) }
+  news = Map.of_pairs(reads.filter_map(read => @note_use(process, read)))
+  if not news.is_empty() { @casebook.pass_on(process, news) }
 }
 
 // A worker stays one until it ends, even if it changes its name or outlives its parent.
@@ -90,19 +95,37 @@ fn Survey.is_worker<E>(self, process: Process, find: fn(Pid) -> Process? fails E
   @casebook.workers.has(process) or @selection.includes(process, selection.ancestors(process, find))
 }
 
-// The reader as it is now, if it's a worker. It may have started or run exec since the last look,
-// or since the read.
-pub fn Survey.worker_behind(self, reader: Process) -> Process? {
-  if @casebook.workers.is_current(reader) { return reader }
-  if @is_worker(reader, pid => procfs.find(pid)) { procfs.find_again(reader) } else { none }
+// A worker, followed by its elders if it's new and so has yet to inherit from them.
+fn Survey.line_of<E>(self, worker: Process, find: fn(Pid) -> Process? fails E) -> List<Process> {
+  if @casebook.workers.has(worker) { [worker] } else { [worker] + selection.elders(worker, find) }
 }
 
-pub fn Survey.admit(edit self, process: Process) { @casebook.admit(process) }
+// The reader's line as it is now, which is empty unless it's a worker. It may have started or run
+// exec since the last look, or since the read.
+pub fn Survey.line_of_reader(self, reader: Process) -> List<Process> {
+  if @casebook.workers.is_current(reader) { return [reader] }
+  if not @is_worker(reader, pid => procfs.find(pid)) { return [] }
+  @line_of(procfs.find_again(reader) else return [], pid => procfs.find(pid))
+}
+
+// Admits a worker, after any of its elders that are workers too.
+pub fn Survey.admit(edit self, line: [Process]) {
+  now = procfs.ticks()
+  for at, process in reverse line {
+    elders = line[at + 1..]
+    if at == 0
+        or @casebook.workers.has(process)
+        or @selection.includes(process, elders.map(elder => elder.pid)) {
+      @casebook.admit(process, elders, now)
+    }
+  }
+}
 
 // Whether it would add to the evidence if the process had read this file.
 pub fn Survey.would_note(self, process: Process, path: Str) -> Bool {
   place = @releases.locate(path) else return false
-  not @casebook.workers.has_settled(process, place) and @is_worker(process, pid => procfs.find(pid))
+  not @casebook.workers.has_settled(process, place)
+    and (@is_worker(process, pid => procfs.find(pid)) or @casebook.workers.has_heirs(process))
 }
 
 pub fn Survey.refresh_releases(edit self) {
@@ -143,7 +166,7 @@ pub fn Survey.look(edit self) {
 
   for pid, process in running {
     if not @is_worker(process, parent => copy (try running.get(parent))) { continue }
-    @casebook.admit(process)
+    @admit(@line_of(process, parent => copy (try running.get(parent))))
     paths = procfs.files_in_use(process) catch procfs.Hidden(hidden) {
       @hidden[pid] = hidden.reason
       continue
@@ -154,6 +177,7 @@ pub fn Survey.look(edit self) {
     @note_uses(process, paths.map(path => Read { path, since }))
   }
 
+  @casebook.forget_replaced(running, began)
   @running = running
   @last_look = began
 

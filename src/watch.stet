@@ -85,14 +85,15 @@ fn look_and_announce(edit survey: Survey, edit announced: Announced, edit chores
 }
 
 fn hear(edit survey: Survey, edit announced: Announced, process: Process, reads: [Read]) {
-  worker = survey.worker_behind(process) else return
+  line = survey.line_of_reader(process)
+  if line.is_empty() and not survey.casebook.workers.has_heirs(process) { return }
 
   // This is the last chance to name a worker whose evidence is about to be cleared.
-  if survey.casebook.workers.is_cleared_by(worker) {
+  if line.any(seen => survey.casebook.workers.is_cleared_by(seen)) {
     print_news(announced.newly_mixed(edit survey))
   }
 
-  survey.admit(worker)
+  survey.admit(line)
   survey.note_uses(process, reads)
 }
 

@@ -17,10 +17,23 @@ pub data Process {
   image: Image = Image {},
 }
 
+fn Process.is_same(self, other: Process) -> Bool { @pid == other.pid and @started == other.started }
+
 // `since` is the earliest that the worker may have got the file. An older halfold didn't save that.
 pub data Loaded { contents: Contents, since: Ticks? }
 
-pub data Worker { process: Process, files: Map<Place, Loaded> = Map() }
+fn Loaded.may_precede(self, time: Ticks) -> Bool { @since is some(since) and since <= time }
+
+// The worker with this number and start time forked a child, at that time.
+pub data Fork { pid: Pid, started: Ticks, time: Ticks }
+
+// One program of one process. An exec begins a new Worker.
+pub data Worker {
+  process: Process,
+  files: Map<Place, Loaded> = Map(),
+  forks: List<Fork> = [],  // those that it came down by, the latest first
+  first_seen: Ticks = 0,
+}
 
 pub Worker is Bytes {
   version = 2
@@ -47,7 +60,28 @@ fn Worker.add(edit self, place: Place, loaded: Loaded) {
   }
 }
 
-pub type Workers { pub readonly by_pid: Map<Pid, Worker> }
+fn Worker.inherit(edit self, files: Map<Place, Loaded>, forked: Ticks) {
+  for place, loaded in files {
+    if loaded.may_precede(forked) { @add(place, loaded) }
+  }
+}
+
+// When the worker's line was forked from the reader. A read by a program that has since been
+// replaced only concerns the copies of that program.
+fn Worker.forked_from(self, reader: Process, is_current: Bool) -> Ticks? {
+  fork = try @forks.first_where(fork => fork.pid == reader.pid and fork.started == reader.started)
+  if is_current or not @process.image.is_elsewhere(reader.image) { fork.time } else { none }
+}
+
+// Whether the process may have been running another program at that time, which we never saw.
+fn Worker.may_have_begun_after(self, time: Ticks) -> Bool {
+  not @process.image.is_copy and @first_seen >= time
+}
+
+// What a worker had before an exec. A child that it forked earlier may have yet to be seen.
+data Replaced { worker: Worker, noticed: Ticks }
+
+pub type Workers { pub readonly by_pid: Map<Pid, Worker>, replaced: List<Replaced> = [] }
   claim every pid, worker in @by_pid { worker.process.pid == pid }
 
 pub Workers is Bytes { is_saved = true }
@@ -81,6 +115,11 @@ pub fn Workers.has_used(self, process: Process, place: Place) -> Bool {
   @has(process) and @by_pid[process.pid].files.has(place)
 }
 
+pub fn Workers.loaded(self, process: Process, place: Place) -> Loaded? {
+  if not @is_current(process) { return none }
+  copy (try @by_pid[process.pid].files.get(place))
+}
+
 // Whether there's nothing more to learn about this file of the worker's.
 pub fn Workers.has_settled(self, process: Process, place: Place) -> Bool {
   claim result
@@ -100,9 +139,48 @@ pub fn Workers.any_used(self, release: Str) -> Bool {
   @by_pid.any((_, worker) => worker.files.any((place, _) => place.release == release))
 }
 
+// Each program that this very process is known to have run as a worker, the earliest first.
+fn Workers.programs_of(self, process: Process) -> List<read Worker> {
+  var programs = List<read Worker>()
+  for earlier in @replaced {
+    if earlier.worker.process.is_same(process) { programs.push(earlier.worker) }
+  }
+
+  if @has(process) { programs.push(@by_pid[process.pid]) }
+  programs
+}
+
+// A new worker, with the files that came down to it. A parent in /proc may only have adopted it, so
+// it has to have the addresses of one of the parent's programs, or of one that we may have missed.
+// That one was a copy of the parent's parent, unless there was another exec in between.
+fn Workers.newcomer(self, process: Process, elders: [Process], now: Ticks) -> Worker {
+  var child = Worker { process, first_seen: now }, forked = process.started
+  if not process.image.is_copy { return child }
+  for elder in elders {
+    var programs = @programs_of(elder)
+    programs.retain(program => {
+      not program.process.image.is_elsewhere(process.image) or program.may_have_begun_after(forked)
+    })
+
+    if programs.is_empty() { break }
+    child.forks.push(Fork { pid: elder.pid, started: elder.started, time: forked })
+    for program in programs { child.inherit(program.files, forked) }
+    for program in programs {
+      if not program.process.image.is_elsewhere(process.image) {
+        child.forks.extend(program.forks)
+        return child
+      }
+    }
+
+    forked = elder.started
+  }
+
+  child
+}
+
 // Makes the process a worker, or brings it up to date if it's one already. An older sight of it
-// than the last would pass for another exec.
-pub fn Workers.admit(edit self, process: Process) {
+// than the last would pass for another exec. `elders` are its parent, that one's parent and so on.
+pub fn Workers.admit(edit self, process: Process, elders: [Process], now: Ticks) {
   claim @is_current(process)
   claim if (old self).has(process) and not (old self).has_run_exec(process) {
     identical(@by_pid[process.pid].files, (old @by_pid)[process.pid].files)
@@ -114,11 +192,16 @@ pub fn Workers.admit(edit self, process: Process) {
     if other != process.pid { identical(@by_pid.get(other), (old @by_pid).get(other)) }
   }
 
-  if @has(process) and not @has_run_exec(process) {
+  if not @has(process) {
+    @by_pid[process.pid] = @newcomer(process, elders, now)
+  } else if @has_run_exec(process) {
+    worker = replace(edit @by_pid[process.pid], Worker { process, first_seen: now })
+    if worker.process.image.is_elsewhere(process.image) {
+      @replaced.push(Replaced { worker, noticed: now })
+    }
+  } else {
     edit worker = @by_pid[process.pid]
     worker.process = Process { ..process, image: worker.process.image.seen_again(process.image) }
-  } else {
-    @by_pid[process.pid] = Worker { process }
   }
 }
 
@@ -157,6 +240,34 @@ pub fn Workers.record(edit self, process: Process, file: File, since: Ticks) {
   }
 }
 
+pub fn Workers.has_heirs(self, process: Process) -> Bool {
+  @by_pid.any((_, worker) => worker.forked_from(process, true) is not none)
+}
+
+// Gives a reader's files to those who were forked from it before we heard of them. Returns the
+// workers that got any.
+pub fn Workers.pass_on(edit self, reader: Process, files: Map<Place, Loaded>) -> Set<Pid> {
+  is_current = @is_current(reader)
+  for edit earlier in @replaced {
+    process = earlier.worker.process
+    if process.is_same(reader) and process.image.is_same_program(reader.image) {
+      earlier.worker.inherit(files, earlier.noticed)
+    } else if earlier.worker.forked_from(reader, is_current) is some(forked) {
+      earlier.worker.inherit(files, forked)
+    }
+  }
+
+  var heirs = Set<Pid>()
+  for pid, edit worker in @by_pid {
+    forked = worker.forked_from(reader, is_current) else continue
+    if not files.any((_, loaded) => loaded.may_precede(forked)) { continue }
+    worker.inherit(files, forked)
+    heirs.add(pid)
+  }
+
+  heirs
+}
+
 // Gives this time to the files that were saved without one.
 pub fn Workers.date_files(edit self, saved: Ticks) {
   for _, edit worker in @by_pid {
@@ -177,4 +288,17 @@ pub fn Workers.keep_running(edit self, running: Map<Pid, Process>) {
   claim every pid, _ in @by_pid { (old @by_pid).has(pid) }
 
   @by_pid.retain((pid, worker) => running.get(pid)?.started == worker.process.started)
+}
+
+// Forgets what workers had before an exec, once each copy of that program is a worker or has ended.
+// `running` was listed at `listed`, and may lack the children of a program that ran until then.
+pub fn Workers.forget_replaced(edit self, running: Map<Pid, Process>, listed: Ticks) {
+  if @replaced.is_empty() { return }
+  copies = running.values().filter(process => process.image.is_copy and not @has(process))
+  @replaced.retain(earlier => {
+    process = earlier.worker.process
+    if @by_pid.get(process.pid)?.process.started != process.started { return false }
+    earlier.noticed >= listed
+      or copies.any(other => other.image.addresses == process.image.addresses)
+  })
 }

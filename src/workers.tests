@@ -9,7 +9,7 @@ fn file(path: Str, byte: u8 = 0) -> File {
 }
 
 fn Workers.add(edit self, process: Process, used: File) {
-  @admit(process)
+  @admit(process, [], 100)
   @record(process, used, 100)
 }
 
@@ -20,7 +20,7 @@ fn running(process: Process, stack: Int) -> Process {
 test "files accumulate, and keep the contents that were first seen" {
   var workers = Workers.new()
   workers.add(first, file("a", 1))
-  workers.admit(Process { ..first, name: "renamed" })
+  workers.admit(Process { ..first, name: "renamed" }, [], 100)
   workers.record(first, file("b"), 100)
   workers.record(first, file("a", 2), 100)
   expect workers.by_pid[7].used_files() == [file("a", 1), file("b")]
@@ -40,7 +40,7 @@ test "a reused number starts with no evidence" {
 test "an exec clears the files, even if the addresses were hidden for a while before it" {
   var workers = Workers.new()
   workers.add(running(first, 1), file("old"))
-  if each(true, false) { workers.admit(first) }
+  if each(true, false) { workers.admit(first, [], 100) }
   expect workers.by_pid[7].used_files() == [file("old")]
   workers.add(running(first, 2), file("new"))
   workers.record(running(first, 1), file("heard late"), 100)
