@@ -7,7 +7,7 @@ import sockets { FakeSignals }
 import system { Disks, FakeDisk, FakeEnv, FakeLog, FakeStdout }
 import tasks
 import unix
-import ./image { Image }
+import ./image { Addresses, Image }
 import ./kernel { Batch, Kernel }
 import ./machine { FakeKernel, deploy_two_releases, end_process, point_link_at, run_process, write }
 import ./workers { Process }
@@ -739,6 +739,21 @@ test "a worker that ended between runs isn't announced" {
   expect halfold(with_state).exit_code == 1
   end_process(web(7))
   expect not halfold("{with_state} --for 1s").output.contains("MIXED")
+}
+
+test "a worker that ran exec between runs isn't announced, and stays a worker under any name" {
+  boot("first")
+  deploy_two_releases()
+  run_process(started_afresh(web(7), 1), ["{r1}/app.so", "{r2}/form.html"])
+  expect halfold(with_state).exit_code == 1
+  run_process(Process { ..started_afresh(web(7), 2), name: "other" }, ["{r2}/app.so"])
+  output = halfold("{with_state} --for 1s").output
+  expect not output.contains("MIXED") and output.contains("Worker 7 (other) fits r2, by 1 file.")
+}
+
+// The process after an exec, which has put its stack at this address.
+fn started_afresh(process: Process, stack: Int) -> Process {
+  Process { ..process, image: Image { addresses: Addresses { code: 4096, stack } } }
 }
 
 test "a state folder in a release, or among them, is refused before anything is written" {

@@ -44,11 +44,15 @@ pub fn Survey.new(take releases: Releases, take selection: Selection) -> Survey 
   }
 }
 
-// Carries on from an earlier run's evidence, about the workers that are still running.
+// Carries on from an earlier run's evidence, about the programs that are still running.
 pub fn Survey.resume(edit self, take evidence: Evidence) {
   Evidence { workers, catalog, current } = take evidence
   @casebook = Casebook.new(@releases.ignored, workers, catalog, current)
-  @casebook.keep_running(procfs.running())
+  running = procfs.running()
+  @casebook.keep_running(running)
+  for _, process in running {
+    if @casebook.workers.has_run_exec(process) { @admit([process]) }
+  }
 }
 
 pub fn Survey.evidence(self) -> Evidence {
