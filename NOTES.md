@@ -16,7 +16,7 @@
 3. A worker never answers for another process's files, except those that came down to it by a fork. A reused number, its own or its parent's, passes nothing on.
 4. Until a worker ends or runs `exec`, no file that it used or inherited is forgotten.
 5. The files that are shown as a conflict are the worker's own, and are enough to rule out every release.
-6. The restart order has every mixed worker once, and no worker that's fine.
+6. The restart order has every mixed worker once, after any of its ancestors that are in it, and no worker that's fine.
 7. The tool only looks. It never signals or holds up a worker, and never changes a release.
 
 ## Other rules
@@ -34,6 +34,7 @@
 - A watch lists the releases whenever one comes, goes or becomes current, and otherwise about every ten seconds for each thousand files. It remembers each name until the release is gone, and reads a used file again whenever it changes, so `--ignore` temporary files and large databases.
 - A process is known by its number and its start time. A chosen number is still watched after it's reused, and saved evidence is dropped after a reboot.
 - Brief reads only count once a process is a worker, so `--name` misses those from before a process takes that name. `--tree` doesn't.
+- Files only come down through workers, so one whose parent isn't a worker inherits nothing. A worker that it came down from stays its ancestor in the restart order after the processes between them have ended, until it runs `exec`.
 - A worker stays a worker until it ends, even if it's renamed, loses its parent, or isn't chosen by a later run with the same state.
 - A worker that's mixed and then ends or runs `exec` is announced by a watch, but isn't in the final report or the exit code. Reads in the last tenth of a second of its life may be missed.
 - A watch notices a new release or folder in about a tenth of a second, plus the time of any listing that's under way. Brief reads there before then are missed.

@@ -756,6 +756,31 @@ fn started_afresh(process: Process, stack: Int) -> Process {
   Process { ..process, image: Image { addresses: Addresses { code: 4096, stack } } }
 }
 
+// The child that the process would fork now.
+fn child_of(parent: Process, pid: Pid) -> Process {
+  _ = tasks.sleep(1s)
+  image = Image { ..parent.image, is_copy: true }
+  Process { pid, started: Kernel.ticks(), name: "web", parent: parent.pid, image }
+}
+
+test "a master goes before its mixed grandchild, even when the process between them has ended" {
+  boot("first")
+  deploy_two_releases()
+  point_link_at(r2)
+  master = started_afresh(web(7), 1)
+  run_process(master, ["{r1}/app.so"])
+  _ = halfold(with_state)
+  child = child_of(master, 8)
+  grandchild = child_of(child, 9)
+  for process in [child, grandchild] { run_process(process) }
+  _ = halfold(with_state)
+
+  end_process(child)
+  run_process(Process { ..grandchild, parent: none }, ["{r2}/form.html"])
+  order = "1. 7 (web): outdated, and a mixed worker descends from it\n  2. 9 (web): mixed"
+  expect halfold("{with_state} -c /srv/current").output.ends_with(order)
+}
+
 test "a state folder in a release, or among them, is refused before anything is written" {
   boot("first")
   deploy_two_releases()

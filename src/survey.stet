@@ -221,6 +221,14 @@ spec fn judgment_in(finding: Finding) -> Judgment {
   }
 }
 
+fn Survey.ancestors(self, process: Process) -> List<Pid> {
+  workers = @casebook.workers
+  selection.ancestors(
+    workers.under_forebear(process),
+    pid => workers.under_forebear(try @running.get(pid)),
+  )
+}
+
 fn Survey.finding(self, pid: Pid) -> Finding {
   claim @casebook.workers.by_pid.get(pid)?.process == result.process and result.process.pid == pid
   claim @casebook.judgments.get(pid) == judgment_in(result) and @hidden.get(pid) == result.hidden
@@ -229,7 +237,7 @@ fn Survey.finding(self, pid: Pid) -> Finding {
   judgment = @casebook.judgments[pid]
   Finding {
     process,
-    ancestors: selection.ancestors(process, parent => copy (try @running.get(parent))),
+    ancestors: @ancestors(process),
     verdict: judgment.verdict,
     file_count: judgment.file_count,
     is_outdated: judgment.is_outdated,

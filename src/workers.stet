@@ -240,6 +240,16 @@ pub fn Workers.record(edit self, process: Process, file: File, since: Ticks) {
   }
 }
 
+// The process, with the nearest worker that it came down from as its parent. /proc forgets that
+// when a process between them ends.
+pub fn Workers.under_forebear(self, process: Process) -> Process {
+  if not @has(process) { return process }
+  fork = @by_pid[process.pid].forks.first_where(
+    fork => @by_pid.get(fork.pid)?.process.started == fork.started
+  )
+  Process { ..process, parent: fork?.pid else process.parent }
+}
+
 pub fn Workers.has_heirs(self, process: Process) -> Bool {
   @by_pid.any((_, worker) => worker.forked_from(process, true) is not none)
 }
