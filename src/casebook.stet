@@ -99,7 +99,8 @@ pub fn Casebook.set_releases(edit self, releases: [Text], current: Text?) {
 
 pub fn Casebook.admit(edit self, process: Process, elders: [Process], now: Ticks) {
   claim @workers.is_current(process)
-  claim if not (old @workers).has(process) or (old @workers).has_run_exec(process) {
+  claim if (old @workers).has_run_exec(process)
+      or not ((old @workers).has(process) or process.image.is_copy) {
     @workers.by_pid[process.pid].files.is_empty()
   }
 

@@ -51,6 +51,21 @@ pub fn Worker.used_files(self) -> List<File> {
   @files.map((place, loaded) => File { place, contents: loaded.contents })
 }
 
+// Whether the worker has these contents at this place, and may have had them by that time.
+spec fn had(files: Map<Place, Loaded>, place: Place, contents: Contents, time: Ticks) -> Bool {
+  files.get(place) is some(Loaded { contents: held, since: some(since) })
+    and held == contents
+    and since <= time
+}
+
+// Whether `after` has every file of `before`, with the same bytes if they were known.
+spec fn keeps(before: Map<Place, Loaded>, after: Map<Place, Loaded>) -> Bool {
+  every place, loaded in before {
+    after.has(place)
+      and (loaded.contents is :unreadable or after[place].contents == loaded.contents)
+  }
+}
+
 // A file keeps the first contents that could be read, since those are what was loaded.
 fn Worker.add(edit self, place: Place, loaded: Loaded) {
   edit known = @files.get_or_insert(place, loaded)
@@ -61,6 +76,16 @@ fn Worker.add(edit self, place: Place, loaded: Loaded) {
 }
 
 fn Worker.inherit(edit self, files: Map<Place, Loaded>, forked: Ticks) {
+  claim identical(self, Worker { ..old self, files: @files }) and keeps(old @files, @files)
+  claim every place, loaded in files {
+    if had(files, place, loaded.contents, forked) { @files.has(place) }
+  }
+
+  claim every place, loaded in @files {
+    (old @files).get(place)?.contents == loaded.contents
+      or had(files, place, loaded.contents, forked)
+  }
+
   for place, loaded in files {
     if loaded.may_precede(forked) { @add(place, loaded) }
   }
@@ -73,9 +98,10 @@ fn Worker.forked_from(self, reader: Process, is_current: Bool) -> Ticks? {
   if is_current or not @process.image.is_elsewhere(reader.image) { fork.time } else { none }
 }
 
-// Whether the process may have been running another program at that time, which we never saw.
-fn Worker.may_have_begun_after(self, time: Ticks) -> Bool {
-  not @process.image.is_copy and @first_seen >= time
+// A parent in /proc may only have adopted its child. So their addresses have to match, unless the
+// parent may have run exec between the fork and our first sight of this program.
+fn Worker.may_have_forked(self, child: Image, forked: Ticks) -> Bool {
+  not @process.image.is_elsewhere(child) or (not @process.image.is_copy and @first_seen >= forked)
 }
 
 // What a worker had before an exec. A child that it forked earlier may have yet to be seen.
@@ -139,37 +165,113 @@ pub fn Workers.any_used(self, release: Str) -> Bool {
   @by_pid.any((_, worker) => worker.files.any((place, _) => place.release == release))
 }
 
-// Each program that this very process is known to have run as a worker, the earliest first.
-fn Workers.programs_of(self, process: Process) -> List<read Worker> {
-  var programs = List<read Worker>()
-  for earlier in @replaced {
-    if earlier.worker.process.is_same(process) { programs.push(earlier.worker) }
+// Whether this very process had the file as a worker, in this program or an earlier one.
+pub spec fn Workers.had(
+  self,
+  process: Process,
+  place: Place,
+  contents: Contents,
+  time: Ticks,
+) -> Bool {
+  (@has(process) and had(@by_pid[process.pid].files, place, contents, time))
+    or any earlier in @replaced {
+      (earlier.worker.process.pid, earlier.worker.process.started) == (process.pid, process.started)
+        and had(earlier.worker.files, place, contents, time)
+    }
+}
+
+// Whether each of the files is one that an elder may have had by the child's start.
+spec fn Workers.are_from(
+  self,
+  elders: [Process],
+  files: Map<Place, Loaded>,
+  child: Process,
+) -> Bool {
+  (any elder in elders { elder.started > child.started }) or every place, loaded in files {
+    any elder in elders { @had(elder, place, loaded.contents, child.started) }
+  }
+}
+
+// Whether the files have all that the parent may have had by then, if the child is a copy of it.
+spec fn Workers.are_all_of(
+  self,
+  parent: Process,
+  files: Map<Place, Loaded>,
+  child: Process,
+) -> Bool {
+  if @has(parent) and @by_pid[parent.pid].process.image.addresses == child.image.addresses {
+    every place, loaded in @by_pid[parent.pid].files {
+      if had(@by_pid[parent.pid].files, place, loaded.contents, child.started) { files.has(place) }
+    }
+  }
+}
+
+// Whether these are the files that a new worker should start with.
+spec fn Workers.come_down(
+  self,
+  files: Map<Place, Loaded>,
+  child: Process,
+  elders: [Process],
+) -> Bool {
+  if child.image.is_copy and elders.size > 0 {
+    @are_from(elders, files, child) and @are_all_of(elders[0], files, child)
+  } else {
+    files.is_empty()
+  }
+}
+
+// Each program of this very worker's that may have forked at that time, and so left this image.
+fn Workers.forkers(self, elder: Process, image: Image, forked: Ticks) -> List<read Worker> {
+  claim every program in result, place: Place, contents: Contents, time: Ticks {
+    if had(program.files, place, contents, time) { @had(elder, place, contents, time) }
   }
 
-  if @has(process) { programs.push(@by_pid[process.pid]) }
+  claim if @has(elder) and @by_pid[elder.pid].process.image.addresses == image.addresses {
+    result.size > 0 and identical(result[result.size - 1], @by_pid[elder.pid])
+  }
+
+  var programs = List<read Worker>()
+  for earlier in @replaced {
+    if earlier.worker.process.is_same(elder) and earlier.worker.may_have_forked(image, forked) {
+      programs.push(earlier.worker)
+    }
+  }
+
+  if @has(elder) and @by_pid[elder.pid].may_have_forked(image, forked) {
+    programs.push(@by_pid[elder.pid])
+  }
+
   programs
 }
 
-// A new worker, with the files that came down to it. A parent in /proc may only have adopted it, so
-// it has to have the addresses of one of the parent's programs, or of one that we may have missed.
-// That one was a copy of the parent's parent, unless there was another exec in between.
+// A new worker, with the files that came down to it. If it's a copy of a program that its parent
+// was never seen running, then the parent may have been a copy too, and so the search goes on
+// upward.
 fn Workers.newcomer(self, process: Process, elders: [Process], now: Ticks) -> Worker {
+  claim result.process == process and @come_down(result.files, process, elders)
+
   var child = Worker { process, first_seen: now }, forked = process.started
   if not process.image.is_copy { return child }
-  for elder in elders {
-    var programs = @programs_of(elder)
-    programs.retain(program => {
-      not program.process.image.is_elsewhere(process.image) or program.may_have_begun_after(forked)
-    })
+  for at, elder in elders {
+    invariant child.process == process
+      and forked == if at == 0 { process.started } else { elders[at - 1].started }
+    invariant @are_from(elders, child.files, process)
+      and (at == 0 or @are_all_of(elders[0], child.files, process))
 
+    programs = @forkers(elder, process.image, forked)
     if programs.is_empty() { break }
     child.forks.push(Fork { pid: elder.pid, started: elder.started, time: forked })
-    for program in programs { child.inherit(program.files, forked) }
-    for program in programs {
-      if not program.process.image.is_elsewhere(process.image) {
-        child.forks.extend(program.forks)
-        return child
-      }
+    for done, program in programs {
+      invariant child.process == process and @are_from(elders, child.files, process)
+      invariant (at == 0 and done < programs.size) or @are_all_of(elders[0], child.files, process)
+
+      child.inherit(program.files, forked)
+    }
+
+    if programs.first_where(program => not program.process.image.is_elsewhere(process.image))
+        is some(original) {
+      child.forks.extend(original.forks)
+      break
     }
 
     forked = elder.started
@@ -182,10 +284,12 @@ fn Workers.newcomer(self, process: Process, elders: [Process], now: Ticks) -> Wo
 // than the last would pass for another exec. `elders` are its parent, that one's parent and so on.
 pub fn Workers.admit(edit self, process: Process, elders: [Process], now: Ticks) {
   claim @is_current(process)
-  claim if (old self).has(process) and not (old self).has_run_exec(process) {
-    identical(@by_pid[process.pid].files, (old @by_pid)[process.pid].files)
-  } else {
+  claim if not (old self).has(process) {
+    (old self).come_down(@by_pid[process.pid].files, process, elders)
+  } else if (old self).has_run_exec(process) {
     @by_pid[process.pid].files.is_empty()
+  } else {
+    identical(@by_pid[process.pid].files, (old @by_pid)[process.pid].files)
   }
 
   claim every other: Pid {
@@ -257,6 +361,26 @@ pub fn Workers.has_heirs(self, process: Process) -> Bool {
 // Gives a reader's files to those who were forked from it before we heard of them. Returns the
 // workers that got any.
 pub fn Workers.pass_on(edit self, reader: Process, files: Map<Place, Loaded>) -> Set<Pid> {
+  claim every pid: Pid {
+    result.has(pid) or identical(@by_pid.get(pid), (old @by_pid).get(pid))
+  }
+
+  claim every pid, before in old @by_pid {
+    @by_pid.get(pid) is some(after)
+      and after.process == before.process
+      and keeps(before.files, after.files)
+  }
+
+  // A file only goes down a fork from this very process, and only if it may have come first.
+  claim every pid, worker in @by_pid {
+    (old @by_pid).has(pid) and every place, loaded in worker.files {
+      (old @by_pid)[pid].files.get(place)?.contents == loaded.contents or any fork in worker.forks {
+        (fork.pid, fork.started) == (reader.pid, reader.started)
+          and had(files, place, loaded.contents, fork.time)
+      }
+    }
+  }
+
   is_current = @is_current(reader)
   for edit earlier in @replaced {
     process = earlier.worker.process
