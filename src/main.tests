@@ -763,13 +763,86 @@ fn child_of(parent: Process, pid: Pid) -> Process {
   Process { pid, started: Kernel.ticks(), name: "web", parent: parent.pid, image }
 }
 
-test "a master goes before its mixed grandchild, even when the process between them has ended" {
+// Saves the evidence that worker 7 used r1's code, and has it let go of the file.
+fn saved_master() -> Process {
   boot("first")
   deploy_two_releases()
-  point_link_at(r2)
   master = started_afresh(web(7), 1)
   run_process(master, ["{r1}/app.so"])
   _ = halfold(with_state)
+  run_process(master)
+  master
+}
+
+test "a child has the bytes that its parent loaded, though the file has been edited since" {
+  master = saved_master()
+  write("{r1}/app.so", "code of r2")
+  run_process(child_of(master, 8), ["{r2}/form.html"])
+  expect halfold(with_state).output.contains("Worker 8 (web) is MIXED")
+}
+
+test "a child that's chosen late has what its parent had at the fork, even after an exec" {
+  master = saved_master()
+  child = child_of(master, 8)
+  run_process(Process { ..child, name: "idle" })
+  pause()
+  run_process(master, ["{r2}/form.html"])
+  _ = halfold(with_state)
+  if each(true, false) { run_process(started_afresh(master, 2), ["{r2}/app.so"]) }
+  for _ in 0..3 {
+    pause()
+    _ = halfold(with_state)
+  }
+
+  run_process(child)
+  expect halfold(with_state).output.contains("Worker 8 (web) fits r1, by 1 file.")
+}
+
+type Stranger = has_run_exec | was_adopted | has_no_parent | has_a_new_parent_with_the_number
+
+test "a process that the master didn't leave a copy of inherits nothing" {
+  master = saved_master()
+  pause()
+  successor = Process { ..master, started: Kernel.ticks(), name: each("web", "other") }
+  var child = child_of(master, 8)
+  match each(Stranger.all) {
+    :has_run_exec => child.image.is_copy = false
+    :was_adopted => child.image.addresses = Addresses { code: 4096, stack: 2 }
+    :has_no_parent => child.parent = none
+    :has_a_new_parent_with_the_number => run_process(successor)
+  }
+
+  run_process(child, ["{r2}/form.html"])
+  expect halfold(with_state).output.contains("Worker 8 (web) fits r2, by 1 file.")
+}
+
+test "a first look passes nothing on, even to a child that was forked in that very tick" {
+  sim.set_max_delay(0ms)
+  boot("first")
+  deploy_two_releases()
+  master = started_afresh(web(7), 1)
+  run_process(master, ["{r1}/app.so"])
+  run_process(child_of(master, each(6, 8)), ["{r2}/form.html"])
+  expect halfold("-r /srv/releases -n web {each("", "--state /state", "--for 3s")}").exit_code == 0
+}
+
+test "a child learns the bytes of a file that couldn't be read when it inherited it" {
+  boot("first")
+  deploy_two_releases()
+  master = started_afresh(web(7), 1)
+  run_process(master, ["{r1}/lib.so"])
+  Fs.denied = ["{r1}/lib.so"]
+  _ = halfold(with_state)
+  run_process(child_of(master, 8))
+  _ = halfold(with_state)
+  Fs.denied = []
+  pause()
+  expect halfold(with_state).output.contains("Worker 8 (web) fits r1, r2, by 1 file.")
+}
+
+test "a master goes before its mixed grandchild, even when the process between them has ended" {
+  master = saved_master()
+  point_link_at(r2)
   child = child_of(master, 8)
   grandchild = child_of(child, 9)
   for process in [child, grandchild] { run_process(process) }

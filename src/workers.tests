@@ -47,6 +47,22 @@ test "an exec clears the files, even if the addresses were hidden for a while be
   expect workers.by_pid[7].used_files() == [file("new")]
 }
 
+test "a replaced program is kept for as long as a copy of it may become a worker" {
+  var workers = Workers.new()
+  workers.add(running(first, 1), file("old"))
+  workers.admit(running(first, 2), [], 200)
+  workers.forget_replaced(Map(), 200)
+  var child = running(neighbor, 1)
+  child.image.is_copy = true
+  processes = Map.of_pairs([(child.pid, child)])
+  workers.forget_replaced(processes, 300)
+  expect workers.replaced.size == 1
+
+  if each(true, false) { workers.admit(child, [], 300) } else { workers.keep_running(processes) }
+  workers.forget_replaced(processes, 300)
+  expect workers.replaced.is_empty()
+}
+
 test "a worker is forgotten when it ends, or when its number is taken" {
   var workers = Workers.new()
   for process in [first, neighbor, Process { ..first, pid: 9 }] { workers.add(process, file("a")) }
