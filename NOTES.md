@@ -1,14 +1,7 @@
 # Notes
 
 ## Open questions
-- **Is a folder that's refilled still the same release?** We say yes, since a release is known by its path. If deploys take turns between two folders, a worker that outlives two of them can hold old and new files from one folder, and isn't called mixed. The alternative is to take each refill for a new release, and so each edit too.
-- **Do files count that a release only links to, outside all the releases?** We say no, because the kernel names a file by where its links led. If releases are made of links into a shared store, mixes of those files are missed. The alternative is to follow every link, and to listen in those folders too.
-- **Is a file that moved still the same file?** We say no. A release explains a file only if it has the same bytes at the same path, or links to it. So renaming a file that a worker holds, as NFS does when it's removed, can make the worker mixed. Renaming a whole release and removing it at once can leave its workers undecided. The alternative is to match by bytes alone, which would miss files that swapped places.
-- **Does a removed release explain a worker that never loaded from it?** We say no. A worker with files from r1 and r3, which all happen to be in r2 as well, becomes mixed when r2 is removed. The alternative is to keep r2 as a candidate for as long as that worker lives.
-- **Is all well if a chosen process can't be found?** We say yes, with a warning for `--pid` or `--tree`, if the other workers fit. But where /proc is mounted with `hidepid`, another user's worker is taken to have ended, so run the tool as root there. The alternative is exit code 3.
-- **Do generated files count?** We say yes, since a `.pyc` may be the only trace of the code that a worker loaded. But two of them can differ although their sources are identical, and then they rule a release out. `--ignore` is the way to leave such files out.
-- **What if a release is already half removed when we first see it?** Nothing tells a file that's gone from one that was never there, so it counts as missing, and a worker of that release can be called mixed wrongly. A watch or `--state` that starts before the removal avoids that. The alternative is never to rule a release out for a missing file, which would miss real mixes.
-- **Does rule 7 cover a worker that holds a write lease (`F_SETLEASE`) on a release's file?** We say no. Linux sends it SIGIO when any other process opens that file, and we have to open it to compare it. Reading may also update a file's access time.
+None.
 
 ## Rules that must always hold
 1. A worker is called mixed only when no single release explains the files that it was seen using or inherited, and then it always is.
@@ -23,16 +16,22 @@
 - A file counts as used when a worker opens it only for reading, or a look finds it mapped or open in that way. Closing it is not enough. Folders, files that are open for writing and shared writable mappings don't count.
 - A brief read counts even if another process is the last to close the file, but takes a watch about three seconds to confirm. It's dropped if the file is moved or removed in that time, or if any process may be writing to the file. If the worker ends meanwhile, it still goes to the children that the worker forked.
 - A file is judged by the bytes that it had when the worker was first seen using it. The release that it came from always explains it, however that's edited. But an edit to another release's copy can leave a worker mixed.
+- A release is known by its path, so a folder that's refilled is still the same release.
+- A release explains a file only if it has the same bytes at the same path, or links to it. So renaming a file that a worker holds, as NFS does when it's removed, can make the worker mixed. Renaming a whole release and removing it at once can leave its workers undecided.
+- Generated files count, since a `.pyc` may be the only trace of the code that a worker loaded. Two that differ rule a release out even if their sources are identical, unless `--ignore` leaves them out.
 - If `--current` points inside a release, as at its web root, that release is current. Any other folder that it points at is a release for the rest of that run.
-- Links in a release are followed, so a link to identical bytes is an identical file. A release also explains the files that its links lead to inside another release, but a link to a whole release counts for nothing. A watch learns of such links when it lists the releases.
+- Links in a release are followed, so a link to identical bytes is an identical file. A release also explains the files that its links lead to inside another release, but a link to a whole release counts for nothing. A watch learns of such links when it lists the releases. A file that a release only links to, outside all the releases, doesn't count.
 - A file that was removed before we could read it rules out only the releases that lack its path.
 - A worker's file that can't be read is tried again whenever the worker is seen using it. Where a release's path can't be looked at, what was last found there stands.
 - A removed release stays a candidate for the workers that loaded from it, with whatever was learned about it. If it can't be ruled out, and no other release fits, the worker is undecided.
+- A removed release doesn't explain a worker that never loaded from it. A worker with files from r1 and r3, which are all in r2 as well, becomes mixed when r2 is removed.
+- If a release is already half removed when we first see it, the files that are gone count as missing, and a worker of that release can be called mixed wrongly. A watch or `--state` that starts before the removal avoids that.
 - A file that disappears from a release keeps its last known bytes, which each listing brings up to date. If it was never read, it counts as one that we couldn't compare, and may leave a worker undecided. A watch and `--state` list the releases to know of such files, so one that went before the first listing, or is only reached through a link to a folder, counts as missing.
 - When a watch, or a later run with `--state`, finds that the link has moved to a release that no worker has used, it forgets what that release held while it was being prepared. Otherwise, as without `--current`, files that were removed from it then are taken to be still there.
 - A single look lists the releases if it has `--state`, or before it calls a worker mixed, outdated or undecided.
 - A watch lists the releases whenever one comes, goes or becomes current, and otherwise about every ten seconds for each thousand files. It remembers each name until the release is gone, and reads a used file again whenever it changes, so `--ignore` temporary files and large databases.
-- A process is known by its number and its start time. A chosen number is still watched after it's reused, and saved evidence is dropped after a reboot.
+- A process is known by its number and its start time. A chosen number is still watched after it's reused, and saved evidence is dropped after a reboot. Evidence from a version that didn't follow forks is passed on only to children that began after its last save, and an `exec` before the next run doesn't show.
+- A chosen process that can't be found is taken to have ended. That gets a warning for `--pid` or `--tree`, and all is still well if the other workers fit.
 - Brief reads only count once a process is a worker, so `--name` misses those from before a process takes that name. `--tree` doesn't.
 - Files only come down through workers, so one whose parent isn't a worker inherits nothing. A worker that it came down from stays its ancestor in the restart order after the processes between them have ended, until it runs `exec`.
 - A worker stays a worker until it ends, even if it's renamed, loses its parent, or isn't chosen by a later run with the same state.
@@ -41,4 +40,5 @@
 - A watch notices that a release's copy of a used file has arrived or changed at its next look. With many files it takes longer: about a second for each thousand, counted in every release.
 - A watch saves once a minute and when it stops, even at an error. Only one run may use a state folder at a time, and a damaged one is an error.
 - `--state` is refused if it's in a release or in the `--releases` folder, where it would become a release. That's checked again at each save.
+- Rule 7 doesn't cover a worker that holds a write lease (`F_SETLEASE`) on a release's file. Linux sends it SIGIO when we open that file to compare it. Reading may also update a file's access time.
 - Workers have to see the releases at the same paths as this tool does. For a container, run it inside.
