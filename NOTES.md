@@ -6,7 +6,7 @@ None.
 ## Rules that must always hold
 1. A worker is called mixed only when no single release explains the files that it was seen using or inherited, and then it always is.
 2. A file that is byte for byte identical in two releases never counts against either. Nor does a file that we couldn't compare.
-3. A worker never answers for another process's files, except those that came down to it by a fork. A reused number, its own or its parent's, passes nothing on.
+3. A worker never answers for another process's files, except those that came down to it by a fork. A reused number, its own or its parent's, passes nothing on. README.md gives the limits of telling who forked whom, and when.
 4. Until a worker ends or runs `exec`, no file that it used or inherited is forgotten.
 5. The files that are shown as a conflict are the worker's own, and are enough to rule out every release.
 6. The restart order has every mixed worker once, after any of its ancestors that are in it, and no worker that's fine.
