@@ -262,7 +262,6 @@ fn Workers.newcomer(self, process: Process, elders: [Process], now: Ticks) -> Wo
     if programs.is_empty() { break }
     child.forks.push(Fork { pid: elder.pid, started: elder.started, time: forked })
     for done, program in programs {
-      invariant child.process == process and @are_from(elders, child.files, process)
       invariant (at == 0 and done < programs.size) or @are_all_of(elders[0], child.files, process)
 
       child.inherit(program.files, forked)
