@@ -131,8 +131,8 @@ pub fn Casebook.record(edit self, process: Process, file: File, since: Ticks) {
   @workers.record(process, file, since)
 }
 
-pub fn Casebook.pass_on(edit self, reader: Process, files: Map<Place, Loaded>) {
-  heirs = @workers.pass_on(reader, files)
+pub fn Casebook.pass_on(edit self, reader: Process, seen: Ticks, files: Map<Place, Loaded>) {
+  heirs = @workers.pass_on(reader, seen, files)
   if not heirs.is_empty() { @judgments.retain((pid, _) => not heirs.has(pid)) }
 }
 

@@ -22,8 +22,14 @@ pub type Stage =
   | doubted    // There may be a writer, so only the opener's close or a look can show a read.
   | looked_at  // There has been a look since, but a close from before it may be waiting.
 
-// With hard links, one file may have been opened at several paths.
-pub data Open { process: Process, paths: List<Text>, file: FileId, since: Ticks, stage: Stage }
+pub data Open {
+  process: Process,
+  paths: List<Text>,  // With hard links, one file may have been opened at several.
+  file: FileId,
+  since: Ticks,
+  heard: Ticks,
+  stage: Stage,
+}
 
 pub fn Open.reads(self) -> List<Read> { @paths.map(path => Read { path, since: @since }) }
 
@@ -59,12 +65,14 @@ pub fn Opens.note(
   closed: [Use],
   since: Ticks,
 ) -> List<Read> {
+  heard = procfs.ticks()
   for use in opened {
     edit open = @unclosed.get_or_insert(key_of(process, use), Open {
       process,
       paths: [],
       file: use.file,
       since,
+      heard,
       stage: :fresh,
     })
 

@@ -87,11 +87,12 @@ fn Survey.note_use(edit self, process: Process, read: Read) -> (Place, Loaded)? 
   (place, loaded)
 }
 
-pub fn Survey.note_uses(edit self, process: Process, reads: [Read]) {
+// `seen` is when the process was as it's given here.
+pub fn Survey.note_uses(edit self, process: Process, seen: Ticks, reads: [Read]) {
   // A deploy has to be noted before the reads that followed it, or it would pass for a rollback.
   if @releases.has_link_moved() { @refresh_releases() }
   news = Map.of_pairs(reads.filter_map(read => @note_use(process, read)))
-  if not news.is_empty() { @casebook.pass_on(process, news) }
+  if not news.is_empty() { @casebook.pass_on(process, seen, news) }
 }
 
 // A worker stays one until it ends, even if it changes its name or outlives its parent.
@@ -177,8 +178,9 @@ pub fn Survey.look(edit self) {
     }
 
     // A first look can't tell how long a file has been held, so it dates it after every fork.
-    since = @last_look else max(procfs.ticks(), (last_fork else 0) + 1)
-    @note_uses(process, paths.map(path => Read { path, since }))
+    now = procfs.ticks()
+    since = @last_look else (if last_fork == now { now + 1 } else { now })
+    @note_uses(process, now, paths.map(path => Read { path, since }))
   }
 
   @casebook.forget_replaced(running, began)

@@ -4,11 +4,12 @@ import tasks
 import time
 import ./listener { Listener }
 import ./opens
+import ./procfs
 import ./report { Report }
 import ./restart
 import ./state { State }
 import ./survey { Read, Survey }
-import ./workers { Pid, Process }
+import ./workers { Pid, Process, Ticks }
 
 pub data Schedule { interval: Duration, total: Duration }
 
@@ -84,22 +85,28 @@ fn look_and_announce(edit survey: Survey, edit announced: Announced, edit chores
   print_news(news)
 }
 
-fn hear(edit survey: Survey, edit announced: Announced, process: Process, reads: [Read]) {
+fn hear(
+  edit survey: Survey,
+  edit announced: Announced,
+  process: Process,
+  seen: Ticks,
+  reads: [Read],
+) {
   line = survey.line_of_reader(process)
   if line.is_empty() and not survey.casebook.workers.has_heirs(process) { return }
 
   // This is the last chance to name a worker whose evidence is about to be cleared.
-  if line.any(seen => survey.casebook.workers.is_cleared_by(seen)) {
+  if line.any(member => survey.casebook.workers.is_cleared_by(member)) {
     print_news(announced.newly_mixed(edit survey))
   }
 
   survey.admit(line)
-  survey.note_uses(process, reads)
+  survey.note_uses(process, seen, reads)
 }
 
 fn advance_opens(edit survey: Survey, edit announced: Announced, edit listener: Listener) {
   for open in listener.opens.advance((process, path) => survey.would_note(process, path)) {
-    hear(edit survey, edit announced, open.process, open.reads())
+    hear(edit survey, edit announced, open.process, open.heard, open.reads())
   }
 }
 
@@ -108,7 +115,9 @@ fn listen(edit survey: Survey, edit announced: Announced, edit listener: Listene
   survey.refresh_releases()
   listener.cover(survey.releases.present)
   deadline = Clock.monotonic() + tick
-  while listener.take_some((process, reads) => hear(edit survey, edit announced, process, reads)) {
+  while listener.take_some(
+    (process, reads) => hear(edit survey, edit announced, process, procfs.ticks(), reads)
+  ) {
     if Clock.monotonic() >= deadline { return true }
   }
 
@@ -117,7 +126,9 @@ fn listen(edit survey: Survey, edit announced: Announced, edit listener: Listene
 
 fn finish_listening(edit survey: Survey, edit announced: Announced, edit listener: Listener) {
   for stage in opens.Stage.all {
-    listener.catch_up((process, reads) => hear(edit survey, edit announced, process, reads))
+    listener.catch_up(
+      (process, reads) => hear(edit survey, edit announced, process, procfs.ticks(), reads)
+    )
     advance_opens(edit survey, edit announced, edit listener)
     if stage is :unwritten or listener.opens.are_settled() { break }
     _ = tasks.sleep(tick)

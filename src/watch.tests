@@ -181,11 +181,7 @@ fn files_of(member: Member, survey: Survey) -> Set<Text> {
   )
 }
 
-test "a watch gives each worker what it read or inherited, and more only in a close call" (
-  steps: Steps,
-  is_privileged: Bool,
-) {
-  set_time_limit(120s)
+fn check_watch(steps: [Step], is_privileged: Bool) {
   sim.set_max_delay(0ms)  // Or a close call would be longer than it's taken for.
   Kernel.is_privileged = is_privileged
   start = Family.new()
@@ -201,6 +197,24 @@ test "a watch gives each worker what it read or inherited, and more only in a cl
     expect member.files.difference(files).is_empty()
     expect files.difference(Set.of(member.allowed.keys())).is_empty()
   }
+}
+
+test "a watch gives each worker what it read or inherited, and more only in a close call" (
+  steps: Steps,
+  is_privileged: Bool,
+) {
+  set_time_limit(120s)
+  check_watch(steps, is_privileged)
+}
+
+test "a read before a fork is passed on, though it's confirmed after two execs" {
+  at_once = [Act.reads_and_another_closes, Act.forks, Act.execs].map(act => Step {
+    pause: :no_pause,
+    who: 0,
+    act,
+  })
+
+  check_watch(at_once + [Step { pause: :long, who: 0, act: :execs }], true)
 }
 
 // Looks once, as a run with --state does.

@@ -27,6 +27,10 @@ fn Loaded.may_precede(self, time: Ticks) -> Bool { @since is some(since) and sin
 // The worker with this number and start time forked a child, at that time.
 pub data Fork { pid: Pid, started: Ticks, time: Ticks }
 
+fn Fork.is_by(self, process: Process) -> Bool {
+  @pid == process.pid and @started == process.started
+}
+
 // One program of one process. An exec begins a new Worker.
 pub data Worker {
   process: Process,
@@ -91,11 +95,11 @@ fn Worker.inherit(edit self, files: Map<Place, Loaded>, forked: Ticks) {
   }
 }
 
-// When the worker's line was forked from the reader. A read by a program that has since been
-// replaced only concerns the copies of that program.
-fn Worker.forked_from(self, reader: Process, is_current: Bool) -> Ticks? {
-  fork = try @forks.first_where(fork => fork.pid == reader.pid and fork.started == reader.started)
-  if is_current or not @process.image.is_elsewhere(reader.image) { fork.time } else { none }
+// When the worker's line was forked from the reader, which had this image at the time `seen`. What
+// it read by then doesn't concern the copies of a later program.
+fn Worker.forked_from(self, reader: Process, seen: Ticks) -> Ticks? {
+  fork = try @forks.first_where(fork => fork.is_by(reader))
+  if fork.time <= seen or not @process.image.is_elsewhere(reader.image) { fork.time } else { none }
 }
 
 // A parent in /proc may only have adopted its child. So their addresses have to match, unless the
@@ -354,12 +358,17 @@ pub fn Workers.under_forebear(self, process: Process) -> Process {
 }
 
 pub fn Workers.has_heirs(self, process: Process) -> Bool {
-  @by_pid.any((_, worker) => worker.forked_from(process, true) is not none)
+  @by_pid.any((_, worker) => worker.forks.any(fork => fork.is_by(process)))
 }
 
 // Gives a reader's files to those who were forked from it before we heard of them. Returns the
 // workers that got any.
-pub fn Workers.pass_on(edit self, reader: Process, files: Map<Place, Loaded>) -> Set<Pid> {
+pub fn Workers.pass_on(
+  edit self,
+  reader: Process,
+  seen: Ticks,
+  files: Map<Place, Loaded>,
+) -> Set<Pid> {
   claim every pid: Pid {
     result.has(pid) or identical(@by_pid.get(pid), (old @by_pid).get(pid))
   }
@@ -380,19 +389,18 @@ pub fn Workers.pass_on(edit self, reader: Process, files: Map<Place, Loaded>) ->
     }
   }
 
-  is_current = @is_current(reader)
   for edit earlier in @replaced {
     process = earlier.worker.process
     if process.is_same(reader) and process.image.is_same_program(reader.image) {
       earlier.worker.inherit(files, earlier.noticed)
-    } else if earlier.worker.forked_from(reader, is_current) is some(forked) {
+    } else if earlier.worker.forked_from(reader, seen) is some(forked) {
       earlier.worker.inherit(files, forked)
     }
   }
 
   var heirs = Set<Pid>()
   for pid, edit worker in @by_pid {
-    forked = worker.forked_from(reader, is_current) else continue
+    forked = worker.forked_from(reader, seen) else continue
     if not files.any((_, loaded) => loaded.may_precede(forked)) { continue }
     worker.inherit(files, forked)
     heirs.add(pid)
