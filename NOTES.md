@@ -32,7 +32,7 @@ None.
 - A watch lists the releases whenever one comes, goes or becomes current, and otherwise about every ten seconds for each thousand files. It remembers each name until the release is gone, and reads a used file again whenever it changes, so `--ignore` temporary files and large databases.
 - A process is known by its number and its start time. A chosen number is still watched after it's reused, and saved evidence is dropped after a reboot. Evidence from a version that didn't follow forks is passed on only to children that began after its last save, and an `exec` before the next run doesn't show.
 - A chosen process that can't be found is taken to have ended. That gets a warning for `--pid` or `--tree`, and all is still well if the other workers fit.
-- Brief reads only count once a process is a worker, so `--name` misses those from before a process takes that name. `--tree` doesn't.
+- Brief reads only count once a process is a worker, so `--name` misses those from before a process takes that name, and all of those of a process that loses it again, as by an `exec`, before it's seen. `--tree` doesn't.
 - Files only come down through workers, so one whose parent isn't a worker inherits nothing. A worker that it came down from stays its ancestor in the restart order after the processes between them have ended, until it runs `exec`.
 - A worker stays a worker until it ends, even if it's renamed, loses its parent, or isn't chosen by a later run with the same state.
 - A worker that's mixed and then ends or runs `exec` is announced by a watch, but isn't in the final report or the exit code. Reads in the last tenth of a second of its life may be missed.

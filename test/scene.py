@@ -14,9 +14,8 @@ MIXED = "is MIXED 2 files. r1/app.py fits only r1 r2/form.html fits only r2"
 # A member obeys one line at a time, and ends when the script does.
 MEMBER = """
 import ctypes, os, socket, sys, threading
-name, folder, *inherited = sys.argv[1:]
+folder, *inherited = sys.argv[1:]
 libc = ctypes.CDLL(None)
-libc.prctl(15, name.encode())  # PR_SET_NAME
 
 def connect():
     line = socket.socket(socket.AF_UNIX)
@@ -25,7 +24,7 @@ def connect():
 
 def run_exec():
     line.set_inheritable(True)
-    os.execv(sys.executable, [sys.executable, sys.argv[0], name, folder, str(line.fileno())])
+    os.execv(sys.executable, [sys.executable, sys.argv[0], folder, str(line.fileno())])
 
 line = socket.socket(fileno=int(inherited[0])) if inherited else connect()
 held = []
@@ -84,6 +83,8 @@ class Scene:
         self.deploy("r1")
         with open(f"{self.folder}/member.py", "w") as file:
             file.write(MEMBER)
+        # A process is named after its program, and this way keeps the name through an exec.
+        os.symlink(sys.executable, f"{self.folder}/{name}")
         self.server = socket.create_server(f"{self.folder}/socket", family=socket.AF_UNIX)
         self.server.settimeout(60)
         self.options = ["-r", f"{self.folder}/releases", "-c", f"{self.folder}/current", "--name", name]
@@ -92,7 +93,7 @@ class Scene:
         rig.point(f"{self.folder}/current", f"releases/{release}")
 
     def start(self, role):
-        rig.start([sys.executable, f"{self.folder}/member.py", self.name, self.folder])
+        rig.start([f"{self.folder}/{self.name}", f"{self.folder}/member.py", self.folder])
         return Member(self, role)
 
     def wait(self):
