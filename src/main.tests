@@ -437,6 +437,20 @@ test "such a read is announced in a few seconds, and not only when the watch end
   })
 }
 
+test "such a read is confirmed though the worker keeps opening the file" {
+  deploy_two_releases()
+  run_process(web(7), ["{r1}/app.so"])
+  _ = watch_while("--for 30s", () => {
+    pause()
+    for _ in 0..12 {
+      open_new_form()
+      _ = tasks.sleep(500ms)
+    }
+
+    expect Stdout.out.utf8_lossy().contains("Worker 7 (web) is MIXED")
+  })
+}
+
 type Writer =
   | holds_it
   | holds_it_in_a_thread

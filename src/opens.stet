@@ -33,6 +33,8 @@ pub data Open {
 
 pub fn Open.reads(self) -> List<Read> { @paths.map(path => Read { path, since: @since }) }
 
+fn Open.is_doubted(self) -> Bool { @stage is :doubted | :looked_at }
+
 // An exec closes files too, and that's not a read by the new program.
 data Key { pid: Pid, started: Int, image: Image, file: FileId }
 
@@ -52,9 +54,7 @@ pub type Opens {
 pub fn Opens.new() -> Opens { Opens {} }
 
 // Whether advancing could show no more reads.
-pub fn Opens.are_settled(self) -> Bool {
-  @unclosed.all((_, open) => open.stage is :doubted | :looked_at)
-}
+pub fn Opens.are_settled(self) -> Bool { @unclosed.all((_, open) => open.is_doubted()) }
 
 // Returns the files that the process has now both opened and closed. None of these events happened
 // before `since`.
@@ -76,8 +76,10 @@ pub fn Opens.note(
       stage: :fresh,
     })
 
-    open.paths.push_unique(system.decode_file_name(use.path))
-    open.stage = :fresh
+    // If each open began the stages again, a file that's opened often would never be confirmed.
+    path = system.decode_file_name(use.path)
+    if open.is_doubted() or not open.paths.has(path) { open.stage = :fresh }
+    open.paths.push_unique(path)
   }
 
   var reads = List<Read>()
