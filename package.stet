@@ -5,7 +5,12 @@ limits src/main.stet
   // The links in a release may lead anywhere, and have to be followed as a worker would.
   may read anything
   may edit $--state
-  only src/hashing, src/listener, src/releases, src/survey may use system.any_path
+
+  // These are Unix sockets only. A long --state is reached by its real path, which may be anywhere.
+  may listen on $--state, /
+  may connect to $--state, /
+  only src/desk may use network
+  only src/desk, src/hashing, src/listener, src/releases, src/survey may use system.any_path
   only src/procfs, src/listener may use src/kernel.Kernel
 
 // A sandboxed library may not look at other processes, which is this one's whole job.

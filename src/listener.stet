@@ -22,7 +22,7 @@ pub type Listener {
   has_warned_of_gap: Bool = false,
 
   // An event has no time, but it would have been taken by now if it came before the last round.
-  last_round_began: Ticks,
+  pub readonly last_round_began: Ticks,
   round_began: Ticks? = none,
 }
 

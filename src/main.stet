@@ -3,8 +3,11 @@
 // Names the workers that have loaded files from more than one release.
 import cli
 import io
+import net
 import sockets
 import unix
+import ./ask
+import ./desk { Desk }
 import ./kernel { Kernel }
 import ./releases { Layout, Releases }
 import ./report { Report }
@@ -15,9 +18,19 @@ import ./watch
 import ./workers { Pid }
 
 // The tool only looks. It writes only for --state, and only where it has just found no release.
-claim never uses files except [files.read, io.make_private_folders, io.lock, io.save, Kernel]
+claim never uses files except [
+  files.read,
+  io.make_private_folders,
+  io.lock,
+  io.save,
+  io.remove,
+  Kernel,
+]
+
 claim before io.make_private_folders(path, _) { last Releases.holds(_, path) returned false }
 claim before io.save(path, _, _) { last Releases.holds(_, path) returned false }
+claim before net.listen_at(path) { last Releases.holds(_, path) returned false }
+claim before io.remove(path, _) { last Releases.holds(_, path) returned false }
 claim never uses io.lock except [State.open]
 
 // Nor does it send a signal or start a program. test/only_looks.py covers the C behind Kernel.
@@ -36,12 +49,21 @@ data Options {
   trees: List<Pid>,         // this process and all its descendants are workers
   watch: Bool,              // keep watching until interrupted, and then report
   total: Span?,             // watch for this long, such as 10m
-  interval: Span = 1s,      // the time between looks in a watch
+  interval: Span?,          // the time between looks in a watch (default: 1s)
   state: cli.File?,         // keep the evidence in this folder, from one run to the next
+  ask: Bool,                // get the report from the watch that's using the --state folder
 }
-  where not folders.is_empty() or parent is not none, "name the releases, or give --releases",
-    not (pids.is_empty() and names.is_empty() and trees.is_empty()),
-    "choose the workers with --pid, --name or --tree"
+  where ask or not folders.is_empty() or parent is not none,
+    "name the releases, or give --releases",
+    ask or not (pids.is_empty() and names.is_empty() and trees.is_empty()),
+    "choose the workers with --pid, --name or --tree",
+    not ask or state is not none, "--ask needs the watch's --state",
+    not ask or (folders.is_empty() and parent is none and link is none and ignored.is_empty()),
+    "--ask goes by the watch's own releases and patterns",
+    not ask or (pids.is_empty() and names.is_empty() and trees.is_empty()),
+    "--ask goes by the watch's own workers",
+    not ask or (not watch and total is none and interval is none),
+    "--ask can't go with --watch, --for or --interval"
 
 Options is cli.Cli {
   folders as "RELEASE"
@@ -59,6 +81,8 @@ Options is cli.Cli {
 
 type Span = Duration where it > 0s
 
+fn Options.is_watch(self) -> Bool { @watch or @total is not none }
+
 // How long a round of the watch may go on after a signal.
 const grace = 1m
 
@@ -74,13 +98,22 @@ fn open_survey(options: Options) -> Survey {
   Survey.new(releases, Selection { pids, names, trees, own_pid: unix.Process.pid() })
 }
 
-fn look_and_report(options: Options, edit survey: Survey, edit state: State?) -> report.Outcome {
-  if options.watch or options.total is not none {
-    schedule = watch.Schedule { interval: options.interval, total: options.total else forever }
+fn look_and_report(
+  options: Options,
+  edit survey: Survey,
+  edit state: State?,
+  edit desk: Desk?,
+) -> report.Outcome {
+  if options.is_watch() {
+    schedule = watch.Schedule {
+      interval: options.interval else 1s,
+      total: options.total else forever,
+    }
+
     _ = sockets.until_signal(
       [:int, :term, :hup],
       grace,
-      () => watch.watch(edit survey, edit state, schedule),
+      () => watch.watch(edit survey, edit state, edit desk, schedule),
     )
   }
 
@@ -104,12 +137,28 @@ fn look_and_report(options: Options, edit survey: Survey, edit state: State?) ->
   report.outcome(findings)
 }
 
+fn open_desk(folder: Path, releases: Releases) -> Desk? {
+  Desk.open(folder, releases) catch e {
+    Log.line("halfold: this watch can't be asked: {e}")
+    none
+  }
+}
+
 fn run(options: Options) -> report.Outcome {
+  if options.ask and options.state is some(folder) { return ask.ask(folder.path()) }
+
   var survey = open_survey(options)
   var state = options.state.map(folder => State.open(folder.path(), survey.releases))
+
+  // Questions can wait while the evidence is loaded.
+  var desk: Desk? = none
+  if options.is_watch() and options.state is some(folder) {
+    desk = open_desk(folder.path(), survey.releases)
+  }
+
   if state is some(kept) { survey.resume(kept.load()) }
 
-  outcome = look_and_report(options, edit survey, edit state) catch failure {
+  outcome = look_and_report(options, edit survey, edit state, edit desk) catch failure {
     // A brief read can't be seen again, so it mustn't be lost to a closed pipe or a failed look.
     if edit state is some(kept) {
       kept.save(survey.evidence(), survey.releases) catch e { Log.line("halfold: {e}") }

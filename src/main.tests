@@ -1,4 +1,5 @@
 // These tests run the real main on a fake machine. The scripts in test/ use real processes.
+import fake_net
 import file_details
 import io
 import sha256
@@ -19,7 +20,8 @@ with Fs, Disk, Disks, FileInfo, FileControl = FakeDisk.new(),
   unix.Process = unix.FakeProcess.new(),
   Signals = FakeSignals.new(),
   unix.Watch = unix.FakeWatch.new(),
-  Log = FakeLog.new()
+  Log = FakeLog.new(),
+  fake_net
 
 const r1 = "/srv/releases/r1"
 const r2 = "/srv/releases/r2"
@@ -983,6 +985,115 @@ test "a watch that seldom looks still saves after a minute" {
     _ = tasks.sleep(70s)
     expect io.read("/state/evidence") != before
   })
+}
+
+// Asks the watch that's using /state. An asker is a process of its own, with its own output.
+fn ask_watch(arguments: Str = "") -> Run {
+  words = "--ask --state /state {arguments}".words().map(word => Text(word))
+  with Env = FakeEnv { vars: Map(), arguments: words }, Stdout = FakeStdout.new() {
+    exit_code = main()
+    Run { exit_code, output: Stdout.out.utf8_lossy().trim_end() }
+  }
+}
+
+// Runs a watch that never looks unless it's asked, for a minute. The link starts at r1.
+fn asked_watch(scene: concurrent fn() fails io.Error) -> Run {
+  boot("first")
+  deploy_two_releases()
+  point_link_at(r1)
+  watch_while("-c /srv/current --state /state --interval 1h --for 1m", () => {
+    _ = tasks.sleep(1s)
+    scene()
+  })
+}
+
+// With fanotify, the worker closes the file at once. Without, it has to hold it.
+fn load(process: Process, path: Str) {
+  if Kernel.is_privileged {
+    Kernel.read_briefly(process, path)
+  } else {
+    Kernel.open[process.pid] = [path]
+  }
+}
+
+test "each answer takes in what came just before its question, and the watch carries on" {
+  Kernel.is_privileged = each(true, false)
+  mixed = """
+    Releases: r1, r2
+    Current: r2
+    Worker 7 (web) is MIXED: no single release explains its 2 files.
+      r1/app.so fits only r1
+      r2/form.html fits only r2
+    1 worker, 1 mixed.
+    Restart in this order:
+      1. 7 (web): mixed
+    """
+  run = asked_watch(() => {
+    run_process(web(7))
+    load(web(7), "{r1}/app.so")
+    fine = ask_watch()
+    expect fine.exit_code == 0 and fine.output.contains("Worker 7 (web) fits r1, by 1 file.\n1 w")
+
+    point_link_at(r2)
+    outdated = ask_watch()
+    expect outdated.exit_code == 0 and outdated.output.contains("Current: r2\n")
+    expect outdated.output.ends_with("1. 7 (web): outdated")
+
+    load(web(7), "{r2}/form.html")
+    expect ask_watch() == Run { exit_code: 1, output: mixed }
+  })
+
+  expect run.exit_code == 1 and run.output.ends_with("\n\n{mixed}")
+  expect run.output.count("At:\nWorker 7 (web) is MIXED") == 1
+}
+
+test "an answer goes by what the releases hold and link to at the question" {
+  for number in 0..200 { write("{r1}/{number}.py", "") }  // These slow the watch's own listing.
+  write("{r1}/vendor/lib.py", "lib")
+  _ = asked_watch(() => {
+    run_process(web(7), ["{r2}/app.so", "{r1}/vendor/lib.py"])
+    expect ask_watch().exit_code == 1
+    if each(true, false) {
+      file_details.make_symlink("../r1/vendor", "/srv/releases/r2/linked")
+    } else {
+      write("{r2}/vendor/lib.py", "lib")
+    }
+
+    expect ask_watch().exit_code == 0
+  })
+}
+
+test "without a watch there's no answer, and nothing is created" {
+  if each(true, false) {
+    run = asked_watch(() => run_process(web(7), ["{r1}/app.so", "{r2}/form.html"]))
+    expect run.exit_code == 1
+  }
+
+  changes = Fs.changes_tried
+  expect ask_watch() == Run { exit_code: 2, output: "" }
+  expect Log.lines == ["halfold: no watch is using /state"] and Fs.changes_tried == changes
+}
+
+test "an option that's the watch's own can't go with --ask" {
+  _ = asked_watch(() => {
+    for option in [
+      r1,
+      "-r /srv/releases",
+      "-c /srv/current",
+      "-i *.so",
+      "-n web",
+      "-t 7",
+      "--watch",
+      "--for 1s",
+      "--interval 1s",
+    ] {
+      expect ask_watch(option) == Run { exit_code: 2, output: "" }
+    }
+
+    expect ask_watch().exit_code == 3
+  })
+
+  expect halfold("--ask") == Run { exit_code: 2, output: "" }
 }
 
 // The rest of this file plays generated deploys under a watch, and compares it with a plain model.

@@ -109,12 +109,20 @@ pub fn restart_order(findings: [Finding]) -> Text {
   text
 }
 
-pub fn Report.text(self) -> Text {
+pub fn Report.heading(self) -> Text {
   var text = "Releases: {@names(@releases.present)}\n"
   if @releases.current is some(current) { text.add("Current: {@name(current)}\n") }
-  for finding in @findings { text.add(@describe(finding)) }
-  mixed = @findings.count(finding => restart.is_mixed(finding))
   text
-    + "{@findings.size.with_noun("worker", "workers")}, {mixed} mixed.\n"
+}
+
+pub fn tally(findings: [Finding]) -> Text {
+  mixed = findings.count(finding => restart.is_mixed(finding))
+  "{findings.size.with_noun("worker", "workers")}, {mixed} mixed.\n"
+}
+
+pub fn Report.text(self) -> Text {
+  @heading()
+    + @findings.map(finding => @describe(finding)).join("")
+    + tally(@findings)
     + restart_order(@findings)
 }

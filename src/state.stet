@@ -23,7 +23,7 @@ const digest_size = 32
 // While it's open, no other run can use the folder and overwrite what this one has found.
 pub type State { file: Path, boot_id: Text, _lock: io.Lock, last_saved: Digest? = none }
 
-fn refuse_if_in_release(path: Path, releases: Releases) {
+pub fn refuse_if_in_release(path: Path, releases: Releases) {
   if releases.holds(path) {
     fail error.other("{path.display()} is in a release or among them; choose another --state")
   }

@@ -2,6 +2,8 @@
 import io
 import tasks
 import time
+import ./answer { Answer }
+import ./desk { Desk }
 import ./listener { Listener }
 import ./opens
 import ./procfs
@@ -137,6 +139,27 @@ fn finish_listening(edit survey: Survey, edit announced: Announced, edit listene
   print_news(announced.newly_mixed(edit survey))
 }
 
+// Answers each question that the watch has caught up with, by one report for them all.
+fn answer_questions(
+  edit survey: Survey,
+  edit announced: Announced,
+  edit listener: Listener?,
+  edit desk: Desk,
+) {
+  known_until = listener?.last_round_began else Int.max_value()
+  if not desk.has_question_before(known_until) { return }
+
+  var news = announced.newly_mixed(edit survey)
+  survey.look()
+  _ = survey.list_releases()
+  findings = survey.findings()
+  report = Report { findings, releases: survey.releases, catalog: survey.casebook.catalog }
+  desk.answer(known_until, Answer.of(report))
+  news.add(announced.newly_mixed(edit survey))
+  news.add(announced.new_order(edit survey))
+  print_news(news)
+}
+
 fn start_listener() -> Listener? {
   Listener.start() catch e {
     Log.line("halfold: brief reads will be missed, as fanotify needs root and Linux 5.15: {e}")
@@ -144,9 +167,9 @@ fn start_listener() -> Listener? {
   }
 }
 
-// Runs until the time is up or the task is canceled. Only the sleep can be canceled, because a
+// Runs until the time is up or the task is canceled. Only the pause can be canceled, because a
 // canceled read would go into the evidence as an unreadable file.
-pub fn watch(edit survey: Survey, edit state: State?, schedule: Schedule) {
+pub fn watch(edit survey: Survey, edit state: State?, edit desk: Desk?, schedule: Schedule) {
   end = Clock.monotonic() + schedule.total
   var listener = start_listener(), announced = Announced {}, next_look = Clock.monotonic()
   var next_save = Clock.monotonic() + save_interval, chores = Chores.new()
@@ -171,6 +194,10 @@ pub fn watch(edit survey: Survey, edit state: State?, schedule: Schedule) {
         next_look = Clock.monotonic() + schedule.interval
       }
 
+      if edit desk is some(open) {
+        answer_questions(edit survey, edit announced, edit listener, edit open)
+      }
+
       if Clock.monotonic() >= next_save and edit state is some(kept) {
         // To stop here would lose the very evidence that couldn't be saved.
         kept.save(survey.evidence(), survey.releases) catch e {
@@ -181,10 +208,12 @@ pub fn watch(edit survey: Survey, edit state: State?, schedule: Schedule) {
       }
     })
 
-    _ = tasks.sleep(min(pause, min(next_look, end) - Clock.monotonic()))
+    pause = min(pause, min(next_look, end) - Clock.monotonic())
+    if edit desk is some(open) { open.wait(pause) } else { _ = tasks.sleep(pause) }
   }
 
   tasks.uncanceled(forever, () => {
+    if desk.take() is some(open) { open.close(survey.releases) }
     if edit listener is some(active) { finish_listening(edit survey, edit announced, edit active) }
   })
 }

@@ -185,9 +185,12 @@ fn check_watch(steps: [Step], is_privileged: Bool) {
   sim.set_max_delay(0ms)  // Or a close call would be longer than it's taken for.
   Kernel.is_privileged = is_privileged
   start = Family.new()
-  var survey = new_survey(), state: State? = none
+  var survey = new_survey(), state: State? = none, desk: Desk? = none
   (_, family) = tasks.all(
-    () => watch(edit survey, edit state, Schedule { interval: 500ms, total: 3s * steps.size + 2s }),
+    () => watch(edit survey, edit state, edit desk, Schedule {
+      interval: 500ms,
+      total: 3s * steps.size + 2s,
+    }),
     () => played_out(start, steps),
   )
 

@@ -1,0 +1,139 @@
+// Carries questions to a watch, and its answers back, through a socket in the state folder.
+//
+// To connect is to ask, so the watch never has to read anything that an asker wrote. It sends the
+// answer and closes the connection.
+import bytes
+import conns { Conns }
+import error
+import io
+import net
+import system
+import tasks
+import unix
+import ./answer { Answer }
+import ./procfs
+import ./releases { Releases }
+import ./state
+import ./workers { Ticks }
+
+const longest_relative_socket_path = 103
+
+fn socket_in(folder: Path) -> Path {
+  socket: Path = "{folder}/halfold.sock"
+  if socket.display().size <= longest_relative_socket_path { return socket }
+  "{system.any_path(io.real_path(folder))}/halfold.sock"
+}
+
+// `asked` is when the watch took the question, and so is never too early.
+data Question { connection: Int, asked: Ticks }
+
+// The watch's end. Nothing here waits for any one asker.
+pub type Desk {
+  socket: Path,
+  listener: net.Conn,
+  connections: Conns<Int>,
+  connection_count: Int = 0,
+  questions: List<Question> = [],
+}
+
+// The listener needs descriptors for its events, and would lose them if askers took them all.
+fn max_connections() -> Size {
+  :ok(limit, _) = unix.Process.resource_limit(:files) else panic("Linux always gives this limit")
+  Size(limit / 2)
+}
+
+// The caller has to hold the folder's lock.
+pub fn Desk.open(folder: Path, releases: Releases) -> Desk {
+  socket = socket_in(folder)
+  state.refuse_if_in_release(socket, releases)
+  listener = net.listen_at(socket)
+  connections = Conns<Int>.new(conns.Limits {
+    max_unsent_bytes: system.no_limit,
+    max_connections: max_connections(),
+    idle_timeout: forever,
+    write_timeout: forever,
+  })
+
+  Desk { socket, listener, connections }
+}
+
+// Sends what it can and takes new questions, until one comes or the time is up.
+pub fn Desk.wait(edit self, time: Duration) {
+  tasks.limit_waits(time, () => @connections.wait_and_accept([@listener.id()]))
+  while @connections.next() is some(event) {
+    match take event {
+      :accepted(connection, _) => @take_question(connection)
+      :read_closed(connection) => @connections.abort(connection)
+      :closed(connection, _) => @questions.retain(question => question.connection != connection)
+      :data(_, _) | :writable(_) => {}
+    }
+  }
+}
+
+fn Desk.take_question(edit self, take connection: net.Conn) {
+  @connection_count += 1
+  if @connections.add(@connection_count, connection) {
+    @questions.push(Question { connection: @connection_count, asked: procfs.ticks() })
+  }
+}
+
+pub fn Desk.has_question_before(self, time: Ticks) -> Bool {
+  @questions.any(question => question.asked < time)
+}
+
+// Answers the questions from before `known_until`, and keeps the others.
+pub fn Desk.answer(edit self, known_until: Ticks, answer: Answer) {
+  message = bytes.encode(answer)
+  for question in @questions {
+    if question.asked >= known_until { continue }
+    _ = @connections.send(question.connection, message)
+    @connections.close(question.connection)
+  }
+
+  @questions.retain(question => question.asked >= known_until)
+}
+
+// Hangs up on the askers. A socket that's left behind does no harm, since nothing listens there.
+pub fn Desk.close(take self, releases: Releases) {
+  {
+    state.refuse_if_in_release(@socket, releases)
+    io.remove(@socket, durable: false)
+  } catch _ {}
+}
+
+const longest_silence = 10s
+
+fn shown(folder: Path) -> LogLine { system.unquoted_line(folder.display()) }
+
+fn no_watch(folder: Path) -> error.Error { error.other("no watch is using {shown(folder)}") }
+
+fn no_answer(folder: Path) -> error.Error {
+  error.other("the watch that's using {shown(folder)} didn't answer")
+}
+
+// Trying the folder's lock instead could keep a watch from starting.
+fn connect(folder: Path) -> net.Conn {
+  _ = io.Folder.open_to_read(folder) catch io.Error { reason: :missing | :not_folder, .. } {
+    fail no_watch(folder)
+  }
+
+  match Net.connect(net.socket_at(socket_in(folder)), 0) {
+    :ok(connection) => connection
+    :refused(:not_listening) => fail no_watch(folder)
+    :timed_out => fail no_answer(folder)
+    else => fail error.other("can't connect to the socket in {shown(folder)}")
+  }
+}
+
+// The asker's end: asks once, and waits for the answer.
+pub fn fetch(folder: Path) -> Answer {
+  connection = connect(folder)
+  var received = List<u8>()
+  loop {
+    match tasks.limit_waits(longest_silence, () => Net.read(connection, edit received, 1 << 16)) {
+      :ok(_) => {}
+      :closed => return bytes.try_decode<Answer>(received) else fail no_answer(folder)
+      :timed_out | :canceled | :malformed => fail no_answer(folder)
+    }
+  }
+}
