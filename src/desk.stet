@@ -1,7 +1,7 @@
 // Carries questions to a watch, and its answers back, through a socket in the state folder.
 //
-// To connect is to ask, so the watch never has to read anything that an asker wrote. It sends the
-// answer and closes the connection.
+// To connect is to ask, so the watch never has to read anything that an asker wrote. It sends any
+// number of `not_yet` bytes, then `here_it_is` and the answer, and closes the connection.
 import bytes
 import conns { Conns }
 import error
@@ -15,6 +15,9 @@ import ./procfs
 import ./releases { Releases }
 import ./state
 import ./workers { Ticks }
+
+const not_yet: u8 = 0
+const here_it_is: u8 = 1
 
 const longest_relative_socket_path = 103
 
@@ -81,9 +84,14 @@ pub fn Desk.has_question_before(self, time: Ticks) -> Bool {
   @questions.any(question => question.asked < time)
 }
 
+// Tells the askers that the watch is still working on their answers.
+pub fn Desk.keep_in_touch(edit self) {
+  for question in @questions { _ = @connections.send(question.connection, [not_yet]) }
+}
+
 // Answers the questions from before `known_until`, and keeps the others.
 pub fn Desk.answer(edit self, known_until: Ticks, answer: Answer) {
-  message = bytes.encode(answer)
+  message = concat([[here_it_is], bytes.encode(answer)])
   for question in @questions {
     if question.asked >= known_until { continue }
     _ = @connections.send(question.connection, message)
@@ -125,6 +133,8 @@ fn connect(folder: Path) -> net.Conn {
   }
 }
 
+fn answer_in(received: [u8]) -> Answer? { bytes.try_decode<Answer>(try received.cut(here_it_is).1) }
+
 // The asker's end: asks once, and waits for the answer.
 pub fn fetch(folder: Path) -> Answer {
   connection = connect(folder)
@@ -132,7 +142,7 @@ pub fn fetch(folder: Path) -> Answer {
   loop {
     match tasks.limit_waits(longest_silence, () => Net.read(connection, edit received, 1 << 16)) {
       :ok(_) => {}
-      :closed => return bytes.try_decode<Answer>(received) else fail no_answer(folder)
+      :closed => return answer_in(received) else fail no_answer(folder)
       :timed_out | :canceled | :malformed => fail no_answer(folder)
     }
   }

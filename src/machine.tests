@@ -2,6 +2,7 @@
 import file_details
 import glue
 import io
+import sim
 import system
 import ./hashing
 import ./image { Addresses }
@@ -16,6 +17,7 @@ pub shared type FakeKernel {
   pub folders: Set<Text> = Set(),
   pub refused: Set<Text> = Set(),  // folders that can't be added
   pub queue: Deque<Batch> = Deque(),
+  pub time_per_batch: Duration? = none,
 }
 
 pub FakeKernel is Kernel {
@@ -47,7 +49,10 @@ pub FakeKernel is Kernel {
     @folders.add(path.utf8_lossy())
   }
 
-  fn take_events(edit self) -> Batch { @queue.pop_front() else Batch {} }
+  fn take_events(edit self) -> Batch {
+    if @time_per_batch is some(time) { sim.block_core(time) }
+    @queue.pop_front() else Batch {}
+  }
 }
 
 // The process opens a file, reads it and closes it. That's only noticed if its folder is watched.

@@ -1063,6 +1063,100 @@ test "an answer goes by what the releases hold and link to at the question" {
   })
 }
 
+// How long the scene takes.
+fn timed(scene: fn()) -> Duration {
+  began = Clock.monotonic()
+  scene()
+  Clock.monotonic() - began
+}
+
+// Starts a worker that has loaded r1's code, and deploys r2.
+fn start_outdated(process: Process) {
+  run_process(process)
+  Kernel.read_briefly(process, "{r1}/app.so")
+  _ = tasks.sleep(1s)
+  point_link_at(r2)
+}
+
+test "an answer waits for a read to be confirmed, which is quick if the file is still open" {
+  is_held = each(true, false)
+  _ = asked_watch(() => {
+    start_outdated(web(7))
+    _ = tasks.sleep(250ms * each(0..4))
+    open_new_form()
+    if is_held { Kernel.open[7] = ["{r2}/form.html"] }
+    expect timed(() => expect ask_watch().exit_code == 1) < if is_held { 1s } else { 5s }
+  })
+}
+
+test "opens that keep coming after a question don't put off its answer" {
+  for number in 0..40 { write("{r2}/{number}.log", "") }
+  is_written = each(true, false)
+  _ = asked_watch(() => {
+    start_outdated(web(7))
+    _ = tasks.all(
+      () => {
+        _ = tasks.sleep(1s)
+        expect timed(() => expect ask_watch().exit_code != 2) < 5s
+      },
+      () => {
+        for number in 0..40 {
+          log = "{r2}/{if is_written { number % 2 } else { number }}.log"
+          Kernel.queue.push_back(machine.open_without_closing(web(7), log))
+          _ = tasks.sleep(400ms)
+          if is_written {
+            Kernel.queue.push_back(Batch {
+              written: [machine.id_of("{r2}/{(number + 1) % 2}.log")],
+            })
+          }
+        }
+      },
+    )
+  })
+}
+
+test "asking doesn't take a writer that's slow to close its file for a reader" {
+  run = asked_watch(() => {
+    start_outdated(web(7))
+    open_new_form()
+    _ = tasks.all(
+      () => expect ask_watch().exit_code == 0,
+      () => {
+        while Kernel.written_files.calls.is_empty() { _ = tasks.sleep(10ms) }
+        _ = tasks.sleep(700ms)
+        Kernel.queue.push_back(Batch { written: [machine.id_of("{r2}/form.html")] })
+      },
+    )
+  })
+
+  expect not run.output.contains("MIXED")
+}
+
+test "a mixed worker that ends just before a question is announced, and isn't in the answer" {
+  run = asked_watch(() => {
+    run_process(web(8), ["{r1}/app.so"])
+    start_outdated(web(7))
+    if each(true, false) { Kernel.read_briefly(web(7), "{r2}/form.html") } else { open_new_form() }
+    _ = tasks.sleep(1s)
+    end_process(web(7))
+    answer = ask_watch()
+    expect answer.exit_code == 0 and answer.output.contains("1 worker, 0 mixed")
+  })
+
+  expect run.output.count("Worker 7 (web) is MIXED") == 1
+}
+
+test "an asker waits on for a watch that's working through a long queue" {
+  sim.set_max_delay(0ms)
+  _ = asked_watch(() => {
+    start_outdated(web(7))
+    Kernel.time_per_batch = 50ms
+    for _ in 0..300 { Kernel.queue.push_back(Batch { is_last: false }) }
+    Kernel.read_briefly(web(7), "{r2}/form.html")
+    expect timed(() => expect ask_watch().exit_code == 1) > 10s
+  })
+}
+
 test "without a watch there's no answer, and nothing is created" {
   if each(true, false) {
     run = asked_watch(() => run_process(web(7), ["{r1}/app.so", "{r2}/form.html"]))

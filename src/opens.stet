@@ -29,6 +29,7 @@ pub data Open {
   since: Ticks,
   heard: Ticks,
   stage: Stage,
+  since_doubt: Ticks,  // like `since`, but leaving out the opens that were doubted
 }
 
 pub fn Open.reads(self) -> List<Read> { @paths.map(path => Read { path, since: @since }) }
@@ -56,6 +57,12 @@ pub fn Opens.new() -> Opens { Opens {} }
 // Whether advancing could show no more reads.
 pub fn Opens.are_settled(self) -> Bool { @unclosed.all((_, open) => open.is_doubted()) }
 
+// The wanted opens that advancing may yet show to be reads.
+pub fn Opens.unconfirmed<E>(self, is_wanted: fn(Process, Str) -> Bool fails E) -> List<Open> {
+  @unclosed.values()
+    .filter(open => not open.is_doubted() and open.paths.any(path => is_wanted(open.process, path)))
+}
+
 // Returns the files that the process has now both opened and closed. None of these events happened
 // before `since`.
 pub fn Opens.note(
@@ -74,7 +81,10 @@ pub fn Opens.note(
       since,
       heard,
       stage: :fresh,
+      since_doubt: since,
     })
+
+    if open.is_doubted() { open.since_doubt = since }
 
     // If each open began the stages again, a file that's opened often would never be confirmed.
     path = system.decode_file_name(use.path)

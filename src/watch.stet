@@ -5,7 +5,7 @@ import time
 import ./answer { Answer }
 import ./desk { Desk }
 import ./listener { Listener }
-import ./opens
+import ./opens { Open }
 import ./procfs
 import ./report { Report }
 import ./restart
@@ -139,6 +139,30 @@ fn finish_listening(edit survey: Survey, edit announced: Announced, edit listene
   print_news(announced.newly_mixed(edit survey))
 }
 
+fn unconfirmed_opens(survey: Survey, listener: Listener) -> List<Open> {
+  listener.opens.unconfirmed((process, path) => survey.would_note(process, path))
+}
+
+// An open needn't go through its stages if /proc shows the file open only for reading.
+fn confirm_held_opens(edit survey: Survey, edit announced: Announced, listener: Listener) {
+  for process, its_opens in unconfirmed_opens(survey, listener).group_by(open => open.process) {
+    held = Set.of(procfs.files_in_use(process) catch procfs.Hidden(_) { continue })
+    for open in its_opens {
+      reads = open.reads().filter(read => held.has(read.path))
+      if not reads.is_empty() {
+        hear(edit survey, edit announced, process, open.heard, reads)
+      }
+    }
+  }
+}
+
+// Each read from before this time is in the evidence, unless only a look can show it. The stages
+// aren't hurried for a question, as that could take a slow writer for a reader.
+fn heard_until(survey: Survey, listener: Listener) -> Ticks {
+  earliest = unconfirmed_opens(survey, listener).map(open => open.since_doubt).min()
+  min(listener.last_round_began, earliest else Int.max_value())
+}
+
 // Answers each question that the watch has caught up with, by one report for them all.
 fn answer_questions(
   edit survey: Survey,
@@ -146,7 +170,14 @@ fn answer_questions(
   edit listener: Listener?,
   edit desk: Desk,
 ) {
-  known_until = listener?.last_round_began else Int.max_value()
+  if not desk.has_question_before(Int.max_value()) { return }
+  var known_until = Int.max_value()
+  if listener is some(active) {
+    confirm_held_opens(edit survey, edit announced, active)
+    known_until = heard_until(survey, active)
+  }
+
+  desk.keep_in_touch()
   if not desk.has_question_before(known_until) { return }
 
   var news = announced.newly_mixed(edit survey)
