@@ -17,13 +17,15 @@ pub shared type FakeKernel {
   pub folders: Set<Text> = Set(),
   pub refused: Set<Text> = Set(),  // folders that can't be added
   pub queue: Deque<Batch> = Deque(),
+  pub after_next_look: Batch? = none,  // queued when descriptors are next listed
   pub time_per_batch: Duration? = none,
 }
 
 pub FakeKernel is Kernel {
   fn ticks(self) -> Int { Clock.now().ms() / 10 }
 
-  fn open_files(self, pid: Int) -> List<List<u8>> fails glue.LibraryError {
+  fn open_files(edit self, pid: Int) -> List<List<u8>> fails glue.LibraryError {
+    if @after_next_look.take() is some(batch) { @queue.push_back(batch) }
     if @hidden.has(pid) { fail glue.LibraryError { message: "Permission denied" } }
     paths = @open.get(pid) else return []
     paths.map(path => system.raw_name_bytes(path))

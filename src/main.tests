@@ -1146,6 +1146,47 @@ test "a mixed worker that ends just before a question is announced, and isn't in
   expect run.output.count("Worker 7 (web) is MIXED") == 1
 }
 
+test "asking doesn't give a child a file that its parent opened long after the fork" {
+  master = started_afresh(web(7), 1)
+  is_doubted = each(true, false)
+  run = asked_watch(() => {
+    start_outdated(master)
+    run_process(child_of(master, 8))
+    pause()
+
+    // This tries each part of the round that answers.
+    _ = tasks.all(
+      () => {
+        _ = tasks.sleep(10ms)
+        expect ask_watch().exit_code != 2
+      },
+      () => {
+        _ = tasks.sleep(8ms * each(0..20))
+        Kernel.queue.push_back(machine.open_without_closing(master, "{r2}/form.html"))
+        Kernel.open[7] = ["{r2}/form.html"]
+        if is_doubted { Kernel.queue.push_back(Batch { has_gap: true }) }
+      },
+    )
+
+    expect ask_watch().output.contains("Worker 7 (web) is MIXED")
+  })
+
+  expect run.output.contains("Worker 8 (web) fits r1, by 1 file.")
+}
+
+test "a doubted open counts in the answer, though it's closed just as the watch looks" {
+  _ = asked_watch(() => {
+    start_outdated(web(7))
+    open_new_form()
+    Kernel.queue.push_back(Batch { has_gap: true })
+    pause()
+
+    // The close is queued after the watch has caught up, and the file is gone by its look.
+    Kernel.after_next_look = machine.close_last(web(7), "{r2}/form.html")
+    expect ask_watch().exit_code == 1
+  })
+}
+
 test "an asker waits on for a watch that's working through a long queue" {
   sim.set_max_delay(0ms)
   _ = asked_watch(() => {

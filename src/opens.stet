@@ -12,7 +12,7 @@ import ./hashing
 import ./image { Image }
 import ./kernel { FileId, Use }
 import ./procfs
-import ./survey { Read }
+import ./survey { Look, Read }
 import ./workers { Pid, Process, Ticks }
 
 pub type Stage =
@@ -61,6 +61,23 @@ pub fn Opens.are_settled(self) -> Bool { @unclosed.all((_, open) => open.is_doub
 pub fn Opens.unconfirmed<E>(self, is_wanted: fn(Process, Str) -> Bool fails E) -> List<Open> {
   @unclosed.values()
     .filter(open => not open.is_doubted() and open.paths.any(path => is_wanted(open.process, path)))
+}
+
+// A look dates each file at the look before, but its open may show that it came much later.
+pub fn Opens.date(self, edit look: Look) {
+  var dates = Map<(Pid, Ticks, Text), Ticks>()
+  for _, open in @unclosed {
+    for path in open.paths {
+      dates[(open.process.pid, open.process.started, path)] = open.since
+    }
+  }
+
+  for edit holding in look.holdings {
+    for edit read in holding.reads {
+      since = dates.get((holding.process.pid, holding.process.started, read.path)) else continue
+      read.since = max(read.since, since)
+    }
+  }
 }
 
 // Returns the files that the process has now both opened and closed. None of these events happened

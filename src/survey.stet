@@ -159,8 +159,16 @@ pub fn Survey.list_releases(edit self) -> Int {
   count
 }
 
+// The files that a worker had open or mapped at the time `seen`.
+pub data Holding { process: Process, seen: Ticks, reads: List<Read> }
+
+// What a look has found, before it goes into the evidence.
+pub data Look { began: Ticks, running: Map<Pid, Process>, holdings: List<Holding> }
+
 // Adds the files that each worker has open or mapped right now.
-pub fn Survey.look(edit self) {
+pub fn Survey.look(edit self) { @finish_look(@begin_look()) }
+
+pub fn Survey.begin_look(edit self) -> Look {
   @refresh_releases()
   began = procfs.ticks()
   running = procfs.running()
@@ -169,6 +177,7 @@ pub fn Survey.look(edit self) {
   @casebook.keep_running(running)
   @hidden.clear()
 
+  var holdings = List<Holding>()
   for pid, process in running {
     if not @is_worker(process, parent => copy (try running.get(parent))) { continue }
     @admit(@line_of(process, parent => copy (try running.get(parent))))
@@ -180,9 +189,15 @@ pub fn Survey.look(edit self) {
     // A first look can't tell how long a file has been held, so it dates it after every fork.
     now = procfs.ticks()
     since = @last_look else (if last_fork == now { now + 1 } else { now })
-    @note_uses(process, now, paths.map(path => Read { path, since }))
+    holdings.push(Holding { process, seen: now, reads: paths.map(path => Read { path, since }) })
   }
 
+  Look { began, running, holdings }
+}
+
+pub fn Survey.finish_look(edit self, take look: Look) {
+  Look { began, running, holdings } = take look
+  for holding in holdings { @note_uses(holding.process, holding.seen, holding.reads) }
   @casebook.forget_replaced(running, began)
   @running = running
   @last_look = began

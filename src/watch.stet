@@ -126,11 +126,15 @@ fn listen(edit survey: Survey, edit announced: Announced, edit listener: Listene
   false
 }
 
+fn catch_up(edit survey: Survey, edit announced: Announced, edit listener: Listener) {
+  listener.catch_up(
+    (process, reads) => hear(edit survey, edit announced, process, procfs.ticks(), reads)
+  )
+}
+
 fn finish_listening(edit survey: Survey, edit announced: Announced, edit listener: Listener) {
   for stage in opens.Stage.all {
-    listener.catch_up(
-      (process, reads) => hear(edit survey, edit announced, process, procfs.ticks(), reads)
-    )
+    catch_up(edit survey, edit announced, edit listener)
     advance_opens(edit survey, edit announced, edit listener)
     if stage is :unwritten or listener.opens.are_settled() { break }
     _ = tasks.sleep(tick)
@@ -163,6 +167,19 @@ fn heard_until(survey: Survey, listener: Listener) -> Ticks {
   min(listener.last_round_began, earliest else Int.max_value())
 }
 
+// The last look may be long past, so this one is helped by the events that came while it ran. A
+// file that was closed just before it isn't missed, and one that was just opened doesn't go to
+// every child that was forked since the last.
+fn look_out_of_turn(edit survey: Survey, edit announced: Announced, edit listener: Listener?) {
+  var look = survey.begin_look()
+  if edit listener is some(active) {
+    catch_up(edit survey, edit announced, edit active)
+    active.opens.date(edit look)
+  }
+
+  survey.finish_look(look)
+}
+
 // Answers each question that the watch has caught up with, by one report for them all.
 fn answer_questions(
   edit survey: Survey,
@@ -181,7 +198,7 @@ fn answer_questions(
   if not desk.has_question_before(known_until) { return }
 
   var news = announced.newly_mixed(edit survey)
-  survey.look()
+  look_out_of_turn(edit survey, edit announced, edit listener)
   _ = survey.list_releases()
   findings = survey.findings()
   report = Report { findings, releases: survey.releases, catalog: survey.casebook.catalog }
