@@ -1,6 +1,7 @@
 // What a watch tells an asker.
 import bytes { Bytes }
 import ./report { Outcome, Report }
+import ./restart
 import ./survey { Finding }
 import ./workers { Pid }
 
@@ -16,11 +17,53 @@ pub fn Answer.of(full: Report) -> Answer {
   }
 }
 
-pub fn Answer.outcome(self) -> Outcome { report.outcome(@findings) }
+// The rest take the numbers that the asker named. With none, it means every worker.
+fn Answer.chosen(self, named: [Pid]) -> List<Finding> {
+  @findings.filter(finding => named.is_empty() or named.has(finding.process.pid))
+}
 
-pub fn Answer.text(self) -> Text {
+pub fn Answer.has_worker(self, pid: Pid) -> Bool {
+  @findings.any(finding => finding.process.pid == pid)
+}
+
+pub fn Answer.outcome(self, named: [Pid]) -> Outcome {
+  spec asked = @findings.filter(finding => named.is_empty() or named.has(finding.process.pid))
+  spec has_stranger = any pid in named {
+    every finding in @findings { finding.process.pid != pid }
+  }
+
+  claim (result is :mixed) == any finding in asked { finding.verdict is :mixed(_) }
+  claim if has_stranger { result is :mixed | :cannot_tell } else { result == report.outcome(asked) }
+
+  outcome = report.outcome(@chosen(named))
+  if outcome is :mixed or named.all(pid => @has_worker(pid)) { outcome } else { :cannot_tell }
+}
+
+// The full restart order, cut down to the named workers and their ancestors.
+pub fn Answer.order(self, named: [Pid]) -> List<Finding> {
+  claim result == restart.order(@findings).filter(finding => {
+    named.is_empty()
+      or named.has(finding.process.pid)
+      or @findings.any(
+        below => named.has(below.process.pid) and below.ancestors.has(finding.process.pid)
+      )
+  })
+
+  chosen = @chosen(named)
+  restart.order(@findings).filter(finding => {
+    pid = finding.process.pid
+    named.is_empty() or named.has(pid) or chosen.any(below => below.ancestors.has(pid))
+  })
+}
+
+pub fn Answer.text(self, named: [Pid]) -> Text {
+  chosen = @chosen(named)
   @heading
-    + @findings.map(finding => copy @descriptions[finding.process.pid]).join("")
-    + report.tally(@findings)
-    + report.restart_order(@findings)
+    + chosen.map(finding => copy @descriptions[finding.process.pid]).join("")
+    + report.tally(chosen)
+    + report.describe_order(@order(named), @findings)
+}
+
+pub fn Answer.bare_order(self, named: [Pid]) -> Text {
+  @order(named).map(finding => "{finding.process.pid}\n").join("")
 }

@@ -44,7 +44,7 @@ data Options {
   parent: cli.File?,        // every folder in this one is a release
   link: cli.File?,          // the link that points at the current release
   ignored: List<Text>,      // leave out files that match this gitignore pattern
-  pids: List<Pid>,          // a worker's process number
+  pids: List<Pid>,          // a worker's process number, or with --ask one to ask about
   names: List<Text>,        // every process with this name is a worker
   trees: List<Pid>,         // this process and all its descendants are workers
   watch: Bool,              // keep watching until interrupted, and then report
@@ -52,6 +52,7 @@ data Options {
   interval: Span?,          // the time between looks in a watch (default: 1s)
   state: cli.File?,         // keep the evidence in this folder, from one run to the next
   ask: Bool,                // get the report from the watch that's using the --state folder
+  order: Bool,              // with --ask, print only the process numbers of the restart order
 }
   where ask or not folders.is_empty() or parent is not none,
     "name the releases, or give --releases",
@@ -60,10 +61,10 @@ data Options {
     not ask or state is not none, "--ask needs the watch's --state",
     not ask or (folders.is_empty() and parent is none and link is none and ignored.is_empty()),
     "--ask goes by the watch's own releases and patterns",
-    not ask or (pids.is_empty() and names.is_empty() and trees.is_empty()),
-    "--ask goes by the watch's own workers",
+    not ask or (names.is_empty() and trees.is_empty()), "--ask goes by the watch's own workers",
     not ask or (not watch and total is none and interval is none),
-    "--ask can't go with --watch, --for or --interval"
+    "--ask can't go with --watch, --for or --interval",
+    ask or not order, "--order needs --ask"
 
 Options is cli.Cli {
   folders as "RELEASE"
@@ -145,7 +146,9 @@ fn open_desk(folder: Path, releases: Releases) -> Desk? {
 }
 
 fn run(options: Options) -> report.Outcome {
-  if options.ask and options.state is some(folder) { return ask.ask(folder.path()) }
+  if options.ask and options.state is some(folder) {
+    return ask.ask(folder.path(), ask.Request { pids: options.pids, only_order: options.order })
+  }
 
   var survey = open_survey(options)
   var state = options.state.map(folder => State.open(folder.path(), survey.releases))

@@ -1198,6 +1198,55 @@ test "an asker waits on for a watch that's working through a long queue" {
   })
 }
 
+// Master 7 forks 9 and then 8, which becomes mixed. 20 isn't a worker.
+fn start_family() {
+  master = started_afresh(web(7), 1)
+  start_outdated(master)
+  run_process(child_of(master, 9))
+  younger = child_of(master, 8)
+  run_process(younger)
+  run_process(Process { ..web(20), name: "other" }, ["{r1}/app.so"])
+  Kernel.read_briefly(younger, "{r2}/form.html")
+}
+
+test "an answer can be cut down to some workers, or to the numbers of the restart order" {
+  output = """
+    Releases: r1, r2
+    Current: r2
+    Worker 9 (web) fits r1, by 1 file.
+      It's outdated, so the next file that it loads could make it mixed.
+    1 worker, 0 mixed.
+    Restart in this order:
+      1. 7 (web): outdated, and a mixed worker descends from it
+      2. 9 (web): outdated
+    """
+  _ = asked_watch(() => {
+    expect ask_watch("--order") == Run { exit_code: 3, output: "" }
+    start_family()
+    expect ask_watch("--order") == Run { exit_code: 1, output: "7\n8\n9" }
+    expect ask_watch("--pid 9") == Run { exit_code: 0, output }
+    expect ask_watch("--pid 9 --pid 9") == Run { exit_code: 0, output }
+    expect ask_watch("--pid 8 --order") == Run { exit_code: 1, output: "7\n8" }
+    expect ask_watch("--pid 7 --order") == Run { exit_code: 0, output: "7" }
+    expect ask_watch("--pid 9 --pid 8 --order") == Run { exit_code: 1, output: "7\n8\n9" }
+  })
+
+  expect Log.lines.is_empty()
+}
+
+test "asking about a process that isn't a worker gets a warning, and doesn't make it one" {
+  stranger = each(20, 21)
+  _ = asked_watch(() => {
+    start_family()
+    answer = ask_watch("--pid 9 --pid {stranger} --pid {stranger}")
+    expect answer.exit_code == 3 and answer.output.contains("1 worker, 0 mixed.")
+    expect Log.lines == ["halfold: process {stranger} isn't a worker"]
+    expect ask_watch("--pid 8 --pid {stranger}").exit_code == 1
+    expect ask_watch("--pid {stranger} --order") == Run { exit_code: 3, output: "" }
+    expect ask_watch().output.contains("3 workers, 1 mixed.")
+  })
+}
+
 test "without a watch there's no answer, and nothing is created" {
   if each(true, false) {
     run = asked_watch(() => run_process(web(7), ["{r1}/app.so", "{r2}/form.html"]))
@@ -1229,6 +1278,7 @@ test "an option that's the watch's own can't go with --ask" {
   })
 
   expect halfold("--ask") == Run { exit_code: 2, output: "" }
+  expect halfold("-r /srv/releases -p 7 --order") == Run { exit_code: 2, output: "" }
 }
 
 // The rest of this file plays generated deploys under a watch, and compares it with a plain model.

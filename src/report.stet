@@ -95,7 +95,10 @@ pub fn Report.describe(self, finding: Finding) -> Text {
 }
 
 pub fn restart_order(findings: [Finding]) -> Text {
-  order = restart.order(findings)
+  describe_order(restart.order(findings), findings)
+}
+
+pub fn describe_order(order: [Finding], findings: [Finding]) -> Text {
   if order.is_empty() { return "No restart is suggested.\n" }
 
   var text = "Restart in this order:\n"
