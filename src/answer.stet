@@ -3,17 +3,47 @@ import bytes { Bytes }
 import ./report { Outcome, Report }
 import ./restart
 import ./survey { Finding }
-import ./workers { Pid }
+import ./workers { Pid, Ticks }
 
 // Only the watch knows the releases, so it words whatever depends on them.
-pub data Answer { heading: Text, findings: List<Finding>, descriptions: Map<Pid, Text> }
+pub data Answer {
+  watch_began: Ticks,  // This tells one watch from the next in the same folder.
+  heading: Text,
+  findings: List<Finding>,
+  descriptions: Map<Pid, Text>,
+}
+
 pub Answer is Bytes
 
-pub fn Answer.of(full: Report) -> Answer {
+pub fn Answer.of(full: Report, watch_began: Ticks) -> Answer {
   Answer {
+    watch_began,
     heading: full.heading(),
     findings: copy full.findings,
     descriptions: Map.of(full.findings, finding => (finding.process.pid, full.describe(finding))),
+  }
+}
+
+// A wait goes on until this is clean.
+pub fn Answer.outcome_of_wait(self) -> Outcome {
+  spec usual = report.outcome(@findings)
+  spec has_outdated = any finding in @findings { finding.is_outdated }
+  claim result == if usual is :clean and has_outdated { :still_outdated } else { usual }
+
+  // A deploy is never told that all is well while a worker needs a restart, or before any has
+  // loaded a file.
+  claim if result is :clean {
+    (any finding in @findings { finding.verdict is :consistent(_) })
+      and every finding in @findings {
+        finding.verdict is not :mixed(_) and not finding.is_outdated
+      }
+  }
+
+  outcome = report.outcome(@findings)
+  if outcome is :clean and not restart.order(@findings).is_empty() {
+    :still_outdated
+  } else {
+    outcome
   }
 }
 

@@ -32,6 +32,7 @@ data Question { connection: Int, asked: Ticks }
 
 // The watch's end. Nothing here waits for any one asker.
 pub type Desk {
+  pub readonly opened: Ticks,
   socket: Path,
   listener: net.Conn,
   connections: Conns<Int>,
@@ -57,7 +58,7 @@ pub fn Desk.open(folder: Path, releases: Releases) -> Desk {
     write_timeout: forever,
   })
 
-  Desk { socket, listener, connections }
+  Desk { opened: procfs.ticks(), socket, listener, connections }
 }
 
 // Sends what it can and takes new questions, until one comes or the time is up.
@@ -115,7 +116,7 @@ fn shown(folder: Path) -> LogLine { system.unquoted_line(folder.display()) }
 
 fn no_watch(folder: Path) -> error.Error { error.other("no watch is using {shown(folder)}") }
 
-fn no_answer(folder: Path) -> error.Error {
+pub fn no_answer(folder: Path) -> error.Error {
   error.other("the watch that's using {shown(folder)} didn't answer")
 }
 

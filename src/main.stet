@@ -38,7 +38,7 @@ claim never uses programs except [Kernel]
 claim never uses unix.ProcessControl except [Kernel]
 
 // Finds workers whose files no single release explains. Exits with 0 if none is mixed, 1 if any is,
-// 2 after an error, and 3 if it can't tell.
+// 2 after an error, 3 if it can't tell, and 4 if a wait ends with workers only outdated.
 data Options {
   folders: List<cli.File>,  // a release's folder
   parent: cli.File?,        // every folder in this one is a release
@@ -53,6 +53,7 @@ data Options {
   state: cli.File?,         // keep the evidence in this folder, from one run to the next
   ask: Bool,                // get the report from the watch that's using the --state folder
   order: Bool,              // with --ask, print only the process numbers of the restart order
+  wait: Duration?,          // with --ask, wait up to this long for all to be well
 }
   where ask or not folders.is_empty() or parent is not none,
     "name the releases, or give --releases",
@@ -64,7 +65,9 @@ data Options {
     not ask or (names.is_empty() and trees.is_empty()), "--ask goes by the watch's own workers",
     not ask or (not watch and total is none and interval is none),
     "--ask can't go with --watch, --for or --interval",
-    ask or not order, "--order needs --ask"
+    ask or not order, "--order needs --ask",
+    ask or wait is none, "--wait needs --ask",
+    wait is none or pids.is_empty(), "--wait can't go with --pid"
 
 Options is cli.Cli {
   folders as "RELEASE"
@@ -77,6 +80,7 @@ Options is cli.Cli {
   watch as "-w --watch"
   total as "--for DURATION"
   interval as "--interval DURATION"
+  wait as "--wait DURATION"
   state as "-s --state FOLDER"
 }
 
@@ -147,7 +151,11 @@ fn open_desk(folder: Path, releases: Releases) -> Desk? {
 
 fn run(options: Options) -> report.Outcome {
   if options.ask and options.state is some(folder) {
-    return ask.ask(folder.path(), ask.Request { pids: options.pids, only_order: options.order })
+    return ask.ask(folder.path(), ask.Request {
+      pids: options.pids,
+      only_order: options.order,
+      wait: options.wait,
+    })
   }
 
   var survey = open_survey(options)

@@ -1247,6 +1247,71 @@ test "asking about a process that isn't a worker gets a warning, and doesn't mak
   })
 }
 
+test "a wait that runs out gives the answer as of then" {
+  _ = asked_watch(() => {
+    expect ask_watch("--wait 0s").exit_code == 3
+    start_outdated(web(7))
+    outdated = ask_watch().output
+    time = timed(() => expect ask_watch("--wait 12s") == Run { exit_code: 4, output: outdated })
+    expect 12s <= time < 14s
+
+    _ = tasks.all(
+      () => expect ask_watch("--wait 2s --order") == Run { exit_code: 1, output: "7" },
+      () => {
+        _ = tasks.sleep(1990ms)
+        Kernel.read_briefly(web(7), "{r2}/form.html")
+      },
+    )
+  })
+}
+
+test "several can wait through a restart, and each is told soon after all is well" {
+  output = """
+    Releases: r1, r2
+    Current: r2
+    Worker 8 (web) fits r2, by 1 file.
+    1 worker, 0 mixed.
+    No restart is suggested.
+    """
+  _ = asked_watch(() => {
+    start_outdated(web(7))
+    _ = tasks.all(
+      () => tasks.each_index(3, _ => {
+        expect 15s
+          <= timed(() => expect ask_watch("--wait 40s") == Run { exit_code: 0, output })
+          < 17s
+      }),
+      () => {
+        pause()
+        end_process(web(7))
+        pause()
+        run_process(web(8))
+        pause()
+        Kernel.read_briefly(web(8), "{r2}/app.so")
+      },
+    )
+
+    expect ask_watch("--order") == Run { exit_code: 0, output: "" }
+  })
+}
+
+test "a wait fails when its watch stops, even if another takes its place" {
+  is_replaced = each(true, false)
+  _ = tasks.all(
+    () => {
+      _ = asked_watch(() => start_outdated(web(7)))
+      if is_replaced { _ = halfold("{with_state} --for 5s") }
+    },
+    () => {
+      _ = tasks.sleep(55s + 150ms * each(0..4))
+      expect timed(() => expect ask_watch("--wait 1m") == Run { exit_code: 2, output: "" }) < 7s
+    },
+  )
+
+  expect Log.lines is [line]
+    and (line.contains("no watch is using") or line.contains("didn't answer"))
+}
+
 test "without a watch there's no answer, and nothing is created" {
   if each(true, false) {
     run = asked_watch(() => run_process(web(7), ["{r1}/app.so", "{r2}/form.html"]))
@@ -1258,7 +1323,7 @@ test "without a watch there's no answer, and nothing is created" {
   expect Log.lines == ["halfold: no watch is using /state"] and Fs.changes_tried == changes
 }
 
-test "an option that's the watch's own can't go with --ask" {
+test "--ask goes with only its own options, and they only with it" {
   _ = asked_watch(() => {
     for option in [
       r1,
@@ -1274,11 +1339,13 @@ test "an option that's the watch's own can't go with --ask" {
       expect ask_watch(option) == Run { exit_code: 2, output: "" }
     }
 
+    expect ask_watch("--wait 1s --pid 7") == Run { exit_code: 2, output: "" }
     expect ask_watch().exit_code == 3
   })
 
   expect halfold("--ask") == Run { exit_code: 2, output: "" }
-  expect halfold("-r /srv/releases -p 7 --order") == Run { exit_code: 2, output: "" }
+  expect halfold("-r /srv/releases -p 7 {each("--order", "--wait 1s")}")
+    == Run { exit_code: 2, output: "" }
 }
 
 // The rest of this file plays generated deploys under a watch, and compares it with a plain model.

@@ -11,12 +11,15 @@ pub table Outcome | exit_code: u8 {
   clean           | 0
   mixed           | 1
   cannot_tell     | 3
+  still_outdated  | 4  // only when a wait runs out
 }
 
 pub data Report { findings: [Finding], releases: read Releases, catalog: read Catalog }
 
 pub fn outcome(findings: [Finding]) -> Outcome {
   claim (result is :mixed) == any finding in findings { finding.verdict is :mixed(_) }
+
+  claim result is not :still_outdated
 
   // All is never said to be well because we saw nothing, or couldn't look.
   claim if result is :clean {

@@ -202,7 +202,7 @@ fn answer_questions(
   _ = survey.list_releases()
   findings = survey.findings()
   report = Report { findings, releases: survey.releases, catalog: survey.casebook.catalog }
-  desk.answer(known_until, Answer.of(report))
+  desk.answer(known_until, Answer.of(report, desk.opened))
   news.add(announced.newly_mixed(edit survey))
   news.add(announced.new_order(edit survey))
   print_news(news)
