@@ -94,5 +94,23 @@ class Watch:
         """Waits for this many seconds, and returns the exit code and the final report."""
         time.sleep(after)
         self.process.terminate()
-        lines = self.process.stdout.read().split("\n\n")[-1].splitlines()
-        return self.process.wait(), lines
+        self.later_news, _, report = self.process.stdout.read().rpartition("\n\n")
+        return self.process.wait(), report.splitlines()
+
+
+class Ask:
+    """A question that's under way."""
+
+    def __init__(self, *arguments):
+        self.began = time.monotonic()
+        self.process = start([PROGRAM, "--ask", *map(str, arguments)], stderr=subprocess.PIPE)
+
+    def answer(self):
+        """Returns the exit code and the lines that were printed."""
+        output, self.errors = self.process.communicate(timeout=60)
+        self.seconds = time.monotonic() - self.began
+        return self.process.returncode, output.splitlines()
+
+    def expect_error(self, *messages):
+        expect(self.answer(), (2, []))
+        assert any(message in self.errors for message in messages), self.errors

@@ -57,7 +57,8 @@ class Member:
         self.scene = scene
         self.line = scene.server.accept()[0]
         self.line.settimeout(60)
-        scene.roles[self.line.recv(99).decode()] = role
+        self.pid = self.line.recv(99).decode()
+        scene.roles[self.pid] = role
         scene.members.append(self)
 
     def do(self, *orders):
@@ -99,8 +100,15 @@ class Scene:
     def wait(self):
         time.sleep(3)
 
-    def watch(self):
-        self.running_watch = rig.Watch(*self.options)
+    def watch(self, *options):
+        self.running_watch = rig.Watch(*self.options, *options)
+
+    def watch_with_state(self, *options, state="state"):
+        self.state = f"{self.folder}/{state}"
+        self.watch("--state", self.state, *options)
+
+    def ask(self, *options):
+        return rig.Ask("--state", self.state, *options)
 
     def stop(self):
         return self.summary(*self.running_watch.stop(after=3))
