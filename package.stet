@@ -6,7 +6,7 @@ limits src/main.stet
   may read anything
   may edit $--state
 
-  // These are Unix sockets only. A long --state is reached by its real path, which may be anywhere.
+  // These are Unix sockets only. The one in --state is named by its real path, which may be anywhere.
   may listen on $--state, /
   may connect to $--state, /
   only src/desk may use network

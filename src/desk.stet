@@ -21,12 +21,12 @@ import ./workers { Ticks }
 const not_yet: u8 = 0
 const here_it_is: u8 = 1
 
-const longest_relative_socket_path = 103
-
+// A socket's path has to be short unless it's absolute. So a relative one is only used where the
+// folders above the working one can't be entered.
 fn socket_in(folder: Path) -> Path {
-  socket: Path = "{folder}/halfold.sock"
-  if socket.display().size <= longest_relative_socket_path { return socket }
-  "{system.any_path(io.real_path(folder))}/halfold.sock"
+  real = system.any_path(io.real_path(folder))
+  is_reachable = io.exists(real) catch _ { false }
+  if is_reachable { "{real}/halfold.sock" } else { "{folder}/halfold.sock" }
 }
 
 // `asked` is when the watch took the question, and so is never too early.

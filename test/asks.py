@@ -174,6 +174,10 @@ def any_folder(scene):
             expect(Ask("--state", name).answer()[0], 3)
         expect(scene.running_watch.stop()[0], 3)
 
+    for state in "@a", "./" * 60 + "b":
+        scene.watch("--state", state)
+        expect(Ask("--state", state).answer()[0], 3)
+
 
 def who_may_ask(scene):
     for folder_mode, socket_mode in (0o700, 0o666), (0o750, 0o666), (0o711, 0o600):
