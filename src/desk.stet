@@ -78,8 +78,23 @@ pub fn Desk.open(folder: Path, releases: Releases) -> Desk {
   Desk { opened: procfs.ticks(), socket, listener, connections }
 }
 
+// The longest that a stream of questions may put off the watch's other work.
+const longest_intake = 50ms
+
 // Sends what it can and takes new questions, until one comes or the time is up.
 pub fn Desk.wait(edit self, time: Duration) {
+  var count = @connection_count
+  @exchange(time)
+
+  // Each exchange takes only one question, and those that are waiting should share one answer.
+  deadline = Clock.monotonic() + longest_intake
+  while @connection_count > count and Clock.monotonic() < deadline {
+    count = @connection_count
+    @exchange(0s)
+  }
+}
+
+fn Desk.exchange(edit self, time: Duration) {
   tasks.limit_waits(time, () => @connections.wait_and_accept([@listener.id()]))
   while @connections.next() is some(event) {
     match take event {

@@ -3,7 +3,7 @@
 import os
 import subprocess
 import sys
-from rig import Watch, expect, make_release, require_fanotify, run, start
+from rig import Ask, Watch, expect, make_release, require_fanotify, run, start
 
 require_fanotify()
 paths = [f"lib/{number // 10}/{number}.py" for number in range(5000)]
@@ -27,6 +27,11 @@ forms = ["r2" if number % 8 == 0 else "r1" for number in range(64)]
 workers = [start([sys.executable, "-c", WORKER, form], stdin=subprocess.PIPE) for form in forms]
 for worker in workers:
     expect(worker.stdout.readline(), "done\n")
+
+# A crowd of askers has to share the work, or the last of them would wait too long.
+answers = [ask.answer() for ask in [Ask("--state", "state", "--order") for _ in range(300)]]
+expect(answers, [answers[0]] * 300)
+expect((answers[0][0], sorted(map(int, answers[0][1]))), (1, sorted(worker.pid for worker in workers[::8])))
 
 code, report = watch.stop()
 expect(code, 1)
