@@ -16,7 +16,8 @@ import ./answer { Answer }
 import ./procfs
 import ./releases { Releases }
 import ./state
-import ./workers { Ticks }
+import ./survey { Finding }
+import ./workers { Pid, Process, Ticks }
 
 const not_yet: u8 = 0
 const here_it_is: u8 = 1
@@ -40,6 +41,7 @@ pub type Desk {
   connections: Conns<Int>,
   connection_count: Int = 0,
   questions: List<Question> = [],
+  askers: Set<Process> = Set(),  // A waiting one is still here between its questions.
 }
 
 // The listener needs descriptors for its events, and would lose them if askers took them all.
@@ -106,7 +108,13 @@ fn Desk.exchange(edit self, time: Duration) {
   }
 }
 
+fn asker_at(connection: net.Conn) -> Process? {
+  :known(peer) = Sockets.peer_credentials(connection) else return none
+  procfs.find(try Pid.of(peer.process))
+}
+
 fn Desk.take_question(edit self, take connection: net.Conn) {
+  if asker_at(connection) is some(asker) { @askers.add(asker) }
   @connection_count += 1
   if @connections.add(@connection_count, connection) {
     @questions.push(Question { connection: @connection_count, asked: procfs.ticks() })
@@ -115,6 +123,18 @@ fn Desk.take_question(edit self, take connection: net.Conn) {
 
 pub fn Desk.has_question_before(self, time: Ticks) -> Bool {
   @questions.any(question => question.asked < time)
+}
+
+// --tree or --name may choose an asker too, and it shouldn't show up in the answers.
+pub fn Desk.without_askers(self, findings: [Finding]) -> List<Finding> {
+  // Connecting can't hide a worker that has used a release.
+  claim every finding in findings { finding.verdict is :unseen or result.has(finding) }
+  claim every finding in result { findings.has(finding) }
+
+  askers = Set.of(@askers.map(asker => (asker.pid, asker.started)))
+  findings.filter(finding => {
+    finding.verdict is not :unseen or not askers.has((finding.process.pid, finding.process.started))
+  })
 }
 
 // Tells the askers that the watch is still working on their answers.
@@ -132,6 +152,7 @@ pub fn Desk.answer(edit self, known_until: Ticks, answer: Answer) {
   }
 
   @questions.retain(question => question.asked >= known_until)
+  @askers.retain(asker => procfs.is_running(asker))
 }
 
 // Hangs up on the askers. A socket that's left behind does no harm, since nothing listens there.

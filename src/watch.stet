@@ -200,7 +200,7 @@ fn answer_questions(
   var news = announced.newly_mixed(edit survey)
   look_out_of_turn(edit survey, edit announced, edit listener)
   _ = survey.list_releases()
-  findings = survey.findings()
+  findings = desk.without_askers(survey.findings())
   report = Report { findings, releases: survey.releases, catalog: survey.casebook.catalog }
   desk.answer(known_until, Answer.of(report, desk.opened))
   news.add(announced.newly_mixed(edit survey))

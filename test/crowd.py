@@ -32,8 +32,11 @@ for worker in workers:
 answers = [ask.answer() for ask in [Ask("--state", "state", "--order") for _ in range(300)]]
 expect(answers, [answers[0]] * 300)
 expect((answers[0][0], sorted(map(int, answers[0][1]))), (1, sorted(worker.pid for worker in workers[::8])))
+answer = Ask("--state", "state").answer()
 
+# The askers are in the tree, but aren't in the answer.
 code, report = watch.stop()
+expect(answer, (code, report))
 expect(code, 1)
 for worker, form in zip(workers, forms):
     [line] = [line for line in report if line.startswith(f"Worker {worker.pid} ")]
