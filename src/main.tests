@@ -1187,6 +1187,26 @@ test "a doubted open counts in the answer, though it's closed just as the watch 
   })
 }
 
+test "a watch goes on listening while it lists large releases for a question" {
+  for number in 0..300 { write("{r1}/{number}/lib.py", "") }
+  _ = asked_watch(() => {
+    _ = tasks.sleep(15s)
+    start_outdated(web(7))
+    _ = tasks.sleep(10s)
+    _ = tasks.all(
+      () => expect timed(() => expect ask_watch().exit_code != 2) > 1s,
+      () => {
+        _ = tasks.sleep(400ms)
+        write("/srv/releases/r3/form.html", "form of r3")
+        _ = tasks.sleep(400ms)
+        Kernel.read_briefly(web(7), "/srv/releases/r3/form.html")
+      },
+    )
+
+    expect ask_watch().exit_code == 1
+  })
+}
+
 test "an asker waits on for a watch that's working through a long queue" {
   sim.set_max_delay(0ms)
   _ = asked_watch(() => {

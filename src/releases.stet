@@ -2,6 +2,7 @@
 import glob
 import io
 import system
+import tasks
 import ./catalog { Place }
 
 pub data Layout {
@@ -113,7 +114,10 @@ fn leads_to_file(release: Str, entry: io.WalkEntry) -> Bool {
 fn Releases.entries_in(self, folder: Str, prefix: Str) -> List<io.WalkEntry> {
   io.walk(
     system.any_path(folder),
-    below => not @ignored.ignores("{prefix}{below}", true),
+    below => {
+      _ = tasks.yield_now()  // A watch may be listening meanwhile.
+      not @ignored.ignores("{prefix}{below}", true)
+    },
     (_, _) => {},
   ) catch _ {
     []

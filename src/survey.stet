@@ -5,7 +5,7 @@ import ./casebook { Casebook, Judgment }
 import ./catalog { Catalog, Contents, File, Place }
 import ./hashing { Hasher }
 import ./procfs
-import ./releases { Releases }
+import ./releases { Listing, Releases }
 import ./selection { Selection }
 import ./state { Evidence }
 import ./verdict { Verdict }
@@ -140,18 +140,23 @@ pub fn Survey.refresh_releases(edit self) {
   @needs_listing = true
 }
 
-// Notes which files each release has, so that one that's removed before it's ever compared isn't
-// taken for one that the release never had, and which it borrows. Returns the number of files.
+// Notes which files a release has, so that one that's removed before it's ever compared isn't taken
+// for one that the release never had, and which it borrows.
+pub fn Survey.note_listing(edit self, release: Text, listing: Listing) {
+  @casebook.note_files(release, listing.files)
+  @casebook.note_borrowed(release, listing.borrowed)
+
+  // Once the release is removed, these bytes are all that there is to go by.
+  known = listing.files.filter(path => @casebook.catalog.belief(release, path) is :bytes(_))
+  @casebook.learn(@hasher.look_up(Set.of([release]), Set.of(known)))
+}
+
+// Returns the number of files.
 pub fn Survey.list_releases(edit self) -> Int {
   var count = 0
-  for release in @releases.present {
+  for release in copy @releases.present {
     listing = @releases.list(release)
-    @casebook.note_files(release, listing.files)
-    @casebook.note_borrowed(release, listing.borrowed)
-
-    // Once the release is removed, these bytes are all that there is to go by.
-    known = listing.files.filter(path => @casebook.catalog.belief(release, path) is :bytes(_))
-    @casebook.learn(@hasher.look_up(Set.of([release]), Set.of(known)))
+    @note_listing(release, listing)
     count += listing.files.size + listing.borrowed.size
   }
 

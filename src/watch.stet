@@ -180,6 +180,43 @@ fn look_out_of_turn(edit survey: Survey, edit announced: Announced, edit listene
   survey.finish_look(look)
 }
 
+// Large releases take a while to list, and questions may come one after another. If the watch
+// didn't listen meanwhile, it would miss reads in a new release, and be late for those before an
+// exec.
+fn list_while_listening(
+  edit survey: Survey,
+  edit announced: Announced,
+  edit listener: Listener,
+  edit desk: Desk,
+) {
+  releases = copy survey.releases
+  var next_tick = Clock.monotonic() + tick
+  for release in releases.present {
+    (_, listing) = tasks.all(
+      () => {
+        while tasks.sleep(next_tick - Clock.monotonic()) is :woke {
+          tasks.uncanceled(forever, () => {
+            _ = listen(edit survey, edit announced, edit listener)
+            desk.keep_in_touch()
+            desk.wait(0s)
+          })
+
+          next_tick = Clock.monotonic() + tick
+        }
+      },
+      () => {
+        found = releases.list(release)
+        tasks.cancel_siblings()
+        found
+      },
+    )
+
+    // After a deploy, this may be what the release held while it was being prepared.
+    if survey.needs_listing { return }
+    survey.note_listing(release, listing)
+  }
+}
+
 // Answers each question that the watch has caught up with, by one report for them all.
 fn answer_questions(
   edit survey: Survey,
@@ -199,7 +236,11 @@ fn answer_questions(
 
   var news = announced.newly_mixed(edit survey)
   look_out_of_turn(edit survey, edit announced, edit listener)
-  _ = survey.list_releases()
+  if edit listener is some(active) {
+    list_while_listening(edit survey, edit announced, edit active, edit desk)
+  }
+
+  if listener is none or survey.needs_listing { _ = survey.list_releases() }
   findings = desk.without_askers(survey.findings())
   report = Report { findings, releases: survey.releases, catalog: survey.casebook.catalog }
   desk.answer(known_until, Answer.of(report, desk.opened))
