@@ -1554,6 +1554,38 @@ test "a watch agrees with a plain model of a deploy" (layout: [Version?; 9], ste
   expect (run.exit_code == 1) == Slot.all.any(slot => model.is_mixed(slot))
 }
 
+test "each answer agrees with the same model, though the watch never looks by itself" (
+  layout: [Version?; 9],
+  steps: Steps,
+) {
+  set_time_limit(120s)
+  boot("first")
+  start = set_up(layout)
+  _ = watch_while(
+    "-c /srv/current --state /state --interval 1h --for {3 * steps.size + 2}s",
+    () => {
+      var model = copy start
+      _ = tasks.sleep(1s)
+      for step in steps {
+        model.play(step)
+        answer = ask_watch()
+        expect answer.exit_code != 2
+        expect (answer.exit_code == 1) == Slot.all.any(slot => model.is_mixed(slot))
+        model.expect_order(answer.output)
+      }
+    },
+  )
+}
+
+fn Model.expect_order(self, report: Str) {
+  for slot in Slot.all {
+    worker = "{@process(slot).pid} (web)"
+    expect report.contains("{worker}: mixed") == @is_mixed(slot)
+    expect report.contains("{worker}: outdated")
+      == (not @is_mixed(slot) and @is_ruled_out(slot, @current))
+  }
+}
+
 // Takes the step, and has each worker hold the files that it loaded, for one run with --state.
 fn Model.play_and_look(edit self, step: Step) {
   earlier = copy @loads
@@ -1564,13 +1596,7 @@ fn Model.play_and_look(edit self, step: Step) {
       loaded.map(load => "{folder_of(load.release)}/{load.name.name}")
   }
 
-  report = halfold("{with_state} -c /srv/current").output
-  for slot in Slot.all {
-    worker = "{@process(slot).pid} (web)"
-    expect report.contains("{worker}: mixed") == @is_mixed(slot)
-    expect report.contains("{worker}: outdated")
-      == (not @is_mixed(slot) and @is_ruled_out(slot, @current))
-  }
+  @expect_order(halfold("{with_state} -c /srv/current").output)
 }
 
 test "runs with --state agree with the same model" (layout: [Version?; 9], steps: Steps) {

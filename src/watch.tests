@@ -1,6 +1,7 @@
+import fake_net
 import sim
 import system { Disks, FakeDisk, FakeLog, FakeStdout }
-import unix { FakeWatch }
+import unix { FakeProcess, FakeWatch }
 import ./image { Addresses, Image }
 import ./kernel { Kernel }
 import ./machine { FakeKernel, run_process, write }
@@ -11,7 +12,9 @@ with Fs, Disk, Disks, FileInfo, FileControl = FakeDisk.new(),
   Watch = FakeWatch.new(),
   Kernel = FakeKernel {},
   Stdout = FakeStdout.new(),
-  Log = FakeLog.new()
+  Log = FakeLog.new(),
+  unix.Process = FakeProcess.new(),
+  fake_net
 
 // How often a job of this many files is run in a minute, if it's offered a turn each second.
 fn runs_in_a_minute(files: Int) -> Int {
@@ -181,17 +184,31 @@ fn files_of(member: Member, survey: Survey) -> Set<Text> {
   )
 }
 
-fn check_watch(steps: [Step], is_privileged: Bool) {
+fn keep_asking(until: MonotonicTime) {
+  while Clock.monotonic() < until {
+    _ = desk.fetch("/state")
+    _ = tasks.sleep(130ms)
+  }
+}
+
+fn check_watch(steps: [Step], is_privileged: Bool, is_asked: Bool = false) {
   sim.set_max_delay(0ms)  // Or a close call would be longer than it's taken for.
   Kernel.is_privileged = is_privileged
   start = Family.new()
-  var survey = new_survey(), state: State? = none, desk: Desk? = none
-  (_, family) = tasks.all(
-    () => watch(edit survey, edit state, edit desk, Schedule {
+  var survey = new_survey(), state: State? = none, front_desk: Desk? = none
+  if is_asked {
+    io.make_folders("/state")
+    front_desk = Desk.open("/state", survey.releases)
+  }
+
+  questions_end = Clock.monotonic() + 3s * steps.size - 2s
+  (_, family, _) = tasks.all(
+    () => watch(edit survey, edit state, edit front_desk, Schedule {
       interval: 500ms,
       total: 3s * steps.size + 2s,
     }),
     () => played_out(start, steps),
+    () => if is_asked { keep_asking(questions_end) },
   )
 
   survey.look()
@@ -208,6 +225,14 @@ test "a watch gives each worker what it read or inherited, and more only in a cl
 ) {
   set_time_limit(120s)
   check_watch(steps, is_privileged)
+}
+
+test "constant asking loses none of a worker's files, and gives it no others" (
+  steps: Steps,
+  is_privileged: Bool,
+) {
+  set_time_limit(120s)
+  check_watch(steps, is_privileged, is_asked: true)
 }
 
 test "a read before a fork is passed on, though it's confirmed after two execs" {
