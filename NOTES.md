@@ -42,7 +42,7 @@
 - A watch notices a new release or folder in about a tenth of a second, plus the time of any listing that's under way. Brief reads there before then are missed.
 - A watch notices that a release's copy of a used file has arrived or changed at its next look. With many files it takes longer: about a second for each thousand, counted in every release.
 - A watch saves once a minute and when it stops, even at an error. Only one run may use a state folder at a time, and a damaged one is an error.
-- A question makes the watch take a look, list the releases and announce what it finds, whatever its `--interval`. The answer waits for the brief reads from before the question to be confirmed, at their usual pace.
+- A question makes the watch take a look, list the releases and announce what it finds, whatever its `--interval`. Like any look, it forgets the workers that have ended. The answer waits for the brief reads from before the question to be confirmed, at their usual pace.
 - An answer leaves out the askers themselves, which `--tree` or `--name` may choose, unless they've been seen using a release. The watch's warnings, as of a `--pid` that isn't running, aren't part of it.
 - `--wait` asks again every half second, and once more when the time is up, so `--wait 0s` asks once. It fails if the watch stops, even if another takes its place.
 - A watch with `--state` keeps a socket, `halfold.sock`, in the folder until it stops. One that a killed watch left is replaced by the next. A run that isn't a watch can't be asked.

@@ -1,4 +1,5 @@
 // halfold [OPTIONS] RELEASE...
+// halfold --ask --state FOLDER [--pid PID... | --wait DURATION] [--order]
 //
 // Names the workers that have loaded files from more than one release.
 import cli
