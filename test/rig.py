@@ -82,8 +82,8 @@ def require_fanotify():
 class Watch:
     """A running watch. It has taken its first look by the time that it's returned."""
 
-    def __init__(self, *arguments):
-        self.process = start([PROGRAM, "--for", "2m", *map(str, arguments)])
+    def __init__(self, *arguments, **options):
+        self.process = start([PROGRAM, "--for", "2m", *map(str, arguments)], **options)
         self.news = self.next_news()
 
     def next_news(self):

@@ -1,0 +1,99 @@
+#!/usr/bin/env python3
+"""Runs a watch as root, in a state folder that was made beforehand to share with a deploy user."""
+import os
+import subprocess
+import tempfile
+from access import DEPLOY, ROOT, STRANGER, WRITE, make_folder, may, owner_and_mode
+from rig import Ask, Watch, Worker, expect, make_release, require_fanotify
+
+
+def new_folder(owner, mode):
+    return make_folder(f"{tempfile.mkdtemp(dir='.')}/state", owner, mode)
+
+
+def watch_in(state):
+    return Watch(*options, "--state", state, stderr=subprocess.PIPE)
+
+
+def stop(watch):
+    """Returns the lines that the watch has printed on standard error."""
+    code, report = watch.stop()
+    expect((code, report[1]), (1, mixed))
+    return watch.process.stderr.read().splitlines()
+
+
+def expect_answer(state):
+    code, report = Ask("--state", state).answer()
+    expect((code, report[1:2]), (1, [mixed]))
+
+
+def expect_one_warning(lines):
+    assert len(lines) == 1 and "should be private" in lines[0], lines
+
+
+def the_deploy_users_own():
+    watch = watch_in(state := new_folder(DEPLOY, 0o700))
+    expect_answer(state)
+    assert may(DEPLOY, WRITE, f"{state}/halfold.sock")
+    expect_one_warning(stop(watch))
+    expect((os.listdir(state), owner_and_mode(state)), (["evidence"], (DEPLOY, 0o700)))
+    Ask("--state", state).expect_error("no watch is using")
+
+
+def others_can_write():
+    for owner, mode in (ROOT, 0o770), (ROOT, 0o2775), (ROOT, 0o1777), (DEPLOY, 0o755), (DEPLOY, 0o775):
+        watch = watch_in(state := new_folder(owner, mode))
+        expect(Ask("--state", state, "--order").answer(), (1, [str(worker.pid)]))
+        assert may(DEPLOY, WRITE, f"{state}/halfold.sock")
+        expect_one_warning(stop(watch))
+
+
+def after_a_kill():
+    watch = watch_in(state := new_folder(ROOT, 0o770))
+    watch.process.kill()
+    watch.process.wait()
+    Ask("--state", state).expect_error("no watch is using")
+    watch = watch_in(state)
+    expect_answer(state)
+    stop(watch)
+
+
+def others_can_only_enter():
+    watch = watch_in(state := new_folder(ROOT, 0o711))
+    expect_answer(state)
+    assert not any(may(user, WRITE, f"{state}/halfold.sock") for user in (DEPLOY, STRANGER))
+    stop(watch)
+
+
+def made_by_the_watch():
+    watch = watch_in(state := "made")
+    expect_answer(state)
+    expect(stop(watch), [])
+    expect((owner_and_mode(state), owner_and_mode(f"{state}/evidence")), ((ROOT, 0o700), (ROOT, 0o644)))
+
+
+def a_link_has_the_sockets_name():
+    make_release("outside", {"secret": "secret"})
+    os.chmod("outside/secret", 0o600)
+    state = new_folder(ROOT, 0o770)
+    os.symlink(os.path.abspath("outside/secret"), f"{state}/halfold.sock")
+    assert "this watch can't be asked" in stop(watch_in(state))[-1]
+    expect((open("outside/secret").read(), owner_and_mode("outside/secret")), ("secret", (ROOT, 0o600)))
+
+
+require_fanotify()
+os.umask(0o022)
+for release in "r1", "r2":
+    make_release(release, {path: f"{path} of {release}" for path in ("app.py", "form.html")})
+worker = Worker()
+worker.do("open", "r1/app.py")
+worker.do("open", "r2/form.html")
+options = ["r1", "r2", "--pid", str(worker.pid)]
+mixed = f"Worker {worker.pid} (web) is MIXED: no single release explains its 2 files."
+
+the_deploy_users_own()
+others_can_write()
+after_a_kill()
+others_can_only_enter()
+made_by_the_watch()
+a_link_has_the_sockets_name()
