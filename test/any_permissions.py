@@ -1,0 +1,44 @@
+#!/usr/bin/env python3
+"""Runs a watch in folders with all sorts of permissions, and works out who could ask it."""
+import concurrent.futures
+import itertools
+import os
+import random
+import subprocess
+from access import DEPLOY, ENTER, READ, ROOT, STRANGER, WRITE, make_folder, may, owner_and_mode
+from rig import Ask, Watch, Worker, expect, make_release, require_fanotify
+
+
+def check(state, umask):
+    before = owner_and_mode(state)
+    watch = Watch("r1", "--pid", worker.pid, "--state", state, umask=umask, stderr=subprocess.PIPE)
+    expect(Ask("--state", state).answer()[0], 0)
+
+    can_enter = {user for user in (DEPLOY, STRANGER) if may(user, ENTER, state)}
+    can_open = {user for user in can_enter if may(user, READ, state)}
+    can_ask = {user for user in can_enter if may(user, WRITE, f"{state}/halfold.sock")}
+    assert can_ask <= can_open, f"{can_ask - can_open} can ask without opening the folder"
+    assert can_ask == can_open or can_enter != can_open, f"{can_open - can_ask} can't ask"
+
+    expect(watch.stop()[0], 0)
+    expect((os.listdir(state), owner_and_mode(state)), (["evidence"], before))
+    expect(owner_and_mode(f"{state}/evidence"), (ROOT, 0o666 & ~umask))
+
+
+def folders(rng):
+    """Each owner gets every mode for the group and the others. The rest is drawn."""
+    for owner, shared in itertools.product([ROOT, DEPLOY], range(0o100)):
+        own = 7 if owner == ROOT else rng.choice([7, 7, 7, 5, 3, 1, 0])
+        mode = rng.choice([0, 0o1000, 0o2000]) | own << 6 | shared
+        yield make_folder(f"{owner}-{mode:o}", owner, mode)
+
+
+require_fanotify()
+make_release("r1", {"app.py": "app"})
+worker = Worker()
+worker.do("open", "r1/app.py")
+rng = random.Random(1)
+with concurrent.futures.ThreadPoolExecutor(4) as pool:
+    runs = {state: pool.submit(check, state, rng.choice([0, 0o022, 0o077])) for state in folders(rng)}
+failures = [f"{state}: {run.exception()!r}" for state, run in runs.items() if run.exception()]
+assert not failures, "\n".join([*failures, f"{len(failures)} of {len(runs)} folders failed"])
