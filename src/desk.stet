@@ -53,23 +53,28 @@ fn max_connections() -> Size {
 // The folder decides who can reach the socket. But reaching it takes only permission to enter, so
 // if that's all that some users have, the socket is kept for the watch's own.
 fn socket_mode(folder_mode: Int) -> Int {
-  can_only_enter = [folder_mode >> 3, folder_mode].any(bits => (bits & 0b101) == 0b001)
+  can_only_enter = [6, 3, 0].any(shift => ((folder_mode >> shift) & 0b101) == 0b001)
   if can_only_enter { 0o600 } else { 0o666 }
 }
 
 expect socket_mode(each(0o700, 0o750, 0o755, 0o2770)) == 0o666
-expect socket_mode(each(0o711, 0o710, 0o751, 0o733)) == 0o600
+expect socket_mode(each(0o711, 0o710, 0o751, 0o733, 0o350)) == 0o600
+
+unique type UsualUmask { mask: Int } cleanup unix.ProcessControl.umask(mask)
+
+// The socket gets its mode as it's made. Afterwards, a user who can write to the folder could have
+// put a link to any other file in its place.
+fn listen_with_mode(socket: Path, mode: Int) -> net.Conn {
+  _usual = UsualUmask { mask: unix.ProcessControl.umask(0o777 & ~mode) }
+  net.listen_at(socket)
+}
 
 // The caller has to hold the folder's lock.
 pub fn Desk.open(folder: Path, releases: Releases) -> Desk {
   socket = socket_in(folder)
   state.refuse_if_in_release(socket, releases)
   mode = socket_mode(file_details.metadata_of(io.Folder.open_to_read(folder)).mode)
-  listener = net.listen_at(socket)
-  if Sockets.set_permissions(listener, mode, none, none) is :failed(reason) {
-    fail error.other("can't set the mode of {socket.display()}: {reason}")
-  }
-
+  listener = listen_with_mode(socket, mode)
   connections = Conns<Int>.new(conns.Limits {
     max_unsent_bytes: system.no_limit,
     max_connections: max_connections(),

@@ -34,9 +34,13 @@ claim before net.listen_at(path) { last Releases.holds(_, path) returned false }
 claim before io.remove(path, _) { last Releases.holds(_, path) returned false }
 claim never uses io.lock except [State.open]
 
+// A name in the state folder may lead to any file, so no mode is set by name.
+claim never uses sockets.Sockets.set_permissions
+claim never uses unix.ProcessControl.umask except [Desk.open]
+
 // Nor does it send a signal or start a program. test/only_looks.py covers the C behind Kernel.
 claim never uses programs except [Kernel]
-claim never uses unix.ProcessControl except [Kernel]
+claim never uses unix.ProcessControl except [Kernel, unix.ProcessControl.umask]
 
 // Finds workers whose files no single release explains. Exits with 0 if none is mixed, 1 if any is,
 // 2 after an error, 3 if it can't tell, and 4 if a wait ends with workers only outdated.

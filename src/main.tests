@@ -17,7 +17,7 @@ with Fs, Disk, Disks, FileInfo, FileControl = FakeDisk.new(),
   Kernel = FakeKernel {},
   Env = FakeEnv { vars: Map(), arguments: [] },
   Stdout = FakeStdout.new(),
-  unix.Process = unix.FakeProcess.new(),
+  unix.Process, unix.ProcessControl = unix.FakeProcess.new(),
   Signals = FakeSignals.new(),
   unix.Watch = unix.FakeWatch.new(),
   Log = FakeLog.new(),

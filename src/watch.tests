@@ -13,7 +13,7 @@ with Fs, Disk, Disks, FileInfo, FileControl = FakeDisk.new(),
   Kernel = FakeKernel {},
   Stdout = FakeStdout.new(),
   Log = FakeLog.new(),
-  unix.Process = FakeProcess.new(),
+  unix.Process, unix.ProcessControl = FakeProcess.new(),
   fake_net
 
 // How often a job of this many files is run in a minute, if it's offered a turn each second.

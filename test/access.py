@@ -1,15 +1,15 @@
 """Works out what Linux would let another user do, so that the scripts needn't become one."""
 import os
 
-# Each user is in just one group, which has the same number.
-ROOT, DEPLOY, STRANGER = 0, 1234, 4321
+ROOT, DEPLOY, COLLEAGUE, STRANGER = 0, 1234, 1235, 4321
+GROUP_OF = {DEPLOY: 1234, COLLEAGUE: 1234, STRANGER: 4321}
 READ, WRITE, ENTER = 4, 2, 1
 
 
 def make_folder(path, owner, mode):
     """Its group is the deploy user's."""
     os.mkdir(path)
-    os.chown(path, owner, DEPLOY)
+    os.chown(path, owner, GROUP_OF[DEPLOY])
     os.chmod(path, mode)
     return path
 
@@ -21,5 +21,5 @@ def owner_and_mode(path):
 
 def may(user, wanted, path):
     file = os.stat(path)
-    shift = 6 if user == file.st_uid else 3 if user == file.st_gid else 0
+    shift = 6 if user == file.st_uid else 3 if GROUP_OF[user] == file.st_gid else 0
     return file.st_mode >> shift & wanted == wanted

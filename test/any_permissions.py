@@ -5,7 +5,7 @@ import itertools
 import os
 import random
 import subprocess
-from access import DEPLOY, ENTER, READ, ROOT, STRANGER, WRITE, make_folder, may, owner_and_mode
+from access import DEPLOY, ENTER, GROUP_OF, READ, ROOT, WRITE, make_folder, may, owner_and_mode
 from rig import Ask, Watch, Worker, expect, make_release, require_fanotify
 
 
@@ -14,7 +14,7 @@ def check(state, umask):
     watch = Watch("r1", "--pid", worker.pid, "--state", state, umask=umask, stderr=subprocess.PIPE)
     expect(Ask("--state", state).answer()[0], 0)
 
-    can_enter = {user for user in (DEPLOY, STRANGER) if may(user, ENTER, state)}
+    can_enter = {user for user in GROUP_OF if may(user, ENTER, state)}
     can_open = {user for user in can_enter if may(user, READ, state)}
     can_ask = {user for user in can_enter if may(user, WRITE, f"{state}/halfold.sock")}
     assert can_ask <= can_open, f"{can_ask - can_open} can ask without opening the folder"
