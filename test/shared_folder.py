@@ -3,7 +3,8 @@
 import os
 import subprocess
 import tempfile
-from access import DEPLOY, ROOT, STRANGER, WRITE, make_folder, may, owner_and_mode
+from access import ACCESS, DEFAULT, DEPLOY, GUEST, ROOT, STRANGER, WRITE
+from access import make_folder, may, owner_and_mode, set_list
 from rig import Ask, Watch, Worker, expect, make_release, require_fanotify
 
 
@@ -81,6 +82,24 @@ def a_link_has_the_sockets_name():
     expect((open("outside/secret").read(), owner_and_mode("outside/secret")), ("secret", (ROOT, 0o600)))
 
 
+def shared_by_an_access_list():
+    state = new_folder(ROOT, 0o700)
+    for kind in ACCESS, DEFAULT:
+        set_list(state, kind, guest=5, mask=5)
+    watch = watch_in(state)
+    expect_answer(state)
+    assert may(GUEST, WRITE, f"{state}/halfold.sock")
+    stop(watch)
+
+
+def an_access_list_lets_a_user_only_enter():
+    set_list(state := new_folder(ROOT, 0o700), ACCESS, guest=1, group=5, mask=5)
+    watch = watch_in(state)
+    expect_answer(state)
+    assert not may(GUEST, WRITE, f"{state}/halfold.sock")
+    stop(watch)
+
+
 require_fanotify()
 os.umask(0o022)
 for release in "r1", "r2":
@@ -97,3 +116,5 @@ after_a_kill()
 others_can_only_enter()
 made_by_the_watch()
 a_link_has_the_sockets_name()
+shared_by_an_access_list()
+an_access_list_lets_a_user_only_enter()
