@@ -5,14 +5,15 @@
 import bytes
 import conns { Conns }
 import error
-import file_details
 import io
 import net
 import sockets { Sockets }
 import system
 import tasks
 import unix
+import ./access
 import ./answer { Answer }
+import ./kernel { Kernel }
 import ./procfs
 import ./releases { Releases }
 import ./state
@@ -52,13 +53,9 @@ fn max_connections() -> Size {
 
 // The folder decides who can reach the socket. But reaching it takes only permission to enter, so
 // if that's all that some users have, the socket is kept for the watch's own.
-fn socket_mode(folder_mode: Int) -> Int {
-  can_only_enter = [6, 3, 0].any(shift => ((folder_mode >> shift) & 0b101) == 0b001)
-  if can_only_enter { 0o600 } else { 0o666 }
+fn socket_mode(folder: io.Folder) -> Int {
+  if access.can_some_only_enter(folder) { 0o600 } else { 0o666 }
 }
-
-expect socket_mode(each(0o700, 0o750, 0o755, 0o2770)) == 0o666
-expect socket_mode(each(0o711, 0o710, 0o751, 0o733, 0o350)) == 0o600
 
 unique type UsualUmask { mask: Int } cleanup unix.ProcessControl.umask(mask)
 
@@ -73,8 +70,18 @@ fn listen_with_mode(socket: Path, mode: Int) -> net.Conn {
 pub fn Desk.open(folder: Path, releases: Releases) -> Desk {
   socket = socket_in(folder)
   state.refuse_if_in_release(socket, releases)
-  mode = socket_mode(file_details.metadata_of(io.Folder.open_to_read(folder)).mode)
+  opened = io.Folder.open_to_read(folder)
+  mode = socket_mode(opened)
+  inherits_a_list = access.hands_down_a_list(opened)
   listener = listen_with_mode(socket, mode)
+
+  // Connecting takes permission to write, which a list that's meant for files may not give.
+  if inherits_a_list {
+    Kernel.reset_own_socket(system.raw_name_bytes(socket.display()), mode) catch e {
+      Log.line("halfold: other users may not be able to ask this watch: {e}")
+    }
+  }
+
   connections = Conns<Int>.new(conns.Limits {
     max_unsent_bytes: system.no_limit,
     max_connections: max_connections(),

@@ -1,4 +1,5 @@
-// The C side of kernel.stet. It only fetches facts, and leaves every decision about them to Stet.
+// The C side of kernel.stet. It fetches facts, and leaves every decision about them to Stet. All
+// that it changes is the permissions of the program's own socket.
 // cc: -D_GNU_SOURCE
 #include <dirent.h>
 #include <errno.h>
@@ -10,8 +11,11 @@
 #include <string.h>
 #include <sys/fanotify.h>
 #include <sys/ioctl.h>
+#include <sys/socket.h>
 #include <sys/stat.h>
 #include <sys/sysmacros.h>
+#include <sys/un.h>
+#include <sys/xattr.h>
 #include <time.h>
 #include <unistd.h>
 #include "stet.h"
@@ -229,4 +233,35 @@ static Batch kernel_take_events(void) {
   }
 
   return batch;
+}
+
+// Returns 0 if this process is the one that's listening there, or else an error's number.
+static int check_own_socket(const struct sockaddr_un *address) {
+  int probe = socket(AF_UNIX, SOCK_STREAM | SOCK_NONBLOCK | SOCK_CLOEXEC, 0);
+  if (probe < 0) return errno;
+  struct ucred peer;
+  bool is_known = connect(probe, (const struct sockaddr *)address, sizeof *address) == 0 &&
+                  getsockopt(probe, SOL_SOCKET, SO_PEERCRED, &peer, &(socklen_t){sizeof peer}) == 0;
+  int failure = !is_known ? errno : peer.pid == getpid() ? 0 : EADDRINUSE;
+  close(probe);
+  return failure;
+}
+
+// Another user may swap the name at any time, even for a hard link. So it's looked up just once,
+// and the check and the changes all go by that descriptor.
+static StetOutcome kernel_reset_own_socket(Bytes path, int64_t mode, StetOutcome ok(void)) {
+  char *name = memcpy(stet_allocate(path.size + 1), path.data, path.size);
+  int file = open(name, O_PATH | O_NOFOLLOW | O_CLOEXEC);
+  if (file < 0) return fail_with_errno(errno);
+
+  struct sockaddr_un held = {.sun_family = AF_UNIX};
+  snprintf(held.sun_path, sizeof held.sun_path, "/proc/self/fd/%d", file);
+  int failure = check_own_socket(&held);
+  if (!failure && removexattr(held.sun_path, "system.posix_acl_access") != 0 && errno != ENODATA) {
+    failure = errno;
+  }
+
+  if (!failure && chmod(held.sun_path, mode) != 0) failure = errno;
+  close(file);
+  return failure ? fail_with_errno(failure) : ok();
 }

@@ -46,4 +46,10 @@ pub port Kernel {
   // ended. They come in rounds. By a round's last batch, every event that was waiting at its first
   // has been taken, however many more have come.
   take_events() -> Batch
+
+  // Removes the access control list of the socket that this program is listening on at `path`, and
+  // gives it this mode. It changes nothing, and fails, if any other file has taken that name. The
+  // listener gets one connection, which has already been closed.
+  reset_own_socket(path: [u8], mode: Int) fails glue.LibraryError
+    require not path.has(0)
 }

@@ -55,6 +55,8 @@ pub FakeKernel is Kernel {
     if @time_per_batch is some(time) { sim.block_core(time) }
     @queue.pop_front() else Batch {}
   }
+
+  fn reset_own_socket(self, _path: [u8], _mode: Int) fails glue.LibraryError {}
 }
 
 // The process opens a file, reads it and closes it. That's only noticed if its folder is watched.

@@ -31,6 +31,7 @@ claim never uses files except [
 claim before io.make_private_folders(path, _) { last Releases.holds(_, path) returned false }
 claim before io.save(path, _, _) { last Releases.holds(_, path) returned false }
 claim before net.listen_at(path) { last Releases.holds(_, path) returned false }
+claim before Kernel.reset_own_socket(_, _) { net.listen_at returned _ }
 claim before io.remove(path, _) { last Releases.holds(_, path) returned false }
 claim never uses io.lock except [State.open]
 
