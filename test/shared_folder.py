@@ -5,7 +5,7 @@ import subprocess
 import tempfile
 from access import ACCESS, DEFAULT, DEPLOY, GUEST, ROOT, STRANGER, WRITE
 from access import make_folder, may, owner_and_mode, set_list
-from rig import Ask, Watch, Worker, expect, make_release, require_fanotify
+from rig import PROGRAM, Ask, Watch, Worker, expect, make_release, require_fanotify
 
 
 def new_folder(owner, mode):
@@ -21,6 +21,12 @@ def stop(watch):
     code, report = watch.stop()
     expect((code, report[1]), (1, mixed))
     return watch.process.stderr.read().splitlines()
+
+
+def look_in(state):
+    """Returns the exit code of a single look, and the lines that it printed on standard error."""
+    run = subprocess.run([PROGRAM, *options, "--state", state], capture_output=True, text=True, timeout=60)
+    return run.returncode, run.stderr.splitlines()
 
 
 def expect_answer(state):
@@ -57,6 +63,14 @@ def after_a_kill():
     watch = watch_in(state)
     expect_answer(state)
     stop(watch)
+
+
+def others_can_only_read():
+    for mode in 0o750, 0o755:
+        expect(look_in(state := new_folder(ROOT, mode)), (1, []))
+        watch = watch_in(state)
+        expect_answer(state)
+        expect((stop(watch), owner_and_mode(state)), ([], (ROOT, mode)))
 
 
 def others_can_only_enter():
@@ -113,6 +127,7 @@ mixed = f"Worker {worker.pid} (web) is MIXED: no single release explains its 2 f
 the_deploy_users_own()
 others_can_write()
 after_a_kill()
+others_can_only_read()
 others_can_only_enter()
 made_by_the_watch()
 a_link_has_the_sockets_name()
