@@ -1,5 +1,5 @@
 #!/usr/bin/env python3
-"""Runs a watch in folders with all sorts of permissions, and works out who could ask it."""
+"""Runs a watch in folders with all sorts of permissions, and checks who could ask and what it says."""
 import concurrent.futures
 import itertools
 import os
@@ -30,6 +30,8 @@ def check(state, umask):
     assert can_ask == can_open or can_enter != can_open, f"{can_open - can_ask} can't ask"
 
     expect(watch.stop()[0], 0)
+    is_exposed = owner_and_mode(state)[0] != ROOT or any(may(user, WRITE, state) for user in GROUP_OF)
+    expect(["should be private" in line for line in watch.process.stderr], [True] * is_exposed)
     expect((os.listdir(state), permissions(state)), (["evidence"], before))
     expect(owner_and_mode(f"{state}/evidence"), (ROOT, usual_mode))
 

@@ -1,5 +1,6 @@
 #!/usr/bin/env python3
 """Runs a watch as root, in a state folder that was made beforehand to share with a deploy user."""
+import itertools
 import os
 import subprocess
 import tempfile
@@ -73,6 +74,19 @@ def others_can_only_read():
         expect((stop(watch), owner_and_mode(state)), ([], (ROOT, mode)))
 
 
+def reached_by_a_link():
+    """A link is refused if another user could have planted it, however safe the folder is."""
+    for link_owner, parent_mode, ending in itertools.product([ROOT, DEPLOY], [0o755, 0o775, 0o1777], ["", "/", "/."]):
+        state, parent = new_folder(ROOT, 0o750), new_folder(ROOT, parent_mode)
+        os.symlink(os.path.abspath(state), link := f"{parent}/link")
+        os.lchown(link, link_owner, -1)
+        code, errors = look_in(link + ending)
+        if link_owner == DEPLOY and parent_mode != 0o755:
+            expect((code, os.listdir(state)), (2, []))
+        else:
+            expect((code, errors), (1, []))
+
+
 def others_can_only_enter():
     watch = watch_in(state := new_folder(ROOT, 0o711))
     expect_answer(state)
@@ -128,6 +142,7 @@ the_deploy_users_own()
 others_can_write()
 after_a_kill()
 others_can_only_read()
+reached_by_a_link()
 others_can_only_enter()
 made_by_the_watch()
 a_link_has_the_sockets_name()
