@@ -3,6 +3,7 @@ import bytes { Bytes }
 import error
 import io
 import sha256
+import ./access
 import ./catalog { Catalog, Digest }
 import ./procfs
 import ./releases { Releases }
@@ -29,9 +30,17 @@ pub fn refuse_if_in_release(path: Path, releases: Releases) {
   }
 }
 
+// Whether the folder is there already, and no other user could change the evidence in it.
+fn is_safe(folder: Path) -> Bool {
+  opened = io.Folder.open_to_read(folder) catch _ { return false }
+  not access.can_others_change(opened) and not access.may_be_planted(folder)
+}
+
 pub fn State.open(folder: Path, releases: Releases) -> State {
   refuse_if_in_release(folder, releases)
-  io.make_private_folders(folder)
+
+  // This also refuses a planted folder, and warns of one that others have any rights in at all.
+  if not is_safe(folder) { io.make_private_folders(folder) }
   lock = io.lock("{folder}/", 0s) catch io.Error { reason: :busy, .. } {
     fail error.other("another halfold is using {folder.display()}")
   }

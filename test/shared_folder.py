@@ -76,7 +76,7 @@ def others_can_only_read():
 
 def reached_by_a_link():
     """A link is refused if another user could have planted it, however safe the folder is."""
-    for link_owner, parent_mode, ending in itertools.product([ROOT, DEPLOY], [0o755, 0o775, 0o1777], ["", "/", "/."]):
+    for link_owner, parent_mode, ending in itertools.product([ROOT, DEPLOY], [0o755, 0o775, 0o1777], ["", "/", "/./"]):
         state, parent = new_folder(ROOT, 0o750), new_folder(ROOT, parent_mode)
         os.symlink(os.path.abspath(state), link := f"{parent}/link")
         os.lchown(link, link_owner, -1)
