@@ -110,6 +110,16 @@ def a_link_has_the_sockets_name():
     expect((open("outside/secret").read(), owner_and_mode("outside/secret")), ("secret", (ROOT, 0o600)))
 
 
+def the_evidence_is_a_link_to_a_pipe():
+    os.mkfifo("pipe")
+    reader = os.open("pipe", os.O_RDONLY | os.O_NONBLOCK)
+    with open("pipe", "w") as pipe:
+        pipe.write("for another program")
+    state = new_folder(ROOT, 0o770)
+    os.symlink(os.path.abspath("pipe"), f"{state}/evidence")
+    expect((look_in(state)[0], os.read(reader, 99)), (2, b"for another program"))
+
+
 def shared_by_an_access_list():
     state = new_folder(ROOT, 0o700)
     for kind in ACCESS, DEFAULT:
@@ -146,5 +156,6 @@ reached_by_a_link()
 others_can_only_enter()
 made_by_the_watch()
 a_link_has_the_sockets_name()
+the_evidence_is_a_link_to_a_pipe()
 shared_by_an_access_list()
 an_access_list_lets_a_user_only_enter()
