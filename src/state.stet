@@ -20,9 +20,17 @@ data Saved { boot_id: Text, evidence: Evidence }
 Saved is Bytes { is_saved = true }
 
 const digest_size = 32
+const file_name = "evidence"
 
 // While it's open, no other run can use the folder and overwrite what this one has found.
-pub type State { file: Path, boot_id: Text, _lock: io.Lock, last_saved: Digest? = none }
+// Others may be able to write there, so neither `folder` nor `file` follows a link in it.
+pub type State {
+  folder: io.Folder,
+  file: Path,
+  boot_id: Text,
+  _lock: io.Lock,
+  last_saved: Digest? = none,
+}
 
 pub fn refuse_if_in_release(path: Path, releases: Releases) {
   if releases.holds(path) {
@@ -45,7 +53,8 @@ pub fn State.open(folder: Path, releases: Releases) -> State {
     fail error.other("another halfold is using {folder.display()}")
   }
 
-  State { file: "{folder}/evidence", boot_id: procfs.boot_id(), _lock: lock }
+  file = folder.inside(file_name) else panic("it's a plain name")
+  State { folder: io.Folder.open_to_read(folder), file, boot_id: procfs.boot_id(), _lock: lock }
 }
 
 // The file begins with a digest of the rest. One from before there were digests is read whole, and
@@ -56,11 +65,11 @@ fn after_checksum(file: [u8]) -> [u8]? {
 }
 
 pub fn State.load(self) -> Evidence {
-  encoded = io.read(@file) catch io.Error { reason: :missing, .. } { return Evidence {} }
+  encoded = @folder.read(file_name) catch io.Error { reason: :missing, .. } { return Evidence {} }
   var saved = bytes.try_decode<Saved>(after_checksum(encoded) else encoded)
     else fail error.other("{@file.display()} is damaged; remove it to start afresh")
   if saved.boot_id != @boot_id { return Evidence {} }
-  if io.stat(@file) is some(stat) {
+  if @folder.stat(file_name) is some(stat) {
     saved.evidence.workers.date_files(procfs.ticks_at(stat.modified.moment()))
   }
 
