@@ -66,6 +66,17 @@ def after_a_kill():
     stop(watch)
 
 
+def stopped_by_an_error():
+    make_release(state := new_folder(ROOT, 0o750), {"evidence": "nonsense"})
+    run = subprocess.run([PROGRAM, *options, "--state", state, "--watch"], capture_output=True, timeout=60)
+    expect((run.returncode, os.listdir(state)), (2, ["evidence"]))
+
+    state = new_folder(ROOT, 0o750)
+    with open("/dev/full", "w") as full:
+        run = subprocess.run([PROGRAM, *options, "--state", state, "--watch"], stdout=full, timeout=60)
+    expect((run.returncode, os.listdir(state)), (2, ["evidence"]))
+
+
 def others_can_only_read():
     for mode in 0o750, 0o755:
         expect(look_in(state := new_folder(ROOT, mode)), (1, []))
@@ -151,6 +162,7 @@ mixed = f"Worker {worker.pid} (web) is MIXED: no single release explains its 2 f
 the_deploy_users_own()
 others_can_write()
 after_a_kill()
+stopped_by_an_error()
 others_can_only_read()
 reached_by_a_link()
 others_can_only_enter()
