@@ -34,8 +34,9 @@ fn socket_in(folder: Path) -> Path {
 // `asked` is when the watch took the question, and so is never too early.
 data Question { connection: Int, asked: Ticks }
 
-// The watch's end. Nothing here waits for any one asker.
-pub type Desk {
+// The watch's end. Nothing here waits for any one asker. However the watch ends, it has to `close`
+// this, which removes the socket.
+pub unique type Desk {
   pub readonly opened: Ticks,
   socket: Path,
   listener: net.Conn,
@@ -43,7 +44,7 @@ pub type Desk {
   connection_count: Int = 0,
   questions: List<Question> = [],
   askers: Set<Process> = Set(),  // A waiting one is still here between its questions.
-}
+} must finish
 
 // The listener needs descriptors for its events, and would lose them if askers took them all.
 fn max_connections() -> Size {
@@ -169,9 +170,10 @@ pub fn Desk.answer(edit self, known_until: Ticks, answer: Answer) {
 
 // Hangs up on the askers. A socket that's left behind does no harm, since nothing listens there.
 pub fn Desk.close(take self, releases: Releases) {
+  Desk { socket, .. } = take self
   {
-    state.refuse_if_in_release(@socket, releases)
-    io.remove(@socket, durable: false)
+    state.refuse_if_in_release(socket, releases)
+    io.remove(socket, durable: false)
   } catch _ {}
 }
 

@@ -148,8 +148,9 @@ fn look_and_report(
   report.outcome(findings)
 }
 
-fn open_desk(folder: Path, releases: Releases) -> Desk? {
-  Desk.open(folder, releases) catch e {
+fn open_desk(options: Options, releases: Releases) -> Desk? {
+  if not options.is_watch() { return none }
+  Desk.open(try options.state?.path(), releases) catch e {
     Log.line("halfold: this watch can't be asked: {e}")
     none
   }
@@ -168,10 +169,7 @@ fn run(options: Options) -> report.Outcome {
   var state = options.state.map(folder => State.open(folder.path(), survey.releases))
 
   // Questions can wait while the evidence is loaded.
-  var desk: Desk? = none
-  if options.is_watch() and options.state is some(folder) {
-    desk = open_desk(folder.path(), survey.releases)
-  }
+  var desk = open_desk(options, survey.releases)
 
   if state is some(kept) { survey.resume(kept.load()) }
 
