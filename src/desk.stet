@@ -170,7 +170,7 @@ pub fn Desk.answer(edit self, known_until: Ticks, answer: Answer) {
 
 // Hangs up on the askers. A socket that's left behind does no harm, since nothing listens there.
 pub fn Desk.close(take self, releases: Releases) {
-  Desk { socket, .. } = take self
+  Desk { socket, listener: _listener, connections: _connections, .. } = take self
   {
     state.refuse_if_in_release(socket, releases)
     io.remove(socket, durable: false)

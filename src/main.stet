@@ -148,6 +148,27 @@ fn look_and_report(
   report.outcome(findings)
 }
 
+fn look_and_save(
+  options: Options,
+  edit survey: Survey,
+  edit state: State?,
+  edit desk: Desk?,
+) -> report.Outcome {
+  if state is some(kept) { survey.resume(kept.load()) }
+
+  outcome = look_and_report(options, edit survey, edit state, edit desk) catch failure {
+    // A brief read can't be seen again, so it mustn't be lost to a closed pipe or a failed look.
+    if edit state is some(kept) {
+      kept.save(survey.evidence(), survey.releases) catch e { Log.line("halfold: {e}") }
+    }
+
+    fail failure
+  }
+
+  if edit state is some(kept) { kept.save(survey.evidence(), survey.releases) }
+  outcome
+}
+
 fn open_desk(options: Options, releases: Releases) -> Desk? {
   if not options.is_watch() { return none }
   Desk.open(try options.state?.path(), releases) catch e {
@@ -170,19 +191,12 @@ fn run(options: Options) -> report.Outcome {
 
   // Questions can wait while the evidence is loaded.
   var desk = open_desk(options, survey.releases)
-
-  if state is some(kept) { survey.resume(kept.load()) }
-
-  outcome = look_and_report(options, edit survey, edit state, edit desk) catch failure {
-    // A brief read can't be seen again, so it mustn't be lost to a closed pipe or a failed look.
-    if edit state is some(kept) {
-      kept.save(survey.evidence(), survey.releases) catch e { Log.line("halfold: {e}") }
-    }
-
+  outcome = look_and_save(options, edit survey, edit state, edit desk) catch failure {
+    if take desk is some(open) { open.close(survey.releases) }
     fail failure
   }
 
-  if edit state is some(kept) { kept.save(survey.evidence(), survey.releases) }
+  if take desk is some(open) { open.close(survey.releases) }
   outcome
 }
 

@@ -195,12 +195,9 @@ fn check_watch(steps: [Step], is_privileged: Bool, is_asked: Bool = false) {
   sim.set_max_delay(0ms)  // Or a close call would be longer than it's taken for.
   Kernel.is_privileged = is_privileged
   start = Family.new()
-  var survey = new_survey(), state: State? = none, front_desk: Desk? = none
-  if is_asked {
-    io.make_folders("/state")
-    front_desk = Desk.open("/state", survey.releases)
-  }
-
+  var survey = new_survey(), state: State? = none
+  if is_asked { io.make_folders("/state") }
+  var front_desk: Desk? = if is_asked { Desk.open("/state", survey.releases) } else { none }
   questions_end = Clock.monotonic() + 3s * steps.size - 2s
   (_, family, _) = tasks.all(
     () => watch(edit survey, edit state, edit front_desk, Schedule {
@@ -209,8 +206,11 @@ fn check_watch(steps: [Step], is_privileged: Bool, is_asked: Bool = false) {
     }),
     () => played_out(start, steps),
     () => if is_asked { keep_asking(questions_end) },
-  )
+  ) catch e {
+    panic("{e}")
+  }
 
+  if take front_desk is not none { panic("a watch closes its desk") }
   survey.look()
   for member in family.members {
     files = files_of(member, survey)
