@@ -121,6 +121,14 @@ def a_link_has_the_sockets_name():
     expect((open("outside/secret").read(), owner_and_mode("outside/secret")), ("secret", (ROOT, 0o600)))
 
 
+def a_file_has_the_sockets_name():
+    make_release(state := new_folder(ROOT, 0o750), {"halfold.sock": "mine"})
+    watch = watch_in(state)
+    Ask("--state", state).expect_error("no watch is using")
+    expect(["this watch can't be asked" in line for line in stop(watch)], [True])
+    expect(open(f"{state}/halfold.sock").read(), "mine")
+
+
 def the_evidence_is_a_link_to_a_pipe():
     os.mkfifo("pipe")
     reader = os.open("pipe", os.O_RDONLY | os.O_NONBLOCK)
@@ -132,13 +140,14 @@ def the_evidence_is_a_link_to_a_pipe():
 
 
 def shared_by_an_access_list():
-    state = new_folder(ROOT, 0o700)
-    for kind in ACCESS, DEFAULT:
-        set_list(state, kind, guest=5, mask=5)
-    watch = watch_in(state)
-    expect_answer(state)
-    assert may(GUEST, WRITE, f"{state}/halfold.sock")
-    stop(watch)
+    for name in "listed", "\udcff\n", "d" * 200:
+        state = make_folder(name, ROOT, 0o700)
+        for kind in ACCESS, DEFAULT:
+            set_list(state, kind, guest=5, mask=5)
+        watch = watch_in(state)
+        expect_answer(state)
+        assert may(GUEST, WRITE, f"{state}/halfold.sock")
+        expect(stop(watch), [])
 
 
 def an_access_list_lets_a_user_only_enter():
@@ -168,6 +177,7 @@ reached_by_a_link()
 others_can_only_enter()
 made_by_the_watch()
 a_link_has_the_sockets_name()
+a_file_has_the_sockets_name()
 the_evidence_is_a_link_to_a_pipe()
 shared_by_an_access_list()
 an_access_list_lets_a_user_only_enter()
