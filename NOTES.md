@@ -1,7 +1,7 @@
 # Notes
 
 ## Open questions
-- Any folder that works for `--state` should work for asking, but asking goes through a socket in that folder, and some file systems, such as FAT and SMB, can't hold one. A watch there warns and carries on, and an ask is told that no watch is using the folder. Does anyone keep state on one? A socket elsewhere wouldn't be guarded by the folder's permissions.
+None.
 
 ## Rules that must always hold
 1. A worker is called mixed only when no single release explains the files that it was seen using or inherited, and then it always is.
@@ -14,6 +14,8 @@
 8. An answer is never older than its question: a worker that was mixed when it was asked, and still is, is called mixed. Saved evidence is never given as an answer.
 9. Asking, however often, never loses evidence and never makes a worker mixed wrongly. Asking about a process never makes it a worker.
 10. Only a user who can open the state folder can ask, and an asker that's frozen or killed delays nobody else.
+11. Any folder that works for `--state` works for asking, apart from the two limits in README.md. That goes for every user who can open it, unless some can enter it but not read it.
+12. Whatever another user puts in the state folder, and whenever, the tool changes nothing outside that folder, not even a file's permissions.
 
 ## Other rules
 - A file counts as used when a worker opens it only for reading, or a look finds it mapped or open in that way. Closing it is not enough. Folders, files that are open for writing and shared writable mappings don't count.
@@ -45,7 +47,9 @@
 - A question makes the watch take a look, list the releases and announce what it finds, whatever its `--interval`. Like any look, it forgets the workers that have ended. The answer waits for the brief reads from before the question to be confirmed, at their usual pace.
 - An answer leaves out the askers themselves, which `--tree` or `--name` may choose, unless they've been seen using a release. The watch's warnings, as of a `--pid` that isn't running, aren't part of it.
 - `--wait` asks again every half second, and once more when the time is up, so `--wait 0s` asks once. It fails if the watch stops, even if another takes its place.
-- A watch with `--state` keeps a socket, `halfold.sock`, in the folder until it stops. One that a killed watch left is replaced by the next. A run that isn't a watch can't be asked.
+- A state folder is refused if it, or a link that `--state` names, is another user's and is in a folder that others can write to, such as /tmp.
+- The evidence has to be a regular file. A symbolic link in its place is an error, even if it stays in the folder.
+- A watch with `--state` keeps a socket, `halfold.sock`, in the folder until it stops, even at an error. One that a killed watch left is replaced by the next. A run that isn't a watch can't be asked.
 - A watch holds half as many questions at once as it may have open files. Any more wait their turn.
 - `--state` is refused if it's in a release or in the `--releases` folder, where it would become a release. That's checked again at each save.
 - Rule 7 doesn't cover a worker that holds a write lease (`F_SETLEASE`) on a release's file. Linux sends it SIGIO when we open that file to compare it. Reading may also update a file's access time.
