@@ -38,10 +38,14 @@ pub fn refuse_if_in_release(path: Path, releases: Releases) {
   }
 }
 
-// Whether the folder is there already, and no other user could change the evidence in it.
+// Whether the folder is there already, and we can tell that no other user could change it.
 fn is_safe(folder: Path) -> Bool {
-  opened = io.Folder.open_to_read(folder) catch _ { return false }
-  not access.can_others_change(opened) and not access.may_be_planted(folder)
+  {
+    not access.can_others_change(io.Folder.open_to_read(folder))
+      and not access.may_be_planted(folder)
+  } catch _ {
+    false
+  }
 }
 
 pub fn State.open(folder: Path, releases: Releases) -> State {
