@@ -8,7 +8,7 @@ None.
 2. A file that is byte for byte identical in two releases never counts against either. Nor does a file that we couldn't compare.
 3. A worker never answers for another process's files, except those that came down to it by a fork. A reused number, its own or its parent's, passes nothing on. README.md gives the limits of telling who forked whom, and when.
 4. Until a worker ends or runs `exec`, no file that it used or inherited is forgotten.
-5. The files that are shown as a conflict are the worker's own, and are enough to rule out every release.
+5. The files that are shown as a conflict are the worker's own, and are enough to rule out every release. That goes for a short list too, even if it takes more than five.
 6. The restart order has every mixed worker once, after any of its ancestors that are in it, and no worker that's fine.
 7. The tool only looks. It never signals or holds up a worker, and never changes a release.
 8. An answer is never older than its question: a worker that was mixed when it was asked, and still is, is called mixed. Saved evidence is never given as an answer.
@@ -16,6 +16,8 @@ None.
 10. Only a user who can open the state folder can ask, and an asker that's frozen or killed delays nobody else.
 11. Any folder that works for `--state` works for asking, apart from the two limits in README.md. That goes for every user who can open it, unless some can enter it but not read it.
 12. Whatever another user puts in the state folder, and whenever, the tool changes nothing outside that folder, not even a file's permissions.
+13. Every file's line in a short list is also in the full list, and the files shown and the count of the rest add up to the full list.
+14. `--all-files` changes only these lists. Who is mixed, the number of files in a worker's own line, the restart order, the exit code and the saved evidence are the same with it and without it.
 
 ## Other rules
 - A file counts as used when a worker opens it only for reading, or a look finds it mapped or open in that way. Closing it is not enough. Folders, files that are open for writing and shared writable mappings don't count.
@@ -36,6 +38,8 @@ None.
 - A single look lists the releases if it has `--state`, or before it calls a worker mixed, outdated or undecided.
 - A watch lists the releases whenever one comes, goes or becomes current, and otherwise about every ten seconds for each thousand files. It remembers each name until the release is gone, and reads a used file again whenever it changes, so `--ignore` temporary files and large databases.
 - A process is known by its number and its start time. A chosen number is still watched after it's reused, and saved evidence is dropped after a reboot. Evidence from a version that didn't follow forks is passed on only to children that began after its last save, and an `exec` before the next run doesn't show.
+- A short list has the fewest files that rule out every release, and at least five. Of several such lists, it's the one whose last file comes earliest in the full list, then whose last but one does, and so on. It also rules out each removed release that the worker loaded from, even one that no line names.
+- The search for the fewest is cut off after 100,000 dead ends, so that it can't hold up a watch. The list may then be longer than another that would do, but if it has more than five files, none of them can be left out.
 - A chosen process that can't be found is taken to have ended. That gets a warning for `--pid` or `--tree`, and all is still well if the other workers fit.
 - Brief reads only count once a process is a worker, so `--name` misses those from before a process takes that name, and all of those of a process that loses it again, as by an `exec`, before it's seen. `--tree` doesn't.
 - Files only come down through workers, so one whose parent isn't a worker inherits nothing. A worker that it came down from stays its ancestor in the restart order after the processes between them have ended, until it runs `exec`.
@@ -46,6 +50,7 @@ None.
 - A watch saves once a minute and when it stops, even at an error. Only one run may use a state folder at a time, and a damaged one is an error.
 - A question makes the watch take a look, list the releases and announce what it finds, whatever its `--interval`. Like any look, it forgets the workers that have ended. The answer waits for the brief reads from before the question to be confirmed, at their usual pace.
 - An answer leaves out the askers themselves, which `--tree` or `--name` may choose, unless they've been seen using a release. The watch's warnings, as of a `--pid` that isn't running, aren't part of it.
+- An asker gets short lists unless it gives `--all-files`, whichever way the watch was started. A watch from a version without that option can still be asked, and gives full lists. An asker from such a version can't read a newer watch's answer.
 - `--wait` asks again every half second, and once more when the time is up, so `--wait 0s` asks once. It fails if the watch stops, even if another takes its place.
 - A state folder is refused if it, or a link that `--state` names, is another user's and is in a folder that others can write to, such as /tmp.
 - The evidence has to be a regular file. A symbolic link in its place is an error, even if it stays in the folder.
