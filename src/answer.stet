@@ -1,6 +1,6 @@
 // What a watch tells an asker.
 import bytes { Bytes }
-import ./report { Outcome, Report }
+import ./report { Lists, Outcome, Report }
 import ./restart
 import ./survey { Finding }
 import ./workers { Pid, Ticks }
@@ -11,16 +11,24 @@ pub data Answer {
   heading: Text,
   findings: List<Finding>,
   descriptions: Map<Pid, Text>,
+
+  // The watch can't know which the asker wants. One from before lists were shortened sends none.
+  short_descriptions: Map<Pid, Text>? = none,
 }
 
 pub Answer is Bytes
+
+fn describe_all(full: Report, lists: Lists) -> Map<Pid, Text> {
+  Map.of(full.findings, finding => (finding.process.pid, full.describe(finding, lists)))
+}
 
 pub fn Answer.of(full: Report, watch_began: Ticks) -> Answer {
   Answer {
     watch_began,
     heading: full.heading(),
     findings: copy full.findings,
-    descriptions: Map.of(full.findings, finding => (finding.process.pid, full.describe(finding))),
+    descriptions: describe_all(full, :full),
+    short_descriptions: describe_all(full, :short),
   }
 }
 
@@ -86,10 +94,16 @@ pub fn Answer.order(self, named: [Pid]) -> List<Finding> {
   })
 }
 
-pub fn Answer.text(self, named: [Pid]) -> Text {
+pub fn Answer.text(self, named: [Pid], lists: Lists) -> Text {
   chosen = @chosen(named)
+  descriptions = if lists is :short and @short_descriptions is some(short) {
+    short
+  } else {
+    @descriptions
+  }
+
   @heading
-    + chosen.map(finding => copy @descriptions[finding.process.pid]).join("")
+    + chosen.map(finding => copy descriptions[finding.process.pid]).join("")
     + report.tally(chosen)
     + report.describe_order(@order(named), @findings)
 }

@@ -3,12 +3,13 @@ import io
 import tasks
 import ./answer { Answer }
 import ./desk
-import ./report { Outcome }
+import ./report { Lists, Outcome }
 import ./workers { Pid, Ticks }
 
 pub data Request {
   pids: List<Pid>,  // the workers to ask about, or none for them all
   only_order: Bool,
+  lists: Lists,
   wait: Duration?,
 }
 
@@ -42,7 +43,11 @@ pub fn ask(folder: Path, request: Request) -> Outcome {
   }
 
   io.write_stdout(
-    if request.only_order { answer.bare_order(request.pids) } else { answer.text(request.pids) }
+    if request.only_order {
+      answer.bare_order(request.pids)
+    } else {
+      answer.text(request.pids, request.lists)
+    }
   )
   if request.wait is none { answer.outcome(request.pids) } else { answer.outcome_of_wait() }
 }

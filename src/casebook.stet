@@ -311,6 +311,11 @@ pub fn Casebook.places_to_compare(self, pids: [Pid]) -> (Set<Text>, Set<Text>) {
   (releases, paths)
 }
 
+// The releases that the worker may be running.
+pub fn Casebook.candidates(self, pid: Pid) -> List<Text> {
+  verdict.candidates(counted(@workers.by_pid[pid].files, @ignored), @releases)
+}
+
 fn judge(files: [File], releases: [Text], current: Text?, catalog: Catalog) -> Judgment {
   claim is_right(result, files, releases, current, catalog)
 

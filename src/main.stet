@@ -1,5 +1,5 @@
 // halfold [OPTIONS] RELEASE...
-// halfold --ask --state FOLDER [--pid PID... | --wait DURATION] [--order]
+// halfold --ask --state FOLDER [--pid PID... | --wait DURATION] [--order] [--all-files]
 //
 // Names the workers that have loaded files from more than one release.
 import cli
@@ -57,6 +57,7 @@ data Options {
   total: Span?,             // watch for this long, such as 10m
   interval: Span?,          // the time between looks in a watch (default: 1s)
   state: cli.File?,         // keep the evidence in this folder, from one run to the next
+  all_files: Bool,          // list all of a mixed worker's conflicting files, and not just a few
   ask: Bool,                // get the report from the watch that's using the --state folder
   order: Bool,              // with --ask, print only the process numbers of the restart order
   wait: Duration?,          // with --ask, wait up to this long for all to be well
@@ -94,6 +95,10 @@ type Span = Duration where it > 0s
 
 fn Options.is_watch(self) -> Bool { @watch or @total is not none }
 
+fn Options.lists(self) -> report.Lists {
+  if @all_files { :full } else { :short }
+}
+
 // How long a round of the watch may go on after a signal.
 const grace = 1m
 
@@ -124,7 +129,7 @@ fn look_and_report(
     _ = sockets.until_signal(
       [:int, :term, :hup],
       grace,
-      () => watch.watch(edit survey, edit state, edit desk, schedule),
+      () => watch.watch(edit survey, edit state, edit desk, schedule, options.lists()),
     )
   }
 
@@ -143,7 +148,7 @@ fn look_and_report(
 
   findings = survey.findings()
   io.write_stdout(
-    Report { findings, releases: survey.releases, catalog: survey.casebook.catalog }.text()
+    Report { findings, releases: survey.releases, casebook: survey.casebook }.text(options.lists())
   )
   report.outcome(findings)
 }
@@ -182,6 +187,7 @@ fn run(options: Options) -> report.Outcome {
     return ask.ask(folder.path(), ask.Request {
       pids: options.pids,
       only_order: options.order,
+      lists: options.lists(),
       wait: options.wait,
     })
   }

@@ -1,11 +1,13 @@
 // Words the findings, and decides the exit code.
 import printf
-import ./catalog { Catalog, File }
+import ./casebook { Casebook }
+import ./catalog { File }
 import ./releases { Releases }
 import ./restart
+import ./shortlist
 import ./survey { Finding }
 import ./verdict
-import ./workers { Process }
+import ./workers { Pid, Process }
 
 pub table Outcome | exit_code: u8 {
   clean           | 0
@@ -14,7 +16,10 @@ pub table Outcome | exit_code: u8 {
   still_outdated  | 4  // only when a wait runs out
 }
 
-pub data Report { findings: [Finding], releases: read Releases, catalog: read Catalog }
+pub data Report { findings: [Finding], releases: read Releases, casebook: read Casebook }
+
+// How much is shown of each mixed worker's conflicting files.
+pub type Lists = short | full
 
 pub fn outcome(findings: [Finding]) -> Outcome {
   claim (result is :mixed) == any finding in findings { finding.verdict is :mixed(_) }
@@ -64,14 +69,35 @@ fn label(process: Process) -> Text {
 }
 
 fn Report.conflict_line(self, file: File, candidates: [Text]) -> Text {
-  same = candidates.filter(release => @catalog.fit(file, release) is :same)
-  unknown = candidates.filter(release => @catalog.fit(file, release) is :unknown)
+  same = candidates.filter(release => @casebook.catalog.fit(file, release) is :same)
+  unknown = candidates.filter(release => @casebook.catalog.fit(file, release) is :unknown)
   path = "{@name(file.place.release)}/{printf.replace_control_chars(file.place.path)}"
   perhaps = if unknown.is_empty() { "" } else { " and perhaps {@names(unknown)}" }
   "  {path} fits only {@names(same)}{perhaps}\n"
 }
 
-pub fn Report.describe(self, finding: Finding) -> Text {
+fn Report.conflict_list(self, pid: Pid, conflicts: [File], lists: Lists) -> Text {
+  files = conflicts.sorted_by(file => (file.place.release[..], file.place.path[..]))
+  shown = match lists {
+    :full => List.filled_by(files.size, at => at)
+
+    // The worker may have loaded from a removed release that none of its conflicts came from.
+    :short => shortlist.pick(files, @casebook.candidates(pid), @casebook.catalog)
+  }
+
+  candidates = verdict.candidates(conflicts, @releases.present)
+  var text = ""
+  for at in shown { text.add(@conflict_line(files[at], candidates)) }
+
+  rest = files.size - shown.size
+  if rest > 0 {
+    text.add("  and {rest.with_commas()} more (see --all-files)\n")
+  }
+
+  text
+}
+
+pub fn Report.describe(self, finding: Finding, lists: Lists) -> Text {
   files = finding.file_count.with_noun("file", "files")
   var text = "Worker {label(finding.process)} "
   match finding.verdict {
@@ -82,10 +108,7 @@ pub fn Report.describe(self, finding: Finding) -> Text {
     }
     :mixed(conflicts) => {
       text.add("is MIXED: no single release explains its {files}.\n")
-      candidates = verdict.candidates(conflicts, @releases.present)
-      for file in conflicts.sorted_by(file => (file.place.release[..], file.place.path[..])) {
-        text.add(@conflict_line(file, candidates))
-      }
+      text.add(@conflict_list(finding.process.pid, conflicts, lists))
     }
   }
 
@@ -126,9 +149,9 @@ pub fn tally(findings: [Finding]) -> Text {
   "{findings.size.with_noun("worker", "workers")}, {mixed} mixed.\n"
 }
 
-pub fn Report.text(self) -> Text {
+pub fn Report.text(self, lists: Lists) -> Text {
   @heading()
-    + @findings.map(finding => @describe(finding)).join("")
+    + @findings.map(finding => @describe(finding, lists)).join("")
     + tally(@findings)
     + restart_order(@findings)
 }

@@ -7,7 +7,7 @@ import ./desk { Desk }
 import ./listener { Listener }
 import ./opens { Open }
 import ./procfs
-import ./report { Report }
+import ./report { Lists, Report }
 import ./restart
 import ./state { State }
 import ./survey { Read, Survey }
@@ -48,17 +48,17 @@ fn Chores.list_if_due(edit self, edit survey: Survey) {
 }
 
 // What has been printed, so that it isn't repeated. A worker is its number and its start time.
-type Announced { mixed: Set<(Pid, Int)> = Set(), order: Text = "" }
+type Announced { lists: Lists, mixed: Set<(Pid, Int)> = Set(), order: Text = "" }
 
 fn Announced.newly_mixed(edit self, edit survey: Survey) -> Text {
   findings = survey.latest_findings()
-  report = Report { findings, releases: survey.releases, catalog: survey.casebook.catalog }
+  report = Report { findings, releases: survey.releases, casebook: survey.casebook }
   var news = "", mixed = Set<(Pid, Int)>()
   for finding in findings {
     if not restart.is_mixed(finding) { continue }
     worker = (finding.process.pid, finding.process.started)
     mixed.add(worker)
-    if not @mixed.has(worker) { news.add(report.describe(finding)) }
+    if not @mixed.has(worker) { news.add(report.describe(finding, @lists)) }
   }
 
   @mixed = mixed
@@ -242,7 +242,7 @@ fn answer_questions(
 
   if listener is none or survey.needs_listing { _ = survey.list_releases() }
   findings = desk.without_askers(survey.findings())
-  report = Report { findings, releases: survey.releases, catalog: survey.casebook.catalog }
+  report = Report { findings, releases: survey.releases, casebook: survey.casebook }
   desk.answer(known_until, Answer.of(report, desk.opened))
   news.add(announced.newly_mixed(edit survey))
   news.add(announced.new_order(edit survey))
@@ -258,9 +258,15 @@ fn start_listener() -> Listener? {
 
 // Runs until the time is up or the task is canceled. Only the pause can be canceled, because a
 // canceled read would go into the evidence as an unreadable file.
-pub fn watch(edit survey: Survey, edit state: State?, edit desk: Desk?, schedule: Schedule) {
+pub fn watch(
+  edit survey: Survey,
+  edit state: State?,
+  edit desk: Desk?,
+  schedule: Schedule,
+  lists: Lists,
+) {
   end = Clock.monotonic() + schedule.total
-  var listener = start_listener(), announced = Announced {}, next_look = Clock.monotonic()
+  var listener = start_listener(), announced = Announced { lists }, next_look = Clock.monotonic()
   var next_save = Clock.monotonic() + save_interval, chores = Chores.new()
   var next_stage = Clock.monotonic()
   while Clock.monotonic() < end and not tasks.is_canceled() {

@@ -200,10 +200,13 @@ fn check_watch(steps: [Step], is_privileged: Bool, is_asked: Bool = false) {
   var front_desk: Desk? = if is_asked { Desk.open("/state", survey.releases) } else { none }
   questions_end = Clock.monotonic() + 3s * steps.size - 2s
   (_, family, _) = tasks.all(
-    () => watch(edit survey, edit state, edit front_desk, Schedule {
-      interval: 500ms,
-      total: 3s * steps.size + 2s,
-    }),
+    () => watch(
+      edit survey,
+      edit state,
+      edit front_desk,
+      Schedule { interval: 500ms, total: 3s * steps.size + 2s },
+      :short,
+    ),
     () => played_out(start, steps),
     () => if is_asked { keep_asking(questions_end) },
   ) catch e {
