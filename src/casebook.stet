@@ -313,6 +313,11 @@ pub fn Casebook.places_to_compare(self, pids: [Pid]) -> (Set<Text>, Set<Text>) {
 
 // The releases that the worker may be running.
 pub fn Casebook.candidates(self, pid: Pid) -> List<Text> {
+  claim every release in @releases { result.has(release) }
+  claim every file in counted(@workers.by_pid[pid].files, @ignored) {
+    result.has(file.place.release)
+  }
+
   verdict.candidates(counted(@workers.by_pid[pid].files, @ignored), @releases)
 }
 
