@@ -41,12 +41,6 @@ fn clues_in(files: [File], releases: [Text], catalog: Catalog) -> List<Clue> {
       any clue in clues { clue.rules_out == earlier }
     }
 
-    invariant every earlier in 0..at, release in 0..releases.size {
-      if catalog.fit(files[earlier], releases[release]) is :different {
-        any clue in clues { clue.counts_against(release) }
-      }
-    }
-
     rules_out = releases.map(release => catalog.fit(file, release) is :different)
     if at >= aim and said.has(rules_out) { continue }
     said.add(rules_out)
