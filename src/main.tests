@@ -1315,6 +1315,35 @@ test "several can wait through a restart, and each is told soon after all is wel
   })
 }
 
+test "a link that leads nowhere doesn't pass a wait, and all is as usual once it's mended" {
+  rest = "Worker 7 (web) fits r1, by 1 file.\n1 worker, 0 mixed.\nNo restart is suggested."
+  broken = "Releases: r1, r2\nCurrent: r1 (but the link now leads nowhere)\n{rest}"
+  mended = "Releases: r1, r2\nCurrent: r1\n{rest}"
+  _ = asked_watch(() => {
+    run_process(web(7), ["{r1}/app.so"])
+    point_link_at("/srv/releases/r22")
+    expect timed(() => expect ask_watch("--wait 2s") == Run { exit_code: 3, output: broken }) >= 2s
+
+    _ = tasks.all(
+      () => expect ask_watch("--wait 40s") == Run { exit_code: 0, output: mended },
+      () => {
+        pause()
+        point_link_at(r1)
+      },
+    )
+  })
+}
+
+test "a look or a watch that starts with a link that leads nowhere is an error" {
+  deploy_two_releases()
+  if each(true, false) { point_link_at("/srv/releases/r22") }
+  expect halfold("-r /srv/releases -c /srv/current -p 4194303 {each("", "--for 1s")}")
+    == Run { exit_code: 2, output: "" }
+  expect halfold("-r /srv/releases -c /srv/releases/r22 -p 4194303")
+    == Run { exit_code: 2, output: "" }
+  expect Log.lines is [first, second] and first.contains("current") and second.contains("r22")
+}
+
 test "a wait fails when its watch stops, even if another takes its place" {
   is_replaced = each(true, false)
   _ = tasks.all(
