@@ -1334,6 +1334,56 @@ test "a link that leads nowhere doesn't pass a wait, and all is as usual once it
   })
 }
 
+type Link = to_r1 | to_r2 | removed | to_nothing | to_a_file | to_itself
+
+type Links = List<Link> where it.size <= 4
+
+fn Link.make(self) {
+  match self {
+    :to_r1 => point_link_at(r1)
+    :to_r2 => point_link_at(r2)
+    :removed => io.remove("/srv/current")
+    :to_nothing => point_link_at("/srv/releases/r22")
+    :to_a_file => point_link_at("{r2}/app.so")
+    :to_itself => point_link_at("/srv/current")
+  }
+}
+
+test "nobody is told that all is well while the link leads nowhere, however it's asked" (
+  links: Links,
+  is_mixed: Bool,
+) {
+  set_time_limit(120s)
+  var current = "r1", is_broken = false
+  for link in links {
+    is_broken = link is not :to_r1 | :to_r2
+    if not is_broken {
+      current = if link is :to_r1 { "r1" } else { "r2" }
+    }
+  }
+
+  line = "\nCurrent: {current}{if is_broken { " (but the link now leads nowhere)" } else { "" }}\n"
+  sound_code: u8 = if is_broken { 3 } else { 0 }
+  code = if is_mixed { 1 } else { sound_code }
+  order = (if is_mixed { "8\n" } else { "" }) + if current == "r2" { "7" } else { "" }
+  run = asked_watch(() => {
+    run_process(web(7), ["{r1}/app.so"])
+    if is_mixed { run_process(web(8), ["{r1}/app.so", "{r2}/form.html"]) }
+    for link in links {
+      link.make()
+      _ = tasks.sleep(1s)
+    }
+
+    answer = ask_watch()
+    expect answer.exit_code == code and answer.output.contains(line)
+    expect ask_watch("--pid 7").exit_code == sound_code
+    expect ask_watch("--order") == Run { exit_code: code, output: order.trim_end() }
+    expect ask_watch("--wait 1s").exit_code == if code == 0 and current == "r2" { 4 } else { code }
+  })
+
+  expect run.exit_code == code and run.output.contains(line)
+}
+
 test "a look or a watch that starts with a link that leads nowhere is an error" {
   deploy_two_releases()
   if each(true, false) { point_link_at("/srv/releases/r22") }
