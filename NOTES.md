@@ -18,6 +18,7 @@ None.
 12. Whatever another user puts in the state folder, and whenever, the tool changes nothing outside that folder, not even a file's permissions.
 13. Every file's line in a short list is also in the full list, and the files shown and the count of the rest add up to the full list.
 14. `--all-files` changes only these lists. Who is mixed, the number of files in a worker's own line, the restart order, the exit code and the saved evidence are the same with it and without it.
+15. The exit code is never 0 or 4 while the link leads nowhere.
 
 ## Other rules
 - A file counts as used when a worker opens it only for reading, or a look finds it mapped or open in that way. Closing it is not enough. Folders, files that are open for writing and shared writable mappings don't count.
@@ -27,6 +28,7 @@ None.
 - A release explains a file only if it has the same bytes at the same path, or links to it. So renaming a file that a worker holds, as NFS does when it's removed, can make the worker mixed. Renaming a whole release and removing it at once can leave its workers undecided.
 - Generated files count, since a `.pyc` may be the only trace of the code that a worker loaded. Two that differ rule a release out even if their sources are identical, unless `--ignore` leaves them out.
 - If `--current` points inside a release, as at its web root, that release is current. Any other folder that it points at is a release for the rest of that run.
+- A link that leads to a file, or round in a loop, leads nowhere too. So does one that `ln -sf` has removed for a moment, if a question comes just then.
 - Links in a release are followed, so a link to identical bytes is an identical file. A release also explains the files that its links lead to inside another release, but a link to a whole release counts for nothing. A watch learns of such links when it lists the releases. A file that a release only links to, outside all the releases, doesn't count.
 - A file that was removed before we could read it rules out only the releases that lack its path.
 - A worker's file that can't be read is tried again whenever the worker is seen using it. Where a release's path can't be looked at, what was last found there stands.

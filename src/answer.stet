@@ -1,6 +1,6 @@
 // What a watch tells an asker.
 import bytes { Bytes }
-import ./report { Lists, Outcome, Report }
+import ./report { Doubts, Lists, Outcome, Report }
 import ./restart
 import ./survey { Finding }
 import ./workers { Pid, Ticks }
@@ -14,6 +14,7 @@ pub data Answer {
 
   // The watch can't know which the asker wants. One from before lists were shortened sends none.
   short_descriptions: Map<Pid, Text>? = none,
+  doubts: Doubts = Doubts {},
 }
 
 pub Answer is Bytes
@@ -29,12 +30,13 @@ pub fn Answer.of(full: Report, watch_began: Ticks) -> Answer {
     findings: copy full.findings,
     descriptions: describe_all(full, :full),
     short_descriptions: describe_all(full, :short),
+    doubts: full.doubts,
   }
 }
 
 // A wait goes on until this is clean.
 pub fn Answer.outcome_of_wait(self) -> Outcome {
-  spec usual = report.outcome(@findings)
+  spec usual = report.outcome(@findings, @doubts)
   spec has_outdated = any finding in @findings { finding.is_outdated }
   claim result == if usual is :clean and has_outdated { :still_outdated } else { usual }
 
@@ -47,7 +49,10 @@ pub fn Answer.outcome_of_wait(self) -> Outcome {
       }
   }
 
-  outcome = report.outcome(@findings)
+  // Nor is it told that its workers only need a restart, if there's any doubt about the deploy.
+  claim if not @doubts.is_empty() { result is :mixed | :cannot_tell }
+
+  outcome = report.outcome(@findings, @doubts)
   if outcome is :clean and not restart.order(@findings).is_empty() {
     :still_outdated
   } else {
@@ -71,9 +76,10 @@ pub fn Answer.outcome(self, named: [Pid]) -> Outcome {
   }
 
   claim (result is :mixed) == any finding in asked { finding.verdict is :mixed(_) }
-  claim if has_stranger { result is :mixed | :cannot_tell } else { result == report.outcome(asked) }
+  claim if has_stranger or not @doubts.is_empty() { result is :mixed | :cannot_tell }
+  claim if not has_stranger { result == report.outcome(asked, @doubts) }
 
-  outcome = report.outcome(@chosen(named))
+  outcome = report.outcome(@chosen(named), @doubts)
   if outcome is :mixed or named.all(pid => @has_worker(pid)) { outcome } else { :cannot_tell }
 }
 

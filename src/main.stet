@@ -11,7 +11,7 @@ import ./ask
 import ./desk { Desk }
 import ./kernel { Kernel }
 import ./releases { Layout, Releases }
-import ./report { Report }
+import ./report { Doubts, Report }
 import ./selection { Selection }
 import ./state { State }
 import ./survey { Survey }
@@ -147,10 +147,10 @@ fn look_and_report(
   }
 
   findings = survey.findings()
-  io.write_stdout(
-    Report { findings, releases: survey.releases, casebook: survey.casebook }.text(options.lists())
-  )
-  report.outcome(findings)
+  doubts = Doubts { is_link_broken: survey.releases.is_link_broken() }
+  full = Report { findings, releases: survey.releases, casebook: survey.casebook, doubts }
+  io.write_stdout(full.text(options.lists()))
+  report.outcome(findings, doubts)
 }
 
 fn look_and_save(

@@ -51,6 +51,9 @@ fn Releases.follow_link(self) -> Text? { real_folder_if_any(try @link) }
 // This is much cheaper than a refresh.
 pub fn Releases.has_link_moved(self) -> Bool { @follow_link() != @target }
 
+// Whether the link was missing or led to no folder, at the last refresh.
+pub fn Releases.is_link_broken(self) -> Bool { @link is not none and @target is none }
+
 pub fn Releases.refresh(edit self) {
   var paths = copy @named
   if @parent is some(parent) {

@@ -16,17 +16,32 @@ pub table Outcome | exit_code: u8 {
   still_outdated  | 4  // only when a wait runs out
 }
 
-pub data Report { findings: [Finding], releases: read Releases, casebook: read Casebook }
+// What keeps us from vouching for a deploy, whatever the workers' files show.
+pub data Doubts { is_link_broken: Bool = false }
+
+pub fn Doubts.is_empty(self) -> Bool {
+  claim result == not @is_link_broken
+
+  not @is_link_broken
+}
+
+pub data Report {
+  findings: [Finding],
+  releases: read Releases,
+  casebook: read Casebook,
+  doubts: Doubts = Doubts {},
+}
 
 // How much is shown of each mixed worker's conflicting files.
 pub type Lists = short | full
 
-pub fn outcome(findings: [Finding]) -> Outcome {
+pub fn outcome(findings: [Finding], doubts: Doubts) -> Outcome {
   claim (result is :mixed) == any finding in findings { finding.verdict is :mixed(_) }
 
   claim result is not :still_outdated
 
   // All is never said to be well because we saw nothing, or couldn't look.
+  claim if result is :clean { doubts.is_empty() }
   claim if result is :clean {
     (any finding in findings { finding.verdict is :consistent(_) }) and every finding in findings {
       finding.hidden is none and finding.verdict is :consistent(_) | :unseen
@@ -34,7 +49,8 @@ pub fn outcome(findings: [Finding]) -> Outcome {
   }
 
   // And it's always said when some worker fits a release, and the others fit one or use none.
-  claim if (any finding in findings { finding.verdict is :consistent(_) })
+  claim if doubts.is_empty()
+      and (any finding in findings { finding.verdict is :consistent(_) })
       and every finding in findings {
         finding.hidden is none and finding.verdict is :consistent(_) | :unseen
       } {
@@ -42,8 +58,8 @@ pub fn outcome(findings: [Finding]) -> Outcome {
   }
 
   if findings.any(finding => finding.verdict is :mixed(_)) { return :mixed }
-  has_doubt =
-    findings.any(finding => finding.hidden is not none or finding.verdict is :undecided(_))
+  has_doubt = not doubts.is_empty()
+    or findings.any(finding => finding.hidden is not none or finding.verdict is :undecided(_))
   if has_doubt or findings.all(finding => finding.verdict is :unseen) {
     :cannot_tell
   } else {
@@ -140,7 +156,11 @@ pub fn describe_order(order: [Finding], findings: [Finding]) -> Text {
 
 pub fn Report.heading(self) -> Text {
   var text = "Releases: {@names(@releases.present)}\n"
-  if @releases.current is some(current) { text.add("Current: {@name(current)}\n") }
+  if @releases.current is some(current) {
+    note = if @doubts.is_link_broken { " (but the link now leads nowhere)" } else { "" }
+    text.add("Current: {@name(current)}{note}\n")
+  }
+
   text
 }
 

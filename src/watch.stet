@@ -7,7 +7,7 @@ import ./desk { Desk }
 import ./listener { Listener }
 import ./opens { Open }
 import ./procfs
-import ./report { Lists, Report }
+import ./report { Doubts, Lists, Report }
 import ./restart
 import ./state { State }
 import ./survey { Read, Survey }
@@ -242,7 +242,8 @@ fn answer_questions(
 
   if listener is none or survey.needs_listing { _ = survey.list_releases() }
   findings = desk.without_askers(survey.findings())
-  report = Report { findings, releases: survey.releases, casebook: survey.casebook }
+  doubts = Doubts { is_link_broken: survey.releases.is_link_broken() }
+  report = Report { findings, releases: survey.releases, casebook: survey.casebook, doubts }
   desk.answer(known_until, Answer.of(report, desk.opened))
   news.add(announced.newly_mixed(edit survey))
   news.add(announced.new_order(edit survey))
