@@ -127,6 +127,44 @@ test "a link to a whole release, or to another of its files, doesn't hide a mixe
   expect halfold("-r /srv/releases -p 7").exit_code == 1
 }
 
+fn link_in(release: Str, path: Str, target: Str) {
+  io.make_folders(system.any_path("{release}/{path}".cut_last('/').0))
+  file_details.make_symlink(system.any_path(target), system.any_path("{release}/{path}"))
+}
+
+test "identical bytes behind a link don't make a worker mixed, and other bytes do" {
+  for release in [r1, r2] { write("{release}/app.py", release) }
+  point_link_at(r2)
+  var path = "themes/form.html"
+  if each(true, false) {
+    write("{r1}/form.html", "same")
+    link_in(r2, "form.html", path)
+  } else {
+    path = "m/.pnpm/foo@1.1/i.js"
+    write("{r1}/m/.pnpm/foo@1.0/i.js", "same")
+    link_in(r1, "m/foo", ".pnpm/foo@1.0")
+    link_in(r2, "m/foo", ".pnpm/foo@1.1")
+  }
+
+  hold(4312, ["{r1}/app.py", "{r2}/{path}"])
+  write("{r2}/{path}", "same")
+  output = """
+    Releases: r1, r2
+    Current: r2
+    Worker 4312 (web) fits r1, by 2 files.
+      It's outdated, so the next file that it loads could make it mixed.
+    1 worker, 0 mixed.
+    Restart in this order:
+      1. 4312 (web): outdated
+    """
+  expect halfold("-r /srv/releases -c /srv/current -n web") == Run { exit_code: 0, output }
+
+  write("{r2}/{path}", "other")
+  run = halfold("-r /srv/releases -c /srv/current -n web")
+  expect run.exit_code == 1
+  expect run.output.contains("2 files.\n  r1/app.py fits only r1\n  r2/{path} fits only r2\n1 w")
+}
+
 test "an outdated master is restarted before its mixed worker" {
   deploy_two_releases()
   file_details.make_symlink("/srv/releases/r2", "/srv/current")
