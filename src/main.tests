@@ -1650,7 +1650,7 @@ test "--all-files needs the other options as usual" {
   expect Log.lines[1].contains("releases")
 }
 
-// The rest of this file plays generated deploys under a watch, and compares it with a plain model.
+// The next tests play generated deploys under a watch, and compare it with a plain model.
 type Release = r1 | r2 | r3
 type Name = app | form | lib
 type Version = a | b
@@ -1887,4 +1887,94 @@ test "runs with --state agree with the same model" (layout: [Version?; 9], steps
   var model = set_up(layout)
   model.play_and_look(:load_both(:first, :r1, :r1))
   for step in steps { model.play_and_look(step) }
+}
+
+// The rest of this file draws releases with links in them. It goes by what opening each path gives.
+type InnerFile = absent | file(Version) | link_into_a | link_into_b
+type InnerFolder = absent | folder(Version) | link_to_a | link_to_b | link_to_top
+
+// A release has a/x and b/x, and in/x and in/m may be links.
+data Tree { a: Version, b: Version, x: InnerFile, m: InnerFolder }
+
+table Inner | path: Str {
+  a_x       | "a/x"
+  b_x       | "b/x"
+  x         | "in/x"
+  m_x       | "in/m/x"
+  m_a_x     | "in/m/a/x"
+  m_b_x     | "in/m/b/x"
+}
+
+fn Tree.make_files(self, release: Str) {
+  write("{release}/a/x", @a.name)
+  write("{release}/b/x", @b.name)
+  if @x is :file(version) { write("{release}/in/x", version.name) }
+  if @m is :folder(version) { write("{release}/in/m/x", version.name) }
+}
+
+fn Tree.make_links(self, release: Str) {
+  if @x is :link_into_a { link_in(release, "in/x", "../a/x") }
+  if @x is :link_into_b { link_in(release, "in/x", "{release}/b/x") }
+  if @m is :link_to_a { link_in(release, "in/m", "../a") }
+  if @m is :link_to_b { link_in(release, "in/m", "{release}/b") }
+  if @m is :link_to_top { link_in(release, "in/m", "..") }
+}
+
+// The kernel's path for the file that opening this one gives, if any.
+fn reached(release: Str, path: Str) -> Text? {
+  io.real_path(system.any_path("{release}/{path}")) catch _ { none }
+}
+
+// Whether r1 has the same bytes at this path as r2 does.
+fn is_alike(path: Str) -> Bool {
+  reached(r1, path) is some(file)
+    and io.read(system.any_path(file)) == io.read(system.any_path("{r2}/{path}"))
+}
+
+// The worker that has r1's code, and opens this path in r2.
+fn Inner.worker(self) -> Pid { 7 + Int(self) }
+
+fn link_and_open(first: Tree, second: Tree) {
+  first.make_links(r1)
+  second.make_links(r2)
+  for inner in Inner.all {
+    if reached(r2, inner.path) is some(file) { hold(inner.worker(), ["{r1}/app.so", file]) }
+  }
+}
+
+test "a release explains a file just if it has the same bytes at a path that leads to the file" (
+  first: Tree,
+  second: Tree,
+) {
+  set_time_limit(120s)
+  sim.set_max_delay(0ms)
+  deploy_two_releases()
+  first.make_files(r1)
+  second.make_files(r2)
+  run_process(web(6))
+  ignores_links = each(false, true)
+  options = if ignores_links { "--ignore /in" } else { "" }
+  run = if each(false, true) {
+    for number in 0..100 { write("{r1}/{number}.py", "") }  // These put off its next listing.
+    watch_while("--for 1s --interval 0.4s {options}", () => {
+      _ = tasks.sleep(300ms)
+      link_and_open(first, second)
+    })
+  } else {
+    link_and_open(first, second)
+    halfold("-r /srv/releases -n web {options}")
+  }
+
+  for inner in Inner.all {
+    file = reached(r2, inner.path) else continue
+    if ignores_links and file.contains("/in/") { continue }
+    worker = "Worker {inner.worker()} (web)"
+
+    // No worker is called mixed, even for a moment, if r1 would have given it all that it opened.
+    if is_alike(inner.path) { expect not run.output.contains("{worker} is MIXED") }
+
+    fits = Inner.all.any(other => reached(r2, other.path) == file and is_alike(other.path))
+    expect run.output.contains("{worker} is MIXED") == not fits
+    expect run.output.contains("{worker} fits r1, by 2 files.") == fits
+  }
 }
