@@ -19,25 +19,28 @@ None.
 13. Every file's line in a short list is also in the full list, and the files shown and the count of the rest add up to the full list.
 14. `--all-files` changes only these lists. Who is mixed, the number of files in a worker's own line, the restart order, the exit code and the saved evidence are the same with it and without it.
 15. The exit code is never 0 or 4 while the link leads nowhere.
+16. A worker isn't called mixed if one release has the same bytes at each path that it opened, through at most one inner link.
 
 ## Other rules
 - A file counts as used when a worker opens it only for reading, or a look finds it mapped or open in that way. Closing it is not enough. Folders, files that are open for writing and shared writable mappings don't count.
 - A brief read counts even if another process is the last to close the file, but takes a watch about three seconds to confirm. It's dropped if the file is moved or removed in that time, or if any process may be writing to the file. If the worker ends meanwhile, it still goes to the children that the worker forked.
 - A file is judged by the bytes that it had when the worker was first seen using it. The release that it came from always explains it, however that's edited. But an edit to another release's copy can leave a worker mixed.
 - A release is known by its path, so a folder that's refilled is still the same release.
-- A release explains a file only if it has the same bytes at the same path, or links to it. So renaming a file that a worker holds, as NFS does when it's removed, can make the worker mixed. Renaming a whole release and removing it at once can leave its workers undecided.
+- A release explains a file only if it has the same bytes at a path that the file goes by, or links to it. So renaming a file that a worker holds, as NFS does when it's removed, can make the worker mixed. Renaming a whole release and removing it at once can leave its workers undecided.
 - Generated files count, since a `.pyc` may be the only trace of the code that a worker loaded. Two that differ rule a release out even if their sources are identical, unless `--ignore` leaves them out.
 - If `--current` points inside a release, as at its web root, that release is current. Any other folder that it points at is a release for the rest of that run.
 - A link that leads to a file, or round in a loop, leads nowhere too. So does one that `ln -sf` has removed for a moment, if a question comes just then.
 - Links in a release are followed, so a link to identical bytes is an identical file. A release also explains the files that its links lead to inside another release, but a link to a whole release counts for nothing. A watch learns of such links when it lists the releases. A file that a release only links to, outside all the releases, doesn't count.
-- A file that was removed before we could read it rules out only the releases that lack its path.
+- An inner link is remembered after it's removed or repointed, like a file. One to the release's own top counts, unless another release's link of that name leads there too. One to a folder above the release doesn't.
+- Before a worker is first called mixed, and for the final report, the releases that it loaded from are searched for inner links, even in ignored folders, which takes a while if those are huge. Until then, a link in an ignored folder isn't known, and a worker that used one may be called outdated.
+- A file that was removed before we could read it rules out only the releases that lack all its paths.
 - A worker's file that can't be read is tried again whenever the worker is seen using it. Where a release's path can't be looked at, what was last found there stands.
 - A removed release stays a candidate for the workers that loaded from it, with whatever was learned about it. If it can't be ruled out, and no other release fits, the worker is undecided.
 - A removed release doesn't explain a worker that never loaded from it. A worker with files from r1 and r3, which are all in r2 as well, becomes mixed when r2 is removed.
 - If a release is already half removed when we first see it, the files that are gone count as missing, and a worker of that release can be called mixed wrongly. A watch or `--state` that starts before the removal avoids that.
 - A file that disappears from a release keeps its last known bytes, which each listing brings up to date. If it was never read, it counts as one that we couldn't compare, and may leave a worker undecided. A watch and `--state` list the releases to know of such files, so one that went before the first listing, or is only reached through a link to a folder, counts as missing.
 - When a watch, or a later run with `--state`, finds that the link has moved to a release that no worker has used, it forgets what that release held while it was being prepared. Otherwise, as without `--current`, files that were removed from it then are taken to be still there.
-- A single look lists the releases if it has `--state`, or before it calls a worker mixed, outdated or undecided.
+- A single look lists the releases if it has `--state`, or before it calls a worker mixed, outdated or undecided. Otherwise it only looks for links, in those that the workers used.
 - A watch lists the releases whenever one comes, goes or becomes current, and otherwise about every ten seconds for each thousand files. It remembers each name until the release is gone, and reads a used file again whenever it changes, so `--ignore` temporary files and large databases.
 - A process is known by its number and its start time. A chosen number is still watched after it's reused, and saved evidence is dropped after a reboot. Evidence from a version that didn't follow forks is passed on only to children that began after its last save, and an `exec` before the next run doesn't show.
 - A short list has the fewest files that rule out every release, and at least five. Of several such lists, it's the one whose last file comes earliest in the full list, then whose last but one does, and so on. It also rules out each removed release that the worker loaded from, even one that no line names.

@@ -2,6 +2,7 @@
 // remembered until something changes that it depends on.
 import glob { Gitignore }
 import ./catalog { Catalog, Contents, File, Place }
+import ./links { Link, Links }
 import ./verdict { Verdict }
 import ./workers { Loaded, Pid, Process, Ticks, Worker, Workers }
 
@@ -20,7 +21,7 @@ pub type Casebook {
     @workers.by_pid.has(pid)
       and is_right(
         judgment,
-        counted(@workers.by_pid[pid].files, @ignored),
+        counted(@workers.by_pid[pid].files, @ignored, @catalog.links),
         @releases,
         @current,
         @catalog,
@@ -53,14 +54,22 @@ pub spec fn is_right(
 
 // The files that a worker is judged by. An earlier run may have recorded some that this one is told
 // to ignore.
-pub fn counted(files: Map<Place, Loaded>, ignored: Gitignore) -> List<File> {
-  claim every file in result { files.get(file.place)?.contents == file.contents }
+pub fn counted(files: Map<Place, Loaded>, ignored: Gitignore, links: Links) -> List<File> {
+  claim every file in result {
+    files.get(file.place)?.contents == file.contents and file.aliases == links.aliases(file.place)
+  }
+
   claim every place, loaded in files {
-    result.has(File { place, contents: loaded.contents }) == not ignored.ignores(place.path, false)
+    result.has(File { place, contents: loaded.contents, aliases: links.aliases(place) })
+      == not ignored.ignores(place.path, false)
   }
 
   files
-    .map((place, loaded) => File { place, contents: loaded.contents })
+    .map((place, loaded) => File {
+      place,
+      contents: loaded.contents,
+      aliases: links.aliases(place),
+    })
     .filter(file => not ignored.ignores(file.place.path, false))
 }
 
@@ -90,6 +99,7 @@ pub fn Casebook.set_releases(edit self, releases: [Text], current: Text?) {
       and not @workers.any_used(next) {
     _ = @catalog.releases.swap_remove(next)
     _ = @catalog.borrowed.swap_remove(next)
+    _ = @catalog.links.releases.swap_remove(next)
   }
 
   @releases = copy releases
@@ -167,13 +177,19 @@ pub fn Casebook.learn(edit self, found: Map<Place, Contents>) {
 
   changed = record_all(edit @catalog, found)
   if not changed.is_empty() {
-    @judgments.retain((pid, _) => not uses_any(@workers.by_pid[pid], changed))
+    @judgments.retain((pid, _) => not uses_any(@workers.by_pid[pid], changed, @catalog.links))
   }
 
   prove every pid, judgment in @judgments {
-    is_right(judgment, counted(@workers.by_pid[pid].files, @ignored), @releases, @current, @catalog)
+    is_right(
+      judgment,
+      counted(@workers.by_pid[pid].files, @ignored, @catalog.links),
+      @releases,
+      @current,
+      @catalog,
+    )
   } by {
-    files = counted(@workers.by_pid[pid].files, @ignored)
+    files = counted(@workers.by_pid[pid].files, @ignored, @catalog.links)
     verdict.other_paths_do_not_matter(judgment.verdict, files, @releases, old @catalog, @catalog)
   }
 }
@@ -208,6 +224,16 @@ pub fn Casebook.note_borrowed(edit self, release: Text, places: Set<Place>) {
   @judgments.clear()
 }
 
+// Records the release's inner links. A worker may have used one that has since been removed or
+// moved, so they're remembered too.
+pub fn Casebook.note_links(edit self, release: Text, links: [Link]) {
+  claim identical(@workers, old @workers) and identical(@catalog.releases, old @catalog.releases)
+
+  if links.all(link => @catalog.links.has(release, link)) { return }
+  for link in links { @catalog.links.add(release, link) }
+  @judgments.clear()
+}
+
 // What was found replaces what was known, except that a file that disappears keeps its last bytes.
 pub spec fn after_learning(
   before: Catalog,
@@ -226,6 +252,7 @@ pub spec fn after_learning(
 // Returns the paths at which a file may now fit differently.
 fn record_all(edit catalog: Catalog, found: Map<Place, Contents>) -> Set<Text> {
   claim identical(catalog.borrowed, old catalog.borrowed)
+  claim identical(catalog.links, old catalog.links)
   claim every release: Text, path: Text {
     catalog.contents(release, path) == after_learning(old catalog, found, release, path)
   }
@@ -257,10 +284,14 @@ fn record_all(edit catalog: Catalog, found: Map<Place, Contents>) -> Set<Text> {
   changed
 }
 
-fn uses_any(worker: Worker, paths: Set<Text>) -> Bool {
-  claim result == any place, _ in worker.files { paths.has(place.path) }
+fn uses_any(worker: Worker, paths: Set<Text>, links: Links) -> Bool {
+  claim result == any place, _ in worker.files {
+    paths.has(place.path) or any alias in links.aliases(place) { paths.has(alias) }
+  }
 
-  worker.files.any((place, _) => paths.has(place.path))
+  worker.files.any(
+    (place, _) => paths.has(place.path) or links.aliases(place).any(alias => paths.has(alias))
+  )
 }
 
 // Forgets each removed release that no worker has used. Returns true if there were any.
@@ -275,12 +306,12 @@ pub fn Casebook.forget_unused_releases(edit self) -> Bool {
     @releases.has(release) or @workers.any_used(release)
   }
 
-  unused = (@catalog.releases.keys() + @catalog.borrowed.keys()).filter(
-    release => not @releases.has(release) and not @workers.any_used(release)
-  )
+  known = @catalog.releases.keys() + @catalog.borrowed.keys() + @catalog.links.releases.keys()
+  unused = known.filter(release => not @releases.has(release) and not @workers.any_used(release))
   if unused.is_empty() { return false }
   @catalog.releases.retain((release, _) => not unused.has(release))
   @catalog.borrowed.retain((release, _) => not unused.has(release))
+  @catalog.links.releases.retain((release, _) => not unused.has(release))
   @judgments.clear()
   true
 }
@@ -289,11 +320,15 @@ pub fn Casebook.unjudged(self) -> List<Pid> {
   @workers.by_pid.keys().filter(pid => not @judgments.has(pid))
 }
 
-// Whether these include each release that the workers may be running, and each path that they used.
+// Whether these include each release that the workers may be running, and each path that they may
+// have used.
 pub spec fn Casebook.covers(self, pids: [Pid], releases: Set<Text>, paths: Set<Text>) -> Bool {
   (every release in @releases { releases.has(release) }) and every pid in pids {
-    @workers.by_pid.get(pid) is some(worker)
-      and every place, _ in worker.files { releases.has(place.release) and paths.has(place.path) }
+    @workers.by_pid.get(pid) is some(worker) and every place, _ in worker.files {
+      releases.has(place.release)
+        and paths.has(place.path)
+        and every alias in @catalog.links.aliases(place) { paths.has(alias) }
+    }
   }
 }
 
@@ -305,6 +340,7 @@ pub fn Casebook.places_to_compare(self, pids: [Pid]) -> (Set<Text>, Set<Text>) {
     for place, _ in @workers.by_pid[pid].files {
       if not releases.has(place.release) { releases.add(place.release) }
       if not paths.has(place.path) { paths.add(place.path) }
+      paths.extend(@catalog.links.aliases(place))
     }
   }
 
@@ -314,11 +350,11 @@ pub fn Casebook.places_to_compare(self, pids: [Pid]) -> (Set<Text>, Set<Text>) {
 // The releases that the worker may be running.
 pub fn Casebook.candidates(self, pid: Pid) -> List<Text> {
   claim every release in @releases { result.has(release) }
-  claim every file in counted(@workers.by_pid[pid].files, @ignored) {
+  claim every file in counted(@workers.by_pid[pid].files, @ignored, @catalog.links) {
     result.has(file.place.release)
   }
 
-  verdict.candidates(counted(@workers.by_pid[pid].files, @ignored), @releases)
+  verdict.candidates(counted(@workers.by_pid[pid].files, @ignored, @catalog.links), @releases)
 }
 
 fn judge(files: [File], releases: [Text], current: Text?, catalog: Catalog) -> Judgment {
@@ -336,6 +372,7 @@ pub fn Casebook.judge_all(edit self) {
 
   for pid, worker in @workers.by_pid {
     if @judgments.has(pid) { continue }
-    @judgments[pid] = judge(counted(worker.files, @ignored), @releases, @current, @catalog)
+    @judgments[pid] =
+      judge(counted(worker.files, @ignored, @catalog.links), @releases, @current, @catalog)
   }
 }

@@ -1,4 +1,5 @@
 // What is known about the files in each release, and whether a release could have supplied a file.
+import ./links { Links }
 
 // A SHA-256 digest. Two files with the same digest are taken to have the same bytes.
 pub type Digest = [u8; 32]
@@ -9,8 +10,10 @@ pub data Place { release: Text, path: Text }
 // `unreadable` is a file that's known to have been there, but hasn't been read.
 pub type Contents = bytes(Digest) | missing | unreadable
 
-// A file that a worker was seen using, and what it held then.
-pub data File { place: Place, contents: Contents }
+// A file that a worker was seen using, what it held then, and the other paths that lead to it.
+pub data File { place: Place, contents: Contents, aliases: List<Text> = [] }
+
+pub spec fn File.goes_by(self, path: Text) -> Bool { path == @place.path or @aliases.has(path) }
 
 pub type Fit = same | different | unknown
 
@@ -21,6 +24,7 @@ pub data Catalog {
   // The kernel names a file by where its links led. So a worker of one release is seen using the
   // files that its links lead to in others, which are listed here.
   borrowed: Map<Text, Set<Place>> = Map(),
+  links: Links = Links {},
 }
 
 // Whether a worker could have got the file at this place by opening a path in `release`.
@@ -71,19 +75,43 @@ pub fn Catalog.record(edit self, release: Str, path: Str, contents: Contents) {
   files[path] = contents
 }
 
-// Says whether the worker would have got the same bytes if it had been running `release`.
-pub fn Catalog.fit(self, file: File, release: Str) -> Fit {
-  spec held = @contents(release, file.place.path)
-  spec is_identical = file.contents is :bytes(_) and held == file.contents
-  spec has_other_bytes = file.contents is :bytes(_) and held is some(:bytes(_)) and not is_identical
-  claim (result is :same) == (@supplies(release, file.place) or is_identical)
-  claim (result is :different)
-    == (not @supplies(release, file.place) and (held is some(:missing) or has_other_bytes))
-
-  if @supplies(release, file.place) { return :same }
-  match (file.contents, @contents(release, file.place.path)) {
+// Says whether the release has these contents at this path.
+fn Catalog.fit_at(self, contents: Contents, release: Str, path: Str) -> Fit {
+  match (contents, @contents(release, path)) {
     (:bytes(used), some(:bytes(offered))) => if used == offered { :same } else { :different }
     (_, some(:missing)) => :different
     else => :unknown
+  }
+}
+
+pub spec fn Catalog.has_copy(self, file: File, release: Str, path: Str) -> Bool {
+  file.contents is :bytes(_) and @contents(release, path) == file.contents
+}
+
+spec fn Catalog.lacks_copy(self, file: File, release: Str, path: Str) -> Bool {
+  held = @contents(release, path)
+  held is some(:missing)
+    or (file.contents is :bytes(_) and held is some(:bytes(_)) and held != file.contents)
+}
+
+// Says whether the worker could have got the same bytes if it had been running `release`.
+pub fn Catalog.fit(self, file: File, release: Str) -> Fit {
+  claim (result is :same)
+    == (@supplies(release, file.place)
+      or @has_copy(file, release, file.place.path)
+      or any alias in file.aliases { @has_copy(file, release, alias) })
+  claim (result is :different)
+    == (not @supplies(release, file.place)
+      and @lacks_copy(file, release, file.place.path)
+      and every alias in file.aliases { @lacks_copy(file, release, alias) })
+
+  if @supplies(release, file.place) { return :same }
+  own = @fit_at(file.contents, release, file.place.path)
+  if own is :same or file.aliases.any(alias => @fit_at(file.contents, release, alias) is :same) {
+    :same
+  } else if file.aliases.all(alias => @fit_at(file.contents, release, alias) is :different) {
+    own
+  } else {
+    :unknown
   }
 }

@@ -12,6 +12,7 @@ import ./desk { Desk }
 import ./kernel { Kernel }
 import ./releases { Layout, Releases }
 import ./report { Doubts, Report }
+import ./restart
 import ./selection { Selection }
 import ./state { State }
 import ./survey { Survey }
@@ -144,9 +145,12 @@ fn look_and_report(
   // files. Otherwise it isn't worth listing them all.
   if state is not none or survey.latest_findings().any(finding => not finding.is_fine()) {
     _ = survey.list_releases()
+  } else {
+    survey.find_links(survey.latest_findings(), :usual)
   }
 
-  findings = survey.findings()
+  survey.find_links(survey.findings().filter(finding => restart.is_mixed(finding)), :into_ignored)
+  findings = survey.latest_findings()
   doubts = Doubts { is_link_broken: survey.releases.is_link_broken() }
   full = Report { findings, releases: survey.releases, casebook: survey.casebook, doubts }
   io.write_stdout(full.text(options.lists()))

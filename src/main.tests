@@ -165,6 +165,36 @@ test "identical bytes behind a link don't make a worker mixed, and other bytes d
   expect run.output.contains("2 files.\n  r1/app.py fits only r1\n  r2/{path} fits only r2\n1 w")
 }
 
+test "a link to the top that both releases share, or to a folder above them, hides nobody" {
+  deploy_two_releases()
+  point_link_at(r2)
+  target = each("/srv/current", "..", "/srv", r1, r2)
+  for release in [r1, r2] { link_in(release, "link", target) }
+  run_process(web(7), ["{r1}/app.so", "{r2}/form.html"])
+  expect halfold("-r /srv/releases -p 7").exit_code == 1
+}
+
+test "a sound worker is said to fit each release that a link lets it" {
+  write("{r1}/form.html", "same")
+  write("{r2}/themes/form.html", "same")
+  link_in(r2, "form.html", "themes/form.html")
+  run_process(web(7), ["{r2}/themes/form.html"])
+  expect halfold("-r /srv/releases -p 7").output.contains("fits r1, r2, by 1 file.")
+}
+
+test "a link is remembered from one run to the next, after it's removed" {
+  boot("first")
+  deploy_two_releases()
+  write("{r1}/late.html", "same")
+  write("{r2}/themes/late.html", "same")
+  link_in(r2, "late.html", "themes/late.html")
+  run_process(web(7), ["{r1}/app.so"])
+  expect halfold(with_state).exit_code == 0
+  io.remove("/srv/releases/r2/late.html")
+  run_process(web(7), ["{r2}/themes/late.html"])
+  expect halfold(with_state).output.contains("fits r1, by 2 files.")
+}
+
 test "an outdated master is restarted before its mixed worker" {
   deploy_two_releases()
   file_details.make_symlink("/srv/releases/r2", "/srv/current")

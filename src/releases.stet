@@ -4,6 +4,7 @@ import io
 import system
 import tasks
 import ./catalog { Place }
+import ./links { Link }
 
 pub data Layout {
   folders: List<Path> = [],
@@ -112,19 +113,31 @@ fn leads_to_file(release: Str, entry: io.WalkEntry) -> Bool {
   target?.kind == :file
 }
 
+// Ignored folders may be huge, so they're seldom worth entering.
+pub type Depth = usual | into_ignored
+
 // What's below a folder, which is at `prefix` in its release. That may be being removed, so
 // whatever can't be listed is left out.
-fn Releases.entries_in(self, folder: Str, prefix: Str) -> List<io.WalkEntry> {
+fn Releases.entries_in(
+  self,
+  folder: Str,
+  prefix: Str,
+  depth: Depth = :usual,
+) -> List<io.WalkEntry> {
   io.walk(
     system.any_path(folder),
     below => {
       _ = tasks.yield_now()  // A watch may be listening meanwhile.
-      not @ignored.ignores("{prefix}{below}", true)
+      depth is :into_ignored or not @ignored.ignores("{prefix}{below}", true)
     },
     (_, _) => {},
   ) catch _ {
     []
   }
+}
+
+fn real_path_if_any(path: Str) -> Text? {
+  io.real_path(system.any_path(path)) catch _ { none }
 }
 
 fn links_among(folder: Str, entries: [io.WalkEntry]) -> List<Text> {
@@ -136,7 +149,7 @@ fn links_among(folder: Str, entries: [io.WalkEntry]) -> List<Text> {
 fn Releases.borrowed_by(self, release: Str, take links: List<Text>) -> Set<Place> {
   var borrowed = Set<Place>()
   while links.pop() is some(link) {
-    target = io.real_path(system.any_path(link)) catch _ { continue }
+    target = real_path_if_any(link) else continue
     place = @place_of(target) else continue
     if place.release == release or borrowed.has(place) { continue }
     borrowed.add(place)
@@ -153,9 +166,35 @@ fn Releases.borrowed_by(self, release: Str, take links: List<Text>) -> Set<Place
   borrowed
 }
 
+// Where the link at this path leads in its own release, if it does.
+fn Releases.inner_target(self, release: Str, path: Str) -> Text? {
+  target = try real_path_if_any("{release}/{path}")
+  if target != release {
+    place = try @place_of(target)
+    return if place.release == release { place.path } else { none }
+  }
+
+  // If another release's link leads here too, as by the current one, that would explain every file.
+  is_shared =
+    @present.any(other => other != release and real_path_if_any("{other}/{path}") == target)
+  if is_shared { none } else { "" }
+}
+
+fn Releases.inner_links_among(self, release: Str, entries: [io.WalkEntry]) -> List<Link> {
+  entries.filter_map(entry => {
+    if entry.stat.kind is not :link { return none }
+    Link { path: entry.name, target: try @inner_target(release, entry.name) }
+  })
+}
+
+pub fn Releases.inner_links(self, release: Str, depth: Depth) -> List<Link> {
+  @inner_links_among(release, @entries_in(release, "", depth))
+}
+
 pub data Listing {
   files: List<Text>,     // apart from ignored ones, and those below a link to a folder
   borrowed: Set<Place>,  // what its links lead to in other releases
+  links: List<Link>,     // those that stay inside it
 }
 
 pub fn Releases.list(self, release: Str) -> Listing {
@@ -164,7 +203,11 @@ pub fn Releases.list(self, release: Str) -> Listing {
     if leads_to_file(release, entry) and not @ignores(entry.name) { copy entry.name } else { none }
   })
 
-  Listing { files, borrowed: @borrowed_by(release, links_among(release, entries)) }
+  Listing {
+    files,
+    borrowed: @borrowed_by(release, links_among(release, entries)),
+    links: @inner_links_among(release, entries),
+  }
 }
 
 // Whether writing at this path would change a release, or put something among them. Links are

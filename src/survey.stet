@@ -5,7 +5,7 @@ import ./casebook { Casebook, Judgment }
 import ./catalog { Catalog, Contents, File, Place }
 import ./hashing { Hasher }
 import ./procfs
-import ./releases { Listing, Releases }
+import ./releases { Depth, Listing, Releases }
 import ./selection { Selection }
 import ./state { Evidence }
 import ./verdict { Verdict }
@@ -141,10 +141,11 @@ pub fn Survey.refresh_releases(edit self) {
 }
 
 // Notes which files a release has, so that one that's removed before it's ever compared isn't taken
-// for one that the release never had, and which it borrows.
+// for one that the release never had, and where its links lead.
 pub fn Survey.note_listing(edit self, release: Text, listing: Listing) {
   @casebook.note_files(release, listing.files)
   @casebook.note_borrowed(release, listing.borrowed)
+  @casebook.note_links(release, listing.links)
 
   // Once the release is removed, these bytes are all that there is to go by.
   known = listing.files.filter(path => @casebook.catalog.belief(release, path) is :bytes(_))
@@ -162,6 +163,20 @@ pub fn Survey.list_releases(edit self) -> Int {
 
   @needs_listing = false
   count
+}
+
+// Looks for links that these workers may have opened their files by.
+pub fn Survey.find_links(edit self, findings: [Finding], depth: Depth) {
+  var origins = Set<Text>()
+  for finding in findings {
+    for place, _ in @casebook.workers.by_pid[finding.process.pid].files {
+      if not origins.has(place.release) { origins.add(place.release) }
+    }
+  }
+
+  for release in origins {
+    @casebook.note_links(release, @releases.inner_links(release, depth))
+  }
 }
 
 // The files that a worker had open or mapped at the time `seen`.
@@ -276,7 +291,7 @@ spec fn Survey.are_right(self, findings: [Finding]) -> Bool {
         and finding.process == worker.process
         and casebook.is_right(
           judgment_in(finding),
-          casebook.counted(worker.files, @casebook.ignored),
+          casebook.counted(worker.files, @casebook.ignored, @casebook.catalog.links),
           @releases.present,
           @releases.current,
           @casebook.catalog,

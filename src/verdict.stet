@@ -159,6 +159,17 @@ pub fn judge(files: [File], releases: [Text], catalog: Catalog) -> Verdict {
     }
   }
 
+  // Nor one that may have opened each by a path where one release has an exact copy, however the
+  // releases' links differ.
+  claim every release in releases {
+    if every file in files {
+      catalog.has_copy(file, release, file.place.path)
+        or any alias in file.aliases { catalog.has_copy(file, release, alias) }
+    } {
+      result is not :mixed(_)
+    }
+  }
+
   if files.is_empty() { return :unseen }
   possible = candidates(files, releases).filter(release => not rules_out(files, release, catalog))
   if possible.is_empty() { return :mixed(conflicting_files(files, releases, catalog)) }
@@ -183,7 +194,7 @@ pub fn is_outdated(files: [File], current: Text?, catalog: Catalog) -> Bool {
   current is some(release) and rules_out(files, release, catalog)
 }
 
-// A verdict only depends on what the releases borrow, and hold at the paths that the worker used.
+// A verdict only depends on what the releases borrow, and hold at the paths that the files go by.
 pub proof fn other_paths_do_not_matter(
   verdict: Verdict,
   files: [File],
@@ -192,8 +203,8 @@ pub proof fn other_paths_do_not_matter(
   after: Catalog,
 ) {
   require is_right(verdict, files, releases, before) and identical(after.borrowed, before.borrowed)
-  require every file in files, release: Text {
-    after.belief(release, file.place.path) == before.belief(release, file.place.path)
+  require every file in files, release: Text, path: Text {
+    if file.goes_by(path) { after.belief(release, path) == before.belief(release, path) }
   }
 
   claim is_right(verdict, files, releases, after)

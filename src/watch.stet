@@ -10,7 +10,7 @@ import ./procfs
 import ./report { Doubts, Lists, Report }
 import ./restart
 import ./state { State }
-import ./survey { Read, Survey }
+import ./survey { Finding, Read, Survey }
 import ./workers { Pid, Process, Ticks }
 
 pub data Schedule { interval: Duration, total: Duration }
@@ -50,15 +50,27 @@ fn Chores.list_if_due(edit self, edit survey: Survey) {
 // What has been printed, so that it isn't repeated. A worker is its number and its start time.
 type Announced { lists: Lists, mixed: Set<(Pid, Int)> = Set(), order: Text = "" }
 
+fn key_of(finding: Finding) -> (Pid, Int) { (finding.process.pid, finding.process.started) }
+
+fn Announced.is_newly_mixed(self, finding: Finding) -> Bool {
+  restart.is_mixed(finding) and not @mixed.has(key_of(finding))
+}
+
 fn Announced.newly_mixed(edit self, edit survey: Survey) -> Text {
-  findings = survey.latest_findings()
+  var findings = survey.latest_findings()
+
+  // A worker may have used a link that came after the last listing, or is in an ignored folder.
+  suspects = findings.filter(finding => @is_newly_mixed(finding))
+  if not suspects.is_empty() {
+    survey.find_links(suspects, :into_ignored)
+    findings = survey.latest_findings()
+  }
+
   report = Report { findings, releases: survey.releases, casebook: survey.casebook }
   var news = "", mixed = Set<(Pid, Int)>()
   for finding in findings {
-    if not restart.is_mixed(finding) { continue }
-    worker = (finding.process.pid, finding.process.started)
-    mixed.add(worker)
-    if not @mixed.has(worker) { news.add(report.describe(finding, @lists)) }
+    if restart.is_mixed(finding) { mixed.add(key_of(finding)) }
+    if @is_newly_mixed(finding) { news.add(report.describe(finding, @lists)) }
   }
 
   @mixed = mixed
@@ -241,11 +253,12 @@ fn answer_questions(
   }
 
   if listener is none or survey.needs_listing { _ = survey.list_releases() }
-  findings = desk.without_askers(survey.findings())
+  _ = survey.compare_all()
+  news.add(announced.newly_mixed(edit survey))
+  findings = desk.without_askers(survey.latest_findings())
   doubts = Doubts { is_link_broken: survey.releases.is_link_broken() }
   report = Report { findings, releases: survey.releases, casebook: survey.casebook, doubts }
   desk.answer(known_until, Answer.of(report, desk.opened))
-  news.add(announced.newly_mixed(edit survey))
   news.add(announced.new_order(edit survey))
   print_news(news)
 }
