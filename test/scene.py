@@ -3,6 +3,7 @@ import concurrent.futures
 import os
 import re
 import socket
+import subprocess
 import sys
 import tempfile
 import time
@@ -10,6 +11,8 @@ import rig
 
 # How a summary words old code with a new form.
 MIXED = "is MIXED 2 files. r1/app.py fits only r1 r2/form.html fits only r2"
+
+LIBRARY = [f"lib/f{number}.py" for number in range(5000)]
 
 # A member obeys one line at a time, and ends when the script does.
 MEMBER = """
@@ -35,6 +38,9 @@ while True:
         held.append(os.open(f"{folder}/current/{path}", os.O_RDONLY))
     if verb in ("read", "close"):
         os.close(held.pop())
+    if verb == "read_all":
+        for name in os.listdir(f"{folder}/current/{path}"):
+            os.close(os.open(f"{folder}/current/{path}/{name}", os.O_RDONLY))
     if verb == "keep_across_exec":
         os.set_inheritable(held[-1], True)
     if verb == "adopt_orphans":
@@ -93,6 +99,20 @@ class Scene:
     def deploy(self, release):
         rig.point(f"{self.folder}/current", f"releases/{release}")
 
+    def make(self, folder, *paths):
+        """Each file is unlike any other."""
+        rig.make_release(f"{self.folder}/{folder}", {path: f"{path} of {folder}" for path in paths})
+
+    def shell(self, command):
+        subprocess.run(command, shell=True, cwd=self.folder, check=True)
+
+    def share_library(self, count):
+        """Gives r1 and the rest of this many releases the same 5,000 files, as hard links."""
+        self.make("releases/r1", *LIBRARY)
+        for number in range(2, count + 1):
+            self.make(f"releases/r{number}", "app.py", "form.html")
+            self.shell(f"cp -al releases/r1/lib releases/r{number}/")
+
     def start(self, role):
         rig.start([f"{self.folder}/{self.name}", f"{self.folder}/member.py", self.folder])
         return Member(self, role)
@@ -112,6 +132,11 @@ class Scene:
 
     def stop(self):
         return self.summary(*self.running_watch.stop(after=3))
+
+    def roles_in(self, code, report, health):
+        """The exit code, and the sorted roles of those that are `mixed`, or only `outdated`."""
+        order = self.summary(code, report)[2]
+        return code, sorted(line.split(":")[0] for line in order if line.endswith(health))
 
     def look(self, has_state=True):
         return self.summary(*rig.run(*self.options, *["--state", f"{self.folder}/state"] * has_state))
