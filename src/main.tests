@@ -1275,6 +1275,93 @@ test "a watch goes on listening while it lists large releases for a question" {
   })
 }
 
+// Looking up a path holds up every task of the watch, as on a real disk.
+shared type SlowDisk {}
+
+SlowDisk is FileInfo {
+  fn stat(self, at: system.At, follow: Bool) -> FileInfo.stat {
+    sim.block_core(5ms)
+    FileInfo.stat(at, follow)
+  }
+
+  forward stat_of, id_of, open_parent, read_folder, read_names, read_link_in, disk_space
+  forward get_attribute, read_attributes, check_access, has_writer_in, real_path_of, take_cause
+  forward forget_causes, are_new_files_private
+}
+
+// Each of these keeps a watch of large releases busy for seconds.
+type Work = deploy | clearing_out | new_worker | question
+
+// Starts a watch in which worker 6 has used 150 files. `scene` begins this long after the work.
+fn busy_watch(work: Work, delay: Duration, scene: concurrent fn() fails io.Error) -> Text {
+  boot("first")
+  deploy_two_releases()
+  point_link_at(r1)
+  paths = List.filled_by(150, number => "lib/{number}.py")
+  for release in ["/srv/releases/r0", r1, r2] {
+    for path in paths { write("{release}/{path}", "") }
+  }
+
+  hold(6, paths.map(path => "{r1}/{path}"))
+  (run, _) = tasks.all(
+    () => {
+      _ = sim.process(() => {
+        with FileInfo = SlowDisk {} {
+          halfold("-r /srv/releases -c /srv/current -n web --state /state --for 40s").exit_code
+        }
+      })
+
+      Stdout.out.utf8_lossy()
+    },
+    () => {
+      _ = tasks.sleep(25s)
+      match work {
+        :deploy => point_link_at(r2)
+        :clearing_out => io.rename("/srv/releases/r0", "/srv/trash")
+        :new_worker => hold(5, paths.map(path => "{r2}/{path}"))
+        :question => {}
+      }
+
+      _ = tasks.all(
+        () => if work is :question { expect ask_watch().exit_code != 2 },
+        () => {
+          _ = tasks.sleep(delay)
+          scene()
+        },
+      )
+    },
+  )
+
+  run
+}
+
+type Arrival = release | folder | moved_tree
+
+test "a read counts from half a second after its folder appears, whatever the watch is doing" {
+  set_time_limit(120s)
+  run_process(web(7), ["{r1}/app.so"])
+  write("/srv/staged/a/new.html", "new")
+  arrival = each(Arrival.all)
+  path = match arrival {
+    :release => "/srv/releases/r3/new.html"
+    :folder => "{r2}/a/new.html"
+    :moved_tree => "{r2}/tree/a/new.html"
+  }
+
+  run = busy_watch(each(Work.all), each(300ms, 1500ms), () => {
+    if arrival is :moved_tree {
+      io.rename("/srv/staged", "/srv/releases/r2/tree")
+    } else {
+      write(path, "new")
+    }
+
+    _ = tasks.sleep(500ms)
+    Kernel.read_briefly(web(7), path)
+  })
+
+  expect run.contains("Worker 7 (web) is MIXED")
+}
+
 test "an asker waits on for a watch that's working through a long queue" {
   sim.set_max_delay(0ms)
   _ = asked_watch(() => {
