@@ -20,6 +20,7 @@ None.
 14. `--all-files` changes only these lists. Who is mixed, the number of files in a worker's own line, the restart order, the exit code and the saved evidence are the same with it and without it.
 15. The exit code is never 0 or 4 while the link leads nowhere.
 16. A worker isn't called mixed if one release has the same bytes at each path that it opened, through at most one inner link.
+17. A brief read counts from half a second after its folder appears, plus the time to list that one release, whatever else the watch is doing.
 
 ## Other rules
 - A file counts as used when a worker opens it only for reading, or a look finds it mapped or open in that way. Closing it is not enough. Folders, files that are open for writing and shared writable mappings don't count.
@@ -50,7 +51,7 @@ None.
 - Files only come down through workers, so one whose parent isn't a worker inherits nothing. A worker that it came down from stays its ancestor in the restart order after the processes between them have ended, until it runs `exec`.
 - A worker stays a worker until it ends, even if it's renamed, loses its parent, or isn't chosen by a later run with the same state.
 - A worker that's mixed and then ends or runs `exec` is announced by a watch, but isn't in the final report or the exit code. Reads in the last tenth of a second of its life may be missed.
-- A watch notices a new release or folder in about a tenth of a second, plus the time of any listing that's under way. Brief reads there before then are missed.
+- A watch usually notices a new release or folder in about a tenth of a second. Brief reads there before then are missed.
 - A watch notices that a release's copy of a used file has arrived or changed at its next look. With many files it takes longer: about a second for each thousand, counted in every release.
 - A watch saves once a minute and when it stops, even at an error. Only one run may use a state folder at a time, and a damaged one is an error.
 - A question makes the watch take a look, list the releases and announce what it finds, whatever its `--interval`. Like any look, it forgets the workers that have ended. The answer waits for the brief reads from before the question to be confirmed, at their usual pace.

@@ -1,6 +1,8 @@
 // The evidence, and the judgments that were made from it. To keep a watch cheap, a judgment is
 // remembered until something changes that it depends on.
 import glob { Gitignore }
+import tasks
+import ./aside
 import ./catalog { Catalog, Contents, File, Place }
 import ./links { Link, Links }
 import ./verdict { Verdict }
@@ -276,6 +278,7 @@ fn record_all(edit catalog: Catalog, found: Map<Place, Contents>) -> Set<Text> {
       changed.has(path) or catalog.belief(release, path) == (old catalog).belief(release, path)
     }
 
+    _ = tasks.yield_now()
     known = catalog.belief(place.release, place.path)
     catalog.record(place.release, place.path, contents)
     if catalog.belief(place.release, place.path) != known { changed.add(place.path) }
@@ -367,12 +370,32 @@ fn judge(files: [File], releases: [Text], current: Text?, catalog: Catalog) -> J
   }
 }
 
+// The judgments that are missing.
+fn Casebook.new_judgments(self) -> Map<Pid, Judgment> {
+  claim every pid, _ in @workers.by_pid { @judgments.has(pid) or result.has(pid) }
+  claim every pid, judgment in result {
+    @workers.by_pid.has(pid)
+      and is_right(
+        judgment,
+        counted(@workers.by_pid[pid].files, @ignored, @catalog.links),
+        @releases,
+        @current,
+        @catalog,
+      )
+  }
+
+  var judgments = Map<Pid, Judgment>()
+  for pid, worker in @workers.by_pid {
+    if @judgments.has(pid) { continue }
+    judgments[pid] =
+      judge(counted(worker.files, @ignored, @catalog.links), @releases, @current, @catalog)
+  }
+
+  judgments
+}
+
 pub fn Casebook.judge_all(edit self) {
   claim every pid, _ in @workers.by_pid { @judgments.has(pid) }
 
-  for pid, worker in @workers.by_pid {
-    if @judgments.has(pid) { continue }
-    @judgments[pid] =
-      judge(counted(worker.files, @ignored, @catalog.links), @releases, @current, @catalog)
-  }
+  for pid, judgment in take aside.compute(() => @new_judgments()) { @judgments[pid] = judgment }
 }

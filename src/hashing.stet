@@ -3,6 +3,7 @@ import file_details
 import io
 import sha256 { Sha256 }
 import system
+import tasks
 import unix { Metadata }
 import ./catalog { Contents, Digest, Place }
 import ./kernel { FileId }
@@ -38,7 +39,11 @@ fn Hasher.read(edit self, path: Path, found: Metadata) -> Contents {
 
   opened = file_details.metadata_of(file)
   var hash = Sha256.new()
-  file.fail_if_changed(() => file.read_with(chunk => hash.add(chunk)))
+  file.fail_if_changed(() => file.read_with(chunk => {
+    hash.add(chunk)
+    _ = tasks.yield_now()
+  }))
+
   digest = hash.digest()
   @digests[id_of(opened)] = (stamp_of(opened), digest)
   :bytes(digest)
@@ -47,6 +52,7 @@ fn Hasher.read(edit self, path: Path, found: Metadata) -> Contents {
 // Returns none if there's no telling whether the release has such a file, because the path can't be
 // looked at or the whole release is gone. Links are followed, as they would be for a worker.
 pub fn Hasher.contents(edit self, release: Str, path: Str) -> Contents? {
+  _ = tasks.yield_now()
   file = system.any_path("{release}/{path}")
   {
     contents = match file_details.metadata(file, true) {

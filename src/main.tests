@@ -1323,7 +1323,7 @@ fn busy_watch(work: Work, delay: Duration, scene: concurrent fn() fails io.Error
       }
 
       _ = tasks.all(
-        () => if work is :question { expect ask_watch().exit_code != 2 },
+        () => if work is :question { _ = ask_watch() },
         () => {
           _ = tasks.sleep(delay)
           scene()

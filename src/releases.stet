@@ -127,7 +127,7 @@ fn Releases.entries_in(
   io.walk(
     system.any_path(folder),
     below => {
-      _ = tasks.yield_now()  // A watch may be listening meanwhile.
+      _ = tasks.yield_now()
       depth is :into_ignored or not @ignored.ignores("{prefix}{below}", true)
     },
     (_, _) => {},
@@ -137,6 +137,7 @@ fn Releases.entries_in(
 }
 
 fn real_path_if_any(path: Str) -> Text? {
+  _ = tasks.yield_now()
   io.real_path(system.any_path(path)) catch _ { none }
 }
 
@@ -200,6 +201,7 @@ pub data Listing {
 pub fn Releases.list(self, release: Str) -> Listing {
   entries = @entries_in(release, "")
   files = entries.filter_map(entry => {
+    _ = tasks.yield_now()
     if leads_to_file(release, entry) and not @ignores(entry.name) { copy entry.name } else { none }
   })
 

@@ -4,6 +4,7 @@ import error
 import io
 import sha256
 import ./access
+import ./aside
 import ./catalog { Catalog, Digest }
 import ./procfs
 import ./releases { Releases }
@@ -81,8 +82,12 @@ pub fn State.load(self) -> Evidence {
 }
 
 pub fn State.save(edit self, take evidence: Evidence, releases: Releases) {
-  encoded = bytes.encode(Saved { boot_id: @boot_id, evidence })
-  digest = sha256.sha256(encoded)
+  saved = Saved { boot_id: @boot_id, evidence }
+  (digest, encoded) = aside.compute(() => {
+    all = bytes.encode(saved)
+    (sha256.sha256(all), all)
+  })
+
   if digest == @last_saved { return }
 
   // A link may have moved since the folder was opened.

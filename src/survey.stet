@@ -1,6 +1,8 @@
 // Gathers evidence from the machine, and turns it into a finding for each worker.
 import io
 import system
+import tasks
+import ./aside
 import ./casebook { Casebook, Judgment }
 import ./catalog { Catalog, Contents, File, Place }
 import ./hashing { Hasher }
@@ -199,6 +201,7 @@ pub fn Survey.begin_look(edit self) -> Look {
 
   var holdings = List<Holding>()
   for pid, process in running {
+    _ = tasks.yield_now()
     if not @is_worker(process, parent => copy (try running.get(parent))) { continue }
     @admit(@line_of(process, parent => copy (try running.get(parent))))
     paths = procfs.files_in_use(process) catch procfs.Hidden(hidden) {
@@ -217,7 +220,11 @@ pub fn Survey.begin_look(edit self) -> Look {
 
 pub fn Survey.finish_look(edit self, take look: Look) {
   Look { began, running, holdings } = take look
-  for holding in holdings { @note_uses(holding.process, holding.seen, holding.reads) }
+  for holding in holdings {
+    _ = tasks.yield_now()
+    @note_uses(holding.process, holding.seen, holding.reads)
+  }
+
   @casebook.forget_replaced(running, began)
   @running = running
   @last_look = began
@@ -241,7 +248,7 @@ fn Survey.compare(edit self, pids: [Pid]) -> Int {
     }
   }
 
-  (releases, paths) = @casebook.places_to_compare(pids)
+  (releases, paths) = aside.compute(() => @casebook.places_to_compare(pids))
   @casebook.learn(@hasher.look_up(releases, paths))
   releases.size * paths.size
 }

@@ -2,7 +2,9 @@
 import io
 import tasks
 import time
+import ./aside
 import ./answer { Answer }
+import ./coverage { Covered }
 import ./desk { Desk }
 import ./listener { Listener }
 import ./opens { Open }
@@ -67,13 +69,15 @@ fn Announced.newly_mixed(edit self, edit survey: Survey) -> Text {
   }
 
   report = Report { findings, releases: survey.releases, casebook: survey.casebook }
-  var news = "", mixed = Set<(Pid, Int)>()
-  for finding in findings {
-    if restart.is_mixed(finding) { mixed.add(key_of(finding)) }
-    if @is_newly_mixed(finding) { news.add(report.describe(finding, @lists)) }
-  }
+  news = aside.compute(() => {
+    findings
+      .filter_map(finding => {
+        if @is_newly_mixed(finding) { report.describe(finding, @lists) } else { none }
+      })
+      .join("")
+  })
 
-  @mixed = mixed
+  @mixed = Set.of(findings.filter(finding => restart.is_mixed(finding)).map(key_of))
   news
 }
 
@@ -127,7 +131,6 @@ fn advance_opens(edit survey: Survey, edit announced: Announced, edit listener: 
 // Returns true if the round isn't over.
 fn listen(edit survey: Survey, edit announced: Announced, edit listener: Listener) -> Bool {
   survey.refresh_releases()
-  listener.cover(survey.releases.present)
   deadline = Clock.monotonic() + tick
   while listener.take_some(
     (process, reads) => hear(edit survey, edit announced, process, procfs.ticks(), reads)
@@ -193,8 +196,7 @@ fn look_out_of_turn(edit survey: Survey, edit announced: Announced, edit listene
 }
 
 // Large releases take a while to list, and questions may come one after another. If the watch
-// didn't listen meanwhile, it would miss reads in a new release, and be late for those before an
-// exec.
+// didn't listen meanwhile, it would be late for the reads before an exec.
 fn list_while_listening(
   edit survey: Survey,
   edit announced: Announced,
@@ -258,7 +260,8 @@ fn answer_questions(
   findings = desk.without_askers(survey.latest_findings())
   doubts = Doubts { is_link_broken: survey.releases.is_link_broken() }
   report = Report { findings, releases: survey.releases, casebook: survey.casebook, doubts }
-  desk.answer(known_until, Answer.of(report, desk.opened))
+  opened = desk.opened
+  desk.answer(known_until, aside.compute(() => Answer.of(report, opened)))
   news.add(announced.new_order(edit survey))
   print_news(news)
 }
@@ -272,15 +275,20 @@ fn start_listener() -> Listener? {
 
 // Runs until the time is up or the task is canceled. Only the pause can be canceled, because a
 // canceled read would go into the evidence as an unreadable file.
-pub fn watch(
+fn keep_watch(
   edit survey: Survey,
   edit state: State?,
   edit desk: Desk?,
+  edit listener: Listener?,
   schedule: Schedule,
   lists: Lists,
 ) {
   end = Clock.monotonic() + schedule.total
-  var listener = start_listener(), announced = Announced { lists }, next_look = Clock.monotonic()
+
+  // The first news tells a script that it can start its workers.
+  while listener is not none and Covered.until() is none and tasks.sleep(10ms) is :woke {}
+
+  var announced = Announced { lists }, next_look = Clock.monotonic()
   var next_save = Clock.monotonic() + save_interval, chores = Chores.new()
   var next_stage = Clock.monotonic()
   while Clock.monotonic() < end and not tasks.is_canceled() {
@@ -325,4 +333,24 @@ pub fn watch(
     if desk.take() is some(open) { open.close(survey.releases) }
     if edit listener is some(active) { finish_listening(edit survey, edit announced, edit active) }
   })
+}
+
+pub fn watch(
+  edit survey: Survey,
+  edit state: State?,
+  edit desk: Desk?,
+  schedule: Schedule,
+  lists: Lists,
+) {
+  var listener = start_listener()
+  covered = if listener is none { none } else { copy survey.releases }
+  with Covered = coverage.Progress {} {
+    _ = tasks.all(
+      () => {
+        keep_watch(edit survey, edit state, edit desk, edit listener, schedule, lists)
+        tasks.cancel_siblings()
+      },
+      () => if covered is some(releases) { coverage.keep_covering(releases) },
+    )
+  }
 }
