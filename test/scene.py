@@ -120,12 +120,12 @@ class Scene:
     def wait(self):
         time.sleep(3)
 
-    def watch(self, *options):
-        self.running_watch = rig.Watch(*self.options, *options)
+    def watch(self, *options, **how):
+        self.running_watch = rig.Watch(*self.options, *options, **how)
 
-    def watch_with_state(self, *options, state="state"):
+    def watch_with_state(self, *options, state="state", **how):
         self.state = f"{self.folder}/{state}"
-        self.watch("--state", self.state, *options)
+        self.watch("--state", self.state, *options, **how)
 
     def ask(self, *options):
         return rig.Ask("--state", self.state, *options)
