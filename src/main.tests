@@ -1549,6 +1549,84 @@ test "a look or a watch that starts with a link that leads nowhere is an error" 
   expect Log.lines is [first, second] and first.contains("current") and second.contains("r22")
 }
 
+// What happens to r2 and r3, or to the room that the system has left.
+type Growth =
+  | folder(Slot, Name)
+  | ignored_folder(Slot, Name)
+  | folder_goes(Slot, Name)
+  | release_goes(Slot)
+  | room(Room)
+
+type Room = u8 where it <= 3
+type Growths = List<Growth> where it.size <= 5
+
+fn Slot.release(self) -> Text { "/srv/releases/r{2 + Int(self)}" }
+
+fn Growth.play(self) {
+  match self {
+    :folder(slot, name) => write("{slot.release()}/{name.name}/x", "new")
+    :ignored_folder(slot, name) => write("{slot.release()}/cache/{name.name}/x", "new")
+    :folder_goes(slot, name) => io.remove_tree(system.any_path("{slot.release()}/{name.name}"))
+    :release_goes(slot) => io.remove_tree(system.any_path(slot.release()))
+    :room(room) => Fs.max_watches = Fs.watch_count_() + Int(room)
+  }
+}
+
+fn folders_to_cover() -> List<Text> {
+  io
+    .walk("/srv/releases", _ => true)
+    .filter(entry => entry.stat.kind is :folder and not entry.name.contains("cache"))
+    .map(entry => "/srv/releases/{entry.name}")
+}
+
+fn has_room() -> Bool {
+  Fs.max_watches is some(limit) and folders_to_cover().size <= limit
+}
+
+fn has_warned_of_limit() -> Bool {
+  Log.lines.any(
+    line => line.contains("fs.inotify.max_user_watches") and line.contains("releases/r")
+  )
+}
+
+test "all is said to be well just when each folder that isn't ignored is covered" (
+  growths: Growths,
+  room: Room,
+) {
+  set_time_limit(120s)
+  boot("first")
+  deploy_two_releases()
+  point_link_at(r1)
+  run_process(web(7), ["{r1}/app.so"])
+  Fs.max_watches = 1 + Int(room)
+  run = watch_while(
+    "-c /srv/current --state /state -i cache --for {12 * growths.size + 9}s",
+    () => {
+      _ = tasks.sleep(1s)
+      for growth in growths {
+        growth.play()
+        if not has_room() { expect ask_watch().exit_code == 3 }
+
+        _ = tasks.sleep(10s)
+        Log.lines.clear()
+        expect ask_watch(sim.one_of(["", "--pid 7", "--order", "--wait 0s"])).exit_code
+          == if has_room() { 0 } else { 3 }
+        expect has_warned_of_limit() == not has_room()
+        if has_room() {
+          expect Kernel.folders.has_all(Set.of(folders_to_cover()))
+          expect Fs.watch_count_() == folders_to_cover().size
+        }
+      }
+
+      _ = tasks.sleep(1s)
+      Log.lines.clear()
+    },
+  )
+
+  expect run.exit_code == if has_room() { 0 } else { 3 }
+  expect has_warned_of_limit() == not has_room()
+}
+
 test "a wait fails when its watch stops, even if another takes its place" {
   is_replaced = each(true, false)
   _ = tasks.all(
