@@ -18,7 +18,7 @@ None.
 12. Whatever another user puts in the state folder, and whenever, the tool changes nothing outside that folder, not even a file's permissions.
 13. Every file's line in a short list is also in the full list, and the files shown and the count of the rest add up to the full list.
 14. `--all-files` changes only these lists. Who is mixed, the number of files in a worker's own line, the restart order, the exit code and the saved evidence are the same with it and without it.
-15. The exit code is never 0 or 4 while the link leads nowhere.
+15. The exit code is never 0 or 4 while the link leads nowhere, or the limit on watched folders leaves one uncovered.
 16. A worker isn't called mixed if one release has the same bytes at each path that it opened, through at most one inner link.
 17. A brief read counts from half a second after its folder appears, plus the time to list that one release, whatever else the watch is doing.
 
@@ -52,10 +52,11 @@ None.
 - A worker stays a worker until it ends, even if it's renamed, loses its parent, or isn't chosen by a later run with the same state.
 - A worker that's mixed and then ends or runs `exec` is announced by a watch, but isn't in the final report or the exit code. Reads in the last tenth of a second of its life may be missed.
 - A watch usually notices a new release or folder in about a tenth of a second. Brief reads there before then are missed.
+- A folder that a watch can't cover for another reason, such as `fs.inotify.max_user_instances` or a lack of permission, gets the same warning and exit code as at the limit on watched folders, with its own reason. An answer waits until the folders from before its question have been tried.
 - A watch notices that a release's copy of a used file has arrived or changed at its next look. With many files it takes longer: about a second for each thousand, counted in every release.
 - A watch saves once a minute and when it stops, even at an error. Only one run may use a state folder at a time, and a damaged one is an error.
 - A question makes the watch take a look, list the releases and announce what it finds, whatever its `--interval`. Like any look, it forgets the workers that have ended. The answer waits for the brief reads from before the question to be confirmed, at their usual pace.
-- An answer leaves out the askers themselves, which `--tree` or `--name` may choose, unless they've been seen using a release. The watch's warnings, as of a `--pid` that isn't running, aren't part of it.
+- An answer leaves out the askers themselves, which `--tree` or `--name` may choose, unless they've been seen using a release. The watch's other warnings, as of a `--pid` that isn't running, aren't part of it.
 - An asker gets short lists unless it gives `--all-files`, whichever way the watch was started. A watch from a version without that option can still be asked, and gives full lists. An asker from such a version can't read a newer watch's answer.
 - `--wait` asks again every half second, and once more when the time is up, so `--wait 0s` asks once. It fails if the watch stops, even if another takes its place.
 - A state folder is refused if it, or a link that `--state` names, is another user's and is in a folder that others can write to, such as /tmp.

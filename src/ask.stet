@@ -38,6 +38,7 @@ pub fn ask(folder: Path, request: Request) -> Outcome {
     desk.fetch(folder)
   }
 
+  for gap in answer.doubts.gaps { gap.warn() }
   for pid in Set.of(request.pids) {
     if not answer.has_worker(pid) { Log.line("halfold: process {pid} isn't a worker") }
   }

@@ -13,14 +13,40 @@ import ./kernel { FileId, Kernel }
 import ./releases { Releases }
 import ./workers { Ticks }
 
-pub shared port Covered = Progress { until, note }
+pub shared port Covered = Progress { until, gaps, note }
 
-// Each folder that was there by this time has been tried.
-pub data Progress { last_caught_up: Ticks? = none }
+pub type Progress { last_caught_up: Ticks? = none, last_gaps: List<Gap> = [] }
 
+pub fn Progress.new() -> Progress { Progress {} }
+
+// Each folder that was there by this time has been covered, or is in a release that has a gap.
 pub fn Progress.until(self) -> Ticks? { @last_caught_up }
 
-fn Progress.note(edit self, caught_up: Ticks) { @last_caught_up = caught_up }
+pub fn Progress.gaps(self) -> List<Gap> { @last_gaps }
+
+fn Progress.note(edit self, caught_up: Ticks, take gaps: List<Gap>) {
+  @last_caught_up = caught_up
+  @last_gaps = gaps
+}
+
+// A release that has a folder that isn't covered.
+pub data Gap { release: Text, cause: Cause }
+
+pub type Cause = too_many_watches | too_many_watchers | other(Text)
+
+pub fn Gap.warn(self) {
+  why = match @cause {
+    :too_many_watches =>
+      "the limit on watched folders, fs.inotify.max_user_watches, has been reached"
+    :too_many_watchers =>
+      "the limit on open files or fs.inotify.max_user_instances has been reached"
+    :other(message) => message
+  }
+
+  Log.line("halfold: brief reads in {@release} may be missed: {system.unquoted_line(why)}")
+}
+
+const retry_interval = 2s
 
 // The time between rounds, and the longest that a large release may put off the next.
 const tick = 100ms
@@ -36,11 +62,13 @@ type Tree {
   waiting: Deque<Text> = Deque(),
   watcher: Watcher? = none,
   watched: Map<Int, Text> = Map(),
-  has_failed: Bool = false,
+  refused: Map<Text, Cause> = Map(),
+  retries: List<Text> = [],
+  next_retry: MonotonicTime,
 }
 
 fn Tree.new(release: Text) -> Tree {
-  var tree = Tree { release, top: hashing.file_at(release) }
+  var tree = Tree { release, top: hashing.file_at(release), next_retry: Clock.monotonic() }
   tree.waiting.push_back(release)
   tree
 }
@@ -66,7 +94,7 @@ fn Tree.note(edit self, change: Change) {
   folder = copy (@watched.get(change.id) else return)
   entry = "{folder}/{system.decode_file_name(change.name)}"
   match change.kind {
-    :created | :moved_here => @waiting.push_back(entry)
+    :created | :moved_here | :removed => @waiting.push_back(entry)
     :moved_away => {
       below = "{entry}/"
       moved = @watched.filter_map((id, path) => if path.starts_with(below) { id } else { none })
@@ -81,45 +109,95 @@ fn Tree.note(edit self, change: Change) {
   }
 }
 
-fn Tree.watch(edit self, folder: Str) {
+// Returns the reason if it couldn't.
+fn Tree.watch(edit self, folder: Str) -> Cause? {
   path = system.any_path(folder)
   if @watcher is none {
     @watcher = match Watch.open() {
       :ok(watcher) => watcher
+      :failed(:too_many) => return :too_many_watchers
       :failed(reason) => fail io.error(path, reason)
     }
   }
 
   match Watch.add(@watcher else panic("it has just been opened"), path) {
     :ok(id) => @watched[id] = folder
+    :failed(:full) => return :too_many_watches
     :failed(reason) => fail io.error(path, reason)
   }
+
+  none
 }
 
-// It's watched before it's listed, so that no folder in it can come unnoticed.
-fn Tree.add(edit self, folder: Str) {
-  path = system.any_path(folder)
-  if file_details.metadata(path, false)?.kind != :folder { return }
-  @watch(folder)
+fn Tree.mark_and_list(edit self, folder: Str) {
   Kernel.add_folder(system.raw_name_bytes(folder))
-  for entry in io.list(path) {
+  for entry in io.list(system.any_path(folder)) {
     if entry.stat.kind is :folder { @waiting.push_back("{folder}/{entry.name}") }
   }
 }
 
-fn Tree.advance(edit self, deadline: MonotonicTime) {
-  for change in @take_changes() { @note(change) }
-  while @waiting.pop_front() is some(folder) {
-    @add(folder) catch e {
-      if e is not io.Error(io.Error { reason: :missing | :not_folder, .. }) and not @has_failed {
-        Log.line("halfold: brief reads in {@release} may be missed: {e}")
-        @has_failed = true
-      }
-    }
+// It's watched before it's listed, so that no folder in it can come unnoticed. If it can't be,
+// what's in it now is still worth adding, once.
+fn Tree.add(edit self, folder: Str) -> Cause? {
+  if file_details.metadata(system.any_path(folder), false)?.kind != :folder { return none }
+  refusal = @watch(folder)
+  if refusal is none {
+    @mark_and_list(folder)
+  } else if not @refused.has(folder) {
+    @mark_and_list(folder) catch _ {}
+  }
 
+  refusal
+}
+
+fn Tree.try_folder(edit self, folder: Str, releases: Releases) {
+  if folder.strip_prefix("{@release}/") is some(path) and releases.ignores_folder(path) { return }
+  refusal = @add(folder) catch e {
+    is_gone = e is io.Error(io.Error { reason: :missing | :not_folder, .. })
+    if is_gone { none } else { Cause.other("{e}") }
+  }
+
+  cause = refusal else {
+    _ = @refused.swap_remove(folder)
+    return
+  }
+
+  if @refused.is_empty() { Gap { release: @release, cause }.warn() }
+  @refused[folder] = cause
+
+  // At a limit, the rest would only be refused too.
+  if cause is not :other(_) { @retries.clear() }
+}
+
+fn Tree.next_folder(edit self) -> Text? {
+  if @waiting.pop_front() is some(folder) { return folder }
+  while @retries.pop() is some(folder) {
+    if @refused.has(folder) { return folder }
+  }
+
+  none
+}
+
+fn Tree.advance(edit self, releases: Releases, deadline: MonotonicTime) {
+  for change in @take_changes() { @note(change) }
+  if @retries.is_empty() and Clock.monotonic() >= @next_retry {
+    @retries = @refused.keys().reversed()
+    @next_retry = Clock.monotonic() + retry_interval
+  }
+
+  while @next_folder() is some(folder) {
+    @try_folder(folder, releases)
     _ = tasks.yield_now()
     if Clock.monotonic() >= deadline { return }
   }
+}
+
+fn Tree.gap(self) -> Gap? {
+  if @refused.any((_, cause) => cause is :too_many_watches) {
+    return Gap { release: @release, cause: :too_many_watches }
+  }
+
+  Gap { release: @release, cause: try @refused.values().first() }
 }
 
 type Coverage { releases: Releases, trees: List<Tree> = [] }
@@ -135,18 +213,28 @@ fn Coverage.advance(edit self) -> Bool {
 
   // They all go at once, or each old release would put off a new one.
   deadline = Clock.monotonic() + tick
-  tasks.each(edit @trees, (_, edit tree) => tree.advance(deadline))
-  @trees.all(tree => tree.waiting.is_empty())
+  tasks.each(edit @trees, (_, edit tree) => tree.advance(@releases, deadline))
+  @trees.all(tree => tree.waiting.is_empty() and tree.retries.is_empty())
 }
 
-// Runs until the task is canceled.
+// Returns when the round that caught up began.
+fn Coverage.catch_up(edit self) -> Ticks {
+  loop {
+    began = Kernel.ticks()
+    if @advance() { return began }
+  }
+}
+
+fn Coverage.gaps(self) -> List<Gap> { @trees.filter_map(tree => tree.gap()) }
+
+// Runs until the task is canceled, and catches up once more then.
 pub fn keep_covering(releases: Releases) {
   var coverage = Coverage { releases }
-  while not tasks.is_canceled() {
-    began = Kernel.ticks()
-    if tasks.uncanceled(forever, () => coverage.advance()) {
-      Covered.note(began)
-      _ = tasks.sleep(tick)
-    }
+  loop {
+    is_last = tasks.is_canceled()
+    caught_up = tasks.uncanceled(forever, () => coverage.catch_up())
+    Covered.note(caught_up, coverage.gaps())
+    if is_last { return }
+    _ = tasks.sleep(tick)
   }
 }

@@ -8,14 +8,10 @@ with Fs, Disk, Disks, FileInfo, FileControl = FakeDisk.new(),
   Kernel = FakeKernel {},
   Log = FakeLog.new()
 
-fn Coverage.catch_up(edit self) {
-  while not @advance() {}
-}
-
 // Covers the releases in /srv.
 fn covered() -> Coverage {
   var coverage = Coverage { releases: Releases.open(Layout { parent: "/srv" }) }
-  coverage.catch_up()
+  _ = coverage.catch_up()
   coverage
 }
 
@@ -27,7 +23,7 @@ test "every folder of a release is covered, including those that arrive later" {
   write("/srv/r1/c/d/late.py", "")
   write("/staging/f/moved.py", "")
   io.rename("/staging", "/srv/r1/e")
-  coverage.catch_up()
+  _ = coverage.catch_up()
   expect ["c", "c/d", "e", "e/f"].all(folder => Kernel.folders.has("/srv/r1/{folder}"))
 }
 
@@ -36,7 +32,7 @@ test "a release that's replaced under its name is covered again" {
   var coverage = covered()
   if each(true, false) { io.remove_tree("/srv/r1") } else { io.rename("/srv/r1", "/trash") }
   write("/srv/r1/b/app.py", "")
-  coverage.catch_up()
+  _ = coverage.catch_up()
   expect Kernel.folders.has("/srv/r1/b") and Log.lines.is_empty() and Fs.watch_count_() == 2
 }
 
@@ -45,9 +41,9 @@ test "a folder that's renamed is still followed, and one that's moved out takes 
   var coverage = covered()
   io.rename("/srv/r1/a", "/srv/r1/c")
   io.rename("/srv/r1/b", "/trash")
-  coverage.catch_up()
+  _ = coverage.catch_up()
   write("/srv/r1/c/inner/late/app.py", "")
-  coverage.catch_up()
+  _ = coverage.catch_up()
   expect Kernel.folders.has("/srv/r1/c/inner/late") and Fs.watch_count_() == 4
 }
 
@@ -57,7 +53,7 @@ test "a link that takes a folder's place isn't followed" {
   var coverage = covered()
   io.remove_tree("/srv/r1/log")
   file_details.make_symlink("/shared", "/srv/r1/log")
-  coverage.catch_up()
+  _ = coverage.catch_up()
   expect Fs.watch_count_() == 1
 }
 
@@ -67,8 +63,30 @@ test "a release that can't be covered is reported once, and one that's gone isn'
   Kernel.refused.add("/srv/r1")
   var gone = Tree.new("/srv/r0")
   io.remove_tree("/srv/r0")
-  gone.advance(Clock.monotonic())
-  for _ in 0..3 { coverage.catch_up() }
+  gone.advance(coverage.releases, Clock.monotonic())
+  for _ in 0..3 { _ = coverage.catch_up() }
   expect Kernel.folders == Set.of(["/srv/r2"])
   expect Log.lines is [line] and line.contains("/r1") and line.contains("No space")
+  expect coverage.gaps() is [Gap { release: "/srv/r1", cause: :other(_) }]
+}
+
+test "at the limit, the folders that are there are added all the same, and later ones when there's room" {
+  write("/srv/r1/a/b/app.py", "")
+  Fs.max_watches = 0
+  var coverage = covered()
+  expect Kernel.folders.has("/srv/r1/a/b")
+  expect coverage.gaps() == [Gap { release: "/srv/r1", cause: :too_many_watches }]
+
+  write("/srv/r1/a/b/late/app.py", "")
+  Fs.max_watches = 4
+  _ = tasks.sleep(retry_interval)
+  _ = coverage.catch_up()
+  expect Kernel.folders.has("/srv/r1/a/b/late") and coverage.gaps().is_empty()
+}
+
+test "the limit on watchers leaves a gap too, and is named for what it is" {
+  write("/srv/r1/app.py", "")
+  Watch.open.answer_next(:failed(:too_many))
+  expect covered().gaps() == [Gap { release: "/srv/r1", cause: :too_many_watchers }]
+  expect Log.lines is [line] and line.contains("max_user_instances")
 }

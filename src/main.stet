@@ -8,6 +8,7 @@ import net
 import sockets
 import unix
 import ./ask
+import ./coverage { Gap }
 import ./desk { Desk }
 import ./kernel { Kernel }
 import ./releases { Layout, Releases }
@@ -121,17 +122,18 @@ fn look_and_report(
   edit state: State?,
   edit desk: Desk?,
 ) -> report.Outcome {
+  var gaps = List<Gap>()
   if options.is_watch() {
     schedule = watch.Schedule {
       interval: options.interval else 1s,
       total: options.total else forever,
     }
 
-    _ = sockets.until_signal(
+    gaps = sockets.until_signal(
       [:int, :term, :hup],
       grace,
       () => watch.watch(edit survey, edit state, edit desk, schedule, options.lists()),
-    )
+    ).0
   }
 
   survey.look()
@@ -151,7 +153,8 @@ fn look_and_report(
 
   survey.find_links(survey.findings().filter(finding => restart.is_mixed(finding)), :into_ignored)
   findings = survey.latest_findings()
-  doubts = Doubts { is_link_broken: survey.releases.is_link_broken() }
+  doubts = Doubts { is_link_broken: survey.releases.is_link_broken(), gaps }
+  for gap in gaps { gap.warn() }
   full = Report { findings, releases: survey.releases, casebook: survey.casebook, doubts }
   io.write_stdout(full.text(options.lists()))
   report.outcome(findings, doubts)

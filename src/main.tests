@@ -1627,6 +1627,30 @@ test "all is said to be well just when each folder that isn't ignored is covered
   expect has_warned_of_limit() == not has_room()
 }
 
+test "a wait goes on at the limit, and ends once an old release has made room" {
+  Fs.max_watches = 2
+  _ = asked_watch(() => {
+    run_process(web(7), ["{r1}/app.so"])
+    write("/srv/releases/r3/app.so", "new")
+    expect timed(() => expect ask_watch("--wait 3s").exit_code == 3) >= 3s
+    expect Log.lines is [own, asker] and own == asker and asker.contains("/r3 ")
+    io.remove_tree("/srv/releases/r2")
+    expect timed(() => expect ask_watch("--wait 30s").exit_code == 0) < 10s
+    expect Log.lines.size == 2
+  })
+}
+
+test "a mixed worker's exit code stands at the limit, beside the warning" {
+  Fs.max_watches = 1
+  run = asked_watch(() => {
+    run_process(web(7), ["{r1}/app.so", "{r2}/form.html"])
+    Log.lines.clear()
+    expect ask_watch().exit_code == 1 and has_warned_of_limit()
+  })
+
+  expect run.exit_code == 1
+}
+
 test "a wait fails when its watch stops, even if another takes its place" {
   is_replaced = each(true, false)
   _ = tasks.all(

@@ -92,6 +92,8 @@ fn Releases.place_by_parent(self, path: Str) -> Place? {
 
 pub fn Releases.ignores(self, path: Str) -> Bool { @ignored.ignores(path, false) }
 
+pub fn Releases.ignores_folder(self, path: Str) -> Bool { @ignored.ignores(path, true) }
+
 // If one release is inside another, its files belong to the inner one.
 pub fn Releases.place_of(self, path: Str) -> Place? {
   var places = @present.filter_map(release => place_below(release, path))
@@ -128,7 +130,7 @@ fn Releases.entries_in(
     system.any_path(folder),
     below => {
       _ = tasks.yield_now()
-      depth is :into_ignored or not @ignored.ignores("{prefix}{below}", true)
+      depth is :into_ignored or not @ignores_folder("{prefix}{below}")
     },
     (_, _) => {},
   ) catch _ {

@@ -2,6 +2,7 @@
 import printf
 import ./casebook { Casebook }
 import ./catalog { File }
+import ./coverage { Gap }
 import ./releases { Releases }
 import ./restart
 import ./shortlist
@@ -17,12 +18,12 @@ pub table Outcome | exit_code: u8 {
 }
 
 // What keeps us from vouching for a deploy, whatever the workers' files show.
-pub data Doubts { is_link_broken: Bool = false }
+pub data Doubts { is_link_broken: Bool = false, gaps: List<Gap> = [] }
 
 pub fn Doubts.is_empty(self) -> Bool {
-  claim result == not @is_link_broken
+  claim result == (not @is_link_broken and @gaps.size == 0)
 
-  not @is_link_broken
+  not @is_link_broken and @gaps.is_empty()
 }
 
 pub data Report {

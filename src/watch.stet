@@ -4,7 +4,7 @@ import tasks
 import time
 import ./aside
 import ./answer { Answer }
-import ./coverage { Covered }
+import ./coverage { Covered, Gap }
 import ./desk { Desk }
 import ./listener { Listener }
 import ./opens { Open }
@@ -242,7 +242,7 @@ fn answer_questions(
   var known_until = Int.max_value()
   if listener is some(active) {
     confirm_held_opens(edit survey, edit announced, active)
-    known_until = heard_until(survey, active)
+    known_until = min(heard_until(survey, active), Covered.until() else 0)
   }
 
   desk.keep_in_touch()
@@ -258,7 +258,7 @@ fn answer_questions(
   _ = survey.compare_all()
   news.add(announced.newly_mixed(edit survey))
   findings = desk.without_askers(survey.latest_findings())
-  doubts = Doubts { is_link_broken: survey.releases.is_link_broken() }
+  doubts = Doubts { is_link_broken: survey.releases.is_link_broken(), gaps: Covered.gaps() }
   report = Report { findings, releases: survey.releases, casebook: survey.casebook, doubts }
   opened = desk.opened
   desk.answer(known_until, aside.compute(() => Answer.of(report, opened)))
@@ -335,16 +335,17 @@ fn keep_watch(
   })
 }
 
+// Returns the gaps in what it could hear, as they were at the end.
 pub fn watch(
   edit survey: Survey,
   edit state: State?,
   edit desk: Desk?,
   schedule: Schedule,
   lists: Lists,
-) {
+) -> List<Gap> {
   var listener = start_listener()
   covered = if listener is none { none } else { copy survey.releases }
-  with Covered = coverage.Progress {} {
+  with Covered = coverage.Progress.new() {
     _ = tasks.all(
       () => {
         keep_watch(edit survey, edit state, edit desk, edit listener, schedule, lists)
@@ -352,5 +353,7 @@ pub fn watch(
       },
       () => if covered is some(releases) { coverage.keep_covering(releases) },
     )
+
+    Covered.gaps()
   }
 }
