@@ -4,6 +4,7 @@ import glue
 import io
 import sim
 import system
+import unix { FileInfo }
 import ./hashing
 import ./image { Addresses }
 import ./kernel { Activity, Batch, FileId, Kernel, Use }
@@ -59,6 +60,20 @@ pub FakeKernel is Kernel {
   fn reset_own_socket(self, _path: [u8], _mode: Int) fails glue.LibraryError {}
 }
 
+// Looking up a path holds up every task of the watch, as on a real disk.
+pub shared type SlowDisk { pub lookup_time: Duration = 5ms }
+
+pub SlowDisk is FileInfo {
+  fn stat(self, at: system.At, follow: Bool) -> FileInfo.stat {
+    sim.block_core(@lookup_time)
+    FileInfo.stat(at, follow)
+  }
+
+  forward stat_of, id_of, open_parent, read_folder, read_names, read_link_in, disk_space
+  forward get_attribute, read_attributes, check_access, has_writer_in, real_path_of, take_cause
+  forward forget_causes, are_new_files_private
+}
+
 // The process opens a file, reads it and closes it. That's only noticed if its folder is watched.
 pub fn FakeKernel.read_briefly(edit self, process: Process, path: Str) {
   if not @folders.has(path.cut_last('/').0) { return }
@@ -75,6 +90,13 @@ pub fn FakeKernel.change_status(edit self, before: Process, after: Process) {
         activity.status = status_line(after).into_bytes()
       }
     }
+  }
+}
+
+// The events of a process that has ended are dropped.
+pub fn FakeKernel.drop_events(edit self, process: Process) {
+  for edit batch in @queue {
+    batch.activities.retain(activity => activity.status != status_line(process).bytes)
   }
 }
 

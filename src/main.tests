@@ -1275,20 +1275,6 @@ test "a watch goes on listening while it lists large releases for a question" {
   })
 }
 
-// Looking up a path holds up every task of the watch, as on a real disk.
-shared type SlowDisk {}
-
-SlowDisk is FileInfo {
-  fn stat(self, at: system.At, follow: Bool) -> FileInfo.stat {
-    sim.block_core(5ms)
-    FileInfo.stat(at, follow)
-  }
-
-  forward stat_of, id_of, open_parent, read_folder, read_names, read_link_in, disk_space
-  forward get_attribute, read_attributes, check_access, has_writer_in, real_path_of, take_cause
-  forward forget_causes, are_new_files_private
-}
-
 // Each of these keeps a watch of large releases busy for seconds.
 type Work = deploy | clearing_out | new_worker | question
 
@@ -1306,7 +1292,7 @@ fn busy_watch(work: Work, delay: Duration, scene: concurrent fn() fails io.Error
   (run, _) = tasks.all(
     () => {
       _ = sim.process(() => {
-        with FileInfo = SlowDisk {} {
+        with FileInfo = machine.SlowDisk {} {
           halfold("-r /srv/releases -c /srv/current -n web --state /state --for 40s").exit_code
         }
       })
@@ -1323,7 +1309,7 @@ fn busy_watch(work: Work, delay: Duration, scene: concurrent fn() fails io.Error
       }
 
       _ = tasks.all(
-        () => if work is :question { _ = ask_watch() },
+        () => if work is :question { expect ask_watch().exit_code != 2 },
         () => {
           _ = tasks.sleep(delay)
           scene()
@@ -1360,6 +1346,39 @@ test "a read counts from half a second after its folder appears, whatever the wa
   })
 
   expect run.contains("Worker 7 (web) is MIXED")
+}
+
+test "a worker that's mixed for a moment is announced, whatever the watch is doing" {
+  set_time_limit(120s)
+  first = started_afresh(web(7), 1)
+  run_process(first, ["{r1}/app.so"])
+  runs_exec = each(true, false)
+  run = busy_watch(each(Work.all), 300ms, () => {
+    Kernel.read_briefly(first, "{r2}/form.html")
+    _ = tasks.sleep(500ms)
+    if runs_exec {
+      run_process(started_afresh(first, 2))
+      Kernel.change_status(first, started_afresh(first, 2))
+    } else {
+      end_process(first)
+      Kernel.drop_events(first)
+    }
+  })
+
+  expect run.count("Worker 7 (web) is MIXED") == 1 and run.contains("r1/app.so fits only r1")
+  expect run.contains(" 0 mixed.")
+}
+
+test "a file is judged by the bytes that were read, whatever the watch is doing" {
+  set_time_limit(120s)
+  run_process(web(7), ["{r1}/app.so"])
+  run = busy_watch(each(Work.all), 300ms, () => {
+    Kernel.read_briefly(web(7), "{r2}/lib.so")
+    _ = tasks.sleep(500ms)
+    write("{r2}/lib.so", "patched")
+  })
+
+  expect run.contains("Worker 7 (web) fits r1, by 2 files.") and not run.contains("MIXED")
 }
 
 test "an asker waits on for a watch that's working through a long queue" {

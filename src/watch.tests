@@ -1,3 +1,4 @@
+import bytes
 import fake_net
 import sim
 import system { Disks, FakeDisk, FakeLog, FakeStdout }
@@ -7,6 +8,7 @@ import ./kernel { Kernel }
 import ./machine { FakeKernel, run_process, write }
 import ./releases { Layout, Releases }
 import ./selection { Selection }
+import ./workers { Workers }
 
 with Fs, Disk, Disks, FileInfo, FileControl = FakeDisk.new(),
   Watch = FakeWatch.new(),
@@ -178,10 +180,16 @@ fn new_survey() -> Survey {
   Survey.new(Releases.open(Layout { folders: ["/r1"] }), Selection { names: ["web"], own_pid: 2 })
 }
 
-fn files_of(member: Member, survey: Survey) -> Set<Text> {
-  Set.of(
-    survey.casebook.workers.by_pid[member.process.pid].used_files().map(file => file.place.path)
-  )
+fn files_of(member: Member, workers: Workers) -> Set<Text> {
+  Set.of(workers.by_pid[member.process.pid].used_files().map(file => file.place.path))
+}
+
+fn Family.expect_files(self, workers: Workers) {
+  for member in @members {
+    files = files_of(member, workers)
+    expect member.files.difference(files).is_empty()
+    expect files.difference(Set.of(member.allowed.keys())).is_empty()
+  }
 }
 
 fn keep_asking(until: MonotonicTime) {
@@ -215,11 +223,7 @@ fn check_watch(steps: [Step], is_privileged: Bool, is_asked: Bool = false) {
 
   if take front_desk is not none { panic("a watch closes its desk") }
   survey.look()
-  for member in family.members {
-    files = files_of(member, survey)
-    expect member.files.difference(files).is_empty()
-    expect files.difference(Set.of(member.allowed.keys())).is_empty()
-  }
+  family.expect_files(survey.evidence().workers)
 }
 
 test "a watch gives each worker what it read or inherited, and more only in a close call" (
@@ -236,6 +240,61 @@ test "constant asking loses none of a worker's files, and gives it no others" (
 ) {
   set_time_limit(120s)
   check_watch(steps, is_privileged, is_asked: true)
+}
+
+// Watches six releases on a slow disk, and leaves the workers' files in /workers.
+fn watch_slowly(total: Duration) {
+  with FileInfo = machine.SlowDisk {} {
+    releases = Releases.open(Layout { folders: ["/r1", "/r2"], parent: "/old" })
+    var survey = Survey.new(releases, Selection { names: ["web"], own_pid: 2 })
+    var state: State? = none, front_desk: Desk? = Desk.open("/state", releases)
+    _ = watch(
+      edit survey,
+      edit state,
+      edit front_desk,
+      Schedule { interval: 500ms, total },
+      :short,
+    ) catch e {
+      panic("{e}")
+    }
+
+    if take front_desk is not none { panic("a watch closes its desk") }
+    survey.look()
+    io.save("/workers", bytes.encode(survey.evidence().workers))
+  }
+}
+
+test "answers and chores that take seconds lose none of a worker's files, and give it no others" (
+  steps: Steps,
+  is_privileged: Bool,
+  is_asked: Bool,
+) {
+  set_time_limit(120s)
+  sim.set_max_delay(0ms)
+  Kernel.is_privileged = is_privileged
+  start = Family.new()
+  io.make_folders("/state")
+  paths = List.filled_by(100, number => "/r2/{number}.so")
+  for path in paths { write(path, "") }
+  for number in 0..4 { io.make_folders("/old/{number}") }
+  run_process(Process { pid: 6, started: 0, name: "web" }, paths.map(path => path[..]))
+  questions_end = Clock.monotonic() + 3s * steps.size - 4s
+  (_, family, _) = tasks.all(
+    () => sim.process(() => {
+      watch_slowly(3s * steps.size + 5s) catch e { panic("{e}") }
+      0
+    }),
+    () => {
+      _ = tasks.sleep(2s)
+      played_out(start, steps)
+    },
+    () => {
+      _ = tasks.sleep(2s)
+      if is_asked { keep_asking(questions_end) }
+    },
+  )
+
+  family.expect_files(bytes.try_decode<Workers>(io.read("/workers")) else panic("it was saved"))
 }
 
 test "a read before a fork is passed on, though it's confirmed after two execs" {
@@ -278,5 +337,7 @@ test "runs with --state give each worker just what it held or inherited" (steps:
   }
 
   survey = after_another_run(survey)
-  for member in family.members { expect files_of(member, survey) == member.files }
+  for member in family.members {
+    expect files_of(member, survey.evidence().workers) == member.files
+  }
 }
