@@ -10,7 +10,7 @@ limits src/main.stet
   may listen on $--state, /
   may connect to $--state, /
   only src/desk may use network
-  only src/access, src/coverage, src/desk, src/hashing, src/releases, src/survey may use system.any_path
+  only src/access, src/coverage, src/desk, src/hashing, src/releases, src/scout may use system.any_path
   only src/coverage, src/desk, src/listener, src/procfs may use src/kernel.Kernel
 
 // A sandboxed library may not look at other processes, which is this one's whole job.

@@ -1,12 +1,12 @@
-// The evidence, and the judgments that were made from it. To keep a watch cheap, a judgment is
-// remembered until something changes that it depends on.
+// A copy of the evidence, and the judgments that were made from it. To keep a watch cheap, a
+// judgment is remembered until something changes that it depends on.
 import glob { Gitignore }
 import tasks
 import ./aside
 import ./catalog { Catalog, Contents, File, Place }
 import ./links { Link, Links }
 import ./verdict { Verdict }
-import ./workers { Loaded, Pid, Process, Ticks, Worker, Workers }
+import ./workers { Loaded, Pid, Worker, Workers }
 
 pub data Judgment { verdict: Verdict, file_count: Size, is_outdated: Bool }
 
@@ -28,17 +28,6 @@ pub type Casebook {
         @current,
         @catalog,
       )
-  }
-
-  // As long as a process stays a worker and doesn't run exec, none of its files is lost.
-  claim every method {
-    every process: Process, place: Place {
-      if (old @workers).has_used(process, place)
-          and @workers.has(process)
-          and not (old @workers).has_run_exec(@workers.by_pid[process.pid].process) {
-        @workers.has_used(process, place)
-      }
-    }
   }
 
 pub spec fn is_right(
@@ -77,11 +66,10 @@ pub fn counted(files: Map<Place, Loaded>, ignored: Gitignore, links: Links) -> L
 
 pub fn Casebook.new(
   take ignored: Gitignore,
-  take workers: Workers,
   take catalog: Catalog,
   take current: Text?,
 ) -> Casebook {
-  Casebook { ignored, workers, catalog, current }
+  Casebook { ignored, workers: Workers.new(), catalog, current }
 }
 
 pub fn Casebook.set_releases(edit self, releases: [Text], current: Text?) {
@@ -109,57 +97,15 @@ pub fn Casebook.set_releases(edit self, releases: [Text], current: Text?) {
   @judgments.clear()
 }
 
-pub fn Casebook.admit(edit self, process: Process, elders: [Process], now: Ticks) {
-  claim @workers.is_current(process)
-  claim if (old @workers).has_run_exec(process)
-      or not ((old @workers).has(process) or process.image.is_copy) {
-    @workers.by_pid[process.pid].files.is_empty()
-  }
-
-  claim every other: Pid {
-    if other != process.pid {
-      identical(@workers.by_pid.get(other), (old @workers).by_pid.get(other))
-    }
-  }
-
-  if @workers.is_cleared_by(process) { _ = @judgments.swap_remove(process.pid) }
-  @workers.admit(process, elders, now)
+// Brings the workers up to date. Only those that are new or have changed have to be judged again.
+pub fn Casebook.follow(edit self, latest: Workers, changed: Set<Pid>) {
+  @judgments.retain((pid, _) => latest.by_pid.has(pid) and not changed.has(pid))
+  @workers.follow(latest, changed)
 }
 
-pub fn Casebook.record(edit self, process: Process, file: File, since: Ticks) {
-  claim every place: Place {
-    @workers.has_used(process, place)
-      == ((place == file.place and (old @workers).is_current(process))
-        or (old @workers).has_used(process, place))
-  }
-
-  claim every other: Pid {
-    if other != process.pid {
-      identical(@workers.by_pid.get(other), (old @workers).by_pid.get(other))
-    }
-  }
-
-  _ = @judgments.swap_remove(process.pid)
-  @workers.record(process, file, since)
-}
-
-pub fn Casebook.pass_on(edit self, reader: Process, seen: Ticks, files: Map<Place, Loaded>) {
-  heirs = @workers.pass_on(reader, seen, files)
-  if not heirs.is_empty() { @judgments.retain((pid, _) => not heirs.has(pid)) }
-}
-
-pub fn Casebook.keep_running(edit self, running: Map<Pid, Process>) {
-  claim every pid, worker in (old @workers).by_pid {
-    @workers.by_pid.has(pid)
-      == (running.has(pid) and running[pid].started == worker.process.started)
-  }
-
-  @workers.keep_running(running)
-  @judgments.retain((pid, _) => @workers.by_pid.has(pid))
-}
-
-pub fn Casebook.forget_replaced(edit self, running: Map<Pid, Process>, listed: Ticks) {
-  @workers.forget_replaced(running, listed)
+pub fn Casebook.put(edit self, worker: Worker) {
+  _ = @judgments.swap_remove(worker.process.pid)
+  @workers.put(worker)
 }
 
 // Records what was found in the releases. What's looked up for one worker may matter to another, so

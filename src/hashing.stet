@@ -21,17 +21,28 @@ pub fn file_at(path: Str) -> FileId? {
   id_of(try (file_details.metadata(system.any_path(path), false) catch _ { none }))
 }
 
-// Reads each version of a file once, however many workers or hard links lead to it. Only the
-// latest is remembered.
-pub type Hasher { digests: Map<FileId, (Stamp, Digest)> }
+// Each version of a file is read once, however many workers, hard links or tasks lead to it. Only
+// the latest is remembered.
+pub shared port Digests = Remembered { get, put, clear }
 
-pub fn Hasher.new() -> Hasher { Hasher { digests: Map() } }
+default Digests = Remembered {}
 
-fn Hasher.read(edit self, path: Path, found: Metadata) -> Contents {
+pub type Remembered { by_file: Map<FileId, (Stamp, Digest)> = Map() }
+
+fn Remembered.get(self, file: Metadata) -> Digest? {
+  (stamp, digest) = try @by_file.get(id_of(file))
+  if stamp == stamp_of(file) { digest } else { none }
+}
+
+fn Remembered.put(edit self, file: Metadata, digest: Digest) {
+  @by_file[id_of(file)] = (stamp_of(file), digest)
+}
+
+pub fn Remembered.clear(edit self) { @by_file = Map() }
+
+fn read_file(path: Path, found: Metadata) -> Contents {
   if found.kind is not :file { return :missing }
-  if @digests.get(id_of(found)) is some((stamp, digest)) and stamp == stamp_of(found) {
-    return :bytes(digest)
-  }
+  if Digests.get(found) is some(digest) { return :bytes(digest) }
 
   file = file_details.open_regular_file(path) catch io.Error { reason: :missing, .. } {
     return :missing
@@ -45,18 +56,18 @@ fn Hasher.read(edit self, path: Path, found: Metadata) -> Contents {
   }))
 
   digest = hash.digest()
-  @digests[id_of(opened)] = (stamp_of(opened), digest)
+  Digests.put(opened, digest)
   :bytes(digest)
 }
 
 // Returns none if there's no telling whether the release has such a file, because the path can't be
 // looked at or the whole release is gone. Links are followed, as they would be for a worker.
-pub fn Hasher.contents(edit self, release: Str, path: Str) -> Contents? {
+pub fn contents_at(release: Str, path: Str) -> Contents? {
   _ = tasks.yield_now()
   file = system.any_path("{release}/{path}")
   {
     contents = match file_details.metadata(file, true) {
-      some(found) => @read(file, found) catch _ { Contents.unreadable }
+      some(found) => read_file(file, found) catch _ { Contents.unreadable }
       none => Contents.missing
     }
 
@@ -67,13 +78,13 @@ pub fn Hasher.contents(edit self, release: Str, path: Str) -> Contents? {
 }
 
 // What each of the releases holds at each of the paths.
-pub fn Hasher.look_up(edit self, releases: Set<Text>, paths: Set<Text>) -> Map<Place, Contents> {
+pub fn look_up(releases: Set<Text>, paths: Set<Text>) -> Map<Place, Contents> {
   claim every release in releases, path in paths {
-    Hasher.contents(_, release, path) returned none or result.has(Place { release, path })
+    contents_at(release, path) returned none or result.has(Place { release, path })
   }
 
   claim every place, contents in result {
-    any Hasher.contents(_, release, path) returned answer {
+    any contents_at(release, path) returned answer {
       place == Place { release, path } and answer == contents
     }
   }
@@ -81,7 +92,7 @@ pub fn Hasher.look_up(edit self, releases: Set<Text>, paths: Set<Text>) -> Map<P
   var found = Map<Place, Contents>()
   for release in releases {
     for path in paths {
-      if @contents(release, path) is some(contents) { found[Place { release, path }] = contents }
+      if contents_at(release, path) is some(contents) { found[Place { release, path }] = contents }
     }
   }
 

@@ -1,61 +1,55 @@
 import system { FakeDisk }
 import ./machine { write }
 
-with Fs, Disk, FileInfo, FileControl = FakeDisk.new()
+with Fs, Disk, FileInfo, FileControl = FakeDisk.new(), Digests = Remembered {}
 
 fn holding(text: Str) -> Contents { :bytes(sha256.sha256(text)) }
 
 test "a file is known by all of its bytes" {
   text = "x".repeat(each(0, 1, 300_000)) + "y"
   write("/r1/app.py", text)
-  var hasher = Hasher.new()
-  expect hasher.contents("/r1", "app.py") == holding(text)
+  expect contents_at("/r1", "app.py") == holding(text)
 }
 
 test "a file is read again only when it has changed" {
   write("/r1/app.py", "one")
-  var hasher = Hasher.new()
-  expect hasher.contents("/r1", "app.py") == holding("one")
+  expect contents_at("/r1", "app.py") == holding("one")
   opens = Disk.open.calls.size
-  expect hasher.contents("/r1", "app.py") == holding("one") and Disk.open.calls.size == opens
+  expect contents_at("/r1", "app.py") == holding("one") and Disk.open.calls.size == opens
   write("/r1/app.py", "two")
-  expect hasher.contents("/r1", "app.py") == holding("two")
+  expect contents_at("/r1", "app.py") == holding("two")
 }
 
 test "a file that keeps changing takes no more memory" {
   write("/r1/data.db", "")
-  var hasher = Hasher.new()
   for count in 1..=20 {
     io.append_lines("/r1/data.db", "row\n")
-    expect hasher.contents("/r1", "data.db") == holding("row\n".repeat(count))
+    expect contents_at("/r1", "data.db") == holding("row\n".repeat(count))
   }
 
-  expect hasher.digests.size == 1
+  expect Digests.by_file.size == 1
 }
 
 test "a link into another release has that file's bytes" {
   write("/r1/vendor/lib.py", "lib")
   write("/r2/app.py", "app")
   file_details.make_symlink("/r1/vendor", "/r2/vendor")
-  var hasher = Hasher.new()
-  expect hasher.contents("/r2", "vendor/lib.py") == holding("lib")
+  expect contents_at("/r2", "vendor/lib.py") == holding("lib")
 }
 
 test "a missing file and an unreadable one are told apart from a path that can't be looked at" {
   write("/r1/app/secret.py", "secret")
   write("/r1/private/key", "key")
   Fs.denied = ["/r1/private/key"]
-  var hasher = Hasher.new()
-  expect hasher.contents("/r1", each("other.py", "app")) == Contents.missing
+  expect contents_at("/r1", each("other.py", "app")) == Contents.missing
   Disk.open.answer_next(:failed(:denied))
-  expect hasher.contents("/r1", "app/secret.py") == Contents.unreadable
-  expect hasher.contents("/r1", "private/key") is none
-  expect hasher.contents("/r0", "app/secret.py") is none
+  expect contents_at("/r1", "app/secret.py") == Contents.unreadable
+  expect contents_at("/r1", "private/key") is none
+  expect contents_at("/r0", "app/secret.py") is none
 }
 
 test "a file that's removed just before it's opened is missing, and so keeps its last known bytes" {
   write("/r1/app.py", "app")
-  var hasher = Hasher.new()
   Disk.open.answer_next(:failed(:missing))
-  expect hasher.contents("/r1", "app.py") == Contents.missing
+  expect contents_at("/r1", "app.py") == Contents.missing
 }

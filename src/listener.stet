@@ -3,7 +3,7 @@
 import ./kernel { Kernel }
 import ./opens { Opens }
 import ./procfs
-import ./survey { Read }
+import ./scout { Read }
 import ./workers { Process, Ticks }
 
 pub type Listener {

@@ -170,6 +170,7 @@ fn look_and_save(
 
   outcome = look_and_report(options, edit survey, edit state, edit desk) catch failure {
     // A brief read can't be seen again, so it mustn't be lost to a closed pipe or a failed look.
+    survey.catch_up()
     if edit state is some(kept) {
       kept.save(survey.evidence(), survey.releases) catch e { Log.line("halfold: {e}") }
     }

@@ -12,7 +12,7 @@ import ./hashing
 import ./image { Image }
 import ./kernel { FileId, Use }
 import ./procfs
-import ./survey { Look, Read }
+import ./scout { Look, Read }
 import ./workers { Pid, Process, Ticks }
 
 pub type Stage =

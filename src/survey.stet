@@ -1,17 +1,15 @@
-// Gathers evidence from the machine, and turns it into a finding for each worker.
-import io
-import system
-import tasks
+// Compares what the scout has gathered with the releases, and makes a finding for each worker.
 import ./aside
 import ./casebook { Casebook, Judgment }
-import ./catalog { Catalog, Contents, File, Place }
-import ./hashing { Hasher }
-import ./procfs
+import ./catalog { Catalog }
+import ./hashing { Digests }
 import ./releases { Depth, Listing, Releases }
+import ./roster { Departed }
+import ./scout { News, Scout }
 import ./selection { Selection }
 import ./state { Evidence }
 import ./verdict { Verdict }
-import ./workers { Loaded, Pid, Process, Ticks, Workers }
+import ./workers { Pid, Process }
 
 pub data Finding {
   process: Process,
@@ -24,122 +22,83 @@ pub data Finding {
 
 pub fn Finding.is_fine(self) -> Bool { @verdict is :unseen | :consistent(_) and not @is_outdated }
 
-// `path` is the kernel's for the file, and `since` is the earliest that it may have been opened.
-pub data Read { path: Text, since: Ticks }
-
+// All but `scout` is as it was when the survey last caught up with that.
 pub type Survey {
+  pub scout: Scout,
   pub readonly releases: Releases,
   pub readonly casebook: Casebook,
   pub readonly needs_listing: Bool = true,  // A release has come, gone or become current.
-  selection: Selection,
-  hasher: Hasher = Hasher.new(),
-  running: Map<Pid, Process> = Map(),  // every process at the last look
+  running: Map<Pid, Process> = Map(),
   hidden: Map<Pid, Text> = Map(),
-  last_look: Ticks? = none,  // when it began
+  recalled: Set<Pid> = Set(),
 }
 
 pub fn Survey.new(take releases: Releases, take selection: Selection) -> Survey {
   Survey {
-    casebook: Casebook.new(releases.ignored, Workers.new(), Catalog {}, none),
+    casebook: Casebook.new(releases.ignored, Catalog {}, none),
+    scout: Scout.new(releases, selection),
     releases,
-    selection,
   }
 }
 
-// Carries on from an earlier run's evidence, about the programs that are still running.
+// Carries on from an earlier run's evidence.
 pub fn Survey.resume(edit self, take evidence: Evidence) {
   Evidence { workers, catalog, current } = take evidence
-  @casebook = Casebook.new(@releases.ignored, workers, catalog, current)
-  running = procfs.running()
-  @casebook.keep_running(running)
-  for _, process in running {
-    if @casebook.workers.has_run_exec(process) { @admit([process]) }
-  }
+  @casebook = Casebook.new(@releases.ignored, catalog, current)
+  @scout.resume(workers)
 }
 
 pub fn Survey.evidence(self) -> Evidence {
-  Evidence { workers: @casebook.workers, catalog: @casebook.catalog, current: @casebook.current }
-}
-
-// Undoes the kernel's mark on a file that has been removed. A file may really have such a name.
-fn removed_path(reported: Str) -> Str? {
-  path = try reported.strip_suffix(" (deleted)")
-  is_real_name = io.exists(system.any_path(reported)) catch _ { false }
-  if is_real_name { none } else { path }
-}
-
-// Notes that a worker used a file, if it's in a release. Returns the file if that's news.
-fn Survey.note_use(edit self, process: Process, read: Read) -> (Place, Loaded)? {
-  if @releases.place_of(read.path) is none { return none }
-  removed = removed_path(read.path)
-  place = try @releases.locate(removed else read.path)
-  if @casebook.workers.has_settled(process, place) { return none }
-
-  // Whatever is at a removed file's path now isn't what the worker has.
-  contents = match removed {
-    some(_) => Contents.missing
-    none => @hasher.contents(place.release, place.path) else Contents.unreadable
-  }
-
-  @casebook.record(process, File { place, contents }, read.since)
-  @casebook.note_files(place.release, [place.path])
-
-  // A file that couldn't be read at first keeps its date, so its heirs learn its bytes too.
-  loaded = @casebook.workers.loaded(process, place) else Loaded { contents, since: read.since }
-  (place, loaded)
-}
-
-// `seen` is when the process was as it's given here.
-pub fn Survey.note_uses(edit self, process: Process, seen: Ticks, reads: [Read]) {
-  // A deploy has to be noted before the reads that followed it, or it would pass for a rollback.
-  if @releases.has_link_moved() { @refresh_releases() }
-  news = Map.of_pairs(reads.filter_map(read => @note_use(process, read)))
-  if not news.is_empty() { @casebook.pass_on(process, seen, news) }
-}
-
-// A worker stays one until it ends, even if it changes its name or outlives its parent.
-fn Survey.is_worker<E>(self, process: Process, find: fn(Pid) -> Process? fails E) -> Bool {
-  @casebook.workers.has(process) or @selection.includes(process, selection.ancestors(process, find))
-}
-
-// A worker, followed by its elders if it's new and so has yet to inherit from them.
-fn Survey.line_of<E>(self, worker: Process, find: fn(Pid) -> Process? fails E) -> List<Process> {
-  if @casebook.workers.has(worker) { [worker] } else { [worker] + selection.elders(worker, find) }
-}
-
-// The reader's line as it is now, which is empty unless it's a worker. It may have started or run
-// exec since the last look, or since the read.
-pub fn Survey.line_of_reader(self, reader: Process) -> List<Process> {
-  if @casebook.workers.is_current(reader) { return [reader] }
-  if not @is_worker(reader, pid => procfs.find(pid)) { return [] }
-  @line_of(procfs.find_again(reader) else return [], pid => procfs.find(pid))
-}
-
-// Admits a worker, after any of its elders that are workers too.
-pub fn Survey.admit(edit self, line: [Process]) {
-  now = procfs.ticks()
-  for at, process in reverse line {
-    elders = line[at + 1..]
-    if at == 0
-        or @casebook.workers.has(process)
-        or @selection.includes(process, elders.map(elder => elder.pid)) {
-      @casebook.admit(process, elders, now)
-    }
+  Evidence {
+    workers: @scout.roster.workers,
+    catalog: @casebook.catalog,
+    current: @casebook.current,
   }
 }
 
-// Whether it would add to the evidence if the process had read this file.
-pub fn Survey.would_note(self, process: Process, path: Str) -> Bool {
-  place = @releases.locate(path) else return false
-  not @casebook.workers.has_settled(process, place)
-    and (@is_worker(process, pid => procfs.find(pid)) or @casebook.workers.has_heirs(process))
+// Whether a release has come, gone or become current, or a worker has left without a judgment.
+pub fn Survey.has_urgent_news(self) -> Bool {
+  not @scout.deploys.is_empty() or not @scout.roster.departed.is_empty()
 }
 
-pub fn Survey.refresh_releases(edit self) {
-  @releases.refresh()
-  if @casebook.releases == @releases.present and @casebook.current == @releases.current { return }
-  @casebook.set_releases(@releases.present, @releases.current)
-  @needs_listing = true
+// Takes in what the scout has gathered.
+pub fn Survey.catch_up(edit self) {
+  News { deploys, changed, used } = @scout.take_news()
+  stale = changed.union(replace(edit @recalled, Set()))
+  for deploy in deploys {
+    @casebook.follow(deploy.workers, stale)
+    @casebook.set_releases(deploy.present, deploy.current)
+    @needs_listing = true
+  }
+
+  @casebook.follow(@scout.roster.workers, stale)
+  for release, places in used.keys().group_by(place => copy place.release) {
+    @casebook.note_files(release, places.map(place => copy place.path))
+  }
+
+  @releases = @scout.releases
+  @running = @scout.running
+  @hidden = @scout.hidden
+}
+
+// Brings back workers that have left, until the survey next catches up.
+pub fn Survey.recall(edit self, departed: Departed) {
+  for pid, worker in departed {
+    @casebook.put(worker)
+    @recalled.add(pid)
+  }
+}
+
+// This keeps a long watch from growing with each release that there has ever been.
+pub fn Survey.forget_unused_releases(edit self) {
+  if @casebook.forget_unused_releases() { Digests.clear() }
+}
+
+// Adds the files that each worker has open or mapped right now.
+pub fn Survey.look(edit self) {
+  @scout.look()
+  @catch_up()
+  @forget_unused_releases()
 }
 
 // Notes which files a release has, so that one that's removed before it's ever compared isn't taken
@@ -151,7 +110,7 @@ pub fn Survey.note_listing(edit self, release: Text, listing: Listing) {
 
   // Once the release is removed, these bytes are all that there is to go by.
   known = listing.files.filter(path => @casebook.catalog.belief(release, path) is :bytes(_))
-  @casebook.learn(@hasher.look_up(Set.of([release]), Set.of(known)))
+  @casebook.learn(hashing.look_up(Set.of([release]), Set.of(known)))
 }
 
 // Returns the number of files.
@@ -181,58 +140,6 @@ pub fn Survey.find_links(edit self, findings: [Finding], depth: Depth) {
   }
 }
 
-// The files that a worker had open or mapped at the time `seen`.
-pub data Holding { process: Process, seen: Ticks, reads: List<Read> }
-
-// What a look has found, before it goes into the evidence.
-pub data Look { began: Ticks, running: Map<Pid, Process>, holdings: List<Holding> }
-
-// Adds the files that each worker has open or mapped right now.
-pub fn Survey.look(edit self) { @finish_look(@begin_look()) }
-
-pub fn Survey.begin_look(edit self) -> Look {
-  @refresh_releases()
-  began = procfs.ticks()
-  running = procfs.running()
-  last_fork =
-    running.filter_map((_, other) => if other.image.is_copy { other.started } else { none }).max()
-  @casebook.keep_running(running)
-  @hidden.clear()
-
-  var holdings = List<Holding>()
-  for pid, process in running {
-    _ = tasks.yield_now()
-    if not @is_worker(process, parent => copy (try running.get(parent))) { continue }
-    @admit(@line_of(process, parent => copy (try running.get(parent))))
-    paths = procfs.files_in_use(process) catch procfs.Hidden(hidden) {
-      @hidden[pid] = hidden.reason
-      continue
-    }
-
-    // A first look can't tell how long a file has been held, so it dates it after every fork.
-    now = procfs.ticks()
-    since = @last_look else (if last_fork == now { now + 1 } else { now })
-    holdings.push(Holding { process, seen: now, reads: paths.map(path => Read { path, since }) })
-  }
-
-  Look { began, running, holdings }
-}
-
-pub fn Survey.finish_look(edit self, take look: Look) {
-  Look { began, running, holdings } = take look
-  for holding in holdings {
-    _ = tasks.yield_now()
-    @note_uses(holding.process, holding.seen, holding.reads)
-  }
-
-  @casebook.forget_replaced(running, began)
-  @running = running
-  @last_look = began
-
-  // This keeps a long watch from growing with each release that there has ever been.
-  if @casebook.forget_unused_releases() { @hasher = Hasher.new() }
-}
-
 // Looks up what each release holds at the paths that these workers used, and returns the number of
 // lookups.
 fn Survey.compare(edit self, pids: [Pid]) -> Int {
@@ -240,8 +147,8 @@ fn Survey.compare(edit self, pids: [Pid]) -> Int {
   claim @casebook.releases == old @casebook.releases and @casebook.current == old @casebook.current
 
   // No file is left out, in any release that its worker may be running.
-  claim before Hasher.look_up(_, releases, paths) { old @casebook.covers(pids, releases, paths) }
-  claim any Hasher.look_up(_, _, _) returned found {
+  claim before hashing.look_up(releases, paths) { old @casebook.covers(pids, releases, paths) }
+  claim any hashing.look_up(_, _) returned found {
     every release: Text, path: Text {
       @casebook.catalog.contents(release, path)
         == casebook.after_learning(old @casebook.catalog, found, release, path)
@@ -249,7 +156,7 @@ fn Survey.compare(edit self, pids: [Pid]) -> Int {
   }
 
   (releases, paths) = aside.compute(() => @casebook.places_to_compare(pids))
-  @casebook.learn(@hasher.look_up(releases, paths))
+  @casebook.learn(hashing.look_up(releases, paths))
   releases.size * paths.size
 }
 

@@ -1,3 +1,4 @@
+import io
 import system { FakeDisk }
 import ./kernel { Kernel }
 import ./releases { Layout }

@@ -8,10 +8,10 @@ import ./kernel { Kernel }
 import ./machine { FakeKernel, run_process, write }
 import ./releases { Layout, Releases }
 import ./selection { Selection }
-import ./workers { Workers }
+import ./workers { Process, Workers }
 
 with Fs, Disk, Disks, FileInfo, FileControl = FakeDisk.new(),
-  Watch = FakeWatch.new(),
+  unix.Watch = FakeWatch.new(),
   Kernel = FakeKernel {},
   Stdout = FakeStdout.new(),
   Log = FakeLog.new(),

@@ -34,7 +34,7 @@ fn Fork.is_by(self, process: Process) -> Bool {
 // One program of one process. An exec begins a new Worker.
 pub data Worker {
   process: Process,
-  files: Map<Place, Loaded> = Map(),
+  files: Frozen<Map<Place, Loaded>> = Frozen.of(Map()),  // The casebook's copy shares these.
   forks: List<Fork> = [],  // those that it came down by, the latest first
   first_seen: Ticks = 0,
 }
@@ -44,7 +44,7 @@ pub Worker is Bytes {
 
   fn upgrade(take old: WorkerV1) -> Worker {
     files = old.files.map((place, contents) => (place, Loaded { contents, since: none }))
-    Worker { process: old.process, files: Map.of_pairs(files) }
+    Worker { process: old.process, files: Frozen.of(Map.of_pairs(files)) }
   }
 }
 
@@ -72,11 +72,13 @@ spec fn keeps(before: Map<Place, Loaded>, after: Map<Place, Loaded>) -> Bool {
 
 // A file keeps the first contents that could be read, since those are what was loaded.
 fn Worker.add(edit self, place: Place, loaded: Loaded) {
-  edit known = @files.get_or_insert(place, loaded)
-  if known.contents is :unreadable { known.contents = loaded.contents }
-  if loaded.since is some(since) and known.since is some(before) {
-    known.since = min(before, since)
-  }
+  @files.edit_value(files => {
+    edit known = files.get_or_insert(place, loaded)
+    if known.contents is :unreadable { known.contents = loaded.contents }
+    if loaded.since is some(since) and known.since is some(before) {
+      known.since = min(before, since)
+    }
+  })
 }
 
 fn Worker.inherit(edit self, files: Map<Place, Loaded>, forked: Ticks) {
@@ -129,11 +131,6 @@ pub fn Workers.has(self, process: Process) -> Bool {
 // Whether the process is a worker, and has run exec since it was last seen.
 pub fn Workers.has_run_exec(self, process: Process) -> Bool {
   @has(process) and @by_pid[process.pid].process.image.is_replaced_by(process.image)
-}
-
-// Whether the process has taken over a worker's number, or is a worker that has run exec.
-pub fn Workers.is_cleared_by(self, process: Process) -> Bool {
-  @by_pid.has(process.pid) and (not @has(process) or @has_run_exec(process))
 }
 
 // Whether the process is a worker, and no exec lies between this sight of it and the last.
@@ -412,7 +409,9 @@ pub fn Workers.pass_on(
 // Gives this time to the files that were saved without one.
 pub fn Workers.date_files(edit self, saved: Ticks) {
   for _, edit worker in @by_pid {
-    for _, edit loaded in worker.files { loaded.since = loaded.since else saved }
+    worker.files.edit_value(files => {
+      for _, edit loaded in files { loaded.since = loaded.since else saved }
+    })
   }
 }
 
@@ -442,4 +441,26 @@ pub fn Workers.forget_replaced(edit self, running: Map<Pid, Process>, listed: Ti
     earlier.noticed >= listed
       or copies.any(other => other.image.addresses == process.image.addresses)
   })
+}
+
+pub fn Workers.put(edit self, worker: Worker) { @by_pid[worker.process.pid] = worker }
+
+// Makes these a copy of `latest`, given the workers whose files have changed since they last were.
+pub fn Workers.follow(edit self, latest: Workers, changed: Set<Pid>) {
+  claim every pid, _ in @by_pid { latest.by_pid.has(pid) }
+  claim every pid, worker in latest.by_pid {
+    @by_pid.get(pid) is some(copied)
+      and copied.process == worker.process
+      and identical(
+        copied.files,
+        if (old @by_pid).has(pid) and not changed.has(pid) {
+          (old @by_pid)[pid].files
+        } else {
+          worker.files
+        },
+      )
+  }
+
+  @by_pid.retain((pid, _) => latest.by_pid.has(pid) and not changed.has(pid))
+  for pid, worker in latest.by_pid { @by_pid.get_or_insert(pid, worker).process = worker.process }
 }

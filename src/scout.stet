@@ -1,0 +1,191 @@
+// Gathers from the machine what can't be found out later: who the workers are, and which files they
+// use. It never judges anything, and so is never busy for long.
+import io
+import system
+import tasks
+import ./catalog { Contents, File, Place }
+import ./hashing
+import ./procfs
+import ./releases { Releases }
+import ./roster { Roster }
+import ./selection { Selection }
+import ./workers { Loaded, Pid, Process, Ticks, Workers }
+
+// `path` is the kernel's for the file, and `since` is the earliest that it may have been opened.
+pub data Read { path: Text, since: Ticks }
+
+// The releases just after one came, went or became current, and the workers as they were then.
+pub data Deploy { present: List<Text>, current: Text?, workers: Workers }
+
+pub data News { deploys: List<Deploy>, changed: Set<Pid>, used: Set<Place> }
+
+pub type Scout {
+  pub readonly releases: Releases,
+  pub readonly roster: Roster = Roster.new(Workers.new()),
+  pub readonly running: Map<Pid, Process> = Map(),  // every process at the last look
+  pub readonly hidden: Map<Pid, Text> = Map(),
+  pub readonly deploys: List<Deploy> = [],
+  used: Set<Place> = Set(),
+  last_noted: (List<Text>, Text?)? = none,  // the releases, and which was current
+  selection: Selection,
+  last_look: Ticks? = none,  // when it began
+}
+
+pub fn Scout.new(take releases: Releases, take selection: Selection) -> Scout {
+  Scout { releases, selection }
+}
+
+// Carries on with those of an earlier run's workers whose programs are still running.
+pub fn Scout.resume(edit self, take workers: Workers) {
+  @roster = Roster.new(workers)
+  running = procfs.running()
+  @roster.keep_running(running)
+  for _, process in running {
+    if @roster.workers.has_run_exec(process) { @admit([process]) }
+  }
+}
+
+// What has happened since this was last called.
+pub fn Scout.take_news(edit self) -> News {
+  News {
+    deploys: replace(edit @deploys, []),
+    changed: @roster.take_changed(),
+    used: replace(edit @used, Set()),
+  }
+}
+
+pub fn Scout.take_departed(edit self) -> List<roster.Departed> { @roster.take_departed() }
+
+// Undoes the kernel's mark on a file that has been removed. A file may really have such a name.
+fn removed_path(reported: Str) -> Str? {
+  path = try reported.strip_suffix(" (deleted)")
+  is_real_name = io.exists(system.any_path(reported)) catch _ { false }
+  if is_real_name { none } else { path }
+}
+
+// Notes that a worker used a file, if it's in a release. Returns the file if that's news.
+fn Scout.note_use(edit self, process: Process, read: Read) -> (Place, Loaded)? {
+  if @releases.place_of(read.path) is none { return none }
+  removed = removed_path(read.path)
+  place = try @releases.locate(removed else read.path)
+  if @roster.workers.has_settled(process, place) { return none }
+
+  // Whatever is at a removed file's path now isn't what the worker has.
+  contents = match removed {
+    some(_) => Contents.missing
+    none => hashing.contents_at(place.release, place.path) else Contents.unreadable
+  }
+
+  @roster.record(process, File { place, contents }, read.since)
+  @used.add(place)
+
+  // A file that couldn't be read at first keeps its date, so its heirs learn its bytes too.
+  loaded = @roster.workers.loaded(process, place) else Loaded { contents, since: read.since }
+  (place, loaded)
+}
+
+// `seen` is when the process was as it's given here.
+pub fn Scout.note_uses(edit self, process: Process, seen: Ticks, reads: [Read]) {
+  // A deploy has to be noted before the reads that followed it, or it would pass for a rollback.
+  if @releases.has_link_moved() { @refresh_releases() }
+  news = Map.of_pairs(reads.filter_map(read => @note_use(process, read)))
+  if not news.is_empty() { @roster.pass_on(process, seen, news) }
+}
+
+// A worker stays one until it ends, even if it changes its name or outlives its parent.
+fn Scout.is_worker<E>(self, process: Process, find: fn(Pid) -> Process? fails E) -> Bool {
+  @roster.workers.has(process) or @selection.includes(process, selection.ancestors(process, find))
+}
+
+// A worker, followed by its elders if it's new and so has yet to inherit from them.
+fn Scout.line_of<E>(self, worker: Process, find: fn(Pid) -> Process? fails E) -> List<Process> {
+  if @roster.workers.has(worker) { [worker] } else { [worker] + selection.elders(worker, find) }
+}
+
+// The reader's line as it is now, which is empty unless it's a worker. It may have started or run
+// exec since the last look, or since the read.
+pub fn Scout.line_of_reader(self, reader: Process) -> List<Process> {
+  if @roster.workers.is_current(reader) { return [reader] }
+  if not @is_worker(reader, pid => procfs.find(pid)) { return [] }
+  @line_of(procfs.find_again(reader) else return [], pid => procfs.find(pid))
+}
+
+// Admits a worker, after any of its elders that are workers too.
+pub fn Scout.admit(edit self, line: [Process]) {
+  now = procfs.ticks()
+  for at, process in reverse line {
+    elders = line[at + 1..]
+    if at == 0
+        or @roster.workers.has(process)
+        or @selection.includes(process, elders.map(elder => elder.pid)) {
+      @roster.admit(process, elders, now)
+    }
+  }
+}
+
+// Whether it would add to the evidence if the process had read this file.
+pub fn Scout.would_note(self, process: Process, path: Str) -> Bool {
+  place = @releases.locate(path) else return false
+  not @roster.workers.has_settled(process, place)
+    and (@is_worker(process, pid => procfs.find(pid)) or @roster.workers.has_heirs(process))
+}
+
+pub fn Scout.refresh_releases(edit self) {
+  @releases.refresh()
+  if @last_noted == (@releases.present, @releases.current) { return }
+  @last_noted = (@releases.present, @releases.current)
+  @deploys.push(Deploy {
+    present: @releases.present,
+    current: @releases.current,
+    workers: @roster.workers,
+  })
+}
+
+// The files that a worker had open or mapped at the time `seen`.
+pub data Holding { process: Process, seen: Ticks, reads: List<Read> }
+
+// What a look has found, before it goes into the evidence.
+pub data Look { began: Ticks, running: Map<Pid, Process>, holdings: List<Holding> }
+
+// Adds the files that each worker has open or mapped right now.
+pub fn Scout.look(edit self) { @finish_look(@begin_look()) }
+
+pub fn Scout.begin_look(edit self) -> Look {
+  @refresh_releases()
+  began = procfs.ticks()
+  running = procfs.running()
+  last_fork =
+    running.filter_map((_, other) => if other.image.is_copy { other.started } else { none }).max()
+  @roster.keep_running(running)
+  @hidden.clear()
+
+  var holdings = List<Holding>()
+  for pid, process in running {
+    _ = tasks.yield_now()
+    if not @is_worker(process, parent => copy (try running.get(parent))) { continue }
+    @admit(@line_of(process, parent => copy (try running.get(parent))))
+    paths = procfs.files_in_use(process) catch procfs.Hidden(hidden) {
+      @hidden[pid] = hidden.reason
+      continue
+    }
+
+    // A first look can't tell how long a file has been held, so it dates it after every fork.
+    now = procfs.ticks()
+    since = @last_look else (if last_fork == now { now + 1 } else { now })
+    holdings.push(Holding { process, seen: now, reads: paths.map(path => Read { path, since }) })
+  }
+
+  Look { began, running, holdings }
+}
+
+pub fn Scout.finish_look(edit self, take look: Look) {
+  Look { began, running, holdings } = take look
+  for holding in holdings {
+    _ = tasks.yield_now()
+    @note_uses(holding.process, holding.seen, holding.reads)
+  }
+
+  @roster.forget_replaced(running, began)
+  @running = running
+  @last_look = began
+}
