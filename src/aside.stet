@@ -1,8 +1,30 @@
-// Does long work without holding up the rest of a watch.
+// Does long work while the rest of a watch goes on. `meanwhile` is called every few milliseconds
+// until the work is done, and each call runs to its end.
 import cores
 import tasks
 
-// Runs the job on another thread, and to its end.
-pub fn compute<R: Copy + Owned>(job: pure fn() -> R) -> R {
-  tasks.uncanceled(forever, () => cores.compute(job)) else panic("it can't be canceled")
+const pause = 10ms
+
+pub fn nothing() {}
+
+// Runs the job as another task, so it has to wait or yield often.
+pub fn run<R: Owned, E>(job: concurrent fn() -> R fails E, meanwhile: fn() fails E) -> R {
+  tasks.uncanceled(forever, () => {
+    tasks.all(
+      () => {
+        tasks.uncanceled(forever, meanwhile)
+        while tasks.sleep(pause) is :woke { tasks.uncanceled(forever, meanwhile) }
+      },
+      () => {
+        done = job()
+        tasks.cancel_siblings()
+        done
+      },
+    ).1
+  })
+}
+
+// Runs the job on another thread.
+pub fn compute<R: Copy + Owned, E>(job: pure fn() -> R, meanwhile: fn() fails E) -> R {
+  run(() => cores.compute(job), meanwhile) else panic("it's only canceled by a failure")
 }

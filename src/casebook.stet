@@ -340,8 +340,12 @@ fn Casebook.new_judgments(self) -> Map<Pid, Judgment> {
   judgments
 }
 
-pub fn Casebook.judge_all(edit self) {
-  claim every pid, _ in @workers.by_pid { @judgments.has(pid) }
+pub fn Casebook.judge_all<E>(edit self, meanwhile: fn() fails E) {
+  claim if succeeds {
+    every pid, _ in @workers.by_pid { @judgments.has(pid) }
+  }
 
-  for pid, judgment in take aside.compute(() => @new_judgments()) { @judgments[pid] = judgment }
+  for pid, judgment in take aside.compute(() => @new_judgments(), meanwhile) {
+    @judgments[pid] = judgment
+  }
 }

@@ -32,7 +32,7 @@ fn socket_in(folder: Path) -> Path {
 }
 
 // `asked` is when the watch took the question, and so is never too early.
-data Question { connection: Int, asked: Ticks }
+pub type Question { connection: Int, asked: Ticks }
 
 // The watch's end. Nothing here waits for any one asker. However the watch ends, it has to `close`
 // this, which removes the socket.
@@ -43,6 +43,7 @@ pub unique type Desk {
   connections: Conns<Int>,
   connection_count: Int = 0,
   questions: List<Question> = [],
+  next_word: MonotonicTime,
   askers: Set<Process> = Set(),  // A waiting one is still here between its questions.
 } must finish
 
@@ -90,7 +91,7 @@ pub fn Desk.open(folder: Path, releases: Releases) -> Desk {
     write_timeout: forever,
   })
 
-  Desk { opened: procfs.ticks(), socket, listener, connections }
+  Desk { opened: procfs.ticks(), socket, listener, connections, next_word: Clock.monotonic() }
 }
 
 // The longest that a stream of questions may put off the watch's other work.
@@ -134,8 +135,10 @@ fn Desk.take_question(edit self, take connection: net.Conn) {
   }
 }
 
-pub fn Desk.has_question_before(self, time: Ticks) -> Bool {
-  @questions.any(question => question.asked < time)
+pub fn Desk.has_questions(self) -> Bool { not @questions.is_empty() }
+
+pub fn Desk.questions_before(self, time: Ticks) -> List<Question> {
+  @questions.filter(question => question.asked < time)
 }
 
 // --tree or --name may choose an asker too, and it shouldn't show up in the answers.
@@ -150,21 +153,28 @@ pub fn Desk.without_askers(self, findings: [Finding]) -> List<Finding> {
   })
 }
 
-// Tells the askers that the watch is still working on their answers.
+const time_between_words = 100ms
+
+// Takes new questions without waiting, and tells the askers that the watch is still working on
+// their answers.
 pub fn Desk.keep_in_touch(edit self) {
+  if Clock.monotonic() < @next_word { return }
   for question in @questions { _ = @connections.send(question.connection, [not_yet]) }
+  @wait(0s)
+  @next_word = Clock.monotonic() + time_between_words
 }
 
-// Answers the questions from before `known_until`, and keeps the others.
-pub fn Desk.answer(edit self, known_until: Ticks, answer: Answer) {
-  message = concat([[here_it_is], bytes.encode(answer)])
+pub fn message_for(answer: Answer) -> List<u8> { concat([[here_it_is], bytes.encode(answer)]) }
+
+// Answers those of these questions whose askers haven't left.
+pub fn Desk.answer(edit self, questions: [Question], message: [u8]) {
   for question in @questions {
-    if question.asked >= known_until { continue }
+    if not questions.has(question) { continue }
     _ = @connections.send(question.connection, message)
     @connections.close(question.connection)
   }
 
-  @questions.retain(question => question.asked >= known_until)
+  @questions.retain(question => not questions.has(question))
   @askers.retain(asker => procfs.is_running(asker))
 }
 

@@ -8,7 +8,7 @@ import ./scout { Read, Scout }
 import ./workers { Process, Ticks }
 
 // How often the listener is asked for reads, and the longest that they may put off other work.
-const tick = 100ms
+pub const tick = 100ms
 
 // How long an open that hasn't been closed spends at each stage. Stopping takes a tick for each.
 const stage_interval = 1s
@@ -79,7 +79,7 @@ fn catch_up(edit scout: Scout, edit listener: Listener) {
 }
 
 // Takes the reads that are waiting, and looks if it's time to.
-pub fn Lookout.round(edit self, edit scout: Scout) {
+fn Lookout.round(edit self, edit scout: Scout) {
   var is_behind = false
   if edit @listener is some(listener) {
     is_behind = listen(edit scout, edit listener)
@@ -99,12 +99,18 @@ pub fn Lookout.round(edit self, edit scout: Scout) {
   @next_listen = Clock.monotonic() + if is_behind { 1ms } else { tick }
 }
 
+// Takes a round if one is due.
+pub fn Lookout.keep_up(edit self, edit scout: Scout) {
+  if Clock.monotonic() >= @next_round() { @round(edit scout) }
+}
+
 pub fn Lookout.next_round(self) -> MonotonicTime {
   if @is_listening() { min(@next_listen, @next_look) } else { @next_look }
 }
 
-// Takes the last reads.
+// Takes the last reads, and no more rounds.
 pub fn Lookout.finish(edit self, edit scout: Scout) {
+  @next_look = Clock.monotonic() + forever
   var listener = @listener.take() else return
   for stage in opens.Stage.all {
     catch_up(edit scout, edit listener)

@@ -1280,6 +1280,7 @@ type Work = deploy | clearing_out | new_worker | question
 
 // Starts a watch in which worker 6 has used 150 files. `scene` begins this long after the work.
 fn busy_watch(work: Work, delay: Duration, scene: concurrent fn() fails io.Error) -> Text {
+  sim.set_max_delay(0ms)  // On a real disk, a call doesn't hand the core to another task.
   boot("first")
   deploy_two_releases()
   point_link_at(r1)

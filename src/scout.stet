@@ -35,6 +35,9 @@ pub fn Scout.new(take releases: Releases, take selection: Selection) -> Scout {
   Scout { releases, selection }
 }
 
+// What a scout does during long work, when there's no watch.
+pub fn rest(edit _scout: Scout) {}
+
 // Carries on with those of an earlier run's workers whose programs are still running.
 pub fn Scout.resume(edit self, take workers: Workers) {
   @roster = Roster.new(workers)

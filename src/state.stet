@@ -81,17 +81,26 @@ pub fn State.load(self) -> Evidence {
   saved.evidence
 }
 
-pub fn State.save(edit self, take evidence: Evidence, releases: Releases) {
-  saved = Saved { boot_id: @boot_id, evidence }
-  (digest, encoded) = aside.compute(() => {
-    all = bytes.encode(saved)
-    (sha256.sha256(all), all)
-  })
+fn encode(saved: Saved) -> (Digest, List<u8>) {
+  encoded = bytes.encode(saved)
+  (sha256.sha256(encoded), encoded)
+}
 
+pub fn State.save<E>(
+  edit self,
+  take evidence: Evidence,
+  releases: Releases,
+  meanwhile: fn() fails E | io.Error = aside.nothing,
+) {
+  saved = Saved { boot_id: @boot_id, evidence }
+  (digest, encoded) = aside.compute(() => encode(saved), meanwhile)
   if digest == @last_saved { return }
 
-  // A link may have moved since the folder was opened.
-  refuse_if_in_release(@file, releases)
-  io.save(@file, concat([digest, encoded]))
+  aside.run(() => {
+    // A link may have moved since the folder was opened.
+    refuse_if_in_release(@file, releases)
+    io.save(@file, concat([digest, encoded]))
+  }, meanwhile)
+
   @last_saved = digest
 }

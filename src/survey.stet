@@ -5,7 +5,7 @@ import ./catalog { Catalog }
 import ./hashing { Digests }
 import ./releases { Depth, Listing, Releases }
 import ./roster { Departed }
-import ./scout { News, Scout }
+import ./scout { News, Scout, rest }
 import ./selection { Selection }
 import ./state { Evidence }
 import ./verdict { Verdict }
@@ -22,7 +22,8 @@ pub data Finding {
 
 pub fn Finding.is_fine(self) -> Bool { @verdict is :unseen | :consistent(_) and not @is_outdated }
 
-// All but `scout` is as it was when the survey last caught up with that.
+// All but `scout` is as it was when the survey last caught up with that. Each method that can take
+// long hands the scout to `meanwhile` as it goes, so that a watch never stops gathering.
 pub type Survey {
   pub scout: Scout,
   pub readonly releases: Releases,
@@ -103,22 +104,29 @@ pub fn Survey.look(edit self) {
 
 // Notes which files a release has, so that one that's removed before it's ever compared isn't taken
 // for one that the release never had, and where its links lead.
-pub fn Survey.note_listing(edit self, release: Text, listing: Listing) {
+fn Survey.note_listing<E>(
+  edit self,
+  release: Text,
+  listing: Listing,
+  meanwhile: fn(edit Scout) fails E,
+) {
   @casebook.note_files(release, listing.files)
   @casebook.note_borrowed(release, listing.borrowed)
   @casebook.note_links(release, listing.links)
 
   // Once the release is removed, these bytes are all that there is to go by.
   known = listing.files.filter(path => @casebook.catalog.belief(release, path) is :bytes(_))
-  @casebook.learn(hashing.look_up(Set.of([release]), Set.of(known)))
+  @casebook.learn(
+    aside.run(() => hashing.look_up(Set.of([release]), Set.of(known)), () => meanwhile(edit @scout))
+  )
 }
 
 // Returns the number of files.
-pub fn Survey.list_releases(edit self) -> Int {
+pub fn Survey.list_releases<E>(edit self, meanwhile: fn(edit Scout) fails E = rest) -> Int {
   var count = 0
   for release in copy @releases.present {
-    listing = @releases.list(release)
-    @note_listing(release, listing)
+    listing = aside.run(() => @releases.list(release), () => meanwhile(edit @scout))
+    @note_listing(release, listing, meanwhile)
     count += listing.files.size + listing.borrowed.size
   }
 
@@ -127,7 +135,12 @@ pub fn Survey.list_releases(edit self) -> Int {
 }
 
 // Looks for links that these workers may have opened their files by.
-pub fn Survey.find_links(edit self, findings: [Finding], depth: Depth) {
+pub fn Survey.find_links<E>(
+  edit self,
+  findings: [Finding],
+  depth: Depth,
+  meanwhile: fn(edit Scout) fails E = rest,
+) {
   var origins = Set<Text>()
   for finding in findings {
     for place, _ in @casebook.workers.by_pid[finding.process.pid].files {
@@ -136,13 +149,14 @@ pub fn Survey.find_links(edit self, findings: [Finding], depth: Depth) {
   }
 
   for release in origins {
-    @casebook.note_links(release, @releases.inner_links(release, depth))
+    links = aside.run(() => @releases.inner_links(release, depth), () => meanwhile(edit @scout))
+    @casebook.note_links(release, links)
   }
 }
 
 // Looks up what each release holds at the paths that these workers used, and returns the number of
 // lookups.
-fn Survey.compare(edit self, pids: [Pid]) -> Int {
+fn Survey.compare<E>(edit self, pids: [Pid], meanwhile: fn(edit Scout) fails E) -> Int {
   claim identical(@casebook.workers, old @casebook.workers)
   claim @casebook.releases == old @casebook.releases and @casebook.current == old @casebook.current
 
@@ -155,14 +169,17 @@ fn Survey.compare(edit self, pids: [Pid]) -> Int {
     }
   }
 
-  (releases, paths) = aside.compute(() => @casebook.places_to_compare(pids))
-  @casebook.learn(hashing.look_up(releases, paths))
+  (releases, paths) =
+    aside.compute(() => @casebook.places_to_compare(pids), () => meanwhile(edit @scout))
+  @casebook.learn(aside.run(() => hashing.look_up(releases, paths), () => meanwhile(edit @scout)))
   releases.size * paths.size
 }
 
 // Reads the releases again for every worker, since a file may have arrived late or been edited.
 // Returns the number of files that it looked at.
-pub fn Survey.compare_all(edit self) -> Int { @compare(@casebook.workers.by_pid.keys()) }
+pub fn Survey.compare_all<E>(edit self, meanwhile: fn(edit Scout) fails E = rest) -> Int {
+  @compare(@casebook.workers.by_pid.keys(), meanwhile)
+}
 
 spec fn judgment_in(finding: Finding) -> Judgment {
   Judgment {
@@ -214,13 +231,18 @@ spec fn Survey.are_right(self, findings: [Finding]) -> Bool {
 }
 
 // Reads the releases for these workers, and returns every finding, in the order of their numbers.
-fn Survey.findings_after_comparing(edit self, compared: [Pid]) -> List<Finding> {
+fn Survey.findings_after_comparing<E>(
+  edit self,
+  compared: [Pid],
+  meanwhile: fn(edit Scout) fails E,
+) -> List<Finding> {
   proved require @casebook.releases == @releases.present and @casebook.current == @releases.current
-  claim Survey.compare(_, compared) called
-  claim identical(@casebook.workers, old @casebook.workers) and @are_right(result)
+  claim Survey.compare(_, compared, _) called
+  claim identical(@casebook.workers, old @casebook.workers)
+  claim if succeeds { @are_right(result) }
 
-  _ = @compare(compared)
-  @casebook.judge_all()
+  _ = @compare(compared, meanwhile)
+  @casebook.judge_all(() => meanwhile(edit @scout))
   pids = @casebook.workers.by_pid.keys().sorted()
   findings = pids.map(pid => @finding(pid))
   prove findings.map(finding => finding.process.pid) == pids
@@ -228,23 +250,28 @@ fn Survey.findings_after_comparing(edit self, compared: [Pid]) -> List<Finding> 
 }
 
 // To keep a watch cheap, this only reads the releases for the workers that need a new judgment.
-pub fn Survey.latest_findings(edit self) -> List<Finding> {
-  claim identical(@casebook.workers, old @casebook.workers) and @are_right(result)
-  claim any Survey.compare(_, pids) returned _ {
+pub fn Survey.latest_findings<E>(
+  edit self,
+  meanwhile: fn(edit Scout) fails E = rest,
+) -> List<Finding> {
+  claim identical(@casebook.workers, old @casebook.workers)
+  claim if succeeds { @are_right(result) }
+  claim any Survey.compare(_, pids, _) returned _ {
     every pid, _ in @casebook.workers.by_pid { pids.has(pid) or (old @casebook.judgments).has(pid) }
   }
 
   @casebook.set_releases(@releases.present, @releases.current)
-  @findings_after_comparing(@casebook.unjudged())
+  @findings_after_comparing(@casebook.unjudged(), meanwhile)
 }
 
 // Judges every worker against what the releases hold now.
-pub fn Survey.findings(edit self) -> List<Finding> {
-  claim identical(@casebook.workers, old @casebook.workers) and @are_right(result)
-  claim any Survey.compare(_, pids) returned _ {
+pub fn Survey.findings<E>(edit self, meanwhile: fn(edit Scout) fails E = rest) -> List<Finding> {
+  claim identical(@casebook.workers, old @casebook.workers)
+  claim if succeeds { @are_right(result) }
+  claim any Survey.compare(_, pids, _) returned _ {
     every pid, _ in @casebook.workers.by_pid { pids.has(pid) }
   }
 
   @casebook.set_releases(@releases.present, @releases.current)
-  @findings_after_comparing(@casebook.workers.by_pid.keys())
+  @findings_after_comparing(@casebook.workers.by_pid.keys(), meanwhile)
 }

@@ -5,10 +5,11 @@ import time
 import ./aside
 import ./answer { Answer }
 import ./coverage { Covered, Gap }
-import ./desk { Desk }
-import ./lookout { Lookout }
+import ./desk { Desk, message_for }
+import ./lookout { Lookout, tick }
 import ./report { Doubts, Lists, Report }
 import ./restart
+import ./scout { Scout }
 import ./state { State }
 import ./survey { Finding, Survey }
 import ./workers { Pid }
@@ -36,9 +37,9 @@ type Chores { comparing: Pace, listing: Pace }
 fn Chores.new() -> Chores { Chores { comparing: Pace.new(1ms), listing: Pace.new(10ms) } }
 
 // A deploy can't wait for its turn, since the old release may be removed next.
-fn Chores.list_if_due(edit self, edit survey: Survey) {
+fn Chores.list_if_due<E>(edit self, edit survey: Survey, meanwhile: fn(edit Scout) fails E) {
   if survey.needs_listing { @listing.due = Clock.monotonic() }
-  @listing.run_if_due(() => survey.list_releases())
+  @listing.run_if_due(() => survey.list_releases(meanwhile))
 }
 
 // What has been printed, so that it isn't repeated. A worker is its number and its start time.
@@ -52,85 +53,159 @@ fn Announced.is_newly_mixed(self, finding: Finding) -> Bool {
 
 // A worker may have used a link that came after the last listing, or is in an ignored folder. So
 // that's ruled out before it's announced.
-fn Announced.checked_findings(self, edit survey: Survey) -> List<Finding> {
-  findings = survey.latest_findings()
+fn Announced.checked_findings<E>(
+  self,
+  edit survey: Survey,
+  meanwhile: fn(edit Scout) fails E,
+) -> List<Finding> {
+  findings = survey.latest_findings(meanwhile)
   suspects = findings.filter(finding => @is_newly_mixed(finding))
   if suspects.is_empty() { return findings }
-  survey.find_links(suspects, :into_ignored)
-  survey.latest_findings()
+  survey.find_links(suspects, :into_ignored, meanwhile)
+  survey.latest_findings(meanwhile)
 }
 
-fn Announced.newly_mixed(edit self, edit survey: Survey) -> Text {
-  findings = @checked_findings(edit survey)
-  report = Report { findings, releases: survey.releases, casebook: survey.casebook }
-  news = aside.compute(() => {
-    findings
-      .filter_map(finding => {
-        if @is_newly_mixed(finding) { report.describe(finding, @lists) } else { none }
-      })
-      .join("")
-  })
-
-  @mixed = Set.of(findings.filter(finding => restart.is_mixed(finding)).map(key_of))
-  news
+fn Announced.describe_new(self, judged: Report) -> Text {
+  judged.findings
+    .filter(finding => @is_newly_mixed(finding))
+    .map(finding => judged.describe(finding, @lists))
+    .join("")
 }
 
-fn Announced.new_order(edit self, edit survey: Survey) -> Text {
-  order = report.restart_order(survey.latest_findings())
-  if order == @order { return "" }
+// Returns the workers that have become mixed, and the restart order if that's wanted and is new.
+fn Announced.news<E>(
+  edit self,
+  edit survey: Survey,
+  wants_order: Bool,
+  meanwhile: fn(edit Scout) fails E,
+) -> Text {
+  findings = @checked_findings(edit survey, meanwhile)
+  judged = Report { findings, releases: survey.releases, casebook: survey.casebook }
+  (workers, order) = aside.compute(
+    () => (
+      @describe_new(judged),
+      if wants_order { report.restart_order(findings) } else { @order },
+    ),
+    () => meanwhile(edit survey.scout),
+  )
+
+  @mixed = Set.of(findings.filter_map(finding => if restart.is_mixed(finding) {
+    key_of(finding)
+  } else {
+    none
+  }))
+
+  if order == @order { return workers }
   @order = order
-  order
+  workers + order
 }
 
-fn print_news(news: Str) {
-  if not news.is_empty() { io.write_stdout("At {time.format(Clock.now())}:\n{news}\n") }
-}
-
-type Watch { lookout: Lookout, announced: Announced, chores: Chores }
-
-// Judges what the scout has gathered, and announces what's new.
-fn Watch.review(edit self, edit survey: Survey) {
-  has_looked = @lookout.take_has_looked()
+// Judges what the scout has gathered, and returns what there is to announce.
+fn judge_news<E>(
+  edit survey: Survey,
+  edit announced: Announced,
+  edit chores: Chores,
+  has_looked: Bool,
+  meanwhile: fn(edit Scout) fails E,
+) -> Text {
   var news = ""
   for departed in survey.scout.take_departed() {
     survey.catch_up()
     survey.recall(departed)
-    @chores.list_if_due(edit survey)
-    news.add(@announced.newly_mixed(edit survey))
+    chores.list_if_due(edit survey, meanwhile)
+    news.add(announced.news(edit survey, false, meanwhile))
   }
 
   survey.catch_up()
   survey.forget_unused_releases()
-  @chores.list_if_due(edit survey)
-  if has_looked { @chores.comparing.run_if_due(() => survey.compare_all()) }
-  news.add(@announced.newly_mixed(edit survey))
-  if has_looked { news.add(@announced.new_order(edit survey)) }
-  print_news(news)
+  chores.list_if_due(edit survey, meanwhile)
+  if has_looked {
+    chores.comparing.run_if_due(() => survey.compare_all(meanwhile))
+  }
+
+  news + announced.news(edit survey, has_looked, meanwhile)
 }
 
-fn Watch.take_turn(edit self, edit survey: Survey) {
-  @lookout.round(edit survey.scout)
-  if @lookout.has_looked or survey.has_urgent_news() { @review(edit survey) }
-  if @lookout.is_listening() { @chores.list_if_due(edit survey) }
+// What has to go on during any long work.
+fn carry_on(edit lookout: Lookout, edit scout: Scout, edit desk: Desk?) {
+  lookout.keep_up(edit scout)
+  if edit desk is some(open) { open.keep_in_touch() }
+}
+
+type Watch { lookout: Lookout, announced: Announced, chores: Chores }
+
+fn Watch.review(edit self, edit survey: Survey, edit desk: Desk?) {
+  has_looked = @lookout.take_has_looked()
+  news = judge_news(
+    edit survey,
+    edit @announced,
+    edit @chores,
+    has_looked,
+    (edit scout) => carry_on(edit @lookout, edit scout, edit desk),
+  )
+
+  // Nobody may ever read this, so the askers aren't told to wait for it.
+  if not news.is_empty() {
+    aside.run(
+      () => io.write_stdout("At {time.format(Clock.now())}:\n{news}\n"),
+      () => @lookout.keep_up(edit survey.scout),
+    )
+  }
+}
+
+// All that a watch does when nobody is asking, apart from saving.
+fn Watch.take_turn(edit self, edit survey: Survey, edit desk: Desk?) {
+  carry_on(edit @lookout, edit survey.scout, edit desk)
+  if @lookout.has_looked or survey.has_urgent_news() {
+    @review(edit survey, edit desk)
+  } else if @lookout.is_listening() {
+    @chores.list_if_due(edit survey, (edit scout) => carry_on(edit @lookout, edit scout, edit desk))
+  }
+}
+
+// The link may have broken since the survey caught up.
+fn doubts_now(survey: Survey) -> Doubts {
+  is_link_broken = survey.releases.is_link_broken() or survey.scout.releases.is_link_broken()
+  Doubts { is_link_broken, gaps: Covered.gaps() }
 }
 
 // Answers each question that the watch has caught up with, by one report for them all.
-fn Watch.answer_questions(edit self, edit survey: Survey, edit desk: Desk) {
-  if not desk.has_question_before(Int.max_value()) { return }
-  known_until = @lookout.known_until(edit survey.scout)
-  desk.keep_in_touch()
-  if not desk.has_question_before(known_until) { return }
+fn Watch.answer_questions(edit self, edit survey: Survey, edit desk: Desk?) {
+  if desk?.has_questions() != true { return }
+  questions = desk?.questions_before(@lookout.known_until(edit survey.scout)) else return
+  if questions.is_empty() { return }
 
   // The answer has to go by what the releases hold now, so no chore can wait for its turn.
   @lookout.look_out_of_turn(edit survey.scout)
   @chores = Chores.new()
-  @review(edit survey)
+  @review(edit survey, edit desk)
 
-  findings = desk.without_askers(survey.latest_findings())
-  doubts = Doubts { is_link_broken: survey.releases.is_link_broken(), gaps: Covered.gaps() }
-  report = Report { findings, releases: survey.releases, casebook: survey.casebook, doubts }
-  opened = desk.opened
-  desk.answer(known_until, aside.compute(() => Answer.of(report, opened)))
+  // It's worded from a copy, so that the watch can go on as if nobody had asked.
+  everyone = survey.latest_findings((edit scout) => carry_on(edit @lookout, edit scout, edit desk))
+  findings = desk?.without_askers(everyone) else return
+  opened = desk?.opened else return
+  releases = copy survey.releases
+  casebook = copy survey.casebook
+  full = Report { findings, releases, casebook, doubts: doubts_now(survey) }
+  message = aside.compute(
+    () => message_for(Answer.of(full, opened)),
+    () => @take_turn(edit survey, edit desk),
+  )
+  if edit desk is some(open) { open.answer(questions, message) }
+}
+
+fn Watch.save(edit self, edit survey: Survey, edit state: State, edit desk: Desk?) {
+  @review(edit survey, edit desk)
+  releases = copy survey.scout.releases
+
+  // To stop here would lose the very evidence that couldn't be saved.
+  state.save(
+    survey.evidence(),
+    releases,
+    () => carry_on(edit @lookout, edit survey.scout, edit desk),
+  ) catch e {
+    Log.line("halfold: will try again to save: {e}")
+  }
 }
 
 // Runs until the time is up or the task is canceled. Only the pause can be canceled, because a
@@ -147,29 +222,25 @@ fn Watch.run(
   var next_save = Clock.monotonic() + save_interval
   while Clock.monotonic() < end and not tasks.is_canceled() {
     tasks.uncanceled(forever, () => {
-      @take_turn(edit survey)
-      if edit desk is some(open) { @answer_questions(edit survey, edit open) }
-
+      @take_turn(edit survey, edit desk)
+      @answer_questions(edit survey, edit desk)
       if Clock.monotonic() >= next_save and edit state is some(kept) {
-        @review(edit survey)
-
-        // To stop here would lose the very evidence that couldn't be saved.
-        kept.save(survey.evidence(), survey.scout.releases) catch e {
-          Log.line("halfold: will try again to save: {e}")
-        }
-
+        @save(edit survey, edit kept, edit desk)
         next_save = Clock.monotonic() + save_interval
       }
     })
 
-    pause = min(save_interval, min(@lookout.next_round(), end) - Clock.monotonic())
+    // A question or a look may have come during that.
+    has_work = desk?.has_questions() == true or @lookout.has_looked
+    longest = if has_work { tick } else { save_interval }
+    pause = min(longest, min(@lookout.next_round(), end) - Clock.monotonic())
     if edit desk is some(open) { open.wait(pause) } else { _ = tasks.sleep(pause) }
   }
 
   tasks.uncanceled(forever, () => {
     if desk.take() is some(open) { open.close(survey.scout.releases) }
     @lookout.finish(edit survey.scout)
-    @review(edit survey)
+    @review(edit survey, edit desk)
   })
 }
 
@@ -181,9 +252,13 @@ pub fn watch(
   schedule: Schedule,
   lists: Lists,
 ) -> List<Gap> {
-  lookout = Lookout.start(schedule.interval)
-  covered = if lookout.is_listening() { copy survey.releases } else { none }
-  var running = Watch { lookout, announced: Announced { lists }, chores: Chores.new() }
+  var running = Watch {
+    lookout: Lookout.start(schedule.interval),
+    announced: Announced { lists },
+    chores: Chores.new(),
+  }
+
+  covered = if running.lookout.is_listening() { copy survey.releases } else { none }
   with Covered = coverage.Progress.new() {
     _ = tasks.all(
       () => {
