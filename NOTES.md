@@ -12,7 +12,7 @@ None.
 6. The restart order has every mixed worker once, after any of its ancestors that are in it, and no worker that's fine.
 7. The tool only looks. It never signals or holds up a worker, and never changes a release.
 8. An answer is never older than its question: a worker that was mixed when it was asked, and still is, is called mixed. Saved evidence is never given as an answer.
-9. Asking, however often, never loses evidence and never makes a worker mixed wrongly. Asking about a process never makes it a worker.
+9. Neither asking, however often and however long an answer takes, nor a deploy makes a watch miss a read that it would have heard when idle, beyond the delay in rule 17, or call a sound worker mixed. Asking about a process never makes it a worker.
 10. Only a user who can open the state folder can ask, and an asker that's frozen or killed delays nobody else.
 11. Any folder that works for `--state` works for asking, apart from the two limits in README.md. That goes for every user who can open it, unless some can enter it but not read it.
 12. Whatever another user puts in the state folder, and whenever, the tool changes nothing outside that folder, not even a file's permissions.
@@ -25,7 +25,7 @@ None.
 ## Other rules
 - A file counts as used when a worker opens it only for reading, or a look finds it mapped or open in that way. Closing it is not enough. Folders, files that are open for writing and shared writable mappings don't count.
 - A brief read counts even if another process is the last to close the file, but takes a watch about three seconds to confirm. It's dropped if the file is moved or removed in that time, or if any process may be writing to the file. If the worker ends meanwhile, it still goes to the children that the worker forked.
-- A file is judged by the bytes that it had when the worker was first seen using it. The release that it came from always explains it, however that's edited. But an edit to another release's copy can leave a worker mixed.
+- A file is judged by the bytes that it had when the worker was first seen using it. One that's over 1 MB, or that a look found, is read just afterwards, and may have to wait for other large files. The release that it came from always explains it, however that's edited. But an edit to another release's copy can leave a worker mixed.
 - A release is known by its path, so a folder that's refilled is still the same release.
 - A release explains a file only if it has the same bytes at a path that the file goes by, or links to it. So renaming a file that a worker holds, as NFS does when it's removed, can make the worker mixed. Renaming a whole release and removing it at once can leave its workers undecided.
 - Generated files count, since a `.pyc` may be the only trace of the code that a worker loaded. Two that differ rule a release out even if their sources are identical, unless `--ignore` leaves them out.
@@ -35,7 +35,7 @@ None.
 - An inner link is remembered after it's removed or repointed, like a file. One to the release's own top counts, unless another release's link of that name leads there too. One to a folder above the release doesn't.
 - Before a worker is first called mixed, and for the final report, the releases that it loaded from are searched for inner links, even in ignored folders, which takes a while if those are huge. Until then, a link in an ignored folder isn't known, and a worker that used one may be called outdated.
 - A file that was removed before we could read it rules out only the releases that lack all its paths.
-- A worker's file that can't be read is tried again whenever the worker is seen using it. Where a release's path can't be looked at, what was last found there stands.
+- A worker's file that can't be read is tried again whenever the worker is seen using it, and the bytes that are found go to every worker that has it unread. Where a release's path can't be looked at, what was last found there stands.
 - A removed release stays a candidate for the workers that loaded from it, with whatever was learned about it. If it can't be ruled out, and no other release fits, the worker is undecided.
 - A removed release doesn't explain a worker that never loaded from it. A worker with files from r1 and r3, which are all in r2 as well, becomes mixed when r2 is removed.
 - If a release is already half removed when we first see it, the files that are gone count as missing, and a worker of that release can be called mixed wrongly. A watch or `--state` that starts before the removal avoids that.
@@ -56,6 +56,7 @@ None.
 - A watch notices that a release's copy of a used file has arrived or changed at its next look. With many files it takes longer: about a second for each thousand, counted in every release.
 - A watch saves once a minute and when it stops, even at an error. Only one run may use a state folder at a time, and a damaged one is an error.
 - A question makes the watch take a look, list the releases and announce what it finds, whatever its `--interval`. Like any look, it forgets the workers that have ended. The answer waits for the brief reads from before the question to be confirmed, at their usual pace.
+- An asker waits for as long as the watch is working on its answer. A watch that's stuck because nobody reads its output still gathers evidence, but is silent to askers.
 - An answer leaves out the askers themselves, which `--tree` or `--name` may choose, unless they've been seen using a release. The watch's other warnings, as of a `--pid` that isn't running, aren't part of it.
 - An asker gets short lists unless it gives `--all-files`, whichever way the watch was started. A watch from a version without that option can still be asked, and gives full lists. An asker from such a version can't read a newer watch's answer.
 - `--wait` asks again every half second, and once more when the time is up, so `--wait 0s` asks once. It fails if the watch stops, even if another takes its place.

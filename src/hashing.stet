@@ -40,9 +40,10 @@ fn Remembered.put(edit self, file: Metadata, digest: Digest) {
 
 pub fn Remembered.clear(edit self) { @by_file = Map() }
 
-fn read_file(path: Path, found: Metadata) -> Contents {
+fn read_file(path: Path, found: Metadata, max_size: Int) -> Contents {
   if found.kind is not :file { return :missing }
   if Digests.get(found) is some(digest) { return :bytes(digest) }
+  if found.size > max_size { return :unreadable }
 
   file = file_details.open_regular_file(path) catch io.Error { reason: :missing, .. } {
     return :missing
@@ -61,13 +62,14 @@ fn read_file(path: Path, found: Metadata) -> Contents {
 }
 
 // Returns none if there's no telling whether the release has such a file, because the path can't be
-// looked at or the whole release is gone. Links are followed, as they would be for a worker.
-pub fn contents_at(release: Str, path: Str) -> Contents? {
+// looked at or the whole release is gone. Links are followed, as they would be for a worker. A
+// file that's over `max_size` isn't read.
+pub fn contents_at(release: Str, path: Str, max_size: Int = Int.max_value()) -> Contents? {
   _ = tasks.yield_now()
   file = system.any_path("{release}/{path}")
   {
     contents = match file_details.metadata(file, true) {
-      some(found) => read_file(file, found) catch _ { Contents.unreadable }
+      some(found) => read_file(file, found, max_size) catch _ { Contents.unreadable }
       none => Contents.missing
     }
 
@@ -80,11 +82,11 @@ pub fn contents_at(release: Str, path: Str) -> Contents? {
 // What each of the releases holds at each of the paths.
 pub fn look_up(releases: Set<Text>, paths: Set<Text>) -> Map<Place, Contents> {
   claim every release in releases, path in paths {
-    contents_at(release, path) returned none or result.has(Place { release, path })
+    contents_at(release, path, _) returned none or result.has(Place { release, path })
   }
 
   claim every place, contents in result {
-    any contents_at(release, path) returned answer {
+    any contents_at(release, path, _) returned answer {
       place == Place { release, path } and answer == contents
     }
   }

@@ -4,8 +4,8 @@ import ./coverage { Covered }
 import ./listener { Listener }
 import ./opens { Open }
 import ./procfs
-import ./scout { Read, Scout }
-import ./workers { Process, Ticks }
+import ./scout { Scout }
+import ./workers { Ticks }
 
 // How often the listener is asked for reads, and the longest that they may put off other work.
 pub const tick = 100ms
@@ -49,16 +49,9 @@ pub fn Lookout.wait_for_coverage(self) {
 
 pub fn Lookout.take_has_looked(edit self) -> Bool { replace(edit @has_looked, false) }
 
-fn hear(edit scout: Scout, process: Process, seen: Ticks, reads: [Read]) {
-  line = scout.line_of_reader(process)
-  if line.is_empty() and not scout.roster.workers.has_heirs(process) { return }
-  scout.admit(line)
-  scout.note_uses(process, seen, reads)
-}
-
 fn advance_opens(edit scout: Scout, edit listener: Listener) {
   for open in listener.opens.advance((process, path) => scout.would_note(process, path)) {
-    hear(edit scout, open.process, open.heard, open.reads())
+    scout.hear(open.process, open.heard, open.reads())
   }
 }
 
@@ -66,7 +59,7 @@ fn advance_opens(edit scout: Scout, edit listener: Listener) {
 fn listen(edit scout: Scout, edit listener: Listener) -> Bool {
   scout.refresh_releases()
   deadline = Clock.monotonic() + tick
-  while listener.take_some((process, reads) => hear(edit scout, process, procfs.ticks(), reads)) {
+  while listener.take_some((process, reads) => scout.hear(process, procfs.ticks(), reads)) {
     _ = tasks.yield_now()
     if Clock.monotonic() >= deadline { return true }
   }
@@ -75,7 +68,7 @@ fn listen(edit scout: Scout, edit listener: Listener) -> Bool {
 }
 
 fn catch_up(edit scout: Scout, edit listener: Listener) {
-  listener.catch_up((process, reads) => hear(edit scout, process, procfs.ticks(), reads))
+  listener.catch_up((process, reads) => scout.hear(process, procfs.ticks(), reads))
 }
 
 // Takes the reads that are waiting, and looks if it's time to.
@@ -130,7 +123,7 @@ fn confirm_held_opens(edit scout: Scout, listener: Listener) {
     held = Set.of(procfs.files_in_use(process) catch procfs.Hidden(_) { continue })
     for open in its_opens {
       reads = open.reads().filter(read => held.has(read.path))
-      if not reads.is_empty() { hear(edit scout, process, open.heard, reads) }
+      if not reads.is_empty() { scout.hear(process, open.heard, reads) }
     }
   }
 }

@@ -1382,6 +1382,25 @@ test "a file is judged by the bytes that were read, whatever the watch is doing"
   expect run.contains("Worker 7 (web) fits r1, by 2 files.") and not run.contains("MIXED")
 }
 
+test "a large file is compared like any other, even for a worker that ends or forks at once" {
+  deploy_two_releases()
+  is_same = each(true, false)
+  write("{r1}/model", "x".repeat(2 << 20))
+  write("{r2}/model", (if is_same { "x" } else { "y" }).repeat(2 << 20))
+  master = started_afresh(web(7), 1)
+  run_process(master, ["{r1}/app.so"])
+  run = watch_while("--for 5s --interval 0.2s", () => {
+    child = child_of(master, 8)
+    run_process(child)
+    Kernel.read_briefly(master, "{r2}/model")
+    _ = tasks.sleep(300ms)
+    end_process(master)
+  })
+
+  expect run.output.contains("Worker 7 (web) is MIXED") == not is_same
+  expect run.output.contains("Worker 8 (web) fits r1, by 2 files.") == is_same
+}
+
 test "an asker waits on for a watch that's working through a long queue" {
   sim.set_max_delay(0ms)
   _ = asked_watch(() => {

@@ -1,5 +1,5 @@
 // The workers as they are now, and what has become of them since the survey last caught up.
-import ./catalog { File, Place }
+import ./catalog { Contents, File, Place }
 import ./workers { Loaded, Pid, Process, Ticks, Worker, Workers }
 
 // Workers as they were just before they ended or ran exec.
@@ -87,6 +87,13 @@ pub fn Roster.record(edit self, process: Process, file: File, since: Ticks) {
 
 pub fn Roster.pass_on(edit self, reader: Process, seen: Ticks, files: Map<Place, Loaded>) {
   @changed.add_all(@workers.pass_on(reader, seen, files))
+}
+
+pub fn Roster.fill_in(edit self, found: Map<Place, Contents>) {
+  @changed.add_all(@workers.fill_in(found))
+  for edit others in @departed {
+    for _, edit worker in others { _ = worker.fill_in(found) }
+  }
 }
 
 pub fn Roster.keep_running(edit self, running: Map<Pid, Process>) {

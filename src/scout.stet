@@ -3,6 +3,7 @@
 import io
 import system
 import tasks
+import ./aside
 import ./catalog { Contents, File, Place }
 import ./hashing
 import ./procfs
@@ -26,6 +27,7 @@ pub type Scout {
   pub readonly hidden: Map<Pid, Text> = Map(),
   pub readonly deploys: List<Deploy> = [],
   used: Set<Place> = Set(),
+  unread: Set<Place> = Set(),
   last_noted: (List<Text>, Text?)? = none,  // the releases, and which was current
   selection: Selection,
   last_look: Ticks? = none,  // when it began
@@ -66,8 +68,49 @@ fn removed_path(reported: Str) -> Str? {
   if is_real_name { none } else { path }
 }
 
+// A file may soon change, so it's best read at once. But a large one, or all that a look has found,
+// could keep us from hearing of others. Those are left for `read_the_rest`.
+type Reading = now_if_small | later
+
+const small_file_size = 1 << 20
+
+fn Scout.contents_of(edit self, place: Place, reading: Reading) -> Contents {
+  if reading is :now_if_small
+      and hashing.contents_at(place.release, place.path, small_file_size) is some(contents)
+      and contents is not :unreadable {
+    return contents
+  }
+
+  @unread.add(place)
+  :unreadable
+}
+
+fn bytes_at(places: Set<Place>) -> Map<Place, Contents> {
+  var found = Map<Place, Contents>()
+  for place in places {
+    if hashing.contents_at(place.release, place.path) is some(:bytes(digest)) {
+      found[place] = :bytes(digest)
+    }
+  }
+
+  found
+}
+
+// Tries once to read each file that was left for later, including those that come meanwhile.
+pub fn Scout.read_the_rest<E>(edit self, meanwhile: fn(edit Scout) fails E = rest) {
+  var tried = Set<Place>()
+  loop {
+    places = @unread.difference(tried)
+    if places.is_empty() { return }
+    @unread.retain(place => tried.has(place))
+    found = aside.run(() => bytes_at(places), () => meanwhile(edit self))
+    @roster.fill_in(found)
+    tried.add_all(places)
+  }
+}
+
 // Notes that a worker used a file, if it's in a release. Returns the file if that's news.
-fn Scout.note_use(edit self, process: Process, read: Read) -> (Place, Loaded)? {
+fn Scout.note_use(edit self, process: Process, read: Read, reading: Reading) -> (Place, Loaded)? {
   if @releases.place_of(read.path) is none { return none }
   removed = removed_path(read.path)
   place = try @releases.locate(removed else read.path)
@@ -76,7 +119,7 @@ fn Scout.note_use(edit self, process: Process, read: Read) -> (Place, Loaded)? {
   // Whatever is at a removed file's path now isn't what the worker has.
   contents = match removed {
     some(_) => Contents.missing
-    none => hashing.contents_at(place.release, place.path) else Contents.unreadable
+    none => @contents_of(place, reading)
   }
 
   @roster.record(process, File { place, contents }, read.since)
@@ -87,11 +130,10 @@ fn Scout.note_use(edit self, process: Process, read: Read) -> (Place, Loaded)? {
   (place, loaded)
 }
 
-// `seen` is when the process was as it's given here.
-pub fn Scout.note_uses(edit self, process: Process, seen: Ticks, reads: [Read]) {
+fn Scout.note_uses(edit self, process: Process, seen: Ticks, reads: [Read], reading: Reading) {
   // A deploy has to be noted before the reads that followed it, or it would pass for a rollback.
   if @releases.has_link_moved() { @refresh_releases() }
-  news = Map.of_pairs(reads.filter_map(read => @note_use(process, read)))
+  news = Map.of_pairs(reads.filter_map(read => @note_use(process, read, reading)))
   if not news.is_empty() { @roster.pass_on(process, seen, news) }
 }
 
@@ -107,14 +149,14 @@ fn Scout.line_of<E>(self, worker: Process, find: fn(Pid) -> Process? fails E) ->
 
 // The reader's line as it is now, which is empty unless it's a worker. It may have started or run
 // exec since the last look, or since the read.
-pub fn Scout.line_of_reader(self, reader: Process) -> List<Process> {
+fn Scout.line_of_reader(self, reader: Process) -> List<Process> {
   if @roster.workers.is_current(reader) { return [reader] }
   if not @is_worker(reader, pid => procfs.find(pid)) { return [] }
   @line_of(procfs.find_again(reader) else return [], pid => procfs.find(pid))
 }
 
 // Admits a worker, after any of its elders that are workers too.
-pub fn Scout.admit(edit self, line: [Process]) {
+fn Scout.admit(edit self, line: [Process]) {
   now = procfs.ticks()
   for at, process in reverse line {
     elders = line[at + 1..]
@@ -124,6 +166,14 @@ pub fn Scout.admit(edit self, line: [Process]) {
       @roster.admit(process, elders, now)
     }
   }
+}
+
+// Notes reads that were heard of. `seen` is when the process was as it's given here.
+pub fn Scout.hear(edit self, process: Process, seen: Ticks, reads: [Read]) {
+  line = @line_of_reader(process)
+  if line.is_empty() and not @roster.workers.has_heirs(process) { return }
+  @admit(line)
+  @note_uses(process, seen, reads, :now_if_small)
 }
 
 // Whether it would add to the evidence if the process had read this file.
@@ -185,7 +235,7 @@ pub fn Scout.finish_look(edit self, take look: Look) {
   Look { began, running, holdings } = take look
   for holding in holdings {
     _ = tasks.yield_now()
-    @note_uses(holding.process, holding.seen, holding.reads)
+    @note_uses(holding.process, holding.seen, holding.reads, :later)
   }
 
   @roster.forget_replaced(running, began)

@@ -98,6 +98,7 @@ pub fn Survey.forget_unused_releases(edit self) {
 // Adds the files that each worker has open or mapped right now.
 pub fn Survey.look(edit self) {
   @scout.look()
+  @scout.read_the_rest()
   @catch_up()
   @forget_unused_releases()
 }

@@ -126,10 +126,15 @@ fn judge_news<E>(
   news + announced.news(edit survey, has_looked, meanwhile)
 }
 
-// What has to go on during any long work.
-fn carry_on(edit lookout: Lookout, edit scout: Scout, edit desk: Desk?) {
+fn attend(edit lookout: Lookout, edit scout: Scout, edit desk: Desk?) {
   lookout.keep_up(edit scout)
   if edit desk is some(open) { open.keep_in_touch() }
+}
+
+// What has to go on during any long work.
+fn carry_on(edit lookout: Lookout, edit scout: Scout, edit desk: Desk?) {
+  attend(edit lookout, edit scout, edit desk)
+  scout.read_the_rest((edit same) => attend(edit lookout, edit same, edit desk))
 }
 
 type Watch { lookout: Lookout, announced: Announced, chores: Chores }
@@ -178,7 +183,7 @@ fn Watch.answer_questions(edit self, edit survey: Survey, edit desk: Desk?) {
   // The answer has to go by what the releases hold now, so no chore can wait for its turn.
   @lookout.look_out_of_turn(edit survey.scout)
   @chores = Chores.new()
-  @review(edit survey, edit desk)
+  @take_turn(edit survey, edit desk)
 
   // It's worded from a copy, so that the watch can go on as if nobody had asked.
   everyone = survey.latest_findings((edit scout) => carry_on(edit @lookout, edit scout, edit desk))
@@ -240,6 +245,7 @@ fn Watch.run(
   tasks.uncanceled(forever, () => {
     if desk.take() is some(open) { open.close(survey.scout.releases) }
     @lookout.finish(edit survey.scout)
+    survey.scout.read_the_rest()
     @review(edit survey, edit desk)
   })
 }

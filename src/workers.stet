@@ -406,6 +406,46 @@ pub fn Workers.pass_on(
   heirs
 }
 
+// Gives the bytes that have been found to those of its files that had yet to be read. Returns true
+// if there were any.
+pub fn Worker.fill_in(edit self, found: Map<Place, Contents>) -> Bool {
+  claim identical(self, Worker { ..old self, files: @files }) and keeps(old @files, @files)
+  claim every place, _ in @files { (old @files).has(place) }
+  claim result or identical(@files, old @files)
+
+  var has_changed = false
+  for place, contents in found {
+    if @files.get(place)?.contents != :unreadable { continue }
+    @add(place, Loaded { contents, since: none })
+    has_changed = true
+  }
+
+  has_changed
+}
+
+// Returns the workers that learned anything.
+pub fn Workers.fill_in(edit self, found: Map<Place, Contents>) -> Set<Pid> {
+  claim every pid: Pid {
+    result.has(pid) or identical(@by_pid.get(pid), (old @by_pid).get(pid))
+  }
+
+  // No worker gains or loses a file, or bytes that it was known to have.
+  claim every pid, after in @by_pid {
+    (old @by_pid).get(pid) is some(before)
+      and after.process == before.process
+      and keeps(before.files, after.files)
+      and every place, _ in after.files { before.files.has(place) }
+  }
+
+  for edit earlier in @replaced { _ = earlier.worker.fill_in(found) }
+  var learners = Set<Pid>()
+  for pid, edit worker in @by_pid {
+    if worker.fill_in(found) { learners.add(pid) }
+  }
+
+  learners
+}
+
 // Gives this time to the files that were saved without one.
 pub fn Workers.date_files(edit self, saved: Ticks) {
   for _, edit worker in @by_pid {
