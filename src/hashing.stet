@@ -23,13 +23,17 @@ pub fn file_at(path: Str) -> FileId? {
 
 // Each version of a file is read once, however many workers, hard links or tasks lead to it. Only
 // the latest is remembered.
-pub shared port Digests = Remembered { get, put, clear }
+pub shared port Digests = Remembered { get, put, forget_idle }
 
 default Digests = Remembered {}
 
-pub type Remembered { by_file: Map<FileId, (Stamp, Digest)> = Map() }
+pub type Remembered {
+  by_file: Map<FileId, (Stamp, Digest)> = Map(),
+  idle: Map<FileId, (Stamp, Digest)> = Map(),
+}
 
-fn Remembered.get(self, file: Metadata) -> Digest? {
+fn Remembered.get(edit self, file: Metadata) -> Digest? {
+  if @idle.swap_remove(id_of(file)) is some(known) { @by_file[id_of(file)] = known }
   (stamp, digest) = try @by_file.get(id_of(file))
   if stamp == stamp_of(file) { digest } else { none }
 }
@@ -38,7 +42,8 @@ fn Remembered.put(edit self, file: Metadata, digest: Digest) {
   @by_file[id_of(file)] = (stamp_of(file), digest)
 }
 
-pub fn Remembered.clear(edit self) { @by_file = Map() }
+// Forgets the files that haven't been asked for since this was last called.
+pub fn Remembered.forget_idle(edit self) { @idle = replace(edit @by_file, Map()) }
 
 fn read_file(path: Path, found: Metadata, max_size: Int) -> Contents {
   if found.kind is not :file { return :missing }

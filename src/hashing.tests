@@ -30,6 +30,21 @@ test "a file that keeps changing takes no more memory" {
   expect Digests.by_file.size == 1
 }
 
+test "clearing out forgets the files that are no longer asked for, and only those" {
+  for name in ["kept", "gone"] {
+    write("/r1/{name}", name)
+    _ = contents_at("/r1", name)
+  }
+
+  opens = Disk.open.calls.size
+  for _ in 0..2 {
+    Digests.forget_idle()
+    expect contents_at("/r1", "kept") == holding("kept")
+  }
+
+  expect Disk.open.calls.size == opens and Digests.by_file.size + Digests.idle.size == 1
+}
+
 test "a link into another release has that file's bytes" {
   write("/r1/vendor/lib.py", "lib")
   write("/r2/app.py", "app")

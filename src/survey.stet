@@ -92,7 +92,7 @@ pub fn Survey.recall(edit self, departed: Departed) {
 
 // This keeps a long watch from growing with each release that there has ever been.
 pub fn Survey.forget_unused_releases(edit self) {
-  if @casebook.forget_unused_releases() { Digests.clear() }
+  if @casebook.forget_unused_releases() { Digests.forget_idle() }
 }
 
 // Adds the files that each worker has open or mapped right now.
