@@ -7,7 +7,7 @@ import random
 import subprocess
 from access import ACCESS, DEFAULT, DEPLOY, ENTER, GROUP_OF, READ, ROOT, WRITE
 from access import make_folder, may, owner_and_mode, set_list
-from rig import Ask, Watch, Worker, expect, make_release, require_fanotify
+from rig import Ask, Watch, Worker, expect, make_release, own_lines, require_fanotify
 
 
 def permissions(path):
@@ -31,7 +31,7 @@ def check(state, umask):
 
     expect(watch.stop()[0], 0)
     is_exposed = owner_and_mode(state)[0] != ROOT or any(may(user, WRITE, state) for user in GROUP_OF)
-    expect(["should be private" in line for line in watch.process.stderr], [True] * is_exposed)
+    expect(["should be private" in line for line in own_lines(watch.process.stderr.read())], [True] * is_exposed)
     expect((os.listdir(state), permissions(state)), (["evidence"], before))
     expect(owner_and_mode(f"{state}/evidence"), (ROOT, usual_mode))
 

@@ -65,6 +65,12 @@ def expect(actual, expected):
     assert actual == expected, f"expected {expected}\nbut got {actual}"
 
 
+def own_lines(errors):
+    """A development build also notes each task that ran for long, as any may on a busy machine."""
+    note = "A task has held its core", "  ", "in a task whose parent is at", "It kept that core"
+    return [line for line in errors.splitlines() if not line.startswith(note)]
+
+
 def skip(reason):
     with open(os.environ["SKIP_FILE"], "w") as file:
         file.write(reason)

@@ -6,7 +6,7 @@ import subprocess
 import tempfile
 from access import ACCESS, DEFAULT, DEPLOY, GUEST, ROOT, STRANGER, WRITE
 from access import make_folder, may, owner_and_mode, set_list
-from rig import PROGRAM, Ask, Watch, Worker, expect, make_release, require_fanotify
+from rig import PROGRAM, Ask, Watch, Worker, expect, make_release, own_lines, require_fanotify
 
 
 def new_folder(owner, mode):
@@ -21,13 +21,13 @@ def stop(watch):
     """Returns the lines that the watch has printed on standard error."""
     code, report = watch.stop()
     expect((code, report[1]), (1, mixed))
-    return watch.process.stderr.read().splitlines()
+    return own_lines(watch.process.stderr.read())
 
 
 def look_in(state):
     """Returns the exit code of a single look, and the lines that it printed on standard error."""
     run = subprocess.run([PROGRAM, *options, "--state", state], capture_output=True, text=True, timeout=60)
-    return run.returncode, run.stderr.splitlines()
+    return run.returncode, own_lines(run.stderr)
 
 
 def expect_answer(state):
