@@ -2,7 +2,7 @@
 """Deploys under a watch that the deploy itself keeps busy. No read in the new release is missed."""
 import time
 from rig import expect, require_fanotify
-from scene import play
+from scene import FULL_SIZE, play
 
 
 def deploy_and_read(scene, release, workers, path):
@@ -22,7 +22,7 @@ def many_releases(scene):
     for _ in range(63):
         master.fork("idle")
     workers = [scene.start("late").do("read app.py") for _ in range(20)]
-    time.sleep(15)
+    scene.settle()
 
     scene.shell("mkdir releases/r51; cp -al releases/r50/lib releases/r51/")
     time.sleep(1)
@@ -35,13 +35,13 @@ def many_releases(scene):
 def clearing_out(scene):
     for number in range(1, 6):
         scene.make(f"releases/r{number}", "app.py", "form.html")
-        scene.shell(f"truncate --size 1G releases/r{number}/model")
+        scene.shell(f"truncate --size {'1G' if FULL_SIZE else '100M'} releases/r{number}/model")
     scene.make("next", "app.py", "form.html")
     scene.deploy("r5")
     scene.watch_with_state()
     scene.start("holder").do("hold model")
     workers = [scene.start("late").do("read app.py") for _ in range(12)]
-    time.sleep(15)
+    scene.settle()
 
     scene.shell("rm -r releases/r1; sleep 1; mv next releases/r6")
     result = deploy_and_read(scene, "r6", workers, "form.html")

@@ -7,7 +7,7 @@ from scene import LIBRARY, play
 
 
 def start_crowd(scene):
-    """64 workers are mixed, by 5,001 files each. The link is at the last of 20 releases."""
+    """64 workers are mixed, by the whole library. The link is at the last of 20 releases."""
     scene.share_library(19)
     scene.make("releases/r20", "app.py", "form.html", *LIBRARY)
     scene.deploy("r20")
@@ -15,7 +15,7 @@ def start_crowd(scene):
     master = scene.start("crowd").do("read_all ../r19/lib", "read app.py")
     for _ in range(63):
         master.fork("crowd")
-    time.sleep(15)
+    scene.settle()
 
 
 def deploying_meanwhile(scene):

@@ -12,7 +12,9 @@ import rig
 # How a summary words old code with a new form.
 MIXED = "is MIXED 2 files. r1/app.py fits only r1 r2/form.html fits only r2"
 
-LIBRARY = [f"lib/f{number}.py" for number in range(5000)]
+# slow/full_size.sh sets this. Otherwise the large scenes have a tenth of the files and bytes.
+FULL_SIZE = "FULL_SIZE" in os.environ
+LIBRARY = [f"lib/f{number}.py" for number in range(5000 if FULL_SIZE else 500)]
 
 # A member obeys one line at a time, and ends when the script does.
 MEMBER = """
@@ -107,7 +109,7 @@ class Scene:
         subprocess.run(command, shell=True, cwd=self.folder, check=True)
 
     def share_library(self, count):
-        """Gives r1 and the rest of this many releases the same 5,000 files, as hard links."""
+        """Gives r1 and the rest of this many releases the same library, as hard links."""
         self.make("releases/r1", *LIBRARY)
         for number in range(2, count + 1):
             self.make(f"releases/r{number}", "app.py", "form.html")
@@ -119,6 +121,9 @@ class Scene:
 
     def wait(self):
         time.sleep(3)
+
+    def settle(self):
+        time.sleep(15 if FULL_SIZE else 5)
 
     def watch(self, *options, **how):
         self.running_watch = rig.Watch(*self.options, *options, **how)
