@@ -316,9 +316,9 @@ fn judge(files: [File], releases: [Text], current: Text?, catalog: Catalog) -> J
   }
 }
 
-// The judgments that are missing.
-fn Casebook.new_judgments(self) -> Map<Pid, Judgment> {
-  claim every pid, _ in @workers.by_pid { @judgments.has(pid) or result.has(pid) }
+// The judgments that are remembered, and those that are missing.
+fn Casebook.all_judgments(self) -> Map<Pid, Judgment> {
+  claim every pid, _ in @workers.by_pid { result.has(pid) }
   claim every pid, judgment in result {
     @workers.by_pid.has(pid)
       and is_right(
@@ -330,9 +330,9 @@ fn Casebook.new_judgments(self) -> Map<Pid, Judgment> {
       )
   }
 
-  var judgments = Map<Pid, Judgment>()
+  var judgments = copy @judgments
   for pid, worker in @workers.by_pid {
-    if @judgments.has(pid) { continue }
+    if judgments.has(pid) { continue }
     judgments[pid] =
       judge(counted(worker.files, @ignored, @catalog.links), @releases, @current, @catalog)
   }
@@ -345,7 +345,6 @@ pub fn Casebook.judge_all<E>(edit self, meanwhile: fn() fails E) {
     every pid, _ in @workers.by_pid { @judgments.has(pid) }
   }
 
-  for pid, judgment in take aside.compute(() => @new_judgments(), meanwhile) {
-    @judgments[pid] = judgment
-  }
+  if @unjudged().is_empty() { return }
+  @judgments = aside.compute(() => @all_judgments(), meanwhile)
 }

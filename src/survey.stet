@@ -163,10 +163,12 @@ fn Survey.compare<E>(edit self, pids: [Pid], meanwhile: fn(edit Scout) fails E) 
 
   // No file is left out, in any release that its worker may be running.
   claim before hashing.look_up(releases, paths) { old @casebook.covers(pids, releases, paths) }
-  claim any hashing.look_up(_, _) returned found {
-    every release: Text, path: Text {
-      @casebook.catalog.contents(release, path)
-        == casebook.after_learning(old @casebook.catalog, found, release, path)
+  claim if succeeds {
+    any hashing.look_up(_, _) returned found {
+      every release: Text, path: Text {
+        @casebook.catalog.contents(release, path)
+          == casebook.after_learning(old @casebook.catalog, found, release, path)
+      }
     }
   }
 
@@ -238,7 +240,7 @@ fn Survey.findings_after_comparing<E>(
   meanwhile: fn(edit Scout) fails E,
 ) -> List<Finding> {
   proved require @casebook.releases == @releases.present and @casebook.current == @releases.current
-  claim Survey.compare(_, compared, _) called
+  claim if succeeds { Survey.compare(_, compared, _) returned _ }
   claim identical(@casebook.workers, old @casebook.workers)
   claim if succeeds { @are_right(result) }
 
@@ -257,8 +259,12 @@ pub fn Survey.latest_findings<E>(
 ) -> List<Finding> {
   claim identical(@casebook.workers, old @casebook.workers)
   claim if succeeds { @are_right(result) }
-  claim any Survey.compare(_, pids, _) returned _ {
-    every pid, _ in @casebook.workers.by_pid { pids.has(pid) or (old @casebook.judgments).has(pid) }
+  claim if succeeds {
+    any Survey.compare(_, pids, _) returned _ {
+      every pid, _ in @casebook.workers.by_pid {
+        pids.has(pid) or (old @casebook.judgments).has(pid)
+      }
+    }
   }
 
   @casebook.set_releases(@releases.present, @releases.current)
@@ -269,8 +275,10 @@ pub fn Survey.latest_findings<E>(
 pub fn Survey.findings<E>(edit self, meanwhile: fn(edit Scout) fails E = rest) -> List<Finding> {
   claim identical(@casebook.workers, old @casebook.workers)
   claim if succeeds { @are_right(result) }
-  claim any Survey.compare(_, pids, _) returned _ {
-    every pid, _ in @casebook.workers.by_pid { pids.has(pid) }
+  claim if succeeds {
+    any Survey.compare(_, pids, _) returned _ {
+      every pid, _ in @casebook.workers.by_pid { pids.has(pid) }
+    }
   }
 
   @casebook.set_releases(@releases.present, @releases.current)

@@ -501,6 +501,10 @@ pub fn Workers.follow(edit self, latest: Workers, changed: Set<Pid>) {
       )
   }
 
-  @by_pid.retain((pid, _) => latest.by_pid.has(pid) and not changed.has(pid))
-  for pid, worker in latest.by_pid { @by_pid.get_or_insert(pid, worker).process = worker.process }
+  var copies = copy latest.by_pid
+  for pid, edit worker in copies {
+    if not changed.has(pid) and @by_pid.get(pid) is some(known) { worker.files = known.files }
+  }
+
+  @by_pid = copies
 }
