@@ -8,7 +8,7 @@ import ./scout { Scout }
 import ./workers { Ticks }
 
 // How often the listener is asked for reads, and the longest that they may put off other work.
-pub const tick = 100ms
+const tick = 100ms
 
 // How long an open that hasn't been closed spends at each stage. Stopping takes a tick for each.
 const stage_interval = 1s

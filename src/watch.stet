@@ -6,7 +6,7 @@ import ./aside
 import ./answer { Answer }
 import ./coverage { Covered, Gap }
 import ./desk { Desk, message_for }
-import ./lookout { Lookout, tick }
+import ./lookout { Lookout }
 import ./report { Doubts, Lists, Report }
 import ./restart
 import ./scout { Scout }
@@ -17,6 +17,9 @@ import ./workers { Pid }
 pub data Schedule { interval: Duration, total: Duration }
 
 const save_interval = 1m
+
+// A question waits for the next rounds of both the lookout and the coverage, which aren't in step.
+const short_pause = 20ms
 
 // Spaces out a job that goes through many files, so that its share of a core doesn't grow with
 // them.
@@ -237,7 +240,7 @@ fn Watch.run(
 
     // A question or a look may have come during that.
     has_work = desk?.has_questions() == true or @lookout.has_looked
-    longest = if has_work { tick } else { save_interval }
+    longest = if has_work { short_pause } else { save_interval }
     pause = min(longest, min(@lookout.next_round(), end) - Clock.monotonic())
     if edit desk is some(open) { open.wait(pause) } else { _ = tasks.sleep(pause) }
   }
