@@ -85,12 +85,20 @@ fn label(process: Process) -> Text {
   "{process.pid} ({printf.replace_control_chars(process.name)})"
 }
 
-fn Report.conflict_line(self, file: File, candidates: [Text]) -> Text {
-  same = candidates.filter(release => @casebook.catalog.fit(file, release) is :same)
-  unknown = candidates.filter(release => @casebook.catalog.fit(file, release) is :unknown)
-  path = "{@name(file.place.release)}/{printf.replace_control_chars(file.place.path)}"
-  perhaps = if unknown.is_empty() { "" } else { " and perhaps {@names(unknown)}" }
-  "  {path} fits only {@names(same)}{perhaps}\n"
+// `names` has the name of each release that may explain the worker.
+fn Report.conflict_line(self, file: File, names: Map<Text, Text>) -> Text {
+  var same = List<Str>(), unknown = List<Str>()
+  for release, name in names {
+    match @casebook.catalog.fit(file, release) {
+      :same => same.push(name)
+      :unknown => unknown.push(name)
+      :different => {}
+    }
+  }
+
+  path = "{names[file.place.release]}/{printf.replace_control_chars(file.place.path)}"
+  perhaps = if unknown.is_empty() { "" } else { " and perhaps {unknown.join(", ")}" }
+  "  {path} fits only {same.join(", ")}{perhaps}\n"
 }
 
 fn Report.conflict_list(self, pid: Pid, conflicts: [File], lists: Lists) -> Text {
@@ -103,8 +111,9 @@ fn Report.conflict_list(self, pid: Pid, conflicts: [File], lists: Lists) -> Text
   }
 
   candidates = verdict.candidates(conflicts, @releases.present)
+  names = Map.of(candidates, release => (release, @name(release)))
   var text = ""
-  for at in shown { text.add(@conflict_line(files[at], candidates)) }
+  for at in shown { text.add(@conflict_line(files[at], names)) }
 
   rest = files.size - shown.size
   if rest > 0 {
