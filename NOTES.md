@@ -58,7 +58,7 @@ None.
 - A question makes the watch take a look, list the releases and announce what it finds, whatever its `--interval`. Like any look, it forgets the workers that have ended. The answer waits for the brief reads from before the question to be confirmed, at their usual pace.
 - An asker waits for as long as the watch is working on its answer. A watch that's stuck because nobody reads its output still gathers evidence, but is silent to askers.
 - An answer leaves out the askers themselves, which `--tree` or `--name` may choose, unless they've been seen using a release. The watch's other warnings, as of a `--pid` that isn't running, aren't part of it.
-- An asker gets short lists unless it gives `--all-files`, whichever way the watch was started. A watch from a version without that option can still be asked, and gives full lists. An asker from such a version can't read a newer watch's answer.
+- An asker gets short lists unless it gives `--all-files`, whichever way the watch was started. A watch from an older version can still be asked, and answers as that version did. An asker from an older version can't read a newer watch's answer.
 - `--wait` asks again every half second, and once more when the time is up, so `--wait 0s` asks once. It fails if the watch stops, even if another takes its place.
 - A state folder is refused if it, or a link that `--state` names, is another user's and is in a folder that others can write to, such as /tmp.
 - The evidence has to be a regular file. A symbolic link in its place is an error, even if it stays in the folder.

@@ -1,9 +1,12 @@
 // Keeps surveying, and says when a worker becomes mixed or the restart order changes.
+//
+// Judging and answering can take many seconds, and evidence doesn't wait. So all long work is done
+// aside, while the lookout keeps the scout gathering, and the coverage runs as a task of its own.
 import io
 import tasks
 import time
-import ./aside
 import ./answer { Answer }
+import ./aside
 import ./coverage { Covered, Gap }
 import ./desk { Desk, message_for }
 import ./lookout { Lookout }
@@ -92,11 +95,10 @@ fn Announced.news<E>(
     () => meanwhile(edit survey.scout),
   )
 
-  @mixed = Set.of(findings.filter_map(finding => if restart.is_mixed(finding) {
-    key_of(finding)
-  } else {
-    none
-  }))
+  @mixed.clear()
+  for finding in findings {
+    if restart.is_mixed(finding) { @mixed.add(key_of(finding)) }
+  }
 
   if order == @order { return workers }
   @order = order
