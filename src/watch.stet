@@ -24,6 +24,9 @@ const save_interval = 1m
 // A question waits for the next rounds of both the lookout and the coverage, which aren't in step.
 const short_pause = 20ms
 
+// An answer that's worded in this time doesn't have to wait for another review to end.
+const head_start = 500ms
+
 // Spaces out a job that goes through many files, so that its share of a core doesn't grow with
 // them.
 type Pace { rest_per_file: Duration, due: MonotonicTime }
@@ -197,10 +200,15 @@ fn Watch.answer_questions(edit self, edit survey: Survey, edit desk: Desk?) {
   releases = copy survey.releases
   casebook = copy survey.casebook
   full = Report { findings, releases, casebook, doubts: doubts_now(survey) }
+  began = Clock.monotonic()
   message = aside.compute(
     () => message_for(Answer.of(full, opened)),
-    () => @take_turn(edit survey, edit desk),
+    () => {
+      carry_on(edit @lookout, edit survey.scout, edit desk)
+      if Clock.monotonic() - began > head_start { @take_turn(edit survey, edit desk) }
+    },
   )
+
   if edit desk is some(open) { open.answer(questions, message) }
 }
 
