@@ -279,9 +279,12 @@ test "answers and chores that take seconds lose none of a worker's files, and gi
   for number in 0..4 { io.make_folders("/old/{number}") }
   run_process(Process { pid: 6, started: 0, name: "web" }, paths.map(path => path[..]))
   questions_end = Clock.monotonic() + 3s * steps.size - 4s
+
+  // The last question may have to wait for a review, and then for its own.
+  total = 3s * steps.size + if is_asked { 30s } else { 5s }
   (_, family, _) = tasks.all(
     () => sim.process(() => {
-      watch_slowly(3s * steps.size + 5s) catch e { panic("{e}") }
+      watch_slowly(total) catch e { panic("{e}") }
       0
     }),
     () => {
