@@ -1256,7 +1256,7 @@ test "a doubted open counts in the answer, though it's closed just as the watch 
 }
 
 test "a watch goes on listening while it lists large releases for a question" {
-  for number in 0..300 { write("{r1}/{number}/lib.py", "") }
+  for number in 0..600 { write("{r1}/{number}/lib.py", "") }
   _ = asked_watch(() => {
     _ = tasks.sleep(15s)
     start_outdated(web(7))
