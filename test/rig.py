@@ -1,6 +1,7 @@
 """Helpers for the scripts, which run the built program against real processes."""
 import atexit
 import ctypes
+import fcntl
 import os
 import subprocess
 import sys
@@ -90,6 +91,7 @@ class Watch:
 
     def __init__(self, *arguments, **options):
         self.process = start([PROGRAM, "--for", "2m", *map(str, arguments)], **options)
+        fcntl.fcntl(self.process.stdout, fcntl.F_SETPIPE_SZ, 1 << 20)  # Its news may go unread until it stops.
         self.news = self.next_news()
 
     def next_news(self):
