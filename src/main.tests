@@ -262,6 +262,57 @@ test "a wrong command line exits with 2" {
   expect halfold(arguments) == Run { exit_code: 2, output: "" }
 }
 
+// What a look says when its only chosen process isn't running.
+fn nobody_under(heading: Str) -> Run {
+  Run { exit_code: 3, output: "{heading}\n0 workers, 0 mixed.\nNo restart is suggested." }
+}
+
+test "each folder in --releases is a release, even a hidden one, and a plain file isn't" {
+  for path in ["r2/app.py", "r10/app.py", ".next/app.py", "notes.txt"] {
+    write("/srv/releases/{path}", path)
+  }
+
+  io.make_folders("/proc")
+  expect halfold("--releases /srv/releases --pid 4194303")
+    == nobody_under("Releases: .next, r10, r2")
+  expect Log.lines == ["halfold: process 4194303 isn't running"]
+}
+
+test "a release that's named several times, in several ways, counts once" {
+  boot("first")
+  deploy_two_releases()
+  expect halfold("{r2} {r1}/ {r2}/../r1 --releases /srv/releases --tree 4194303")
+    == nobody_under("Releases: r1, r2")
+  expect Log.lines == ["halfold: process 4194303 isn't running"]
+}
+
+test "--current may be a folder inside a release, or outside them all" {
+  boot("first")
+  deploy_two_releases()
+  (current, heading) = each(
+    ("/srv/releases/r2/public", "Releases: r1, r2\nCurrent: r2"),
+    ("/srv/hotfix/r3", "Releases: r3, r1, r2\nCurrent: r3"),
+  )
+  write("{current}/index.html", "index")
+  expect halfold("--releases /srv/releases --current {current} --pid 4194303")
+    == nobody_under(heading)
+  expect Log.lines == ["halfold: process 4194303 isn't running"]
+}
+
+test "a wrong state folder or a wrong way to ask is refused with its reason" {
+  boot("first")
+  deploy_two_releases()
+  write("/state/evidence", "nonsense\n")
+  (arguments, reason) = each(
+    ("--releases /srv/releases --state /srv/releases/state", "among"),
+    ("--releases /srv/releases --state /state", "damaged"),
+    ("--ask --state /state --wait 1s", "--pid"),
+  )
+  expect halfold("{arguments} --pid 4194303") == Run { exit_code: 2, output: "" }
+  expect Log.lines.any(line => line.contains(reason))
+  expect not io.exists("/srv/releases/state") and io.read_text("/state/evidence") == "nonsense\n"
+}
+
 // A restart can't help a worker that has only used the current release, so it's never asked for.
 test "a worker that opens all its files in the current release is left alone" {
   deploy_two_releases()
