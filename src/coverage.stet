@@ -218,7 +218,7 @@ fn Coverage.advance(edit self) -> Bool {
 }
 
 // Returns when the round that caught up began.
-fn Coverage.catch_up(edit self) -> Ticks {
+fn Coverage.cover_all(edit self) -> Ticks {
   loop {
     began = Kernel.ticks()
     if @advance() { return began }
@@ -232,7 +232,7 @@ pub fn keep_covering(releases: Releases) {
   var coverage = Coverage { releases }
   loop {
     is_last = tasks.is_canceled()
-    caught_up = tasks.uncanceled(forever, () => coverage.catch_up())
+    caught_up = tasks.uncanceled(forever, () => coverage.cover_all())
     Covered.note(caught_up, coverage.gaps())
     if is_last { return }
     _ = tasks.sleep(tick)

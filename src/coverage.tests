@@ -11,7 +11,7 @@ with Fs, Disk, Disks, FileInfo, FileControl = FakeDisk.new(),
 // Covers the releases in /srv.
 fn covered() -> Coverage {
   var coverage = Coverage { releases: Releases.open(Layout { parent: "/srv" }) }
-  _ = coverage.catch_up()
+  _ = coverage.cover_all()
   coverage
 }
 
@@ -23,7 +23,7 @@ test "every folder of a release is covered, including those that arrive later" {
   write("/srv/r1/c/d/late.py", "")
   write("/staging/f/moved.py", "")
   io.rename("/staging", "/srv/r1/e")
-  _ = coverage.catch_up()
+  _ = coverage.cover_all()
   expect ["c", "c/d", "e", "e/f"].all(folder => Kernel.folders.has("/srv/r1/{folder}"))
 }
 
@@ -32,7 +32,7 @@ test "a release that's replaced under its name is covered again" {
   var coverage = covered()
   if each(true, false) { io.remove_tree("/srv/r1") } else { io.rename("/srv/r1", "/trash") }
   write("/srv/r1/b/app.py", "")
-  _ = coverage.catch_up()
+  _ = coverage.cover_all()
   expect Kernel.folders.has("/srv/r1/b") and Log.lines.is_empty() and Fs.watch_count_() == 2
 }
 
@@ -41,9 +41,9 @@ test "a folder that's renamed is still followed, and one that's moved out takes 
   var coverage = covered()
   io.rename("/srv/r1/a", "/srv/r1/c")
   io.rename("/srv/r1/b", "/trash")
-  _ = coverage.catch_up()
+  _ = coverage.cover_all()
   write("/srv/r1/c/inner/late/app.py", "")
-  _ = coverage.catch_up()
+  _ = coverage.cover_all()
   expect Kernel.folders.has("/srv/r1/c/inner/late") and Fs.watch_count_() == 4
 }
 
@@ -53,7 +53,7 @@ test "a link that takes a folder's place isn't followed" {
   var coverage = covered()
   io.remove_tree("/srv/r1/log")
   file_details.make_symlink("/shared", "/srv/r1/log")
-  _ = coverage.catch_up()
+  _ = coverage.cover_all()
   expect Fs.watch_count_() == 1
 }
 
@@ -64,7 +64,7 @@ test "a release that can't be covered is reported once, and one that's gone isn'
   var gone = Tree.new("/srv/r0")
   io.remove_tree("/srv/r0")
   gone.advance(coverage.releases, Clock.monotonic())
-  for _ in 0..3 { _ = coverage.catch_up() }
+  for _ in 0..3 { _ = coverage.cover_all() }
   expect Kernel.folders == Set.of(["/srv/r2"])
   expect Log.lines is [line] and line.contains("/r1") and line.contains("No space")
   expect coverage.gaps() is [Gap { release: "/srv/r1", cause: :other(_) }]
@@ -80,7 +80,7 @@ test "at the limit, the folders that are there are added all the same, and later
   write("/srv/r1/a/b/late/app.py", "")
   Fs.max_watches = 4
   _ = tasks.sleep(retry_interval)
-  _ = coverage.catch_up()
+  _ = coverage.cover_all()
   expect Kernel.folders.has("/srv/r1/a/b/late") and coverage.gaps().is_empty()
 }
 

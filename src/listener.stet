@@ -50,7 +50,7 @@ fn Listener.note_gap(edit self) {
 }
 
 // Passes on every read that's waiting now. A round that's under way may end short of them.
-pub fn Listener.catch_up<E>(edit self, handle: fn(Process, [Read]) fails E) {
+pub fn Listener.take_all<E>(edit self, handle: fn(Process, [Read]) fails E) {
   for _ in 0..2 {
     while @take_some(handle) {}
   }

@@ -17,7 +17,7 @@ test "every waiting read is passed on at the end, and gaps are reported once" {
   }
 
   Kernel.queue.push_front(Batch {})  // This ends a round that began before those reads.
-  listener.catch_up((process, reads) => {
+  listener.take_all((process, reads) => {
     heard.push("{process.pid} {reads.map(read => read.path).join(" ")}")
   })
 
@@ -35,6 +35,6 @@ test "a read is dated from the start of the round before the one that took it" {
 
   _ = tasks.sleep(1s)
   Kernel.read_briefly(web, "/r1/app.py")
-  listener.catch_up((_, reads) => dates.push(reads[0].since))
+  listener.take_all((_, reads) => dates.push(reads[0].since))
   expect dates == [began]
 }

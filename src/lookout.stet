@@ -56,7 +56,7 @@ fn advance_opens(edit scout: Scout, edit listener: Listener) {
 }
 
 // Returns true if the round isn't over.
-fn listen(edit scout: Scout, edit listener: Listener) -> Bool {
+fn hear_some(edit scout: Scout, edit listener: Listener) -> Bool {
   scout.refresh_releases()
   deadline = Clock.monotonic() + tick
   while listener.take_some((process, reads) => scout.hear(process, procfs.ticks(), reads)) {
@@ -67,15 +67,15 @@ fn listen(edit scout: Scout, edit listener: Listener) -> Bool {
   false
 }
 
-fn catch_up(edit scout: Scout, edit listener: Listener) {
-  listener.catch_up((process, reads) => scout.hear(process, procfs.ticks(), reads))
+fn hear_all(edit scout: Scout, edit listener: Listener) {
+  listener.take_all((process, reads) => scout.hear(process, procfs.ticks(), reads))
 }
 
 // Takes the reads that are waiting, and looks if it's time to.
 fn Lookout.round(edit self, edit scout: Scout) {
   var is_behind = false
   if edit @listener is some(listener) {
-    is_behind = listen(edit scout, edit listener)
+    is_behind = hear_some(edit scout, edit listener)
     if not is_behind and Clock.monotonic() >= @next_stage {
       advance_opens(edit scout, edit listener)
       @next_stage = Clock.monotonic() + stage_interval
@@ -106,7 +106,7 @@ pub fn Lookout.finish(edit self, edit scout: Scout) {
   @next_look = Clock.monotonic() + forever
   var listener = @listener.take() else return
   for stage in opens.Stage.all {
-    catch_up(edit scout, edit listener)
+    hear_all(edit scout, edit listener)
     advance_opens(edit scout, edit listener)
     if stage is :unwritten or listener.opens.are_settled() { break }
     _ = tasks.sleep(tick)
@@ -143,7 +143,7 @@ pub fn Lookout.known_until(self, edit scout: Scout) -> Ticks {
 pub fn Lookout.look_out_of_turn(edit self, edit scout: Scout) {
   var look = scout.begin_look()
   if edit @listener is some(listener) {
-    catch_up(edit scout, edit listener)
+    hear_all(edit scout, edit listener)
     listener.opens.date(edit look)
   }
 
