@@ -5,8 +5,6 @@ import tasks
 
 const pause = 10ms
 
-pub fn nothing() {}
-
 // Runs the job as another task, so it has to wait or yield often.
 pub fn run<R: Owned, E>(job: concurrent fn() -> R fails E, meanwhile: fn() fails E) -> R {
   tasks.uncanceled(forever, () => {

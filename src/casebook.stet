@@ -72,6 +72,11 @@ pub fn Casebook.new(
   Casebook { ignored, workers: Workers.new(), catalog, current }
 }
 
+// Whether the two have the same workers, and the same releases to judge them by.
+pub spec fn Casebook.has_same_subjects(self, other: Casebook) -> Bool {
+  identical(@workers, other.workers) and @releases == other.releases and @current == other.current
+}
+
 pub fn Casebook.set_releases(edit self, releases: [Text], current: Text?) {
   claim identical(@workers, old @workers) and @releases == releases and @current == current
   claim every release: Text, path: Text {
@@ -111,9 +116,7 @@ pub fn Casebook.put(edit self, worker: Worker) {
 // Records what was found in the releases. What's looked up for one worker may matter to another, so
 // each worker that used a path with news has to be judged again.
 pub fn Casebook.learn(edit self, found: Map<Place, Contents>) {
-  claim identical(@workers, old @workers)
-    and @releases == old @releases
-    and @current == old @current
+  claim @has_same_subjects(old self)
   claim every release: Text, path: Text {
     @catalog.contents(release, path) == after_learning(old @catalog, found, release, path)
   }

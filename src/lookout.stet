@@ -14,7 +14,7 @@ const tick = 100ms
 const stage_interval = 1s
 
 pub type Lookout {
-  listener: Listener?,
+  listener: Listener? = none,
   interval: Duration,
   next_listen: MonotonicTime,
   next_stage: MonotonicTime,
@@ -22,21 +22,15 @@ pub type Lookout {
   pub readonly has_looked: Bool = false,
 }
 
-fn start_listener() -> Listener? {
-  Listener.start() catch e {
-    Log.line("halfold: brief reads will be missed, as fanotify needs root and Linux 5.15: {e}")
-    none
-  }
+pub fn Lookout.new(interval: Duration) -> Lookout {
+  now = Clock.monotonic()
+  Lookout { interval, next_listen: now, next_stage: now, next_look: now }
 }
 
-pub fn Lookout.start(interval: Duration) -> Lookout {
-  now = Clock.monotonic()
-  Lookout {
-    listener: start_listener(),
-    interval,
-    next_listen: now,
-    next_stage: now,
-    next_look: now,
+pub fn Lookout.start_listening(edit self) {
+  @listener = Listener.start() catch e {
+    Log.line("halfold: brief reads will be missed, as fanotify needs root and Linux 5.15: {e}")
+    none
   }
 }
 
@@ -93,7 +87,7 @@ fn Lookout.round(edit self, edit scout: Scout) {
 }
 
 // Takes a round if one is due.
-pub fn Lookout.keep_up(edit self, edit scout: Scout) {
+pub fn Lookout.tend(edit self, edit scout: Scout) {
   if Clock.monotonic() >= @next_round() { @round(edit scout) }
 }
 

@@ -14,10 +14,11 @@ import ./kernel { Kernel }
 import ./releases { Layout, Releases }
 import ./report { Doubts, Report }
 import ./restart
+import ./scout { Idle }
 import ./selection { Selection }
 import ./state { State }
 import ./survey { Survey }
-import ./watch
+import ./watch { Schedule, Watch }
 import ./workers { Pid }
 
 // The tool only looks. It writes only for --state, and only where it has just found no release.
@@ -120,20 +121,12 @@ fn look_and_report(
   options: Options,
   edit survey: Survey,
   edit state: State?,
-  edit desk: Desk?,
+  edit watch: Watch?,
 ) -> report.Outcome {
-  var gaps = List<Gap>()
-  if options.is_watch() {
-    schedule = watch.Schedule {
-      interval: options.interval else 1s,
-      total: options.total else forever,
-    }
-
-    gaps = sockets.until_signal(
-      [:int, :term, :hup],
-      grace,
-      () => watch.watch(edit survey, edit state, edit desk, schedule, options.lists()),
-    ).0
+  var gaps = List<Gap>(), idle = Idle {}
+  if edit watch is some(open) {
+    gaps =
+      sockets.until_signal([:int, :term, :hup], grace, () => open.run(edit survey, edit state)).0
   }
 
   survey.look()
@@ -145,17 +138,21 @@ fn look_and_report(
 
   // The next run may find a release half removed, and a release's links may yet explain a worker's
   // files. Otherwise it isn't worth listing them all.
-  if state is not none or survey.latest_findings().any(finding => not finding.is_fine()) {
-    _ = survey.list_releases()
+  if state is not none or survey.latest_findings(edit idle).any(finding => not finding.is_fine()) {
+    _ = survey.list_releases(edit idle)
   } else {
-    survey.find_links(survey.latest_findings(), :usual)
+    survey.find_links(survey.latest_findings(edit idle), :usual, edit idle)
   }
 
-  survey.find_links(survey.findings().filter(finding => restart.is_mixed(finding)), :into_ignored)
-  findings = survey.latest_findings()
-  doubts = Doubts { is_link_broken: survey.releases.is_link_broken(), gaps }
+  survey.find_links(
+    survey.findings(edit idle).filter(finding => restart.is_mixed(finding)),
+    :into_ignored,
+    edit idle,
+  )
+  findings = survey.latest_findings(edit idle)
+  doubts = Doubts { is_link_broken: survey.is_link_broken(), gaps }
   for gap in gaps { gap.warn() }
-  full = Report { findings, releases: survey.releases, casebook: survey.casebook, doubts }
+  full = Report { findings, casebook: survey.casebook, doubts }
   io.write_stdout(full.text(options.lists()))
   report.outcome(findings, doubts)
 }
@@ -164,30 +161,40 @@ fn look_and_save(
   options: Options,
   edit survey: Survey,
   edit state: State?,
-  edit desk: Desk?,
+  edit watch: Watch?,
 ) -> report.Outcome {
   if state is some(kept) { survey.resume(kept.load()) }
 
-  outcome = look_and_report(options, edit survey, edit state, edit desk) catch failure {
+  outcome = look_and_report(options, edit survey, edit state, edit watch) catch failure {
     // A brief read can't be seen again, so it mustn't be lost to a closed pipe or a failed look.
     survey.catch_up()
     if edit state is some(kept) {
-      kept.save(survey.evidence(), survey.releases) catch e { Log.line("halfold: {e}") }
+      kept.save(survey.evidence(), survey.scout.releases, () => {}) catch e {
+        Log.line("halfold: {e}")
+      }
     }
 
     fail failure
   }
 
-  if edit state is some(kept) { kept.save(survey.evidence(), survey.releases) }
+  if edit state is some(kept) {
+    kept.save(survey.evidence(), survey.scout.releases, () => {})
+  }
+
   outcome
 }
 
 fn open_desk(options: Options, releases: Releases) -> Desk? {
-  if not options.is_watch() { return none }
   Desk.open(try options.state?.path(), releases) catch e {
     Log.line("halfold: this watch can't be asked: {e}")
     none
   }
+}
+
+fn open_watch(options: Options, releases: Releases) -> Watch? {
+  if not options.is_watch() { return none }
+  schedule = Schedule { interval: options.interval else 1s, total: options.total else forever }
+  Watch.new(open_desk(options, releases), schedule, options.lists())
 }
 
 fn run(options: Options) -> report.Outcome {
@@ -201,16 +208,16 @@ fn run(options: Options) -> report.Outcome {
   }
 
   var survey = open_survey(options)
-  var state = options.state.map(folder => State.open(folder.path(), survey.releases))
+  var state = options.state.map(folder => State.open(folder.path(), survey.scout.releases))
 
   // Questions can wait while the evidence is loaded.
-  var desk = open_desk(options, survey.releases)
-  outcome = look_and_save(options, edit survey, edit state, edit desk) catch failure {
-    if take desk is some(open) { open.close(survey.releases) }
+  var watch = open_watch(options, survey.scout.releases)
+  outcome = look_and_save(options, edit survey, edit state, edit watch) catch failure {
+    if take watch is some(open) { open.close(survey.scout.releases) }
     fail failure
   }
 
-  if take desk is some(open) { open.close(survey.releases) }
+  if take watch is some(open) { open.close(survey.scout.releases) }
   outcome
 }
 

@@ -819,6 +819,15 @@ test "a file that's removed from the old release between runs doesn't make a wor
   expect halfold(with_state).exit_code == 3
 }
 
+test "a watch that ends before its first look still knows a removed file of an unused release" {
+  boot("first")
+  deploy_two_releases()
+  run_process(web(7), ["{r1}/lib.so"])
+  _ = halfold(with_state)
+  io.remove("/srv/releases/r2/lib.so")
+  expect halfold("{with_state} {each("", "--for 1us", "--for 1s")}").output.contains("fits r1, r2,")
+}
+
 test "a release that couldn't be entered for a while isn't taken to have had a file" {
   boot("first")
   deploy_two_releases()

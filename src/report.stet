@@ -3,7 +3,6 @@ import printf
 import ./casebook { Casebook }
 import ./catalog { File }
 import ./coverage { Gap }
-import ./releases { Releases }
 import ./restart
 import ./shortlist
 import ./survey { Finding }
@@ -26,12 +25,7 @@ pub fn Doubts.is_empty(self) -> Bool {
   not @is_link_broken and @gaps.is_empty()
 }
 
-pub data Report {
-  findings: [Finding],
-  releases: read Releases,
-  casebook: read Casebook,
-  doubts: Doubts = Doubts {},
-}
+pub data Report { findings: [Finding], casebook: read Casebook, doubts: Doubts = Doubts {} }
 
 // How much is shown of each mixed worker's conflicting files.
 pub type Lists = short | full
@@ -73,7 +67,7 @@ fn folder_name(release: Str) -> Str { release.cut_last('/').1 else release }
 // A release goes by its folder's name, unless another release has the same one.
 fn Report.name(self, release: Str) -> Text {
   name = folder_name(release)
-  is_shared = @releases.present.any(other => other != release and folder_name(other) == name)
+  is_shared = @casebook.releases.any(other => other != release and folder_name(other) == name)
   printf.replace_control_chars(if is_shared { release } else { name })
 }
 
@@ -110,7 +104,7 @@ fn Report.conflict_list(self, pid: Pid, conflicts: [File], lists: Lists) -> Text
     :short => shortlist.pick(files, @casebook.candidates(pid), @casebook.catalog)
   }
 
-  candidates = verdict.candidates(conflicts, @releases.present)
+  candidates = verdict.candidates(conflicts, @casebook.releases)
   names = Map.of(candidates, release => (release, @name(release)))
   var text = ""
   for at in shown { text.add(@conflict_line(files[at], names)) }
@@ -165,8 +159,8 @@ pub fn describe_order(order: [Finding], findings: [Finding]) -> Text {
 }
 
 pub fn Report.heading(self) -> Text {
-  var text = "Releases: {@names(@releases.present)}\n"
-  if @releases.current is some(current) {
+  var text = "Releases: {@names(@casebook.releases)}\n"
+  if @casebook.current is some(current) {
     note = if @doubts.is_link_broken { " (but the link now leads nowhere)" } else { "" }
     text.add("Current: {@name(current)}{note}\n")
   }

@@ -1,5 +1,6 @@
 // Gathers from the machine what can't be found out later: who the workers are, and which files they
 // use. It never judges anything, and so is never busy for long.
+import glue
 import io
 import system
 import tasks
@@ -37,8 +38,34 @@ pub fn Scout.new(take releases: Releases, take selection: Selection) -> Scout {
   Scout { releases, selection }
 }
 
-// What a scout does during long work, when there's no watch.
-pub fn rest(edit _scout: Scout) {}
+// What has to go on while long work is done aside.
+pub trait Meanwhile: Any {
+  tend_all(edit self, edit scout: Scout) fails io.Error | glue.LibraryError
+}
+
+// Without a watch, nothing does.
+pub data Idle {}
+
+pub Idle is Meanwhile {
+  fn tend_all(edit self, edit _scout: Scout) {}
+}
+
+// These are `aside.run` and `aside.compute`, for work that mustn't keep the scout from gathering.
+pub fn Scout.run_aside<R: Owned>(
+  edit self,
+  edit meanwhile: any Meanwhile,
+  job: concurrent fn() -> R,
+) -> R {
+  aside.run(job, () => meanwhile.tend_all(edit self))
+}
+
+pub fn Scout.compute_aside<R: Copy + Owned>(
+  edit self,
+  edit meanwhile: any Meanwhile,
+  job: pure fn() -> R,
+) -> R {
+  aside.compute(job, () => meanwhile.tend_all(edit self))
+}
 
 // Carries on with those of an earlier run's workers whose programs are still running.
 pub fn Scout.resume(edit self, take workers: Workers) {
@@ -97,7 +124,7 @@ fn bytes_at(places: Set<Place>) -> Map<Place, Contents> {
 }
 
 // Tries once to read each file that was left for later, including those that come meanwhile.
-pub fn Scout.read_the_rest<E>(edit self, meanwhile: fn(edit Scout) fails E = rest) {
+pub fn Scout.read_the_rest<E>(edit self, meanwhile: fn(edit Scout) fails E) {
   var tried = Set<Place>()
   loop {
     places = @unread.difference(tried)

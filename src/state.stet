@@ -90,7 +90,7 @@ pub fn State.save<E>(
   edit self,
   take evidence: Evidence,
   releases: Releases,
-  meanwhile: fn() fails E | io.Error = aside.nothing,
+  meanwhile: fn() fails E | io.Error,
 ) {
   saved = Saved { boot_id: @boot_id, evidence }
   (digest, encoded) = aside.compute(() => encode(saved), meanwhile)

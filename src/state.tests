@@ -25,7 +25,7 @@ fn state_with(take evidence: Evidence) -> State {
   write("/proc/sys/kernel/random/boot_id", "first")
   releases = Releases.open(Layout { parent: "/srv/releases" })
   var state = State.open("/state", releases)
-  state.save(evidence, releases)
+  state.save(evidence, releases, () => {})
   state
 }
 

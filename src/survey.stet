@@ -1,11 +1,10 @@
 // Compares what the scout has gathered with the releases, and makes a finding for each worker.
-import ./aside
 import ./casebook { Casebook, Judgment }
 import ./catalog { Catalog }
 import ./hashing { Digests }
 import ./releases { Depth, Listing, Releases }
 import ./roster { Departed }
-import ./scout { News, Scout, rest }
+import ./scout { Meanwhile, News, Scout }
 import ./selection { Selection }
 import ./state { Evidence }
 import ./verdict { Verdict }
@@ -23,14 +22,14 @@ pub data Finding {
 pub fn Finding.is_fine(self) -> Bool { @verdict is :unseen | :consistent(_) and not @is_outdated }
 
 // All but `scout` is as it was when the survey last caught up with that. Each method that can take
-// long hands the scout to `meanwhile` as it goes, so that a watch never stops gathering.
+// long has `meanwhile` tend the scout as it goes, so that a watch never stops gathering.
 pub type Survey {
   pub scout: Scout,
-  pub readonly releases: Releases,
   pub readonly casebook: Casebook,
   pub readonly needs_listing: Bool = true,  // A release has come, gone or become current.
   running: Map<Pid, Process> = Map(),
   hidden: Map<Pid, Text> = Map(),
+  was_link_broken: Bool = false,
   recalled: Set<Pid> = Set(),
 }
 
@@ -38,14 +37,13 @@ pub fn Survey.new(take releases: Releases, take selection: Selection) -> Survey 
   Survey {
     casebook: Casebook.new(releases.ignored, Catalog {}, none),
     scout: Scout.new(releases, selection),
-    releases,
   }
 }
 
 // Carries on from an earlier run's evidence.
 pub fn Survey.resume(edit self, take evidence: Evidence) {
   Evidence { workers, catalog, current } = take evidence
-  @casebook = Casebook.new(@releases.ignored, catalog, current)
+  @casebook = Casebook.new(@casebook.ignored, catalog, current)
   @scout.resume(workers)
 }
 
@@ -62,8 +60,14 @@ pub fn Survey.has_urgent_news(self) -> Bool {
   not @scout.deploys.is_empty() or not @scout.roster.departed.is_empty()
 }
 
+// Whether the link leads nowhere now, or did at the moment that the findings go by.
+pub fn Survey.is_link_broken(self) -> Bool { @was_link_broken or @scout.releases.is_link_broken() }
+
 // Takes in what the scout has gathered.
 pub fn Survey.catch_up(edit self) {
+  claim @casebook.releases == @scout.releases.present
+    and @casebook.current == @scout.releases.current
+
   News { deploys, changed, used } = @scout.take_news()
   stale = changed.union(replace(edit @recalled, Set()))
   for deploy in deploys {
@@ -73,11 +77,12 @@ pub fn Survey.catch_up(edit self) {
   }
 
   @casebook.follow(@scout.roster.workers, stale)
+  @casebook.set_releases(@scout.releases.present, @scout.releases.current)
   for release, places in used.keys().group_by(place => copy place.release) {
     @casebook.note_files(release, places.map(place => copy place.path))
   }
 
-  @releases = @scout.releases
+  @was_link_broken = @scout.releases.is_link_broken()
   @running = @scout.running
   @hidden = @scout.hidden
 }
@@ -98,19 +103,14 @@ pub fn Survey.forget_unused_releases(edit self) {
 // Adds the files that each worker has open or mapped right now.
 pub fn Survey.look(edit self) {
   @scout.look()
-  @scout.read_the_rest()
+  @scout.read_the_rest((edit _) => {})
   @catch_up()
   @forget_unused_releases()
 }
 
 // Notes which files a release has, so that one that's removed before it's ever compared isn't taken
 // for one that the release never had, and where its links lead.
-fn Survey.note_listing<E>(
-  edit self,
-  release: Text,
-  listing: Listing,
-  meanwhile: fn(edit Scout) fails E,
-) {
+fn Survey.note_listing(edit self, release: Text, listing: Listing, edit meanwhile: any Meanwhile) {
   @casebook.note_files(release, listing.files)
   @casebook.note_borrowed(release, listing.borrowed)
   @casebook.note_links(release, listing.links)
@@ -118,16 +118,17 @@ fn Survey.note_listing<E>(
   // Once the release is removed, these bytes are all that there is to go by.
   known = listing.files.filter(path => @casebook.catalog.belief(release, path) is :bytes(_))
   @casebook.learn(
-    aside.run(() => hashing.look_up(Set.of([release]), Set.of(known)), () => meanwhile(edit @scout))
+    @scout.run_aside(edit meanwhile, () => hashing.look_up(Set.of([release]), Set.of(known)))
   )
 }
 
 // Returns the number of files.
-pub fn Survey.list_releases<E>(edit self, meanwhile: fn(edit Scout) fails E = rest) -> Int {
+pub fn Survey.list_releases(edit self, edit meanwhile: any Meanwhile) -> Int {
+  releases = copy @scout.releases
   var count = 0
-  for release in copy @releases.present {
-    listing = aside.run(() => @releases.list(release), () => meanwhile(edit @scout))
-    @note_listing(release, listing, meanwhile)
+  for release in copy @casebook.releases {
+    listing = @scout.run_aside(edit meanwhile, () => releases.list(release))
+    @note_listing(release, listing, edit meanwhile)
     count += listing.files.size + listing.borrowed.size
   }
 
@@ -136,11 +137,11 @@ pub fn Survey.list_releases<E>(edit self, meanwhile: fn(edit Scout) fails E = re
 }
 
 // Looks for links that these workers may have opened their files by.
-pub fn Survey.find_links<E>(
+pub fn Survey.find_links(
   edit self,
   findings: [Finding],
   depth: Depth,
-  meanwhile: fn(edit Scout) fails E = rest,
+  edit meanwhile: any Meanwhile,
 ) {
   var origins = Set<Text>()
   for finding in findings {
@@ -149,17 +150,17 @@ pub fn Survey.find_links<E>(
     }
   }
 
+  releases = copy @scout.releases
   for release in origins {
-    links = aside.run(() => @releases.inner_links(release, depth), () => meanwhile(edit @scout))
+    links = @scout.run_aside(edit meanwhile, () => releases.inner_links(release, depth))
     @casebook.note_links(release, links)
   }
 }
 
 // Looks up what each release holds at the paths that these workers used, and returns the number of
 // lookups.
-fn Survey.compare<E>(edit self, pids: [Pid], meanwhile: fn(edit Scout) fails E) -> Int {
-  claim identical(@casebook.workers, old @casebook.workers)
-  claim @casebook.releases == old @casebook.releases and @casebook.current == old @casebook.current
+fn Survey.compare(edit self, pids: [Pid], edit meanwhile: any Meanwhile) -> Int {
+  claim @casebook.has_same_subjects(old @casebook)
 
   // No file is left out, in any release that its worker may be running.
   claim before hashing.look_up(releases, paths) { old @casebook.covers(pids, releases, paths) }
@@ -172,16 +173,15 @@ fn Survey.compare<E>(edit self, pids: [Pid], meanwhile: fn(edit Scout) fails E) 
     }
   }
 
-  (releases, paths) =
-    aside.compute(() => @casebook.places_to_compare(pids), () => meanwhile(edit @scout))
-  @casebook.learn(aside.run(() => hashing.look_up(releases, paths), () => meanwhile(edit @scout)))
+  (releases, paths) = @scout.compute_aside(edit meanwhile, () => @casebook.places_to_compare(pids))
+  @casebook.learn(@scout.run_aside(edit meanwhile, () => hashing.look_up(releases, paths)))
   releases.size * paths.size
 }
 
 // Reads the releases again for every worker, since a file may have arrived late or been edited.
 // Returns the number of files that it looked at.
-pub fn Survey.compare_all<E>(edit self, meanwhile: fn(edit Scout) fails E = rest) -> Int {
-  @compare(@casebook.workers.by_pid.keys(), meanwhile)
+pub fn Survey.compare_all(edit self, edit meanwhile: any Meanwhile) -> Int {
+  @compare(@casebook.workers.by_pid.keys(), edit meanwhile)
 }
 
 spec fn judgment_in(finding: Finding) -> Judgment {
@@ -226,26 +226,25 @@ spec fn Survey.are_right(self, findings: [Finding]) -> Bool {
         and casebook.is_right(
           judgment_in(finding),
           casebook.counted(worker.files, @casebook.ignored, @casebook.catalog.links),
-          @releases.present,
-          @releases.current,
+          @casebook.releases,
+          @casebook.current,
           @casebook.catalog,
         )
     }
 }
 
 // Reads the releases for these workers, and returns every finding, in the order of their numbers.
-fn Survey.findings_after_comparing<E>(
+fn Survey.findings_after_comparing(
   edit self,
   compared: [Pid],
-  meanwhile: fn(edit Scout) fails E,
+  edit meanwhile: any Meanwhile,
 ) -> List<Finding> {
-  proved require @casebook.releases == @releases.present and @casebook.current == @releases.current
   claim if succeeds { Survey.compare(_, compared, _) returned _ }
-  claim identical(@casebook.workers, old @casebook.workers)
+  claim @casebook.has_same_subjects(old @casebook)
   claim if succeeds { @are_right(result) }
 
-  _ = @compare(compared, meanwhile)
-  @casebook.judge_all(() => meanwhile(edit @scout))
+  _ = @compare(compared, edit meanwhile)
+  @casebook.judge_all(() => meanwhile.tend_all(edit @scout))
   pids = @casebook.workers.by_pid.keys().sorted()
   findings = pids.map(pid => @finding(pid))
   prove findings.map(finding => finding.process.pid) == pids
@@ -253,11 +252,8 @@ fn Survey.findings_after_comparing<E>(
 }
 
 // To keep a watch cheap, this only reads the releases for the workers that need a new judgment.
-pub fn Survey.latest_findings<E>(
-  edit self,
-  meanwhile: fn(edit Scout) fails E = rest,
-) -> List<Finding> {
-  claim identical(@casebook.workers, old @casebook.workers)
+pub fn Survey.latest_findings(edit self, edit meanwhile: any Meanwhile) -> List<Finding> {
+  claim @casebook.has_same_subjects(old @casebook)
   claim if succeeds { @are_right(result) }
   claim if succeeds {
     any Survey.compare(_, pids, _) returned _ {
@@ -267,13 +263,12 @@ pub fn Survey.latest_findings<E>(
     }
   }
 
-  @casebook.set_releases(@releases.present, @releases.current)
-  @findings_after_comparing(@casebook.unjudged(), meanwhile)
+  @findings_after_comparing(@casebook.unjudged(), edit meanwhile)
 }
 
 // Judges every worker against what the releases hold now.
-pub fn Survey.findings<E>(edit self, meanwhile: fn(edit Scout) fails E = rest) -> List<Finding> {
-  claim identical(@casebook.workers, old @casebook.workers)
+pub fn Survey.findings(edit self, edit meanwhile: any Meanwhile) -> List<Finding> {
+  claim @casebook.has_same_subjects(old @casebook)
   claim if succeeds { @are_right(result) }
   claim if succeeds {
     any Survey.compare(_, pids, _) returned _ {
@@ -281,6 +276,5 @@ pub fn Survey.findings<E>(edit self, meanwhile: fn(edit Scout) fails E = rest) -
     }
   }
 
-  @casebook.set_releases(@releases.present, @releases.current)
-  @findings_after_comparing(@casebook.workers.by_pid.keys(), meanwhile)
+  @findings_after_comparing(@casebook.workers.by_pid.keys(), edit meanwhile)
 }

@@ -2,6 +2,7 @@ import io
 import system { FakeDisk }
 import ./kernel { Kernel }
 import ./releases { Layout }
+import ./scout { Idle }
 import ./machine { FakeKernel, deploy_two_releases, end_process, run_process, write }
 
 with Fs, Disk, FileInfo, FileControl = FakeDisk.new(), Kernel = FakeKernel {}
@@ -20,7 +21,8 @@ fn new_survey() -> Survey {
 fn Survey.see(edit self, process: Process, mapped: [Str]) -> Verdict {
   run_process(process, mapped)
   @look()
-  [finding] = @findings() else panic("there's one worker")
+  var idle = Idle {}
+  [finding] = @findings(edit idle) else panic("there's one worker")
   finding.verdict
 }
 
@@ -34,12 +36,12 @@ test "files that are seen at different times add up" {
 }
 
 test "a new process with the same number starts afresh" {
-  var survey = new_survey()
+  var survey = new_survey(), idle = Idle {}
   expect survey.see(web, ["{r1}/app.so"]) == :consistent([r1])
   expect survey.see(Process { ..web, started: 101 }, ["{r2}/form.html"]) == :consistent([r2])
   end_process(web)
   survey.look()
-  expect survey.findings().is_empty()
+  expect survey.findings(edit idle).is_empty()
 }
 
 test "removing a release changes no verdict" {
@@ -70,11 +72,11 @@ test "a name that really ends in (deleted) is an ordinary file" {
 }
 
 test "a worker that can't be read keeps its evidence" {
-  var survey = new_survey()
+  var survey = new_survey(), idle = Idle {}
   _ = survey.see(web, ["{r1}/app.so"])
   Fs.denied = ["/proc/7/maps"]
   survey.look()
-  expect survey.findings() is [Finding { verdict: :consistent(_), hidden: some(_), .. }]
+  expect survey.findings(edit idle) is [Finding { verdict: :consistent(_), hidden: some(_), .. }]
 }
 
 test "a worker that changes its name stays a worker" {
@@ -95,25 +97,25 @@ test "a removed release is forgotten along with its last worker" {
 }
 
 test "what's looked up for one worker corrects the remembered judgment of another" {
-  var survey = new_survey()
+  var survey = new_survey(), idle = Idle {}
   run_process(web, ["{r1}/late.so"])
   write("{r1}/late.so", "late")
   survey.look()
-  expect survey.latest_findings()[0].verdict == :consistent([r1])
+  expect survey.latest_findings(edit idle)[0].verdict == :consistent([r1])
 
   write("{r2}/late.so", "late")
   run_process(Process { ..web, pid: 8 }, ["{r2}/late.so"])
   survey.look()
-  expect survey.latest_findings().map(finding => finding.verdict)
+  expect survey.latest_findings(edit idle).map(finding => finding.verdict)
     == [:consistent([r1, r2]), :consistent([r1, r2])]
 }
 
 test "comparing again looks once at each used path in each release" {
-  var survey = new_survey()
+  var survey = new_survey(), idle = Idle {}
   run_process(web, ["{r1}/app.so", "{r1}/lib.so"])
   run_process(Process { ..web, pid: 8 }, ["{r2}/lib.so"])
   survey.look()
-  expect survey.compare_all() == 4
+  expect survey.compare_all(edit idle) == 4
 }
 
 test "a release that a worker is seen to have a removed file from isn't taken to lack it" {

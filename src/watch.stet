@@ -1,7 +1,7 @@
 // Keeps surveying, and says when a worker becomes mixed or the restart order changes.
 //
 // Judging and answering can take many seconds, and evidence doesn't wait. So all long work is done
-// aside, while the lookout keeps the scout gathering, and the coverage runs as a task of its own.
+// aside while the duties are tended, and the coverage runs as a task of its own.
 import io
 import tasks
 import time
@@ -9,10 +9,11 @@ import ./answer { Answer }
 import ./aside
 import ./coverage { Covered, Gap }
 import ./desk { Desk, message_for }
+import ./duties { Duties }
 import ./lookout { Lookout }
+import ./releases { Releases }
 import ./report { Doubts, Lists, Report }
 import ./restart
-import ./scout { Scout }
 import ./state { State }
 import ./survey { Finding, Survey }
 import ./workers { Pid }
@@ -45,12 +46,6 @@ type Chores { comparing: Pace, listing: Pace }
 
 fn Chores.new() -> Chores { Chores { comparing: Pace.new(1ms), listing: Pace.new(10ms) } }
 
-// A deploy can't wait for its turn, since the old release may be removed next.
-fn Chores.list_if_due<E>(edit self, edit survey: Survey, meanwhile: fn(edit Scout) fails E) {
-  if survey.needs_listing { @listing.due = Clock.monotonic() }
-  @listing.run_if_due(() => survey.list_releases(meanwhile))
-}
-
 // What has been printed, so that it isn't repeated. A worker is its number and its start time.
 type Announced { lists: Lists, mixed: Set<(Pid, Int)> = Set(), order: Text = "" }
 
@@ -60,20 +55,6 @@ fn Announced.is_newly_mixed(self, finding: Finding) -> Bool {
   restart.is_mixed(finding) and not @mixed.has(key_of(finding))
 }
 
-// A worker may have used a link that came after the last listing, or is in an ignored folder. So
-// that's ruled out before it's announced.
-fn Announced.checked_findings<E>(
-  self,
-  edit survey: Survey,
-  meanwhile: fn(edit Scout) fails E,
-) -> List<Finding> {
-  findings = survey.latest_findings(meanwhile)
-  suspects = findings.filter(finding => @is_newly_mixed(finding))
-  if suspects.is_empty() { return findings }
-  survey.find_links(suspects, :into_ignored, meanwhile)
-  survey.latest_findings(meanwhile)
-}
-
 fn Announced.describe_new(self, judged: Report) -> Text {
   judged.findings
     .filter(finding => @is_newly_mixed(finding))
@@ -81,207 +62,189 @@ fn Announced.describe_new(self, judged: Report) -> Text {
     .join("")
 }
 
+// However a watch ends, it has to be closed.
+pub type Watch { duties: Duties, announced: Announced, chores: Chores, total: Duration }
+
+// Questions can wait at the desk until the watch is run.
+pub fn Watch.new(take desk: Desk?, schedule: Schedule, lists: Lists) -> Watch {
+  Watch {
+    duties: Duties { lookout: Lookout.new(schedule.interval), desk },
+    announced: Announced { lists },
+    chores: Chores.new(),
+    total: schedule.total,
+  }
+}
+
+pub fn Watch.close(take self, releases: Releases) {
+  if take @duties.desk is some(open) { open.close(releases) }
+}
+
+// A deploy can't wait for its turn, since the old release may be removed next.
+fn Watch.list_if_due(edit self, edit survey: Survey) {
+  if survey.needs_listing { @chores.listing.due = Clock.monotonic() }
+  @chores.listing.run_if_due(() => survey.list_releases(edit @duties))
+}
+
+// A worker may have used a link that came after the last listing, or is in an ignored folder. So
+// that's ruled out before it's announced.
+fn Watch.checked_findings(edit self, edit survey: Survey) -> List<Finding> {
+  findings = survey.latest_findings(edit @duties)
+  suspects = findings.filter(finding => @announced.is_newly_mixed(finding))
+  if suspects.is_empty() { return findings }
+  survey.find_links(suspects, :into_ignored, edit @duties)
+  survey.latest_findings(edit @duties)
+}
+
 // Returns the workers that have become mixed, and the restart order if that's wanted and is new.
-fn Announced.news<E>(
-  edit self,
-  edit survey: Survey,
-  wants_order: Bool,
-  meanwhile: fn(edit Scout) fails E,
-) -> Text {
-  findings = @checked_findings(edit survey, meanwhile)
-  judged = Report { findings, releases: survey.releases, casebook: survey.casebook }
-  (workers, order) = aside.compute(
+fn Watch.news(edit self, edit survey: Survey, wants_order: Bool) -> Text {
+  findings = @checked_findings(edit survey)
+  judged = Report { findings, casebook: survey.casebook }
+  (workers, order) = survey.scout.compute_aside(
+    edit @duties,
     () => (
-      @describe_new(judged),
-      if wants_order { report.restart_order(findings) } else { @order },
+      @announced.describe_new(judged),
+      if wants_order { report.restart_order(findings) } else { @announced.order },
     ),
-    () => meanwhile(edit survey.scout),
   )
 
-  @mixed.clear()
+  @announced.mixed.clear()
   for finding in findings {
-    if restart.is_mixed(finding) { @mixed.add(key_of(finding)) }
+    if restart.is_mixed(finding) { @announced.mixed.add(key_of(finding)) }
   }
 
-  if order == @order { return workers }
-  @order = order
+  if order == @announced.order { return workers }
+  @announced.order = order
   workers + order
 }
 
-// Judges what the scout has gathered, and returns what there is to announce.
-fn judge_news<E>(
-  edit survey: Survey,
-  edit announced: Announced,
-  edit chores: Chores,
-  has_looked: Bool,
-  meanwhile: fn(edit Scout) fails E,
-) -> Text {
+// Judges what the scout has gathered, and prints what's new.
+fn Watch.review(edit self, edit survey: Survey) {
+  has_looked = @duties.lookout.take_has_looked()
   var news = ""
   for departed in survey.scout.take_departed() {
     survey.catch_up()
     survey.recall(departed)
-    chores.list_if_due(edit survey, meanwhile)
-    news.add(announced.news(edit survey, false, meanwhile))
+    @list_if_due(edit survey)
+    news.add(@news(edit survey, wants_order: false))
   }
 
   survey.catch_up()
   survey.forget_unused_releases()
-  chores.list_if_due(edit survey, meanwhile)
+  @list_if_due(edit survey)
   if has_looked {
-    chores.comparing.run_if_due(() => survey.compare_all(meanwhile))
+    @chores.comparing.run_if_due(() => survey.compare_all(edit @duties))
   }
 
-  news + announced.news(edit survey, has_looked, meanwhile)
-}
-
-fn attend(edit lookout: Lookout, edit scout: Scout, edit desk: Desk?) {
-  lookout.keep_up(edit scout)
-  if edit desk is some(open) { open.keep_in_touch() }
-}
-
-// What has to go on during any long work.
-fn carry_on(edit lookout: Lookout, edit scout: Scout, edit desk: Desk?) {
-  attend(edit lookout, edit scout, edit desk)
-  scout.read_the_rest((edit same) => attend(edit lookout, edit same, edit desk))
-}
-
-type Watch { lookout: Lookout, announced: Announced, chores: Chores }
-
-fn Watch.review(edit self, edit survey: Survey, edit desk: Desk?) {
-  has_looked = @lookout.take_has_looked()
-  news = judge_news(
-    edit survey,
-    edit @announced,
-    edit @chores,
-    has_looked,
-    (edit scout) => carry_on(edit @lookout, edit scout, edit desk),
-  )
+  news.add(@news(edit survey, wants_order: has_looked))
+  if news.is_empty() { return }
 
   // Nobody may ever read this, so the askers aren't told to wait for it.
-  if not news.is_empty() {
-    aside.run(
-      () => io.write_stdout("At {time.format(Clock.now())}:\n{news}\n"),
-      () => @lookout.keep_up(edit survey.scout),
-    )
-  }
+  aside.run(
+    () => io.write_stdout("At {time.format(Clock.now())}:\n{news}\n"),
+    () => @duties.lookout.tend(edit survey.scout),
+  )
 }
 
 // All that a watch does when nobody is asking, apart from saving.
-fn Watch.take_turn(edit self, edit survey: Survey, edit desk: Desk?) {
-  carry_on(edit @lookout, edit survey.scout, edit desk)
-  if @lookout.has_looked or survey.has_urgent_news() {
-    @review(edit survey, edit desk)
-  } else if @lookout.is_listening() {
-    @chores.list_if_due(edit survey, (edit scout) => carry_on(edit @lookout, edit scout, edit desk))
+fn Watch.tend_and_review(edit self, edit survey: Survey) {
+  @duties.tend_all(edit survey.scout)
+  if @duties.lookout.has_looked or survey.has_urgent_news() {
+    @review(edit survey)
+  } else if @duties.lookout.is_listening() {
+    @list_if_due(edit survey)
   }
 }
 
-// The link may have broken since the survey caught up.
-fn doubts_now(survey: Survey) -> Doubts {
-  is_link_broken = survey.releases.is_link_broken() or survey.scout.releases.is_link_broken()
-  Doubts { is_link_broken, gaps: Covered.gaps() }
-}
+fn Watch.has_questions(self) -> Bool { @duties.desk?.has_questions() == true }
 
 // Answers each question that the watch has caught up with, by one report for them all.
-fn Watch.answer_questions(edit self, edit survey: Survey, edit desk: Desk?) {
-  if desk?.has_questions() != true { return }
-  questions = desk?.questions_before(@lookout.known_until(edit survey.scout)) else return
+fn Watch.answer_questions(edit self, edit survey: Survey) {
+  if not @has_questions() { return }
+  known_until = @duties.lookout.known_until(edit survey.scout)
+  questions = @duties.desk?.questions_before(known_until) else return
   if questions.is_empty() { return }
 
   // The answer has to go by what the releases hold now, so no chore can wait for its turn.
-  @lookout.look_out_of_turn(edit survey.scout)
+  @duties.lookout.look_out_of_turn(edit survey.scout)
   @chores = Chores.new()
-  @take_turn(edit survey, edit desk)
+  @tend_and_review(edit survey)
 
   // It's worded from a copy, so that the watch can go on as if nobody had asked.
-  everyone = survey.latest_findings((edit scout) => carry_on(edit @lookout, edit scout, edit desk))
-  findings = desk?.without_askers(everyone) else return
-  opened = desk?.opened else return
-  releases = copy survey.releases
+  everyone = survey.latest_findings(edit @duties)
+  findings = @duties.desk?.without_askers(everyone) else return
+  opened = @duties.desk?.opened else return
   casebook = copy survey.casebook
-  full = Report { findings, releases, casebook, doubts: doubts_now(survey) }
+  doubts = Doubts { is_link_broken: survey.is_link_broken(), gaps: Covered.gaps() }
+  full = Report { findings, casebook, doubts }
   began = Clock.monotonic()
   message = aside.compute(
     () => message_for(Answer.of(full, opened)),
     () => {
-      carry_on(edit @lookout, edit survey.scout, edit desk)
-      if Clock.monotonic() - began > head_start { @take_turn(edit survey, edit desk) }
+      @duties.tend_all(edit survey.scout)
+      if Clock.monotonic() - began > head_start { @tend_and_review(edit survey) }
     },
   )
 
-  if edit desk is some(open) { open.answer(questions, message) }
+  if edit @duties.desk is some(open) { open.answer(questions, message) }
 }
 
-fn Watch.save(edit self, edit survey: Survey, edit state: State, edit desk: Desk?) {
-  @review(edit survey, edit desk)
+fn Watch.save(edit self, edit survey: Survey, edit state: State) {
+  @review(edit survey)
   releases = copy survey.scout.releases
 
   // To stop here would lose the very evidence that couldn't be saved.
-  state.save(
-    survey.evidence(),
-    releases,
-    () => carry_on(edit @lookout, edit survey.scout, edit desk),
-  ) catch e {
+  state.save(survey.evidence(), releases, () => @duties.tend_all(edit survey.scout)) catch e {
     Log.line("halfold: will try again to save: {e}")
   }
 }
 
-// Runs until the time is up or the task is canceled. Only the pause can be canceled, because a
+// Waits for the lookout's next round, a question or the end, whichever comes first.
+fn Watch.pause(edit self, end: MonotonicTime) {
+  // A question or a look may have come during the last turn.
+  has_work = @has_questions() or @duties.lookout.has_looked
+  longest = if has_work { short_pause } else { save_interval }
+  length = min(longest, min(@duties.lookout.next_round(), end) - Clock.monotonic())
+  if edit @duties.desk is some(open) { open.wait(length) } else { _ = tasks.sleep(length) }
+}
+
+// Hangs up on the askers, and takes in and announces the last reads.
+fn Watch.finish(edit self, edit survey: Survey) {
+  if @duties.desk.take() is some(open) { open.close(survey.scout.releases) }
+  @duties.lookout.finish(edit survey.scout)
+  @duties.tend_all(edit survey.scout)
+  @review(edit survey)
+}
+
+// Goes on until the time is up or the task is canceled. Only the pause can be canceled, because a
 // canceled read would go into the evidence as an unreadable file.
-fn Watch.run(
-  edit self,
-  edit survey: Survey,
-  edit state: State?,
-  edit desk: Desk?,
-  total: Duration,
-) {
-  end = Clock.monotonic() + total
-  @lookout.wait_for_coverage()
+fn Watch.take_turns(edit self, edit survey: Survey, edit state: State?) {
+  end = Clock.monotonic() + @total
+  @duties.lookout.wait_for_coverage()
   var next_save = Clock.monotonic() + save_interval
   while Clock.monotonic() < end and not tasks.is_canceled() {
     tasks.uncanceled(forever, () => {
-      @take_turn(edit survey, edit desk)
-      @answer_questions(edit survey, edit desk)
+      @tend_and_review(edit survey)
+      @answer_questions(edit survey)
       if Clock.monotonic() >= next_save and edit state is some(kept) {
-        @save(edit survey, edit kept, edit desk)
+        @save(edit survey, edit kept)
         next_save = Clock.monotonic() + save_interval
       }
     })
 
-    // A question or a look may have come during that.
-    has_work = desk?.has_questions() == true or @lookout.has_looked
-    longest = if has_work { short_pause } else { save_interval }
-    pause = min(longest, min(@lookout.next_round(), end) - Clock.monotonic())
-    if edit desk is some(open) { open.wait(pause) } else { _ = tasks.sleep(pause) }
+    @pause(end)
   }
 
-  tasks.uncanceled(forever, () => {
-    if desk.take() is some(open) { open.close(survey.scout.releases) }
-    @lookout.finish(edit survey.scout)
-    survey.scout.read_the_rest()
-    @review(edit survey, edit desk)
-  })
+  tasks.uncanceled(forever, () => @finish(edit survey))
 }
 
 // Returns the gaps in what it could hear, as they were at the end.
-pub fn watch(
-  edit survey: Survey,
-  edit state: State?,
-  edit desk: Desk?,
-  schedule: Schedule,
-  lists: Lists,
-) -> List<Gap> {
-  var running = Watch {
-    lookout: Lookout.start(schedule.interval),
-    announced: Announced { lists },
-    chores: Chores.new(),
-  }
-
-  covered = if running.lookout.is_listening() { copy survey.releases } else { none }
+pub fn Watch.run(edit self, edit survey: Survey, edit state: State?) -> List<Gap> {
+  @duties.lookout.start_listening()
+  covered = if @duties.lookout.is_listening() { copy survey.scout.releases } else { none }
   with Covered = coverage.Progress.new() {
     _ = tasks.all(
       () => {
-        running.run(edit survey, edit state, edit desk, schedule.total)
+        @take_turns(edit survey, edit state)
         tasks.cancel_siblings()
       },
       () => if covered is some(releases) { coverage.keep_covering(releases) },

@@ -176,8 +176,10 @@ fn played_out(take start: Family, steps: [Step]) -> Family {
   family
 }
 
-fn new_survey() -> Survey {
-  Survey.new(Releases.open(Layout { folders: ["/r1"] }), Selection { names: ["web"], own_pid: 2 })
+fn only_r1() -> Layout { Layout { folders: ["/r1"] } }
+
+fn new_survey(layout: Layout) -> Survey {
+  Survey.new(Releases.open(layout), Selection { names: ["web"], own_pid: 2 })
 }
 
 fn files_of(member: Member, workers: Workers) -> Set<Text> {
@@ -199,31 +201,39 @@ fn keep_asking(until: MonotonicTime) {
   }
 }
 
+// Runs a watch of these releases beside `others`, and returns its workers. If it has a desk, that's
+// open before the others begin.
+fn workers_after_watch(
+  layout: Layout,
+  has_desk: Bool,
+  total: Duration,
+  others: concurrent fn(),
+) -> Workers {
+  var survey = new_survey(layout), state: State? = none
+  front_desk: Desk? = if has_desk { Desk.open("/state", survey.scout.releases) } else { none }
+  var watch = Watch.new(front_desk, Schedule { interval: 500ms, total }, :short)
+  _ = tasks.all(() => watch.run(edit survey, edit state), others) catch e { panic("{e}") }
+  if take watch.duties.desk is not none { panic("a watch closes its desk") }
+  survey.look()
+  survey.evidence().workers
+}
+
 fn check_watch(steps: [Step], is_privileged: Bool, is_asked: Bool = false) {
   sim.set_max_delay(0ms)  // Or a close call would be longer than it's taken for.
   Kernel.is_privileged = is_privileged
   start = Family.new()
-  var survey = new_survey(), state: State? = none
   if is_asked { io.make_folders("/state") }
-  var front_desk: Desk? = if is_asked { Desk.open("/state", survey.releases) } else { none }
   questions_end = Clock.monotonic() + 3s * steps.size - 2s
-  (_, family, _) = tasks.all(
-    () => watch(
-      edit survey,
-      edit state,
-      edit front_desk,
-      Schedule { interval: 500ms, total: 3s * steps.size + 2s },
-      :short,
-    ),
+  (workers, family) = tasks.all(
+    () => workers_after_watch(only_r1(), is_asked, 3s * steps.size + 2s, () => {
+      if is_asked {
+        keep_asking(questions_end) catch e { panic("{e}") }
+      }
+    }),
     () => played_out(start, steps),
-    () => if is_asked { keep_asking(questions_end) },
-  ) catch e {
-    panic("{e}")
-  }
+  )
 
-  if take front_desk is not none { panic("a watch closes its desk") }
-  survey.look()
-  family.expect_files(survey.evidence().workers)
+  family.expect_files(workers)
 }
 
 test "a watch gives each worker what it read or inherited, and more only in a close call" (
@@ -245,22 +255,8 @@ test "constant asking loses none of a worker's files, and gives it no others" (
 // Watches six releases on a slow disk, and leaves the workers' files in /workers.
 fn watch_slowly(total: Duration) {
   with FileInfo = machine.SlowDisk {} {
-    releases = Releases.open(Layout { folders: ["/r1", "/r2"], parent: "/old" })
-    var survey = Survey.new(releases, Selection { names: ["web"], own_pid: 2 })
-    var state: State? = none, front_desk: Desk? = Desk.open("/state", releases)
-    _ = watch(
-      edit survey,
-      edit state,
-      edit front_desk,
-      Schedule { interval: 500ms, total },
-      :short,
-    ) catch e {
-      panic("{e}")
-    }
-
-    if take front_desk is not none { panic("a watch closes its desk") }
-    survey.look()
-    io.save("/workers", bytes.encode(survey.evidence().workers))
+    layout = Layout { folders: ["/r1", "/r2"], parent: "/old" }
+    io.save("/workers", bytes.encode(workers_after_watch(layout, true, total, () => {})))
   }
 }
 
@@ -312,7 +308,7 @@ test "a read before a fork is passed on, though it's confirmed after two execs" 
 
 // Looks once, as a run with --state does.
 fn after_another_run(last: Survey) -> Survey {
-  var survey = new_survey()
+  var survey = new_survey(only_r1())
   survey.resume(last.evidence())
   survey.look()
   _ = tasks.sleep(10ms)
@@ -320,7 +316,7 @@ fn after_another_run(last: Survey) -> Survey {
 }
 
 test "runs with --state give each worker just what it held or inherited" (steps: Steps) {
-  var family = Family.new(), survey = new_survey()
+  var family = Family.new(), survey = new_survey(only_r1())
   for step in steps {
     _ = tasks.sleep(step.pause.length)
     at = Int(step.who) % family.members.size
