@@ -13,8 +13,6 @@ import ./desk { Desk }
 import ./kernel { Kernel }
 import ./releases { Layout, Releases }
 import ./report { Doubts, Report }
-import ./restart
-import ./scout { Idle }
 import ./selection { Selection }
 import ./state { State }
 import ./survey { Survey }
@@ -117,47 +115,42 @@ fn open_survey(options: Options) -> Survey {
   Survey.new(releases, Selection { pids, names, trees, own_pid: unix.Process.pid() })
 }
 
-fn look_and_report(
-  options: Options,
-  edit survey: Survey,
-  edit state: State?,
-  edit watch: Watch?,
-) -> report.Outcome {
-  var gaps = List<Gap>(), idle = Idle {}
-  if edit watch is some(open) {
-    gaps =
-      sockets.until_signal([:int, :term, :hup], grace, () => open.run(edit survey, edit state)).0
-  }
+// Returns the gaps in what it could hear, as they were at the end.
+fn watch_until_stopped(edit watch: Watch, edit survey: Survey, edit state: State?) -> List<Gap> {
+  sockets.until_signal([:int, :term, :hup], grace, () => watch.run(edit survey, edit state)).0
+}
 
-  survey.look()
+fn warn_of_missing_workers(options: Options, survey: Survey) {
   for pid in options.pids + options.trees {
     if not survey.casebook.workers.by_pid.has(pid) {
       Log.line("halfold: process {pid} isn't running")
     }
   }
-
-  // The next run may find a release half removed, and a release's links may yet explain a worker's
-  // files. Otherwise it isn't worth listing them all.
-  if state is not none or survey.latest_findings(edit idle).any(finding => not finding.is_fine()) {
-    _ = survey.list_releases(edit idle)
-  } else {
-    survey.find_links(survey.latest_findings(edit idle), :usual, edit idle)
-  }
-
-  survey.find_links(
-    survey.findings(edit idle).filter(finding => restart.is_mixed(finding)),
-    :into_ignored,
-    edit idle,
-  )
-  findings = survey.latest_findings(edit idle)
-  doubts = Doubts { is_link_broken: survey.is_link_broken(), gaps }
-  for gap in gaps { gap.warn() }
-  full = Report { findings, casebook: survey.casebook, doubts }
-  io.write_stdout(full.text(options.lists()))
-  report.outcome(findings, doubts)
 }
 
-fn look_and_save(
+fn print_report(full: Report, lists: report.Lists) -> report.Outcome {
+  for gap in full.doubts.gaps { gap.warn() }
+  io.write_stdout(full.text(lists))
+  report.outcome(full.findings, full.doubts)
+}
+
+// A watch ends with a look, like any other run.
+fn look_and_report(options: Options, edit survey: Survey, gaps: List<Gap>) -> report.Outcome {
+  survey.look()
+  warn_of_missing_workers(options, survey)
+  findings = survey.final_findings(will_be_saved: options.state is not none)
+  doubts = Doubts { is_link_broken: survey.is_link_broken(), gaps }
+  print_report(Report { findings, casebook: survey.casebook, doubts }, options.lists())
+}
+
+fn save(survey: Survey, edit state: State?) {
+  if edit state is some(kept) {
+    kept.save(survey.evidence(), survey.scout.releases, () => {})
+  }
+}
+
+// Adds to the saved evidence, and saves it again however the run ends.
+fn run_survey(
   options: Options,
   edit survey: Survey,
   edit state: State?,
@@ -165,22 +158,21 @@ fn look_and_save(
 ) -> report.Outcome {
   if state is some(kept) { survey.resume(kept.load()) }
 
-  outcome = look_and_report(options, edit survey, edit state, edit watch) catch failure {
-    // A brief read can't be seen again, so it mustn't be lost to a closed pipe or a failed look.
-    survey.catch_up()
-    if edit state is some(kept) {
-      kept.save(survey.evidence(), survey.scout.releases, () => {}) catch e {
-        Log.line("halfold: {e}")
-      }
+  outcome = {
+    var gaps = List<Gap>()
+    if edit watch is some(open) {
+      gaps = watch_until_stopped(edit open, edit survey, edit state)
     }
 
+    look_and_report(options, edit survey, gaps)
+  } catch failure {
+    // A brief read can't be seen again, so it mustn't be lost to a closed pipe or a failed look.
+    survey.catch_up()
+    save(survey, edit state) catch e { Log.line("halfold: {e}") }
     fail failure
   }
 
-  if edit state is some(kept) {
-    kept.save(survey.evidence(), survey.scout.releases, () => {})
-  }
-
+  save(survey, edit state)
   outcome
 }
 
@@ -212,7 +204,7 @@ fn run(options: Options) -> report.Outcome {
 
   // Questions can wait while the evidence is loaded.
   var watch = open_watch(options, survey.scout.releases)
-  outcome = look_and_save(options, edit survey, edit state, edit watch) catch failure {
+  outcome = run_survey(options, edit survey, edit state, edit watch) catch failure {
     if take watch is some(open) { open.close(survey.scout.releases) }
     fail failure
   }

@@ -3,12 +3,13 @@ import ./casebook { Casebook, Judgment }
 import ./catalog { Catalog }
 import ./hashing { Digests }
 import ./releases { Depth, Listing, Releases }
+import ./restart
 import ./roster { Departed }
-import ./scout { Meanwhile, News, Scout }
+import ./scout { Idle, Meanwhile, News, Scout }
 import ./selection { Selection }
 import ./state { Evidence }
 import ./verdict { Verdict }
-import ./workers { Pid, Process }
+import ./workers { Identity, Pid, Process }
 
 pub data Finding {
   process: Process,
@@ -19,7 +20,13 @@ pub data Finding {
   hidden: Text?,      // why its files couldn't be listed at the last look
 }
 
-pub fn Finding.is_fine(self) -> Bool { @verdict is :unseen | :consistent(_) and not @is_outdated }
+fn Finding.is_fine(self) -> Bool { @verdict is :unseen | :consistent(_) and not @is_outdated }
+
+pub fn newly_mixed(findings: [Finding], called_mixed: Set<Identity>) -> List<Finding> {
+  findings.filter(
+    finding => restart.is_mixed(finding) and not called_mixed.has(finding.process.identity())
+  )
+}
 
 // All but `scout` is as it was when the survey last caught up with that. Each method that can take
 // long has `meanwhile` tend the scout as it goes, so that a watch never stops gathering.
@@ -137,12 +144,7 @@ pub fn Survey.list_releases(edit self, edit meanwhile: any Meanwhile) -> Int {
 }
 
 // Looks for links that these workers may have opened their files by.
-pub fn Survey.find_links(
-  edit self,
-  findings: [Finding],
-  depth: Depth,
-  edit meanwhile: any Meanwhile,
-) {
+fn Survey.find_links(edit self, findings: [Finding], depth: Depth, edit meanwhile: any Meanwhile) {
   var origins = Set<Text>()
   for finding in findings {
     for place, _ in @casebook.workers.by_pid[finding.process.pid].files {
@@ -267,7 +269,7 @@ pub fn Survey.latest_findings(edit self, edit meanwhile: any Meanwhile) -> List<
 }
 
 // Judges every worker against what the releases hold now.
-pub fn Survey.findings(edit self, edit meanwhile: any Meanwhile) -> List<Finding> {
+fn Survey.findings(edit self, edit meanwhile: any Meanwhile) -> List<Finding> {
   claim @casebook.has_same_subjects(old @casebook)
   claim if succeeds { @are_right(result) }
   claim if succeeds {
@@ -277,4 +279,40 @@ pub fn Survey.findings(edit self, edit meanwhile: any Meanwhile) -> List<Finding
   }
 
   @findings_after_comparing(@casebook.workers.by_pid.keys(), edit meanwhile)
+}
+
+// A worker may have used an inner link that came after the last listing, or is in an ignored
+// folder. So that's ruled out before it's called mixed, unless it has been already.
+pub fn Survey.double_check(
+  edit self,
+  take findings: List<Finding>,
+  called_mixed: Set<Identity>,
+  edit meanwhile: any Meanwhile,
+) -> List<Finding> {
+  proved require @are_right(findings)
+  claim @casebook.has_same_subjects(old @casebook)
+  claim if succeeds { @are_right(result) }
+
+  suspects = newly_mixed(findings, called_mixed)
+  if suspects.is_empty() { return findings }
+  @find_links(suspects, :into_ignored, edit meanwhile)
+  @latest_findings(edit meanwhile)
+}
+
+// The findings for the report that ends a run.
+pub fn Survey.final_findings(edit self, will_be_saved: Bool) -> List<Finding> {
+  claim @casebook.has_same_subjects(old @casebook)
+  claim if succeeds { @are_right(result) }
+
+  // The next run may find a release half removed, and a release's links may yet explain a worker's
+  // files. Otherwise it isn't worth listing them all.
+  var idle = Idle {}
+  if will_be_saved or @latest_findings(edit idle).any(finding => not finding.is_fine()) {
+    _ = @list_releases(edit idle)
+  } else {
+    @find_links(@latest_findings(edit idle), :usual, edit idle)
+  }
+
+  findings = @findings(edit idle)
+  @double_check(findings, Set(), edit idle)
 }

@@ -15,8 +15,8 @@ import ./releases { Releases }
 import ./report { Doubts, Lists, Report }
 import ./restart
 import ./state { State }
-import ./survey { Finding, Survey }
-import ./workers { Pid }
+import ./survey { Survey, newly_mixed }
+import ./workers { Identity }
 
 pub data Schedule { interval: Duration, total: Duration }
 
@@ -46,20 +46,11 @@ type Chores { comparing: Pace, listing: Pace }
 
 fn Chores.new() -> Chores { Chores { comparing: Pace.new(1ms), listing: Pace.new(10ms) } }
 
-// What has been printed, so that it isn't repeated. A worker is its number and its start time.
-type Announced { lists: Lists, mixed: Set<(Pid, Int)> = Set(), order: Text = "" }
-
-fn key_of(finding: Finding) -> (Pid, Int) { (finding.process.pid, finding.process.started) }
-
-fn Announced.is_newly_mixed(self, finding: Finding) -> Bool {
-  restart.is_mixed(finding) and not @mixed.has(key_of(finding))
-}
+// What has been printed, so that it isn't repeated.
+type Announced { lists: Lists, mixed: Set<Identity> = Set(), order: Text = "" }
 
 fn Announced.describe_new(self, judged: Report) -> Text {
-  judged.findings
-    .filter(finding => @is_newly_mixed(finding))
-    .map(finding => judged.describe(finding, @lists))
-    .join("")
+  newly_mixed(judged.findings, @mixed).map(finding => judged.describe(finding, @lists)).join("")
 }
 
 // However a watch ends, it has to be closed.
@@ -85,19 +76,10 @@ fn Watch.list_if_due(edit self, edit survey: Survey) {
   @chores.listing.run_if_due(() => survey.list_releases(edit @duties))
 }
 
-// A worker may have used a link that came after the last listing, or is in an ignored folder. So
-// that's ruled out before it's announced.
-fn Watch.checked_findings(edit self, edit survey: Survey) -> List<Finding> {
-  findings = survey.latest_findings(edit @duties)
-  suspects = findings.filter(finding => @announced.is_newly_mixed(finding))
-  if suspects.is_empty() { return findings }
-  survey.find_links(suspects, :into_ignored, edit @duties)
-  survey.latest_findings(edit @duties)
-}
-
 // Returns the workers that have become mixed, and the restart order if that's wanted and is new.
 fn Watch.news(edit self, edit survey: Survey, wants_order: Bool) -> Text {
-  findings = @checked_findings(edit survey)
+  latest = survey.latest_findings(edit @duties)
+  findings = survey.double_check(latest, @announced.mixed, edit @duties)
   judged = Report { findings, casebook: survey.casebook }
   (workers, order) = survey.scout.compute_aside(
     edit @duties,
@@ -109,7 +91,7 @@ fn Watch.news(edit self, edit survey: Survey, wants_order: Bool) -> Text {
 
   @announced.mixed.clear()
   for finding in findings {
-    if restart.is_mixed(finding) { @announced.mixed.add(key_of(finding)) }
+    if restart.is_mixed(finding) { @announced.mixed.add(finding.process.identity()) }
   }
 
   if order == @announced.order { return workers }

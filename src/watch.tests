@@ -8,7 +8,7 @@ import ./kernel { Kernel }
 import ./machine { FakeKernel, run_process, write }
 import ./releases { Layout, Releases }
 import ./selection { Selection }
-import ./workers { Process, Workers }
+import ./workers { Pid, Process, Workers }
 
 with Fs, Disk, Disks, FileInfo, FileControl = FakeDisk.new(),
   unix.Watch = FakeWatch.new(),

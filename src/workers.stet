@@ -8,7 +8,9 @@ pub type Pid = Int where it >= 1
 // Hundredths of a second since boot.
 pub type Ticks = Int
 
-// The number and the start time together identify a process.
+// Numbers are reused, so a process is known by its number and its start time together.
+pub data Identity { pid: Pid, started: Ticks }
+
 pub data Process {
   pid: Pid,
   started: Ticks,
@@ -17,7 +19,7 @@ pub data Process {
   image: Image = Image {},
 }
 
-fn Process.is_same(self, other: Process) -> Bool { @pid == other.pid and @started == other.started }
+pub fn Process.identity(self) -> Identity { Identity { pid: @pid, started: @started } }
 
 // `since` is the earliest that the worker may have got the file. An older halfold didn't save that.
 pub data Loaded { contents: Contents, since: Ticks? }
@@ -27,9 +29,7 @@ fn Loaded.may_precede(self, time: Ticks) -> Bool { @since is some(since) and sin
 // The worker with this number and start time forked a child, at that time.
 pub data Fork { pid: Pid, started: Ticks, time: Ticks }
 
-fn Fork.is_by(self, process: Process) -> Bool {
-  @pid == process.pid and @started == process.started
-}
+fn Fork.forker(self) -> Identity { Identity { pid: @pid, started: @started } }
 
 // One program of one process. An exec begins a new Worker.
 pub data Worker {
@@ -100,7 +100,7 @@ fn Worker.inherit(edit self, files: Map<Place, Loaded>, forked: Ticks) {
 // When the worker's line was forked from the reader, which had this image at the time `seen`. What
 // it read by then doesn't concern the copies of a later program.
 fn Worker.forked_from(self, reader: Process, seen: Ticks) -> Ticks? {
-  fork = try @forks.first_where(fork => fork.is_by(reader))
+  fork = try @forks.first_where(fork => fork.forker() == reader.identity())
   if fork.time <= seen or not @process.image.is_elsewhere(reader.image) { fork.time } else { none }
 }
 
@@ -233,7 +233,8 @@ fn Workers.forkers(self, elder: Process, image: Image, forked: Ticks) -> List<re
 
   var programs = List<read Worker>()
   for earlier in @replaced {
-    if earlier.worker.process.is_same(elder) and earlier.worker.may_have_forked(image, forked) {
+    if earlier.worker.process.identity() == elder.identity()
+        and earlier.worker.may_have_forked(image, forked) {
       programs.push(earlier.worker)
     }
   }
@@ -355,7 +356,7 @@ pub fn Workers.under_forebear(self, process: Process) -> Process {
 }
 
 pub fn Workers.has_heirs(self, process: Process) -> Bool {
-  @by_pid.any((_, worker) => worker.forks.any(fork => fork.is_by(process)))
+  @by_pid.any((_, worker) => worker.forks.any(fork => fork.forker() == process.identity()))
 }
 
 // Gives a reader's files to those who were forked from it before we heard of them. Returns the
@@ -388,7 +389,7 @@ pub fn Workers.pass_on(
 
   for edit earlier in @replaced {
     process = earlier.worker.process
-    if process.is_same(reader) and process.image.is_same_program(reader.image) {
+    if process.identity() == reader.identity() and process.image.is_same_program(reader.image) {
       earlier.worker.inherit(files, earlier.noticed)
     } else if earlier.worker.forked_from(reader, seen) is some(forked) {
       earlier.worker.inherit(files, forked)
