@@ -18,7 +18,7 @@ import ./procfs
 import ./releases { Releases }
 import ./state
 import ./survey { Finding }
-import ./workers { Pid, Process, Ticks }
+import ./workers { Identity, Pid, Ticks }
 
 const not_yet: u8 = 0
 const here_it_is: u8 = 1
@@ -44,7 +44,7 @@ pub unique type Desk {
   connection_count: Int = 0,
   questions: List<Question> = [],
   next_word: MonotonicTime,
-  askers: Set<Process> = Set(),  // A waiting one is still here between its questions.
+  askers: Set<Identity> = Set(),  // A waiting one is still here between its questions.
 } must finish
 
 // The listener needs descriptors for its events, and would lose them if askers took them all.
@@ -122,9 +122,9 @@ fn Desk.exchange(edit self, time: Duration) {
   }
 }
 
-fn asker_at(connection: net.Conn) -> Process? {
+fn asker_at(connection: net.Conn) -> Identity? {
   :known(peer) = Sockets.peer_credentials(connection) else return none
-  procfs.find(try Pid.of(peer.process))
+  procfs.find(try Pid.of(peer.process))?.identity()
 }
 
 fn Desk.take_question(edit self, take connection: net.Conn) {
@@ -147,10 +147,9 @@ pub fn Desk.without_askers(self, findings: [Finding]) -> List<Finding> {
   claim every finding in findings { finding.verdict is :unseen or result.has(finding) }
   claim every finding in result { findings.has(finding) }
 
-  askers = Set.of(@askers.map(asker => (asker.pid, asker.started)))
-  findings.filter(finding => {
-    finding.verdict is not :unseen or not askers.has((finding.process.pid, finding.process.started))
-  })
+  findings.filter(
+    finding => finding.verdict is not :unseen or not @askers.has(finding.process.identity())
+  )
 }
 
 const time_between_words = 100ms

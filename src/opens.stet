@@ -13,7 +13,7 @@ import ./image { Image }
 import ./kernel { FileId, Use }
 import ./procfs
 import ./scout { Look, Read }
-import ./workers { Pid, Process, Ticks }
+import ./workers { Identity, Pid, Process, Ticks }
 
 pub type Stage =
   | fresh      // It's likely to be closed in a moment.
@@ -37,10 +37,10 @@ pub fn Open.reads(self) -> List<Read> { @paths.map(path => Read { path, since: @
 fn Open.is_doubted(self) -> Bool { @stage is :doubted | :looked_at }
 
 // An exec closes files too, and that's not a read by the new program.
-data Key { pid: Pid, started: Int, image: Image, file: FileId }
+data Key { opener: Identity, image: Image, file: FileId }
 
 fn key_of(process: Process, use: Use) -> Key {
-  Key { pid: process.pid, started: process.started, image: process.image, file: use.file }
+  Key { opener: process.identity(), image: process.image, file: use.file }
 }
 
 // `written` has the files that were closed after writing in this round of the queue, and
@@ -65,16 +65,14 @@ pub fn Opens.unconfirmed<E>(self, is_wanted: fn(Process, Str) -> Bool fails E) -
 
 // A look dates each file at the look before, but its open may show that it came much later.
 pub fn Opens.date(self, edit look: Look) {
-  var dates = Map<(Pid, Ticks, Text), Ticks>()
+  var dates = Map<(Identity, Text), Ticks>()
   for _, open in @unclosed {
-    for path in open.paths {
-      dates[(open.process.pid, open.process.started, path)] = open.since
-    }
+    for path in open.paths { dates[(open.process.identity(), path)] = open.since }
   }
 
   for edit holding in look.holdings {
     for edit read in holding.reads {
-      since = dates.get((holding.process.pid, holding.process.started, read.path)) else continue
+      since = dates.get((holding.process.identity(), read.path)) else continue
       read.since = max(read.since, since)
     }
   }

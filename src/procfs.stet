@@ -4,7 +4,7 @@ import io
 import system
 import ./image { Addresses, Image }
 import ./kernel { FileId, Kernel }
-import ./workers { Pid, Process, Ticks }
+import ./workers { Identity, Pid, Process, Ticks }
 
 // The process is running, but the system won't say what it uses.
 pub data Hidden { reason: Text }
@@ -89,12 +89,12 @@ pub fn ticks_at(moment: Moment) -> Ticks { ticks() - (Clock.now() - moment).ms()
 pub fn boot_id() -> Text { io.read_text("/proc/sys/kernel/random/boot_id").trim() }
 
 // The process as it is now, or none if it has ended.
-pub fn find_again(process: Process) -> Process? {
-  now = try find(process.pid)
-  if now.started == process.started { now } else { none }
+pub fn find_again(identity: Identity) -> Process? {
+  now = try find(identity.pid)
+  if now.identity() == identity { now } else { none }
 }
 
-pub fn is_running(process: Process) -> Bool { find_again(process) is not none }
+pub fn is_running(identity: Identity) -> Bool { find_again(identity) is not none }
 
 fn read_maps(thread: Pid) -> List<u8> {
   io.read("/proc/{thread}/maps") catch e { fail Hidden { reason: e.unquoted() } }
@@ -135,12 +135,12 @@ fn paths_held_by(pid: Pid) -> List<Text> {
 // The files that the process has mapped, or has open for reading. There are none if it has ended.
 pub fn files_in_use(process: Process) -> List<Text> {
   paths = paths_held_by(process.pid) catch hidden {
-    if is_running(process) { fail hidden }
+    if is_running(process.identity()) { fail hidden }
     return []
   }
 
   // If the number was reused meanwhile, or there was an exec, there's no telling whose they are.
-  if find_again(process)?.image == process.image { paths } else { [] }
+  if find_again(process.identity())?.image == process.image { paths } else { [] }
 }
 
 // The files that the process could write to. This fails if it has ended or can't be inspected.

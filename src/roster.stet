@@ -103,7 +103,7 @@ pub fn Roster.keep_running(edit self, running: Map<Pid, Process>) {
   }
 
   for pid in @workers.by_pid.keys() {
-    if running.get(pid)?.started != @workers.by_pid[pid].process.started { @keep_for_judging(pid) }
+    if not @workers.by_pid[pid].process.identity().is_among(running) { @keep_for_judging(pid) }
   }
 
   @workers.keep_running(running)

@@ -179,7 +179,7 @@ fn Scout.line_of<E>(self, worker: Process, find: fn(Pid) -> Process? fails E) ->
 fn Scout.line_of_reader(self, reader: Process) -> List<Process> {
   if @roster.workers.is_current(reader) { return [reader] }
   if not @is_worker(reader, pid => procfs.find(pid)) { return [] }
-  @line_of(procfs.find_again(reader) else return [], pid => procfs.find(pid))
+  @line_of(procfs.find_again(reader.identity()) else return [], pid => procfs.find(pid))
 }
 
 // Admits a worker, after any of its elders that are workers too.

@@ -21,6 +21,10 @@ pub data Process {
 
 pub fn Process.identity(self) -> Identity { Identity { pid: @pid, started: @started } }
 
+pub fn Identity.is_among(self, running: Map<Pid, Process>) -> Bool {
+  running.get(@pid)?.identity() == self
+}
+
 // `since` is the earliest that the worker may have got the file. An older halfold didn't save that.
 pub data Loaded { contents: Contents, since: Ticks? }
 
@@ -120,12 +124,16 @@ pub Workers is Bytes { is_saved = true }
 
 pub fn Workers.new() -> Workers { Workers { by_pid: Map() } }
 
+fn Workers.has_identity(self, identity: Identity) -> Bool {
+  @by_pid.get(identity.pid)?.process.identity() == identity
+}
+
 // Whether this very process is a worker, and not just an earlier one that had its number.
 pub fn Workers.has(self, process: Process) -> Bool {
   claim result
     == (@by_pid.has(process.pid) and @by_pid[process.pid].process.started == process.started)
 
-  @by_pid.get(process.pid) is some(worker) and worker.process.started == process.started
+  @has_identity(process.identity())
 }
 
 // Whether the process is a worker, and has run exec since it was last seen.
@@ -349,9 +357,7 @@ pub fn Workers.record(edit self, process: Process, file: File, since: Ticks) {
 // when a process between them ends.
 pub fn Workers.under_forebear(self, process: Process) -> Process {
   if not @has(process) { return process }
-  fork = @by_pid[process.pid].forks.first_where(
-    fork => @by_pid.get(fork.pid)?.process.started == fork.started
-  )
+  fork = @by_pid[process.pid].forks.first_where(fork => @has_identity(fork.forker()))
   Process { ..process, parent: fork?.pid else process.parent }
 }
 
@@ -468,7 +474,7 @@ pub fn Workers.keep_running(edit self, running: Map<Pid, Process>) {
 
   claim every pid, _ in @by_pid { (old @by_pid).has(pid) }
 
-  @by_pid.retain((pid, worker) => running.get(pid)?.started == worker.process.started)
+  @by_pid.retain((_, worker) => worker.process.identity().is_among(running))
 }
 
 // Forgets what workers had before an exec, once each copy of that program is a worker or has ended.
@@ -476,9 +482,9 @@ pub fn Workers.keep_running(edit self, running: Map<Pid, Process>) {
 pub fn Workers.forget_replaced(edit self, running: Map<Pid, Process>, listed: Ticks) {
   if @replaced.is_empty() { return }
   copies = running.values().filter(process => process.image.is_copy and not @has(process))
-  @replaced.retain(earlier => {
+  @replaced = @replaced.filter(earlier => {
     process = earlier.worker.process
-    if @by_pid.get(process.pid)?.process.started != process.started { return false }
+    if not @has(process) { return false }
     earlier.noticed >= listed
       or copies.any(other => other.image.addresses == process.image.addresses)
   })
