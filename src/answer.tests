@@ -43,7 +43,7 @@ const with_doubts =
 test "an answer with doubts and aliases is read as it was sent" {
   sent = codec.from_hex(with_doubts) else panic("it's hex")
   answer = bytes.try_decode<Answer>(sent) else panic("it can be read")
-  expect answer.doubts.is_link_broken
+  expect answer.doubts.is_current_link_broken
   expect answer.doubts.gaps == [Gap { release: "/r2", cause: :too_many_watches }]
   expect answer.findings[0].verdict is :mixed([file]) and file.aliases == ["main.py"]
   expect answer.text([], :short)

@@ -4,7 +4,7 @@ import glob { Gitignore }
 import tasks
 import ./aside
 import ./catalog { Catalog, Contents, File, Place }
-import ./links { Link, Links }
+import ./inner_links { InnerLink, InnerLinks }
 import ./verdict { Verdict }
 import ./workers { Loaded, Pid, Worker, Workers }
 
@@ -45,7 +45,7 @@ pub spec fn is_right(
 
 // The files that a worker is judged by. An earlier run may have recorded some that this one is told
 // to ignore.
-pub fn counted(files: Map<Place, Loaded>, ignored: Gitignore, links: Links) -> List<File> {
+pub fn counted(files: Map<Place, Loaded>, ignored: Gitignore, links: InnerLinks) -> List<File> {
   claim every file in result {
     files.get(file.place)?.contents == file.contents and file.aliases == links.aliases(file.place)
   }
@@ -177,7 +177,7 @@ pub fn Casebook.note_borrowed(edit self, release: Text, places: Set<Place>) {
 
 // Records the release's inner links. A worker may have used one that has since been removed or
 // moved, so they're remembered too.
-pub fn Casebook.note_links(edit self, release: Text, links: [Link]) {
+pub fn Casebook.note_inner_links(edit self, release: Text, links: [InnerLink]) {
   claim identical(@workers, old @workers) and identical(@catalog.releases, old @catalog.releases)
 
   if links.all(link => @catalog.links.has(release, link)) { return }
@@ -236,7 +236,7 @@ fn record_all(edit catalog: Catalog, found: Map<Place, Contents>) -> Set<Text> {
   changed
 }
 
-fn uses_any(worker: Worker, paths: Set<Text>, links: Links) -> Bool {
+fn uses_any(worker: Worker, paths: Set<Text>, links: InnerLinks) -> Bool {
   claim result == any place, _ in worker.files {
     paths.has(place.path) or any alias in links.aliases(place) { paths.has(alias) }
   }

@@ -1,5 +1,5 @@
 // What is known about the files in each release, and whether a release could have supplied a file.
-import ./links { Links }
+import ./inner_links { InnerLinks }
 
 // A SHA-256 digest. Two files with the same digest are taken to have the same bytes.
 pub type Digest = [u8; 32]
@@ -21,10 +21,10 @@ pub data Catalog {
   // The contents are listed by release, and then by path.
   releases: Map<Text, Map<Text, Contents>> = Map(),
 
-  // The kernel names a file by where its links led. So a worker of one release is seen using the
-  // files that its links lead to in others, which are listed here.
+  // The kernel names a file by where its symlinks led. So a worker of one release is seen using the
+  // files that its symlinks lead to in others, which are listed here.
   borrowed: Map<Text, Set<Place>> = Map(),
-  links: Links = Links {},
+  links: InnerLinks = InnerLinks {},
 }
 
 // Whether a worker could have got the file at this place by opening a path in `release`.

@@ -159,7 +159,7 @@ pub fn deploy_two_releases() {
   }
 }
 
-pub fn point_link_at(release: Str) {
+pub fn point_current_at(release: Str) {
   io.remove("/srv/current")
   file_details.make_symlink(system.any_path(release), "/srv/current")
 }

@@ -49,7 +49,7 @@ claim never uses unix.ProcessControl except [Kernel, unix.ProcessControl.umask]
 data Options {
   folders: List<cli.File>,  // a release's folder
   parent: cli.File?,        // every folder in this one is a release
-  link: cli.File?,          // the link that points at the current release
+  current_link: cli.File?,  // the link that points at the current release
   ignored: List<Text>,      // leave out files that match this gitignore pattern
   pids: List<Pid>,          // a worker's process number, or with --ask one to ask about
   names: List<Text>,        // every process with this name is a worker
@@ -68,7 +68,8 @@ data Options {
     ask or not (pids.is_empty() and names.is_empty() and trees.is_empty()),
     "choose the workers with --pid, --name or --tree",
     not ask or state is not none, "--ask needs the watch's --state",
-    not ask or (folders.is_empty() and parent is none and link is none and ignored.is_empty()),
+    not ask
+      or (folders.is_empty() and parent is none and current_link is none and ignored.is_empty()),
     "--ask goes by the watch's own releases and patterns",
     not ask or (names.is_empty() and trees.is_empty()), "--ask goes by the watch's own workers",
     not ask or (not watch and total is none and interval is none),
@@ -80,7 +81,7 @@ data Options {
 Options is cli.Cli {
   folders as "RELEASE"
   parent as "-r --releases FOLDER"
-  link as "-c --current LINK"
+  current_link as "-c --current LINK"
   ignored as "-i --ignore PATTERN"
   pids as "-p --pid PID"
   names as "-n --name NAME"
@@ -107,7 +108,7 @@ fn open_survey(options: Options) -> Survey {
   releases = Releases.open(Layout {
     folders: options.folders.map(folder => folder.path()),
     parent: options.parent?.path(),
-    link: options.link?.path(),
+    current_link: options.current_link?.path(),
     ignored: options.ignored,
   })
 
@@ -139,7 +140,7 @@ fn look_and_report(options: Options, edit survey: Survey, gaps: List<Gap>) -> re
   survey.look()
   warn_of_missing_workers(options, survey)
   findings = survey.final_findings(will_be_saved: options.state is not none)
-  doubts = Doubts { is_link_broken: survey.is_link_broken(), gaps }
+  doubts = Doubts { is_current_link_broken: survey.is_current_link_broken(), gaps }
   print_report(Report { findings, casebook: survey.casebook, doubts }, options.lists())
 }
 

@@ -10,7 +10,9 @@ import tasks
 import unix
 import ./image { Addresses, Image }
 import ./kernel { Batch, Kernel }
-import ./machine { FakeKernel, deploy_two_releases, end_process, point_link_at, run_process, write }
+import ./machine {
+  FakeKernel, deploy_two_releases, end_process, point_current_at, run_process, write,
+}
 import ./workers { Process }
 
 with Fs, Disk, Disks, FileInfo, FileControl = FakeDisk.new(),
@@ -104,7 +106,7 @@ test "a worker is outdated only if the current release can't explain its files" 
 test "a link to a folder inside a release makes that release current" {
   deploy_two_releases()
   write("{r2}/public/index.php", "index")
-  point_link_at("{r2}/public")
+  point_current_at("{r2}/public")
   run_process(web(7), ["{r2}/public/index.php", "{r2}/app.so"])
   run = halfold("-r /srv/releases -c /srv/current -p 7")
   expect run.exit_code == 0 and run.output.starts_with("Releases: r1, r2\nCurrent: r2\n")
@@ -134,7 +136,7 @@ fn link_in(release: Str, path: Str, target: Str) {
 
 test "identical bytes behind a link don't make a worker mixed, and other bytes do" {
   for release in [r1, r2] { write("{release}/app.py", release) }
-  point_link_at(r2)
+  point_current_at(r2)
   var path = "themes/form.html"
   if each(true, false) {
     write("{r1}/form.html", "same")
@@ -167,7 +169,7 @@ test "identical bytes behind a link don't make a worker mixed, and other bytes d
 
 test "a link to the top that both releases share, or to a folder above them, hides nobody" {
   deploy_two_releases()
-  point_link_at(r2)
+  point_current_at(r2)
   target = each("/srv/current", "..", "/srv", r1, r2)
   for release in [r1, r2] { link_in(release, "link", target) }
   run_process(web(7), ["{r1}/app.so", "{r2}/form.html"])
@@ -317,7 +319,7 @@ test "a wrong state folder or a wrong way to ask is refused with its reason" {
 test "a worker that opens all its files in the current release is left alone" {
   deploy_two_releases()
   for release in [r1, r2] { write("{release}/public/css/site.css", release) }
-  point_link_at(r2 + each("", "/public", "/public/css"))
+  point_current_at(r2 + each("", "/public", "/public/css"))
   releases = each("-r /srv/releases", "{r1} {r2}")
 
   // Its library may be a link, or be below one, and may lead on to another.
@@ -416,12 +418,12 @@ test "a watch takes back its word when the new release gets an identical file la
   deploy_two_releases()
   Kernel.is_privileged = each(true, false)
   write("{r1}/late.py", "late")
-  point_link_at(r1)
+  point_current_at(r1)
   run_process(web(7), ["{r1}/late.py"])
   run = watch_while("--for 1m -c /srv/current", () => {
     pause()
     if each(true, false) { write("{r2}/late.py", "la") }  // It may be half written.
-    point_link_at(r2)
+    point_current_at(r2)
     pause()
     write("{r2}/late.py", "late")
   })
@@ -444,14 +446,14 @@ test "a watch names a worker that an edit to a release has left mixed" {
 test "removing the old release under a watch doesn't make a worker mixed" {
   deploy_two_releases()
   Kernel.is_privileged = each(true, false)
-  point_link_at(r1)
+  point_current_at(r1)
   run_process(web(7), ["{r1}/app.so"])
   path = each("lib.so", "late.so")
   run = watch_while("--for 1m -c /srv/current", () => {
     pause()
     for release in [r1, r2] { write("{release}/late.so", "late") }
     pause()
-    point_link_at(r2)
+    point_current_at(r2)
     io.remove("/srv/releases/r1/{path}")
     pause()
     run_process(web(7), ["{r2}/{path}"])
@@ -481,14 +483,14 @@ test "a file that the old release never had leaves a worker mixed, even once tha
 test "a file that's dropped from a release before it becomes current isn't one of its files" {
   deploy_two_releases()
   write("{r1}/old.so", "old")
-  point_link_at(r1)
+  point_current_at(r1)
   run_process(web(7), ["{r1}/old.so"])
   run = watch_while("--for 1m -c /srv/current", () => {
     // Some deploys begin with a copy of the last release.
     write("{r2}/old.so", "old")
     pause()
     io.remove("/srv/releases/r2/old.so")
-    point_link_at(r2)
+    point_current_at(r2)
     run_process(web(7), ["{r2}/form.html"])
   })
 
@@ -498,13 +500,13 @@ test "a file that's dropped from a release before it becomes current isn't one o
 test "a dropped file is forgotten even if a worker reads from the release as it becomes current" {
   deploy_two_releases()
   for release in [r1, r2] { write("{release}/old.so", "old") }
-  point_link_at(r1)
+  point_current_at(r1)
   run_process(web(7), ["{r1}/old.so"])
   run = watch_while("--for 3s -c /srv/current", () => {
     // This tries each part of a round of the watch.
     _ = tasks.sleep(2s + 5ms * each(0..30))
     io.remove("/srv/releases/r2/old.so")
-    point_link_at(r2)
+    point_current_at(r2)
     Kernel.read_briefly(web(7), "{r2}/form.html")
   })
 
@@ -855,11 +857,11 @@ test "a file that's dropped from the next release between runs isn't one of its 
   boot("first")
   deploy_two_releases()
   for release in [r1, r2] { write("{release}/old.so", "old") }
-  point_link_at(r1)
+  point_current_at(r1)
   run_process(web(7), ["{r1}/old.so"])
   expect halfold("{with_state} -c /srv/current").exit_code == 0
   io.remove("/srv/releases/r2/old.so")
-  point_link_at(r2)
+  point_current_at(r2)
   run_process(web(7), ["{r2}/form.html"])
   expect halfold("{with_state} -c /srv/current").exit_code == 1
 }
@@ -986,7 +988,7 @@ test "a child learns the bytes of a file that couldn't be read when it inherited
 
 test "a master goes before its mixed grandchild, even when the process between them has ended" {
   master = saved_master()
-  point_link_at(r2)
+  point_current_at(r2)
   child = child_of(master, 8)
   grandchild = child_of(child, 9)
   for process in [child, grandchild] { run_process(process) }
@@ -1001,7 +1003,7 @@ test "a master goes before its mixed grandchild, even when the process between t
 test "a state folder in a release, or among them, is refused before anything is written" {
   boot("first")
   deploy_two_releases()
-  point_link_at(r2)
+  point_current_at(r2)
   run_process(web(7), ["{r1}/app.so"])
   arguments = each(
     "{r1} {r2} --state {r1}",
@@ -1026,10 +1028,10 @@ test "a state folder may be above the releases, or be linked to from one" {
 test "a watch doesn't save once the state folder has become part of a release" {
   boot("first")
   deploy_two_releases()
-  point_link_at(r1)
+  point_current_at(r1)
   run = watch_while("-c /srv/current --state /next/state --for 3m", () => {
     pause()
-    point_link_at("/next")
+    point_current_at("/next")
   })
 
   expect run.exit_code == 2 and io.list_names("/next/state").is_empty()
@@ -1037,7 +1039,7 @@ test "a watch doesn't save once the state folder has become part of a release" {
 
 test "a run without --state changes nothing on the disk" {
   deploy_two_releases()
-  point_link_at(r2)
+  point_current_at(r2)
   run_process(web(7), ["{r1}/app.so", "{r2}/form.html"])
   changes = Fs.changes_tried
   expect halfold("-r /srv/releases -c /srv/current -p 7 {each("", "--for 2m")}").exit_code == 1
@@ -1128,7 +1130,7 @@ fn ask_watch(arguments: Str = "") -> Run {
 fn asked_watch(scene: concurrent fn() fails io.Error) -> Run {
   boot("first")
   deploy_two_releases()
-  point_link_at(r1)
+  point_current_at(r1)
   watch_while("-c /srv/current --state /state --interval 1h --for 1m", () => {
     _ = tasks.sleep(1s)
     scene()
@@ -1162,7 +1164,7 @@ test "each answer takes in what came just before its question, and the watch car
     fine = ask_watch()
     expect fine.exit_code == 0 and fine.output.contains("Worker 7 (web) fits r1, by 1 file.\n1 w")
 
-    point_link_at(r2)
+    point_current_at(r2)
     outdated = ask_watch()
     expect outdated.exit_code == 0 and outdated.output.contains("Current: r2\n")
     expect outdated.output.ends_with("1. 7 (web): outdated")
@@ -1203,7 +1205,7 @@ fn start_outdated(process: Process) {
   run_process(process)
   Kernel.read_briefly(process, "{r1}/app.so")
   _ = tasks.sleep(1s)
-  point_link_at(r2)
+  point_current_at(r2)
 }
 
 test "an answer waits for a read to be confirmed, which is quick if the file is still open" {
@@ -1343,7 +1345,7 @@ fn busy_watch(work: Work, delay: Duration, scene: concurrent fn() fails io.Error
   sim.set_max_delay(0ms)  // On a real disk, a call doesn't hand the core to another task.
   boot("first")
   deploy_two_releases()
-  point_link_at(r1)
+  point_current_at(r1)
   paths = List.filled_by(150, number => "lib/{number}.py")
   for release in ["/srv/releases/r0", r1, r2] {
     for path in paths { write("{release}/{path}", "") }
@@ -1363,7 +1365,7 @@ fn busy_watch(work: Work, delay: Duration, scene: concurrent fn() fails io.Error
     () => {
       _ = tasks.sleep(25s)
       match work {
-        :deploy => point_link_at(r2)
+        :deploy => point_current_at(r2)
         :clearing_out => io.rename("/srv/releases/r0", "/srv/trash")
         :new_worker => hold(5, paths.map(path => "{r2}/{path}"))
         :question => {}
@@ -1575,14 +1577,14 @@ test "a link that leads nowhere doesn't pass a wait, and all is as usual once it
   mended = "Releases: r1, r2\nCurrent: r1\n{rest}"
   _ = asked_watch(() => {
     run_process(web(7), ["{r1}/app.so"])
-    point_link_at("/srv/releases/r22")
+    point_current_at("/srv/releases/r22")
     expect timed(() => expect ask_watch("--wait 2s") == Run { exit_code: 3, output: broken }) >= 2s
 
     _ = tasks.all(
       () => expect ask_watch("--wait 40s") == Run { exit_code: 0, output: mended },
       () => {
         pause()
-        point_link_at(r1)
+        point_current_at(r1)
       },
     )
   })
@@ -1594,12 +1596,12 @@ type Links = List<Link> where it.size <= 4
 
 fn Link.make(self) {
   match self {
-    :to_r1 => point_link_at(r1)
-    :to_r2 => point_link_at(r2)
+    :to_r1 => point_current_at(r1)
+    :to_r2 => point_current_at(r2)
     :removed => io.remove("/srv/current")
-    :to_nothing => point_link_at("/srv/releases/r22")
-    :to_a_file => point_link_at("{r2}/app.so")
-    :to_itself => point_link_at("/srv/current")
+    :to_nothing => point_current_at("/srv/releases/r22")
+    :to_a_file => point_current_at("{r2}/app.so")
+    :to_itself => point_current_at("/srv/current")
   }
 }
 
@@ -1640,7 +1642,7 @@ test "nobody is told that all is well while the link leads nowhere, however it's
 
 test "a look or a watch that starts with a link that leads nowhere is an error" {
   deploy_two_releases()
-  if each(true, false) { point_link_at("/srv/releases/r22") }
+  if each(true, false) { point_current_at("/srv/releases/r22") }
   expect halfold("-r /srv/releases -c /srv/current -p 4194303 {each("", "--for 1s")}")
     == Run { exit_code: 2, output: "" }
   expect halfold("-r /srv/releases -c /srv/releases/r22 -p 4194303")
@@ -1695,7 +1697,7 @@ test "all is said to be well just when each folder that isn't ignored is covered
   set_time_limit(120s)
   boot("first")
   deploy_two_releases()
-  point_link_at(r1)
+  point_current_at(r1)
   run_process(web(7), ["{r1}/app.so"])
   Fs.max_watches = 1 + Int(room)
   run = watch_while(
@@ -1811,7 +1813,7 @@ fn deploy_letters() {
     write("{release}/same.txt", "same")
   }
 
-  point_link_at(r2)
+  point_current_at(r2)
 }
 
 fn letters_in(release: Str, letters: Str) -> List<Text> {
@@ -2042,7 +2044,7 @@ fn Model.play(edit self, step: Step) {
       @on_disk.retain((place, _) => place.0 != release)
     }
     :deploy(release) => if @present.has(release) and release != @current {
-      point_link_at(folder_of(release))
+      point_current_at(folder_of(release))
       @current = release
       if not @all_loads().any(load => load.release == release) {
         @last_had.retain((place, _) => place.0 != release or @on_disk.has(place))
@@ -2120,7 +2122,7 @@ fn set_up(layout: [Version?; 9]) -> Model {
     }
   }
 
-  point_link_at(r1)
+  point_current_at(r1)
   for slot in Slot.all { run_process(start.process(slot)) }
   start
 }

@@ -1,23 +1,26 @@
 // Which folders are releases, and which of them a path belongs to.
+//
+// The current link is the one that a deploy moves. A symlink in a release is an inner link if it
+// stays in that release, and if it leads into another, the files that it reaches are borrowed.
 import glob
 import io
 import system
 import tasks
 import ./catalog { Place }
-import ./links { Link }
+import ./inner_links { InnerLink }
 
 pub data Layout {
   folders: List<Path> = [],
-  parent: Path? = none,      // Each folder in this one is a release.
-  link: Path? = none,        // It points at the current release.
-  ignored: List<Text> = [],  // gitignore patterns, relative to a release
+  parent: Path? = none,        // Each folder in this one is a release.
+  current_link: Path? = none,  // It points at the current release.
+  ignored: List<Text> = [],    // gitignore patterns, relative to a release
 }
 
 pub type Releases {
   named: List<Text>,  // real paths, which stay here even if their folders are removed
   parent: Text?,
-  link: Path?,
-  target: Text? = none,  // where the link led at the last refresh
+  current_link: Path?,
+  target: Text? = none,  // where the current link led at the last refresh
   pub readonly ignored: glob.Gitignore,
   pub readonly present: List<Text> = [],  // all that were there at the last refresh, sorted
   pub readonly current: Text?,
@@ -38,8 +41,8 @@ pub fn Releases.open(layout: Layout) -> Releases {
   var releases = Releases {
     named: layout.folders.map(folder => real_folder(folder)),
     parent: layout.parent.map(parent => real_folder(parent)),
-    link: layout.link,
-    current: layout.link.map(link => real_folder(link)),
+    current_link: layout.current_link,
+    current: layout.current_link.map(link => real_folder(link)),
     ignored: glob.parse_gitignore(layout.ignored.join("\n")),
   }
 
@@ -47,13 +50,15 @@ pub fn Releases.open(layout: Layout) -> Releases {
   releases
 }
 
-fn Releases.follow_link(self) -> Text? { real_folder_if_any(try @link) }
+fn Releases.follow_current_link(self) -> Text? { real_folder_if_any(try @current_link) }
 
 // This is much cheaper than a refresh.
-pub fn Releases.has_link_moved(self) -> Bool { @follow_link() != @target }
+pub fn Releases.has_current_link_moved(self) -> Bool { @follow_current_link() != @target }
 
-// Whether the link was missing or led to no folder, at the last refresh.
-pub fn Releases.is_link_broken(self) -> Bool { @link is not none and @target is none }
+// Whether the current link was missing or led to no folder, at the last refresh.
+pub fn Releases.is_current_link_broken(self) -> Bool {
+  @current_link is not none and @target is none
+}
 
 pub fn Releases.refresh(edit self) {
   var paths = copy @named
@@ -66,7 +71,7 @@ pub fn Releases.refresh(edit self) {
   @present.dedup()
 
   // `ln -sf` may remove the link for a moment, and then the last release stays current.
-  @target = @follow_link()
+  @target = @follow_current_link()
   if @target is some(target) {
     // The link may point inside a release, as at its web root.
     release = if @present.has(target) { target } else { @place_of(target)?.release else target }
@@ -143,22 +148,23 @@ fn real_path_if_any(path: Str) -> Text? {
   io.real_path(system.any_path(path)) catch _ { none }
 }
 
-fn links_among(folder: Str, entries: [io.WalkEntry]) -> List<Text> {
+fn symlinks_among(folder: Str, entries: [io.WalkEntry]) -> List<Text> {
   entries.filter(entry => entry.stat.kind is :link).map(entry => "{folder}/{entry.name}")
 }
 
-// The places in other releases that these links of a release lead to, and the files below them. A
-// link to a whole release, such as the previous one, doesn't count, or nobody would ever be mixed.
-fn Releases.borrowed_by(self, release: Str, take links: List<Text>) -> Set<Place> {
+// The places in other releases that these symlinks of a release lead to, and the files below them.
+// A link to a whole release, such as the previous one, doesn't count, or nobody would ever be
+// mixed.
+fn Releases.borrowed_by(self, release: Str, take symlinks: List<Text>) -> Set<Place> {
   var borrowed = Set<Place>()
-  while links.pop() is some(link) {
-    target = real_path_if_any(link) else continue
+  while symlinks.pop() is some(symlink) {
+    target = real_path_if_any(symlink) else continue
     place = @place_of(target) else continue
     if place.release == release or borrowed.has(place) { continue }
     borrowed.add(place)
 
     entries = @entries_in(target, "{place.path}/")
-    links.append(links_among(target, entries))
+    symlinks.append(symlinks_among(target, entries))
     for entry in entries {
       if entry.stat.kind is :file and @locate("{target}/{entry.name}") is some(file) {
         borrowed.add(file)
@@ -183,21 +189,21 @@ fn Releases.inner_target(self, release: Str, path: Str) -> Text? {
   if is_shared { none } else { "" }
 }
 
-fn Releases.inner_links_among(self, release: Str, entries: [io.WalkEntry]) -> List<Link> {
+fn Releases.inner_links_among(self, release: Str, entries: [io.WalkEntry]) -> List<InnerLink> {
   entries.filter_map(entry => {
     if entry.stat.kind is not :link { return none }
-    Link { path: entry.name, target: try @inner_target(release, entry.name) }
+    InnerLink { path: entry.name, target: try @inner_target(release, entry.name) }
   })
 }
 
-pub fn Releases.inner_links(self, release: Str, depth: Depth) -> List<Link> {
+pub fn Releases.inner_links(self, release: Str, depth: Depth) -> List<InnerLink> {
   @inner_links_among(release, @entries_in(release, "", depth))
 }
 
 pub data Listing {
   files: List<Text>,     // apart from ignored ones, and those below a link to a folder
-  borrowed: Set<Place>,  // what its links lead to in other releases
-  links: List<Link>,     // those that stay inside it
+  borrowed: Set<Place>,  // what its symlinks lead to in other releases
+  inner_links: List<InnerLink>,
 }
 
 pub fn Releases.list(self, release: Str) -> Listing {
@@ -209,8 +215,8 @@ pub fn Releases.list(self, release: Str) -> Listing {
 
   Listing {
     files,
-    borrowed: @borrowed_by(release, links_among(release, entries)),
-    links: @inner_links_among(release, entries),
+    borrowed: @borrowed_by(release, symlinks_among(release, entries)),
+    inner_links: @inner_links_among(release, entries),
   }
 }
 

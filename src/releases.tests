@@ -61,7 +61,7 @@ test "ignored files have no place" {
 test "whatever the link points at is a release, and stays one" {
   for release in ["r1", "r2", "r3"] { write("/srv/{release}/app.py", "") }
   file_details.make_symlink("/srv/r3", "/srv/current")
-  var releases = Releases.open(Layout { folders: ["/srv/r1"], link: "/srv/current" })
+  var releases = Releases.open(Layout { folders: ["/srv/r1"], current_link: "/srv/current" })
   io.remove("/srv/current")
   releases.refresh()
   expect releases.current == "/srv/r3"

@@ -1,4 +1,5 @@
 // Words the findings, and decides the exit code.
+import bytes { Bytes }
 import printf
 import ./casebook { Casebook }
 import ./catalog { File }
@@ -17,12 +18,15 @@ pub table Outcome | exit_code: u8 {
 }
 
 // What keeps us from vouching for a deploy, whatever the workers' files show.
-pub data Doubts { is_link_broken: Bool = false, gaps: List<Gap> = [] }
+pub data Doubts { is_current_link_broken: Bool = false, gaps: List<Gap> = [] }
+
+// An answer keeps the name that older watches send.
+pub Doubts is Bytes { is_current_link_broken as "is_link_broken" }
 
 pub fn Doubts.is_empty(self) -> Bool {
-  claim result == (not @is_link_broken and @gaps.size == 0)
+  claim result == (not @is_current_link_broken and @gaps.size == 0)
 
-  not @is_link_broken and @gaps.is_empty()
+  not @is_current_link_broken and @gaps.is_empty()
 }
 
 pub data Report { findings: [Finding], casebook: read Casebook, doubts: Doubts = Doubts {} }
@@ -161,7 +165,7 @@ pub fn describe_order(order: [Finding], findings: [Finding]) -> Text {
 pub fn Report.heading(self) -> Text {
   var text = "Releases: {@names(@casebook.releases)}\n"
   if @casebook.current is some(current) {
-    note = if @doubts.is_link_broken { " (but the link now leads nowhere)" } else { "" }
+    note = if @doubts.is_current_link_broken { " (but the link now leads nowhere)" } else { "" }
     text.add("Current: {@name(current)}{note}\n")
   }
 

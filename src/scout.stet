@@ -159,7 +159,7 @@ fn Scout.note_use(edit self, process: Process, read: Read, reading: Reading) -> 
 
 fn Scout.note_uses(edit self, process: Process, seen: Ticks, reads: [Read], reading: Reading) {
   // A deploy has to be noted before the reads that followed it, or it would pass for a rollback.
-  if @releases.has_link_moved() { @refresh_releases() }
+  if @releases.has_current_link_moved() { @refresh_releases() }
   news = Map.of_pairs(reads.filter_map(read => @note_use(process, read, reading)))
   if not news.is_empty() { @roster.pass_on(process, seen, news) }
 }

@@ -13,7 +13,7 @@ import ./workers { Workers }
 pub data Evidence {
   workers: Workers = Workers.new(),
   catalog: Catalog = Catalog {},
-  current: Text? = none,  // This tells the next run that the link has moved.
+  current: Text? = none,  // This tells the next run that the current link has moved.
 }
 
 // Numbers and start times begin again at each boot, so evidence is only good for one.

@@ -36,7 +36,7 @@ pub type Survey {
   pub readonly needs_listing: Bool = true,  // A release has come, gone or become current.
   running: Map<Pid, Process> = Map(),
   hidden: Map<Pid, Text> = Map(),
-  was_link_broken: Bool = false,
+  was_current_link_broken: Bool = false,
   recalled: Set<Pid> = Set(),
 }
 
@@ -67,8 +67,10 @@ pub fn Survey.has_urgent_news(self) -> Bool {
   not @scout.deploys.is_empty() or not @scout.roster.departed.is_empty()
 }
 
-// Whether the link leads nowhere now, or did at the moment that the findings go by.
-pub fn Survey.is_link_broken(self) -> Bool { @was_link_broken or @scout.releases.is_link_broken() }
+// Whether the current link leads nowhere now, or did at the moment that the findings go by.
+pub fn Survey.is_current_link_broken(self) -> Bool {
+  @was_current_link_broken or @scout.releases.is_current_link_broken()
+}
 
 // Takes in what the scout has gathered.
 pub fn Survey.catch_up(edit self) {
@@ -89,7 +91,7 @@ pub fn Survey.catch_up(edit self) {
     @casebook.note_files(release, places.map(place => copy place.path))
   }
 
-  @was_link_broken = @scout.releases.is_link_broken()
+  @was_current_link_broken = @scout.releases.is_current_link_broken()
   @running = @scout.running
   @hidden = @scout.hidden
 }
@@ -116,11 +118,11 @@ pub fn Survey.look(edit self) {
 }
 
 // Notes which files a release has, so that one that's removed before it's ever compared isn't taken
-// for one that the release never had, and where its links lead.
+// for one that the release never had, and where its symlinks lead.
 fn Survey.note_listing(edit self, release: Text, listing: Listing, edit meanwhile: any Meanwhile) {
   @casebook.note_files(release, listing.files)
   @casebook.note_borrowed(release, listing.borrowed)
-  @casebook.note_links(release, listing.links)
+  @casebook.note_inner_links(release, listing.inner_links)
 
   // Once the release is removed, these bytes are all that there is to go by.
   known = listing.files.filter(path => @casebook.catalog.belief(release, path) is :bytes(_))
@@ -143,8 +145,13 @@ pub fn Survey.list_releases(edit self, edit meanwhile: any Meanwhile) -> Int {
   count
 }
 
-// Looks for links that these workers may have opened their files by.
-fn Survey.find_links(edit self, findings: [Finding], depth: Depth, edit meanwhile: any Meanwhile) {
+// Looks for inner links that these workers may have opened their files by.
+fn Survey.find_inner_links(
+  edit self,
+  findings: [Finding],
+  depth: Depth,
+  edit meanwhile: any Meanwhile,
+) {
   var origins = Set<Text>()
   for finding in findings {
     for place, _ in @casebook.workers.by_pid[finding.process.pid].files {
@@ -155,7 +162,7 @@ fn Survey.find_links(edit self, findings: [Finding], depth: Depth, edit meanwhil
   releases = copy @scout.releases
   for release in origins {
     links = @scout.run_aside(edit meanwhile, () => releases.inner_links(release, depth))
-    @casebook.note_links(release, links)
+    @casebook.note_inner_links(release, links)
   }
 }
 
@@ -295,7 +302,7 @@ pub fn Survey.double_check(
 
   suspects = newly_mixed(findings, called_mixed)
   if suspects.is_empty() { return findings }
-  @find_links(suspects, :into_ignored, edit meanwhile)
+  @find_inner_links(suspects, :into_ignored, edit meanwhile)
   @latest_findings(edit meanwhile)
 }
 
@@ -304,13 +311,13 @@ pub fn Survey.final_findings(edit self, will_be_saved: Bool) -> List<Finding> {
   claim @casebook.has_same_subjects(old @casebook)
   claim if succeeds { @are_right(result) }
 
-  // The next run may find a release half removed, and a release's links may yet explain a worker's
-  // files. Otherwise it isn't worth listing them all.
+  // The next run may find a release half removed, and a release's symlinks may yet explain a
+  // worker's files. Otherwise it isn't worth listing them all.
   var idle = Idle {}
   if will_be_saved or @latest_findings(edit idle).any(finding => not finding.is_fine()) {
     _ = @list_releases(edit idle)
   } else {
-    @find_links(@latest_findings(edit idle), :usual, edit idle)
+    @find_inner_links(@latest_findings(edit idle), :usual, edit idle)
   }
 
   findings = @findings(edit idle)

@@ -156,7 +156,7 @@ fn Watch.answer_questions(edit self, edit survey: Survey) {
   findings = @duties.desk?.without_askers(everyone) else return
   opened = @duties.desk?.opened else return
   casebook = copy survey.casebook
-  doubts = Doubts { is_link_broken: survey.is_link_broken(), gaps: Covered.gaps() }
+  doubts = Doubts { is_current_link_broken: survey.is_current_link_broken(), gaps: Covered.gaps() }
   full = Report { findings, casebook, doubts }
   began = Clock.monotonic()
   message = aside.compute(

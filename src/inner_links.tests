@@ -1,5 +1,5 @@
 test "a file goes by each link to it or to a folder above it, in its own release" {
-  var links = Links {}
+  var links = InnerLinks {}
   for (path, target) in [
     ("file", "a/b/c"),
     ("x/near", "a/b"),
@@ -9,7 +9,7 @@ test "a file goes by each link to it or to a folder above it, in its own release
     ("beside", "a/bb"),
     ("below", "a/b/c/d"),
   ] {
-    links.add("r1", Link { path, target })
+    links.add("r1", InnerLink { path, target })
   }
 
   expect links.aliases(Place { release: "r1", path: "a/b/c" })

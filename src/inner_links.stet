@@ -3,21 +3,21 @@
 import ./catalog { Place }
 
 // Both are relative to the release, and the target is empty if it's the release's own folder.
-pub data Link { path: Text, target: Text }
+pub data InnerLink { path: Text, target: Text }
 
 // The links' paths are listed by release, and then by target.
-pub data Links { releases: Map<Text, Map<Text, Set<Text>>> = Map() }
+pub data InnerLinks { releases: Map<Text, Map<Text, Set<Text>>> = Map() }
 
-pub fn Links.has(self, release: Str, link: Link) -> Bool {
+pub fn InnerLinks.has(self, release: Str, link: InnerLink) -> Bool {
   @releases.get(release)?.get(link.target)?.has(link.path) else false
 }
 
-pub fn Links.add(edit self, release: Str, link: Link) {
+pub fn InnerLinks.add(edit self, release: Str, link: InnerLink) {
   @releases.get_or_insert(release, Map()).get_or_insert(link.target, Set()).add(link.path)
 }
 
 // Each path that reaches the place through one link, to the file or to a folder above it.
-pub fn Links.aliases(self, place: Place) -> List<Text> {
+pub fn InnerLinks.aliases(self, place: Place) -> List<Text> {
   by_target = @releases.get(place.release) else return []
   var found = List<Text>(), target = place.path[..]
   loop {
