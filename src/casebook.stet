@@ -4,7 +4,7 @@ import glob { Gitignore }
 import tasks
 import ./aside
 import ./catalog { Catalog, Contents, File, Place }
-import ./inner_links { InnerLink, InnerLinks }
+import ./inner_links { InnerLink }
 import ./verdict { Verdict }
 import ./workers { Loaded, Pid, Worker, Workers }
 
@@ -23,7 +23,7 @@ pub type Casebook {
     @workers.by_pid.has(pid)
       and is_right(
         judgment,
-        counted(@workers.by_pid[pid].files, @ignored, @catalog.links),
+        counted(@workers.by_pid[pid].files, @ignored, @catalog),
         @releases,
         @current,
         @catalog,
@@ -45,13 +45,13 @@ pub spec fn is_right(
 
 // The files that a worker is judged by. An earlier run may have recorded some that this one is told
 // to ignore.
-pub fn counted(files: Map<Place, Loaded>, ignored: Gitignore, links: InnerLinks) -> List<File> {
+pub fn counted(files: Map<Place, Loaded>, ignored: Gitignore, catalog: Catalog) -> List<File> {
   claim every file in result {
-    files.get(file.place)?.contents == file.contents and file.aliases == links.aliases(file.place)
+    files.get(file.place)?.contents == file.contents and file.aliases == catalog.aliases(file.place)
   }
 
   claim every place, loaded in files {
-    result.has(File { place, contents: loaded.contents, aliases: links.aliases(place) })
+    result.has(File { place, contents: loaded.contents, aliases: catalog.aliases(place) })
       == not ignored.ignores(place.path, false)
   }
 
@@ -59,7 +59,7 @@ pub fn counted(files: Map<Place, Loaded>, ignored: Gitignore, links: InnerLinks)
     .map((place, loaded) => File {
       place,
       contents: loaded.contents,
-      aliases: links.aliases(place),
+      aliases: catalog.aliases(place),
     })
     .filter(file => not ignored.ignores(file.place.path, false))
 }
@@ -92,9 +92,7 @@ pub fn Casebook.set_releases(edit self, releases: [Text], current: Text?) {
       and current is some(next)
       and next != last
       and not @workers.any_used(next) {
-    _ = @catalog.releases.swap_remove(next)
-    _ = @catalog.borrowed.swap_remove(next)
-    _ = @catalog.links.releases.swap_remove(next)
+    @catalog.forget([next])
   }
 
   @releases = copy releases
@@ -128,19 +126,19 @@ pub fn Casebook.learn(edit self, found: Map<Place, Contents>) {
 
   changed = record_all(edit @catalog, found)
   if not changed.is_empty() {
-    @judgments.retain((pid, _) => not uses_any(@workers.by_pid[pid], changed, @catalog.links))
+    @judgments.retain((pid, _) => not uses_any(@workers.by_pid[pid], changed, @catalog))
   }
 
   prove every pid, judgment in @judgments {
     is_right(
       judgment,
-      counted(@workers.by_pid[pid].files, @ignored, @catalog.links),
+      counted(@workers.by_pid[pid].files, @ignored, @catalog),
       @releases,
       @current,
       @catalog,
     )
   } by {
-    files = counted(@workers.by_pid[pid].files, @ignored, @catalog.links)
+    files = counted(@workers.by_pid[pid].files, @ignored, @catalog)
     verdict.other_paths_do_not_matter(judgment.verdict, files, @releases, old @catalog, @catalog)
   }
 }
@@ -164,24 +162,24 @@ pub fn Casebook.note_files(edit self, release: Text, paths: [Text]) {
 
 // Records that the release's links lead to these places. It's remembered after a link is removed.
 pub fn Casebook.note_borrowed(edit self, release: Text, places: Set<Place>) {
-  claim identical(@workers, old @workers) and identical(@catalog.releases, old @catalog.releases)
+  claim identical(@workers, old @workers) and @catalog.has_same_contents(old @catalog)
   claim every other: Text, place: Place {
     @catalog.supplies(other, place)
       == ((old @catalog).supplies(other, place) or (other == release and places.has(place)))
   }
 
   if places.all(place => @catalog.supplies(release, place)) { return }
-  @catalog.borrowed.get_or_insert(release, Set()).add_all(places)
+  @catalog.add_borrowed(release, places)
   @judgments.clear()
 }
 
 // Records the release's inner links. A worker may have used one that has since been removed or
 // moved, so they're remembered too.
 pub fn Casebook.note_inner_links(edit self, release: Text, links: [InnerLink]) {
-  claim identical(@workers, old @workers) and identical(@catalog.releases, old @catalog.releases)
+  claim identical(@workers, old @workers) and @catalog.has_same_contents(old @catalog)
 
-  if links.all(link => @catalog.links.has(release, link)) { return }
-  for link in links { @catalog.links.add(release, link) }
+  if links.all(link => @catalog.has_inner_link(release, link)) { return }
+  for link in links { @catalog.add_inner_link(release, link) }
   @judgments.clear()
 }
 
@@ -202,8 +200,7 @@ pub spec fn after_learning(
 
 // Returns the paths at which a file may now fit differently.
 fn record_all(edit catalog: Catalog, found: Map<Place, Contents>) -> Set<Text> {
-  claim identical(catalog.borrowed, old catalog.borrowed)
-  claim identical(catalog.links, old catalog.links)
+  claim catalog.has_same_symlinks(old catalog)
   claim every release: Text, path: Text {
     catalog.contents(release, path) == after_learning(old catalog, found, release, path)
   }
@@ -236,13 +233,13 @@ fn record_all(edit catalog: Catalog, found: Map<Place, Contents>) -> Set<Text> {
   changed
 }
 
-fn uses_any(worker: Worker, paths: Set<Text>, links: InnerLinks) -> Bool {
+fn uses_any(worker: Worker, paths: Set<Text>, catalog: Catalog) -> Bool {
   claim result == any place, _ in worker.files {
-    paths.has(place.path) or any alias in links.aliases(place) { paths.has(alias) }
+    paths.has(place.path) or any alias in catalog.aliases(place) { paths.has(alias) }
   }
 
   worker.files.any(
-    (place, _) => paths.has(place.path) or links.aliases(place).any(alias => paths.has(alias))
+    (place, _) => paths.has(place.path) or catalog.aliases(place).any(alias => paths.has(alias))
   )
 }
 
@@ -258,12 +255,10 @@ pub fn Casebook.forget_unused_releases(edit self) -> Bool {
     @releases.has(release) or @workers.any_used(release)
   }
 
-  known = @catalog.releases.keys() + @catalog.borrowed.keys() + @catalog.links.releases.keys()
-  unused = known.filter(release => not @releases.has(release) and not @workers.any_used(release))
+  unused = @catalog.releases.keys()
+    .filter(release => not @releases.has(release) and not @workers.any_used(release))
   if unused.is_empty() { return false }
-  @catalog.releases.retain((release, _) => not unused.has(release))
-  @catalog.borrowed.retain((release, _) => not unused.has(release))
-  @catalog.links.releases.retain((release, _) => not unused.has(release))
+  @catalog.forget(unused)
   @judgments.clear()
   true
 }
@@ -279,7 +274,7 @@ pub spec fn Casebook.covers(self, pids: [Pid], releases: Set<Text>, paths: Set<T
     @workers.by_pid.get(pid) is some(worker) and every place, _ in worker.files {
       releases.has(place.release)
         and paths.has(place.path)
-        and every alias in @catalog.links.aliases(place) { paths.has(alias) }
+        and every alias in @catalog.aliases(place) { paths.has(alias) }
     }
   }
 }
@@ -292,7 +287,7 @@ pub fn Casebook.places_to_compare(self, pids: [Pid]) -> (Set<Text>, Set<Text>) {
     for place, _ in @workers.by_pid[pid].files {
       if not releases.has(place.release) { releases.add(place.release) }
       if not paths.has(place.path) { paths.add(place.path) }
-      paths.extend(@catalog.links.aliases(place))
+      paths.extend(@catalog.aliases(place))
     }
   }
 
@@ -302,11 +297,11 @@ pub fn Casebook.places_to_compare(self, pids: [Pid]) -> (Set<Text>, Set<Text>) {
 // The releases that the worker may be running.
 pub fn Casebook.candidates(self, pid: Pid) -> List<Text> {
   claim every release in @releases { result.has(release) }
-  claim every file in counted(@workers.by_pid[pid].files, @ignored, @catalog.links) {
+  claim every file in counted(@workers.by_pid[pid].files, @ignored, @catalog) {
     result.has(file.place.release)
   }
 
-  verdict.candidates(counted(@workers.by_pid[pid].files, @ignored, @catalog.links), @releases)
+  verdict.candidates(counted(@workers.by_pid[pid].files, @ignored, @catalog), @releases)
 }
 
 fn judge(files: [File], releases: [Text], current: Text?, catalog: Catalog) -> Judgment {
@@ -326,7 +321,7 @@ fn Casebook.all_judgments(self) -> Map<Pid, Judgment> {
     @workers.by_pid.has(pid)
       and is_right(
         judgment,
-        counted(@workers.by_pid[pid].files, @ignored, @catalog.links),
+        counted(@workers.by_pid[pid].files, @ignored, @catalog),
         @releases,
         @current,
         @catalog,
@@ -336,8 +331,7 @@ fn Casebook.all_judgments(self) -> Map<Pid, Judgment> {
   var judgments = copy @judgments
   for pid, worker in @workers.by_pid {
     if judgments.has(pid) { continue }
-    judgments[pid] =
-      judge(counted(worker.files, @ignored, @catalog.links), @releases, @current, @catalog)
+    judgments[pid] = judge(counted(worker.files, @ignored, @catalog), @releases, @current, @catalog)
   }
 
   judgments

@@ -1,5 +1,6 @@
 // What is known about the files in each release, and whether a release could have supplied a file.
-import ./inner_links { InnerLinks }
+import bytes { Bytes }
+import ./inner_links { InnerLink, InnerLinks }
 
 // A SHA-256 digest. Two files with the same digest are taken to have the same bytes.
 pub type Digest = [u8; 32]
@@ -17,31 +18,84 @@ pub spec fn File.goes_by(self, path: Text) -> Bool { path == @place.path or @ali
 
 pub type Fit = same | different | unknown
 
-pub data Catalog {
-  // The contents are listed by release, and then by path.
-  releases: Map<Text, Map<Text, Contents>> = Map(),
+// All that's known about one release.
+pub data Known {
+  contents: Map<Text, Contents> = Map(),  // by path
 
-  // The kernel names a file by where its symlinks led. So a worker of one release is seen using the
-  // files that its symlinks lead to in others, which are listed here.
-  borrowed: Map<Text, Set<Place>> = Map(),
-  links: InnerLinks = InnerLinks {},
+  // The kernel names a file by where its symlinks led. So a worker of this release is seen using
+  // these files, which its symlinks lead to in others.
+  borrowed: Set<Place> = Set(),
+  inner_links: InnerLinks = InnerLinks {},
 }
+
+pub type Catalog { pub readonly releases: Map<Text, Known> = Map() }
+
+pub Catalog is Bytes {
+  version = 2
+
+  fn upgrade(take old: CatalogV1) -> Catalog {
+    CatalogV1 { releases: all_contents, borrowed, links } = take old
+    var releases = Map<Text, Known>()
+    for release, contents in take all_contents { releases[release] = Known { contents } }
+    for release, places in take borrowed {
+      releases.get_or_insert(release, Known {}).borrowed = places
+    }
+
+    for release, by_target in links.releases {
+      releases.get_or_insert(release, Known {}).inner_links = InnerLinks { by_target }
+    }
+
+    Catalog { releases }
+  }
+}
+
+data CatalogV1 {
+  releases: Map<Text, Map<Text, Contents>> = Map(),
+  borrowed: Map<Text, Set<Place>> = Map(),
+  links: InnerLinksV1 = InnerLinksV1 {},
+}
+
+data InnerLinksV1 { releases: Map<Text, Map<Text, Set<Text>>> = Map() }
+pub CatalogV1 is Bytes
+
+pub fn Catalog.new() -> Catalog { Catalog {} }
 
 // Whether a worker could have got the file at this place by opening a path in `release`.
 pub fn Catalog.supplies(self, release: Str, place: Place) -> Bool {
   claim result
-    == (place.release == release or (@borrowed.has(release) and @borrowed[release].has(place)))
+    == (place.release == release
+      or (@releases.has(release) and @releases[release].borrowed.has(place)))
 
-  place.release == release or (@borrowed.get(release) is some(places) and places.has(place))
+  place.release == release or (@releases.get(release) is some(known) and known.borrows(place))
+}
+
+// Most releases borrow nothing, which saves hashing the place.
+fn Known.borrows(self, place: Place) -> Bool { not @borrowed.is_empty() and @borrowed.has(place) }
+
+// The other paths that lead to the place, through its release's inner links.
+pub fn Catalog.aliases(self, place: Place) -> List<Text> {
+  known = @releases.get(place.release) else return []
+  known.inner_links.aliases(place.path)
+}
+
+// Whether the two agree on what each release borrows, and on the paths that each file goes by.
+pub spec fn Catalog.has_same_symlinks(self, other: Catalog) -> Bool {
+  (every release: Text, place: Place {
+    @supplies(release, place) == other.supplies(release, place)
+  }) and every place: Place { @aliases(place) == other.aliases(place) }
+}
+
+pub spec fn Catalog.has_same_contents(self, other: Catalog) -> Bool {
+  every release: Text, path: Text { @contents(release, path) == other.contents(release, path) }
 }
 
 // Returns none if nobody has looked there.
 pub fn Catalog.contents(self, release: Str, path: Str) -> Contents? {
-  claim (result is not none) == (@releases.has(release) and @releases[release].has(path))
-  claim if result is some(found) { found == @releases[release][path] }
+  claim (result is not none) == (@releases.has(release) and @releases[release].contents.has(path))
+  claim if result is some(found) { found == @releases[release].contents[path] }
 
-  files = try @releases.get(release)
-  copy (try files.get(path))
+  known = try @releases.get(release)
+  copy (try known.contents.get(path))
 }
 
 // A place where nobody has looked tells us as little as one that couldn't be read.
@@ -70,14 +124,40 @@ pub fn Catalog.record(edit self, release: Str, path: Str, contents: Contents) {
     }
   }
 
+  claim @has_same_symlinks(old self)
+
   if contents is :missing and @has_had(release, path) { return }
-  edit files = @releases.get_or_insert(release, Map())
-  files[path] = contents
+  @releases.get_or_insert(release, Known {}).contents[path] = contents
+}
+
+pub fn Catalog.add_borrowed(edit self, release: Str, places: Set<Place>) {
+  @releases.get_or_insert(release, Known {}).borrowed.add_all(places)
+}
+
+pub fn Catalog.has_inner_link(self, release: Str, link: InnerLink) -> Bool {
+  @releases.get(release)?.inner_links.has(link) else false
+}
+
+pub fn Catalog.add_inner_link(edit self, release: Str, link: InnerLink) {
+  claim @has_same_contents(old self)
+
+  @releases.get_or_insert(release, Known {}).inner_links.add(link)
+}
+
+pub fn Catalog.forget(edit self, releases: [Text]) {
+  claim every release: Text {
+    identical(
+      @releases.get(release),
+      if releases.has(release) { none } else { (old @releases).get(release) },
+    )
+  }
+
+  @releases.retain((release, _) => not releases.has(release))
 }
 
 // Says whether the release has these contents at this path.
-fn Catalog.fit_at(self, contents: Contents, release: Str, path: Str) -> Fit {
-  match (contents, @contents(release, path)) {
+fn Known.fit_at(self, contents: Contents, path: Str) -> Fit {
+  match (contents, @contents.get(path)) {
     (:bytes(used), some(:bytes(offered))) => if used == offered { :same } else { :different }
     (_, some(:missing)) => :different
     else => :unknown
@@ -105,11 +185,13 @@ pub fn Catalog.fit(self, file: File, release: Str) -> Fit {
       and @lacks_copy(file, release, file.place.path)
       and every alias in file.aliases { @lacks_copy(file, release, alias) })
 
-  if @supplies(release, file.place) { return :same }
-  own = @fit_at(file.contents, release, file.place.path)
-  if own is :same or file.aliases.any(alias => @fit_at(file.contents, release, alias) is :same) {
+  if file.place.release == release { return :same }
+  known = @releases.get(release) else return :unknown
+  if known.borrows(file.place) { return :same }
+  own = known.fit_at(file.contents, file.place.path)
+  if own is :same or file.aliases.any(alias => known.fit_at(file.contents, alias) is :same) {
     :same
-  } else if file.aliases.all(alias => @fit_at(file.contents, release, alias) is :different) {
+  } else if file.aliases.all(alias => known.fit_at(file.contents, alias) is :different) {
     own
   } else {
     :unknown

@@ -3,7 +3,7 @@ const new_bytes: Contents = :bytes([2; 32])
 
 // The fit of r1's app.py to r2, after r2's app.py has been found to hold each of these in turn.
 fn fit_after(used: Contents, found: [Contents]) -> Fit {
-  var catalog = Catalog {}
+  var catalog = Catalog.new()
   for contents in found { catalog.record("r2", "app.py", contents) }
   catalog.fit(File { place: Place { release: "r1", path: "app.py" }, contents: used }, "r2")
 }
@@ -32,7 +32,7 @@ test "a file that's removed keeps its bytes, and one that arrives late is notice
 }
 
 test "the same bytes at another path don't count" {
-  var catalog = Catalog {}
+  var catalog = Catalog.new()
   catalog.record("r2", "app.py", :missing)
   catalog.record("r2", "moved.py", old_bytes)
   file = File { place: Place { release: "r1", path: "app.py" }, contents: old_bytes }

@@ -1,5 +1,7 @@
+import ./catalog { Catalog, Place }
+
 test "a file goes by each link to it or to a folder above it, in its own release" {
-  var links = InnerLinks {}
+  var catalog = Catalog.new()
   for (path, target) in [
     ("file", "a/b/c"),
     ("x/near", "a/b"),
@@ -9,11 +11,11 @@ test "a file goes by each link to it or to a folder above it, in its own release
     ("beside", "a/bb"),
     ("below", "a/b/c/d"),
   ] {
-    links.add("r1", InnerLink { path, target })
+    catalog.add_inner_link("r1", InnerLink { path, target })
   }
 
-  expect links.aliases(Place { release: "r1", path: "a/b/c" })
+  expect catalog.aliases(Place { release: "r1", path: "a/b/c" })
     == ["file", "x/near/c", "again/c", "far/b/c", "top/a/b/c"]
-  expect links.aliases(Place { release: "r1", path: "ab/c" }) == ["top/ab/c"]
-  expect links.aliases(Place { release: "r2", path: "a/b/c" }).is_empty()
+  expect catalog.aliases(Place { release: "r1", path: "ab/c" }) == ["top/ab/c"]
+  expect catalog.aliases(Place { release: "r2", path: "a/b/c" }).is_empty()
 }

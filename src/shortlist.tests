@@ -3,7 +3,7 @@ import ./catalog { Contents, Place }
 
 // A file is drawn as the numbers of the releases that lack it.
 fn pick_drawn(drawn: [List<Int>], release_count: Size) -> List<Int> {
-  var catalog = Catalog {}, files = List<File>()
+  var catalog = Catalog.new(), files = List<File>()
   for at, lacking in drawn {
     place = Place { release: "origin", path: "f{at}" }
     files.push(File { place, contents: :unreadable })

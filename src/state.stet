@@ -12,7 +12,7 @@ import ./workers { Workers }
 
 pub data Evidence {
   workers: Workers = Workers.new(),
-  catalog: Catalog = Catalog {},
+  catalog: Catalog = Catalog.new(),
   current: Text? = none,  // This tells the next run that the current link has moved.
 }
 

@@ -90,6 +90,6 @@ test "a catalog that was saved as three maps loses nothing" {
   app = Place { release: "/r1", path: "app.py" }
   expect catalog.supplies("/r2", Place { ..app, path: "lib.py" })
   expect catalog.supplies("/r3", app) and not catalog.supplies("/r2", app)
-  expect catalog.links.aliases(app) == ["main.py"]
-  expect catalog.links.aliases(Place { release: "/r4", path: "themes/a/x" }) == ["theme/x"]
+  expect catalog.aliases(app) == ["main.py"]
+  expect catalog.aliases(Place { release: "/r4", path: "themes/a/x" }) == ["theme/x"]
 }

@@ -42,7 +42,7 @@ pub type Survey {
 
 pub fn Survey.new(take releases: Releases, take selection: Selection) -> Survey {
   Survey {
-    casebook: Casebook.new(releases.ignored, Catalog {}, none),
+    casebook: Casebook.new(releases.ignored, Catalog.new(), none),
     scout: Scout.new(releases, selection),
   }
 }
@@ -234,7 +234,7 @@ spec fn Survey.are_right(self, findings: [Finding]) -> Bool {
         and finding.process == worker.process
         and casebook.is_right(
           judgment_in(finding),
-          casebook.counted(worker.files, @casebook.ignored, @casebook.catalog.links),
+          casebook.counted(worker.files, @casebook.ignored, @casebook.catalog),
           @casebook.releases,
           @casebook.current,
           @casebook.catalog,

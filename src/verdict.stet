@@ -202,7 +202,7 @@ pub proof fn other_paths_do_not_matter(
   before: Catalog,
   after: Catalog,
 ) {
-  require is_right(verdict, files, releases, before) and identical(after.borrowed, before.borrowed)
+  require is_right(verdict, files, releases, before) and after.has_same_symlinks(before)
   require every file in files, release: Text, path: Text {
     if file.goes_by(path) { after.belief(release, path) == before.belief(release, path) }
   }

@@ -17,7 +17,7 @@ fn file_at(drawn: [Str], release: Int, path: Int) -> File {
 
 // Judges a worker that used each (release, path) in `used`.
 fn judge_drawn(drawn: [Str], used: [(Int, Int)]) -> Verdict {
-  var catalog = Catalog {}, releases = List<Text>()
+  var catalog = Catalog.new(), releases = List<Text>()
   for release, letters in drawn {
     releases.push("r{release}")
     for path, letter in letters.bytes {
@@ -64,7 +64,7 @@ test "a file that can't be compared leaves the worker undecided" {
 }
 
 test "a release that has been removed still explains the files that came from it" {
-  var catalog = Catalog {}
+  var catalog = Catalog.new()
   catalog.record("r1", "f0", contents_of('b'))
   expect judge([file_at(["a"], 0, 0)], ["r1"], catalog) == :consistent(["r0"])
 }
