@@ -19,16 +19,13 @@ pub type Casebook {
   pub readonly judgments: Map<Pid, Judgment> = Map(),
 }
   // No remembered judgment is stale.
-  claim every pid, judgment in @judgments {
-    @workers.by_pid.has(pid)
-      and is_right(
-        judgment,
-        counted(@workers.by_pid[pid].files, @ignored, @catalog),
-        @releases,
-        @current,
-        @catalog,
-      )
-  }
+  claim every pid, judgment in @judgments { @is_right_about(pid, judgment) }
+
+// Whether the judgment says what this worker's files and the catalog show right now.
+pub spec fn Casebook.is_right_about(self, pid: Pid, judgment: Judgment) -> Bool {
+  @workers.by_pid.get(pid) is some(worker)
+    and is_right(judgment, counted(worker.files, @ignored, @catalog), @releases, @current, @catalog)
+}
 
 pub spec fn is_right(
   judgment: Judgment,
@@ -51,17 +48,16 @@ pub fn counted(files: Map<Place, Loaded>, ignored: Gitignore, catalog: Catalog) 
   }
 
   claim every place, loaded in files {
-    result.has(File { place, contents: loaded.contents, aliases: catalog.aliases(place) })
-      == not ignored.ignores(place.path, false)
+    result.has(catalog.file(place, loaded.contents)) == not ignored.ignores(place.path, false)
   }
 
   files
-    .map((place, loaded) => File {
-      place,
-      contents: loaded.contents,
-      aliases: catalog.aliases(place),
-    })
+    .map((place, loaded) => catalog.file(place, loaded.contents))
     .filter(file => not ignored.ignores(file.place.path, false))
+}
+
+fn Casebook.files_of(self, pid: Pid) -> List<File> {
+  counted(@workers.by_pid[pid].files, @ignored, @catalog)
 }
 
 pub fn Casebook.new(
@@ -129,15 +125,7 @@ pub fn Casebook.learn(edit self, found: Map<Place, Contents>) {
     @judgments.retain((pid, _) => not uses_any(@workers.by_pid[pid], changed, @catalog))
   }
 
-  prove every pid, judgment in @judgments {
-    is_right(
-      judgment,
-      counted(@workers.by_pid[pid].files, @ignored, @catalog),
-      @releases,
-      @current,
-      @catalog,
-    )
-  } by {
+  prove every pid, judgment in @judgments { @is_right_about(pid, judgment) } by {
     files = counted(@workers.by_pid[pid].files, @ignored, @catalog)
     verdict.other_paths_do_not_matter(judgment.verdict, files, @releases, old @catalog, @catalog)
   }
@@ -297,11 +285,9 @@ pub fn Casebook.places_to_compare(self, pids: [Pid]) -> (Set<Text>, Set<Text>) {
 // The releases that the worker may be running.
 pub fn Casebook.candidates(self, pid: Pid) -> List<Text> {
   claim every release in @releases { result.has(release) }
-  claim every file in counted(@workers.by_pid[pid].files, @ignored, @catalog) {
-    result.has(file.place.release)
-  }
+  claim every file in @files_of(pid) { result.has(file.place.release) }
 
-  verdict.candidates(counted(@workers.by_pid[pid].files, @ignored, @catalog), @releases)
+  verdict.candidates(@files_of(pid), @releases)
 }
 
 fn judge(files: [File], releases: [Text], current: Text?, catalog: Catalog) -> Judgment {
@@ -317,21 +303,13 @@ fn judge(files: [File], releases: [Text], current: Text?, catalog: Catalog) -> J
 // The judgments that are remembered, and those that are missing.
 fn Casebook.all_judgments(self) -> Map<Pid, Judgment> {
   claim every pid, _ in @workers.by_pid { result.has(pid) }
-  claim every pid, judgment in result {
-    @workers.by_pid.has(pid)
-      and is_right(
-        judgment,
-        counted(@workers.by_pid[pid].files, @ignored, @catalog),
-        @releases,
-        @current,
-        @catalog,
-      )
-  }
+  claim every pid, judgment in result { @is_right_about(pid, judgment) }
 
   var judgments = copy @judgments
-  for pid, worker in @workers.by_pid {
-    if judgments.has(pid) { continue }
-    judgments[pid] = judge(counted(worker.files, @ignored, @catalog), @releases, @current, @catalog)
+  for pid, _ in @workers.by_pid {
+    if not judgments.has(pid) {
+      judgments[pid] = judge(@files_of(pid), @releases, @current, @catalog)
+    }
   }
 
   judgments

@@ -12,7 +12,14 @@ pub data Place { release: Text, path: Text }
 pub type Contents = bytes(Digest) | missing | unreadable
 
 // A file that a worker was seen using, what it held then, and the other paths that lead to it.
-pub data File { place: Place, contents: Contents, aliases: List<Text> = [] }
+// Only `Catalog.file` makes one, so that none is judged without its aliases.
+pub type File {
+  pub readonly place: Place,
+  pub readonly contents: Contents,
+  pub readonly aliases: List<Text> = [],  // An older watch's answer has none.
+}
+
+pub File is Bytes
 
 pub spec fn File.goes_by(self, path: Text) -> Bool { path == @place.path or @aliases.has(path) }
 
@@ -76,6 +83,12 @@ fn Known.borrows(self, place: Place) -> Bool { not @borrowed.is_empty() and @bor
 pub fn Catalog.aliases(self, place: Place) -> List<Text> {
   known = @releases.get(place.release) else return []
   known.inner_links.aliases(place.path)
+}
+
+pub fn Catalog.file(self, place: Place, contents: Contents) -> File {
+  claim result.place == place and result.contents == contents and result.aliases == @aliases(place)
+
+  File { place, contents, aliases: @aliases(place) }
 }
 
 // Whether the two agree on what each release borrows, and on the paths that each file goes by.

@@ -5,7 +5,7 @@ const new_bytes: Contents = :bytes([2; 32])
 fn fit_after(used: Contents, found: [Contents]) -> Fit {
   var catalog = Catalog.new()
   for contents in found { catalog.record("r2", "app.py", contents) }
-  catalog.fit(File { place: Place { release: "r1", path: "app.py" }, contents: used }, "r2")
+  catalog.fit(catalog.file(Place { release: "r1", path: "app.py" }, used), "r2")
 }
 
 test "a release fits a file only if it has the same bytes" {
@@ -35,6 +35,6 @@ test "the same bytes at another path don't count" {
   var catalog = Catalog.new()
   catalog.record("r2", "app.py", :missing)
   catalog.record("r2", "moved.py", old_bytes)
-  file = File { place: Place { release: "r1", path: "app.py" }, contents: old_bytes }
+  file = catalog.file(Place { release: "r1", path: "app.py" }, old_bytes)
   expect catalog.fit(file, "r2") == :different
 }

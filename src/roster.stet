@@ -1,5 +1,5 @@
 // The workers as they are now, and what has become of them since the survey last caught up.
-import ./catalog { Contents, File, Place }
+import ./catalog { Contents, Place }
 import ./workers { Loaded, Pid, Process, Ticks, Worker, Workers }
 
 // Workers as they were just before they ended or ran exec.
@@ -68,10 +68,10 @@ pub fn Roster.admit(edit self, process: Process, elders: [Process], now: Ticks) 
   @workers.admit(process, elders, now)
 }
 
-pub fn Roster.record(edit self, process: Process, file: File, since: Ticks) {
+pub fn Roster.record(edit self, process: Process, used: Place, loaded: Loaded) {
   claim every place: Place {
     @workers.has_used(process, place)
-      == ((place == file.place and (old @workers).is_current(process))
+      == ((place == used and (old @workers).is_current(process))
         or (old @workers).has_used(process, place))
   }
 
@@ -82,7 +82,7 @@ pub fn Roster.record(edit self, process: Process, file: File, since: Ticks) {
   }
 
   @changed.add(process.pid)
-  @workers.record(process, file, since)
+  @workers.record(process, used, loaded)
 }
 
 pub fn Roster.pass_on(edit self, reader: Process, seen: Ticks, files: Map<Place, Loaded>) {

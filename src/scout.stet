@@ -5,7 +5,7 @@ import io
 import system
 import tasks
 import ./aside
-import ./catalog { Contents, File, Place }
+import ./catalog { Contents, Place }
 import ./hashing
 import ./procfs
 import ./releases { Releases }
@@ -149,12 +149,12 @@ fn Scout.note_use(edit self, process: Process, read: Read, reading: Reading) -> 
     none => @contents_of(place, reading)
   }
 
-  @roster.record(process, File { place, contents }, read.since)
+  loaded = Loaded { contents, since: read.since }
+  @roster.record(process, place, loaded)
   @used.add(place)
 
   // A file that couldn't be read at first keeps its date, so its heirs learn its bytes too.
-  loaded = @roster.workers.loaded(process, place) else Loaded { contents, since: read.since }
-  (place, loaded)
+  (place, @roster.workers.loaded(process, place) else loaded)
 }
 
 fn Scout.note_uses(edit self, process: Process, seen: Ticks, reads: [Read], reading: Reading) {

@@ -6,7 +6,7 @@ fn pick_drawn(drawn: [List<Int>], release_count: Size) -> List<Int> {
   var catalog = Catalog.new(), files = List<File>()
   for at, lacking in drawn {
     place = Place { release: "origin", path: "f{at}" }
-    files.push(File { place, contents: :unreadable })
+    files.push(catalog.file(place, :unreadable))
     for release in lacking { catalog.record("r{release}", place.path, :missing) }
   }
 

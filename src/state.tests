@@ -2,21 +2,21 @@ import codec
 import sim
 import system { Disks, FakeDisk }
 import tasks
-import ./catalog { File, Place }
+import ./catalog { Place }
 import ./kernel { Kernel }
 import ./machine { FakeKernel, deploy_two_releases, write }
 import ./releases { Layout }
-import ./workers { Process }
+import ./workers { Loaded, Process }
 
 with Fs, Disk, Disks, FileInfo, FileControl = FakeDisk.new(), Kernel = FakeKernel {}
 
 fn some_evidence(since: Int = 150) -> Evidence {
   var evidence = Evidence { current: "/r1" }
-  file = File { place: Place { release: "/r1", path: "app.py" }, contents: :bytes([1; 32]) }
+  loaded = Loaded { contents: :bytes([1; 32]), since }
   web = Process { pid: 7, started: 100, name: "web" }
   evidence.workers.admit(web, [], 0)
-  evidence.workers.record(web, file, since)
-  evidence.catalog.record("/r1", "app.py", file.contents)
+  evidence.workers.record(web, Place { release: "/r1", path: "app.py" }, loaded)
+  evidence.catalog.record("/r1", "app.py", loaded.contents)
   evidence
 }
 

@@ -232,13 +232,7 @@ spec fn Survey.are_right(self, findings: [Finding]) -> Bool {
     and every finding in findings {
       workers.get(finding.process.pid) is some(worker)
         and finding.process == worker.process
-        and casebook.is_right(
-          judgment_in(finding),
-          casebook.counted(worker.files, @casebook.ignored, @casebook.catalog),
-          @casebook.releases,
-          @casebook.current,
-          @casebook.catalog,
-        )
+        and @casebook.is_right_about(finding.process.pid, judgment_in(finding))
     }
 }
 

@@ -12,7 +12,7 @@ fn contents_of(letter: u8) -> Contents {
 
 fn file_at(drawn: [Str], release: Int, path: Int) -> File {
   place = Place { release: "r{release}", path: "f{path}" }
-  File { place, contents: contents_of(drawn[release][path]) }
+  Catalog.new().file(place, contents_of(drawn[release][path]))
 }
 
 // Judges a worker that used each (release, path) in `used`.

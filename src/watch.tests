@@ -183,7 +183,7 @@ fn new_survey(layout: Layout) -> Survey {
 }
 
 fn files_of(member: Member, workers: Workers) -> Set<Text> {
-  Set.of(workers.by_pid[member.process.pid].used_files().map(file => file.place.path))
+  Set.of(workers.by_pid[member.process.pid].files.keys().map(place => copy place.path))
 }
 
 fn Family.expect_files(self, workers: Workers) {

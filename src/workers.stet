@@ -1,6 +1,6 @@
 // The evidence about each worker, which lasts until its process ends or runs exec.
 import bytes { Bytes }
-import ./catalog { Contents, File, Place }
+import ./catalog { Contents, Place }
 import ./image { Image }
 
 pub type Pid = Int where it >= 1
@@ -54,10 +54,6 @@ pub Worker is Bytes {
 
 data WorkerV1 { process: Process, files: Map<Place, Contents> = Map() }
 pub WorkerV1 is Bytes
-
-pub fn Worker.used_files(self) -> List<File> {
-  @files.map((place, loaded) => File { place, contents: loaded.contents })
-}
 
 // Whether the worker has these contents at this place, and may have had them by that time.
 spec fn had(files: Map<Place, Loaded>, place: Place, contents: Contents, time: Ticks) -> Bool {
@@ -319,22 +315,21 @@ pub fn Workers.admit(edit self, process: Process, elders: [Process], now: Ticks)
 }
 
 // A read that's heard of late is dropped if its process has since run exec or been forgotten.
-pub fn Workers.record(edit self, process: Process, file: File, since: Ticks) {
+pub fn Workers.record(edit self, process: Process, used: Place, loaded: Loaded) {
   claim every place: Place {
     @has_used(process, place)
-      == ((place == file.place and (old self).is_current(process))
-        or (old self).has_used(process, place))
+      == ((place == used and (old self).is_current(process)) or (old self).has_used(process, place))
   }
 
   claim every place: Place {
     if (old self).has_settled(process, place)
-        or ((old self).has_used(process, place) and place != file.place) {
+        or ((old self).has_used(process, place) and place != used) {
       @by_pid[process.pid].files[place].contents == (old @by_pid)[process.pid].files[place].contents
     }
   }
 
-  claim if (old self).is_current(process) and not (old self).has_settled(process, file.place) {
-    @by_pid[process.pid].files[file.place].contents == file.contents
+  claim if (old self).is_current(process) and not (old self).has_settled(process, used) {
+    @by_pid[process.pid].files[used].contents == loaded.contents
   }
 
   // A file is never put down to any other process, including one that has the same number.
@@ -348,9 +343,7 @@ pub fn Workers.record(edit self, process: Process, file: File, since: Ticks) {
     if other != process.pid { identical(@by_pid.get(other), (old @by_pid).get(other)) }
   }
 
-  if @is_current(process) {
-    @by_pid[process.pid].add(file.place, Loaded { contents: file.contents, since })
-  }
+  if @is_current(process) { @by_pid[process.pid].add(used, loaded) }
 }
 
 // The process, with the nearest worker that it came down from as its parent. /proc forgets that

@@ -4,14 +4,25 @@ const first = Process { pid: 7, started: 100, name: "web" }
 const successor = Process { pid: 7, started: 900, name: "web" }
 const neighbor = Process { pid: 8, started: 100, name: "web" }
 
-fn file(path: Str, byte: u8 = 0) -> File {
-  File { place: Place { release: "r1", path }, contents: :bytes([byte; 32]) }
+data Used { place: Place, loaded: Loaded }
+
+fn file(path: Str, byte: u8 = 0) -> Used {
+  Used {
+    place: Place { release: "r1", path },
+    loaded: Loaded { contents: :bytes([byte; 32]), since: 100 },
+  }
 }
 
-fn Workers.add(edit self, process: Process, used: File) {
-  @admit(process, [], 100)
-  @record(process, used, 100)
+fn Workers.hear(edit self, process: Process, used: Used) {
+  @record(process, used.place, used.loaded)
 }
+
+fn Workers.add(edit self, process: Process, used: Used) {
+  @admit(process, [], 100)
+  @hear(process, used)
+}
+
+fn Worker.used_files(self) -> List<Used> { @files.map((place, loaded) => Used { place, loaded }) }
 
 fn running(process: Process, stack: Int) -> Process {
   Process { ..process, image: Image { addresses: Addresses { code: 4096, stack } } }
@@ -21,8 +32,8 @@ test "files accumulate, and keep the contents that were first seen" {
   var workers = Workers.new()
   workers.add(first, file("a", 1))
   workers.admit(Process { ..first, name: "renamed" }, [], 100)
-  workers.record(first, file("b"), 100)
-  workers.record(first, file("a", 2), 100)
+  workers.hear(first, file("b"))
+  workers.hear(first, file("a", 2))
   expect workers.by_pid[7].used_files() == [file("a", 1), file("b")]
 }
 
@@ -31,7 +42,7 @@ test "a reused number starts with no evidence" {
   workers.add(first, file("old"))
   workers.add(neighbor, file("other"))
   workers.add(successor, file("new"))
-  workers.record(first, file("heard late"), 100)
+  workers.hear(first, file("heard late"))
   expect workers.by_pid[7].used_files() == [file("new")]
   expect workers.by_pid[8].used_files() == [file("other")]
   expect not workers.has(first)
@@ -43,7 +54,7 @@ test "an exec clears the files, even if the addresses were hidden for a while be
   if each(true, false) { workers.admit(first, [], 100) }
   expect workers.by_pid[7].used_files() == [file("old")]
   workers.add(running(first, 2), file("new"))
-  workers.record(running(first, 1), file("heard late"), 100)
+  workers.hear(running(first, 1), file("heard late"))
   expect workers.by_pid[7].used_files() == [file("new")]
 }
 
