@@ -19,45 +19,44 @@ pub type Casebook {
   pub readonly judgments: Map<Pid, Judgment> = Map(),
 }
   // No remembered judgment is stale.
-  claim every pid, judgment in @judgments { @is_right_about(pid, judgment) }
+  claim every pid, judgment in @judgments {
+    @workers.by_pid.has(pid) and @is_right(judgment, @counted(@workers.by_pid[pid]))
+  }
 
-// Whether the judgment says what this worker's files and the catalog show right now.
-pub spec fn Casebook.is_right_about(self, pid: Pid, judgment: Judgment) -> Bool {
-  @workers.by_pid.get(pid) is some(worker)
-    and is_right(judgment, counted(worker.files, @ignored, @catalog), @releases, @current, @catalog)
-}
-
-pub spec fn is_right(
-  judgment: Judgment,
-  files: [File],
-  releases: [Text],
-  current: Text?,
-  catalog: Catalog,
-) -> Bool {
-  verdict.is_right(judgment.verdict, files, releases, catalog)
+// Whether the judgment says what these files and the catalog show right now.
+pub spec fn Casebook.is_right(self, judgment: Judgment, files: [File]) -> Bool {
+  verdict.is_right(judgment.verdict, files, @releases, @catalog)
     and judgment.file_count == files.size
     and judgment.is_outdated
-      == (current is some(release) and verdict.is_excluded(release, files, catalog))
+      == (@current is some(release) and verdict.is_excluded(release, files, @catalog))
 }
 
-// The files that a worker is judged by. An earlier run may have recorded some that this one is told
-// to ignore.
-pub fn counted(files: Map<Place, Loaded>, ignored: Gitignore, catalog: Catalog) -> List<File> {
-  claim every file in result {
-    files.get(file.place)?.contents == file.contents and file.aliases == catalog.aliases(file.place)
-  }
+data Used { place: read Place, contents: Contents }
 
-  claim every place, loaded in files {
-    result.has(catalog.file(place, loaded.contents)) == not ignored.ignores(place.path, false)
-  }
-
+// An earlier run may have recorded some files that this one is told to ignore.
+fn unignored(files: Map<Place, Loaded>, ignored: Gitignore) -> List<Used> {
   files
-    .map((place, loaded) => catalog.file(place, loaded.contents))
-    .filter(file => not ignored.ignores(file.place.path, false))
+    .map((place, loaded) => Used { place, contents: loaded.contents })
+    .filter(used => not ignored.ignores(used.place.path, false))
 }
 
-fn Casebook.files_of(self, pid: Pid) -> List<File> {
-  counted(@workers.by_pid[pid].files, @ignored, @catalog)
+// The files that a worker is judged by.
+pub spec fn Casebook.counted(self, worker: Worker) -> [File] {
+  unignored(worker.files, @ignored).map(used => @catalog.file_in_claims(used.place, used.contents))
+}
+
+fn Casebook.files_of(self, worker: Worker) -> List<File> {
+  claim result == @counted(worker)
+  claim every file in result {
+    worker.files.get(file.place)?.contents == file.contents
+      and file.aliases == @catalog.aliases(file.place)
+  }
+
+  claim every place, _ in worker.files {
+    (any file in result { file.place == place }) == not @ignored.ignores(place.path, false)
+  }
+
+  unignored(worker.files, @ignored).map(used => @catalog.file(used.place, used.contents))
 }
 
 pub fn Casebook.new(
@@ -98,8 +97,25 @@ pub fn Casebook.set_releases(edit self, releases: [Text], current: Text?) {
 
 // Brings the workers up to date. Only those that are new or have changed have to be judged again.
 pub fn Casebook.follow(edit self, latest: Workers, changed: Set<Pid>) {
+  proved require every pid, _ in @judgments {
+    if latest.by_pid.has(pid) and not changed.has(pid) {
+      identical(latest.by_pid[pid].files, @workers.by_pid[pid].files)
+    }
+  }
+
+  claim identical(@workers, latest)
+
   @judgments.retain((pid, _) => latest.by_pid.has(pid) and not changed.has(pid))
-  @workers.follow(latest, changed)
+  @workers = latest
+}
+
+// Takes the workers as they were at a deploy, after which they all have to be judged again.
+pub fn Casebook.follow_deploy(edit self, workers: Workers, releases: [Text], current: Text?) {
+  claim @judgments.is_empty()
+
+  @judgments.clear()
+  @workers = workers
+  @set_releases(releases, current)
 }
 
 pub fn Casebook.put(edit self, worker: Worker) {
@@ -125,8 +141,19 @@ pub fn Casebook.learn(edit self, found: Map<Place, Contents>) {
     @judgments.retain((pid, _) => not uses_any(@workers.by_pid[pid], changed, @catalog))
   }
 
-  prove every pid, judgment in @judgments { @is_right_about(pid, judgment) } by {
-    files = counted(@workers.by_pid[pid].files, @ignored, @catalog)
+  prove every pid, judgment in @judgments {
+    @is_right(judgment, @counted(@workers.by_pid[pid]))
+  } by {
+    files = (old self).counted(@workers.by_pid[pid])
+    prove @counted(@workers.by_pid[pid]) == files
+    prove every file in files {
+      @workers.by_pid[pid].files.has(file.place)
+        and file == @catalog.file_in_claims(file.place, file.contents)
+    }
+
+    prove every file in files { not changed.has(file.place.path) }
+    prove every file in files, alias in file.aliases { not changed.has(alias) }
+    prove (old self).is_right(judgment, files)
     verdict.other_paths_do_not_matter(judgment.verdict, files, @releases, old @catalog, @catalog)
   }
 }
@@ -285,31 +312,31 @@ pub fn Casebook.places_to_compare(self, pids: [Pid]) -> (Set<Text>, Set<Text>) {
 // The releases that the worker may be running.
 pub fn Casebook.candidates(self, pid: Pid) -> List<Text> {
   claim every release in @releases { result.has(release) }
-  claim every file in @files_of(pid) { result.has(file.place.release) }
+  claim every file in @files_of(@workers.by_pid[pid]) { result.has(file.place.release) }
 
-  verdict.candidates(@files_of(pid), @releases)
+  verdict.candidates(@files_of(@workers.by_pid[pid]), @releases)
 }
 
-fn judge(files: [File], releases: [Text], current: Text?, catalog: Catalog) -> Judgment {
-  claim is_right(result, files, releases, current, catalog)
+fn Casebook.judge(self, files: [File]) -> Judgment {
+  claim @is_right(result, files)
 
   Judgment {
-    verdict: verdict.judge(files, releases, catalog),
+    verdict: verdict.judge(files, @releases, @catalog),
     file_count: files.size,
-    is_outdated: verdict.is_outdated(files, current, catalog),
+    is_outdated: verdict.is_outdated(files, @current, @catalog),
   }
 }
 
 // The judgments that are remembered, and those that are missing.
 fn Casebook.all_judgments(self) -> Map<Pid, Judgment> {
   claim every pid, _ in @workers.by_pid { result.has(pid) }
-  claim every pid, judgment in result { @is_right_about(pid, judgment) }
+  claim every pid, judgment in result {
+    @workers.by_pid.has(pid) and @is_right(judgment, @counted(@workers.by_pid[pid]))
+  }
 
   var judgments = copy @judgments
-  for pid, _ in @workers.by_pid {
-    if not judgments.has(pid) {
-      judgments[pid] = judge(@files_of(pid), @releases, @current, @catalog)
-    }
+  for pid, worker in @workers.by_pid {
+    if not judgments.has(pid) { judgments[pid] = @judge(@files_of(worker)) }
   }
 
   judgments

@@ -79,23 +79,43 @@ pub fn Catalog.supplies(self, release: Str, place: Place) -> Bool {
 // Most releases borrow nothing, which saves hashing the place.
 fn Known.borrows(self, place: Place) -> Bool { not @borrowed.is_empty() and @borrowed.has(place) }
 
+const no_inner_links = InnerLinks {}
+
+fn Catalog.inner_links_in(self, release: Str) -> read InnerLinks {
+  @releases.get(release)?.inner_links else no_inner_links
+}
+
 // The other paths that lead to the place, through its release's inner links.
 pub fn Catalog.aliases(self, place: Place) -> List<Text> {
-  known = @releases.get(place.release) else return []
-  known.inner_links.aliases(place.path)
+  @inner_links_in(place.release).aliases(place.path)
+}
+
+// A proof can only compare calls that are sure to return, which an optional one counts as.
+fn aliases_if_any(links: InnerLinks, path: Str) -> List<Text>? { links.aliases(path) }
+
+pub spec fn Catalog.file_in_claims(self, place: Place, contents: Contents) -> File {
+  File {
+    place,
+    contents,
+    aliases: aliases_if_any(@inner_links_in(place.release), place.path) else [],
+  }
 }
 
 pub fn Catalog.file(self, place: Place, contents: Contents) -> File {
   claim result.place == place and result.contents == contents and result.aliases == @aliases(place)
+  claim result == @file_in_claims(place, contents)
 
   File { place, contents, aliases: @aliases(place) }
 }
 
-// Whether the two agree on what each release borrows, and on the paths that each file goes by.
+// Whether the two agree on what each release borrows, and on its inner links.
 pub spec fn Catalog.has_same_symlinks(self, other: Catalog) -> Bool {
   (every release: Text, place: Place {
     @supplies(release, place) == other.supplies(release, place)
-  }) and every place: Place { @aliases(place) == other.aliases(place) }
+  })
+    and every release: Text {
+      identical(@inner_links_in(release), other.inner_links_in(release))
+    }
 }
 
 pub spec fn Catalog.has_same_contents(self, other: Catalog) -> Bool {
@@ -148,7 +168,7 @@ pub fn Catalog.add_borrowed(edit self, release: Str, places: Set<Place>) {
 }
 
 pub fn Catalog.has_inner_link(self, release: Str, link: InnerLink) -> Bool {
-  @releases.get(release)?.inner_links.has(link) else false
+  @inner_links_in(release).has(link)
 }
 
 pub fn Catalog.add_inner_link(edit self, release: Str, link: InnerLink) {

@@ -17,8 +17,6 @@ pub fn InnerLinks.add(edit self, link: InnerLink) {
 
 // Each path that reaches the file through one link, to the file or to a folder above it.
 pub fn InnerLinks.aliases(self, file: Str) -> List<Text> {
-  claim if @by_target.is_empty() { result.is_empty() }
-
   if @by_target.is_empty() { return [] }
   var found = List<Text>(), target = file
   loop {

@@ -11,7 +11,14 @@ pub type Roster {
 
   // It takes another of these for each time that the same number was cleared.
   pub readonly departed: List<Departed> = [],
+
+  // The workers as they were when the changes were last taken.
+  pub readonly handed_over: ProofOnly<Map<Pid, Worker>>,
 }
+  claim every pid, worker in @workers.by_pid {
+    @changed.has(pid) or identical(@handed_over.get(pid)?.files, worker.files)
+  }
+
   // As long as a process stays a worker and doesn't run exec, none of its files is lost.
   claim every method {
     every process: Process, place: Place {
@@ -30,9 +37,14 @@ pub type Roster {
     }
   }
 
-pub fn Roster.new(take workers: Workers) -> Roster { Roster { workers } }
+pub fn Roster.new(take workers: Workers) -> Roster {
+  Roster { handed_over: proof_only(workers.by_pid), workers }
+}
 
-pub fn Roster.take_changed(edit self) -> Set<Pid> { replace(edit @changed, Set()) }
+pub fn Roster.take_changed(edit self) -> Set<Pid> {
+  @handed_over = proof_only(@workers.by_pid)
+  replace(edit @changed, Set())
+}
 
 pub fn Roster.take_departed(edit self) -> List<Departed> { replace(edit @departed, []) }
 

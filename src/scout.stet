@@ -64,6 +64,8 @@ pub fn Scout.compute_aside<R: Copy + Owned>(
   edit meanwhile: any Meanwhile,
   job: pure fn() -> R,
 ) -> R {
+  claim if succeeds { identical(result, job()) }
+
   aside.compute(job, () => meanwhile.tend_all(edit self))
 }
 

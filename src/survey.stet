@@ -9,7 +9,7 @@ import ./scout { Idle, Meanwhile, News, Scout }
 import ./selection { Selection }
 import ./state { Evidence }
 import ./verdict { Verdict }
-import ./workers { Identity, Pid, Process }
+import ./workers { Identity, Pid, Process, Workers }
 
 pub data Finding {
   process: Process,
@@ -31,7 +31,7 @@ pub fn newly_mixed(findings: [Finding], called_mixed: Set<Identity>) -> List<Fin
 // All but `scout` is as it was when the survey last caught up with that. Each method that can take
 // long has `meanwhile` tend the scout as it goes, so that a watch never stops gathering.
 pub type Survey {
-  pub scout: Scout,
+  pub readonly scout: Scout,
   pub readonly casebook: Casebook,
   pub readonly needs_listing: Bool = true,  // A release has come, gone or become current.
   running: Map<Pid, Process> = Map(),
@@ -39,12 +39,34 @@ pub type Survey {
   was_current_link_broken: Bool = false,
   recalled: Set<Pid> = Set(),
 }
+  // The casebook has what the scout last handed over, so the scout's marks show all that's stale.
+  claim every pid, worker in @casebook.workers.by_pid {
+    @recalled.has(pid) or identical(@scout.roster.handed_over.get(pid)?.files, worker.files)
+  }
+
+  // So the workers that are judged stay as they were when it last caught up.
+  claim every pub method except [resume, catch_up, look, recall, lend_scout] {
+    identical(@casebook.workers, old @casebook.workers)
+  }
 
 pub fn Survey.new(take releases: Releases, take selection: Selection) -> Survey {
   Survey {
     casebook: Casebook.new(releases.ignored, Catalog.new(), none),
     scout: Scout.new(releases, selection),
   }
+}
+
+// Whoever gathers with the scout has to leave its news for `catch_up`, which the claim above
+// checks.
+pub fn Survey.lend_scout(self) -> edit Scout { @scout }
+
+// Works something out from the casebook, on another thread.
+pub fn Survey.compute_aside<R: Copy + Owned>(
+  edit self,
+  edit meanwhile: any Meanwhile,
+  job: pure fn(Casebook) -> R,
+) -> R {
+  @scout.compute_aside(edit meanwhile, () => job(@casebook))
 }
 
 // Carries on from an earlier run's evidence.
@@ -72,16 +94,19 @@ pub fn Survey.is_current_link_broken(self) -> Bool {
   @was_current_link_broken or @scout.releases.is_current_link_broken()
 }
 
+spec fn Survey.is_caught_up(self) -> Bool { identical(@casebook.workers, @scout.roster.workers) }
+
 // Takes in what the scout has gathered.
 pub fn Survey.catch_up(edit self) {
+  // The workers that are judged from now on are the scout's, with just the files that it has.
+  claim @is_caught_up() and identical(@scout.roster.workers, old @scout.roster.workers)
   claim @casebook.releases == @scout.releases.present
     and @casebook.current == @scout.releases.current
 
   News { deploys, changed, used } = @scout.take_news()
   stale = changed.union(replace(edit @recalled, Set()))
   for deploy in deploys {
-    @casebook.follow(deploy.workers, stale)
-    @casebook.set_releases(deploy.present, deploy.current)
+    @casebook.follow_deploy(deploy.workers, deploy.present, deploy.current)
     @needs_listing = true
   }
 
@@ -98,9 +123,9 @@ pub fn Survey.catch_up(edit self) {
 
 // Brings back workers that have left, until the survey next catches up.
 pub fn Survey.recall(edit self, departed: Departed) {
-  for pid, worker in departed {
+  for _, worker in departed {
+    @recalled.add(worker.process.pid)
     @casebook.put(worker)
-    @recalled.add(pid)
   }
 }
 
@@ -111,6 +136,8 @@ pub fn Survey.forget_unused_releases(edit self) {
 
 // Adds the files that each worker has open or mapped right now.
 pub fn Survey.look(edit self) {
+  claim if succeeds { @is_caught_up() }
+
   @scout.look()
   @scout.read_the_rest((edit _) => {})
   @catch_up()
@@ -232,8 +259,18 @@ spec fn Survey.are_right(self, findings: [Finding]) -> Bool {
     and every finding in findings {
       workers.get(finding.process.pid) is some(worker)
         and finding.process == worker.process
-        and @casebook.is_right_about(finding.process.pid, judgment_in(finding))
+        and @casebook.is_right(judgment_in(finding), @casebook.counted(worker))
     }
+}
+
+// Whether each of these workers has a finding that goes by its own files, and by no others.
+spec fn Survey.go_by(self, findings: [Finding], workers: Workers) -> Bool {
+  every _, worker in workers.by_pid {
+    any finding in findings {
+      finding.process == worker.process
+        and @casebook.is_right(judgment_in(finding), @casebook.counted(worker))
+    }
+  }
 }
 
 // Reads the releases for these workers, and returns every finding, in the order of their numbers.
@@ -258,6 +295,7 @@ fn Survey.findings_after_comparing(
 pub fn Survey.latest_findings(edit self, edit meanwhile: any Meanwhile) -> List<Finding> {
   claim @casebook.has_same_subjects(old @casebook)
   claim if succeeds { @are_right(result) }
+  claim if succeeds and (old self).is_caught_up() { @go_by(result, old @scout.roster.workers) }
   claim if succeeds {
     any Survey.compare(_, pids, _) returned _ {
       every pid, _ in @casebook.workers.by_pid {
@@ -302,8 +340,10 @@ pub fn Survey.double_check(
 
 // The findings for the report that ends a run.
 pub fn Survey.final_findings(edit self, will_be_saved: Bool) -> List<Finding> {
+  proved require @is_caught_up()
   claim @casebook.has_same_subjects(old @casebook)
   claim if succeeds { @are_right(result) }
+  claim if succeeds { @go_by(result, old @scout.roster.workers) }
 
   // The next run may find a release half removed, and a release's symlinks may yet explain a
   // worker's files. Otherwise it isn't worth listing them all.

@@ -80,11 +80,10 @@ fn Watch.list_if_due(edit self, edit survey: Survey) {
 fn Watch.news(edit self, edit survey: Survey, wants_order: Bool) -> Text {
   latest = survey.latest_findings(edit @duties)
   findings = survey.double_check(latest, @announced.mixed, edit @duties)
-  judged = Report { findings, casebook: survey.casebook }
-  (workers, order) = survey.scout.compute_aside(
+  (workers, order) = survey.compute_aside(
     edit @duties,
-    () => (
-      @announced.describe_new(judged),
+    casebook => (
+      @announced.describe_new(Report { findings, casebook }),
       if wants_order { report.restart_order(findings) } else { @announced.order },
     ),
   )
@@ -103,7 +102,7 @@ fn Watch.news(edit self, edit survey: Survey, wants_order: Bool) -> Text {
 fn Watch.review(edit self, edit survey: Survey) {
   has_looked = @duties.lookout.take_has_looked()
   var news = ""
-  for departed in survey.scout.take_departed() {
+  for departed in survey.lend_scout().take_departed() {
     survey.catch_up()
     survey.recall(departed)
     @list_if_due(edit survey)
@@ -123,13 +122,13 @@ fn Watch.review(edit self, edit survey: Survey) {
   // Nobody may ever read this, so the askers aren't told to wait for it.
   aside.run(
     () => io.write_stdout("At {time.format(Clock.now())}:\n{news}\n"),
-    () => @duties.lookout.tend(edit survey.scout),
+    () => @duties.lookout.tend(edit survey.lend_scout()),
   )
 }
 
 // All that a watch does when nobody is asking, apart from saving.
 fn Watch.tend_and_review(edit self, edit survey: Survey) {
-  @duties.tend_all(edit survey.scout)
+  @duties.tend_all(edit survey.lend_scout())
   if @duties.lookout.has_looked or survey.has_urgent_news() {
     @review(edit survey)
   } else if @duties.lookout.is_listening() {
@@ -142,12 +141,12 @@ fn Watch.has_questions(self) -> Bool { @duties.desk?.has_questions() == true }
 // Answers each question that the watch has caught up with, by one report for them all.
 fn Watch.answer_questions(edit self, edit survey: Survey) {
   if not @has_questions() { return }
-  known_until = @duties.lookout.known_until(edit survey.scout)
+  known_until = @duties.lookout.known_until(edit survey.lend_scout())
   questions = @duties.desk?.questions_before(known_until) else return
   if questions.is_empty() { return }
 
   // The answer has to go by what the releases hold now, so no chore can wait for its turn.
-  @duties.lookout.look_out_of_turn(edit survey.scout)
+  @duties.lookout.look_out_of_turn(edit survey.lend_scout())
   @chores = Chores.new()
   @tend_and_review(edit survey)
 
@@ -162,7 +161,7 @@ fn Watch.answer_questions(edit self, edit survey: Survey) {
   message = aside.compute(
     () => message_for(Answer.of(full, opened)),
     () => {
-      @duties.tend_all(edit survey.scout)
+      @duties.tend_all(edit survey.lend_scout())
       if Clock.monotonic() - began > head_start { @tend_and_review(edit survey) }
     },
   )
@@ -175,7 +174,11 @@ fn Watch.save(edit self, edit survey: Survey, edit state: State) {
   releases = copy survey.scout.releases
 
   // To stop here would lose the very evidence that couldn't be saved.
-  state.save(survey.evidence(), releases, () => @duties.tend_all(edit survey.scout)) catch e {
+  state.save(
+    survey.evidence(),
+    releases,
+    () => @duties.tend_all(edit survey.lend_scout()),
+  ) catch e {
     Log.line("halfold: will try again to save: {e}")
   }
 }
@@ -192,8 +195,8 @@ fn Watch.pause(edit self, end: MonotonicTime) {
 // Hangs up on the askers, and takes in and announces the last reads.
 fn Watch.finish(edit self, edit survey: Survey) {
   if @duties.desk.take() is some(open) { open.close(survey.scout.releases) }
-  @duties.lookout.finish(edit survey.scout)
-  @duties.tend_all(edit survey.scout)
+  @duties.lookout.finish(edit survey.lend_scout())
+  @duties.tend_all(edit survey.lend_scout())
   @review(edit survey)
 }
 

@@ -22,7 +22,7 @@ pub data Process {
 pub fn Process.identity(self) -> Identity { Identity { pid: @pid, started: @started } }
 
 pub fn Identity.is_among(self, running: Map<Pid, Process>) -> Bool {
-  running.get(@pid)?.identity() == self
+  running.get(@pid)?.started == @started
 }
 
 // `since` is the earliest that the worker may have got the file. An older halfold didn't save that.
@@ -484,27 +484,3 @@ pub fn Workers.forget_replaced(edit self, running: Map<Pid, Process>, listed: Ti
 }
 
 pub fn Workers.put(edit self, worker: Worker) { @by_pid[worker.process.pid] = worker }
-
-// Makes these a copy of `latest`, given the workers whose files have changed since they last were.
-pub fn Workers.follow(edit self, latest: Workers, changed: Set<Pid>) {
-  claim every pid, _ in @by_pid { latest.by_pid.has(pid) }
-  claim every pid, worker in latest.by_pid {
-    @by_pid.get(pid) is some(copied)
-      and copied.process == worker.process
-      and identical(
-        copied.files,
-        if (old @by_pid).has(pid) and not changed.has(pid) {
-          (old @by_pid)[pid].files
-        } else {
-          worker.files
-        },
-      )
-  }
-
-  var copies = copy latest.by_pid
-  for pid, edit worker in copies {
-    if not changed.has(pid) and @by_pid.get(pid) is some(known) { worker.files = known.files }
-  }
-
-  @by_pid = copies
-}
