@@ -2,17 +2,15 @@ import sim
 import system { FakeDisk, FakeLog }
 import tasks
 import ./kernel { Batch }
-import ./machine { FakeKernel }
+import ./machine { FakeKernel, web }
 
 with Fs, Disk, FileInfo, FileControl = FakeDisk.new(), Kernel = FakeKernel {}, Log = FakeLog.new()
-
-const web = Process { pid: 7, started: 100, name: "web" }
 
 test "every waiting read is passed on at the end, and gaps are reported once" {
   var listener = Listener.start(), heard = List<Text>()
   Kernel.folders.add("/r1")
   for name in ["a", "b"] {
-    Kernel.read_briefly(web, "/r1/{name}")
+    Kernel.read_briefly(web(7), "/r1/{name}")
     Kernel.queue.push_back(Batch { has_gap: true, is_last: false })
   }
 
@@ -34,7 +32,7 @@ test "a read is dated from the start of the round before the one that took it" {
   while listener.take_some((_, _) => {}) { _ = tasks.sleep(1s) }
 
   _ = tasks.sleep(1s)
-  Kernel.read_briefly(web, "/r1/app.py")
+  Kernel.read_briefly(web(7), "/r1/app.py")
   listener.take_all((_, reads) => dates.push(reads[0].since))
   expect dates == [began]
 }

@@ -4,11 +4,17 @@ import glue
 import io
 import sim
 import system
+import tasks
 import unix { FileInfo }
 import ./hashing
-import ./image { Addresses }
+import ./image { Addresses, Image }
 import ./kernel { Activity, Batch, FileId, Kernel, Use }
 import ./workers { Pid, Process }
+
+pub const r1 = "/srv/releases/r1"
+pub const r2 = "/srv/releases/r2"
+
+pub fn web(pid: Pid) -> Process { Process { pid, started: 100, name: "web" } }
 
 pub shared type FakeKernel {
   pub open: Map<Int, List<Text>> = Map(),
@@ -162,4 +168,23 @@ pub fn deploy_two_releases() {
 pub fn point_current_at(release: Str) {
   io.remove("/srv/current")
   file_details.make_symlink(system.any_path(release), "/srv/current")
+}
+
+pub fn boot(id: Str) { write("/proc/sys/kernel/random/boot_id", id) }
+
+pub fn link_in(release: Str, path: Str, target: Str) {
+  io.make_folders(system.any_path("{release}/{path}".cut_last('/').0))
+  file_details.make_symlink(system.any_path(target), system.any_path("{release}/{path}"))
+}
+
+// The process after an exec, which has put its stack at this address.
+pub fn started_afresh(process: Process, stack: Int) -> Process {
+  Process { ..process, image: Image { addresses: Addresses { code: 4096, stack } } }
+}
+
+// The child that the process would fork now.
+pub fn child_of(parent: Process, pid: Pid) -> Process {
+  _ = tasks.sleep(1s)
+  image = Image { ..parent.image, is_copy: true }
+  Process { pid, started: Kernel.ticks(), name: "web", parent: parent.pid, image }
 }

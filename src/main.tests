@@ -1,17 +1,16 @@
 // These tests run the real main on a fake machine. The scripts in test/ use real processes.
 import fake_net
 import file_details
-import io
 import sha256
 import sim
 import sockets { FakeSignals }
 import system { Disks, FakeDisk, FakeEnv, FakeLog, FakeStdout }
 import tasks
-import unix
 import ./image { Addresses, Image }
 import ./kernel { Batch, Kernel }
 import ./machine {
-  FakeKernel, deploy_two_releases, end_process, point_current_at, run_process, write,
+  FakeKernel, boot, child_of, deploy_two_releases, end_process, link_in, point_current_at, r1, r2,
+  run_process, started_afresh, web, write,
 }
 import ./workers { Process }
 
@@ -25,19 +24,78 @@ with Fs, Disk, Disks, FileInfo, FileControl = FakeDisk.new(),
   Log = FakeLog.new(),
   fake_net
 
-const r1 = "/srv/releases/r1"
-const r2 = "/srv/releases/r2"
+pub data Run { exit_code: u8, output: Text }
 
-data Run { exit_code: u8, output: Text }
-
-fn halfold(arguments: Str) -> Run {
+pub fn halfold(arguments: Str) -> Run {
   Env.arguments = arguments.words().map(word => Text(word))
   Stdout.out.clear()
   exit_code = main()
   Run { exit_code, output: Stdout.out.utf8_lossy().trim_end() }
 }
 
-fn web(pid: Pid) -> Process { Process { pid, started: 100, name: "web" } }
+pub const with_state = "-r /srv/releases -n web --state /state"
+
+// Starts a worker that has these files open.
+pub fn hold(pid: Pid, paths: [Text]) {
+  run_process(web(pid))
+  Kernel.open[pid] = copy paths
+}
+
+// Runs a watch of the workers named web, while `scene` plays out on the machine.
+pub fn watch_while(arguments: Str, scene: concurrent fn() fails io.Error) -> Run {
+  (run, _) = tasks.all(
+    () => halfold("-r /srv/releases -n web {arguments}"),
+    () => {
+      scene() catch e { panic("the scene failed: {e}") }
+    },
+  )
+
+  // The times are left out.
+  lines = run.output.lines().map(line => if line.starts_with("At 20") { "At:" } else { line })
+  Run { ..run, output: lines.join("\n") }
+}
+
+pub fn pause() { _ = tasks.sleep(5s) }
+
+// How long the scene takes.
+pub fn timed(scene: fn()) -> Duration {
+  began = Clock.monotonic()
+  scene()
+  Clock.monotonic() - began
+}
+
+// Asks the watch that's using /state. An asker is a process of its own, with its own output.
+pub fn ask_watch(arguments: Str = "") -> Run {
+  words = "--ask --state /state {arguments}".words().map(word => Text(word))
+  with Env = FakeEnv { vars: Map(), arguments: words }, Stdout = FakeStdout.new() {
+    exit_code = main()
+    Run { exit_code, output: Stdout.out.utf8_lossy().trim_end() }
+  }
+}
+
+// Runs a watch that never looks unless it's asked, for a minute. The link starts at r1.
+pub fn asked_watch(scene: concurrent fn() fails io.Error) -> Run {
+  boot("first")
+  deploy_two_releases()
+  point_current_at(r1)
+  watch_while("-c /srv/current --state /state --interval 1h --for 1m", () => {
+    _ = tasks.sleep(1s)
+    scene()
+  })
+}
+
+// Starts a worker that has loaded r1's code, and deploys r2.
+pub fn start_outdated(process: Process) {
+  run_process(process)
+  Kernel.read_briefly(process, "{r1}/app.so")
+  _ = tasks.sleep(1s)
+  point_current_at(r2)
+}
+
+// The worker has old code, and opens the new form. Some other process is the last to close it.
+pub fn open_new_form() {
+  Kernel.queue.push_back(machine.open_without_closing(web(7), "{r2}/form.html"))
+}
 
 test "a mixed worker is named, with the files that conflict" {
   deploy_two_releases()
@@ -127,11 +185,6 @@ test "a link to a whole release, or to another of its files, doesn't hide a mixe
   file_details.make_symlink(system.any_path(target), "/srv/releases/r2/link")
   run_process(web(7), ["{r1}/app.so", "{r2}/form.html"])
   expect halfold("-r /srv/releases -p 7").exit_code == 1
-}
-
-fn link_in(release: Str, path: Str, target: Str) {
-  io.make_folders(system.any_path("{release}/{path}".cut_last('/').0))
-  file_details.make_symlink(system.any_path(target), system.any_path("{release}/{path}"))
 }
 
 test "identical bytes behind a link don't make a worker mixed, and other bytes do" {
@@ -341,22 +394,6 @@ test "a worker that opens all its files in the current release is left alone" {
   expect run.exit_code == 0 and not run.output.contains("Restart in this order")
 }
 
-// Runs a watch of the workers named web, while `scene` plays out on the machine.
-fn watch_while(arguments: Str, scene: concurrent fn() fails io.Error) -> Run {
-  (run, _) = tasks.all(
-    () => halfold("-r /srv/releases -n web {arguments}"),
-    () => {
-      scene() catch e { panic("the scene failed: {e}") }
-    },
-  )
-
-  // The times are left out.
-  lines = run.output.lines().map(line => if line.starts_with("At 20") { "At:" } else { line })
-  Run { ..run, output: lines.join("\n") }
-}
-
-fn pause() { _ = tasks.sleep(5s) }
-
 test "a watch names a worker once when it becomes mixed, and follows its restart" {
   deploy_two_releases()
   run_process(web(7), ["{r1}/app.so"])
@@ -530,11 +567,6 @@ test "a watch hears of brief reads, even by a new worker or at the last moment" 
   })
 
   expect run.exit_code == 1 and run.output.contains("1 worker, 1 mixed")
-}
-
-// The worker has old code, and opens the new form. Some other process is the last to close it.
-fn open_new_form() {
-  Kernel.queue.push_back(machine.open_without_closing(web(7), "{r2}/form.html"))
 }
 
 test "a read counts though another process closes the file, even at the last moment" {
@@ -783,10 +815,6 @@ test "without the privilege to listen, a watch says so and still looks" {
   expect Log.lines is [warning] and warning.contains("Operation not permitted")
 }
 
-fn boot(id: Str) { write("/proc/sys/kernel/random/boot_id", id) }
-
-const with_state = "-r /srv/releases -n web --state /state"
-
 // Saves the evidence that worker 7 used r1's code, and then has it use r2's form.
 fn save_old_half() {
   boot("first")
@@ -895,18 +923,6 @@ test "a worker that ran exec between runs isn't announced, and stays a worker un
   run_process(Process { ..started_afresh(web(7), 2), name: "other" }, ["{r2}/app.so"])
   output = halfold("{with_state} --for 1s").output
   expect not output.contains("MIXED") and output.contains("Worker 7 (other) fits r2, by 1 file.")
-}
-
-// The process after an exec, which has put its stack at this address.
-fn started_afresh(process: Process, stack: Int) -> Process {
-  Process { ..process, image: Image { addresses: Addresses { code: 4096, stack } } }
-}
-
-// The child that the process would fork now.
-fn child_of(parent: Process, pid: Pid) -> Process {
-  _ = tasks.sleep(1s)
-  image = Image { ..parent.image, is_copy: true }
-  Process { pid, started: Kernel.ticks(), name: "web", parent: parent.pid, image }
 }
 
 // Saves the evidence that worker 7 used r1's code, and has it let go of the file.
@@ -1117,26 +1133,6 @@ test "a watch that seldom looks still saves after a minute" {
   })
 }
 
-// Asks the watch that's using /state. An asker is a process of its own, with its own output.
-fn ask_watch(arguments: Str = "") -> Run {
-  words = "--ask --state /state {arguments}".words().map(word => Text(word))
-  with Env = FakeEnv { vars: Map(), arguments: words }, Stdout = FakeStdout.new() {
-    exit_code = main()
-    Run { exit_code, output: Stdout.out.utf8_lossy().trim_end() }
-  }
-}
-
-// Runs a watch that never looks unless it's asked, for a minute. The link starts at r1.
-fn asked_watch(scene: concurrent fn() fails io.Error) -> Run {
-  boot("first")
-  deploy_two_releases()
-  point_current_at(r1)
-  watch_while("-c /srv/current --state /state --interval 1h --for 1m", () => {
-    _ = tasks.sleep(1s)
-    scene()
-  })
-}
-
 // With fanotify, the worker closes the file at once. Without, it has to hold it.
 fn load(process: Process, path: Str) {
   if Kernel.is_privileged {
@@ -1191,21 +1187,6 @@ test "an answer goes by what the releases hold and link to at the question" {
 
     expect ask_watch().exit_code == 0
   })
-}
-
-// How long the scene takes.
-fn timed(scene: fn()) -> Duration {
-  began = Clock.monotonic()
-  scene()
-  Clock.monotonic() - began
-}
-
-// Starts a worker that has loaded r1's code, and deploys r2.
-fn start_outdated(process: Process) {
-  run_process(process)
-  Kernel.read_briefly(process, "{r1}/app.so")
-  _ = tasks.sleep(1s)
-  point_current_at(r2)
 }
 
 test "an answer waits for a read to be confirmed, which is quick if the file is still open" {
@@ -1818,11 +1799,6 @@ fn deploy_letters() {
 
 fn letters_in(release: Str, letters: Str) -> List<Text> {
   letters.char_list().map(letter => "{release}/{letter}.py")
-}
-
-fn hold(pid: Pid, paths: [Text]) {
-  run_process(web(pid))
-  Kernel.open[pid] = copy paths
 }
 
 fn hold_nine_files() {

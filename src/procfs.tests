@@ -1,9 +1,7 @@
 import system { FakeDisk }
-import ./machine { FakeKernel, end_process, run_process, run_thread, status_line, write }
+import ./machine { FakeKernel, end_process, run_process, run_thread, status_line, web, write }
 
 with Fs, Disk, FileInfo, FileControl = FakeDisk.new(), Kernel = FakeKernel {}
-
-const web = Process { pid: 7, started: 4478, name: "web", parent: 1 }
 
 test "a line from a real kernel is read" {
   line = "2049 (cat) R 2044 2044 1418 0 -1 4194304 100 0 0 0 0 0 0 0 20 0 1 0 4478 3133440 411\n"
@@ -27,28 +25,28 @@ test "a real kernel's line shows a fork, and the addresses unless they're hidden
 }
 
 test "no name can pass for the fields after it" {
-  process = Process { ..web, name: each("", "a) Z 9 (b", "x\ny", ") (") }
+  process = Process { ..web(7), parent: 1, name: each("", "a) Z 9 (b", "x\ny", ") (") }
   expect parse_status(status_line(process)) == process
 }
 
 test "a zombie has ended, unless it still has threads" {
-  expect parse_status(status_line(web, "Z")) is none
-  expect parse_status(status_line(web, "Z", threads: 3)) == web
+  expect parse_status(status_line(web(7), "Z")) is none
+  expect parse_status(status_line(web(7), "Z", threads: 3)) == web(7)
 }
 
 test "a line that ends before the start time is refused" {
-  (head, _) = status_line(web).cut_text("4478")
+  (head, _) = status_line(Process { ..web(7), started: 4478 }).cut_text("4478")
   expect parse_status(head.bytes[..each(0..=head.size)]) is none
 }
 
 test "only numbered folders are processes" {
-  run_process(web)
-  write("/proc/sys/stat", status_line(Process { ..web, pid: 8 }))
-  expect running().values() == [web]
+  run_process(web(7))
+  write("/proc/sys/stat", status_line(web(8)))
+  expect running().values() == [web(7)]
 }
 
 test "mapped and open files are found, but not shared memory that's written to" {
-  run_process(web)
+  run_process(web(7))
   maps = [
     "10-20 r--p 00000000 fe:00 5    /r1/a b.so",
     "20-30 rw-p 00001000 fe:00 5    /r1/a b.so",
@@ -59,7 +57,7 @@ test "mapped and open files are found, but not shared memory that's written to" 
   ]
   write("/proc/7/maps", maps.join("\n"))
   Kernel.open[7] = ["/r1/form.html"]
-  expect files_in_use(web) == ["/r1/a b.so", "/r1/two\nlines (deleted)", "/r1/form.html"]
+  expect files_in_use(web(7)) == ["/r1/a b.so", "/r1/two\nlines (deleted)", "/r1/form.html"]
 }
 
 test "a line of maps with a damaged range is still read" {
@@ -67,35 +65,35 @@ test "a line of maps with a damaged range is still read" {
 }
 
 test "the files of a process that took over the number aren't returned" {
-  run_process(Process { ..web, started: 9000 }, ["/r2/app.so"])
-  expect files_in_use(web).is_empty()
+  run_process(Process { ..web(7), started: 9000 }, ["/r2/app.so"])
+  expect files_in_use(web(7)).is_empty()
 }
 
 test "files that may be from either side of an exec aren't returned" {
-  run_process(web, ["/r1/app.so"])
-  expect files_in_use(Process { ..web, image: Image { is_copy: true } }).is_empty()
+  run_process(web(7), ["/r1/app.so"])
+  expect files_in_use(Process { ..web(7), image: Image { is_copy: true } }).is_empty()
 }
 
 test "a process that can't be read is hidden, unless it has ended" {
-  run_process(web)
+  run_process(web(7))
   Fs.denied = ["/proc/7/maps"]
-  expect files_in_use(web) fails Hidden { .. }
+  expect files_in_use(web(7)) fails Hidden { .. }
   Fs.denied = []
-  end_process(web)
-  expect files_in_use(web).is_empty()
+  end_process(web(7))
+  expect files_in_use(web(7)).is_empty()
 }
 
 type Thread = running | ending | gone
 
 test "a process's files are found as long as any one of its threads is running" {
-  run_process(web)
+  run_process(web(7))
   threads = [each(Thread.running, Thread.ending), each(Thread.all), each(Thread.all)]
   for at, thread in threads {
-    run_thread(web, web.pid + at, if thread is :running { ["/r1/app.so"] } else { [] })
-    if thread is :running { Kernel.open[web.pid + at] = ["/r1/form.html"] }
-    if thread is :gone { io.remove_tree("/proc/{web.pid + at}") }
+    run_thread(web(7), 7 + at, if thread is :running { ["/r1/app.so"] } else { [] })
+    if thread is :running { Kernel.open[7 + at] = ["/r1/form.html"] }
+    if thread is :gone { io.remove_tree("/proc/{7 + at}") }
   }
 
-  expect files_in_use(web)
+  expect files_in_use(web(7))
     == if threads.has(:running) { ["/r1/app.so", "/r1/form.html"] } else { [] }
 }

@@ -1,28 +1,28 @@
 import system
 
-const web = Process { pid: 7, started: 100, name: "public-services", parent: 5 }
+const service = Process { pid: 7, started: 100, name: "public-services", parent: 5 }
 
 test "a worker is chosen by its number, its name or an ancestor" {
-  expect Selection { pids: [7], own_pid: 2 }.includes(web, [5, 1])
-  expect Selection { names: ["public-services-app"], own_pid: 2 }.includes(web, [5, 1])
-  expect Selection { trees: [each(7, 5, 1)], own_pid: 2 }.includes(web, [5, 1])
-  expect not Selection { pids: [5], names: ["public"], trees: [8], own_pid: 2 }.includes(web, [
+  expect Selection { pids: [7], own_pid: 2 }.includes(service, [5, 1])
+  expect Selection { names: ["public-services-app"], own_pid: 2 }.includes(service, [5, 1])
+  expect Selection { trees: [each(7, 5, 1)], own_pid: 2 }.includes(service, [5, 1])
+  expect not Selection { pids: [5], names: ["public"], trees: [8], own_pid: 2 }.includes(service, [
     5, 1,
   ])
 }
 
 test "a long name is matched even if the kernel cuts it inside a letter" {
   name = "servicios-de-aéreo"
-  process = Process { ..web, name: system.decode_file_name(name.bytes[..15]) }
+  process = Process { ..service, name: system.decode_file_name(name.bytes[..15]) }
   expect Selection { names: [name], own_pid: 2 }.includes(process, [])
 }
 
 test "the tool never chooses itself" {
-  expect not Selection { pids: [7], trees: [5], own_pid: 7 }.includes(web, [5, 1])
+  expect not Selection { pids: [7], trees: [5], own_pid: 7 }.includes(service, [5, 1])
 }
 
 fn ancestors_among(others: [Process]) -> List<Pid> {
-  ancestors(web, pid => copy (try others.first_where(other => other.pid == pid)))
+  ancestors(service, pid => copy (try others.first_where(other => other.pid == pid)))
 }
 
 test "ancestors end at the top, at a reused number or at a cycle" {
@@ -30,7 +30,7 @@ test "ancestors end at the top, at a reused number or at a cycle" {
   master = Process { pid: 5, started: 100, name: "master", parent: 1 }
   expect ancestors_among([init, master]) == [5, 1]
   expect ancestors_among([init, Process { ..master, started: 101 }]) == []
-  expect ancestors_among([web, Process { ..master, parent: each(5, 7) }]) == [5]
+  expect ancestors_among([service, Process { ..master, parent: each(5, 7) }]) == [5]
 }
 
 // The proof that parents are restarted before their children takes this for granted.

@@ -4,18 +4,17 @@ import system { Disks, FakeDisk }
 import tasks
 import ./catalog { Place }
 import ./kernel { Kernel }
-import ./machine { FakeKernel, deploy_two_releases, write }
+import ./machine { FakeKernel, deploy_two_releases, web, write }
 import ./releases { Layout }
-import ./workers { Loaded, Process }
+import ./workers { Loaded }
 
 with Fs, Disk, Disks, FileInfo, FileControl = FakeDisk.new(), Kernel = FakeKernel {}
 
 fn some_evidence(since: Int = 150) -> Evidence {
   var evidence = Evidence { current: "/r1" }
   loaded = Loaded { contents: :bytes([1; 32]), since }
-  web = Process { pid: 7, started: 100, name: "web" }
-  evidence.workers.admit(web, [], 0)
-  evidence.workers.record(web, Place { release: "/r1", path: "app.py" }, loaded)
+  evidence.workers.admit(web(7), [], 0)
+  evidence.workers.record(web(7), Place { release: "/r1", path: "app.py" }, loaded)
   evidence.catalog.record("/r1", "app.py", loaded.contents)
   evidence
 }
