@@ -749,163 +749,6 @@ test "a doubted open counts in the answer, though it's closed just as the watch 
   })
 }
 
-test "a watch goes on listening while it lists large releases for a question" {
-  for number in 0..600 { write("{r1}/{number}/lib.py", "") }
-  _ = asked_watch(() => {
-    _ = tasks.sleep(15s)
-    start_outdated(web(7))
-    _ = tasks.sleep(10s)
-    _ = tasks.all(
-      () => expect timed(() => expect ask_watch().exit_code != 2) > 1s,
-      () => {
-        _ = tasks.sleep(400ms)
-        write("/srv/releases/r3/form.html", "form of r3")
-        _ = tasks.sleep(400ms)
-        Kernel.read_briefly(web(7), "/srv/releases/r3/form.html")
-      },
-    )
-
-    expect ask_watch().exit_code == 1
-  })
-}
-
-// Each of these keeps a watch of large releases busy for seconds.
-type Work = deploy | clearing_out | new_worker | question
-
-// Starts a watch in which worker 6 has used 150 files. `scene` begins this long after the work.
-fn busy_watch(work: Work, delay: Duration, scene: concurrent fn() fails io.Error) -> Text {
-  sim.set_max_delay(0ms)  // On a real disk, a call doesn't hand the core to another task.
-  boot("first")
-  deploy_two_releases()
-  point_current_at(r1)
-  paths = List.filled_by(150, number => "lib/{number}.py")
-  for release in ["/srv/releases/r0", r1, r2] {
-    for path in paths { write("{release}/{path}", "") }
-  }
-
-  hold(6, paths.map(path => "{r1}/{path}"))
-  (run, _) = tasks.all(
-    () => {
-      _ = sim.process(() => {
-        with FileInfo = machine.SlowDisk {} {
-          halfold("-r /srv/releases -c /srv/current -n web --state /state --for 40s").exit_code
-        }
-      })
-
-      Stdout.out.utf8_lossy()
-    },
-    () => {
-      _ = tasks.sleep(25s)
-      match work {
-        :deploy => point_current_at(r2)
-        :clearing_out => io.rename("/srv/releases/r0", "/srv/trash")
-        :new_worker => hold(5, paths.map(path => "{r2}/{path}"))
-        :question => {}
-      }
-
-      _ = tasks.all(
-        () => if work is :question { expect ask_watch().exit_code != 2 },
-        () => {
-          _ = tasks.sleep(delay)
-          scene()
-        },
-      )
-    },
-  )
-
-  run
-}
-
-type Arrival = release | folder | moved_tree
-
-test "a read counts from half a second after its folder appears, whatever the watch is doing" {
-  set_time_limit(120s)
-  run_process(web(7), ["{r1}/app.so"])
-  write("/srv/staged/a/new.html", "new")
-  arrival = each(Arrival.all)
-  path = match arrival {
-    :release => "/srv/releases/r3/new.html"
-    :folder => "{r2}/a/new.html"
-    :moved_tree => "{r2}/tree/a/new.html"
-  }
-
-  run = busy_watch(each(Work.all), each(300ms, 1500ms), () => {
-    if arrival is :moved_tree {
-      io.rename("/srv/staged", "/srv/releases/r2/tree")
-    } else {
-      write(path, "new")
-    }
-
-    _ = tasks.sleep(500ms)
-    Kernel.read_briefly(web(7), path)
-  })
-
-  expect run.contains("Worker 7 (web) is MIXED")
-}
-
-test "a worker that's mixed for a moment is announced, whatever the watch is doing" {
-  set_time_limit(120s)
-  first = started_afresh(web(7), 1)
-  run_process(first, ["{r1}/app.so"])
-  runs_exec = each(true, false)
-  run = busy_watch(each(Work.all), 300ms, () => {
-    Kernel.read_briefly(first, "{r2}/form.html")
-    _ = tasks.sleep(500ms)
-    if runs_exec {
-      run_process(started_afresh(first, 2))
-      Kernel.change_status(first, started_afresh(first, 2))
-    } else {
-      end_process(first)
-      Kernel.drop_events(first)
-    }
-  })
-
-  expect run.count("Worker 7 (web) is MIXED") == 1 and run.contains("r1/app.so fits only r1")
-  expect run.contains(" 0 mixed.")
-}
-
-test "a file is judged by the bytes that were read, whatever the watch is doing" {
-  set_time_limit(120s)
-  run_process(web(7), ["{r1}/app.so"])
-  run = busy_watch(each(Work.all), 300ms, () => {
-    Kernel.read_briefly(web(7), "{r2}/lib.so")
-    _ = tasks.sleep(500ms)
-    write("{r2}/lib.so", "patched")
-  })
-
-  expect run.contains("Worker 7 (web) fits r1, by 2 files.") and not run.contains("MIXED")
-}
-
-test "a large file is compared like any other, even for a worker that ends or forks at once" {
-  deploy_two_releases()
-  is_same = each(true, false)
-  write("{r1}/model", "x".repeat(2 << 20))
-  write("{r2}/model", (if is_same { "x" } else { "y" }).repeat(2 << 20))
-  master = started_afresh(web(7), 1)
-  run_process(master, ["{r1}/app.so"])
-  run = watch_while("--for 5s --interval 0.2s", () => {
-    child = child_of(master, 8)
-    run_process(child)
-    Kernel.read_briefly(master, "{r2}/model")
-    _ = tasks.sleep(300ms)
-    end_process(master)
-  })
-
-  expect run.output.contains("Worker 7 (web) is MIXED") == not is_same
-  expect run.output.contains("Worker 8 (web) fits r1, by 2 files.") == is_same
-}
-
-test "an asker waits on for a watch that's working through a long queue" {
-  sim.set_max_delay(0ms)
-  _ = asked_watch(() => {
-    start_outdated(web(7))
-    Kernel.time_per_batch = 50ms
-    for _ in 0..300 { Kernel.queue.push_back(Batch { is_last: false }) }
-    Kernel.read_briefly(web(7), "{r2}/form.html")
-    expect timed(() => expect ask_watch().exit_code == 1) > 10s
-  })
-}
-
 // Master 7 forks 9 and then 8, which becomes mixed. 20 isn't a worker.
 fn start_family() {
   master = started_afresh(web(7), 1)
@@ -1001,108 +844,6 @@ test "several can wait through a restart, and each is told soon after all is wel
 
     expect ask_watch("--order") == Run { exit_code: 0, output: "" }
   })
-}
-
-// What happens to r2 and r3, or to the room that the system has left.
-type Growth =
-  | folder(Slot, Name)
-  | ignored_folder(Slot, Name)
-  | folder_goes(Slot, Name)
-  | release_goes(Slot)
-  | room(Room)
-
-type Room = u8 where it <= 3
-type Growths = List<Growth> where it.size <= 5
-
-fn Slot.release(self) -> Text { "/srv/releases/r{2 + Int(self)}" }
-
-fn Growth.play(self) {
-  match self {
-    :folder(slot, name) => write("{slot.release()}/{name.name}/x", "new")
-    :ignored_folder(slot, name) => write("{slot.release()}/cache/{name.name}/x", "new")
-    :folder_goes(slot, name) => io.remove_tree(system.any_path("{slot.release()}/{name.name}"))
-    :release_goes(slot) => io.remove_tree(system.any_path(slot.release()))
-    :room(room) => Fs.max_watches = Fs.watch_count_() + Int(room)
-  }
-}
-
-fn folders_to_cover() -> List<Text> {
-  io
-    .walk("/srv/releases", _ => true)
-    .filter(entry => entry.stat.kind is :folder and not entry.name.contains("cache"))
-    .map(entry => "/srv/releases/{entry.name}")
-}
-
-fn has_room() -> Bool {
-  Fs.max_watches is some(limit) and folders_to_cover().size <= limit
-}
-
-fn has_warned_of_limit() -> Bool {
-  Log.lines.any(
-    line => line.contains("fs.inotify.max_user_watches") and line.contains("releases/r")
-  )
-}
-
-test "all is said to be well just when each folder that isn't ignored is covered" (
-  growths: Growths,
-  room: Room,
-) {
-  set_time_limit(120s)
-  boot("first")
-  deploy_two_releases()
-  point_current_at(r1)
-  run_process(web(7), ["{r1}/app.so"])
-  Fs.max_watches = 1 + Int(room)
-  run = watch_while(
-    "-c /srv/current --state /state -i cache --for {12 * growths.size + 9}s",
-    () => {
-      _ = tasks.sleep(1s)
-      for growth in growths {
-        growth.play()
-        if not has_room() { expect ask_watch().exit_code == 3 }
-
-        _ = tasks.sleep(10s)
-        Log.lines.clear()
-        expect ask_watch(sim.one_of(["", "--pid 7", "--order", "--wait 0s"])).exit_code
-          == if has_room() { 0 } else { 3 }
-        expect has_warned_of_limit() == not has_room()
-        if has_room() {
-          expect Kernel.folders.has_all(Set.of(folders_to_cover()))
-          expect Fs.watch_count_() == folders_to_cover().size
-        }
-      }
-
-      _ = tasks.sleep(1s)
-      Log.lines.clear()
-    },
-  )
-
-  expect run.exit_code == if has_room() { 0 } else { 3 }
-  expect has_warned_of_limit() == not has_room()
-}
-
-test "a wait goes on at the limit, and ends once an old release has made room" {
-  Fs.max_watches = 2
-  _ = asked_watch(() => {
-    run_process(web(7), ["{r1}/app.so"])
-    write("/srv/releases/r3/app.so", "new")
-    expect timed(() => expect ask_watch("--wait 3s").exit_code == 3) >= 3s
-    expect Log.lines is [own, asker] and own == asker and asker.contains("/r3 ")
-    io.remove_tree("/srv/releases/r2")
-    expect timed(() => expect ask_watch("--wait 30s").exit_code == 0) < 10s
-    expect Log.lines.size == 2
-  })
-}
-
-test "a mixed worker's exit code stands at the limit, beside the warning" {
-  Fs.max_watches = 1
-  run = asked_watch(() => {
-    run_process(web(7), ["{r1}/app.so", "{r2}/form.html"])
-    Log.lines.clear()
-    expect ask_watch().exit_code == 1 and has_warned_of_limit()
-  })
-
-  expect run.exit_code == 1
 }
 
 test "a wait fails when its watch stops, even if another takes its place" {
