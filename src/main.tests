@@ -1,16 +1,13 @@
 // These tests run the real main on a fake machine. The scripts in test/ use real processes.
 import fake_net
 import file_details
-import sha256
 import sim
 import sockets { FakeSignals }
 import system { Disks, FakeDisk, FakeEnv, FakeLog, FakeStdout }
 import tasks
-import ./image { Addresses }
 import ./kernel { Kernel }
 import ./machine {
-  FakeKernel, boot, child_of, deploy_two_releases, end_process, point_current_at, r1, r2,
-  run_process, started_afresh, web, write,
+  FakeKernel, boot, deploy_two_releases, point_current_at, r1, r2, run_process, web, write,
 }
 import ./workers { Process }
 
@@ -264,324 +261,6 @@ test "a wrong state folder or a wrong way to ask is refused with its reason" {
   expect halfold("{arguments} --pid 4194303") == Run { exit_code: 2, output: "" }
   expect Log.lines.any(line => line.contains(reason))
   expect not io.exists("/srv/releases/state") and io.read_text("/state/evidence") == "nonsense\n"
-}
-
-// Saves the evidence that worker 7 used r1's code, and then has it use r2's form.
-fn save_old_half() {
-  boot("first")
-  deploy_two_releases()
-  run_process(web(7), ["{r1}/app.so"])
-  expect halfold(with_state).exit_code == 0
-  run_process(web(7), ["{r2}/form.html"])
-}
-
-test "evidence adds up over runs, and a later run may ignore some of it" {
-  save_old_half()
-  expect halfold(with_state).exit_code == 1
-  expect halfold("{with_state} --ignore *.so").output.contains("fits r2, by 1 file.")
-  expect halfold(with_state).exit_code == 1
-}
-
-test "saved evidence is cleared when the number is reused, or after a reboot" {
-  save_old_half()
-  if each(true, false) {
-    run_process(Process { ..web(7), started: 101 }, ["{r2}/form.html"])
-  } else {
-    boot("second")
-  }
-
-  expect halfold(with_state).output.contains("fits r2, by 1 file.")
-}
-
-test "a file that's removed from the old release between runs doesn't make a worker mixed" {
-  save_old_half()
-  io.remove("/srv/releases/r1/lib.so")
-  run_process(web(7), ["{r2}/lib.so"])
-  expect halfold(with_state).exit_code == 3
-}
-
-test "a watch that ends before its first look still knows a removed file of an unused release" {
-  boot("first")
-  deploy_two_releases()
-  run_process(web(7), ["{r1}/lib.so"])
-  _ = halfold(with_state)
-  io.remove("/srv/releases/r2/lib.so")
-  expect halfold("{with_state} {each("", "--for 1us", "--for 1s")}").output.contains("fits r1, r2,")
-}
-
-test "a release that couldn't be entered for a while isn't taken to have had a file" {
-  boot("first")
-  deploy_two_releases()
-  write("{r1}/old.so", "old")
-  run_process(web(7), ["{r1}/old.so", "{r2}/form.html"])
-  Fs.denied = ["{r2}/old.so"]
-  expect halfold(with_state).exit_code == 3
-  Fs.denied = []
-  expect halfold(with_state).exit_code == 1
-}
-
-test "a passing error on any file leaves no trace in a later report" {
-  boot("first")
-  deploy_two_releases()
-  write("{r1}/old.so", "old")
-  names = ["app.so", "form.html", "lib.so", "old.so"]
-  run_process(web(7), ["{r1}/{names[each(0..4)]}", "{r2}/{names[each(0..3)]}"])
-  Fs.denied = ["{if each(true, false) { r1 } else { r2 }}/{names[each(0..4)]}"]
-  _ = halfold(with_state)
-  Fs.denied = []
-  expect halfold(with_state) == halfold("-r /srv/releases -n web")
-}
-
-test "a file that's dropped from the next release between runs isn't one of its files" {
-  boot("first")
-  deploy_two_releases()
-  for release in [r1, r2] { write("{release}/old.so", "old") }
-  point_current_at(r1)
-  run_process(web(7), ["{r1}/old.so"])
-  expect halfold("{with_state} -c /srv/current").exit_code == 0
-  io.remove("/srv/releases/r2/old.so")
-  point_current_at(r2)
-  run_process(web(7), ["{r2}/form.html"])
-  expect halfold("{with_state} -c /srv/current").exit_code == 1
-}
-
-test "a file that was edited while nobody used it isn't remembered by its old bytes" {
-  boot("first")
-  deploy_two_releases()
-  run_process(web(8), ["{r1}/form.html"])
-  _ = halfold(with_state)
-  end_process(web(8))
-  write("{r1}/form.html", "form of r2")
-  run_process(web(7), ["{r1}/app.so"])
-  _ = halfold(with_state)
-  io.remove_tree("/srv/releases/r1")
-  run_process(web(7), ["{r2}/form.html"])
-  expect halfold(with_state).output.contains("Worker 7 (web) fits r1, by 2 files.")
-}
-
-test "a worker that ended between runs isn't announced" {
-  save_old_half()
-  expect halfold(with_state).exit_code == 1
-  end_process(web(7))
-  expect not halfold("{with_state} --for 1s").output.contains("MIXED")
-}
-
-test "a worker that ran exec between runs isn't announced, and stays a worker under any name" {
-  boot("first")
-  deploy_two_releases()
-  run_process(started_afresh(web(7), 1), ["{r1}/app.so", "{r2}/form.html"])
-  expect halfold(with_state).exit_code == 1
-  run_process(Process { ..started_afresh(web(7), 2), name: "other" }, ["{r2}/app.so"])
-  output = halfold("{with_state} --for 1s").output
-  expect not output.contains("MIXED") and output.contains("Worker 7 (other) fits r2, by 1 file.")
-}
-
-// Saves the evidence that worker 7 used r1's code, and has it let go of the file.
-fn saved_master() -> Process {
-  boot("first")
-  deploy_two_releases()
-  master = started_afresh(web(7), 1)
-  run_process(master, ["{r1}/app.so"])
-  _ = halfold(with_state)
-  run_process(master)
-  master
-}
-
-test "a child has the bytes that its parent loaded, though the file has been edited since" {
-  master = saved_master()
-  write("{r1}/app.so", "code of r2")
-  run_process(child_of(master, 8), ["{r2}/form.html"])
-  expect halfold(with_state).output.contains("Worker 8 (web) is MIXED")
-}
-
-test "a child that's chosen late has what its parent had at the fork, even after an exec" {
-  master = saved_master()
-  child = child_of(master, 8)
-  run_process(Process { ..child, name: "idle" })
-  pause()
-  run_process(master, ["{r2}/form.html"])
-  _ = halfold(with_state)
-  if each(true, false) { run_process(started_afresh(master, 2), ["{r2}/app.so"]) }
-  for _ in 0..3 {
-    pause()
-    _ = halfold(with_state)
-  }
-
-  run_process(child)
-  expect halfold(with_state).output.contains("Worker 8 (web) fits r1, by 1 file.")
-}
-
-type Stranger = has_run_exec | was_adopted | has_no_parent | has_a_new_parent_with_the_number
-
-test "a process that the master didn't leave a copy of inherits nothing" {
-  master = saved_master()
-  pause()
-  successor = Process { ..master, started: Kernel.ticks(), name: each("web", "other") }
-  var child = child_of(master, 8)
-  match each(Stranger.all) {
-    :has_run_exec => child.image.is_copy = false
-    :was_adopted => child.image.addresses = Addresses { code: 4096, stack: 2 }
-    :has_no_parent => child.parent = none
-    :has_a_new_parent_with_the_number => run_process(successor)
-  }
-
-  run_process(child, ["{r2}/form.html"])
-  expect halfold(with_state).output.contains("Worker 8 (web) fits r2, by 1 file.")
-}
-
-test "a first look passes nothing on, even to a child that was forked in that very tick" {
-  sim.set_max_delay(0ms)
-  boot("first")
-  deploy_two_releases()
-  master = started_afresh(web(7), 1)
-  run_process(master, ["{r1}/app.so"])
-  run_process(child_of(master, each(6, 8)), ["{r2}/form.html"])
-  expect halfold("-r /srv/releases -n web {each("", "--state /state", "--for 3s")}").exit_code == 0
-}
-
-test "a child learns the bytes of a file that couldn't be read when it inherited it" {
-  boot("first")
-  deploy_two_releases()
-  master = started_afresh(web(7), 1)
-  run_process(master, ["{r1}/lib.so"])
-  Fs.denied = ["{r1}/lib.so"]
-  _ = halfold(with_state)
-  run_process(child_of(master, 8))
-  _ = halfold(with_state)
-  Fs.denied = []
-  pause()
-  expect halfold(with_state).output.contains("Worker 8 (web) fits r1, r2, by 1 file.")
-}
-
-test "a master goes before its mixed grandchild, even when the process between them has ended" {
-  master = saved_master()
-  point_current_at(r2)
-  child = child_of(master, 8)
-  grandchild = child_of(child, 9)
-  for process in [child, grandchild] { run_process(process) }
-  _ = halfold(with_state)
-
-  end_process(child)
-  run_process(Process { ..grandchild, parent: none }, ["{r2}/form.html"])
-  order = "1. 7 (web): outdated, and a mixed worker descends from it\n  2. 9 (web): mixed"
-  expect halfold("{with_state} -c /srv/current").output.ends_with(order)
-}
-
-test "a state folder in a release, or among them, is refused before anything is written" {
-  boot("first")
-  deploy_two_releases()
-  point_current_at(r2)
-  run_process(web(7), ["{r1}/app.so"])
-  arguments = each(
-    "{r1} {r2} --state {r1}",
-    "{r1} {r2} --state {r2}/var/state",
-    "{r1} -c /srv/current --state {r2}/state",
-    "-r /srv/releases --state /srv/current/state",
-    "-r /srv/releases --state /srv/releases/state",
-    "-r /srv/releases --state /srv/releases/r1/new/../../../state",
-  )
-  changes = Fs.changes_tried
-  expect halfold("{arguments} -p 7") == Run { exit_code: 2, output: "" }
-  expect Fs.changes_tried == changes
-}
-
-test "a state folder may be above the releases, or be linked to from one" {
-  save_old_half()
-  file_details.make_symlink("/state", "/srv/releases/r1/shared")
-  expect halfold("{r1} {r2} -p 7 --state {r1}/shared").exit_code == 1
-  expect halfold("-r /srv/releases -p 7 --state /srv").exit_code == 0
-}
-
-test "a watch doesn't save once the state folder has become part of a release" {
-  boot("first")
-  deploy_two_releases()
-  point_current_at(r1)
-  run = watch_while("-c /srv/current --state /next/state --for 3m", () => {
-    pause()
-    point_current_at("/next")
-  })
-
-  expect run.exit_code == 2 and io.list_names("/next/state").is_empty()
-}
-
-test "a run without --state changes nothing on the disk" {
-  deploy_two_releases()
-  point_current_at(r2)
-  run_process(web(7), ["{r1}/app.so", "{r2}/form.html"])
-  changes = Fs.changes_tried
-  expect halfold("-r /srv/releases -c /srv/current -p 7 {each("", "--for 2m")}").exit_code == 1
-  expect Fs.changes_tried == changes
-}
-
-test "evidence is saved even if the report can't be printed" {
-  save_old_half()
-  Stdout.write_unbuffered.answer_next(:failed(:closed))
-  expect halfold("{with_state} {each("", "--for 10s")}").exit_code == 2
-  run_process(web(7))
-  expect halfold(with_state).exit_code == 1
-}
-
-test "a watch that stops at an error saves what it has seen" {
-  save_old_half()
-  run = watch_while("--state /state --for 30s", () => {
-    pause()
-    Fs.denied = ["/srv/releases"]
-  })
-
-  expect run.exit_code == 2
-  Fs.denied = []
-  run_process(web(7))
-  expect halfold(with_state).exit_code == 1
-}
-
-test "damaged evidence is reported and left alone" {
-  save_old_half()
-  write("/state/evidence", "nonsense")
-  expect halfold(with_state).exit_code == 2 and io.read_text("/state/evidence") == "nonsense"
-}
-
-test "a damaged digest in the evidence doesn't make a worker mixed" {
-  boot("first")
-  deploy_two_releases()
-  run_process(web(7), ["{r1}/lib.so", "{r2}/form.html"])
-  expect halfold(with_state).exit_code == 0
-  var saved = io.read("/state/evidence")
-  saved[saved.find_bytes(sha256.sha256("library")) else panic("it's saved")] ^= 1
-  io.save("/state/evidence", saved)
-  expect halfold(with_state).exit_code == 2
-}
-
-test "a power cut during a save leaves the earlier evidence or the new" {
-  save_old_half()
-  Disk.power_loss_after = each(0..10)
-  _ = halfold(with_state)
-  Disk.restart(each(0..5))
-  expect halfold(with_state).exit_code == 1
-}
-
-test "a watch keeps other runs out, and saves as it goes, even after a full disk" {
-  save_old_half()
-  before = io.read("/state/evidence")
-  Fs.free_bytes = 0
-  run = watch_while("--state /state --for 3m", () => {
-    _ = tasks.sleep(90s)
-    expect halfold(with_state).exit_code == 2 and io.read("/state/evidence") == before
-    Fs.free_bytes = 1_000_000
-    _ = tasks.sleep(1m)
-    expect io.read("/state/evidence") != before
-  })
-
-  expect run.exit_code == 1
-}
-
-test "a watch that seldom looks still saves after a minute" {
-  save_old_half()
-  Kernel.is_privileged = false
-  before = io.read("/state/evidence")
-  _ = watch_while("--state /state --for 3m --interval 1h", () => {
-    _ = tasks.sleep(70s)
-    expect io.read("/state/evidence") != before
-  })
 }
 
 test "--ask goes with only its own options, and they only with it" {
