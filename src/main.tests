@@ -1,4 +1,5 @@
-// These tests run the real main on a fake machine. The scripts in test/ use real processes.
+// These tests and those in cases/ run the real main on a fake machine, by the helpers that come
+// first here. The scripts in test/ use real processes.
 import fake_net
 import file_details
 import sockets { FakeSignals }
