@@ -62,8 +62,8 @@ def check_all(folders):
 require_fanotify()
 os.umask(0)
 make_release("r1", {"app.py": "app"})
-worker = Worker()
-worker.do("open", "r1/app.py")
+worker = Worker.start()
+worker.do("hold r1/app.py")
 rng = random.Random(1)
 check_all(folders_by_mode())
 check_all(folders_by_list())

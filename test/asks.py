@@ -11,6 +11,10 @@ from scene import MIXED, play
 OLD = "fits r1, by 1 file."
 
 
+def numbers(*workers):
+    return [str(worker.pid) for worker in workers]
+
+
 def mixed_worker(scene):
     worker = scene.start("W").do("read app.py")
     expect(scene.ask().answer()[0], 0)
@@ -35,12 +39,12 @@ def answers_are_fresh(scene):
 def some_workers(scene):
     scene.watch_with_state()
     master = scene.start("master").do("read app.py")
-    a = master.fork("A")
+    a = scene.fork(master, "A")
     time.sleep(1)
-    b = master.fork("B")
+    b = scene.fork(master, "B")
     scene.deploy("r2")
     b.do("read form.html")
-    expect(scene.ask("--order").answer(), (1, [master.pid, b.pid, a.pid]))
+    expect(scene.ask("--order").answer(), (1, numbers(master, b, a)))
     code, report = scene.ask("--pid", a.pid).answer()
     expect((code, report[2:]), (0, [
         f"Worker {a.pid} ({scene.name}) {OLD}",
@@ -50,9 +54,9 @@ def some_workers(scene):
         f"  1. {master.pid} ({scene.name}): outdated, and a mixed worker descends from it",
         f"  2. {a.pid} ({scene.name}): outdated",
     ]))
-    expect(scene.ask("--pid", b.pid, "--order").answer(), (1, [master.pid, b.pid]))
+    expect(scene.ask("--pid", b.pid, "--order").answer(), (1, numbers(master, b)))
 
-    stranger = Worker("stranger")
+    stranger = Worker.start("stranger")
     for worker, expected, tally in (a, 3, "1 worker, 0 mixed."), (b, 1, "1 worker, 1 mixed."):
         ask = scene.ask("--pid", worker.pid, "--pid", stranger.pid)
         code, report = ask.answer()
@@ -93,7 +97,7 @@ def ending_just_before(scene):
 def holding_a_file_after_a_fork(scene):
     scene.watch_with_state("--interval", "1h")
     master = scene.start("master").do("read app.py")
-    master.fork("child")
+    scene.fork(master, "child")
     scene.wait()
     scene.deploy("r2")
     master.do("hold form.html")

@@ -20,7 +20,7 @@ def many_releases(scene):
     scene.watch_with_state()
     master = scene.start("idle").do("read_all lib", "read app.py")
     for _ in range(63):
-        master.fork("idle")
+        scene.fork(master, "idle")
     workers = [scene.start("late").do("read app.py") for _ in range(20)]
     scene.settle()
 

@@ -11,19 +11,19 @@ make_release("releases/r2", {"app.py": "new", "lib.py": "same"})
 point("current", "releases/r1")
 watch = Watch("--releases", "releases", "--current", "current", "--name", name, "--interval", "0.1s")
 
-worker = Worker(name)
+worker = Worker.start(name)
 outdated = ["Restart in this order:", f"  1. {worker.pid} ({name}): outdated"]
-worker.do("read", "current/late.py")
+worker.do("read current/late.py")
 point("current", "releases/r2")
 expect(watch.next_news(), outdated)
 make_release("releases/r2", {"late.py": "same"})
 expect(watch.next_news(), ["No restart is suggested."])
 
 # The watch has never read r1's lib.py, and has to remember that there was one.
-worker.do("read", "releases/r1/app.py")
+worker.do("read releases/r1/app.py")
 expect(watch.next_news(), outdated)
 os.remove("releases/r1/lib.py")
-worker.do("read", "current/lib.py")
+worker.do("read current/lib.py")
 point("current", "releases/r1")
 expect(watch.next_news(), ["No restart is suggested."])
 point("current", "releases/r2")

@@ -15,23 +15,23 @@ def preloaded_master(scene):
 def case_1_old_code_and_a_new_form(scene):
     master = preloaded_master(scene)
     scene.deploy("r2")
-    master.fork("child").do("read form.html")
+    scene.fork(master, "child").do("read form.html")
     expect(scene.stop(), (1, [f"child {MIXED}", f"master {OLD}"], ["master: outdated", "child: mixed"]))
 
 
 def case_2_the_master_ends(scene):
     master = preloaded_master(scene)
-    child = master.fork("child")
+    child = scene.fork(master, "child")
     scene.wait()
     master.do("end")
     scene.deploy("r2")
-    child.fork("grandchild").do("read form.html")
+    scene.fork(child, "grandchild").do("read form.html")
     expect(scene.stop(), (1, [f"child {OLD}", f"grandchild {MIXED}"], ["child: outdated", "grandchild: mixed"]))
 
 
 def case_3_the_master_reads_later(scene):
     master = preloaded_master(scene)
-    master.fork("child")
+    scene.fork(master, "child")
     scene.wait()
     scene.deploy("r2")
     master.do("read form.html")
@@ -42,7 +42,7 @@ def case_4_the_child_runs_exec(scene):
     master = preloaded_master(scene)
     scene.wait()
     scene.deploy("r2")
-    master.fork("child").do("exec", "read app.py", "read form.html")
+    scene.fork(master, "child").do("exec", "read app.py", "read form.html")
     expect(scene.stop(), (0, ["child fits r2, by 2 files.", f"master {OLD}"], ["master: outdated"]))
 
 
@@ -50,7 +50,7 @@ def case_5_a_fork_just_after_an_exec(scene):
     master = preloaded_master(scene)
     scene.wait()
     scene.deploy("r2")
-    master.do("exec", "read app.py").fork("child")
+    scene.fork(master.do("exec", "read app.py"), "child")
     expect(scene.stop(), (0, [f"child {NEW}", f"master {NEW}"], []))
 
 
@@ -59,14 +59,14 @@ def case_7_between_runs(scene):
     scene.look()
     master.do("close")
     scene.deploy("r2")
-    master.fork("child").do("hold form.html")
+    scene.fork(master, "child").do("hold form.html")
     expect(scene.look(), (1, [f"child {MIXED}", f"master {OLD}"], ["master: outdated", "child: mixed"]))
     expect(scene.look(has_state=False), (0, [f"child {NEW}", f"master {UNSEEN}"], []))
 
 
 def an_exec_just_after_a_fork(scene):
     master = preloaded_master(scene)
-    master.fork("child")
+    scene.fork(master, "child")
     master.do("exec")
     scene.wait()
     scene.deploy("r2")
@@ -77,7 +77,7 @@ def an_exec_just_after_a_fork(scene):
 def a_file_that_is_open_at_the_fork(scene):
     scene.watch()
     master = scene.start("master").do("hold app.py")
-    child = master.fork("child")
+    child = scene.fork(master, "child")
     master.do("close")
     child.do("close")
     expect(scene.stop(), (0, [f"child {OLD}", f"master {OLD}"], []))
@@ -87,8 +87,8 @@ def an_adopted_orphan(scene):
     master = preloaded_master(scene).do("adopt_orphans")
     scene.wait()
     scene.deploy("r2")
-    child = master.fork("child").do("exec")
-    orphan = child.fork("orphan")
+    child = scene.fork(master, "child").do("exec")
+    orphan = scene.fork(child, "orphan")
     child.do("end")
     orphan.do("read form.html")
     expect(scene.stop(), (0, [f"master {OLD}", f"orphan {NEW}"], ["master: outdated"]))
@@ -96,7 +96,7 @@ def an_adopted_orphan(scene):
 
 def a_file_that_the_master_opened_after_the_fork(scene):
     master = scene.start("master")
-    master.fork("child")
+    scene.fork(master, "child")
     master.do("hold app.py")
     for has_state in False, True, True:
         expect(scene.look(has_state), (0, [f"child {UNSEEN}", f"master {OLD}"], []))

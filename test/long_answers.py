@@ -14,7 +14,7 @@ def start_crowd(scene):
     scene.watch_with_state()
     master = scene.start("crowd").do("read_all ../r19/lib", "read app.py")
     for _ in range(63):
-        master.fork("crowd")
+        scene.fork(master, "crowd")
     scene.settle()
 
 

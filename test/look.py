@@ -10,17 +10,17 @@ for name in "r1", "r2":
     make_release(f"releases/{name}", files)
 
 point("current", "releases/r1")
-torn, lucky, odd = Worker(), Worker(), Worker()
-torn.do("map", "current/app.so")
-lucky.do("map", "current/lib.so")
-lucky.do("write", "current/app.log")  # Neither a log nor a folder is something that it loaded.
-lucky.do("open", "current/t")
-odd.do("map", f"current/{odd_name}")
+torn, lucky, odd = Worker.start(), Worker.start(), Worker.start()
+torn.do("map current/app.so")
+lucky.do("map current/lib.so")
+lucky.do("write current/app.log")  # Neither a log nor a folder is something that it loaded.
+lucky.do("hold current/t")
+odd.do(f"map current/{odd_name}")
 
 point("current", "releases/r2")
-torn.do("open", "current/t/form.html")
-lucky.do("open", "current/t/form.html")
-odd.do("open", f"current/{odd_name}")
+torn.do("hold current/t/form.html")
+lucky.do("hold current/t/form.html")
+odd.do(f"hold current/{odd_name}")
 
 
 def look(worker):
@@ -39,7 +39,7 @@ expect(look(odd)[1][1:], ["  r1/two\ufffdlines \ufffd fits only r1", "  r2/two\u
 # /proc/PID/maps writes a newline as \012, and leaves a real backslash as it is.
 for name in "r1", "r2":
     make_release(f"releases/{name}", {r"a\012b": "same"})
-lucky.do("map", r"releases/r1/a\012b")
+lucky.do(r"map releases/r1/a\012b")
 expect(look(lucky), (0, [f"Worker {lucky.pid} (web) fits r2, by 3 files."]))
 
 # A file that has been removed still counts.

@@ -8,13 +8,13 @@ pieces = ["a", " ", "\n", "\\012", " (deleted)", "[", os.fsdecode(b"\xff")]
 names = ["".join(parts) + ".so" for parts in itertools.product(pieces, repeat=2)]
 only_code = ["--ignore", "*", "--ignore", "!*.so"]
 
-for verb, is_removed in itertools.product(["map", "open"], [False, True]):
+for verb, is_removed in itertools.product(["map", "hold"], [False, True]):
     for release in "r1", "r2":
         make_release(f"releases/{release}", {name: "same" for name in names})
 
-    worker = Worker()
+    worker = Worker.start()
     for name in names:
-        worker.do(verb, f"releases/r1/{name}")
+        worker.do(f"{verb} releases/r1/{name}")
         if is_removed:
             os.remove(f"releases/r1/{name}")
 

@@ -89,8 +89,8 @@ def check(timing, name, link, target, has_list):
 
 require_fanotify()
 make_release("r1", {"app.py": "app"})
-worker = Worker()
-worker.do("open", "r1/app.py")
+worker = Worker.start()
+worker.do("hold r1/app.py")
 options = ["r1", "--pid", str(worker.pid)]
 
 expect(run(*options, "--state", "outside")[0], 0)

@@ -3,27 +3,14 @@ import atexit
 import ctypes
 import fcntl
 import os
+import socket
 import subprocess
 import sys
+import tempfile
 import time
 
 PROGRAM = os.environ["PROGRAM"]
-
-# A worker obeys one line at a time, and ends when its input is closed.
-WORKER = """
-import ctypes, os, sys
-libc = ctypes.CDLL(None)
-libc.prctl(15, os.fsencode(sys.argv[1]))  # PR_SET_NAME
-for line in sys.stdin.buffer:
-    verb, path = line.split()
-    path = bytes.fromhex(path.decode())
-    fd = os.open(path, os.O_RDWR if verb == b"write" else os.O_RDONLY)
-    if verb == b"map":
-        libc.mmap(None, ctypes.c_size_t(1), 1, 2, fd, ctypes.c_long(0))  # PROT_READ, MAP_PRIVATE
-    if verb in (b"map", b"read"):
-        os.close(fd)
-    print("done", flush=True)
-"""
+PUPPET = os.path.join(os.path.dirname(os.path.abspath(__file__)), "puppet.py")
 
 
 def start(command, **options):
@@ -32,16 +19,40 @@ def start(command, **options):
     return process
 
 
-class Worker:
-    def __init__(self, name="web"):
-        self.process = start([sys.executable, "-c", WORKER, name], stdin=subprocess.PIPE)
-        self.pid = self.process.pid
-        self.do("read", os.devnull)
+def new_line():
+    return socket.socketpair(type=socket.SOCK_SEQPACKET)
 
-    def do(self, verb, path):
-        """`open` and `write` keep the file open, `map` keeps it mapped, and `read` keeps nothing."""
-        print(verb, os.fsencode(path).hex(), file=self.process.stdin, flush=True)
-        assert self.process.stdout.readline() == "done\n"
+
+class Worker:
+    """A process that obeys the orders in puppet.py, over a line of its own."""
+
+    def __init__(self, line):
+        atexit.register(line.close)  # This also keeps it open until then.
+        line.settimeout(60)
+        self.line, self.pid = line, int(line.recv(99))
+
+    @staticmethod
+    def start(name="web", folder="."):
+        """The paths in its orders are below this folder."""
+        # A process is named after its program, and this way keeps the name through an exec.
+        os.symlink(sys.executable, program := f"{tempfile.mkdtemp(dir='.')}/{name}")
+        ours, theirs = new_line()
+        with theirs:
+            start([program, PUPPET, folder, str(theirs.fileno())], pass_fds=[theirs.fileno()])
+        return Worker(ours)
+
+    def do(self, *orders):
+        for order in orders:
+            self.line.send(os.fsencode(order))
+            assert self.line.recv(99) or order == "end"
+        return self
+
+    def fork(self):
+        ours, theirs = new_line()
+        with theirs:
+            socket.send_fds(self.line, [b"fork"], [theirs.fileno()])
+        assert self.line.recv(99)
+        return Worker(ours)
 
 
 def make_release(folder, files):

@@ -2,9 +2,7 @@
 import concurrent.futures
 import os
 import re
-import socket
 import subprocess
-import sys
 import tempfile
 import time
 import rig
@@ -16,86 +14,17 @@ MIXED = "is MIXED 2 files. r1/app.py fits only r1 r2/form.html fits only r2"
 FULL_SIZE = "FULL_SIZE" in os.environ
 LIBRARY = [f"lib/f{number}.py" for number in range(5000 if FULL_SIZE else 500)]
 
-# A member obeys one line at a time, and ends when the script does.
-MEMBER = """
-import ctypes, os, socket, sys, threading
-folder, *inherited = sys.argv[1:]
-libc = ctypes.CDLL(None)
-
-def connect():
-    line = socket.socket(socket.AF_UNIX)
-    line.connect(f"{folder}/socket")
-    return line
-
-def run_exec():
-    line.set_inheritable(True)
-    os.execv(sys.executable, [sys.executable, sys.argv[0], folder, str(line.fileno())])
-
-line = socket.socket(fileno=int(inherited[0])) if inherited else connect()
-held = []
-while True:
-    line.send(b"%d" % os.getpid())
-    verb, _, path = (line.recv(99).decode() or "end").partition(" ")
-    if verb in ("read", "hold"):
-        held.append(os.open(f"{folder}/current/{path}", os.O_RDONLY))
-    if verb in ("read", "close"):
-        os.close(held.pop())
-    if verb == "read_all":
-        for name in os.listdir(f"{folder}/current/{path}"):
-            os.close(os.open(f"{folder}/current/{path}/{name}", os.O_RDONLY))
-    if verb == "keep_across_exec":
-        os.set_inheritable(held[-1], True)
-    if verb == "adopt_orphans":
-        libc.prctl(36, 1)  # PR_SET_CHILD_SUBREAPER
-    if verb == "fork" and os.fork() == 0:
-        line.close()
-        line = connect()
-    if verb == "exec":
-        run_exec()
-    if verb == "exec_in_a_thread":
-        threading.Thread(target=run_exec).start()
-        threading.Event().wait()
-    if verb == "end":
-        os._exit(0)
-"""
-
-
-class Member:
-    def __init__(self, scene, role):
-        self.scene = scene
-        self.line = scene.server.accept()[0]
-        self.line.settimeout(60)
-        self.pid = self.line.recv(99).decode()
-        scene.roles[self.pid] = role
-        scene.members.append(self)
-
-    def do(self, *orders):
-        for order in orders:
-            self.line.send(order.encode())
-            assert self.line.recv(99) or order == "end"
-        return self
-
-    def fork(self, role):
-        self.do("fork")
-        return Member(self.scene, role)
-
 
 class Scene:
     """r1 and r2 differ in app.py and form.html, and the link starts at r1."""
 
     def __init__(self, name):
         self.name, self.folder = name, tempfile.mkdtemp(dir=".")
-        self.roles, self.members = {}, []
+        self.roles = {}
         for release in "r1", "r2":
             files = {path: f"{path} of {release}" for path in ("app.py", "form.html")}
             rig.make_release(f"{self.folder}/releases/{release}", files)
         self.deploy("r1")
-        with open(f"{self.folder}/member.py", "w") as file:
-            file.write(MEMBER)
-        # A process is named after its program, and this way keeps the name through an exec.
-        os.symlink(sys.executable, f"{self.folder}/{name}")
-        self.server = socket.create_server(f"{self.folder}/socket", family=socket.AF_UNIX)
-        self.server.settimeout(60)
         self.options = ["-r", f"{self.folder}/releases", "-c", f"{self.folder}/current", "--name", name]
 
     def deploy(self, release):
@@ -115,9 +44,17 @@ class Scene:
             self.make(f"releases/r{number}", "app.py", "form.html")
             self.shell(f"cp -al releases/r1/lib releases/r{number}/")
 
+    def cast(self, worker, role):
+        """A summary calls each worker by its role."""
+        self.roles[worker.pid] = role
+        return worker
+
     def start(self, role):
-        rig.start([f"{self.folder}/{self.name}", f"{self.folder}/member.py", self.folder])
-        return Member(self, role)
+        """The worker opens its files through the link."""
+        return self.cast(rig.Worker.start(self.name, f"{self.folder}/current"), role)
+
+    def fork(self, parent, role):
+        return self.cast(parent.fork(), role)
 
     def wait(self):
         time.sleep(3)
@@ -148,7 +85,7 @@ class Scene:
 
     def summary(self, code, report):
         """The exit code, the sorted verdicts with their conflicts, and the restart order."""
-        text = re.sub(rf"(Worker )?(\d+) \({self.name}\)", lambda match: self.roles[match[2]], "\n".join(report[2:]))
+        text = re.sub(rf"(Worker )?(\d+) \({self.name}\)", lambda match: self.roles[int(match[2])], "\n".join(report[2:]))
         text = re.sub(r"\n  It's outdated.*|: no single release explains its|, and a mixed .*", "", text)
         verdicts, order = re.split(r"\n\d+ workers?, \d+ mixed.\n", text)
         return code, sorted(verdicts.replace("\n  ", " ").splitlines()), re.findall(r"\d+\. (.*)", order)

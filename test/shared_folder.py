@@ -162,9 +162,9 @@ require_fanotify()
 os.umask(0o022)
 for release in "r1", "r2":
     make_release(release, {path: f"{path} of {release}" for path in ("app.py", "form.html")})
-worker = Worker()
-worker.do("open", "r1/app.py")
-worker.do("open", "r2/form.html")
+worker = Worker.start()
+worker.do("hold r1/app.py")
+worker.do("hold r2/form.html")
 options = ["r1", "r2", "--pid", str(worker.pid)]
 mixed = f"Worker {worker.pid} (web) is MIXED: no single release explains its 2 files."
 

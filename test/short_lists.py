@@ -14,10 +14,10 @@ def letters(release, which):
     return [f"{release}/{letter}.py" for letter in which]
 
 
-def holding(paths, verb="open"):
-    worker = Worker()
+def holding(paths, verb="hold"):
+    worker = Worker.start()
     for path in paths:
-        worker.do(verb, f"releases/{path}")
+        worker.do(f"{verb} releases/{path}")
     return worker
 
 

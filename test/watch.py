@@ -10,11 +10,11 @@ point("current", "releases/r1")
 watch = Watch("--releases", "releases", "--current", "current", "--name", name, "--interval", "0.1s")
 expect(watch.news, ["No restart is suggested."])
 
-torn, lucky, backup = Worker(name), Worker(name), Worker("backup")
-lucky.do("read", "current/lib.py")
-lucky.do("write", "current/log")
-torn.do("read", "current/app.py")
-backup.do("read", "current/app.py")
+torn, lucky, backup = Worker.start(name), Worker.start(name), Worker.start("backup")
+lucky.do("read current/lib.py")
+lucky.do("write current/log")
+torn.do("read current/app.py")
+backup.do("read current/app.py")
 
 # The release is found while it's half unpacked.
 make_release("releases/r2", {"app.py": "new", "lib.py": "same", "log": "2"})
@@ -27,7 +27,7 @@ point("current", "releases/r2")
 watch.next_news()
 
 for worker in lucky, backup, torn:
-    worker.do("read", "current/t/form.html")
+    worker.do("read current/t/form.html")
 conflict = [
     f"Worker {torn.pid} ({name}) is MIXED: no single release explains its 2 files.",
     "  r1/app.py fits only r1",
@@ -37,7 +37,7 @@ order = ["Restart in this order:", f"  1. {torn.pid} ({name}): mixed"]
 expect(watch.next_news(), conflict + order)
 
 # A read just before the signal still counts.
-lucky.do("read", "current/app.py")
+lucky.do("read current/app.py")
 code, report = watch.stop()
 expect(code, 1)
 expect(report[-3:], ["2 workers, 1 mixed."] + order)
