@@ -2,7 +2,7 @@
 """One worker keeps listing another's descriptors. Each must answer for its own reads alone."""
 import subprocess
 import sys
-from rig import Watch, expect, make_release, point, require_fanotify, start
+from rig import Watch, expect, make_release, point, require_fanotify, start, verdicts_in
 
 require_fanotify()
 for name in "r1", "r2":
@@ -44,7 +44,6 @@ point("current", "releases/r2")
 have_read(reader)
 
 code, report = watch.stop(after=3)
-verdicts = {int(line.split()[1]): line.split(") ")[1] for line in report if line.startswith("Worker")}
-expect(verdicts, {checker.pid: "fits r1, by 1 file.", reader.pid: "fits r2, by 10,000 files."})
+expect(verdicts_in(report), {checker.pid: "fits r1, by 1 file.", reader.pid: "fits r2, by 10,000 files."})
 expect((code, report[-2]), (0, "Restart in this order:"))
 assert report[-1].startswith(f"  1. {checker.pid} ") and report[-1].endswith(": outdated"), report

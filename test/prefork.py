@@ -2,38 +2,29 @@
 """A master preloads 5,000 files and at once forks 64 children, which must each inherit them all."""
 import subprocess
 import sys
-from rig import Watch, expect, make_release, require_fanotify, run, start
+from large_app import FORMS, LOADING, VERDICT_BY_FORM, make_releases
+from rig import Watch, expect, require_fanotify, run, start, verdicts_in
 
 require_fanotify()
-paths = [f"lib/{number // 10}/{number}.py" for number in range(5000)]
-for release in "r1", "r2":
-    files = {path: path * 50 for path in paths}
-    make_release(f"releases/{release}", files | {"app.py": release, "form.html": release})
+make_releases("r1", "r2")
 
-# Every eighth child takes its form from the next release.
-MASTER = """
-import os, sys
+MASTER = LOADING + """
 sys.stdin.readline()
-for number in range(5000):
-    open(f"releases/r1/lib/{number // 10}/{number}.py", "rb").close()
-open("releases/r1/app.py").close()
-for number in range(64):
+load_old_code()
+for form in sys.argv[1:]:
     if os.fork() == 0:
-        form = "r2" if number % 8 == 0 else "r1"
         open(f"releases/{form}/form.html").close()
         os.write(1, f"{os.getpid()} {form}\\n".encode())
         break
 sys.stdin.read()
 """
-master = start([sys.executable, "-c", MASTER], stdin=subprocess.PIPE)
+master = start([sys.executable, "-c", MASTER, *FORMS], stdin=subprocess.PIPE)
 options = ["--releases", "releases", "--tree", master.pid, "--state", "state"]
 watch = Watch(*options)
 print(file=master.stdin, flush=True)
-children = [master.stdout.readline().split() for _ in range(64)]
+children = [master.stdout.readline().split() for _ in FORMS]
 
 code, report = watch.stop()
-verdicts = {line.split()[1]: line.split(") ")[1] for line in report if line.startswith("Worker")}
-endings = {"r1": "fits r1, by 5,002 files.", "r2": "is MIXED: no single release explains its 5,002 files."}
-expected = {pid: endings[form] for pid, form in children} | {str(master.pid): "fits r1, by 5,001 files."}
-expect((code, verdicts), (1, expected))
+expected = {int(pid): VERDICT_BY_FORM[form] for pid, form in children} | {master.pid: "fits r1, by 5,001 files."}
+expect((code, verdicts_in(report)), (1, expected))
 expect(run(*options), (code, report))

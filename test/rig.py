@@ -77,6 +77,14 @@ def expect(actual, expected):
     assert actual == expected, f"expected {expected}\nbut got {actual}"
 
 
+def verdicts_in(report):
+    """What's said of each worker, by its number."""
+    workers = [line for line in report if line.startswith("Worker ")]
+    verdicts = {int(line.split()[1]): line.split(") ")[1] for line in workers}
+    expect(len(verdicts), len(workers))
+    return verdicts
+
+
 def own_lines(errors):
     """A development build also notes each task that ran for long, as any may on a busy machine."""
     note = "A task has held its core", "  ", "in a task whose parent is at", "It kept that core"
