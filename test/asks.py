@@ -36,7 +36,8 @@ def answers_are_fresh(scene):
     expect(scene.running_watch.later_news.count("is MIXED"), 1)
 
 
-def some_workers(scene):
+def health_checks(scene):
+    """Asks about some workers alone, by --pid."""
     scene.watch_with_state()
     master = scene.start("master").do("read app.py")
     a = scene.fork(master, "A")
@@ -194,6 +195,6 @@ def who_may_ask(scene):
 
 require_fanotify()
 play(
-    answers_are_fresh, some_workers, waiting, ending_just_before, holding_a_file_after_a_fork, no_watch,
+    answers_are_fresh, health_checks, waiting, ending_just_before, holding_a_file_after_a_fork, no_watch,
     sharing, thawing, wrong_options, any_folder, who_may_ask,
 )

@@ -1,5 +1,5 @@
 #!/usr/bin/env python3
-"""Has real workers fork, which passes their files on. The numbered cases are the ticket's."""
+"""Has real workers fork, which passes their files on."""
 from rig import expect, require_fanotify
 from scene import MIXED, play
 
@@ -12,14 +12,14 @@ def preloaded_master(scene):
     return scene.start("master").do("read app.py")
 
 
-def case_1_old_code_and_a_new_form(scene):
+def old_code_and_a_new_form(scene):
     master = preloaded_master(scene)
     scene.deploy("r2")
     scene.fork(master, "child").do("read form.html")
     expect(scene.stop(), (1, [f"child {MIXED}", f"master {OLD}"], ["master: outdated", "child: mixed"]))
 
 
-def case_2_the_master_ends(scene):
+def the_master_ends(scene):
     master = preloaded_master(scene)
     child = scene.fork(master, "child")
     scene.wait()
@@ -29,7 +29,7 @@ def case_2_the_master_ends(scene):
     expect(scene.stop(), (1, [f"child {OLD}", f"grandchild {MIXED}"], ["child: outdated", "grandchild: mixed"]))
 
 
-def case_3_the_master_reads_later(scene):
+def the_master_reads_later(scene):
     master = preloaded_master(scene)
     scene.fork(master, "child")
     scene.wait()
@@ -38,7 +38,7 @@ def case_3_the_master_reads_later(scene):
     expect(scene.stop(), (1, [f"child {OLD}", f"master {MIXED}"], ["master: mixed", "child: outdated"]))
 
 
-def case_4_the_child_runs_exec(scene):
+def the_child_runs_exec(scene):
     master = preloaded_master(scene)
     scene.wait()
     scene.deploy("r2")
@@ -46,7 +46,7 @@ def case_4_the_child_runs_exec(scene):
     expect(scene.stop(), (0, ["child fits r2, by 2 files.", f"master {OLD}"], ["master: outdated"]))
 
 
-def case_5_a_fork_just_after_an_exec(scene):
+def a_fork_just_after_an_exec(scene):
     master = preloaded_master(scene)
     scene.wait()
     scene.deploy("r2")
@@ -54,7 +54,7 @@ def case_5_a_fork_just_after_an_exec(scene):
     expect(scene.stop(), (0, [f"child {NEW}", f"master {NEW}"], []))
 
 
-def case_7_between_runs(scene):
+def between_runs(scene):
     master = scene.start("master").do("hold app.py")
     scene.look()
     master.do("close")
@@ -104,12 +104,12 @@ def a_file_that_the_master_opened_after_the_fork(scene):
 
 require_fanotify()
 play(
-    case_1_old_code_and_a_new_form,
-    case_2_the_master_ends,
-    case_3_the_master_reads_later,
-    case_4_the_child_runs_exec,
-    case_5_a_fork_just_after_an_exec,
-    case_7_between_runs,
+    old_code_and_a_new_form,
+    the_master_ends,
+    the_master_reads_later,
+    the_child_runs_exec,
+    a_fork_just_after_an_exec,
+    between_runs,
     an_exec_just_after_a_fork,
     a_file_that_is_open_at_the_fork,
     an_adopted_orphan,

@@ -3,6 +3,7 @@ import atexit
 import ctypes
 import fcntl
 import os
+import re
 import socket
 import subprocess
 import sys
@@ -86,9 +87,9 @@ def verdicts_in(report):
 
 
 def own_lines(errors):
-    """A development build also notes each task that ran for long, as any may on a busy machine."""
-    note = "A task has held its core", "  ", "in a task whose parent is at", "It kept that core"
-    return [line for line in errors.splitlines() if not line.startswith(note)]
+    """Leaves out a development build's notes on slow tasks, which any may be on a busy machine."""
+    callers = r"((  |in a task whose parent is at).*\n)*"
+    return re.sub(rf"(?m)^(A task has held its core.*\n{callers}|It kept that core.*\n)", "", errors).splitlines()
 
 
 def skip(reason):

@@ -18,7 +18,7 @@ for number in range(10_000):
 print("done", flush=True)
 sys.stdin.read()
 """
-CHECKER = """
+LISTER = """
 import contextlib, os, sys
 folder = f"/proc/{sys.argv[1]}/fd"
 sys.stdin.readline()
@@ -30,8 +30,8 @@ while os.path.exists(folder):
             os.readlink(f"{folder}/{name}")
 """
 reader = start([sys.executable, "-c", READER], stdin=subprocess.PIPE)
-checker = start([sys.executable, "-c", CHECKER, str(reader.pid)], stdin=subprocess.PIPE)
-watch = Watch("--releases", "releases", "--current", "current", "--pid", reader.pid, "--pid", checker.pid)
+lister = start([sys.executable, "-c", LISTER, str(reader.pid)], stdin=subprocess.PIPE)
+watch = Watch("--releases", "releases", "--current", "current", "--pid", reader.pid, "--pid", lister.pid)
 
 
 def have_read(worker):
@@ -39,11 +39,11 @@ def have_read(worker):
     expect(worker.stdout.readline(), "done\n")
 
 
-have_read(checker)
+have_read(lister)
 point("current", "releases/r2")
 have_read(reader)
 
 code, report = watch.stop(after=3)
-expect(verdicts_in(report), {checker.pid: "fits r1, by 1 file.", reader.pid: "fits r2, by 10,000 files."})
+expect(verdicts_in(report), {lister.pid: "fits r1, by 1 file.", reader.pid: "fits r2, by 10,000 files."})
 expect((code, report[-2]), (0, "Restart in this order:"))
-assert report[-1].startswith(f"  1. {checker.pid} ") and report[-1].endswith(": outdated"), report
+assert report[-1].startswith(f"  1. {lister.pid} ") and report[-1].endswith(": outdated"), report
