@@ -294,16 +294,24 @@ pub spec fn Casebook.covers(self, pids: [Pid], releases: Set<Text>, paths: Set<T
   }
 }
 
+fn Casebook.add_places_of(self, worker: Worker, edit releases: Set<Text>, edit paths: Set<Text>) {
+  claim releases.has_all(old releases) and paths.has_all(old paths)
+  claim every place, _ in worker.files { releases.has(place.release) and paths.has(place.path) }
+  claim every place, _ in worker.files, alias in @catalog.aliases(place) { paths.has(alias) }
+
+  for place, _ in worker.files {
+    if not releases.has(place.release) { releases.add(place.release) }
+    if not paths.has(place.path) { paths.add(place.path) }
+    paths.extend(@catalog.aliases(place))
+  }
+}
+
 pub fn Casebook.places_to_compare(self, pids: [Pid]) -> (Set<Text>, Set<Text>) {
   claim @covers(pids, result.0, result.1)
 
   var releases = Set.of(@releases), paths = Set<Text>()
   for pid in pids {
-    for place, _ in @workers.by_pid[pid].files {
-      if not releases.has(place.release) { releases.add(place.release) }
-      if not paths.has(place.path) { paths.add(place.path) }
-      paths.extend(@catalog.aliases(place))
-    }
+    @add_places_of(@workers.by_pid[pid], edit releases, edit paths)
   }
 
   (releases, paths)
